@@ -1,0 +1,81 @@
+// What the engineer says about a station, and reading it from a JSON file.
+import json { Json }
+import ./pit { Pit, Section }
+import ./units { Flow, Level, Thousandths, Volume }
+
+type Meters = Thousandths where 0 < it <= 100
+type LitersPerSecond = Thousandths where 0 < it <= 1_000_000
+
+data PumpEntry { name: Text, design_lps: LitersPerSecond }
+
+data StationFile is Json {
+  name: Text,
+  pit: List<Section>,
+  overflow_m: Meters,
+  high_level_m: Meters,
+  storm_inflow_lps: LitersPerSecond,
+  pumps: List<PumpEntry>,
+}
+
+pub type DesignFlow = Int where 1 <= it <= 1_000_000_000
+
+pub data Pump { name: Text, design: DesignFlow }
+
+pub data Station {
+  name: Text,
+  pit: Pit,
+  overflow: Level,
+  high_level: Level,
+  storm_inflow: Flow,
+  pumps: List<Pump>,
+} where high_level < overflow <= pit.depth()
+
+pub data Invalid { reason: Text }
+
+pub fn Station.parse(source: [u8]) -> Station {
+  file = json.decode_strict<StationFile>(source) catch e { fail Invalid { reason: "{e}" } }
+  shape = Pit.new(file.pit) catch pit.TooDeep(_) {
+    fail Invalid { reason: "the pit is more than 100 m deep" }
+  }
+
+  if file.overflow_m.units > shape.depth() {
+    fail Invalid { reason: "the pit's sections have to reach up to overflow_m" }
+  }
+
+  if file.high_level_m >= file.overflow_m {
+    fail Invalid { reason: "high_level_m has to be below overflow_m" }
+  }
+
+  check_pump_names(file.pumps)
+  Station {
+    name: file.name,
+    pit: shape,
+    overflow: file.overflow_m.units,
+    high_level: file.high_level_m.units,
+    storm_inflow: file.storm_inflow_lps.units,
+    pumps: file.pumps.map(entry => Pump { name: entry.name, design: entry.design_lps.units }),
+  }
+}
+
+fn check_pump_names(pumps: [PumpEntry]) {
+  if pumps.is_empty() { fail Invalid { reason: "there has to be at least one pump" } }
+  var names = Set<Text>()
+  for pump in pumps {
+    if pump.name.is_blank() { fail Invalid { reason: "every pump needs a name" } }
+    if names.has(pump.name) { fail Invalid { reason: "two pumps are named {pump.name}" } }
+    names.add(pump.name)
+  }
+}
+
+const sample_source: [u8] = embed "../examples/station.json"
+
+pub fn Station.sample() -> Station {
+  Station.parse(sample_source) catch e { panic("the sample station is invalid: {e.reason}") }
+}
+
+// How much more the pit can take before it overflows.
+pub fn Station.room(self, level: Level) -> Volume {
+  claim result == if level >= @overflow { 0 } else { @pit.layers[level..@overflow].sum() }
+
+  if level >= @overflow { 0 } else { @pit.volume_between(level, @overflow) }
+}
