@@ -1,0 +1,48 @@
+// A spell is a stretch of readings in which the same pumps are running. One with no pump running is
+// a filling.
+//
+// A pump starts or stops at some unknown time between two readings, so no rate is ever taken across
+// the end of a spell.
+import ./trend { Sample }
+import ./units { Flow }
+
+// The positions in the station's list of the pumps that are on, in order.
+pub type Running = List<Size>
+
+// A rate is taken over this long.
+pub const window = 2m
+
+// `first` is the very first sample. The others leave out the time that the flow takes to settle:
+// `opening` has the first window of them, and `recent` the last.
+pub type Spell {
+  pub readonly running: Running,
+  pub readonly first: Sample,
+  pub readonly opening: List<Sample> = [],
+  pub readonly is_opening_over: Bool = false,
+  recent: List<Sample> = [],
+}
+
+pub fn Spell.new(take running: Running, first: Sample) -> Spell { Spell { running, first } }
+
+pub fn Spell.is_filling(self) -> Bool { @running.is_empty() }
+
+// Whether the opening has all that it needs, and a sample at this time comes after it.
+pub fn Spell.is_past_opening(self, time: Moment) -> Bool {
+  @opening.size >= 2 and time - @opening[0].time > window
+}
+
+pub fn Spell.add(edit self, sample: Sample, settle: Duration) {
+  if @is_past_opening(sample.time) { @is_opening_over = true }
+  if sample.time - @first.time < settle { return }
+  if @recent.last() is some(last) and sample.time - last.time < trend.min_spacing { return }
+
+  if not @is_opening_over { @opening.push(sample) }
+  @recent.push(sample)
+
+  // Two samples are kept however old, so that a slow log still has a rate.
+  while @recent.size > 2 and sample.time - @recent[0].time > window { _ = @recent.remove(0) }
+}
+
+pub fn Spell.opening_rise(self) -> Flow? { trend.rise(@opening) }
+
+pub fn Spell.recent_rise(self) -> Flow? { trend.rise(@recent) }

@@ -1,0 +1,39 @@
+// How fast the volume in the pit is changing, from a few noisy samples.
+import ./units { Flow, Volume }
+
+pub data Sample { time: Moment, volume: Volume }
+
+// Samples have to be at least this far apart.
+pub const min_spacing = 1s
+
+// Over less time than this, the sensor's noise would swamp the trend.
+const min_span = 20s
+
+// Returns the rate at which the volume rises, or none if the samples span too little time.
+//
+// Each sample in the first half is paired with one in the second, and only the middle half of the
+// pairs' slopes is averaged, so that a stray echo from the sensor doesn't tilt the answer.
+pub fn rise(samples: [Sample]) -> Flow? {
+  first = try samples.first()
+  last = try samples.last()
+  if last.time - first.time < min_span { return none }
+
+  offset = samples.size.ceil_div(2)
+  var slopes = List<Flow>()
+  for at in offset..samples.size { slopes.push(slope(samples[at - offset], samples[at])) }
+  middle_mean(slopes)
+}
+
+fn slope(from: Sample, to: Sample) -> Flow {
+  (to.volume - from.volume) * 1000 / (to.time - from.time).ms()
+}
+
+// The mean of the values, without their lowest and highest quarters.
+pub fn middle_mean(take values: List<Int>) -> Int {
+  require not values.is_empty()
+
+  values.sort()
+  quarter = (values.size + 1) / 4
+  middle = values[quarter..values.size - quarter]
+  middle.sum() / middle.size
+}
