@@ -5,6 +5,7 @@ import ./units { Flow, Level, Thousandths, Volume }
 
 type Meters = Thousandths where 0 < it <= 100
 type LitersPerSecond = Thousandths where 0 < it <= 1_000_000
+type Seconds = Int where 1 <= it <= 3600
 
 data PumpEntry { name: Text, design_lps: LitersPerSecond }
 
@@ -15,6 +16,8 @@ data StationFile is Json {
   high_level_m: Meters,
   storm_inflow_lps: LitersPerSecond,
   pumps: List<PumpEntry>,
+  settle_seconds: Seconds = 30,
+  max_gap_seconds: Seconds = 120,
 }
 
 pub type DesignFlow = Int where 1 <= it <= 1_000_000_000
@@ -28,6 +31,8 @@ pub data Station {
   high_level: Level,
   storm_inflow: Flow,
   pumps: List<Pump>,
+  settle: Duration,   // how long the flow is disturbed after a pump starts or stops
+  max_gap: Duration,  // the longest silence in which no pump could start and stop unseen
 } where high_level < overflow <= pit.depth()
 
 pub data Invalid { reason: Text }
@@ -54,6 +59,8 @@ pub fn Station.parse(source: [u8]) -> Station {
     high_level: file.high_level_m.units,
     storm_inflow: file.storm_inflow_lps.units,
     pumps: file.pumps.map(entry => Pump { name: entry.name, design: entry.design_lps.units }),
+    settle: 1s * file.settle_seconds,
+    max_gap: 1s * file.max_gap_seconds,
   }
 }
 
