@@ -1,6 +1,9 @@
 // All that has been worked out from the readings so far. It uses no clock and no files.
+import ./cycle { Spells }
 import ./inflow { Inflow }
-import ./spell { Running, Spell }
+import ./journal { Event, Journal }
+import ./rating { Rating }
+import ./spell { Running }
 import ./station { Station }
 import ./trend { Sample }
 import ./units { Flow, Level }
@@ -11,10 +14,15 @@ pub type Monitor {
   pub readonly station: Station,
   pub readonly last: Reading? = none,
   pub readonly inflow: Inflow? = none,
-  spell: Spell? = none,
+  pub readonly ratings: List<Rating>,  // one for each of the station's pumps
+  pub readonly journal: Journal = Journal.new(),
+  spells: Spells = Spells.new(),
 }
 
-pub fn Monitor.new(take station: Station) -> Monitor { Monitor { station } }
+pub fn Monitor.new(take station: Station) -> Monitor {
+  ratings = station.pumps.map(pump => Rating.new(pump.design))
+  Monitor { station, ratings }
+}
 
 pub fn Monitor.record(edit self, reading: Reading) {
   // A new estimate is called measured exactly when every pump is off.
@@ -28,13 +36,9 @@ pub fn Monitor.record(edit self, reading: Reading) {
   @last = reading
   if is_spilling { return }
 
+  if @spells.is_stop_due(reading.running, reading.time) { @rate_cycle(reading.time) }
   sample = Sample { time: reading.time, volume: @station.pit.volume(reading.level) }
-  if edit @spell is some(current) and current.running == reading.running {
-    current.add(sample, @station.settle)
-  } else {
-    @spell = Spell.new(reading.running, sample)
-  }
-
+  @spells.add(reading.running, sample, @station.settle)
   @update_inflow(reading)
 }
 
@@ -44,14 +48,14 @@ fn Monitor.follows_on(self, time: Moment) -> Bool {
 }
 
 fn Monitor.start_afresh(edit self) {
-  @spell = none
+  @spells = Spells.new()
   @inflow = none
 }
 
 // Until a new spell has a rate, the last estimate is held, but not for longer than that should
 // take.
 fn Monitor.update_inflow(edit self, reading: Reading) {
-  if @spell is some(current) and current.recent_rise() is some(rise) {
+  if @spells.current is some(current) and current.recent_rise() is some(rise) {
     pumped: Flow? = if reading.running.is_empty() { none } else { @pumped_by(reading.running) }
     @inflow = Inflow.of(rise, pumped, reading.time)
   } else if @inflow is some(held) {
@@ -60,6 +64,20 @@ fn Monitor.update_inflow(edit self, reading: Reading) {
   }
 }
 
-fn Monitor.pumped_by(self, running: Running) -> Flow {
-  running.sum(pump => @station.pumps[pump].design)
+fn Monitor.pumped_by(self, running: Running) -> Flow { running.sum(pump => @ratings[pump].flow()) }
+
+fn Monitor.rate_cycle(edit self, time: Moment) {
+  if @spells.solo_pump() is some(pump) {
+    event = @rate(pump)
+    @journal.add(time, event)
+  } else if @spells.was_shared() {
+    @journal.add(time, :shared_cycle)
+  }
+}
+
+fn Monitor.rate(edit self, pump: Size) -> Event {
+  (at_start, at_stop) = @spells.steps() else return :too_brief(pump)
+  output = @ratings[pump].output_from(at_start, at_stop) else return :unsteady(pump)
+  @ratings[pump].add(output)
+  :rated(pump, output)
 }

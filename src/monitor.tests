@@ -77,3 +77,89 @@ test "the same inflow is found at every depth of a shaped pit" {
 
   expect level > 4000
 }
+
+fn ratings_of(rig: Rig) -> List<Flow> { rig.monitor.ratings.map(pump => pump.flow()) }
+
+test "a cycle alone rates that pump and no other" {
+  var rig = Rig.new()
+  rig.cycle(b, 70)
+  expect ratings_of(rig) == [60_000, 70_000] and not rig.monitor.ratings[a].is_measured()
+  expect rig.last_event() == :rated(b, 70_000) and rig.monitor.journal.entries.size == 1
+}
+
+test "a rating waits for the end of its cycle" {
+  var rig = Rig.new()
+  rig.fill(20)
+  rig.run([a], -30, 10m)
+  expect ratings_of(rig) == [60_000, 80_000]
+  rig.fill(20, 1m)
+  rig.run([b], -60, 5s)
+  expect ratings_of(rig) == [50_000, 80_000]
+}
+
+test "later inflow rests on the measured rating" {
+  var rig = Rig.new()
+  rig.cycle(a, 44)
+  rig.run([a], -10, 1m)
+  expect inflow_of(rig) == (34_000, :from_ratings)
+}
+
+test "another pump at a single reading spoils the cycle" {
+  var rig = Rig.new()
+  others: List<Size> = if each(false, true) { [a, b] } else { [b] }
+  position = each(0..3)
+  rig.fill(20)
+  for part in 0..3 {
+    if part == position { rig.run(others, -30, 5s) }
+    if part < 2 { rig.run([a], -30, 3m) }
+  }
+
+  rig.fill(20)
+  expect rig.monitor.ratings.all(pump => not pump.is_measured())
+  expect rig.last_event() == :shared_cycle
+}
+
+test "a run with an unseen start or middle rates nothing" {
+  var rig = Rig.new()
+  if each(false, true) {
+    rig.fill(20)
+    rig.run([a], -30, 3m)
+    rig.time += 10m
+  }
+
+  rig.run([a], -30, 3m)
+  rig.fill(20)
+  expect ratings_of(rig) == [60_000, 80_000] and rig.last_event() is none
+}
+
+test "a run that's too brief rates nothing" {
+  var rig = Rig.new()
+  rig.fill(20)
+  rig.run([a], -30, 40s)
+  rig.fill(20)
+  expect ratings_of(rig) == [60_000, 80_000] and rig.last_event() == :too_brief(a)
+}
+
+test "a burst of rain at the start isn't blamed on the pump" {
+  var rig = Rig.new()
+  rig.fill(10)
+  rig.run([a], 40 - 60, 3m)
+  rig.fill(40)
+  expect ratings_of(rig) == [60_000, 80_000] and rig.last_event() == :unsteady(a)
+}
+
+test "a storm in the middle of a long run doesn't affect its rating" {
+  var rig = Rig.new()
+  rig.fill(10)
+  for inflow_now in [10, 70, 40] { rig.run([a], inflow_now - 54, 4m) }
+  rig.fill(40)
+  expect rig.last_event() == :rated(a, 54_000)
+}
+
+test "one odd cycle doesn't move a settled rating, but two do" {
+  var rig = Rig.new()
+  for output in [58, 58, 58, 30] { rig.cycle(a, output) }
+  expect ratings_of(rig)[a] == 58_000
+  rig.cycle(a, 32)
+  expect ratings_of(rig)[a] == 32_000
+}

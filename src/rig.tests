@@ -1,6 +1,7 @@
 // A test rig that feeds a monitor exact readings, five seconds apart.
 //
 // Its pit is 10 m² at every depth, so 10 L is a millimeter and tests can do their sums by hand.
+import ./journal { Event }
 import ./monitor { Monitor, Reading }
 import ./spell { Running }
 import ./station { Station }
@@ -37,3 +38,14 @@ pub fn Rig.run(edit self, running: Running, rise: Int, length: Duration) {
 }
 
 pub fn Rig.fill(edit self, rise: Int, length: Duration = 3m) { @run([], rise, length) }
+
+// A pump runs alone against an inflow of 20 L/s, and then the pit fills to where it was.
+pub fn Rig.cycle(edit self, pump: Size, output: Int) {
+  liters_before = @liters
+  @fill(20)
+  @run([pump], 20 - output, 3m)
+  @fill(20)
+  @fill(20, 1s * max((liters_before - @liters) / 20, 0))
+}
+
+pub fn Rig.last_event(self) -> Event? { @monitor.journal.entries.last().map(entry => entry.event) }

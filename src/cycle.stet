@@ -1,0 +1,54 @@
+// The last three spells, which is enough to hold a whole cycle: a filling, a run and a filling.
+import ./spell { Running, Spell }
+import ./trend { Sample }
+import ./units { Flow }
+
+pub type Spells {
+  pub readonly earlier: Spell? = none,
+  pub readonly previous: Spell? = none,
+  pub readonly current: Spell? = none,
+}
+
+pub fn Spells.new() -> Spells { Spells {} }
+
+pub fn Spells.add(edit self, running: Running, sample: Sample, settle: Duration) {
+  if edit @current is some(current) and current.running == running {
+    current.add(sample, settle)
+  } else {
+    @earlier = @previous.take()
+    @previous = @current.take()
+    @current = Spell.new(running, sample)
+  }
+}
+
+// Whether pumps have stopped, and a reading like this is the first that can add nothing to the
+// opening of the filling that followed. That's true at most once for each stop.
+pub fn Spells.is_stop_due(self, running: Running, time: Moment) -> Bool {
+  @previous is not none
+    and @current is some(after)
+    and after.is_filling()
+    and not after.is_opening_over
+    and (not running.is_empty() or after.is_past_opening(time))
+}
+
+// The pump that ran between two fillings with no other, if the last three spells were such a cycle.
+pub fn Spells.solo_pump(self) -> Size? {
+  (some(before), some(run), some(after)) = (@earlier, @previous, @current) else return none
+  [pump] = run.running else return none
+  if before.is_filling() and after.is_filling() { pump } else { none }
+}
+
+// Whether more than one pump is known to have run before the filling that's under way.
+pub fn Spells.was_shared(self) -> Bool {
+  (@previous is some(run) and run.running.size > 1)
+    or (@earlier is some(before) and not before.is_filling())
+}
+
+// How much the rise slowed when the last run began, and how much it quickened when that ended. Each
+// is a measure of what was pumped, and neither needs a rating.
+pub fn Spells.steps(self) -> (Flow, Flow)? {
+  (some(before), some(run), some(after)) = (@earlier, @previous, @current) else return none
+  at_start = (try before.recent_rise()) - (try run.opening_rise())
+  at_stop = (try after.opening_rise()) - (try run.recent_rise())
+  (at_start, at_stop)
+}

@@ -1,0 +1,22 @@
+// The latest things that the monitor has noticed.
+import ./units { Flow }
+
+const entries_kept = 100
+
+pub type Event =
+  | rated(pump: Size, output: Flow)
+  | too_brief(pump: Size)  // It ran alone, but the run or a filling was too short to have a rate.
+  | unsteady(pump: Size)   // It ran alone, but the inflow changed too much.
+  | shared_cycle
+
+pub data Entry { time: Moment, event: Event }
+
+// The oldest entry is first.
+pub type Journal { pub readonly entries: List<Entry> = [] }
+
+pub fn Journal.new() -> Journal { Journal {} }
+
+pub fn Journal.add(edit self, time: Moment, event: Event) {
+  @entries.push(Entry { time, event })
+  if @entries.size > entries_kept { _ = @entries.remove(0) }
+}

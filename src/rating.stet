@@ -1,0 +1,42 @@
+// What one pump is rated to deliver, from the cycles in which it ran alone.
+import ./station { DesignFlow }
+import ./trend
+import ./units { Flow }
+
+// The rating is the median of this many cycles, so that one odd cycle doesn't move it.
+const cycles_in_rating = 3
+
+// Older outputs are only there to show the trend.
+const outputs_kept = 24
+
+// A cycle is set aside if its start and its stop disagree by more than this much of the design
+// flow.
+const max_disagreement_percent = 20
+
+// `outputs` has what the pump delivered in its latest cycles, oldest first.
+pub type Rating { pub readonly design: DesignFlow, pub readonly outputs: List<Flow> = [] }
+
+pub fn Rating.new(design: DesignFlow) -> Rating { Rating { design } }
+
+pub fn Rating.is_measured(self) -> Bool { not @outputs.is_empty() }
+
+// The design flow stands in until there's a measurement.
+pub fn Rating.flow(self) -> Flow {
+  if not @is_measured() { return @design }
+  trend.middle_mean(copy @outputs.last_items(cycles_in_rating))
+}
+
+// Returns a cycle's output, or none if the inflow changed too much for it to be trusted. An inflow
+// that changes evenly errs one way at the start and the other way at the stop, so the mean is
+// right.
+pub fn Rating.output_from(self, at_start: Flow, at_stop: Flow) -> Flow? {
+  if (at_start - at_stop).abs() * 100 > @design * max_disagreement_percent { return none }
+
+  // Noise can take a pump that moves nothing below zero.
+  max((at_start + at_stop) / 2, 0)
+}
+
+pub fn Rating.add(edit self, output: Flow) {
+  @outputs.push(output)
+  if @outputs.size > outputs_kept { _ = @outputs.remove(0) }
+}
