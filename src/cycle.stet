@@ -21,14 +21,21 @@ pub fn Spells.add(edit self, running: Running, sample: Sample, settle: Duration)
   }
 }
 
-// Whether pumps have stopped, and a reading like this is the first that can add nothing to the
-// opening of the filling that followed. That's true at most once for each stop.
-pub fn Spells.is_stop_due(self, running: Running, time: Moment) -> Bool {
-  @previous is not none
-    and @current is some(after)
-    and after.is_filling()
-    and not after.is_opening_over
-    and (not running.is_empty() or after.is_past_opening(time))
+// Whether a reading like this is the first that can add nothing to the current spell's opening,
+// which makes it the time to judge the start or stop that began the spell. It's true once for each
+// spell.
+pub fn Spells.is_due(self, running: Running, time: Moment) -> Bool {
+  @current is some(current)
+    and not current.is_opening_over
+    and (current.running != running or current.is_past_opening(time))
+}
+
+// If one pump is on after a filling, returns it and how much the rise slowed when it started.
+pub fn Spells.solo_start(self) -> (Size, Flow)? {
+  (some(before), some(run)) = (@previous, @current) else return none
+  [pump] = run.running else return none
+  if not before.is_filling() { return none }
+  (pump, (try before.recent_rise()) - (try run.opening_rise()))
 }
 
 // The pump that ran between two fillings with no other, if the last three spells were such a cycle.
@@ -40,8 +47,9 @@ pub fn Spells.solo_pump(self) -> Size? {
 
 // Whether more than one pump is known to have run before the filling that's under way.
 pub fn Spells.was_shared(self) -> Bool {
-  (@previous is some(run) and run.running.size > 1)
-    or (@earlier is some(before) and not before.is_filling())
+  (some(run), some(after)) = (@previous, @current) else return false
+  after.is_filling()
+    and (run.running.size > 1 or (@earlier is some(before) and not before.is_filling()))
 }
 
 // How much the rise slowed when the last run began, and how much it quickened when that ended. Each

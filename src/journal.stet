@@ -1,4 +1,5 @@
 // The latest things that the monitor has noticed.
+import ./rating { Health }
 import ./units { Flow }
 
 const entries_kept = 100
@@ -8,6 +9,8 @@ pub type Event =
   | too_brief(pump: Size)  // It ran alone, but the run or a filling was too short to have a rate.
   | unsteady(pump: Size)   // It ran alone, but the inflow changed too much.
   | shared_cycle
+  | flagged(pump: Size, health: Health)
+  | struggled(pump: Size)
 
 pub data Entry { time: Moment, event: Event }
 

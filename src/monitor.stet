@@ -14,7 +14,8 @@ pub type Monitor {
   pub readonly station: Station,
   pub readonly last: Reading? = none,
   pub readonly inflow: Inflow? = none,
-  pub readonly ratings: List<Rating>,  // one for each of the station's pumps
+  pub readonly ratings: List<Rating>,          // one for each of the station's pumps
+  pub readonly struggling: Set<Size> = Set(),  // pumps whose last start alone did little
   pub readonly journal: Journal = Journal.new(),
   spells: Spells = Spells.new(),
 }
@@ -36,7 +37,11 @@ pub fn Monitor.record(edit self, reading: Reading) {
   @last = reading
   if is_spilling { return }
 
-  if @spells.is_stop_due(reading.running, reading.time) { @rate_cycle(reading.time) }
+  if @spells.is_due(reading.running, reading.time) {
+    @check_start(reading.time)
+    @rate_cycle(reading.time)
+  }
+
   sample = Sample { time: reading.time, volume: @station.pit.volume(reading.level) }
   @spells.add(reading.running, sample, @station.settle)
   @update_inflow(reading)
@@ -66,18 +71,28 @@ fn Monitor.update_inflow(edit self, reading: Reading) {
 
 fn Monitor.pumped_by(self, running: Running) -> Flow { running.sum(pump => @ratings[pump].flow()) }
 
-fn Monitor.rate_cycle(edit self, time: Moment) {
-  if @spells.solo_pump() is some(pump) {
-    event = @rate(pump)
-    @journal.add(time, event)
-  } else if @spells.was_shared() {
-    @journal.add(time, :shared_cycle)
+fn Monitor.check_start(edit self, time: Moment) {
+  (pump, step) = @spells.solo_start() else return
+  if @ratings[pump].is_struggling(step) {
+    @struggling.add(pump)
+    @journal.add(time, :struggled(pump))
+  } else {
+    _ = @struggling.swap_remove(pump)
   }
 }
 
-fn Monitor.rate(edit self, pump: Size) -> Event {
-  (at_start, at_stop) = @spells.steps() else return :too_brief(pump)
-  output = @ratings[pump].output_from(at_start, at_stop) else return :unsteady(pump)
-  @ratings[pump].add(output)
-  :rated(pump, output)
+fn Monitor.rate_cycle(edit self, time: Moment) {
+  if @spells.was_shared() { @journal.add(time, :shared_cycle) }
+  pump = @spells.solo_pump() else return
+  (at_start, at_stop) = @spells.steps() else return @journal.add(time, :too_brief(pump))
+  edit rated = @ratings[pump]
+  output = rated.output_from(at_start, at_stop) else return @journal.add(time, :unsteady(pump))
+
+  health_before = rated.health()
+  rated.add(output)
+  @journal.add(time, :rated(pump, output))
+  health = rated.health()
+  if health != health_before and health is :weakening | :weak {
+    @journal.add(time, :flagged(pump, health))
+  }
 }

@@ -163,3 +163,23 @@ test "one odd cycle doesn't move a settled rating, but two do" {
   rig.cycle(a, 32)
   expect ratings_of(rig)[a] == 32_000
 }
+
+test "a pump is reported once as it becomes weak" {
+  var rig = Rig.new()
+  for output in [60, 60, 60, 44, 44] { rig.cycle(a, output) }
+  expect rig.last_event() == :flagged(a, :weak)
+  rig.cycle(a, 44)
+  expect rig.last_event() == :rated(a, 44_000) and rig.monitor.struggling.is_empty()
+}
+
+test "a blocked pump is flagged though it never ends a cycle alone" {
+  var rig = Rig.new()
+  rig.fill(20)
+  rig.run([a], 16, 2m)
+  rig.run([a, b], -64, 3m)
+  rig.fill(20)
+  expect rig.monitor.struggling.keys() == [a] and ratings_of(rig) == [60_000, 80_000]
+
+  rig.cycle(a, 60)
+  expect rig.monitor.struggling.is_empty()
+}

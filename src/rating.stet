@@ -13,8 +13,24 @@ const outputs_kept = 24
 // flow.
 const max_disagreement_percent = 20
 
-// `outputs` has what the pump delivered in its latest cycles, oldest first.
-pub type Rating { pub readonly design: DesignFlow, pub readonly outputs: List<Flow> = [] }
+// A pump is weak below this share of its design flow.
+const weak_percent = 80
+
+// It's weakening below this share of its own first rating, whatever its design flow.
+const weakening_percent = 90
+
+// It's struggling if starting it slowed the rise by less than this share of its design flow.
+const struggling_percent = 50
+
+pub type Health = unrated | good | weakening | weak
+
+// `outputs` has what the pump delivered in its latest cycles, oldest first. `baseline` is the first
+// rating that rested on a full set of cycles.
+pub type Rating {
+  pub readonly design: DesignFlow,
+  pub readonly outputs: List<Flow> = [],
+  baseline: Flow? = none,
+}
 
 pub fn Rating.new(design: DesignFlow) -> Rating { Rating { design } }
 
@@ -39,4 +55,17 @@ pub fn Rating.output_from(self, at_start: Flow, at_stop: Flow) -> Flow? {
 pub fn Rating.add(edit self, output: Flow) {
   @outputs.push(output)
   if @outputs.size > outputs_kept { _ = @outputs.remove(0) }
+  if @baseline is none and @outputs.size >= cycles_in_rating { @baseline = @flow() }
+}
+
+pub fn Rating.health(self) -> Health {
+  if not @is_measured() { return :unrated }
+  if @flow() * 100 < @design * weak_percent { return :weak }
+  if @baseline is some(first) and @flow() * 100 < first * weakening_percent { return :weakening }
+  :good
+}
+
+// A pump that can't keep up never ends a cycle alone, so its rating can't show that it has failed.
+pub fn Rating.is_struggling(self, at_start: Flow) -> Bool {
+  at_start * 100 < @design * struggling_percent
 }
