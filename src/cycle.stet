@@ -7,6 +7,7 @@ pub type Spells {
   pub readonly earlier: Spell? = none,
   pub readonly previous: Spell? = none,
   pub readonly current: Spell? = none,
+  pub readonly inflow_before: Flow? = none,  // at the end of the last filling that has ended
 }
 
 pub fn Spells.new() -> Spells { Spells {} }
@@ -15,6 +16,7 @@ pub fn Spells.add(edit self, running: Running, sample: Sample, settle: Duration)
   if edit @current is some(current) and current.running == running {
     current.add(sample, settle)
   } else {
+    if @current is some(ended) and ended.is_filling() { @inflow_before = ended.recent_rise() }
     @earlier = @previous.take()
     @previous = @current.take()
     @current = Spell.new(running, sample)
@@ -50,6 +52,18 @@ pub fn Spells.was_shared(self) -> Bool {
   (some(run), some(after)) = (@previous, @current) else return false
   after.is_filling()
     and (run.running.size > 1 or (@earlier is some(before) and not before.is_filling()))
+}
+
+// The pumps that were on just before the current spell. That includes any that stopped so shortly
+// before the last one that the flow hadn't settled in between.
+pub fn Spells.last_running(self) -> Running {
+  run = @previous else return []
+  var pumps = copy run.running
+  if run.opening.is_empty() and @earlier is some(before) {
+    for pump in before.running { pumps.push_unique(pump) }
+  }
+
+  pumps.sorted()
 }
 
 // How much the rise slowed when the last run began, and how much it quickened when that ended. Each

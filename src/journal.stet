@@ -1,6 +1,7 @@
 // The latest things that the monitor has noticed.
 import ./rating { Health }
-import ./units { Flow }
+import ./spell { Running }
+import ./units { Flow, Volume }
 
 const entries_kept = 100
 
@@ -11,6 +12,7 @@ pub type Event =
   | shared_cycle
   | flagged(pump: Size, health: Health)
   | struggled(pump: Size)
+  | ran_back(pumps: Running, volume: Volume)
 
 pub data Entry { time: Moment, event: Event }
 

@@ -3,10 +3,11 @@ import ./cycle { Spells }
 import ./inflow { Inflow }
 import ./journal { Event, Journal }
 import ./rating { Rating }
+import ./runback
 import ./spell { Running }
 import ./station { Station }
 import ./trend { Sample }
-import ./units { Flow, Level }
+import ./units { Flow, Level, Volume }
 
 pub data Reading { time: Moment, level: Level, running: Running }
 
@@ -14,8 +15,9 @@ pub type Monitor {
   pub readonly station: Station,
   pub readonly last: Reading? = none,
   pub readonly inflow: Inflow? = none,
-  pub readonly ratings: List<Rating>,          // one for each of the station's pumps
-  pub readonly struggling: Set<Size> = Set(),  // pumps whose last start alone did little
+  pub readonly ratings: List<Rating>,                // one for each of the station's pumps
+  pub readonly struggling: Set<Size> = Set(),        // pumps whose last start alone did little
+  pub readonly runbacks: Map<Size, Volume> = Map(),  // pumps that let water back, and how much
   pub readonly journal: Journal = Journal.new(),
   spells: Spells = Spells.new(),
 }
@@ -40,6 +42,7 @@ pub fn Monitor.record(edit self, reading: Reading) {
   if @spells.is_due(reading.running, reading.time) {
     @check_start(reading.time)
     @rate_cycle(reading.time)
+    @check_stop(reading.time)
   }
 
   sample = Sample { time: reading.time, volume: @station.pit.volume(reading.level) }
@@ -94,5 +97,21 @@ fn Monitor.rate_cycle(edit self, time: Moment) {
   health = rated.health()
   if health != health_before and health is :weakening | :weak {
     @journal.add(time, :flagged(pump, health))
+  }
+}
+
+fn Monitor.check_stop(edit self, time: Moment) {
+  (some(filling), some(inflow_before)) = (@spells.current, @spells.inflow_before) else return
+  if not filling.is_filling() { return }
+
+  pumps = @spells.last_running()
+  match runback.judge(filling, inflow_before, @station.pit) {
+    :ran_back(volume) => {
+      // If several pumps stopped together, the level can't say whose valve it was.
+      if pumps is [pump] { @runbacks[pump] = volume }
+      @journal.add(time, :ran_back(pumps, volume))
+    }
+    :held => for pump in pumps { _ = @runbacks.swap_remove(pump) }
+    :unclear => {}
   }
 }

@@ -106,3 +106,10 @@ pub fn Pit.volume_between(self, low: Level, high: Level) -> Volume {
 
   @volume(high) - @volume(low)
 }
+
+// The highest level at which the pit holds no more than this.
+pub fn Pit.level_of(self, volume: Volume) -> Level {
+  require volume >= 0
+
+  @totals.partition_point(total => total <= volume) - 1
+}

@@ -55,3 +55,9 @@ test "the largest pit fits, and a deeper one is refused" {
   expect Pit.new([largest]).volume(max_level) == 10_000_000_000_000
   expect Pit.new([largest, largest]) fails TooDeep {}
 }
+
+test "a volume leads back to its level" (level: Rise) {
+  pit = Pit.new([:round(Round { height_m: 3, diameter_m: 0.5, top_diameter_m: 4 })])
+  expect pit.level_of(pit.volume(level)) == level
+  expect pit.level_of(pit.volume(level) - 1) == level - 1
+}

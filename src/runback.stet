@@ -1,0 +1,33 @@
+// Water that runs back from the discharge pipe after a stop, as it does past a faulty check valve.
+//
+// It shows as a quick rise that then dies away. So the settled filling is traced back to its first
+// reading, and whatever the inflow doesn't explain ran back.
+import ./pit { Pit }
+import ./spell { Spell }
+import ./trend
+import ./units { Flow, Volume }
+
+// A rise of fewer millimeters than this could be a ripple.
+const ripple = 30
+
+pub type Verdict = ran_back(Volume) | held | unclear
+
+// `inflow_before` is the last inflow that was measured before the pumps started.
+pub fn judge(filling: Spell, inflow_before: Flow, pit: Pit) -> Verdict {
+  inflow = filling.opening_rise() else return :unclear
+  stop = filling.first
+  surplus = trend.middle_mean(filling.opening.map(sample => {
+    sample.volume - stop.volume - volume_in(sample.time - stop.time, inflow)
+  }))
+
+  // An inflow that's easing off also gives a rise that dies away.
+  doubt = volume_in(filling.opening[0].time - stop.time, (inflow - inflow_before).abs())
+  level = pit.level_of(stop.volume)
+  threshold = pit.volume_between(level, min(level + ripple, pit.depth()))
+  if surplus - doubt > threshold { return :ran_back(surplus) }
+  if surplus + doubt <= threshold / 2 { :held } else { :unclear }
+}
+
+fn volume_in(time: Duration, flow: Flow) -> Volume {
+  flow.mul_div(time.ms(), 1000, :half_even) else panic("an opening lasts a few hours at most")
+}

@@ -1,0 +1,68 @@
+import ./rig { Rig, a, b }
+import ./spell { Running }
+
+// The pumps stop, and so many liters run back over 20 seconds, on top of an inflow of 20 L/s.
+fn Rig.stop_with_runback(edit self, liters: Int) {
+  @fill(20, 5s)
+  @fill(20 + liters / 20, 20s)
+  @fill(20)
+}
+
+fn after_run(running: Running) -> Rig {
+  var rig = Rig.new()
+  rig.fill(20)
+  rig.run(running, -40, 3m)
+  rig
+}
+
+test "runback is measured, and blamed on the pump that stopped" {
+  var rig = after_run([a])
+  rig.stop_with_runback(800)
+  expect rig.last_event() == :ran_back([a], 800_000)
+  expect rig.monitor.runbacks == Map.of_pairs([(a, 800_000)])
+}
+
+test "runback isn't counted as inflow, or in the rating" {
+  var rig = after_run([a])
+  rig.stop_with_runback(800)
+  expect rig.monitor.ratings[a].flow() == 60_000 and rig.monitor.inflow?.flow == 20_000
+}
+
+test "a rise of 30 mm is taken for a ripple" {
+  var rig = after_run([a])
+  liters = each(0, 300, 320)
+  rig.stop_with_runback(liters)
+  expect rig.monitor.runbacks.has(a) == (liters > 300)
+}
+
+test "the flag stays until that same pump stops cleanly" {
+  var rig = after_run([a])
+  rig.stop_with_runback(800)
+  rig.cycle(b, 80)
+  expect rig.monitor.runbacks.has(a)
+  rig.cycle(a, 60)
+  expect rig.monitor.runbacks.is_empty()
+}
+
+test "pumps that stop together, or nearly, are named but not flagged" {
+  var rig = after_run([a, b])
+  rig.run([b], -40, each(0s, 10s))
+  rig.stop_with_runback(800)
+  expect rig.last_event() == :ran_back([a, b], 800_000) and rig.monitor.runbacks.is_empty()
+}
+
+test "a pump that carried on alone takes the blame" {
+  var rig = after_run([a, b])
+  rig.run([b], -40, 1m)
+  rig.stop_with_runback(800)
+  expect rig.monitor.runbacks.keys() == [b]
+}
+
+test "rain that eases off just after a stop isn't runback" {
+  var rig = Rig.new()
+  rig.fill(50)
+  rig.run([a], -10, 3m)
+  rig.fill(50, 30s)
+  rig.fill(10)
+  expect rig.monitor.runbacks.is_empty()
+}
