@@ -13,6 +13,9 @@ pub type Event =
   | flagged(pump: Size, health: Health)
   | struggled(pump: Size)
   | ran_back(pumps: Running, volume: Volume)
+  | storm_began
+  | storm_ended
+  | overflowed
 
 pub data Entry { time: Moment, event: Event }
 

@@ -1,5 +1,6 @@
 // All that has been worked out from the readings so far. It uses no clock and no files.
 import ./cycle { Spells }
+import ./forecast { Forecast }
 import ./inflow { Inflow }
 import ./journal { Event, Journal }
 import ./rating { Rating }
@@ -8,6 +9,9 @@ import ./spell { Running }
 import ./station { Station }
 import ./trend { Sample }
 import ./units { Flow, Level, Volume }
+
+// A storm is over once neither the inflow nor the water has been high for this long.
+const calm_after = 10m
 
 pub data Reading { time: Moment, level: Level, running: Running }
 
@@ -20,6 +24,7 @@ pub type Monitor {
   pub readonly runbacks: Map<Size, Volume> = Map(),  // pumps that let water back, and how much
   pub readonly journal: Journal = Journal.new(),
   spells: Spells = Spells.new(),
+  last_stormy: Moment? = none,
 }
 
 pub fn Monitor.new(take station: Station) -> Monitor {
@@ -36,9 +41,24 @@ pub fn Monitor.record(edit self, reading: Reading) {
   // Water that spills isn't seen in the level, so nothing can be deduced while it does.
   is_spilling = reading.level >= @station.overflow
   if is_spilling or not @follows_on(reading.time) { @start_afresh() }
+  if not is_spilling { @deduce(reading) }
+  @update_storm(reading)
+  if is_spilling and not @is_spilling() { @journal.add(reading.time, :overflowed) }
   @last = reading
-  if is_spilling { return }
+}
 
+pub fn Monitor.is_spilling(self) -> Bool { @last is some(last) and last.level >= @station.overflow }
+
+pub fn Monitor.is_storm(self) -> Bool { @last_stormy is not none }
+
+// Counts from the time of the last reading. It's none while there's no estimate of the inflow.
+pub fn Monitor.forecast(self) -> Forecast? {
+  (some(last), some(estimate)) = (@last, @inflow) else return none
+  flows = @ratings.map(pump => pump.flow())
+  Forecast.of(@station.room(last.level), estimate.flow, flows, last.running)
+}
+
+fn Monitor.deduce(edit self, reading: Reading) {
   if @spells.is_due(reading.running, reading.time) {
     @check_start(reading.time)
     @rate_cycle(reading.time)
@@ -73,6 +93,17 @@ fn Monitor.update_inflow(edit self, reading: Reading) {
 }
 
 fn Monitor.pumped_by(self, running: Running) -> Flow { running.sum(pump => @ratings[pump].flow()) }
+
+fn Monitor.update_storm(edit self, reading: Reading) {
+  is_heavy = @inflow is some(estimate) and estimate.flow >= @station.storm_inflow
+  if is_heavy or reading.level >= @station.high_level {
+    if not @is_storm() { @journal.add(reading.time, :storm_began) }
+    @last_stormy = reading.time
+  } else if @last_stormy is some(time) and (reading.time - time).abs() > calm_after {
+    @journal.add(reading.time, :storm_ended)
+    @last_stormy = none
+  }
+}
 
 fn Monitor.check_start(edit self, time: Moment) {
   (pump, step) = @spells.solo_start() else return

@@ -1,0 +1,77 @@
+import ./rig { Rig, a, b }
+
+test "losing a pump means losing the strongest one that's running" {
+  expect Forecast.of(6000, 100, [30, 50, 90], [0, 1]) == Forecast {
+    as_things_stand: :overflow_in(300),
+    with_one_lost: :overflow_in(85),
+    lost: 1,
+    with_every_pump: :holding,
+  }
+}
+
+test "pumps that just keep up are holding, until one is lost" {
+  found = Forecast.of(6000, 60, [30, 30], [0, 1])
+  expect found.as_things_stand == :holding and found.with_one_lost == :overflow_in(200)
+}
+
+test "with every pump off there's none to lose" {
+  found = Forecast.of(6000, 60, [30], [])
+  expect found.lost is none and found.with_one_lost == :overflow_in(100)
+}
+
+test "the pit overflows when the countdown said that it would" {
+  var rig = Rig.new()
+  rig.run([a, b], 20, 5m)
+  expect rig.monitor.forecast()?.as_things_stand == :overflow_in(2200)
+  expect rig.monitor.forecast()?.with_one_lost == :overflow_in(440)
+
+  rig.run([a], 100, 435s)
+  expect not rig.monitor.is_spilling()
+    and rig.monitor.forecast()?.as_things_stand == :overflow_in(5)
+  rig.run([a], 100, 5s)
+  expect rig.monitor.is_spilling() and rig.last_event() == :overflowed
+}
+
+test "a pump that trips shortens the countdown at the very next reading" {
+  var rig = Rig.new()
+  rig.run([a, b], 20, 5m)
+  rig.run([a], 100, 5s)
+  expect rig.monitor.forecast()?.as_things_stand == :overflow_in(435)
+}
+
+test "the worst pump to lose goes by its rating and not its design" {
+  var rig = Rig.new()
+  rig.cycle(b, 50)
+  rig.run([a, b], 20, 2m)
+  expect rig.monitor.forecast()?.lost == a
+}
+
+test "a storm begins with heavy inflow, and ends ten minutes after it" {
+  var rig = Rig.new()
+  rig.run([a], 38, 1m)
+  expect not rig.monitor.is_storm()
+  rig.run([a, b], -40, 1m)
+  expect rig.monitor.is_storm() and rig.last_event() == :storm_began
+
+  // The last heavy estimate is held for the first 50 seconds of this.
+  rig.fill(10, 10m + 50s)
+  expect rig.monitor.is_storm()
+  rig.fill(10, 5s)
+  expect not rig.monitor.is_storm() and rig.last_event() == :storm_ended
+}
+
+test "high water is a storm, even before there's any estimate" {
+  var rig = Rig.new()
+  rig.liters = 80_000
+  rig.fill(0, 5s)
+  expect rig.monitor.is_storm() and rig.monitor.forecast() is none
+}
+
+test "a storm with a time far in the future doesn't last until then" {
+  var rig = Rig.new()
+  (rig.time, rig.liters) = (Moment.from_seconds(9_000_000_000), 80_000)
+  rig.fill(0, 5s)
+  (rig.time, rig.liters) = (Moment.epoch(), 10_000)
+  rig.fill(0, 5s)
+  expect not rig.monitor.is_storm()
+}
