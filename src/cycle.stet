@@ -32,12 +32,16 @@ pub fn Spells.is_due(self, running: Running, time: Moment) -> Bool {
     and (current.running != running or current.is_past_opening(time))
 }
 
-// If one pump is on after a filling, returns it and how much the rise slowed when it started.
-pub fn Spells.solo_start(self) -> (Size, Flow)? {
+// `step` is how much the rise slowed when the pump started, and `drift` how much it then quickened.
+pub data Start { pump: Size, step: Flow, drift: Flow }
+
+// The start of the current spell, if that's one pump running after a filling.
+pub fn Spells.solo_start(self) -> Start? {
   (some(before), some(run)) = (@previous, @current) else return none
   [pump] = run.running else return none
   if not before.is_filling() { return none }
-  (pump, (try before.recent_rise()) - (try run.opening_rise()))
+  step = (try before.recent_rise()) - (try run.opening_rise())
+  Start { pump, step, drift: try run.opening_drift() }
 }
 
 // The pump that ran between two fillings with no other, if the last three spells were such a cycle.

@@ -1,5 +1,5 @@
 // All that has been worked out from the readings so far. It uses no clock and no files.
-import ./cycle { Spells }
+import ./cycle { Spells, Start }
 import ./forecast { Forecast }
 import ./inflow { Inflow }
 import ./journal { Event, Journal }
@@ -106,8 +106,9 @@ fn Monitor.update_storm(edit self, reading: Reading) {
 }
 
 fn Monitor.check_start(edit self, time: Moment) {
-  (pump, step) = @spells.solo_start() else return
-  if @ratings[pump].is_struggling(step) {
+  Start { pump, step, drift } = @spells.solo_start() else return
+  is_struggling = @ratings[pump].is_struggling(step, drift) else return
+  if is_struggling {
     @struggling.add(pump)
     @journal.add(time, :struggled(pump))
   } else {

@@ -22,6 +22,9 @@ const weakening_percent = 90
 // It's struggling if starting it slowed the rise by less than this share of its design flow.
 const struggling_percent = 50
 
+// A start says nothing if the rise then drifts by more than this share, as when a storm sets in.
+const max_drift_percent = 5
+
 pub type Health = unrated | good | weakening | weak
 
 // `outputs` has what the pump delivered in its latest cycles, oldest first. `baseline` is the first
@@ -66,6 +69,8 @@ pub fn Rating.health(self) -> Health {
 }
 
 // A pump that can't keep up never ends a cycle alone, so its rating can't show that it has failed.
-pub fn Rating.is_struggling(self, at_start: Flow) -> Bool {
-  at_start * 100 < @design * struggling_percent
+// Returns none if the start doesn't tell.
+pub fn Rating.is_struggling(self, step: Flow, drift: Flow) -> Bool? {
+  if drift.abs() * 100 > @design * max_drift_percent { return none }
+  step * 100 < @design * struggling_percent
 }

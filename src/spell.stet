@@ -45,4 +45,11 @@ pub fn Spell.add(edit self, sample: Sample, settle: Duration) {
 
 pub fn Spell.opening_rise(self) -> Flow? { trend.rise(@opening) }
 
+// How much faster the rise was in the opening's second half than in its first.
+pub fn Spell.opening_drift(self) -> Flow? {
+  if @opening.is_empty() { return none }
+  middle = @opening.size / 2
+  (try trend.rise(@opening[middle..])) - (try trend.rise(@opening[..middle + 1]))
+}
+
 pub fn Spell.recent_rise(self) -> Flow? { trend.rise(@recent) }

@@ -1,0 +1,87 @@
+// The monitor sees only the simulation's noisy readings, and has to find the flows behind them.
+import ./monitor { Monitor }
+
+type Worn = Int where 55 <= it <= 100
+type Position = Int where 0 <= it <= 2
+
+data Trial { plant: Simulation, monitor: Monitor }
+
+fn Trial.new(seed: u16) -> Trial {
+  plant = Simulation.new(Station.sample(), Moment.from_seconds(Int(seed)), u64(seed))
+  Trial { plant, monitor: Monitor.new(Station.sample()) }
+}
+
+fn Trial.step(edit self) { @monitor.record(@plant.next_reading()) }
+
+fn Trial.run(edit self, length: Duration) {
+  for _ in 0..length / reading_interval { @step() }
+}
+
+fn is_within(percent: Int, found: Int, truth: Int) -> Bool {
+  (found - truth).abs() * 100 <= truth * percent
+}
+
+test "each pump's real output is found" (seed: u16, strengths: [Worn; 3]) {
+  var trial = Trial.new(seed)
+  for pump, strength in strengths { trial.plant.machines[pump].strength = strength }
+  trial.run(150m)
+  for pump, rating in trial.monitor.ratings {
+    expect rating.is_measured() and is_within(2, rating.flow(), trial.plant.output(pump))
+    if strengths[pump] < 78 { expect rating.health() == :weak }
+    if strengths[pump] > 82 { expect rating.health() == :good }
+  }
+}
+
+test "a bad valve is found, and no other" (seed: u16, pump: Position) {
+  var trial = Trial.new(seed)
+  trial.plant.machines[pump].has_bad_valve = true
+  trial.run(1h)
+  expect trial.monitor.runbacks.keys() == [pump]
+
+  // Up to five seconds of it can run back before the first reading after the stop.
+  expect trial.monitor.runbacks.all((_, volume) => 600_000 < volume < pipe_volume * 105 / 100)
+  expect is_within(3, trial.monitor.ratings[pump].flow(), trial.plant.output(pump))
+}
+
+test "a sound station is never flagged, even through a storm" (seed: u16, delay: u8) {
+  var trial = Trial.new(seed)
+  trial.run(40m + reading_interval * Int(delay))
+  trial.plant.start_storm()
+  trial.run(90m)
+  events = trial.monitor.journal.entries.map(entry => entry.event)
+  expect events.has(:storm_began) and events.has(:storm_ended)
+  expect not events.any(event => event is :flagged(_, _) | :struggled(_) | :ran_back(_, _))
+}
+
+test "a storm that sets in as a pump starts isn't taken for a blockage" {
+  var trial = Trial.new(0)
+  trial.run(1h)
+  trial.plant.start_storm()
+  trial.run(10m)
+  expect trial.monitor.struggling.is_empty()
+}
+
+test "the inflow is followed through a storm, with a worn pump" {
+  var trial = Trial.new(1)
+  trial.plant.machines[1].strength = 70
+  trial.run(2h)
+  trial.plant.start_storm()
+  trial.run(20m)
+  expect trial.monitor.inflow is some(found)
+    and found.basis == :from_ratings
+    and is_within(2, found.flow, trial.plant.inflow())
+}
+
+test "the countdown with one pump lost comes true when that pump trips" (seed: u16) {
+  var trial = Trial.new(seed)
+  trial.run(1h)
+  trial.plant.start_storm()
+  trial.run(19m)
+  found = trial.monitor.forecast() else panic("there's no forecast")
+  :overflow_in(promised) = found.with_one_lost else panic("it's said to be holding")
+
+  trial.plant.machines[found.lost else panic("no pump is on")].is_tripped = true
+  tripped = trial.plant.time
+  while not trial.monitor.is_spilling() { trial.step() }
+  expect is_within(5, (trial.plant.time - tripped).seconds(), promised)
+}
