@@ -49,6 +49,10 @@ pub fn Monitor.record(edit self, reading: Reading) {
 
 pub fn Monitor.is_spilling(self) -> Bool { @last is some(last) and last.level >= @station.overflow }
 
+pub fn Monitor.is_current(self, now: Moment) -> Bool {
+  @last is some(last) and (now - last.time).abs() <= @station.max_gap
+}
+
 pub fn Monitor.is_storm(self) -> Bool { @last_stormy is not none }
 
 // Counts from the time of the last reading. It's none while there's no estimate of the inflow.

@@ -86,3 +86,7 @@ pub fn Station.room(self, level: Level) -> Volume {
 
   if level >= @overflow { 0 } else { @pit.volume_between(level, @overflow) }
 }
+
+pub fn Station.names(self, pumps: [Size]) -> Text {
+  pumps.map(pump => @pumps[pump].name).join(", ")
+}

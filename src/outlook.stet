@@ -1,0 +1,108 @@
+// The panels that say how much water is coming in, and when the pit will overflow.
+import extra/term_ui as ui
+import extra/tui { Run }
+import ./forecast { Countdown }
+import ./inflow { Inflow }
+import ./monitor { Monitor, Reading }
+import ./palette { caution, danger, good, muted, plain, strong }
+import ./spell { Running }
+import ./units { duration_text, flow_text, volume_text }
+
+// A countdown under this is shown as a danger.
+const soon = 30m
+
+// Two lines that say what an estimate rests on. They're short enough for the narrowest screen.
+pub fn basis_note(estimate: Inflow, running: Running) -> (Str, Str) {
+  claim (estimate.basis is :from_ratings or not running.is_empty())
+    == result.1.contains("earlier pump ratings")
+
+  match estimate.basis {
+    :from_ratings =>
+      ("It can't be measured separately just now,", "so it rests on earlier pump ratings.")
+    :measured if running.is_empty() =>
+      ("Measured from the rise of the water,", "with every pump off.")
+    :measured =>
+      ("Measured before the start. While pumps run,", "it rests on earlier pump ratings.")
+  }
+}
+
+pub fn inflow_panel(monitor: Monitor) {
+  ui.panel("Inflow", height: :fixed(5), () => {
+    (some(last), some(estimate)) = (monitor.last, monitor.inflow) else {
+      ui.label("Not known", style: strong)
+      ui.text(
+        if monitor.is_spilling() {
+          "The water that spills can't be seen in the level."
+        } else {
+          "Waiting for a run of steady readings."
+        }
+      )
+      return
+    }
+
+    figure: List<Run> = [
+      Run { text: "{flow_text(estimate.flow)} L/s", style: strong },
+      Run { text: estimate_remark(monitor, estimate, last), style: muted },
+    ]
+
+    ui.styled_text(figure, wraps: false)
+    (first, second) = basis_note(estimate, last.running)
+    style = if estimate.basis is :measured and last.running.is_empty() { good } else { caution }
+    ui.label(first, style: style)
+    ui.label(second, style: style)
+  })
+}
+
+fn estimate_remark(monitor: Monitor, estimate: Inflow, last: Reading) -> Text {
+  if estimate.time < last.time {
+    return "  held for {duration_text(last.time - estimate.time)}"
+  }
+
+  unrated = last.running.filter(pump => not monitor.ratings[pump].is_measured())
+  if unrated.is_empty() { "" } else { "  design flow used for {monitor.station.names(unrated)}" }
+}
+
+pub fn overflow_panel(monitor: Monitor, now: Moment) {
+  is_storm = monitor.is_storm()
+  title = if is_storm { "STORM: time to overflow" } else { "Overflow" }
+  ui.panel(title, height: :fixed(5), border_style: if is_storm { danger } else { plain }, () => {
+    last = monitor.last else return
+    if monitor.is_spilling() { return ui.label("OVERFLOWING", style: danger) }
+    room = "Room for {volume_text(monitor.station.room(last.level))} more."
+    if not is_storm { return ui.text("No storm. {room}") }
+    found = monitor.forecast() else return ui.text("No countdown until the inflow is known. {room}")
+
+    // A reading that's stamped in the future mustn't add time.
+    age = max(now - last.time, 0s)
+    is_current = monitor.is_current(now)
+    lost = if found.lost is some(pump) { monitor.station.pumps[pump].name } else { "none is on" }
+    countdown_row("As things stand", found.as_things_stand, age, is_current)
+    countdown_row("With one pump lost ({lost})", found.with_one_lost, age, is_current)
+    countdown_row("With every pump on", found.with_every_pump, age, is_current)
+  })
+}
+
+// The countdown keeps going between readings, and after they've stopped.
+fn countdown_row(title: Str, countdown: Countdown, age: Duration, is_current: Bool) {
+  shown = match countdown {
+    :holding if is_current => Run { text: "holding", style: good }
+    :holding => Run { text: "not known", style: caution }
+    :overflow_in(seconds) => {
+      left = Duration.from_seconds(seconds) - age
+      text = if left < 1s {
+        "due now"
+      } else if left > 24h {
+        "over a day"
+      } else {
+        duration_text(left)
+      }
+
+      Run { text, style: if left < soon { danger } else { caution } }
+    }
+  }
+
+  ui.row(() => {
+    ui.label(title, width: :fill)
+    ui.label(shown.text, style: shown.style, align: :right, width: :fixed(11))
+  })
+}

@@ -1,0 +1,89 @@
+import ./rig { Rig, a, b }
+import ./simulation { Simulation }
+import ./station { Station }
+
+fn render(edit session: ui.Session, edit state: App) -> Text {
+  session.render((edit provider) => with ui.View = edit provider { show(edit state) }).text()
+}
+
+// The screen for a rig, this long after its last reading.
+fn screen_of(rig: Rig, age: Duration = 0s, size: (Int, Int) = (80, 24)) -> Text {
+  plant = Simulation.new(Station.sample(), rig.time, 0)
+  var state = App { monitor: rig.monitor, plant, now: rig.time + age }
+  var session = ui.Session.new(size)
+  render(edit session, edit state)
+}
+
+// Whether one line has all of these.
+fn has_line(screen: Str, parts: [Str]) -> Bool {
+  screen.lines().any(line => parts.all(part => line.contains(part)))
+}
+
+fn rig_in_storm() -> Rig {
+  var rig = Rig.new()
+  rig.run([a, b], 20, 5m)
+  rig
+}
+
+test "the screen says what the inflow rests on at each stage of a cycle" {
+  var rig = Rig.new()
+  expect screen_of(rig).contains("NO READINGS YET") and screen_of(rig).contains("Not known")
+  rig.fill(12)
+  expect screen_of(rig).contains("12.0 L/s") and screen_of(rig).contains("with every pump off")
+  expect not screen_of(rig).contains("earlier pump ratings")
+
+  rig.run([a], -40, 10s)
+  expect has_line(screen_of(rig), ["12.0 L/s", "held for 10s"])
+  expect screen_of(rig).contains("earlier pump ratings")
+  rig.run([a], -40, 2m)
+  expect has_line(screen_of(rig), ["20.0 L/s", "design flow used for A"])
+  expect screen_of(rig).contains("so it rests on earlier pump ratings")
+
+  rig.fill(12, 10s)
+  expect screen_of(rig).contains("20.0 L/s") and screen_of(rig).contains("earlier pump ratings")
+  rig.fill(12, 1m)
+  expect not screen_of(rig).contains("earlier pump ratings")
+}
+
+test "no size of window shows the inflow without its basis" (columns: u8, rows: u8) {
+  screen = screen_of(rig_in_storm(), 1h, (Int(columns), Int(rows)))
+  expect screen.contains("160.0") == screen.contains("rests on earlier pump ratings")
+  expect screen.contains("160.0") == (columns >= 52 and rows >= 16)
+}
+
+test "there's no countdown in dry weather" {
+  var rig = Rig.new()
+  rig.fill(10, 100s)
+  expect screen_of(rig).contains("No storm. Room for 49.0 m³ more.")
+}
+
+test "a storm has its countdowns, which run on between readings" {
+  screen = screen_of(rig_in_storm(), 3s)
+  expect has_line(screen, ["As things stand", "36m 37s"])
+  expect has_line(screen, ["With one pump lost (B)", "7m 17s"])
+}
+
+test "old readings are called old, and their countdowns run out" {
+  expect not screen_of(rig_in_storm(), 2m).contains("NOT CURRENT")
+  screen = screen_of(rig_in_storm(), 10m)
+  expect screen.contains("NOT CURRENT: the last reading is 10m 00s old")
+  expect has_line(screen, ["As things stand", "26m 40s"]) and has_line(screen, ["lost", "due now"])
+}
+
+test "old readings don't show that the pumps are holding" {
+  var rig = Rig.new()
+  rig.run([a, b], -10, 5m)
+  expect has_line(screen_of(rig), ["As things stand", "holding"])
+  expect has_line(screen_of(rig, 3m), ["As things stand", "not known"])
+}
+
+test "readings from the future add no time" {
+  screen = screen_of(rig_in_storm(), -2h)
+  expect screen.contains("readings are 2h 00m ahead") and screen.contains("36m 40s")
+}
+
+test "an overflow is announced" {
+  var rig = Rig.new()
+  rig.run([a, b], 200, 5m)
+  expect screen_of(rig).contains("OVERFLOWING") and screen_of(rig).contains("can't be seen")
+}
