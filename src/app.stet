@@ -7,7 +7,7 @@ import ./station { Station }
 const demo_head_start = 4h
 const demo_speed = 30
 
-pub data App { monitor: Monitor, plant: Simulation, now: Moment }
+pub data App { monitor: Monitor, plant: Simulation, now: Moment, selected: Size = 0 }
 
 pub fn App.demo(now: Moment) -> App {
   start = now.round_down(reading_interval) - demo_head_start

@@ -53,6 +53,12 @@ pub fn Monitor.is_current(self, now: Moment) -> Bool {
   @last is some(last) and (now - last.time).abs() <= @station.max_gap
 }
 
+pub fn Monitor.is_on(self, pump: Size) -> Bool { @last is some(last) and last.running.has(pump) }
+
+pub fn Monitor.is_flagged(self, pump: Size) -> Bool {
+  @ratings[pump].health() is :weakening | :weak or @struggling.has(pump) or @runbacks.has(pump)
+}
+
 pub fn Monitor.is_storm(self) -> Bool { @last_stormy is not none }
 
 // Counts from the time of the last reading. It's none while there's no estimate of the inflow.

@@ -45,6 +45,9 @@ pub fn Rating.flow(self) -> Flow {
   trend.middle_mean(copy @outputs.last_items(cycles_in_rating))
 }
 
+// The rating as a share of the design flow.
+pub fn Rating.percent(self) -> Int { (@flow() * 100 + @design / 2) / @design }
+
 // Returns a cycle's output, or none if the inflow changed too much for it to be trusted. An inflow
 // that changes evenly errs one way at the start and the other way at the stop, so the mean is
 // right.

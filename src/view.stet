@@ -2,6 +2,7 @@
 import time
 import extra/term_ui as ui
 import ./app { App }
+import ./findings
 import ./monitor { Monitor }
 import ./outlook
 import ./palette { danger, strong }
@@ -11,7 +12,7 @@ pub const tick = 100ms
 
 // Any smaller, and a figure could be shown without what it rests on.
 const min_columns = 52
-const min_rows = 16
+const min_rows = 18
 
 pub fn show(edit app: App) {
   if ui.every("tick", tick) { app.tick(tick) }
@@ -26,7 +27,8 @@ pub fn show(edit app: App) {
     silence_warning(app.monitor, app.now)
     outlook.inflow_panel(app.monitor)
     outlook.overflow_panel(app.monitor, app.now)
-    ui.spacer()
+    app.selected = findings.pumps_panel(app.monitor, app.selected, max(rows - 17, 5))
+    if rows >= 21 { findings.journal_panel(app.monitor, app.now) } else { ui.spacer() }
     ui.key_help()
   })
 }

@@ -48,7 +48,7 @@ test "the screen says what the inflow rests on at each stage of a cycle" {
 test "no size of window shows the inflow without its basis" (columns: u8, rows: u8) {
   screen = screen_of(rig_in_storm(), 1h, (Int(columns), Int(rows)))
   expect screen.contains("160.0") == screen.contains("rests on earlier pump ratings")
-  expect screen.contains("160.0") == (columns >= 52 and rows >= 16)
+  expect screen.contains("160.0") == (columns >= 52 and rows >= 18)
 }
 
 test "there's no countdown in dry weather" {
@@ -86,4 +86,31 @@ test "an overflow is announced" {
   var rig = Rig.new()
   rig.run([a, b], 200, 5m)
   expect screen_of(rig).contains("OVERFLOWING") and screen_of(rig).contains("can't be seen")
+}
+
+test "a pump shows no figure until it has been rated" {
+  var rig = Rig.new()
+  rig.cycle(a, 57)
+  rig.run([b], -60, 5s)
+  expect has_line(screen_of(rig), ["A ", "off", "57.0  95", "good"])
+  expect has_line(screen_of(rig), ["B ", "ON", "-   -", "not rated"])
+  expect screen_of(rig).contains("A ran alone and moved 57.0 L/s")
+}
+
+test "a pump that loses strength is flagged on the screen" {
+  var rig = Rig.new()
+  for output in [60, 60, 60, 52, 52] { rig.cycle(a, output) }
+  expect has_line(screen_of(rig), ["A ", "WEAKENING"]) and screen_of(rig).contains("A is weakening")
+  for output in [44, 44] { rig.cycle(a, output) }
+  expect has_line(screen_of(rig), ["A ", "WEAK "]) and screen_of(rig).contains("1 flagged")
+}
+
+test "runback and a struggling start are shown together" {
+  var rig = Rig.new()
+  rig.fill(20)
+  rig.run([b], 10, 3m)
+  rig.fill(60, 25s)
+  rig.fill(20)
+  expect has_line(screen_of(rig), ["B ", "STRUGGLING, RUNBACK"])
+  expect screen_of(rig).contains("800 L ran back after B stopped")
 }
