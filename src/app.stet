@@ -1,23 +1,32 @@
 // The state of the interface: the monitor, where its readings come from, and the time on screen.
 import ./monitor { Monitor }
+import ./pace { Pace }
 import ./simulation { Simulation, reading_interval }
 import ./station { Station }
 
-// The demo opens this far in, so that there's something to see.
+// The demo opens this far in, by when one pump has worn and another's valve has failed.
 const demo_head_start = 4h
-const demo_speed = 30
 
-pub data App { monitor: Monitor, plant: Simulation, now: Moment, selected: Size = 0 }
+pub data App {
+  monitor: Monitor,
+  plant: Simulation,
+  now: Moment,
+  pace: Pace = Pace.new(),
+  selected: Size = 0,
+}
 
 pub fn App.demo(now: Moment) -> App {
   start = now.round_down(reading_interval) - demo_head_start
   plant = Simulation.new(Station.sample(), start, 1)
   var app = App { monitor: Monitor.new(Station.sample()), plant, now: start }
-  app.advance(demo_head_start)
+  app.advance(demo_head_start / 2)
+  app.plant.machines[1].strength = 85
+  app.plant.machines[2].has_bad_valve = true
+  app.advance(demo_head_start / 2)
   app
 }
 
-pub fn App.tick(edit self, elapsed: Duration) { @advance(elapsed * demo_speed) }
+pub fn App.tick(edit self, elapsed: Duration) { @advance(@pace.scale(elapsed)) }
 
 fn App.advance(edit self, time: Duration) {
   @now += time

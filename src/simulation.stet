@@ -29,6 +29,11 @@ pub data Machine {
   draining: Volume = 0,
 }
 
+// Takes away some strength, until there's too little left and the pump is renewed.
+pub fn Machine.wear(edit self) {
+  @strength = if @strength > 25 { @strength - 15 } else { 100 }
+}
+
 pub type Simulation {
   station: Station,
   pub readonly time: Moment,
@@ -54,7 +59,11 @@ fn start_level(station: Station, running: Size) -> Int {
 
 // This does nothing if it's still raining.
 pub fn Simulation.start_storm(edit self) {
-  if @rain() == 0.0 { @storm_began = @time }
+  if not @is_raining() { @storm_began = @time }
+}
+
+pub fn Simulation.is_raining(self) -> Bool {
+  @storm_began is some(began) and @time - began < storm_rise + storm_hold + storm_fall
 }
 
 // From 0 in dry weather to 1 at the storm's peak.

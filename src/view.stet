@@ -5,18 +5,22 @@ import ./app { App }
 import ./findings
 import ./monitor { Monitor }
 import ./outlook
-import ./palette { danger, strong }
-import ./units { clock_text, duration_text }
+import ./pace { Pace }
+import ./palette { danger, muted, strong }
+import ./simulation { Simulation }
+import ./units { clock_text, duration_text, flow_text }
 
 pub const tick = 100ms
 
 // Any smaller, and a figure could be shown without what it rests on.
 const min_columns = 52
-const min_rows = 18
+const min_rows = 19
 
 pub fn show(edit app: App) {
   if ui.every("tick", tick) { app.tick(tick) }
   if ui.is_pressed(:char('q'), help: "quit") { ui.quit() }
+  pace_keys(edit app.pace)
+  demo_keys(edit app.plant, app.selected)
 
   ui.with_size((columns, rows) => {
     if columns < min_columns or rows < min_rows {
@@ -27,16 +31,43 @@ pub fn show(edit app: App) {
     silence_warning(app.monitor, app.now)
     outlook.inflow_panel(app.monitor)
     outlook.overflow_panel(app.monitor, app.now)
-    app.selected = findings.pumps_panel(app.monitor, app.selected, max(rows - 17, 5))
-    if rows >= 21 { findings.journal_panel(app.monitor, app.now) } else { ui.spacer() }
+    app.selected = findings.pumps_panel(app.monitor, app.selected, max(rows - 18, 5))
+    if rows >= 22 { findings.journal_panel(app.monitor, app.now) } else { ui.spacer() }
+    demo_truth(app.plant, app.selected, app.monitor.station.pumps[app.selected].name)
     ui.key_help()
   })
+}
+
+fn pace_keys(edit pace: Pace) {
+  if ui.is_pressed(:char(' '), help: "pause") { pace.is_paused = not pace.is_paused }
+  if ui.is_pressed(:char('+'), help: "faster") or ui.is_pressed(:char('=')) { pace.faster() }
+  if ui.is_pressed(:char('-'), help: "slower") { pace.slower() }
+}
+
+fn demo_keys(edit plant: Simulation, selected: Size) {
+  if ui.is_pressed(:char('s'), help: "storm") { plant.start_storm() }
+  edit machine = plant.machines[selected]
+  if ui.is_pressed(:char('w'), help: "wear") { machine.wear() }
+  if ui.is_pressed(:char('v'), help: "valve") { machine.has_bad_valve = not machine.has_bad_valve }
+  if ui.is_pressed(:char('t'), help: "trip") { machine.is_tripped = not machine.is_tripped }
+}
+
+// What the monitor isn't told, so that its deductions can be compared with the truth.
+fn demo_truth(plant: Simulation, selected: Size, name: Str) {
+  machine = plant.machines[selected]
+  var truth = "Really: inflow {flow_text(plant.inflow())}"
+  if plant.is_raining() { truth.add(" (rain)") }
+  truth.add(", ↕ {name} moves {flow_text(plant.output(selected))} L/s")
+  if machine.has_bad_valve { truth.add(", bad valve") }
+  if machine.is_tripped { truth.add(", tripped") }
+  ui.label(truth, style: muted)
 }
 
 fn header(app: App) {
   ui.row(gap: 2, padding: (1, 0), () => {
     ui.label(app.monitor.station.name, style: strong, width: :fill)
     ui.label("{time.date(app.now)} {clock_text(app.now)} UTC")
+    ui.label("DEMO {app.pace.label()}", style: strong)
   })
 }
 

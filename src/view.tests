@@ -48,7 +48,7 @@ test "the screen says what the inflow rests on at each stage of a cycle" {
 test "no size of window shows the inflow without its basis" (columns: u8, rows: u8) {
   screen = screen_of(rig_in_storm(), 1h, (Int(columns), Int(rows)))
   expect screen.contains("160.0") == screen.contains("rests on earlier pump ratings")
-  expect screen.contains("160.0") == (columns >= 52 and rows >= 18)
+  expect screen.contains("160.0") == (columns >= 52 and rows >= 19)
 }
 
 test "there's no countdown in dry weather" {
@@ -113,4 +113,62 @@ test "runback and a struggling start are shown together" {
   rig.fill(20)
   expect has_line(screen_of(rig), ["B ", "STRUGGLING, RUNBACK"])
   expect screen_of(rig).contains("800 L ran back after B stopped")
+}
+
+data Demo { state: App, session: ui.Session }
+
+fn Demo.new() -> Demo {
+  Demo { state: App.demo(Moment.from_seconds(1_800_000_000)), session: ui.Session.new((80, 24)) }
+}
+
+// Types the keys, lets some real time pass, and returns the screen.
+fn Demo.press(edit self, keys: Str, wait: Duration = 0s) -> Text {
+  @session.send_keys(keys)
+  var screen = render(edit @session, edit @state)
+  for _ in 0..wait / tick {
+    @session.advance(tick)
+    screen = render(edit @session, edit @state)
+  }
+
+  screen
+}
+
+test "the demo opens with a worn pump and a bad valve already found" {
+  var demo = Demo.new()
+  screen = demo.press("")
+  expect has_line(screen, ["P2", "WEAKENING"]) and has_line(screen, ["P3", "good, RUNBACK"])
+}
+
+test "the demo can be paused and sped up" {
+  var demo = Demo.new()
+  expect demo.press("", 1s).contains("08:00:30 UTC  DEMO 30×")
+  expect demo.press(" ", 1s).contains("08:00:30 UTC  DEMO paused")
+  expect demo.press(" +", 1s).contains("08:02:10 UTC  DEMO 100×")
+}
+
+test "wear and a repair are found in the cycles that follow" {
+  var demo = Demo.new()
+  expect demo.press("ww").contains("P1 moves 42.0 L/s")
+  screen = demo.press("\x1b[B\x1b[Bv++++", 2s)
+  expect has_line(screen, ["P1", "WEAK "]) and not screen.contains("RUNBACK")
+}
+
+test "the demo's storm overflows only if a pump trips" {
+  var demo = Demo.new()
+  keys = each("s++", "st++")
+  expect demo.press(keys, 3s).contains("STORM")
+  _ = demo.press("", 9s)
+  overflowed = demo.state.monitor.journal.entries.any(entry => entry.event is :overflowed)
+  expect overflowed == keys.contains("t")
+}
+
+test "no keys or clicks lose the selected pump" (choices: [u8; 12]) {
+  var demo = Demo.new()
+  _ = demo.press("")
+  for choice in choices {
+    events = demo.session.active_events()
+    demo.session.send_event(events[choice % events.size])
+    _ = demo.press("", tick)
+    expect demo.state.selected < 3
+  }
 }
