@@ -13,6 +13,7 @@ pub data App {
   now: Moment,
   pace: Pace = Pace.new(),
   selected: Size = 0,
+  beat: Int = 0,  // moves the picture along
 }
 
 pub fn App.demo(now: Moment) -> App {
@@ -26,7 +27,12 @@ pub fn App.demo(now: Moment) -> App {
   app
 }
 
-pub fn App.tick(edit self, elapsed: Duration) { @advance(@pace.scale(elapsed)) }
+pub fn App.tick(edit self, elapsed: Duration) {
+  @advance(@pace.scale(elapsed))
+
+  // A picture that moves would pass for the present.
+  if not @pace.is_paused and @monitor.is_current(@now) { @beat += 1 }
+}
 
 fn App.advance(edit self, time: Duration) {
   @now += time

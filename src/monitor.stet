@@ -55,6 +55,14 @@ pub fn Monitor.is_current(self, now: Moment) -> Bool {
 
 pub fn Monitor.is_on(self, pump: Size) -> Bool { @last is some(last) and last.running.has(pump) }
 
+// Whether the flow is still settling after this pump was among the last to stop.
+pub fn Monitor.has_just_stopped(self, pump: Size) -> Bool {
+  @spells.current is some(current)
+    and current.is_filling()
+    and current.opening.is_empty()
+    and @spells.last_running().has(pump)
+}
+
 pub fn Monitor.is_flagged(self, pump: Size) -> Bool {
   @ratings[pump].health() is :weakening | :weak or @struggling.has(pump) or @runbacks.has(pump)
 }

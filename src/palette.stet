@@ -7,3 +7,4 @@ pub const muted = Style { dim: true }
 pub const good = Style { color: :green }
 pub const caution = Style { color: :yellow }
 pub const danger = Style { color: :red, bold: true }
+pub const water = Style { color: :blue }

@@ -7,14 +7,17 @@ import ./monitor { Monitor }
 import ./outlook
 import ./pace { Pace }
 import ./palette { danger, muted, strong }
+import ./picture
 import ./simulation { Simulation }
-import ./units { clock_text, duration_text, flow_text }
+import ./units { clock_text, duration_text, flow_text, level_text, volume_text }
 
 pub const tick = 100ms
 
 // Any smaller, and a figure could be shown without what it rests on.
 const min_columns = 52
 const min_rows = 19
+
+const min_picture_columns = 24
 
 pub fn show(edit app: App) {
   if ui.every("tick", tick) { app.tick(tick) }
@@ -29,13 +32,42 @@ pub fn show(edit app: App) {
 
     header(app)
     silence_warning(app.monitor, app.now)
-    outlook.inflow_panel(app.monitor)
-    outlook.overflow_panel(app.monitor, app.now)
-    app.selected = findings.pumps_panel(app.monitor, app.selected, max(rows - 18, 5))
-    if rows >= 22 { findings.journal_panel(app.monitor, app.now) } else { ui.spacer() }
+    ui.row(height: :fill, children: () => {
+      if columns >= min_columns + min_picture_columns {
+        ui.column(width: :fixed(min(columns - min_columns, columns * 2 / 5)), children: () => {
+          pit_panel(app.monitor, app.beat)
+        })
+      }
+
+      ui.column(width: :fill, children: () => figures(edit app, rows))
+    })
+
     demo_truth(app.plant, app.selected, app.monitor.station.pumps[app.selected].name)
     ui.key_help()
   })
+}
+
+fn figures(edit app: App, rows: Size) {
+  outlook.inflow_panel(app.monitor)
+  outlook.overflow_panel(app.monitor, app.now)
+  app.selected = findings.pumps_panel(app.monitor, app.selected, max(rows - 18, 5))
+  if rows >= 22 { findings.journal_panel(app.monitor, app.now) }
+}
+
+fn pit_panel(monitor: Monitor, beat: Int) {
+  var title = "Pit"
+  if monitor.last is some(last) {
+    title.add(" {level_text(last.level)}")
+    if not monitor.is_spilling() {
+      title.add(", {volume_text(monitor.station.pit.volume(last.level))}")
+    }
+  }
+
+  ui.panel(
+    title,
+    height: :fill,
+    () => ui.canvas((edit frame) => picture.draw(edit frame, monitor, beat)),
+  )
 }
 
 fn pace_keys(edit pace: Pace) {
