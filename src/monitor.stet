@@ -1,4 +1,5 @@
 // All that has been worked out from the readings so far. It uses no clock and no files.
+import ./chart { Chart }
 import ./cycle { Spells, Start }
 import ./forecast { Forecast }
 import ./inflow { Inflow }
@@ -23,6 +24,7 @@ pub type Monitor {
   pub readonly struggling: Set<Size> = Set(),        // pumps whose last start alone did little
   pub readonly runbacks: Map<Size, Volume> = Map(),  // pumps that let water back, and how much
   pub readonly journal: Journal = Journal.new(),
+  pub readonly chart: Chart = Chart.new(),
   spells: Spells = Spells.new(),
   last_stormy: Moment? = none,
 }
@@ -44,6 +46,7 @@ pub fn Monitor.record(edit self, reading: Reading) {
   if not is_spilling { @deduce(reading) }
   @update_storm(reading)
   if is_spilling and not @is_spilling() { @journal.add(reading.time, :overflowed) }
+  @chart.add(reading.time, reading.level, not reading.running.is_empty())
   @last = reading
 }
 

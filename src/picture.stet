@@ -4,7 +4,7 @@
 // rows in between are the pit, each as wide as the square root of its area there.
 import extra/tui { Frame, Style }
 import ./monitor { Monitor }
-import ./palette { caution, danger, good, muted, water }
+import ./palette { block, caution, danger, good, muted, water }
 import ./pit { Pit }
 import ./units { Level }
 
@@ -12,12 +12,7 @@ const left_margin = 2
 const right_margin = 6
 const pump_spacing = 3
 const rotor: List<Text> = ["◐", "◓", "◑", "◒"]
-const eighths: List<Text> = [" ", "▁", "▂", "▃", "▄", "▅", "▆", "▇", "█"]
 const ripple: List<Int> = [0, 0, 1, 1, 0, 0, -1, -1]
-
-// A block that's filled from the bottom by so many eighths, which may be more or less than it
-// holds.
-pub fn block(filled: Int) -> Str { eighths[filled.clamp(0, 8)] }
 
 // Bands are the pit's rows, counted from the floor up. `reaches` has how many columns each has on
 // either side of `middle`, and `surface` is the water's height in eighths of a band.

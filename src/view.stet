@@ -36,6 +36,7 @@ pub fn show(edit app: App) {
       if columns >= min_columns + min_picture_columns {
         ui.column(width: :fixed(min(columns - min_columns, columns * 2 / 5)), children: () => {
           pit_panel(app.monitor, app.beat)
+          if rows >= 24 { chart_panel(app.monitor, app.now, rows / 4) }
         })
       }
 
@@ -68,6 +69,12 @@ fn pit_panel(monitor: Monitor, beat: Int) {
     height: :fill,
     () => ui.canvas((edit frame) => picture.draw(edit frame, monitor, beat)),
   )
+}
+
+fn chart_panel(monitor: Monitor, now: Moment, rows: Size) {
+  ui.panel("Level, by the minute", height: :fixed(rows), () => {
+    ui.canvas((edit frame) => monitor.chart.draw(edit frame, now, monitor.station.overflow))
+  })
 }
 
 fn pace_keys(edit pace: Pace) {
