@@ -7,6 +7,10 @@ type Meters = Thousandths where 0 < it <= 100
 type LitersPerSecond = Thousandths where 0 < it <= 1_000_000
 type Seconds = Int where 1 <= it <= 3600
 
+// A log has these columns, and one that's named after each pump.
+pub const time_column = "time"
+pub const level_column = "level_m"
+
 data PumpEntry { name: Text, design_lps: LitersPerSecond }
 
 data StationFile is Json {
@@ -69,6 +73,10 @@ fn check_pump_names(pumps: [PumpEntry]) {
   var names = Set<Text>()
   for pump in pumps {
     if pump.name.is_blank() { fail Invalid { reason: "every pump needs a name" } }
+    if pump.name != pump.name.trim() or pump.name == time_column or pump.name == level_column {
+      fail Invalid { reason: "a log's column can't be named for the pump \"{pump.name}\"" }
+    }
+
     if names.has(pump.name) { fail Invalid { reason: "two pumps are named {pump.name}" } }
     names.add(pump.name)
   }

@@ -27,6 +27,7 @@ test "levels have to fit the pit" {
 test "pumps need names of their own" {
   expect refusal("P2", "P1") == "two pumps are named P1"
   expect refusal("P2", " ") == "every pump needs a name"
+  expect refusal("P2", each("time", "level_m", "P2 ")).contains("a log's column can't be named")
 }
 
 test "a misspelled size isn't taken for a straight wall" {

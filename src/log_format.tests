@@ -1,0 +1,60 @@
+import ./rig { a, b, rig_station }
+
+const header = "time,level_m,A,B"
+
+// Parses the lines in turn, and returns what came of the last.
+fn last_of(lines: [Str]) -> Reading? {
+  var parser = Parser.new()
+  station = rig_station()
+  for line in lines[..lines.size - 1] {
+    _ = parser.parse(line, station) catch _ { none }
+  }
+
+  parser.parse(lines[lines.size - 1], station)
+}
+
+test "a line gives the time, the level and the pumps that are on" {
+  expect last_of([header, "1970-01-01T01:00:05+01:00,1.2346,0,1"])
+    == Reading { time: Moment.from_seconds(5), level: 1235, running: [b] }
+}
+
+test "columns are found by name, and others are ignored" {
+  lines = ["\u{feff}B, note, A, level_m, time", `0,"wet, cold", 1, 2, 1970-01-01T00:00:00Z`]
+  expect last_of(lines) == Reading { time: Moment.epoch(), level: 2000, running: [a] }
+}
+
+test "blank lines and headers aren't readings" {
+  expect last_of([header]) is none and last_of([header, " "]) is none
+}
+
+test "a later header takes over, even if it's wrong" {
+  line = "1970-01-01T00:00:00Z,1,1,0"
+  expect last_of([header, "time,level_m,B,A", line])?.running == [b]
+  expect last_of([header, "time,level_m,B,C", line]) fails Problem.no_column("A")
+}
+
+test "there has to be a header, with one column for each value" {
+  expect last_of(["1970-01-01T00:00:00Z,1,1,0"]) fails Problem.no_column("time")
+  expect last_of(["time,level_m,A,B,A"]) fails Problem.two_columns("A")
+}
+
+test "a level that no pit could have is refused" {
+  level = each("", "-0.01", "100.001", "NaN", "1e400", "deep")
+  expect last_of([header, "1970-01-01T00:00:00Z,{level},0,0"]) fails Problem.bad_cell("level_m")
+}
+
+test "a pump in an unknown state isn't taken to be off" {
+  state = each("", "2", "?")
+  expect last_of([header, "1970-01-01T00:00:00Z,1,0,{state}"]) fails Problem.bad_cell("B")
+  expect last_of([header, "1970-01-01T00:00:00Z,1,0"]) fails Problem.cell_count
+}
+
+test "other damage is refused" {
+  expect last_of([header, "yesterday,1,0,0"]) fails Problem.bad_cell("time")
+  expect last_of([header, `"1970-01-01T00:00:00Z,1,0,0`]) fails Problem.not_csv
+}
+
+test "every level reads back" (level: Level) {
+  line = "1970-01-01T00:00:00Z,{level / 1000}.{(level % 1000).zero_pad(3)},0,0"
+  expect last_of([header, line])?.level == level
+}
