@@ -8,6 +8,7 @@ pub type Spells {
   pub readonly previous: Spell? = none,
   pub readonly current: Spell? = none,
   pub readonly inflow_before: Flow? = none,  // at the end of the last filling that has ended
+  is_after_miss: Bool = false,
 }
 
 pub fn Spells.new() -> Spells { Spells {} }
@@ -21,7 +22,13 @@ pub fn Spells.add(edit self, running: Running, sample: Sample, settle: Duration)
     @previous = @current.take()
     @current = Spell.new(running, sample)
   }
+
+  if @is_after_miss { (@earlier, @previous, @is_after_miss) = (none, none, false) }
 }
+
+// A reading that was lost could have shown any pump running, so no cycle may reach across it. That
+// goes for the spell before it and the one after. A spell's own rate survives a missing sample.
+pub fn Spells.miss_reading(edit self) { (@earlier, @previous, @is_after_miss) = (none, none, true) }
 
 // Whether a reading like this is the first that can add nothing to the current spell's opening,
 // which makes it the time to judge the start or stop that began the spell. It's true once for each

@@ -7,7 +7,7 @@ import ./monitor { Monitor }
 import ./palette { caution, danger, good, muted, plain }
 import ./rating { Rating }
 import ./station { Station }
-import ./units { clock_text, flow_text, volume_text }
+import ./units { clock_text, duration_text, flow_text, volume_text }
 
 // Returns the pump that's selected. `max_rows` is for the whole panel, whose list scrolls.
 pub fn pumps_panel(monitor: Monitor, selected: Size, max_rows: Size) -> Size {
@@ -98,6 +98,8 @@ fn describe(event: Event, station: Station) -> Run {
       ("{volume_text(volume)} ran back after {station.names(pumps)} stopped", caution)
     :storm_began => ("A storm began", danger)
     :storm_ended => ("The storm is over", good)
+    :gap(length) if length < 0s => ("The log's clock went back {duration_text(-length)}", caution)
+    :gap(length) => ("There was no reading for {duration_text(length)}", caution)
     :overflowed => ("The pit overflowed", danger)
   }
 

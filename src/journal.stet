@@ -16,6 +16,7 @@ pub type Event =
   | storm_began
   | storm_ended
   | overflowed
+  | gap(Duration)
 
 pub data Entry { time: Moment, event: Event }
 

@@ -42,13 +42,17 @@ pub fn Monitor.record(edit self, reading: Reading) {
 
   // Water that spills isn't seen in the level, so nothing can be deduced while it does.
   is_spilling = reading.level >= @station.overflow
-  if is_spilling or not @follows_on(reading.time) { @start_afresh() }
+  gap = @gap_before(reading.time)
+  if gap is some(length) { @journal.add(reading.time, :gap(length)) }
+  if is_spilling or gap is not none { @start_afresh() }
   if not is_spilling { @deduce(reading) }
   @update_storm(reading)
   if is_spilling and not @is_spilling() { @journal.add(reading.time, :overflowed) }
   @chart.add(reading.time, reading.level, not reading.running.is_empty())
   @last = reading
 }
+
+pub fn Monitor.miss_reading(edit self) { @spells.miss_reading() }
 
 pub fn Monitor.is_spilling(self) -> Bool { @last is some(last) and last.level >= @station.overflow }
 
@@ -91,9 +95,10 @@ fn Monitor.deduce(edit self, reading: Reading) {
   @update_inflow(reading)
 }
 
-// This is false after a gap in the readings, or if their clock was set back.
-fn Monitor.follows_on(self, time: Moment) -> Bool {
-  @last is some(last) and last.time <= time <= last.time + @station.max_gap
+// The time since the last reading, if that's too long, or negative because a clock was set back.
+fn Monitor.gap_before(self, time: Moment) -> Duration? {
+  since = time - (try @last).time
+  if 0s <= since <= @station.max_gap { none } else { since }
 }
 
 fn Monitor.start_afresh(edit self) {
@@ -155,9 +160,9 @@ fn Monitor.rate_cycle(edit self, time: Moment) {
 
 fn Monitor.check_stop(edit self, time: Moment) {
   (some(filling), some(inflow_before)) = (@spells.current, @spells.inflow_before) else return
-  if not filling.is_filling() { return }
-
   pumps = @spells.last_running()
+  if not filling.is_filling() or pumps.is_empty() { return }
+
   match runback.judge(filling, inflow_before, @station.pit) {
     :ran_back(volume) => {
       // If several pumps stopped together, the level can't say whose valve it was.

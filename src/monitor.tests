@@ -121,7 +121,8 @@ test "another pump at a single reading spoils the cycle" {
 
 test "a run with an unseen start or middle rates nothing" {
   var rig = Rig.new()
-  if each(false, true) {
+  has_gap = each(false, true)
+  if has_gap {
     rig.fill(20)
     rig.run([a], -30, 3m)
     rig.time += 10m
@@ -129,7 +130,8 @@ test "a run with an unseen start or middle rates nothing" {
 
   rig.run([a], -30, 3m)
   rig.fill(20)
-  expect ratings_of(rig) == [60_000, 80_000] and rig.last_event() is none
+  expect ratings_of(rig) == [60_000, 80_000]
+  expect rig.last_event() == if has_gap { some(:gap(10m + 5s)) } else { none }
 }
 
 test "a run that's too brief rates nothing" {
@@ -182,4 +184,29 @@ test "a blocked pump is flagged though it never ends a cycle alone" {
 
   rig.cycle(a, 60)
   expect rig.monitor.struggling.is_empty()
+}
+
+test "a reading that's lost in or beside a run spoils the cycle" {
+  var rig = Rig.new()
+  position = each(0..3)
+  rig.fill(20)
+  for part in 0..3 {
+    if part == position { rig.monitor.miss_reading() }
+    if part < 2 { rig.run([a], -30, 3m) }
+  }
+
+  rig.fill(20)
+  expect ratings_of(rig) == [60_000, 80_000]
+  rig.cycle(a, 50)
+  expect ratings_of(rig) == [50_000, 80_000]
+}
+
+test "lost readings don't stop the inflow from being measured" {
+  var rig = Rig.new()
+  for _ in 0..10 {
+    rig.fill(12, 10s)
+    rig.monitor.miss_reading()
+  }
+
+  expect inflow_of(rig) == (12_000, :measured)
 }
