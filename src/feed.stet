@@ -1,0 +1,76 @@
+// Reads a log as it grows, and carries on if it's rotated, replaced or cut short.
+import io
+import streams
+import ./log_format { Parser, Problem }
+import ./monitor { Reading }
+import ./station { Station }
+
+// Nothing this long is a reading, and a file with no line breaks mustn't fill the memory.
+const max_line_bytes = 1 << 20
+
+pub type Item =
+  | reading(Reading)
+  | blank  // a blank line or a header
+  | skipped(line: Size, why: Problem)
+  | reopened  // The file is now being read from its start again.
+
+pub type Feed {
+  path: Path,
+  file: io.File,
+  offset: Size = 0,
+  unread: List<u8> = [],
+  lines: streams.LineReader = streams.LineReader.new(max_line_bytes),
+  parser: Parser = Parser.new(),
+}
+
+pub fn Feed.open(take path: Path) -> Feed {
+  file = open_file(path)
+  Feed { path, file }
+}
+
+// Waiting on a pipe would freeze the screen.
+fn open_file(path: Path) -> io.File {
+  if io.stat(path) is some(found) and found.kind is not :file { fail io.error(path, :not_file) }
+  io.open(path)
+}
+
+// Returns none if there's nothing more for now. A line isn't read until it has its line break,
+// since half of a level may look like a whole one.
+pub fn Feed.next(edit self, station: Station) -> Item? {
+  loop {
+    has_line = @lines.next_from_buffer(edit @unread, false) catch streams.LineTooLong(_) {
+      return :skipped(@lines.number, :too_long)
+    }
+
+    if has_line { return @parse_line(station) }
+    size_before = @unread.size
+    if not @file.read_more(@offset, edit @unread) { break }
+    @offset += @unread.size - size_before
+  }
+
+  if not @is_replaced() { return none }
+
+  // The parser is kept, because a log that's cut short may not get its header again.
+  @file = open_file(@path)
+  (@offset, @unread, @lines) = (0, [], streams.LineReader.new(max_line_bytes))
+  :reopened
+}
+
+fn Feed.parse_line(edit self, station: Station) -> Item {
+  parsed = @parser.parse(@lines.line(), station) catch why { return :skipped(@lines.number, why) }
+  if parsed is some(reading) { :reading(reading) } else { :blank }
+}
+
+fn Feed.is_replaced(self) -> Bool {
+  found = io.stat(@path) else fail io.error(@path, :missing)
+  not found.is_same_file(@file.stat()) or found.size < @offset
+}
+
+pub data BadHeader { why: Problem }
+
+// Reads as far as the header, if it has been written, so that a wrong file is refused at the start.
+pub fn Feed.check_header(edit self, station: Station) {
+  while not @parser.has_header() and @next(station) is some(item) {
+    if item is :skipped(_, why) { fail BadHeader { why } }
+  }
+}

@@ -1,0 +1,82 @@
+import system { FakeDisk }
+import ./rig { rig_station }
+
+with Fs, Disk, FileInfo, FileControl = FakeDisk.new()
+
+const header = "time,level_m,A,B\n"
+
+fn line(level: Str) -> Text { "2027-01-09T00:00:00Z,{level},0,0\n" }
+
+fn append(text: Str) { io.open_to_write("log.csv").add(text) }
+
+fn feed_of(text: Str) -> Feed {
+  append(text)
+  Feed.open("log.csv")
+}
+
+// Describes all that can be read for now.
+fn drain(edit feed: Feed) -> List<Text> {
+  var found = List<Text>()
+  while feed.next(rig_station()) is some(item) {
+    match item {
+      :reading(reading) => found.push("{reading.level}")
+      :blank => {}
+      :skipped(number, why) => found.push("line {number}: {why.message()}")
+      :reopened => found.push("reopened")
+    }
+  }
+
+  found
+}
+
+test "lines are read once, as they're finished" {
+  run_as_written()
+  var feed = feed_of("time,A,B,level_m\r\n2027-01-09T00:00:00Z,0,0,1")
+  expect drain(edit feed).is_empty()
+  append(".25\r\n")
+  expect drain(edit feed) == ["1250"] and drain(edit feed).is_empty()
+}
+
+test "bad lines are reported by number, and reading goes on" {
+  run_as_written()
+  var feed = feed_of(header + line("x") + line("9".repeat(2 << 20)) + line("2"))
+  expect drain(edit feed)
+    == ["line 2: its level_m isn't valid", "line 3: it's far too long", "2000"]
+}
+
+test "a rotated log is finished before the new one is begun" {
+  run_as_written()
+  var feed = feed_of(header + line("1"))
+  _ = drain(edit feed)
+  append(line("2"))
+  io.rename("log.csv", "old.csv")
+  append(header + line("3") + line("4"))
+  expect drain(edit feed) == ["2000", "reopened", "3000", "4000"]
+}
+
+test "a log that's cut short needs no new header" {
+  run_as_written()
+  var feed = feed_of(header + line("1"))
+  _ = drain(edit feed)
+  io.open_to_write("log.csv").resize(0)
+  append(line("2"))
+  expect drain(edit feed) == ["reopened", "2000"]
+}
+
+test "a log that has gone is a failure, until it's back" {
+  run_as_written()
+  var feed = feed_of(header)
+  io.remove("log.csv")
+  expect drain(edit feed) fails io.Error { reason: :missing, .. }
+  append(header + line("2"))
+  expect drain(edit feed) == ["reopened", "2000"]
+}
+
+test "checking the header takes no reading, and waits for one that's unwritten" {
+  run_as_written()
+  var feed = feed_of("")
+  feed.check_header(rig_station())
+  append("\n" + header + line("1"))
+  feed.check_header(rig_station())
+  expect drain(edit feed) == ["1000"]
+}
