@@ -1,0 +1,63 @@
+// Passes a log's readings to the monitor, and keeps track of what went wrong with the log.
+import ./feed { Feed }
+import ./log_format { Problem }
+import ./monitor { Monitor, Reading }
+
+// A long log is taken in batches, so that the screen and the keys keep working.
+pub const batch_lines = 100_000
+
+pub data Skipped { count: Size, last_line: Size, why: Problem }
+
+pub type Playback {
+  feed: Feed,
+  pub readonly readings: Size = 0,
+  pub readonly skipped: Skipped? = none,
+  pub readonly failure: Text? = none,  // why the log can't be read just now
+  pub readonly is_at_end: Bool = false,
+  is_reopened: Bool = false,
+}
+
+pub fn Playback.new(take feed: Feed) -> Playback { Playback { feed } }
+
+pub fn Playback.play(edit self, edit monitor: Monitor, max_lines: Size = batch_lines) {
+  for _ in 0..max_lines {
+    if @read_line(edit monitor) is some(reading) { @record(edit monitor, reading) }
+    if @is_at_end { return }
+  }
+}
+
+fn Playback.read_line(edit self, edit monitor: Monitor) -> Reading? {
+  @failure = none
+  item = @feed.next(monitor.station) catch e {
+    @failure = "{e}"
+    none
+  }
+
+  @is_at_end = item is none
+  match try item {
+    :reading(reading) => return reading
+    :blank => {}
+    :skipped(last_line, why) => {
+      @skipped = Skipped { count: (@skipped?.count else 0) + 1, last_line, why }
+      monitor.miss_reading()
+    }
+    :reopened => {
+      @is_reopened = true
+      monitor.miss_reading()
+    }
+  }
+
+  none
+}
+
+fn Playback.record(edit self, edit monitor: Monitor, reading: Reading) {
+  // A new file that goes back in time is a fresh copy of the log, whose cycles mustn't count twice.
+  if @is_reopened and monitor.last is some(last) and reading.time < last.time {
+    monitor = Monitor.new(monitor.station)
+    (@readings, @skipped) = (0, none)
+  }
+
+  @is_reopened = false
+  @readings += 1
+  monitor.record(reading)
+}

@@ -1,0 +1,65 @@
+import io
+import system { FakeDisk }
+import ./rig { a, rig_station }
+
+with Fs, Disk, FileInfo, FileControl = FakeDisk.new()
+
+// Nine minutes with one cycle, in which pump A moves 50 L/s.
+fn cycle_log(start_minute: Int) -> Text {
+  var text = "time,level_m,A,B\n", level = 5000
+  for step in 0..54 {
+    is_on = 18 <= step < 36
+    level += if is_on { -30 } else { 20 }
+    moment = Moment.from_seconds(60 * start_minute + 10 * step)
+    text.add("{moment},{F64(level) / 1000.0},{if is_on { 1 } else { 0 }},0\n")
+  }
+
+  text
+}
+
+data Player { playback: Playback, monitor: Monitor }
+
+fn Player.of(text: Str) -> Player {
+  io.save("log.csv", text)
+  Player { playback: Playback.new(Feed.open("log.csv")), monitor: Monitor.new(rig_station()) }
+}
+
+fn Player.play(edit self) { @playback.play(edit @monitor) }
+
+test "a log is played in batches, to its end" {
+  run_as_written()
+  var player = Player.of(cycle_log(0))
+  player.playback.play(edit player.monitor, 11)
+  expect player.playback.readings == 10 and not player.playback.is_at_end
+  player.play()
+  expect player.playback.is_at_end and player.monitor.ratings[a].outputs == [50_000]
+}
+
+test "a bad line that hides a second pump rates nothing" {
+  run_as_written()
+  var player = Player.of(cycle_log(0).replace(",5.3,1,0", ",,1,1"))
+  player.play()
+  expect player.playback.skipped == Skipped { count: 1, last_line: 21, why: :bad_cell("level_m") }
+  expect not player.monitor.ratings[a].is_measured()
+}
+
+test "ratings outlast a rotation, and a fresh copy isn't counted twice" {
+  run_as_written()
+  var player = Player.of(cycle_log(0))
+  player.play()
+  is_copy = each(false, true)
+  io.save("log.csv", if is_copy { cycle_log(0) + cycle_log(20) } else { cycle_log(20) })
+  player.play()
+  expect player.monitor.ratings[a].outputs == [50_000, 50_000] and player.playback.readings == 108
+}
+
+test "a failure is kept only while it lasts" {
+  run_as_written()
+  var player = Player.of(cycle_log(0))
+  io.rename("log.csv", "away.csv")
+  player.play()
+  expect player.playback.failure is some(text) and text.contains("no such file")
+  io.rename("away.csv", "log.csv")
+  player.play()
+  expect player.playback.failure is none and player.playback.readings == 54
+}
