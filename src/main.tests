@@ -1,9 +1,13 @@
 // These tests run the real main on a fake terminal. Time is simulated, so waiting takes no time.
 import sockets { FakeSignals }
-import system { FakeEnv, FakeLog, FakeStdin, FakeStdout }
+import system { FakeDisk, FakeEnv, FakeLog, FakeStdin, FakeStdout }
+import tasks
 import unix { FakeTerminal }
+import extra/tui
+import ./rig { station_source }
 
 with Env = FakeEnv.new(),
+  Fs, Disk, FileInfo, FileControl = FakeDisk.new(),
   Log = FakeLog.new(),
   Signals = FakeSignals.new(),
   Stdin = FakeStdin { input: [], stays_open: true },
@@ -34,4 +38,68 @@ test "the terminal is put back after SIGTERM" {
 test "it says so if there's no terminal" {
   Terminal.attached = false
   expect main() == 1 and Log.lines.any(line => line.contains("can't use the terminal"))
+}
+
+const header = "time,level_m,A,B\n"
+
+fn set_up(command: Str, log: Str) {
+  run_as_written()
+  io.save("station.json", station_source)
+  io.save("log.csv", log)
+  Env.arguments = [command, "station.json", "log.csv"]
+}
+
+// What the terminal is showing.
+fn screen() -> Text {
+  var pane = tui.Pane.new(80, 24, 0)
+  _ = pane.push(Stdout.out)
+  pane.frame(0).text()
+}
+
+// Runs the program beside a script, and then quits it.
+fn run_during(length: Duration, script: concurrent fn()) {
+  Stdin.after(length, "q")
+  (code, _) = tasks.all(() => main(), () => script())
+  expect code == 0
+}
+
+fn wait(length: Duration) { _ = tasks.sleep(length) }
+
+test "a log is watched as it's written, and its silence is noticed" {
+  set_up("watch", header)
+  run_during(5m, () => {
+    wait(1s)
+    expect screen().contains("NO READINGS YET")
+    for step in 0..8 {
+      wait(10s)
+      io.append_lines("log.csv", "{Clock.now()},1.{(15 * step).zero_pad(3)},0,0\n")
+    }
+
+    wait(1s)
+    expect screen().contains("LIVE") and screen().contains("15.0 L/s")
+    expect screen().contains("8 readings") and not screen().contains("NOT CURRENT")
+
+    io.append_lines("log.csv", "{Clock.now()},error,0,0\n")
+    wait(2m)
+    expect screen().contains("Skipped 1 line. Line 10: its level_m isn't valid")
+    expect screen().contains("NOT CURRENT")
+
+    io.remove("log.csv")
+    wait(1s)
+    expect screen().contains("Can't read the log")
+  })
+}
+
+test "a log for another station is refused" {
+  set_up("watch", "time,level_m,A,C\n")
+  expect main() == 2
+  expect Log.lines == ["pumpwatch: the log isn't valid: the header has no column named B"]
+}
+
+test "a station that's invalid or missing is refused" {
+  set_up("watch", header)
+  io.save("station.json", station_source.replace("12", "9"))
+  expect main() == 2 and Log.lines[0].contains("have to reach up to overflow_m")
+  io.remove("station.json")
+  expect main() == 2 and Log.lines[1].contains("station.json")
 }

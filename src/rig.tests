@@ -6,7 +6,7 @@ import ./monitor { Monitor, Reading }
 import ./spell { Running }
 import ./station { Station }
 
-const station_source = """
+pub const station_source = """
   \{
     "name": "Rig",
     "pit": [\{ "shape": "surveyed", "height_m": 12, "area_m2": 10 }],

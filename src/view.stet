@@ -6,8 +6,9 @@ import ./findings
 import ./monitor { Monitor }
 import ./outlook
 import ./pace { Pace }
-import ./palette { danger, muted, strong }
+import ./palette { caution, danger, muted, strong }
 import ./picture
+import ./playback { Playback }
 import ./simulation { Simulation }
 import ./units { clock_text, duration_text, flow_text, level_text, volume_text }
 
@@ -20,10 +21,10 @@ const min_rows = 19
 const min_picture_columns = 24
 
 pub fn show(edit app: App) {
-  if ui.every("tick", tick) { app.tick(tick) }
+  if ui.every("tick", tick) { app.tick(tick, Clock.now()) }
   if ui.is_pressed(:char('q'), help: "quit") { ui.quit() }
-  pace_keys(edit app.pace)
-  demo_keys(edit app.plant, app.selected)
+  if app.source is not :live(_) { pace_keys(edit app.pace) }
+  if edit app.source is :demo(plant) { demo_keys(edit plant, app.selected) }
 
   ui.with_size((columns, rows) => {
     if columns < min_columns or rows < min_rows {
@@ -43,7 +44,11 @@ pub fn show(edit app: App) {
       ui.column(width: :fill, children: () => figures(edit app, rows))
     })
 
-    demo_truth(app.plant, app.selected, app.monitor.station.pumps[app.selected].name)
+    match app.source {
+      :demo(plant) => demo_truth(plant, app.selected, app.monitor.station.pumps[app.selected].name)
+      :live(playback) => log_status(playback)
+    }
+
     ui.key_help()
   })
 }
@@ -102,11 +107,27 @@ fn demo_truth(plant: Simulation, selected: Size, name: Str) {
   ui.label(truth, style: muted)
 }
 
+fn log_status(playback: Playback) {
+  if playback.failure is some(reason) {
+    ui.label("Can't read the log: {reason}", style: danger)
+  } else if playback.skipped is some(skipped) {
+    count = skipped.count.with_noun("line", "lines")
+    ui.label("Skipped {count}. Line {skipped.last_line}: {skipped.why.message()}", style: caution)
+  } else {
+    ui.label("{playback.readings.with_noun("reading", "readings")} so far", style: muted)
+  }
+}
+
 fn header(app: App) {
+  mode: Text = match app.source {
+    :demo(_) => "DEMO {app.pace.label()}"
+    :live(playback) => if playback.is_at_end { "LIVE" } else { "CATCHING UP" }
+  }
+
   ui.row(gap: 2, padding: (1, 0), () => {
     ui.label(app.monitor.station.name, style: strong, width: :fill)
     ui.label("{time.date(app.now)} {clock_text(app.now)} UTC")
-    ui.label("DEMO {app.pace.label()}", style: strong)
+    ui.label(mode, style: strong)
   })
 }
 

@@ -9,7 +9,7 @@ fn render(edit session: ui.Session, edit state: App) -> Text {
 // The screen for a rig, this long after its last reading.
 fn screen_of(rig: Rig, age: Duration = 0s, size: (Int, Int) = (80, 24)) -> Text {
   plant = Simulation.new(Station.sample(), rig.time, 0)
-  var state = App { monitor: rig.monitor, plant, now: rig.time + age }
+  var state = App { monitor: rig.monitor, source: :demo(plant), now: rig.time + age }
   var session = ui.Session.new(size)
   render(edit session, edit state)
 }
