@@ -8,7 +8,7 @@ import ./station { Station }
 // The demo opens this far in, by when one pump has worn and another's valve has failed.
 const demo_head_start = 4h
 
-pub type Source = demo(Simulation) | live(Playback)
+pub type Source = demo(Simulation) | live(Playback) | replay(Playback)
 
 pub data App {
   monitor: Monitor,
@@ -30,8 +30,8 @@ pub fn App.demo(wall_time: Moment) -> App {
   App { monitor, source: :demo(plant), now }
 }
 
-pub fn App.live(take station: Station, take playback: Playback, wall_time: Moment) -> App {
-  App { monitor: Monitor.new(station), source: :live(playback), now: wall_time }
+pub fn App.new(take station: Station, take source: Source, wall_time: Moment) -> App {
+  App { monitor: Monitor.new(station), source, now: wall_time }
 }
 
 pub fn App.tick(edit self, elapsed: Duration, wall_time: Moment) {
@@ -43,6 +43,9 @@ pub fn App.tick(edit self, elapsed: Duration, wall_time: Moment) {
     :live(playback) => {
       @now = wall_time
       playback.play(edit @monitor)
+    }
+    :replay(playback) => if not @pace.is_paused {
+      @now = playback.play_until(edit @monitor, @now + @pace.scale(elapsed))
     }
   }
 

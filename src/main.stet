@@ -15,8 +15,9 @@ import ./view
 data Options { command: Command? }
 
 type Command =
-  | demo                                     // show a simulated station (the default)
-  | watch(station: cli.File, log: cli.File)  // read a log, and follow it as it grows
+  | demo                                      // show a simulated station (the default)
+  | watch(station: cli.File, log: cli.File)   // read a log, and follow it as it grows
+  | replay(station: cli.File, log: cli.File)  // play a log from its start, at any speed
 
 Options is cli.Cli { command as "COMMAND" }
 
@@ -47,7 +48,11 @@ fn start(command: Command) -> App {
     :demo => App.demo(Clock.now())
     :watch(station_file, log_file) => {
       (described, log) = open_inputs(station_file.path(), log_file.path())
-      App.live(described, log, Clock.now())
+      App.new(described, :live(log), Clock.now())
+    }
+    :replay(station_file, log_file) => {
+      (described, log) = open_inputs(station_file.path(), log_file.path())
+      App.new(described, :replay(log), Clock.now())
     }
   }
 }

@@ -103,3 +103,17 @@ test "a station that's invalid or missing is refused" {
   io.remove("station.json")
   expect main() == 2 and Log.lines[1].contains("station.json")
 }
+
+test "an old log is replayed on its own clock" {
+  lines = List.filled_by(13, step => "{Moment.from_seconds(10 * step)},9.{10 + 2 * step},1,1\n")
+  set_up("replay", header + lines.join(""))
+  Stdin.after(2150ms, " ")
+  Stdin.after(4s, " ")
+  run_during(10s, () => {
+    wait(3s)
+    expect screen().contains("1970-01-01 00:01:00 UTC  REPLAY paused")
+    expect screen().contains("STORM") and screen().contains("6m 30s")
+    wait(5s)
+    expect screen().contains("00:02:00 UTC  REPLAY ended") and not screen().contains("NOT CURRENT")
+  })
+}

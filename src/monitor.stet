@@ -96,7 +96,7 @@ fn Monitor.deduce(edit self, reading: Reading) {
 }
 
 // The time since the last reading, if that's too long, or negative because a clock was set back.
-fn Monitor.gap_before(self, time: Moment) -> Duration? {
+pub fn Monitor.gap_before(self, time: Moment) -> Duration? {
   since = time - (try @last).time
   if 0s <= since <= @station.max_gap { none } else { since }
 }

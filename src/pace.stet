@@ -1,6 +1,6 @@
 // How fast time passes on the screen when the readings aren't live.
 
-const speeds: List<Int> = [1, 3, 10, 30, 100, 300, 1000, 3000]
+const speeds: List<Int> = [1, 3, 10, 30, 100, 300, 1000, 3000, 10_000, 30_000]
 
 pub type Pace { step: Size = 3, pub is_paused: Bool = false } where step < speeds.size
 
@@ -21,7 +21,7 @@ pub fn Pace.label(self) -> Text {
 test "the speed stops at both ends" {
   var pace = Pace.new()
   for _ in 0..20 { pace.faster() }
-  expect pace.scale(1s) == 50m
+  expect pace.scale(1s) == 500m
   for _ in 0..20 { pace.slower() }
   expect pace.scale(1s) == 1s
 }

@@ -15,6 +15,7 @@ pub type Playback {
   pub readonly failure: Text? = none,  // why the log can't be read just now
   pub readonly is_at_end: Bool = false,
   is_reopened: Bool = false,
+  upcoming: Reading? = none,  // one that a replay has read, and whose time hasn't come
 }
 
 pub fn Playback.new(take feed: Feed) -> Playback { Playback { feed } }
@@ -24,6 +25,27 @@ pub fn Playback.play(edit self, edit monitor: Monitor, max_lines: Size = batch_l
     if @read_line(edit monitor) is some(reading) { @record(edit monitor, reading) }
     if @is_at_end { return }
   }
+}
+
+// Plays the readings up to `end`, and returns the time that the replay has then reached. That's the
+// last reading's if the log runs out, and it jumps to the first reading, and to one after a gap.
+pub fn Playback.play_until(edit self, edit monitor: Monitor, end: Moment) -> Moment {
+  for _ in 0..batch_lines {
+    if (@upcoming.take() else @read_line(edit monitor)) is some(reading) {
+      follows_on = monitor.last is not none and monitor.gap_before(reading.time) is none
+      if follows_on and reading.time > end {
+        @upcoming = reading
+        return end
+      }
+
+      @record(edit monitor, reading)
+      if not follows_on { break }
+    }
+
+    if @is_at_end { break }
+  }
+
+  monitor.last?.time else end
 }
 
 fn Playback.read_line(edit self, edit monitor: Monitor) -> Reading? {

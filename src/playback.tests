@@ -63,3 +63,19 @@ test "a failure is kept only while it lasts" {
   player.play()
   expect player.playback.failure is none and player.playback.readings == 54
 }
+
+// Replays up to a second, and returns the second that was reached.
+fn Player.play_until(edit self, second: Int) -> Int {
+  @playback.play_until(edit @monitor, Moment.from_seconds(second)).seconds()
+}
+
+test "a replay keeps to its clock, jumps a gap, and stops at the end" {
+  run_as_written()
+  var player = Player.of(cycle_log(10) + cycle_log(60))
+  expect player.play_until(each(0, 99_999)) == 600 and player.playback.readings == 1
+  expect player.play_until(625) == 625 and player.playback.readings == 3
+  expect player.play_until(630) == 630 and player.playback.readings == 4
+  expect player.play_until(1200) == 3600 and player.playback.readings == 55
+  expect player.play_until(99_999) == 4130 and player.playback.is_at_end
+  expect player.monitor.ratings[a].outputs == [50_000, 50_000]
+}

@@ -46,7 +46,7 @@ pub fn show(edit app: App) {
 
     match app.source {
       :demo(plant) => demo_truth(plant, app.selected, app.monitor.station.pumps[app.selected].name)
-      :live(playback) => log_status(playback)
+      :live(playback) | :replay(playback) => log_status(playback)
     }
 
     ui.key_help()
@@ -122,6 +122,11 @@ fn header(app: App) {
   mode: Text = match app.source {
     :demo(_) => "DEMO {app.pace.label()}"
     :live(playback) => if playback.is_at_end { "LIVE" } else { "CATCHING UP" }
+    :replay(playback) => if playback.is_at_end {
+      "REPLAY ended"
+    } else {
+      "REPLAY {app.pace.label()}"
+    }
   }
 
   ui.row(gap: 2, padding: (1, 0), () => {
