@@ -3,17 +3,55 @@ import ./spell { Running, Spell }
 import ./trend { Sample }
 import ./units { Flow }
 
+// Whether these readings end with a cycle in which `pump` ran alone: every pump was off, then only
+// that one was on, and every pump has been off since.
+pub spec fn ends_with_solo_cycle(seen: [Running], pump: Int) -> Bool {
+  any start in 1..seen.size {
+    any stop in start + 1..seen.size { is_solo_cycle(seen, pump, start, stop) }
+  }
+}
+
+pub spec fn is_solo_cycle(seen: [Running], pump: Int, start: Int, stop: Int) -> Bool {
+  0 < start < stop < seen.size
+    and seen[start - 1].size == 0
+    and (every at in start..stop { seen[at].size == 1 and seen[at][0] == pump })
+    and (every at in stop..seen.size { seen[at].size == 0 })
+}
+
+// For the proofs, `seen` has the pumps that were on at each reading, and the two starts say where
+// in it those spells began.
 pub type Spells {
   pub readonly earlier: Spell? = none,
   pub readonly previous: Spell? = none,
   pub readonly current: Spell? = none,
   pub readonly inflow_before: Flow? = none,  // at the end of the last filling that has ended
   is_after_miss: Bool = false,
+  pub readonly seen: ProofOnly<List<Running>> = proof_only([]),
+  previous_start: ProofOnly<Position> = proof_only(Position { at: 0 }),
+  current_start: ProofOnly<Position> = proof_only(Position { at: 0 }),
 }
+  claim if @current is some(current) {
+    0 <= @current_start.at < @seen.size
+      and every at in @current_start.at..@seen.size { @seen[at] == current.running }
+  }
+  claim if @previous is some(previous) {
+    @current is not none
+      and 0 <= @previous_start.at < @current_start.at < @seen.size
+      and every at in @previous_start.at..@current_start.at { @seen[at] == previous.running }
+  }
+  claim if @earlier is some(earlier) {
+    @previous is not none
+      and 0 < @previous_start.at < @seen.size
+      and @seen[@previous_start.at - 1] == earlier.running
+  }
+
+spec data Position { at: Int }
 
 pub fn Spells.new() -> Spells { Spells {} }
 
 pub fn Spells.add(edit self, running: Running, sample: Sample, settle: Duration) {
+  claim @seen == old @seen + [running]
+
   if edit @current is some(current) and current.running == running {
     current.add(sample, settle)
   } else {
@@ -21,8 +59,11 @@ pub fn Spells.add(edit self, running: Running, sample: Sample, settle: Duration)
     @earlier = @previous.take()
     @previous = @current.take()
     @current = Spell.new(running, sample)
+    @previous_start = proof_only(@current_start)
+    @current_start = proof_only(Position { at: @seen.size })
   }
 
+  @seen = proof_only(@seen + [running])
   if @is_after_miss { (@earlier, @previous, @is_after_miss) = (none, none, false) }
 }
 
@@ -53,9 +94,13 @@ pub fn Spells.solo_start(self) -> Start? {
 
 // The pump that ran between two fillings with no other, if the last three spells were such a cycle.
 pub fn Spells.solo_pump(self) -> Size? {
+  claim if result is some(pump) { ends_with_solo_cycle(@seen, pump) }
+
   (some(before), some(run), some(after)) = (@earlier, @previous, @current) else return none
   [pump] = run.running else return none
-  if before.is_filling() and after.is_filling() { pump } else { none }
+  if not before.is_filling() or not after.is_filling() { return none }
+  prove is_solo_cycle(@seen, pump, @previous_start.at, @current_start.at)
+  pump
 }
 
 // Whether more than one pump is known to have run before the filling that's under way.

@@ -1,6 +1,6 @@
 // All that has been worked out from the readings so far. It uses no clock and no files.
 import ./chart { Chart }
-import ./cycle { Spells, Start }
+import ./cycle { Spells, Start, ends_with_solo_cycle }
 import ./forecast { Forecast }
 import ./inflow { Inflow }
 import ./journal { Event, Journal }
@@ -28,6 +28,12 @@ pub type Monitor {
   spells: Spells = Spells.new(),
   last_stormy: Moment? = none,
 }
+  // A pump's rating changes only after a cycle in which it ran alone.
+  claim every method {
+    @ratings.size == old @ratings.size and every pump in 0..@ratings.size {
+      @ratings[pump] == (old @ratings)[pump] or ends_with_solo_cycle(old @spells.seen, pump)
+    }
+  }
 
 pub fn Monitor.new(take station: Station) -> Monitor {
   ratings = station.pumps.map(pump => Rating.new(pump.design))
@@ -35,6 +41,16 @@ pub fn Monitor.new(take station: Station) -> Monitor {
 }
 
 pub fn Monitor.record(edit self, reading: Reading) {
+  // The readings that a cycle is judged by are all those since the last gap or overflow.
+  claim @spells.seen
+    == if reading.level >= @station.overflow {
+      []
+    } else if (old self).gap_before(reading.time) is none {
+      old @spells.seen + [reading.running]
+    } else {
+      [reading.running]
+    }
+
   // A new estimate is called measured exactly when every pump is off.
   claim if @inflow is some(estimate) and @inflow != old @inflow {
     estimate.time == reading.time and (estimate.basis is :measured) == reading.running.is_empty()
@@ -78,6 +94,8 @@ pub fn Monitor.is_storm(self) -> Bool { @last_stormy is not none }
 
 // Counts from the time of the last reading. It's none while there's no estimate of the inflow.
 pub fn Monitor.forecast(self) -> Forecast? {
+  claim (result is none) == (@last is none or @inflow is none)
+
   (some(last), some(estimate)) = (@last, @inflow) else return none
   flows = @ratings.map(pump => pump.flow())
   Forecast.of(@station.room(last.level), estimate.flow, flows, last.running)
