@@ -1,6 +1,8 @@
-import ./rig { Rig, a, b }
+import ./monitor { Reading }
+import ./rig { Rig, a, b, station_source }
 import ./simulation { Simulation }
 import ./station { Station }
+import ./units { Level, max_level }
 
 fn render(edit session: ui.Session, edit state: App) -> Text {
   session.render((edit provider) => with ui.View = edit provider { show(edit state) }).text()
@@ -171,4 +173,62 @@ test "no keys or clicks lose the selected pump" (choices: [u8; 12]) {
     _ = demo.press("", tick)
     expect demo.state.selected < 3
   }
+}
+
+// The largest pit, flows and times that a station's file allows.
+const huge_station = `{"name":"Huge","pit":[{"shape":"surveyed","height_m":100,"area_m2":100000}],`
+  + `"overflow_m":100,"high_level_m":50,"storm_inflow_lps":0.001,`
+  + `"settle_seconds":3600,"max_gap_seconds":3600,`
+  + `"pumps":[{"name":"A","design_lps":0.001},{"name":"B","design_lps":1000000}]}`
+
+type Spacing = Int where -1 <= it <= 3601
+type Slope = Int where -100_000 <= it <= 100_000
+
+// Eight readings with the same pumps on.
+data Stretch { a_is_on: Bool, b_is_on: Bool, spacing: Spacing, level: Level, slope: Slope }
+
+test "any readings can be judged and shown" (stretches: [Stretch; 8], is_huge: Bool) {
+  var rig = Rig.new()
+  if is_huge { rig.monitor = Monitor.new(Station.parse(huge_station)) }
+  for stretch in stretches {
+    running = [a, b].filter(pump => if pump == a { stretch.a_is_on } else { stretch.b_is_on })
+    for step in 0..8 {
+      rig.time += 1s * stretch.spacing
+      level = (stretch.level + stretch.slope * step).floor_mod(max_level + 1)
+      rig.monitor.record(Reading { time: rig.time, level, running })
+    }
+
+    screen = screen_of(rig)
+    if not running.is_empty() and rig.monitor.inflow is not none {
+      expect screen.contains("rests on earlier pump ratings")
+    }
+  }
+}
+
+test "the widest swings in the largest pit stay in range" {
+  var rig = Rig.new()
+  rig.monitor = Monitor.new(Station.parse(huge_station))
+  for spell in 0..9 {
+    running: List<Size> = if spell % 2 == 0 { [] } else { [a] }
+    levels = if spell % 2 == 0 { [0, 0, max_level - 1] } else { [0, max_level - 1, 0] }
+    for at, level in levels {
+      rig.time += [1s, 1h, 20s][at]
+      rig.monitor.record(Reading { time: rig.time, level, running })
+    }
+  }
+
+  expect rig.monitor.ratings[a].is_measured() and screen_of(rig).contains("STORM")
+}
+
+test "a station with more pumps than fit scrolls to the last" {
+  many = List.filled_by(200, number => `{"name":"No. ` + "{number}" + `","design_lps":1}`).join(",")
+  crowded = Station.parse(station_source.replace(`"pumps": [`, `"pumps": [` + many + ","))
+  plant = Simulation.new(crowded, Moment.epoch(), 0)
+  var demo = Demo {
+    state: App.new(crowded, :demo(plant), plant.time),
+    session: ui.Session.new((80, 24)),
+  }
+
+  expect demo.press("").contains("No. 0")
+  expect demo.press("\x1b[F").contains("No. 199")
 }
