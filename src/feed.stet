@@ -30,7 +30,10 @@ pub fn Feed.open(take path: Path) -> Feed {
 
 // Waiting on a pipe would freeze the screen.
 fn open_file(path: Path) -> io.File {
-  if io.stat(path) is some(found) and found.kind is not :file { fail io.error(path, :not_file) }
+  if io.stat(path) is some(found) and found.kind is not :file | :folder {
+    fail io.error(path, :not_file)
+  }
+
   io.open(path)
 }
 
