@@ -9,7 +9,7 @@ import ./runback
 import ./spell { Running }
 import ./station { Station }
 import ./trend { Sample }
-import ./units { Flow, Level, Volume }
+import ./units { Flow, Level }
 
 // A storm is over once neither the inflow nor the water has been high for this long.
 const calm_after = 10m
@@ -20,9 +20,10 @@ pub type Monitor {
   pub readonly station: Station,
   pub readonly last: Reading? = none,
   pub readonly inflow: Inflow? = none,
-  pub readonly ratings: List<Rating>,                // one for each of the station's pumps
-  pub readonly struggling: Set<Size> = Set(),        // pumps whose last start alone did little
-  pub readonly runbacks: Map<Size, Volume> = Map(),  // pumps that let water back, and how much
+  pub readonly ratings: List<Rating>,          // one for each of the station's pumps
+  pub readonly struggling: Set<Size> = Set(),  // pumps whose last start alone did little
+  // The pumps that are flagged for runback, and how many clean stops each has had since.
+  pub readonly runbacks: Map<Size, Int> = Map(),
   pub readonly journal: Journal = Journal.new(),
   pub readonly chart: Chart = Chart.new(),
   spells: Spells = Spells.new(),
@@ -177,17 +178,25 @@ fn Monitor.rate_cycle(edit self, time: Moment) {
 }
 
 fn Monitor.check_stop(edit self, time: Moment) {
-  (some(filling), some(inflow_before)) = (@spells.current, @spells.inflow_before) else return
-  pumps = @spells.last_running()
-  if not filling.is_filling() or pumps.is_empty() { return }
+  (some(run), some(filling)) = (@spells.previous, @spells.current) else return
+  inflow_before = @spells.inflow_before else return
+  if not filling.is_filling() { return }
 
+  pumps = @spells.last_running()
   match runback.judge(filling, inflow_before, @station.pit) {
     :ran_back(volume) => {
       // If several pumps stopped together, the level can't say whose valve it was.
-      if pumps is [pump] { @runbacks[pump] = volume }
+      if pumps is [pump] { @runbacks[pump] = 0 }
       @journal.add(time, :ran_back(pumps, volume))
     }
-    :held => for pump in pumps { _ = @runbacks.swap_remove(pump) }
+    :held => {
+      for pump in pumps {
+        if edit @runbacks.get(pump) is some(clean_stops) { clean_stops += 1 }
+      }
+
+      needed = runback.stops_to_clear(filling.first.time - run.last_time)
+      @runbacks.retain((pump, clean_stops) => not pumps.has(pump) or clean_stops < needed)
+    }
     :unclear => {}
   }
 }

@@ -10,6 +10,9 @@ import ./units { Flow, Volume }
 // A rise of fewer millimeters than this could be a ripple.
 const ripple = 30
 
+// Runback may be over this soon after a stop.
+const briefest = 5s
+
 pub type Verdict = ran_back(Volume) | held | unclear
 
 // `inflow_before` is the last inflow that was measured before the pumps started.
@@ -27,6 +30,10 @@ pub fn judge(filling: Spell, inflow_before: Flow, pit: Pit) -> Verdict {
   if surplus - doubt > threshold { return :ran_back(surplus) }
   if surplus + doubt <= threshold / 2 { :held } else { :unclear }
 }
+
+// How many clean stops in a row clear a pump's flag. `unseen` is the time between the readings on
+// either side of a stop. The longer it is, the likelier that a stop only looks clean.
+pub fn stops_to_clear(unseen: Duration) -> Int { unseen.ms().ceil_div(briefest.ms()) }
 
 fn volume_in(time: Duration, flow: Flow) -> Volume {
   flow.mul_div(time.ms(), 1000, :half_even) else panic("an opening lasts a few hours at most")

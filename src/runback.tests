@@ -19,7 +19,7 @@ test "runback is measured, and blamed on the pump that stopped" {
   var rig = after_run([a])
   rig.stop_with_runback(800)
   expect rig.last_event() == :ran_back([a], 800_000)
-  expect rig.monitor.runbacks == Map.of_pairs([(a, 800_000)])
+  expect rig.monitor.runbacks.keys() == [a]
 }
 
 test "runback isn't counted as inflow, or in the rating" {
@@ -41,6 +41,19 @@ test "the flag stays until that same pump stops cleanly" {
   rig.cycle(b, 80)
   expect rig.monitor.runbacks.has(a)
   rig.cycle(a, 60)
+  expect rig.monitor.runbacks.is_empty()
+}
+
+test "a slow log, which can miss runback, takes more clean stops to clear the flag" {
+  var rig = after_run([a])
+  rig.stop_with_runback(800)
+  for _ in 0..4 {
+    expect rig.monitor.runbacks.has(a)
+    rig.run([a], -40, 3m)
+    rig.time += 15s
+    rig.fill(20, 6m)
+  }
+
   expect rig.monitor.runbacks.is_empty()
 }
 

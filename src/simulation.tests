@@ -39,7 +39,10 @@ test "a bad valve is found, and no other" (seed: u16, pump: Position) {
   expect trial.monitor.runbacks.keys() == [pump]
 
   // Up to five seconds of it can run back before the first reading after the stop.
-  expect trial.monitor.runbacks.all((_, volume) => 600_000 < volume < pipe_volume * 105 / 100)
+  for entry in trial.monitor.journal.entries {
+    if entry.event is :ran_back(_, volume) { expect 600_000 < volume < pipe_volume * 105 / 100 }
+  }
+
   expect is_within(3, trial.monitor.ratings[pump].flow(), trial.plant.output(pump))
 }
 

@@ -17,12 +17,15 @@ pub const window = 2m
 pub type Spell {
   pub readonly running: Running,
   pub readonly first: Sample,
+  pub readonly last_time: Moment,
   pub readonly opening: List<Sample> = [],
   pub readonly is_opening_over: Bool = false,
   recent: List<Sample> = [],
 }
 
-pub fn Spell.new(take running: Running, first: Sample) -> Spell { Spell { running, first } }
+pub fn Spell.new(take running: Running, first: Sample) -> Spell {
+  Spell { running, first, last_time: first.time }
+}
 
 pub fn Spell.is_filling(self) -> Bool { @running.is_empty() }
 
@@ -32,6 +35,7 @@ pub fn Spell.is_past_opening(self, time: Moment) -> Bool {
 }
 
 pub fn Spell.add(edit self, sample: Sample, settle: Duration) {
+  @last_time = sample.time
   if @is_past_opening(sample.time) { @is_opening_over = true }
   if sample.time - @first.time < settle { return }
   if @recent.last() is some(last) and sample.time - last.time < trend.min_spacing { return }
