@@ -3,6 +3,7 @@
 ## Open questions about the spec
 - **What does "as things stand" count on?** Only the pumps that are running now. The log can't tell an idle pump from a broken one, so the countdown doesn't assume that one will start. "One pump lost" takes away the strongest of those that are running.
 - **What is "a cycle in which it ran alone"?** One that goes from every pump off to every pump off, with no other pump on at any reading in between. A pump that ran alone for only part of a cycle isn't rated by it.
+- **What about a pump that's too weak to finish a cycle alone?** Its rating can't change, so it gets a separate flag, STRUGGLING, from how little its start did.
 - **What is a storm?** The engineer says, by giving an inflow and a water level. Reaching either begins one.
 - **Where do the readings come from?** A CSV log that some other program adds to. There's also a simulated station, for trying the monitor without one.
 
@@ -10,6 +11,26 @@
 1. Every volume follows the pit's actual shape at that depth.
 2. A pump's rating changes only after a cycle in which it ran alone.
 3. When inflow can't be measured separately, the screen says that it rests on earlier pump ratings.
-4. The countdown never promises more time than the room left in the pit allows, and losing a pump never buys time.
+4. The countdown never promises more time than the room left in the pit allows at the present inflow, and losing a pump never buys time.
 5. A weak pump and water running back are flagged, and a sound station isn't.
 6. Old or missing readings are never passed off as the present.
+
+## Other rules
+- A run or a filling has no rate until it has settled and then lasted 20 seconds. Until then the last inflow is shown as held, for a few minutes at most.
+- A pump that hasn't been rated counts at its design flow, and the inflow says so while it runs.
+- A cycle alone rates nothing if it's too short, or if its start and its stop disagree by more than 20% of the design flow.
+- A start says nothing about struggling if the rise after it isn't steady. The flag clears at the pump's next good start alone.
+- Runback after several pumps stop together is listed, but flags none of them. Runback while another pump is still running isn't looked for.
+- A runback flag clears after one clean stop for each 5 seconds between readings.
+- A storm ends 10 minutes after the inflow and the level were last high.
+- At or above the overflow, the inflow isn't known and there's no countdown.
+- After a gap, an overflow or a clock that's set back, the inflow and the cycle start afresh. Ratings and flags stay.
+- When the last reading is further from the clock than `max_gap_seconds`, the screen says so, the picture stops, countdowns run on, and "holding" becomes "not known".
+- A line of the log that can't be read is skipped and counted. That includes a level below 0 or above 100 m.
+- A line isn't read until it has its line break, even the last one in a replay.
+- A log that's rotated or cut short carries on the same history. One that's replaced by a file that starts earlier is judged afresh.
+- A replay jumps over gaps.
+- Nothing is saved. Ratings are worked out again from the log at each start, so they reach back only as far as it does.
+- Times are shown in UTC.
+- A pit is at most 100 m deep and 300 m across, or 100,000 m² if surveyed. Numbers in the station's file have at most three decimal places.
+- A station's file or a log's header that's wrong at the start exits with 2, and no terminal exits with 1.
