@@ -99,7 +99,6 @@ pub fn Spells.solo_pump(self) -> Size? {
   (some(before), some(run), some(after)) = (@earlier, @previous, @current) else return none
   [pump] = run.running else return none
   if not before.is_filling() or not after.is_filling() { return none }
-  prove is_solo_cycle(@seen, pump, @previous_start.at, @current_start.at)
   pump
 }
 

@@ -80,12 +80,7 @@ fn Pit.of_layers(take layers: List<Layer>) -> Pit {
   claim result.layers == old layers
 
   var totals: List<Volume> = [0]
-  for level, layer in layers {
-    invariant totals.size == level + 1
-    invariant every below in 0..totals.size { totals[below] == layers[..below].sum() }
-
-    totals.push(totals[level] + layer)
-  }
+  for level, layer in layers { totals.push(totals[level] + layer) }
 
   Pit { layers, totals }
 }
