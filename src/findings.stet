@@ -72,7 +72,7 @@ fn condition(monitor: Monitor, pump: Size) -> List<Run> {
 pub fn journal_panel(monitor: Monitor, now: Moment) {
   entries = monitor.journal.entries
   ui.panel("Noticed", height: :fill, () => {
-    ui.scroll_list("journal", entries.size, takes_focus: false, item: at => {
+    ui.scroll_list("journal", entries.size, at => {
       entry = entries[entries.size - 1 - at]
       when = if now - entry.time < 24h { clock_text(entry.time) } else { "{time.date(entry.time)}" }
       line: List<Run> = [

@@ -141,6 +141,18 @@ test "the demo opens with a worn pump and a bad valve already found" {
   expect has_line(screen, ["P2", "WEAKENING"]) and has_line(screen, ["P3", "good, RUNBACK"])
 }
 
+test "Tab lets the arrows scroll what has been noticed" {
+  var demo = Demo.new()
+  expect not demo.press("").contains("P2 is weakening")
+  var is_found = false
+  _ = demo.press("\t")
+  for _ in 0..20 {
+    if demo.press("\x1b[B").contains("P2 is weakening") { is_found = true }
+  }
+
+  expect is_found and demo.state.selected == 0
+}
+
 test "the demo can be paused and sped up" {
   var demo = Demo.new()
   expect demo.press("", 1s).contains("08:00:30 UTC  DEMO 30×")
