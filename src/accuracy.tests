@@ -1,0 +1,77 @@
+// The monitor has to find the flows and the faults at drawn stations, from their readings alone.
+import ./site { PeakPercent, Site, Storm, StormSeconds, Trial }
+import ./units { Flow }
+
+type Worn = Int where 55 <= it <= 100
+
+// How far off one rate may be: 0.5% of the design flow, and what the sensor's noise can hide.
+fn tolerance(site: Site, level: F64) -> F64 {
+  millimeters = 1.0 + F64(site.noise_mm) * F64(site.interval).sqrt()
+  site.design(0) * 0.005 + millimeters * site.area(level) / 60.0
+}
+
+fn error_of(found: Flow, truth: F64) -> F64 { (F64(found) / 1000.0 - truth).abs() }
+
+// Every pump has had its turn.
+fn worn_trial(site: Site, strengths: [Worn; 4]) -> Trial {
+  var trial = Trial.new(site)
+  for pump, edit unit in trial.plant.units { unit.strength = F64(strengths[pump]) / 100.0 }
+  trial.run_cycles(site.pump_count)
+  trial
+}
+
+test "each pump's real output is found at any station" (site: Site, strengths: [Worn; 4]) {
+  trial = worn_trial(site, strengths)
+  for pump, rating in trial.monitor.ratings {
+    // A short run may have only two readings in a slow log, and the first isn't used.
+    if site.interval > 45 and site.emptying == 3 and trial.events.has(:too_brief(pump)) { continue }
+
+    // A cycle is set aside if its four rates disagree by 20%, which noise can do in a wide pit.
+    is_noisy = tolerance(site, 1.6) > site.design(pump) * 0.1
+    if is_noisy and trial.events.has(:unsteady(pump)) { continue }
+
+    expect rating.outputs.size == 1
+    expect error_of(rating.flow(), trial.plant.output(pump)) <= tolerance(site, 1.6)
+  }
+
+  expect not trial.events.any(event => event is :ran_back(_, _))
+}
+
+test "the inflow is found at any station, once it and the pumps have been steady" (
+  site: Site,
+  strengths: [Worn; 4],
+  peak_percent: PeakPercent,
+  rise: StormSeconds,
+) {
+  var trial = worn_trial(site, strengths)
+  storm = Storm { peak_percent, rise, hold: 1500, fall: 0 }
+  trial.plant.storm = (trial.plant.second + 600, storm)
+  var conditions = (trial.plant.running(), trial.plant.inflow()), since = trial.plant.second
+  for _ in 0..(1200 + storm.seconds()) / site.interval {
+    trial.step()
+    (running, truth) = (trial.plant.running(), trial.plant.inflow())
+    if (running, truth) != conditions or trial.monitor.is_spilling() {
+      (conditions, since) = ((running, truth), trial.plant.second)
+    }
+
+    if trial.plant.second - since < 150 + 2 * site.interval { continue }
+
+    // An error in the ratings is passed on, and that's what the screen warns of.
+    misrated = running.sum(pump => {
+      F64(trial.monitor.ratings[pump].flow()) / 1000.0 - trial.plant.output(pump)
+    })
+
+    found = trial.monitor.inflow else panic("there's no estimate")
+    expect error_of(found.flow, truth + misrated) <= tolerance(site, max(trial.plant.level, 2.0))
+    expect (found.basis == :measured) == running.is_empty()
+  }
+}
+
+// Runback that lasts 20 seconds is mostly over before a slow log's next reading.
+test "a bad valve is found at any station with a quick log, and no other" (site: Site, choice: u8) {
+  var trial = Trial.new(Site { ..site, interval: site.interval.ceil_div(6) })
+  pump: Size = choice % site.pump_count
+  trial.plant.units[pump].runback_mm = 100.0
+  trial.run_cycles(site.pump_count)
+  expect trial.monitor.runbacks.keys() == [pump]
+}
