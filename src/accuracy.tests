@@ -3,6 +3,7 @@ import ./site { PeakPercent, Site, Storm, StormSeconds, Trial }
 import ./units { Flow }
 
 type Worn = Int where 55 <= it <= 100
+type Blocked = Int where 0 <= it <= 30
 
 // How far off one rate may be: 0.5% of the design flow, and what the sensor's noise can hide.
 fn tolerance(site: Site, level: F64) -> F64 {
@@ -74,4 +75,20 @@ test "a bad valve is found at any station with a quick log, and no other" (site:
   trial.plant.units[pump].runback_mm = 100.0
   trial.run_cycles(site.pump_count)
   expect trial.monitor.runbacks.keys() == [pump]
+}
+
+// The pumps that are flagged five minutes after the first one starts.
+fn flagged_at_start(site: Site, strength: Blocked) -> List<Size> {
+  var trial = Trial.new(site)
+  trial.plant.units[0].strength = F64(strength) / 100.0
+  trial.plant.level -= 0.3 * trial.rng.float()  // No two starts fall alike between readings.
+  trial.run(trial.plant.next_switch(true) + 300)
+  trial.monitor.struggling.keys()
+}
+
+test "a blocked pump is found at any station" (site: Site, strength: Blocked) {
+  // Noise, or rounding to a millimeter, can make a start look unsteady, and then it takes another.
+  starts = if tolerance(site, 1.6) <= site.design(0) * 0.02 { 1 } else { 100 }
+  seeds = List.filled_by(starts, start => site.seed +% u16(start))
+  expect seeds.any(seed => flagged_at_start(Site { ..site, seed }, strength) == [0])
 }

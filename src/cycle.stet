@@ -1,5 +1,6 @@
 // The last three spells, which is enough to hold a whole cycle: a filling, a run and a filling.
 import ./spell { Running, Spell }
+import ./start { Start }
 import ./trend { Sample }
 import ./units { Flow }
 
@@ -80,16 +81,12 @@ pub fn Spells.is_due(self, running: Running, time: Moment) -> Bool {
     and (current.running != running or current.is_past_opening(time))
 }
 
-// `step` is how much the rise slowed when the pump started, and `drift` how much it then quickened.
-pub data Start { pump: Size, step: Flow, drift: Flow }
-
-// The start of the current spell, if that's one pump running after a filling.
-pub fn Spells.solo_start(self) -> Start? {
+// The start of the current spell, and its pump, if that's one pump running after a filling.
+pub fn Spells.solo_start(self) -> (Size, Start)? {
   (some(before), some(run)) = (@previous, @current) else return none
   [pump] = run.running else return none
   if not before.is_filling() { return none }
-  step = (try before.recent_rise()) - (try run.opening_rise())
-  Start { pump, step, drift: try run.opening_drift() }
+  (pump, try Start.of(before, run))
 }
 
 // The pump that ran between two fillings with no other, if the last three spells were such a cycle.

@@ -1,6 +1,6 @@
 // All that has been worked out from the readings so far. It uses no clock and no files.
 import ./chart { Chart }
-import ./cycle { Spells, Start, ends_with_solo_cycle }
+import ./cycle { Spells, ends_with_solo_cycle }
 import ./forecast { Forecast }
 import ./inflow { Inflow }
 import ./journal { Event, Journal }
@@ -151,8 +151,8 @@ fn Monitor.update_storm(edit self, reading: Reading) {
 }
 
 fn Monitor.check_start(edit self, time: Moment) {
-  Start { pump, step, drift } = @spells.solo_start() else return
-  is_struggling = @ratings[pump].is_struggling(step, drift) else return
+  (pump, start) = @spells.solo_start() else return
+  is_struggling = start.is_struggling(@ratings[pump].design, @station.pit) else return
   if is_struggling {
     @struggling.add(pump)
     @journal.add(time, :struggled(pump))

@@ -108,3 +108,9 @@ pub fn Pit.level_of(self, volume: Volume) -> Level {
 
   @totals.partition_point(total => total <= volume) - 1
 }
+
+// What so many more millimeters would hold, on top of this much water.
+pub fn Pit.volume_above(self, volume: Volume, millimeters: Level) -> Volume {
+  level = @level_of(volume)
+  @volume_between(level, min(level + millimeters, @depth()))
+}

@@ -19,12 +19,6 @@ const weak_percent = 80
 // It's weakening below this share of its own first rating, whatever its design flow.
 const weakening_percent = 90
 
-// It's struggling if starting it slowed the rise by less than this share of its design flow.
-const struggling_percent = 50
-
-// A start says nothing if the rise then drifts by more than this share, as when a storm sets in.
-const max_drift_percent = 5
-
 pub type Health = unrated | good | weakening | weak
 
 // `outputs` has what the pump delivered in its latest cycles, oldest first. `baseline` is the first
@@ -69,11 +63,4 @@ pub fn Rating.health(self) -> Health {
   if @flow() * 100 < @design * weak_percent { return :weak }
   if @baseline is some(first) and @flow() * 100 < first * weakening_percent { return :weakening }
   :good
-}
-
-// A pump that can't keep up never ends a cycle alone, so its rating can't show that it has failed.
-// Returns none if the start doesn't tell.
-pub fn Rating.is_struggling(self, step: Flow, drift: Flow) -> Bool? {
-  if drift.abs() * 100 > @design * max_drift_percent { return none }
-  step * 100 < @design * struggling_percent
 }

@@ -4,7 +4,7 @@
 // reading, and whatever the inflow doesn't explain ran back.
 import ./pit { Pit }
 import ./spell { Spell }
-import ./trend
+import ./trend { volume_in }
 import ./units { Flow, Volume }
 
 // A rise of fewer millimeters than this could be a ripple.
@@ -19,14 +19,11 @@ pub type Verdict = ran_back(Volume) | held | unclear
 pub fn judge(filling: Spell, inflow_before: Flow, pit: Pit) -> Verdict {
   inflow = filling.opening_rise() else return :unclear
   stop = filling.first
-  surplus = trend.middle_mean(filling.opening.map(sample => {
-    sample.volume - stop.volume - volume_in(sample.time - stop.time, inflow)
-  }))
+  surplus = trend.surplus(filling.opening, stop, inflow)
 
   // An inflow that's easing off also gives a rise that dies away.
   doubt = volume_in(filling.opening[0].time - stop.time, (inflow - inflow_before).abs())
-  level = pit.level_of(stop.volume)
-  threshold = pit.volume_between(level, min(level + ripple, pit.depth()))
+  threshold = pit.volume_above(stop.volume, ripple)
   if surplus - doubt > threshold { return :ran_back(surplus) }
   if surplus + doubt <= threshold / 2 { :held } else { :unclear }
 }
@@ -34,7 +31,3 @@ pub fn judge(filling: Spell, inflow_before: Flow, pit: Pit) -> Verdict {
 // How many clean stops in a row clear a pump's flag. `unseen` is the time between the readings on
 // either side of a stop. The longer it is, the likelier that a stop only looks clean.
 pub fn stops_to_clear(unseen: Duration) -> Int { unseen.ms().ceil_div(briefest.ms()) }
-
-fn volume_in(time: Duration, flow: Flow) -> Volume {
-  flow.mul_div(time.ms(), 1000, :half_even) else panic("an opening lasts a few hours at most")
-}

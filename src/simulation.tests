@@ -88,3 +88,21 @@ test "the countdown with one pump lost comes true when that pump trips" (seed: u
   while not trial.monitor.is_spilling() { trial.step() }
   expect is_within(5, (trial.plant.time - tripped).seconds(), promised)
 }
+
+// Takes a reading after this inflow, in place of the simulation's own.
+fn Trial.step_with(edit self, inflow: Flow) {
+  @plant.volume += (inflow - @plant.inflow()) * reading_interval.seconds()
+  @step()
+}
+
+test "a cloudburst soon after a start isn't taken for a blockage" {
+  var trial = Trial.new(0)
+  for _ in 0..each(1..=3) {
+    while not trial.plant.running().is_empty() { trial.step_with(15_000) }
+    while trial.plant.running().is_empty() { trial.step_with(15_000) }
+  }
+
+  for _ in 0..each(0..30) { trial.step_with(15_000) }
+  for _ in 0..60 { trial.step_with(190_000) }
+  expect trial.monitor.struggling.is_empty()
+}

@@ -137,9 +137,11 @@ pub fn Plant.running(self) -> Running {
   running
 }
 
-pub fn Plant.inflow(self) -> F64 {
+pub fn Plant.inflow(self) -> F64 { @inflow_at(@second) }
+
+pub fn Plant.inflow_at(self, second: Int) -> F64 {
   rain = if @storm is some((onset, storm)) {
-    F64(storm.peak_percent) * storm.share(@second - onset)
+    F64(storm.peak_percent) * storm.share(second - onset)
   } else {
     0.0
   }

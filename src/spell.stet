@@ -20,7 +20,7 @@ pub type Spell {
   pub readonly last_time: Moment,
   pub readonly opening: List<Sample> = [],
   pub readonly is_opening_over: Bool = false,
-  recent: List<Sample> = [],
+  pub readonly recent: List<Sample> = [],
 }
 
 pub fn Spell.new(take running: Running, first: Sample) -> Spell {
@@ -48,12 +48,5 @@ pub fn Spell.add(edit self, sample: Sample, settle: Duration) {
 }
 
 pub fn Spell.opening_rise(self) -> Flow? { trend.rise(@opening) }
-
-// How much faster the rise was in the opening's second half than in its first.
-pub fn Spell.opening_drift(self) -> Flow? {
-  if @opening.is_empty() { return none }
-  middle = @opening.size / 2
-  (try trend.rise(@opening[middle..])) - (try trend.rise(@opening[..middle + 1]))
-}
 
 pub fn Spell.recent_rise(self) -> Flow? { trend.rise(@recent) }

@@ -28,6 +28,26 @@ fn slope(from: Sample, to: Sample) -> Flow {
   (to.volume - from.volume) * 1000 / (to.time - from.time).ms()
 }
 
+// How much faster the rise was in the samples' second half than in their first.
+pub fn drift(samples: [Sample]) -> Flow? {
+  if samples.is_empty() { return none }
+  middle = samples.size / 2
+  (try rise(samples[middle..])) - (try rise(samples[..middle + 1]))
+}
+
+// How much more the samples hold than a steady rise through `origin` would give them.
+pub fn surplus(samples: [Sample], origin: Sample, flow: Flow) -> Volume {
+  require not samples.is_empty()
+
+  middle_mean(samples.map(sample => {
+    sample.volume - origin.volume - volume_in(sample.time - origin.time, flow)
+  }))
+}
+
+pub fn volume_in(time: Duration, flow: Flow) -> Volume {
+  flow.mul_div(time.ms(), 1000, :half_even) else panic("samples are a few hours apart at most")
+}
+
 // The mean of the values, without their lowest and highest quarters.
 pub fn middle_mean(take values: List<Int>) -> Int {
   require not values.is_empty()

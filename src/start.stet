@@ -1,0 +1,65 @@
+// What a pump's start did to the rise of the water, and whether the inflow kept still meanwhile.
+//
+// Inflow that jumps near a start hides the pump's work, just as a blockage would. But unless it
+// jumps at the very same moment, it leaves a second bend in the level.
+import ./pit { Pit }
+import ./spell { Spell, window }
+import ./station { DesignFlow }
+import ./trend
+import ./units { Flow, Volume }
+
+// A pump is struggling if starting it slowed the rise by less than this share of its design flow.
+const struggling_percent = 50
+
+// A start says nothing if the rise then drifts by more than this share, as when a storm sets in.
+const max_drift_percent = 5
+
+// No pump adds water, so if a start quickened the rise by more than this share, the inflow did it.
+const max_quickening_percent = 15
+
+// A bend of fewer millimeters than this could be the sensor's noise.
+const noise = 10
+
+pub type Start {
+  step: Flow,           // how much the rise slowed
+  drift_before: Flow?,  // how much it had been quickening, if there are the samples to say
+  drift_after: Flow?,
+  volume: Volume,  // in the pit at the filling's last sample
+  lift: Volume,    // how far that sample is above the filling's trend
+  dip: Volume,     // how far the run's trend is below it
+}
+
+pub fn Start.of(filling: Spell, run: Spell) -> Start? {
+  (before, after) = (try filling.recent_rise(), try run.opening_rise())
+  last = try filling.recent.last()
+  Start {
+    step: before - after,
+    drift_before: trend.drift(filling.recent),
+    drift_after: trend.drift(run.opening),
+    volume: last.volume,
+    lift: -trend.surplus(filling.recent, last, before),
+    dip: -trend.surplus(run.opening, last, after),
+  }
+}
+
+// A pump that can't keep up never ends a cycle alone, so its rating can't show that it has failed.
+// Returns none if the start doesn't tell.
+pub fn Start.is_struggling(self, design: DesignFlow, pit: Pit) -> Bool? {
+  // In a wide pit, just rounding the level to a millimeter makes the rise seem to drift.
+  rounding = pit.volume_above(@volume, 1) / (window / 4).seconds()
+  if (try @drift_after).abs() > max(design * max_drift_percent / 100, rounding) { return none }
+  if not is_too_little(@step, design) { return false }
+  if @may_be_inflow(design, pit) { none } else { true }
+}
+
+fn is_too_little(step: Flow, design: DesignFlow) -> Bool {
+  step * 100 < design * struggling_percent
+}
+
+// Whether there's any sign that the inflow grew, and so hid what the pump did.
+fn Start.may_be_inflow(self, design: DesignFlow, pit: Pit) -> Bool {
+  // The two rates are a window apart, which is twice the time that a drift is taken over.
+  -@step * 100 > design * max_quickening_percent
+    or not is_too_little(@step + 2 * (@drift_before else 0), design)
+    or max(@lift, @dip) > pit.volume_above(@volume, noise)
+}

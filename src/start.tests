@@ -1,0 +1,56 @@
+import ./rig { Rig, a }
+
+// Whether pump A is flagged for a start after which the water rises at this rate. Its design flow
+// is 60 L/s.
+fn Rig.is_flagged_at(edit self, rise: Int) -> Bool {
+  @run([a], rise, 3m)
+  @monitor.struggling.has(a)
+}
+
+fn filled() -> Rig {
+  var rig = Rig.new()
+  rig.fill(20)
+  rig
+}
+
+test "a pump struggles if it slows the rise by less than half its design flow" {
+  var rig = filled()
+  rise = each(-12, -10, -8, 20)
+  expect rig.is_flagged_at(rise) == (rise > -10)
+}
+
+test "a rise that quickens by more than 15% of the design flow is put down to the inflow" {
+  var rig = filled()
+  rise = each(28, 30, 130)
+  expect rig.is_flagged_at(rise) == (rise == 28)
+}
+
+test "inflow that jumps by the pump's own flow, before or after the start, isn't a blockage" {
+  var rig = filled()
+  is_before = each(false, true)
+  distance = 5s * each(1..=24)
+  if is_before { rig.fill(80, distance) } else { rig.run([a], -40, distance) }
+  expect not rig.is_flagged_at(20)
+}
+
+test "a start that doesn't tell leaves the flag as it was" {
+  var rig = filled()
+  expect rig.is_flagged_at(20)
+  rig.fill(20)
+  expect rig.is_flagged_at(130)
+}
+
+test "a pump that fills its pipe quickly at the start still clears its flag" {
+  var rig = filled()
+  expect rig.is_flagged_at(20)
+  rig.fill(20)
+  rig.run([a], -80, 15s)
+  expect not rig.is_flagged_at(-40)
+}
+
+test "inflow that was already climbing is supposed to have carried on" {
+  var rig = filled()
+  climb = each(0, 1)
+  for step in 0..24 { rig.fill(20 + climb * step / 2, 5s) }
+  expect rig.is_flagged_at(each(2, 4)) == (climb == 0)
+}
