@@ -47,7 +47,7 @@ pub fn Start.of(filling: Spell, run: Spell) -> Start? {
 pub fn Start.is_struggling(self, design: DesignFlow, pit: Pit) -> Bool? {
   // In a wide pit, just rounding the level to a millimeter makes the rise seem to drift.
   rounding = pit.volume_above(@volume, 1) / (window / 4).seconds()
-  if (try @drift_after).abs() > max(design * max_drift_percent / 100, rounding) { return none }
+  if (@drift_after else 0).abs() > max(design * max_drift_percent / 100, rounding) { return none }
   if not is_too_little(@step, design) { return false }
   if @may_be_inflow(design, pit) { none } else { true }
 }
@@ -58,8 +58,11 @@ fn is_too_little(step: Flow, design: DesignFlow) -> Bool {
 
 // Whether there's any sign that the inflow grew, and so hid what the pump did.
 fn Start.may_be_inflow(self, design: DesignFlow, pit: Pit) -> Bool {
+  // A filling with too few samples could hide any change.
+  climb = @drift_before else return true
+
   // The two rates are a window apart, which is twice the time that a drift is taken over.
   -@step * 100 > design * max_quickening_percent
-    or not is_too_little(@step + 2 * (@drift_before else 0), design)
+    or not is_too_little(@step + 2 * climb, design)
     or max(@lift, @dip) > pit.volume_above(@volume, noise)
 }

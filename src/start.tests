@@ -1,4 +1,4 @@
-import ./rig { Rig, a }
+import ./rig { Rig, a, b }
 
 // Whether pump A is flagged for a start after which the water rises at this rate. Its design flow
 // is 60 L/s.
@@ -53,4 +53,18 @@ test "inflow that was already climbing is supposed to have carried on" {
   climb = each(0, 1)
   for step in 0..24 { rig.fill(20 + climb * step / 2, 5s) }
   expect rig.is_flagged_at(each(2, 4)) == (climb == 0)
+}
+
+test "a blockage is found even if the next pump starts a minute later" {
+  var rig = filled()
+  rig.run([a], 20, 1m)
+  rig.run([a, b], -60, 5s)
+  expect rig.monitor.struggling.keys() == [a]
+}
+
+test "a filling that's too short to show a steady inflow flags nothing" {
+  var rig = Rig.new()
+  length = each(70s, 75s)
+  rig.fill(20, length)
+  expect rig.is_flagged_at(20) == (length == 75s)
 }
