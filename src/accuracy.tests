@@ -11,6 +11,9 @@ fn tolerance(site: Site, level: F64) -> F64 {
   site.design(0) * 0.005 + millimeters * site.area(level) / 60.0
 }
 
+// A short run may have only two readings in a slow log, and the first isn't used.
+fn is_sparse(site: Site) -> Bool { site.interval > 45 and site.emptying == 3 }
+
 fn error_of(found: Flow, truth: F64) -> F64 { (F64(found) / 1000.0 - truth).abs() }
 
 // Every pump has had its turn.
@@ -24,8 +27,7 @@ fn worn_trial(site: Site, strengths: [Worn; 4]) -> Trial {
 test "each pump's real output is found at any station" (site: Site, strengths: [Worn; 4]) {
   trial = worn_trial(site, strengths)
   for pump, rating in trial.monitor.ratings {
-    // A short run may have only two readings in a slow log, and the first isn't used.
-    if site.interval > 45 and site.emptying == 3 and trial.events.has(:too_brief(pump)) { continue }
+    if is_sparse(site) and trial.events.has(:too_brief(pump)) { continue }
 
     // A cycle is set aside if its four rates disagree by 20%, which noise can do in a wide pit.
     is_noisy = tolerance(site, 1.6) > site.design(pump) * 0.1
@@ -88,7 +90,8 @@ fn flagged_at_start(site: Site, strength: Blocked) -> List<Size> {
 
 test "a blocked pump is found at any station" (site: Site, strength: Blocked) {
   // Noise, or rounding to a millimeter, can make a start look unsteady, and then it takes another.
-  starts = if tolerance(site, 1.6) <= site.design(0) * 0.02 { 1 } else { 100 }
+  is_quiet = tolerance(site, 1.6) <= site.design(0) * 0.02
+  starts = if is_quiet and not is_sparse(site) { 1 } else { 100 }
   seeds = List.filled_by(starts, start => site.seed +% u16(start))
   expect seeds.any(seed => flagged_at_start(Site { ..site, seed }, strength) == [0])
 }

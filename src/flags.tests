@@ -51,19 +51,30 @@ fn Plant.mimics_blockage(self, pump: Size, start: Int) -> Bool {
   jump >= 0.25 * design and @inflow_at(start + 60) - @inflow_at(start - 60) <= 1.5 * design
 }
 
+// A shower of a few minutes that falls on a stop gives the same rise as runback, and is over before
+// the run's rate can show it.
+fn Plant.mimics_runback(self) -> Bool {
+  (onset, storm) = @storm else return false
+  storm.seconds() < 300
+    and @units.any(unit => unit.stopped is some(stop) and -120 < stop - onset < storm.seconds())
+}
+
 fn Notice.is_false_alarm(self) -> Bool {
   match @event {
     :struggled(pump) => not @plant.mimics_blockage(pump, @start)
+    :ran_back(_, _) => not @plant.mimics_runback()
     else => false
   }
 }
 
 test "a sound station of any kind isn't flagged in storms of any shape" (site: Site) {
-  var trial = Trial.new(site)
-  trial.run_cycles(1)
-  for _ in 0..10 {
+  var settled = Trial.new(site)
+  settled.run_cycles(3 * site.pump_count)
+  expect not settled.events.any(event => event is :struggled(_) | :ran_back(_, _))
+
+  for index in 0..10 {
+    var trial = Trial { ..settled, rng: random.stream(site.seed, index) }
     alarms = trial.weather_storm().filter(notice => notice.is_false_alarm())
-    expect alarms.map(alarm => (alarm.event, alarm.start, alarm.plant.second, alarm.plant.storm))
-      == []
+    expect alarms.map(alarm => (alarm.event, alarm.plant.second, alarm.plant.storm)) == []
   }
 }

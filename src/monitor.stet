@@ -177,13 +177,24 @@ fn Monitor.rate_cycle(edit self, time: Moment) {
   }
 }
 
+// The least that the inflow can have been at the last rate before the current spell. A pump that
+// hasn't been rated may have been moving nothing.
+fn Monitor.inflow_at_stop(self) -> Flow? {
+  for ended in [@spells.previous, @spells.earlier] {
+    (some(spell), some(rise)) = (ended, ended?.recent_rise()) else continue
+    return rise + @pumped_by(spell.running.filter(pump => @ratings[pump].is_measured()))
+  }
+
+  none
+}
+
 fn Monitor.check_stop(edit self, time: Moment) {
   (some(run), some(filling)) = (@spells.previous, @spells.current) else return
   inflow_before = @spells.inflow_before else return
   if not filling.is_filling() { return }
 
   pumps = @spells.last_running()
-  match runback.judge(filling, inflow_before, @station.pit) {
+  match runback.judge(filling, inflow_before, @inflow_at_stop(), @station.pit) {
     :ran_back(volume) => {
       // If several pumps stopped together, the level can't say whose valve it was.
       if pumps is [pump] { @runbacks[pump] = 0 }

@@ -3,7 +3,7 @@
 // It shows as a quick rise that then dies away. So the settled filling is traced back to its first
 // reading, and whatever the inflow doesn't explain ran back.
 import ./pit { Pit }
-import ./spell { Spell }
+import ./spell { Spell, window }
 import ./trend { volume_in }
 import ./units { Flow, Volume }
 
@@ -13,19 +13,29 @@ const ripple = 30
 // Runback may be over this soon after a stop.
 const briefest = 5s
 
+// A change this early in the opening is left out of its drift, as a stray echo would be.
+const unseen_in_drift = 15s
+
 pub type Verdict = ran_back(Volume) | held | unclear
 
-// `inflow_before` is the last inflow that was measured before the pumps started.
-pub fn judge(filling: Spell, inflow_before: Flow, pit: Pit) -> Verdict {
+// `inflow_before` is the last inflow that was measured before the pumps started, and
+// `inflow_at_stop` is the least that it can have been shortly before they stopped.
+pub fn judge(filling: Spell, inflow_before: Flow, inflow_at_stop: Flow?, pit: Pit) -> Verdict {
   inflow = filling.opening_rise() else return :unclear
   stop = filling.first
   surplus = trend.surplus(filling.opening, stop, inflow)
 
   // An inflow that's easing off also gives a rise that dies away.
-  doubt = volume_in(filling.opening[0].time - stop.time, (inflow - inflow_before).abs())
+  settling = filling.opening[0].time - stop.time
+  doubt = volume_in(settling, (inflow - inflow_before).abs())
   threshold = pit.volume_above(stop.volume, ripple)
-  if surplus - doubt > threshold { return :ran_back(surplus) }
-  if surplus + doubt <= threshold / 2 { :held } else { :unclear }
+  if surplus + doubt <= threshold / 2 { return :held }
+
+  // So does a shower that came and went while the pumps ran, and may still be easing off.
+  fall = max((inflow_at_stop else return :unclear) - inflow, 0)
+  easing = (-(trend.drift(filling.opening) else -fall)).clamp(0, fall)
+  shower = volume_in(settling + unseen_in_drift, fall) + volume_in(window, easing)
+  if surplus - max(doubt, shower) > threshold { :ran_back(surplus) } else { :unclear }
 }
 
 // How many clean stops in a row clear a pump's flag. `unseen` is the time between the readings on

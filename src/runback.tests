@@ -79,3 +79,21 @@ test "rain that eases off just after a stop isn't runback" {
   rig.fill(10)
   expect rig.monitor.runbacks.is_empty()
 }
+
+test "a shower that comes during a run, and ends soon after the stop, isn't runback" {
+  var rig = Rig.new()
+  rig.cycle(a, 60)
+  rig.run([a], 20 - 60, 3m)
+  rig.run([a], 55 - 60, 3m)
+  rig.fill(55, 5s * each(1..=24))
+  rig.fill(20)
+  expect rig.monitor.runbacks.is_empty()
+}
+
+test "runback is found though the pump slows as the pit empties" {
+  var rig = Rig.new()
+  rig.fill(20)
+  for output in [64, 60, 56] { rig.run([a], 20 - output, 3m) }
+  rig.stop_with_runback(500)
+  expect rig.last_event() == :ran_back([a], 500_000)
+}
