@@ -5,6 +5,7 @@
 - **What is "a cycle in which it ran alone"?** One that goes from every pump off to every pump off, with no other pump on at any reading in between. A pump that ran alone for only part of a cycle isn't rated by it.
 - **What about a pump that's too weak to finish a cycle alone?** Its rating can't change, so it gets a separate flag, STRUGGLING, from how little its start did.
 - **What if the inflow changes at the very moment that a pump starts or stops?** A jump of about the pump's own flow, within a reading or so of its start, leaves the same level as a blockage. The monitor flags the pump, since a missed blockage is the worse mistake. In the same way, a shower of a few minutes that falls on a stop can be flagged as runback.
+- **How sure does WEAK or WEAKENING have to be?** They go by the rating as it stands. One from fewer than three cycles can be pulled down by a shower that begins at the start and ends at the stop. If a pump lowers the water by less than about 1 mm a second, noise in a slow log can pass for WEAKENING. Later cycles put both right.
 - **What is a storm?** The engineer says, by giving an inflow and a water level. Reaching either begins one.
 - **Where do the readings come from?** A CSV log that some other program adds to. There's also a simulated station, for trying the monitor without one.
 
@@ -19,7 +20,7 @@
 ## Other rules
 - A run or a filling has no rate until it has settled and then lasted 20 seconds. Until then the last inflow is shown as held, for a few minutes at most.
 - A pump that hasn't been rated counts at its design flow, and the inflow says so while it runs.
-- A cycle alone rates nothing if it's too short, or if its start and its stop disagree by more than 20% of the design flow.
+- A cycle alone rates nothing if it's too short, if the inflow plainly changed close to its start, or if its start and its stop disagree by more than 20% of the design flow.
 - A start says nothing about struggling if the rise after it isn't steady. Nor does it flag the pump if there's any sign that the inflow grew: a rise that was already quickening, one that quickened at the start, or a second bend in the level. That takes three settled readings of the filling, over 40 to 120 seconds, so a log that's slower than one a minute never shows it. The flag clears at the pump's next good start alone.
 - Runback after several pumps stop together is listed, but flags none of them. Runback while another pump is still running isn't looked for.
 - A quick rise after a stop isn't runback if the rise before the stop, and the ratings of the pumps, show that a shower was just ending. A pump that hasn't been rated can't show that.

@@ -5,12 +5,6 @@ import ./units { Flow }
 type Worn = Int where 55 <= it <= 100
 type Blocked = Int where 0 <= it <= 30
 
-// How far off one rate may be: 0.5% of the design flow, and what the sensor's noise can hide.
-fn tolerance(site: Site, level: F64) -> F64 {
-  millimeters = 1.0 + F64(site.noise_mm) * F64(site.interval).sqrt()
-  site.design(0) * 0.005 + millimeters * site.area(level) / 60.0
-}
-
 // A short run may have only two readings in a slow log, and the first isn't used.
 fn is_sparse(site: Site) -> Bool { site.interval > 45 and site.emptying == 3 }
 
@@ -30,11 +24,10 @@ test "each pump's real output is found at any station" (site: Site, strengths: [
     if is_sparse(site) and trial.events.has(:too_brief(pump)) { continue }
 
     // A cycle is set aside if its four rates disagree by 20%, which noise can do in a wide pit.
-    is_noisy = tolerance(site, 1.6) > site.design(pump) * 0.1
-    if is_noisy and trial.events.has(:unsteady(pump)) { continue }
+    if site.is_noisy(pump) and trial.events.has(:unsteady(pump)) { continue }
 
     expect rating.outputs.size == 1
-    expect error_of(rating.flow(), trial.plant.output(pump)) <= tolerance(site, 1.6)
+    expect error_of(rating.flow(), trial.plant.output(pump)) <= site.tolerance(1.6)
   }
 
   expect not trial.events.any(event => event is :ran_back(_, _))
@@ -65,7 +58,7 @@ test "the inflow is found at any station, once it and the pumps have been steady
     })
 
     found = trial.monitor.inflow else panic("there's no estimate")
-    expect error_of(found.flow, truth + misrated) <= tolerance(site, max(trial.plant.level, 2.0))
+    expect error_of(found.flow, truth + misrated) <= site.tolerance(max(trial.plant.level, 2.0))
     expect (found.basis == :measured) == running.is_empty()
   }
 }
@@ -90,8 +83,9 @@ fn flagged_at_start(site: Site, strength: Blocked) -> List<Size> {
 
 test "a blocked pump is found at any station" (site: Site, strength: Blocked) {
   // Noise, or rounding to a millimeter, can make a start look unsteady, and then it takes another.
-  is_quiet = tolerance(site, 1.6) <= site.design(0) * 0.02
-  starts = if is_quiet and not is_sparse(site) { 1 } else { 100 }
+  // With 3 mm of noise, one reading in a thousand is far enough out to look like a bend.
+  is_clear = site.tolerance(1.6) <= site.design(0) * 0.02 and not is_sparse(site)
+  starts = if not is_clear { 100 } else if site.noise_mm == 3 { 2 } else { 1 }
   seeds = List.filled_by(starts, start => site.seed +% u16(start))
   expect seeds.any(seed => flagged_at_start(Site { ..site, seed }, strength) == [0])
 }

@@ -118,11 +118,9 @@ pub fn Spells.last_running(self) -> Running {
   pumps.sorted()
 }
 
-// How much the rise slowed when the last run began, and how much it quickened when that ended. Each
-// is a measure of what was pumped, and neither needs a rating.
-pub fn Spells.steps(self) -> (Flow, Flow)? {
+// The last run's start, and how much the rise quickened when that run ended. Each step is a measure
+// of what was pumped, and neither needs a rating.
+pub fn Spells.steps(self) -> (Start, Flow)? {
   (some(before), some(run), some(after)) = (@earlier, @previous, @current) else return none
-  at_start = (try before.recent_rise()) - (try run.opening_rise())
-  at_stop = (try after.opening_rise()) - (try run.recent_rise())
-  (at_start, at_stop)
+  (try Start.of(before, run), (try after.opening_rise()) - (try run.recent_rise()))
 }

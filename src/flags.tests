@@ -63,6 +63,9 @@ fn Notice.is_false_alarm(self) -> Bool {
   match @event {
     :struggled(pump) => not @plant.mimics_blockage(pump, @start)
     :ran_back(_, _) => not @plant.mimics_runback()
+    // Three cycles can't tell a loss of a tenth from noise of that size.
+    :flagged(pump, :weakening) => not @plant.site.is_noisy(pump)
+    :flagged(_, _) => true
     else => false
   }
 }
@@ -70,7 +73,7 @@ fn Notice.is_false_alarm(self) -> Bool {
 test "a sound station of any kind isn't flagged in storms of any shape" (site: Site) {
   var settled = Trial.new(site)
   settled.run_cycles(3 * site.pump_count)
-  expect not settled.events.any(event => event is :struggled(_) | :ran_back(_, _))
+  expect not settled.events.any(event => event is :flagged(_, _) | :struggled(_) | :ran_back(_, _))
 
   for index in 0..10 {
     var trial = Trial { ..settled, rng: random.stream(site.seed, index) }

@@ -164,9 +164,10 @@ fn Monitor.check_start(edit self, time: Moment) {
 fn Monitor.rate_cycle(edit self, time: Moment) {
   if @spells.was_shared() { @journal.add(time, :shared_cycle) }
   pump = @spells.solo_pump() else return
-  (at_start, at_stop) = @spells.steps() else return @journal.add(time, :too_brief(pump))
+  (start, at_stop) = @spells.steps() else return @journal.add(time, :too_brief(pump))
   edit rated = @ratings[pump]
-  output = rated.output_from(at_start, at_stop) else return @journal.add(time, :unsteady(pump))
+  if start.is_disturbed(rated.design, @station.pit) { return @journal.add(time, :unsteady(pump)) }
+  output = rated.output_from(start.step, at_stop) else return @journal.add(time, :unsteady(pump))
 
   health_before = rated.health()
   rated.add(output)

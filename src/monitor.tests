@@ -150,6 +150,24 @@ test "a burst of rain at the start isn't blamed on the pump" {
   expect ratings_of(rig) == [60_000, 80_000] and rig.last_event() == :unsteady(a)
 }
 
+test "a shower from just before the start until the stop isn't blamed on the pump" {
+  var rig = Rig.new()
+  rig.fill(20)
+  rig.fill(45, 5s * each(2..=12))
+  rig.run([a], 45 - 60, 5m)
+  rig.fill(20)
+  expect ratings_of(rig) == [60_000, 80_000] and rig.last_event() == :unsteady(a)
+}
+
+test "a pump that's quick or slow to get going is still rated" {
+  var rig = Rig.new()
+  rig.fill(20)
+  rig.run([a], each(-90, 20), 25s)
+  rig.run([a], 20 - 54, 3m)
+  rig.fill(20)
+  expect ratings_of(rig) == [54_000, 80_000]
+}
+
 test "a storm in the middle of a long run doesn't affect its rating" {
   var rig = Rig.new()
   rig.fill(10)

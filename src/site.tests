@@ -96,6 +96,15 @@ fn Site.sections(self) -> List<Text> {
 // In liters a second, as are all the flows here.
 pub fn Site.design(self, pump: Size) -> F64 { F64(@design_lps * (10 + pump)) / 10.0 }
 
+// How far off one rate may be: 0.5% of the design flow, and what the sensor's noise can hide.
+pub fn Site.tolerance(self, level: F64) -> F64 {
+  millimeters = 1.0 + F64(@noise_mm) * F64(@interval).sqrt()
+  @design(0) * 0.005 + millimeters * @area(level) / 60.0
+}
+
+// Whether noise alone can put a rate out by a tenth of this pump's flow.
+pub fn Site.is_noisy(self, pump: Size) -> Bool { @tolerance(start_level) > @design(pump) * 0.1 }
+
 fn Site.station(self) -> Station {
   pumps = List.filled_by(@pump_count, pump => {
     "\{ \"name\": \"P{pump}\", \"design_lps\": {@design(pump)} }"

@@ -14,15 +14,15 @@ const struggling_percent = 50
 // A start says nothing if the rise then drifts by more than this share, as when a storm sets in.
 const max_drift_percent = 5
 
-// No pump adds water, so if a start quickened the rise by more than this share, the inflow did it.
-const max_quickening_percent = 15
+// If the rise quickens at a start, or drifts near one, by more than this share, the inflow did it.
+const max_change_percent = 15
 
 // A bend of fewer millimeters than this could be the sensor's noise.
 const noise = 10
 
 pub type Start {
-  step: Flow,           // how much the rise slowed
-  drift_before: Flow?,  // how much it had been quickening, if there are the samples to say
+  pub readonly step: Flow,  // how much the rise slowed
+  drift_before: Flow?,      // how much it had been quickening, if there are the samples to say
   drift_after: Flow?,
   volume: Volume,  // in the pit at the filling's last sample
   lift: Volume,    // how far that sample is above the filling's trend
@@ -42,15 +42,26 @@ pub fn Start.of(filling: Spell, run: Spell) -> Start? {
   }
 }
 
+// Whether the inflow plainly changed close to the start. A dip isn't counted, since a sound pump
+// can make one as it fills its pipe.
+pub fn Start.is_disturbed(self, design: DesignFlow, pit: Pit) -> Bool {
+  bend = pit.volume_above(@volume, 2 * noise)
+  drift = max((@drift_before else 0).abs(), (@drift_after else 0).abs())
+  @lift.abs() > bend or (drift * 100 > design * max_change_percent and drift > drift_from(bend))
+}
+
 // A pump that can't keep up never ends a cycle alone, so its rating can't show that it has failed.
 // Returns none if the start doesn't tell.
 pub fn Start.is_struggling(self, design: DesignFlow, pit: Pit) -> Bool? {
   // In a wide pit, just rounding the level to a millimeter makes the rise seem to drift.
-  rounding = pit.volume_above(@volume, 1) / (window / 4).seconds()
+  rounding = drift_from(pit.volume_above(@volume, 1))
   if (@drift_after else 0).abs() > max(design * max_drift_percent / 100, rounding) { return none }
   if not is_too_little(@step, design) { return false }
   if @may_be_inflow(design, pit) { none } else { true }
 }
+
+// The drift that a bend of this size in the middle of a window would give.
+fn drift_from(bend: Volume) -> Flow { bend / (window / 4).seconds() }
 
 fn is_too_little(step: Flow, design: DesignFlow) -> Bool {
   step * 100 < design * struggling_percent
@@ -62,7 +73,7 @@ fn Start.may_be_inflow(self, design: DesignFlow, pit: Pit) -> Bool {
   climb = @drift_before else return true
 
   // The two rates are a window apart, which is twice the time that a drift is taken over.
-  -@step * 100 > design * max_quickening_percent
+  -@step * 100 > design * max_change_percent
     or not is_too_little(@step + 2 * climb, design)
     or max(@lift, @dip) > pit.volume_above(@volume, noise)
 }
