@@ -21,6 +21,7 @@
 - A run or a filling has no rate until it has settled and then lasted 20 seconds. Until then the last inflow is shown as held, for a few minutes at most.
 - A pump that hasn't been rated counts at its design flow, and the inflow says so while it runs.
 - A cycle alone rates nothing if it's too short, if the inflow plainly changed close to its start, or if its start and its stop disagree by more than 20% of the design flow.
+- A pump that would lower the water by less than 30 mm in two minutes, as in a pond, is never rated or called struggling. The list of what has been noticed says why.
 - A start says nothing about struggling if the rise after it isn't steady. Nor does it flag the pump if there's any sign that the inflow grew: a rise that was already quickening, one that quickened at the start, or a second bend in the level. That takes three settled readings of the filling, over 40 to 120 seconds, so a log that's slower than one a minute never shows it. The flag clears at the pump's next good start alone.
 - Runback after several pumps stop together is listed, but flags none of them. Runback while another pump is still running isn't looked for.
 - A quick rise after a stop isn't runback if the rise before the stop, and the ratings of the pumps, show that a shower was just ending. A pump that hasn't been rated can't show that.

@@ -9,6 +9,7 @@ pub type Event =
   | rated(pump: Size, output: Flow)
   | too_brief(pump: Size)  // It ran alone, but the run or a filling was too short to have a rate.
   | unsteady(pump: Size)   // It ran alone, but the inflow changed too much.
+  | too_slow(pump: Size)   // It ran alone, but it moves this pit's level too little to be measured.
   | shared_cycle
   | flagged(pump: Size, health: Health)
   | struggled(pump: Size)

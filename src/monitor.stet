@@ -166,6 +166,10 @@ fn Monitor.rate_cycle(edit self, time: Moment) {
   pump = @spells.solo_pump() else return
   (start, at_stop) = @spells.steps() else return @journal.add(time, :too_brief(pump))
   edit rated = @ratings[pump]
+  if not start.can_measure(rated.design, @station.pit) {
+    return @journal.add(time, :too_slow(pump))
+  }
+
   if start.is_disturbed(rated.design, @station.pit) { return @journal.add(time, :unsteady(pump)) }
   output = rated.output_from(start.step, at_stop) else return @journal.add(time, :unsteady(pump))
 

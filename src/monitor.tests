@@ -1,5 +1,5 @@
 import ./inflow { Basis }
-import ./rig { Rig, a, b }
+import ./rig { Rig, a, b, station_source }
 
 fn inflow_of(rig: Rig) -> (Flow, Basis)? {
   rig.monitor.inflow.map(estimate => (estimate.flow, estimate.basis))
@@ -227,4 +227,19 @@ test "lost readings don't stop the inflow from being measured" {
   }
 
   expect inflow_of(rig) == (12_000, :measured)
+}
+
+test "a pump that hardly moves the level of a pond isn't judged" {
+  // In two minutes, pump A's design flow is 30 mm of 240 m².
+  area = each(240, 250, 10_000)
+  pond = Station.parse(station_source.replace(`"area_m2": 10`, "\"area_m2\": {area}"))
+  var monitor = Monitor.new(pond), liters = 5000 * area
+  for step in 0..300 {
+    running: Running = if 100 <= step < 200 { [a] } else { [] }
+    liters += 5 * (20 - 60 * running.size)
+    monitor.record(Reading { time: Moment.from_seconds(5 * step), level: liters / area, running })
+  }
+
+  expect not monitor.is_flagged(a) and monitor.ratings[a].is_measured() == (area == 240)
+  expect (monitor.journal.entries.last()?.event == :too_slow(a)) == (area > 240)
 }

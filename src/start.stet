@@ -20,6 +20,9 @@ const max_change_percent = 15
 // A bend of fewer millimeters than this could be the sensor's noise.
 const noise = 10
 
+// A pump has to move the level by this many millimeters in a window, or it isn't judged.
+const min_movement = 30
+
 pub type Start {
   pub readonly step: Flow,  // how much the rise slowed
   drift_before: Flow?,      // how much it had been quickening, if there are the samples to say
@@ -42,6 +45,12 @@ pub fn Start.of(filling: Spell, run: Spell) -> Start? {
   }
 }
 
+// Whether the design flow, or a greater one that was seen, moves the level enough to be measured.
+// In a pond it may not move it at all, which would look like a pump that does nothing.
+pub fn Start.can_measure(self, design: DesignFlow, pit: Pit) -> Bool {
+  trend.volume_in(window, max(design, @step)) >= pit.volume_above(@volume, min_movement)
+}
+
 // Whether the inflow plainly changed close to the start. A dip isn't counted, since a sound pump
 // can make one as it fills its pipe.
 pub fn Start.is_disturbed(self, design: DesignFlow, pit: Pit) -> Bool {
@@ -53,6 +62,8 @@ pub fn Start.is_disturbed(self, design: DesignFlow, pit: Pit) -> Bool {
 // A pump that can't keep up never ends a cycle alone, so its rating can't show that it has failed.
 // Returns none if the start doesn't tell.
 pub fn Start.is_struggling(self, design: DesignFlow, pit: Pit) -> Bool? {
+  if not @can_measure(design, pit) { return none }
+
   // In a wide pit, just rounding the level to a millimeter makes the rise seem to drift.
   rounding = drift_from(pit.volume_above(@volume, 1))
   if (@drift_after else 0).abs() > max(design * max_drift_percent / 100, rounding) { return none }
