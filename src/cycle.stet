@@ -4,55 +4,70 @@ import ./start { Start }
 import ./trend { Sample }
 import ./units { Flow }
 
-// Whether these readings end with a cycle in which `pump` ran alone: every pump was off, then only
-// that one was on, and every pump has been off since.
-pub spec fn ends_with_solo_cycle(seen: [Running], pump: Int) -> Bool {
+// A step in the history that the proofs are about. `unknown` stands for a damaged line, a gap or an
+// overflow.
+pub spec type Seen = reading(Running) | unknown
+
+pub spec fn shows(seen: Seen, running: [Size]) -> Bool { seen is :reading(on) and on == running }
+
+// Whether the history ends with a cycle in which `pump` ran alone, and which stopped at or after
+// `since`: every pump was off, then only that one was on, and every pump has been off since.
+pub spec fn ends_with_solo_cycle(seen: [Seen], pump: Size, since: Int) -> Bool {
   any start in 1..seen.size {
-    any stop in start + 1..seen.size { is_solo_cycle(seen, pump, start, stop) }
+    any stop in start + 1..seen.size { stop >= since and is_solo_cycle(seen, pump, start, stop) }
   }
 }
 
-pub spec fn is_solo_cycle(seen: [Running], pump: Int, start: Int, stop: Int) -> Bool {
+pub spec fn is_solo_cycle(seen: [Seen], pump: Size, start: Int, stop: Int) -> Bool {
   0 < start < stop < seen.size
-    and seen[start - 1].size == 0
-    and (every at in start..stop { seen[at].size == 1 and seen[at][0] == pump })
-    and (every at in stop..seen.size { seen[at].size == 0 })
+    and shows(seen[start - 1], [])
+    and (every at in start..stop { shows(seen[at], [pump]) })
+    and (every at in stop..seen.size { shows(seen[at], []) })
 }
 
-// For the proofs, `seen` has the pumps that were on at each reading, and the two starts say where
-// in it those spells began.
+// For the proofs, `seen` is the whole history, and the two starts say where in it those spells
+// began. `judged` is how long it was when a start or a stop was last due to be judged.
 pub type Spells {
   pub readonly earlier: Spell? = none,
   pub readonly previous: Spell? = none,
   pub readonly current: Spell? = none,
   pub readonly inflow_before: Flow? = none,  // at the end of the last filling that has ended
   is_after_miss: Bool = false,
-  pub readonly seen: ProofOnly<List<Running>> = proof_only([]),
+  pub readonly seen: ProofOnly<List<Seen>> = proof_only([]),
+  pub readonly judged: ProofOnly<Position> = proof_only(Position { at: 0 }),
   previous_start: ProofOnly<Position> = proof_only(Position { at: 0 }),
   current_start: ProofOnly<Position> = proof_only(Position { at: 0 }),
 }
+  claim 0 <= @judged.at <= @seen.size
   claim if @current is some(current) {
     0 <= @current_start.at < @seen.size
-      and every at in @current_start.at..@seen.size { @seen[at] == current.running }
+      and (@is_after_miss or shows(@seen[@seen.size - 1], current.running))
+      and (current.is_opening_over or @judged.at <= @current_start.at)
   }
   claim if @previous is some(previous) {
-    @current is not none
-      and 0 <= @previous_start.at < @current_start.at < @seen.size
-      and every at in @previous_start.at..@current_start.at { @seen[at] == previous.running }
+    @current is some(current)
+      and not @is_after_miss
+      and 0 < @current_start.at < @seen.size
+      and shows(@seen[@current_start.at - 1], previous.running)
+      and every at in @current_start.at..@seen.size { shows(@seen[at], current.running) }
   }
   claim if @earlier is some(earlier) {
-    @previous is not none
-      and 0 < @previous_start.at < @seen.size
-      and @seen[@previous_start.at - 1] == earlier.running
+    @previous is some(previous)
+      and 0 < @previous_start.at < @current_start.at < @seen.size
+      and shows(@seen[@previous_start.at - 1], earlier.running)
+      and every at in @previous_start.at..@current_start.at { shows(@seen[at], previous.running) }
   }
 
-spec data Position { at: Int }
+pub spec data Position { at: Int }
 
 pub fn Spells.new() -> Spells { Spells {} }
 
 pub fn Spells.add(edit self, running: Running, sample: Sample, settle: Duration) {
-  claim @seen == old @seen + [running]
+  claim @seen == old @seen + [:reading(running)]
+  claim @judged.at
+    == if (old self).is_due(running, sample.time) { old @seen.size } else { old @judged.at }
 
+  spec judged = if @is_due(running, sample.time) { @seen.size } else { @judged.at }
   if edit @current is some(current) and current.running == running {
     current.add(sample, settle)
   } else {
@@ -64,13 +79,22 @@ pub fn Spells.add(edit self, running: Running, sample: Sample, settle: Duration)
     @current_start = proof_only(Position { at: @seen.size })
   }
 
-  @seen = proof_only(@seen + [running])
+  @judged = proof_only(Position { at: judged })
+  @seen = proof_only(@seen + [:reading(running)])
   if @is_after_miss { (@earlier, @previous, @is_after_miss) = (none, none, false) }
 }
 
 // A reading that was lost could have shown any pump running, so no cycle may reach across it. That
 // goes for the spell before it and the one after. A spell's own rate survives a missing sample.
-pub fn Spells.miss_reading(edit self) { (@earlier, @previous, @is_after_miss) = (none, none, true) }
+pub fn Spells.miss_reading(edit self) {
+  (@earlier, @previous, @is_after_miss) = (none, none, true)
+  @seen = proof_only(@seen + [:unknown])
+}
+
+// After a gap or an overflow, not even a spell's own rate survives.
+pub fn Spells.forget(edit self) {
+  self = Spells { seen: proof_only(@seen + [:unknown]), judged: proof_only(@judged) }
+}
 
 // Whether a reading like this is the first that can add nothing to the current spell's opening,
 // which makes it the time to judge the start or stop that began the spell. It's true once for each
@@ -91,7 +115,9 @@ pub fn Spells.solo_start(self) -> (Size, Start)? {
 
 // The pump that ran between two fillings with no other, if the last three spells were such a cycle.
 pub fn Spells.solo_pump(self) -> Size? {
-  claim if result is some(pump) { ends_with_solo_cycle(@seen, pump) }
+  claim if result is some(pump) and @current is some(after) and not after.is_opening_over {
+    ends_with_solo_cycle(@seen, pump, @judged.at)
+  }
 
   (some(before), some(run), some(after)) = (@earlier, @previous, @current) else return none
   [pump] = run.running else return none

@@ -4,7 +4,7 @@ import ./cycle { Spells, ends_with_solo_cycle }
 import ./forecast { Forecast }
 import ./inflow { Inflow }
 import ./journal { Event, Journal }
-import ./rating { Rating }
+import ./rating { Rating, has_one_more }
 import ./runback
 import ./spell { Running }
 import ./station { Station }
@@ -29,11 +29,20 @@ pub type Monitor {
   spells: Spells = Spells.new(),
   last_stormy: Moment? = none,
 }
-  // A pump's rating changes only after a cycle in which it ran alone.
+  // A pump's rating changes only after a cycle in which it ran alone, with no reading missing. It
+  // then gains just one output, and the cycle stopped after the last one that was judged.
   claim every method {
     @ratings.size == old @ratings.size and every pump in 0..@ratings.size {
-      @ratings[pump] == (old @ratings)[pump] or ends_with_solo_cycle(old @spells.seen, pump)
+      @ratings[pump] == (old @ratings)[pump]
+        or (has_one_more(@ratings[pump], (old @ratings)[pump])
+          and ends_with_solo_cycle(old @spells.seen, pump, old @spells.judged.at))
     }
+  }
+  // That cycle is then behind the mark for good, so it's never counted again.
+  claim every pub method {
+    @spells.judged.at >= old @spells.judged.at
+      and (@ratings == old @ratings or @spells.judged.at >= old @spells.seen.size)
+      and (old @spells.seen).is_prefix_of(@spells.seen)
   }
 
 pub fn Monitor.new(take station: Station) -> Monitor {
@@ -42,15 +51,19 @@ pub fn Monitor.new(take station: Station) -> Monitor {
 }
 
 pub fn Monitor.record(edit self, reading: Reading) {
-  // The readings that a cycle is judged by are all those since the last gap or overflow.
+  spec is_after_gap =
+    (old @last) is some(last) and not 0s <= reading.time - last.time <= old @station.max_gap
+
+  // The history has every reading, and a mark for each gap and each reading at the overflow.
   claim @spells.seen
-    == if reading.level >= @station.overflow {
-      []
-    } else if (old self).gap_before(reading.time) is none {
-      old @spells.seen + [reading.running]
-    } else {
-      [reading.running]
-    }
+    == old @spells.seen
+      + if reading.level >= @station.overflow {
+        [:unknown]
+      } else if is_after_gap {
+        [:unknown, :reading(reading.running)]
+      } else {
+        [:reading(reading.running)]
+      }
 
   // A new estimate is called measured exactly when every pump is off.
   claim if @inflow is some(estimate) and @inflow != old @inflow {
@@ -69,7 +82,11 @@ pub fn Monitor.record(edit self, reading: Reading) {
   @last = reading
 }
 
-pub fn Monitor.miss_reading(edit self) { @spells.miss_reading() }
+pub fn Monitor.miss_reading(edit self) {
+  claim @spells.seen == old @spells.seen + [:unknown]
+
+  @spells.miss_reading()
+}
 
 pub fn Monitor.is_spilling(self) -> Bool { @last is some(last) and last.level >= @station.overflow }
 
@@ -121,7 +138,7 @@ pub fn Monitor.gap_before(self, time: Moment) -> Duration? {
 }
 
 fn Monitor.start_afresh(edit self) {
-  @spells = Spells.new()
+  @spells.forget()
   @inflow = none
 }
 
@@ -162,6 +179,8 @@ fn Monitor.check_start(edit self, time: Moment) {
 }
 
 fn Monitor.rate_cycle(edit self, time: Moment) {
+  proved require @spells.current is some(current) and not current.is_opening_over
+
   if @spells.was_shared() { @journal.add(time, :shared_cycle) }
   pump = @spells.solo_pump() else return
   (start, at_stop) = @spells.steps() else return @journal.add(time, :too_brief(pump))

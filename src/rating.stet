@@ -52,7 +52,17 @@ pub fn Rating.output_from(self, at_start: Flow, at_stop: Flow) -> Flow? {
   max((at_start + at_stop) / 2, 0)
 }
 
+// Whether `after` is `before` with one new output, and without the oldest if there wasn't room.
+pub spec fn has_one_more(after: Rating, before: Rating) -> Bool {
+  dropped = if before.outputs.size < outputs_kept { 0 } else { 1 }
+  after.design == before.design
+    and after.outputs.size == before.outputs.size - dropped + 1
+    and before.outputs[dropped..].is_prefix_of(after.outputs)
+}
+
 pub fn Rating.add(edit self, output: Flow) {
+  claim has_one_more(self, old self) and @outputs.last() == output
+
   @outputs.push(output)
   if @outputs.size > outputs_kept { _ = @outputs.remove(0) }
   if @baseline is none and @outputs.size >= cycles_in_rating { @baseline = @flow() }
