@@ -1,6 +1,6 @@
 // All that has been worked out from the readings so far. It uses no clock and no files.
 import ./chart { Chart }
-import ./cycle { Spells, ends_with_solo_cycle }
+import ./cycle { Seen, Spells, ends_with_solo_cycle }
 import ./forecast { Forecast }
 import ./inflow { Inflow }
 import ./journal { Event, Journal }
@@ -87,6 +87,8 @@ pub fn Monitor.miss_reading(edit self) {
 
   @spells.miss_reading()
 }
+
+pub spec fn Monitor.history(self) -> [Seen] { @spells.seen }
 
 pub fn Monitor.is_spilling(self) -> Bool { @last is some(last) and last.level >= @station.overflow }
 

@@ -21,6 +21,8 @@ pub type Playback {
 pub fn Playback.new(take feed: Feed) -> Playback { Playback { feed } }
 
 pub fn Playback.play(edit self, edit monitor: Monitor, max_lines: Size = batch_lines) {
+  claim never uses Feed.next except [Playback.read_line]
+
   for _ in 0..max_lines {
     if @read_line(edit monitor) is some(reading) { @record(edit monitor, reading) }
     if @is_at_end { return }
@@ -30,6 +32,8 @@ pub fn Playback.play(edit self, edit monitor: Monitor, max_lines: Size = batch_l
 // Plays the readings up to `end`, and returns the time that the replay has then reached. That's the
 // last reading's if the log runs out, and it jumps to the first reading, and to one after a gap.
 pub fn Playback.play_until(edit self, edit monitor: Monitor, end: Moment) -> Moment {
+  claim never uses Feed.next except [Playback.read_line]
+
   for _ in 0..batch_lines {
     if (@upcoming.take() else @read_line(edit monitor)) is some(reading) {
       follows_on = monitor.last is not none and monitor.gap_before(reading.time) is none
@@ -49,6 +53,18 @@ pub fn Playback.play_until(edit self, edit monitor: Monitor, end: Moment) -> Mom
 }
 
 fn Playback.read_line(edit self, edit monitor: Monitor) -> Reading? {
+  claim Feed.next.calls.size == 1
+
+  // A damaged line, or the seam between two files, leaves its mark in the monitor's history.
+  claim every Feed.next(_, _) returned item {
+    match item {
+      some(:skipped(_, _)) | some(:reopened) =>
+        result is none and monitor.history() == (old monitor).history() + [:unknown]
+      some(:reading(reading)) => result == reading and identical(monitor, old monitor)
+      some(:blank) | none => result is none and identical(monitor, old monitor)
+    }
+  }
+
   @failure = none
   item = @feed.next(monitor.station) catch e {
     @failure = "{e}"

@@ -43,6 +43,26 @@ test "a bad line that hides a second pump rates nothing" {
   expect not player.monitor.ratings[a].is_measured()
 }
 
+test "a damaged line spoils a cycle from just before its start until it has been judged" {
+  run_as_written()
+  var lines = cycle_log(0).lines().map(line => "{line}\n")
+  step = each(0..54)
+  lines[step + 1] = "#{lines[step + 1]}"
+  var player = Player.of(lines.join(""))
+  player.play()
+  expect player.monitor.ratings[a].outputs == if 17 <= step <= 52 { [] } else { [50_000] }
+}
+
+test "a log that's rotated in the middle of a run doesn't rate it" {
+  run_as_written()
+  lines = cycle_log(0).lines().map(line => "{line}\n")
+  var player = Player.of(lines[..28].join(""))
+  player.play()
+  io.save("log.csv", lines[28..].join(""))
+  player.play()
+  expect player.playback.readings == 54 and not player.monitor.ratings[a].is_measured()
+}
+
 test "ratings outlast a rotation, and a fresh copy isn't counted twice" {
   run_as_written()
   var player = Player.of(cycle_log(0))
