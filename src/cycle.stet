@@ -6,9 +6,16 @@ import ./units { Flow }
 
 // A step in the history that the proofs are about. `unknown` stands for a damaged line, a gap or an
 // overflow.
-pub spec type Seen = reading(Running) | unknown
+pub spec type Seen = reading(Running, Sample) | unknown
 
-pub spec fn shows(seen: Seen, running: [Size]) -> Bool { seen is :reading(on) and on == running }
+pub spec fn shows(seen: Seen, running: [Size]) -> Bool { seen is :reading(on, _) and on == running }
+
+// Whether all of a spell's samples are from readings at which its pumps were on.
+pub spec fn is_drawn_from(seen: [Seen], spell: Spell) -> Bool {
+  every sample: Sample {
+    if spell.holds(sample) { seen.has(:reading(spell.running, sample)) }
+  }
+}
 
 // Whether the history ends with a cycle in which `pump` ran alone, and which stopped at or after
 // `since`: every pump was off, then only that one was on, and every pump has been off since.
@@ -57,13 +64,23 @@ pub type Spells {
       and shows(@seen[@previous_start.at - 1], earlier.running)
       and every at in @previous_start.at..@current_start.at { shows(@seen[at], previous.running) }
   }
+  // Every sample that a rate is taken from is one in the history.
+  claim if @current is some(current) { is_drawn_from(@seen[@current_start.at..], current) }
+  claim if @previous is some(previous) { is_drawn_from(@seen, previous) }
+  claim if @earlier is some(earlier) { is_drawn_from(@seen, earlier) }
+  // The current spell's are from since the pumps last switched.
+  claim if @current is some(current) {
+    every at in @current_start.at..@seen.size {
+      @seen[at] is :unknown or shows(@seen[at], current.running)
+    }
+  }
 
 pub spec data Position { at: Int }
 
 pub fn Spells.new() -> Spells { Spells {} }
 
 pub fn Spells.add(edit self, running: Running, sample: Sample, settle: Duration) {
-  claim @seen == old @seen + [:reading(running)]
+  claim @seen == old @seen + [:reading(running, sample)]
   claim @judged.at
     == if (old self).is_due(running, sample.time) { old @seen.size } else { old @judged.at }
 
@@ -80,7 +97,7 @@ pub fn Spells.add(edit self, running: Running, sample: Sample, settle: Duration)
   }
 
   @judged = proof_only(Position { at: judged })
-  @seen = proof_only(@seen + [:reading(running)])
+  @seen = proof_only(@seen + [:reading(running, sample)])
   if @is_after_miss { (@earlier, @previous, @is_after_miss) = (none, none, false) }
 }
 

@@ -54,16 +54,18 @@ pub fn Monitor.record(edit self, reading: Reading) {
   spec is_after_gap =
     (old @last) is some(last) and not 0s <= reading.time - last.time <= old @station.max_gap
 
-  // The history has every reading, and a mark for each gap and each reading at the overflow.
-  claim @spells.seen
-    == old @spells.seen
-      + if reading.level >= @station.overflow {
-        [:unknown]
-      } else if is_after_gap {
-        [:unknown, :reading(reading.running)]
-      } else {
-        [:reading(reading.running)]
-      }
+  // The history has every reading, with the volume of the pit's layers up to its level. It has a
+  // mark for each gap, and for each reading at the overflow.
+  claim if reading.level >= @station.overflow {
+    @history() == (old self).history() + [:unknown]
+  } else {
+    @history().last() is some(:reading(running, sample))
+      and running == reading.running
+      and sample.time == reading.time
+      and sample.volume == @station.pit.layers[..reading.level].sum()
+      and @history()[..@history().size - 1]
+        == (old self).history() + if is_after_gap { [:unknown] } else { [] }
+  }
 
   // A new estimate is called measured exactly when every pump is off.
   claim if @inflow is some(estimate) and @inflow != old @inflow {
@@ -83,7 +85,7 @@ pub fn Monitor.record(edit self, reading: Reading) {
 }
 
 pub fn Monitor.miss_reading(edit self) {
-  claim @spells.seen == old @spells.seen + [:unknown]
+  claim @history() == (old self).history() + [:unknown]
 
   @spells.miss_reading()
 }

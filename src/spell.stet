@@ -27,6 +27,10 @@ pub fn Spell.new(take running: Running, first: Sample) -> Spell {
   Spell { running, first, last_time: first.time }
 }
 
+pub spec fn Spell.holds(self, sample: Sample) -> Bool {
+  sample == @first or @opening.has(sample) or @recent.has(sample)
+}
+
 pub fn Spell.is_filling(self) -> Bool { @running.is_empty() }
 
 // Whether the opening has all that it needs, and a sample at this time comes after it.
@@ -35,6 +39,11 @@ pub fn Spell.is_past_opening(self, time: Moment) -> Bool {
 }
 
 pub fn Spell.add(edit self, sample: Sample, settle: Duration) {
+  claim @running == old @running and @first == old @first
+  claim every held: Sample {
+    if @holds(held) { held == sample or (old self).holds(held) }
+  }
+
   @last_time = sample.time
   if @is_past_opening(sample.time) { @is_opening_over = true }
   if sample.time - @first.time < settle { return }
