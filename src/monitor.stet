@@ -67,6 +67,23 @@ pub fn Monitor.record(edit self, reading: Reading) {
         == (old self).history() + if is_after_gap { [:unknown] } else { [] }
   }
 
+  claim @last == reading and identical(@station, old @station)
+  claim (@spells.current is none) == (reading.level >= @station.overflow)
+
+  // The inflow is the rise since these pumps have been on, plus their ratings. While there's no
+  // rise, the last estimate may be held for a time, but not across a gap or an overflow.
+  claim if @spells.current is some(current) and current.recent_rise() is some(rise) {
+    current.running == reading.running
+      and @inflow is some(estimate)
+      and estimate.time == reading.time
+      and estimate.flow == max(rise + @total_rating(reading.running), 0)
+  } else if @inflow is some(held) {
+    @inflow == old @inflow
+      and not is_after_gap
+      and reading.level < @station.overflow
+      and reading.time - held.time <= @station.settle + spell.window + @station.max_gap
+  }
+
   // A new estimate is called measured exactly when every pump is off.
   claim if @inflow is some(estimate) and @inflow != old @inflow {
     estimate.time == reading.time and (estimate.basis is :measured) == reading.running.is_empty()
@@ -91,6 +108,10 @@ pub fn Monitor.miss_reading(edit self) {
 }
 
 pub spec fn Monitor.history(self) -> [Seen] { @spells.seen }
+
+spec fn Monitor.total_rating(self, pumps: [Size]) -> Int {
+  pumps.sum(pump => @ratings.get(pump)?.flow() else 0)
+}
 
 pub fn Monitor.is_spilling(self) -> Bool { @last is some(last) and last.level >= @station.overflow }
 

@@ -44,6 +44,15 @@ pub fn Spell.add(edit self, sample: Sample, settle: Duration) {
     if @holds(held) { held == sample or (old self).holds(held) }
   }
 
+  // The recent samples leave out the settling, keep up with the readings, and span only a window.
+  claim if sample.time - @first.time < settle {
+    @recent == old @recent
+  } else {
+    @recent.last() is some(last) and sample.time - last.time < trend.min_spacing
+  }
+
+  claim @recent == old @recent or @recent.size <= 2 or sample.time - @recent[0].time <= window
+
   @last_time = sample.time
   if @is_past_opening(sample.time) { @is_opening_over = true }
   if sample.time - @first.time < settle { return }

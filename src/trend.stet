@@ -9,11 +9,31 @@ pub const min_spacing = 1s
 // Over less time than this, the sensor's noise would swamp the trend.
 const min_span = 20s
 
+// Whether the volume went from one sample to a later one at a rate within these limits.
+pub spec fn rises_within(from: Sample, to: Sample, low: Flow, high: Flow) -> Bool {
+  ms = (to.time - from.time).ms()
+  ms > 0 and low * ms <= (to.volume - from.volume) * 1000 <= high * ms
+}
+
 // Returns the rate at which the volume rises, or none if the samples span too little time.
 //
 // Each sample in the first half is paired with one in the second, and only the middle half of the
 // pairs' slopes is averaged, so that a stray echo from the sensor doesn't tilt the answer.
 pub fn rise(samples: [Sample]) -> Flow? {
+  claim (result is not none)
+    == (samples.size > 0 and samples[samples.size - 1].time - samples[0].time >= min_span)
+
+  // It's no slower than the water ever rose, and no faster. So a steady rise is found exactly.
+  claim every low: Flow {
+    every high: Flow {
+      if result is some(found) and every j in 0..samples.size {
+        every i in 0..j { rises_within(samples[i], samples[j], low, high) }
+      } {
+        low <= found <= high
+      }
+    }
+  }
+
   first = try samples.first()
   last = try samples.last()
   if last.time - first.time < min_span { return none }
@@ -51,9 +71,16 @@ pub fn volume_in(time: Duration, flow: Flow) -> Volume {
 // The mean of the values, without their lowest and highest quarters.
 pub fn middle_mean(take values: List<Int>) -> Int {
   require not values.is_empty()
+  claim any value in old values { value <= result }
+  claim any value in old values { value >= result }
 
   values.sort()
   quarter = (values.size + 1) / 4
   middle = values[quarter..values.size - quarter]
+  spec (lowest, highest) = (values[0], values[values.size - 1])
+  prove every value in middle { lowest <= value <= highest }
+  prove lowest * middle.size <= middle.sum() <= highest * middle.size
+  prove lowest <= middle.sum() / middle.size <= highest
+  prove (old values).has(lowest) and (old values).has(highest)
   middle.sum() / middle.size
 }
