@@ -1,7 +1,7 @@
 // All that has been worked out from the readings so far. It uses no clock and no files.
 import ./chart { Chart }
 import ./cycle { Seen, Spells, ends_with_solo_cycle }
-import ./forecast { Forecast }
+import ./forecast { Forecast, is_exact, is_no_later, is_safe }
 import ./inflow { Inflow }
 import ./journal { Event, Journal }
 import ./rating { Rating, has_one_more }
@@ -138,6 +138,23 @@ pub fn Monitor.is_storm(self) -> Bool { @last_stormy is not none }
 // Counts from the time of the last reading. It's none while there's no estimate of the inflow.
 pub fn Monitor.forecast(self) -> Forecast? {
   claim (result is none) == (@last is none or @inflow is none)
+
+  // They go by the room above the last level, the inflow, and the ratings of the running pumps.
+  claim if result is some(found) and @last is some(last) and @inflow is some(estimate) {
+    room = @station.pit.layers[min(last.level, @station.overflow)..@station.overflow].sum()
+    net = estimate.flow - @total_rating(last.running)
+    is_exact(found.as_things_stand, room, net)
+      and is_exact(found.with_every_pump, room, estimate.flow - @ratings.sum(pump => pump.flow()))
+      and match found.lost {
+        some(pump) => last.running.has(pump)
+          and is_exact(found.with_one_lost, room, net + @ratings[pump].flow())
+        none => last.running.is_empty() and found.with_one_lost == found.as_things_stand
+      }
+      and (every pump in last.running {
+        is_safe(found.with_one_lost, room, net + @ratings[pump].flow())
+      })
+      and is_no_later(found.with_one_lost, found.as_things_stand)
+  }
 
   (some(last), some(estimate)) = (@last, @inflow) else return none
   flows = @ratings.map(pump => pump.flow())

@@ -35,6 +35,13 @@ pub fn Rating.is_measured(self) -> Bool { not @outputs.is_empty() }
 
 // The design flow stands in until there's a measurement.
 pub fn Rating.flow(self) -> Flow {
+  claim match @outputs.last_items(3) {
+    [only] => result == only
+    [first, second] => result == (first + second) / 2
+    [first, second, third] => result == max(min(first, second), min(max(first, second), third))
+    else => result == @design
+  }
+
   if not @is_measured() { return @design }
   trend.middle_mean(copy @outputs.last_items(cycles_in_rating))
 }
