@@ -4,6 +4,9 @@ import ./units { Flow, Volume }
 
 pub type Countdown = overflow_in(seconds: Int) | holding
 
+// What a countdown has come to, some time after the reading that it was made from.
+pub type TimeLeft = at_most(Duration) | holding | not_known
+
 // `lost` is the strongest running pump, which is the worst one to lose.
 pub data Forecast {
   as_things_stand: Countdown,

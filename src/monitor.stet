@@ -1,7 +1,7 @@
 // All that has been worked out from the readings so far. It uses no clock and no files.
 import ./chart { Chart }
 import ./cycle { Seen, Spells, ends_with_solo_cycle }
-import ./forecast { Forecast, is_exact, is_no_later, is_safe }
+import ./forecast { Countdown, Forecast, TimeLeft, is_exact, is_no_later, is_safe }
 import ./inflow { Inflow }
 import ./journal { Event, Journal }
 import ./rating { Rating, has_one_more }
@@ -159,6 +159,30 @@ pub fn Monitor.forecast(self) -> Forecast? {
   (some(last), some(estimate)) = (@last, @inflow) else return none
   flows = @ratings.map(pump => pump.flow())
   Forecast.of(@station.room(last.level), estimate.flow, flows, last.running)
+}
+
+// A countdown keeps going between readings, and after they've stopped. It's below zero once it's
+// overdue.
+pub fn Monitor.time_left(self, countdown: Countdown, now: Moment) -> TimeLeft {
+  claim match (countdown, @last) {
+    (:holding, some(last)) if -@station.max_gap <= now - last.time <= @station.max_gap =>
+      result is :holding
+    (:overflow_in(seconds), some(last)) =>
+      result is :at_most(left) and left == Duration.from_seconds(seconds) - max(now - last.time, 0s)
+    else => result is :not_known
+  }
+
+  // Waiting never puts off the overflow, and a reading that's stamped in the future adds no time.
+  claim if result is :at_most(left) and countdown is :overflow_in(seconds) and @last is some(last) {
+    promised = Duration.from_seconds(seconds)
+    left <= promised and left <= promised - (now - last.time)
+  }
+
+  last = @last else return :not_known
+  match countdown {
+    :holding => if @is_current(now) { :holding } else { :not_known }
+    :overflow_in(seconds) => :at_most(Duration.from_seconds(seconds) - max(now - last.time, 0s))
+  }
 }
 
 fn Monitor.deduce(edit self, reading: Reading) {

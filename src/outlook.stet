@@ -1,7 +1,7 @@
 // The panels that say how much water is coming in, and when the pit will overflow.
 import extra/term_ui as ui
 import extra/tui { Run }
-import ./forecast { Countdown }
+import ./forecast { TimeLeft }
 import ./inflow { Inflow }
 import ./monitor { Monitor, Reading }
 import ./palette { caution, danger, good, muted, plain, strong }
@@ -72,23 +72,18 @@ pub fn overflow_panel(monitor: Monitor, now: Moment) {
     if not is_storm { return ui.text("No storm. {room}") }
     found = monitor.forecast() else return ui.text("No countdown until the inflow is known. {room}")
 
-    // A reading that's stamped in the future mustn't add time.
-    age = max(now - last.time, 0s)
-    is_current = monitor.is_current(now)
     lost = if found.lost is some(pump) { monitor.station.pumps[pump].name } else { "none is on" }
-    countdown_row("As things stand", found.as_things_stand, age, is_current)
-    countdown_row("With one pump lost ({lost})", found.with_one_lost, age, is_current)
-    countdown_row("With every pump on", found.with_every_pump, age, is_current)
+    countdown_row("As things stand", monitor.time_left(found.as_things_stand, now))
+    countdown_row("With one pump lost ({lost})", monitor.time_left(found.with_one_lost, now))
+    countdown_row("With every pump on", monitor.time_left(found.with_every_pump, now))
   })
 }
 
-// The countdown keeps going between readings, and after they've stopped.
-fn countdown_row(title: Str, countdown: Countdown, age: Duration, is_current: Bool) {
-  shown = match countdown {
-    :holding if is_current => Run { text: "holding", style: good }
-    :holding => Run { text: "not known", style: caution }
-    :overflow_in(seconds) => {
-      left = Duration.from_seconds(seconds) - age
+fn countdown_row(title: Str, time_left: TimeLeft) {
+  shown = match time_left {
+    :holding => Run { text: "holding", style: good }
+    :not_known => Run { text: "not known", style: caution }
+    :at_most(left) => {
       text = if left < 1s {
         "due now"
       } else if left > 24h {

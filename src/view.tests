@@ -53,6 +53,45 @@ test "no size of window shows the inflow without its basis" (columns: u8, rows: 
   expect screen.contains("160.0") == (columns >= 52 and rows >= 19)
 }
 
+test "no size of window shows old figures without saying so" (columns: u8, rows: u8) {
+  screen = screen_of(rig_in_storm(), 3m, (Int(columns), Int(rows)))
+  is_shown = screen.contains("160.0")
+  expect screen.contains("NOT CURRENT") == is_shown
+  expect has_line(screen, ["As things stand", "33m 40s"]) == is_shown
+  expect has_line(screen, ["With one pump lost", "4m 20s"]) == is_shown
+}
+
+type Rise = Int where 1 <= it <= 40
+type Age = Int where 0 <= it <= 600
+
+// What the screen should say for a time of under two days.
+fn countdown_text(seconds: Int) -> Text {
+  (hours, minutes) = (seconds / 3600, seconds % 3600 / 60)
+  if seconds < 1 { return "due now" }
+  if hours > 0 { return " {hours}h {minutes.zero_pad(2)}m" }
+  if minutes > 0 { " {minutes}m {(seconds % 60).zero_pad(2)}s" } else { " {seconds}s" }
+}
+
+test "each row has its own countdown, rounded down" (half_rise: Rise, age: Age) {
+  var rig = Rig.new()
+  rise = 2 * half_rise + 80
+  rig.run([a], rise, 2m)
+  room = 100_000 - rig.liters
+  screen = screen_of(rig, 1s * age)
+  expect has_line(screen, ["As things stand", countdown_text(room / rise - age)])
+  expect has_line(screen, ["With one pump lost (A)", countdown_text(room / (rise + 60) - age)])
+  expect has_line(screen, ["With every pump on", countdown_text(room / (rise - 80) - age)])
+}
+
+test "the picture stops when the readings do" {
+  rig = rig_in_storm()
+  age = each(2m, 3m)
+  plant = Simulation.new(Station.sample(), rig.time + 1h, 0)  // It has no reading for an hour.
+  var state = App { monitor: rig.monitor, source: :demo(plant), now: rig.time + age }
+  state.tick(0s, state.now)
+  expect state.beat == if age == 2m { 1 } else { 0 }
+}
+
 test "there's no countdown in dry weather" {
   var rig = Rig.new()
   rig.fill(10, 100s)
