@@ -32,6 +32,8 @@ pub spec fn is_solo_cycle(seen: [Seen], pump: Size, start: Int, stop: Int) -> Bo
     and (every at in stop..seen.size { shows(seen[at], []) })
 }
 
+pub data Rate { running: Running, rise: Flow }
+
 // For the proofs, `seen` is the whole history, and the two starts say where in it those spells
 // began. `judged` is how long it was when a start or a stop was last due to be judged.
 pub type Spells {
@@ -39,6 +41,7 @@ pub type Spells {
   pub readonly previous: Spell? = none,
   pub readonly current: Spell? = none,
   pub readonly inflow_before: Flow? = none,  // at the end of the last filling that has ended
+  pub readonly last_rate: Rate? = none,      // at the end of the last spell that ended with one
   is_after_miss: Bool = false,
   pub readonly seen: ProofOnly<List<Seen>> = proof_only([]),
   pub readonly judged: ProofOnly<Position> = proof_only(Position { at: 0 }),
@@ -88,7 +91,12 @@ pub fn Spells.add(edit self, running: Running, sample: Sample, settle: Duration)
   if edit @current is some(current) and current.running == running {
     current.add(sample, settle)
   } else {
-    if @current is some(ended) and ended.is_filling() { @inflow_before = ended.recent_rise() }
+    if @current is some(ended) {
+      rise = ended.recent_rise()
+      if ended.is_filling() { @inflow_before = rise }
+      if rise is some(found) { @last_rate = Rate { running: ended.running, rise: found } }
+    }
+
     @earlier = @previous.take()
     @previous = @current.take()
     @current = Spell.new(running, sample)

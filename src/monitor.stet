@@ -1,6 +1,6 @@
 // All that has been worked out from the readings so far. It uses no clock and no files.
 import ./chart { Chart }
-import ./cycle { Seen, Spells, ends_with_solo_cycle }
+import ./cycle { Rate, Seen, Spells, ends_with_solo_cycle }
 import ./forecast { Countdown, Forecast, TimeLeft, is_exact, is_no_later, is_safe }
 import ./inflow { Inflow }
 import ./journal { Event, Journal }
@@ -267,24 +267,18 @@ fn Monitor.rate_cycle(edit self, time: Moment) {
   }
 }
 
-// The least that the inflow can have been at the last rate before the current spell. A pump that
-// hasn't been rated may have been moving nothing.
-fn Monitor.inflow_at_stop(self) -> Flow? {
-  for ended in [@spells.previous, @spells.earlier] {
-    (some(spell), some(rise)) = (ended, ended?.recent_rise()) else continue
-    return rise + @pumped_by(spell.running.filter(pump => @ratings[pump].is_measured()))
-  }
-
-  none
+// The least that the inflow can have been. A pump that hasn't been rated may have moved nothing.
+fn Monitor.least_inflow(self, rate: Rate) -> Flow {
+  rate.rise + @pumped_by(rate.running.filter(pump => @ratings[pump].is_measured()))
 }
 
 fn Monitor.check_stop(edit self, time: Moment) {
   (some(run), some(filling)) = (@spells.previous, @spells.current) else return
-  inflow_before = @spells.inflow_before else return
+  (some(inflow_before), some(last_rate)) = (@spells.inflow_before, @spells.last_rate) else return
   if not filling.is_filling() { return }
 
   pumps = @spells.last_running()
-  match runback.judge(filling, inflow_before, @inflow_at_stop(), @station.pit) {
+  match runback.judge(filling, inflow_before, @least_inflow(last_rate), @station.pit) {
     :ran_back(volume) => {
       // If several pumps stopped together, the level can't say whose valve it was.
       if pumps is [pump] { @runbacks[pump] = 0 }

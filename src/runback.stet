@@ -20,7 +20,7 @@ pub type Verdict = ran_back(Volume) | held | unclear
 
 // `inflow_before` is the last inflow that was measured before the pumps started, and
 // `inflow_at_stop` is the least that it can have been shortly before they stopped.
-pub fn judge(filling: Spell, inflow_before: Flow, inflow_at_stop: Flow?, pit: Pit) -> Verdict {
+pub fn judge(filling: Spell, inflow_before: Flow, inflow_at_stop: Flow, pit: Pit) -> Verdict {
   inflow = filling.opening_rise() else return :unclear
   stop = filling.first
   surplus = trend.surplus(filling.opening, stop, inflow)
@@ -32,7 +32,7 @@ pub fn judge(filling: Spell, inflow_before: Flow, inflow_at_stop: Flow?, pit: Pi
   if surplus + doubt <= threshold / 2 { return :held }
 
   // So does a shower that came and went while the pumps ran, and may still be easing off.
-  fall = max((inflow_at_stop else return :unclear) - inflow, 0)
+  fall = max(inflow_at_stop - inflow, 0)
   easing = (-(trend.drift(filling.opening) else -fall)).clamp(0, fall)
   shower = volume_in(settling + unseen_in_drift, fall) + volume_in(window, easing)
   if surplus - max(doubt, shower) > threshold { :ran_back(surplus) } else { :unclear }

@@ -97,3 +97,10 @@ test "runback is found though the pump slows as the pit empties" {
   rig.stop_with_runback(500)
   expect rig.last_event() == :ran_back([a], 500_000)
 }
+
+test "runback is listed however many quick switches came before the stop" {
+  var rig = after_run([a, b])
+  for running in [[a][..], [a, b][..], [b][..]] { rig.run(copy running, -40, 10s) }
+  rig.stop_with_runback(800)
+  expect rig.last_event() == :ran_back([a, b], 800_000)
+}
