@@ -89,3 +89,8 @@ test "a blocked pump is found at any station" (site: Site, strength: Blocked) {
   seeds = List.filled_by(starts, start => site.seed +% u16(start))
   expect seeds.any(seed => flagged_at_start(Site { ..site, seed }, strength) == [0])
 }
+
+test "rounding to a millimeter doesn't hide a blockage in a wide pit" {
+  site = Site { shape: :ledge, emptying: 14, interval: 11, noise_mm: 0, dry_percent: 27 }
+  expect flagged_at_start(site, 19) == [0]
+}

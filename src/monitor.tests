@@ -159,6 +159,15 @@ test "a shower from just before the start until the stop isn't blamed on the pum
   expect ratings_of(rig) == [60_000, 80_000] and rig.last_event() == :unsteady(a)
 }
 
+test "a shower from soon after the start until the stop isn't blamed on the pump" {
+  var rig = Rig.new()
+  rig.fill(20)
+  rig.run([a], 20 - 60, 1m)
+  rig.run([a], 55 - 60, 5m)
+  rig.fill(20)
+  expect ratings_of(rig) == [60_000, 80_000] and rig.last_event() == :unsteady(a)
+}
+
 test "a pump that's quick or slow to get going is still rated" {
   var rig = Rig.new()
   rig.fill(20)

@@ -104,3 +104,21 @@ test "runback is listed however many quick switches came before the stop" {
   rig.stop_with_runback(800)
   expect rig.last_event() == :ran_back([a, b], 800_000)
 }
+
+test "a downpour that ends just after the flow has settled isn't runback" {
+  var rig = Rig.new()
+  for pump, output in [60, 80] { rig.cycle(pump, output) }
+  rig.run([a, b], 130 - 140, 4m)
+  rig.fill(130, 5s * each(6..=11))
+  rig.fill(20)
+  expect rig.last_event() is not some(:ran_back(_, _))
+}
+
+test "a stop that's neither clean nor plainly runback leaves the flag" {
+  var rig = after_run([a])
+  rig.stop_with_runback(800)
+  rig.run([a], -40, 3m)
+  liters = each(140, 200)
+  rig.stop_with_runback(liters)
+  expect rig.monitor.runbacks.has(a) == (liters == 200)
+}

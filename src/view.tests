@@ -156,6 +156,31 @@ test "runback and a struggling start are shown together" {
   expect screen_of(rig).contains("800 L ran back after B stopped")
 }
 
+test "each kind of flag is counted, in case its pump is scrolled out of sight" {
+  var rig = Rig.new()
+  rig.fill(20)
+  expect not screen_of(rig).contains("flagged")
+  match each(0..3) {
+    0 => for output in [60, 60, 60, 52, 52] { rig.cycle(a, output) }
+    1 => rig.run([a], 20, 3m)
+    else => {
+      rig.run([a], -40, 3m)
+      rig.fill(60, 25s)
+      rig.fill(20)
+    }
+  }
+
+  expect screen_of(rig).contains("1 flagged")
+}
+
+test "the volume on the screen follows the pit's shape" {
+  // The cone holds 6.3 m³, the cylinder 20.4 m³, and the box above them 20 m³ a meter.
+  (level, text) = each((1000, "1.00 m, 6.3 m³"), (3000, "26.7 m³"), (3500, "36.7 m³"))
+  var rig = Rig { monitor: Monitor.new(Station.sample()) }
+  rig.monitor.record(Reading { time: rig.time, level, running: [] })
+  expect has_line(screen_of(rig), ["Pit", text])
+}
+
 data Demo { state: App, session: ui.Session }
 
 fn Demo.new() -> Demo {
