@@ -5,13 +5,13 @@
 - **What is "a cycle in which it ran alone"?** One that goes from every pump off to every pump off, with no other pump on at any reading in between. A pump that ran alone for only part of a cycle isn't rated by it.
 - **What about a pump that's too weak to finish a cycle alone?** Its rating can't change, so it gets a separate flag, STRUGGLING, from how little its start did.
 - **What if the inflow changes at the very moment that a pump starts or stops?** A jump of about the pump's own flow, within a reading or so of its start, leaves the same level as a blockage. The monitor flags the pump, since a missed blockage is the worse mistake. In the same way, a shower of a few minutes that falls on a stop can be flagged as runback.
-- **How sure does WEAK or WEAKENING have to be?** They go by the rating as it stands. One from fewer than three cycles can be pulled down by a shower that begins at the start and ends at the stop. If a pump lowers the water by less than about 1 mm a second, noise in a slow log can pass for WEAKENING. Later cycles put both right.
+- **How sure does WEAK or WEAKENING have to be?** They go by the rating as it stands. One from fewer than three cycles can be pulled down by a shower that begins at the start and ends at the stop. If a pump lowers the water by less than about 1 mm a second, noise in a slow log can pass for WEAKENING. Later cycles usually put both right.
 - **What is a storm?** The engineer says, by giving an inflow and a water level. Reaching either begins one.
 - **Where do the readings come from?** A CSV log that some other program adds to. There's also a simulated station, for trying the monitor without one.
 
 ## Rules that must always hold
 1. Every volume follows the pit's actual shape at that depth.
-2. A pump's rating changes only after a cycle in which it ran alone.
+2. A pump's rating changes only after a cycle in which it ran alone. A cycle counts once, and not at all if one of its readings is missing.
 3. When inflow can't be measured separately, the screen says that it rests on earlier pump ratings.
 4. The countdown never promises more time than the room left in the pit allows at the present inflow, and losing a pump never buys time.
 5. A weak pump and water running back are flagged, and a sound station isn't.
@@ -24,7 +24,7 @@
 - A pump that would lower the water by less than 30 mm in two minutes, as in a pond, is never rated or called struggling. The list of what has been noticed says why.
 - A start says nothing about struggling if the rise after it isn't steady. Nor does it flag the pump if there's any sign that the inflow grew: a rise that was already quickening, one that quickened at the start, or a second bend in the level. That takes three settled readings of the filling, over 40 to 120 seconds, so a log that's slower than one a minute never shows it. The flag clears at the pump's next good start alone.
 - Runback after several pumps stop together is listed, but flags none of them. Runback while another pump is still running isn't looked for.
-- A quick rise after a stop isn't runback if the rise before the stop, and the ratings of the pumps, show that a shower was just ending. A pump that hasn't been rated can't show that.
+- A quick rise after a stop isn't runback if the rise before the stop, and the ratings of the pumps, show that a shower was just ending. A pump that hasn't been rated can't show that, so such a shower may get it flagged.
 - A runback flag clears after one clean stop for each 5 seconds between readings.
 - A storm ends 10 minutes after the inflow and the level were last high.
 - At or above the overflow, the inflow isn't known and there's no countdown.
