@@ -84,6 +84,13 @@ pub fn Monitor.record(edit self, reading: Reading) {
       and reading.time - held.time <= @station.settle + spell.window + @station.max_gap
   }
 
+  // No sample from before a gap is kept for a later rise.
+  claim if is_after_gap and @spells.current is some(current) {
+    @inflow is none and every sample: Sample {
+      if current.holds(sample) { sample.time == reading.time }
+    }
+  }
+
   // A new estimate is called measured exactly when every pump is off.
   claim if @inflow is some(estimate) and @inflow != old @inflow {
     estimate.time == reading.time and (estimate.basis is :measured) == reading.running.is_empty()
