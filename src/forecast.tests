@@ -75,3 +75,13 @@ test "a storm with a time far in the future doesn't last until then" {
   rig.fill(0, 5s)
   expect not rig.monitor.is_storm()
 }
+
+test "a cloudburst that starts one pump after another isn't said to be holding" {
+  var rig = Rig.new()
+  rig.fill(18)
+  rig.run([a], 400 - 60, 20s)
+  for _ in 0..10 {
+    rig.run([a, b], 400 - 140, 5s)
+    expect rig.monitor.forecast()?.as_things_stand != :holding
+  }
+}
