@@ -63,6 +63,35 @@ test "the inflow is found at any station, once it and the pumps have been steady
   }
 }
 
+// The level, in meters, that the countdown says the water will reach in so many seconds.
+fn Trial.promised_level(self, from: F64, seconds: Int) -> F64 {
+  found = @monitor.forecast() else panic("there's an estimate")
+  :overflow_in(left) = found.as_things_stand else return from
+  room = @monitor.station.room(@monitor.last?.level else panic("there's a reading"))
+  from + F64(room) / 1e6 / @plant.site.area(from) * F64(seconds) / F64(max(left, 1))
+}
+
+test "no countdown is held once the water has plainly outrun it" (
+  site: Site,
+  storm: Storm,
+  delay: u8,
+) {
+  var trial = worn_trial(site, [100; 4])
+  onset = max(trial.plant.next_switch(true) + Int(delay) - 128, trial.plant.second)
+  trial.plant.storm = (onset, Storm { ..storm, rise: storm.rise / 15 })
+  var switched = copy trial.plant
+  while trial.plant.second < onset + 600 {
+    trial.step()
+    if trial.plant.running() != switched.running() { switched = trial.plant }
+    is_held = trial.monitor.inflow is some(found) and found.time.seconds() < trial.plant.second
+    if not is_held or trial.plant.running().is_empty() { continue }
+
+    // It may rise twice as fast as promised, and by a ripple and the noise of two readings.
+    limit = trial.promised_level(switched.level, 2 * (trial.plant.second - switched.second))
+    expect trial.plant.level <= limit + 0.031 + 0.008 * F64(site.noise_mm)
+  }
+}
+
 // Runback that lasts 20 seconds is mostly over before a slow log's next reading.
 test "a bad valve is found at any station with a quick log, and no other" (site: Site, choice: u8) {
   var trial = Trial.new(Site { ..site, interval: site.interval.ceil_div(6) })
