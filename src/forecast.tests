@@ -85,3 +85,20 @@ test "a cloudburst that starts one pump after another isn't said to be holding" 
     expect rig.monitor.forecast()?.as_things_stand != :holding
   }
 }
+
+test "a cloudburst between two slow readings isn't said to be holding" {
+  var rig = Rig.new()
+  rig.fill(18)
+  rig.time += 55s
+  rig.liters += 55 * each(60, 300)
+  rig.run([a, b], 0, 5s)
+  expect rig.monitor.forecast() is none
+}
+
+test "a countdown is held through a start while the water rises about as it said" {
+  var rig = Rig.new()
+  rig.run([a], 160 - 60, 2m)
+  rise = each(20, 46, 48)
+  rig.run([a, b], rise, 50s)
+  expect (rig.monitor.forecast() is not none) == (rise < 48)
+}

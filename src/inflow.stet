@@ -1,5 +1,7 @@
 // An estimate of the inflow, which always carries what it rests on.
-import ./units { Flow }
+import ./pit { Pit }
+import ./trend { Sample, volume_in }
+import ./units { Flow, ripple }
 
 pub type Basis =
   | measured      // from the rise, with every pump off
@@ -16,4 +18,11 @@ pub fn Inflow.of(rise: Flow, pumped: Flow?, time: Moment) -> Inflow {
   // inlet.
   flow = max(rise + (pumped else 0), 0)
   Inflow { flow, basis: if pumped is none { :measured } else { :from_ratings }, time }
+}
+
+// Whether the water rose by a ripple more than twice what this inflow and these pumps explain. The
+// margin is there because any estimate lags a little while a storm builds.
+pub fn Inflow.is_outrun(self, from: Sample, to: Sample, pumped: Flow, pit: Pit) -> Bool {
+  explained = volume_in(to.time - from.time, max(@flow - pumped, 0))
+  to.volume - from.volume > 2 * explained + pit.volume_above(from.volume, ripple)
 }

@@ -199,8 +199,7 @@ fn Monitor.deduce(edit self, reading: Reading) {
     @check_stop(reading.time)
   }
 
-  sample = Sample { time: reading.time, volume: @station.pit.volume(reading.level) }
-  @spells.add(reading.running, sample, @station.settle)
+  @spells.add(reading.running, @sample_of(reading), @station.settle)
   @update_inflow(reading)
 }
 
@@ -216,15 +215,33 @@ fn Monitor.start_afresh(edit self) {
 }
 
 // Until a new spell has a rate, the last estimate is held, but not for longer than that should
-// take.
+// take, nor once the water shows that it's too low.
 fn Monitor.update_inflow(edit self, reading: Reading) {
   if @spells.current is some(current) and current.recent_rise() is some(rise) {
     pumped: Flow? = if reading.running.is_empty() { none } else { @pumped_by(reading.running) }
     @inflow = Inflow.of(rise, pumped, reading.time)
   } else if @inflow is some(held) {
     max_hold = @station.settle + spell.window + @station.max_gap
-    if reading.time - held.time > max_hold { @inflow = none }
+    if reading.time - held.time > max_hold or @has_outrun(held, reading) { @inflow = none }
   }
+}
+
+// Whether the water has outrun an estimate, since the pumps switched or since the last reading.
+fn Monitor.has_outrun(self, held: Inflow, reading: Reading) -> Bool {
+  // A filling may begin with runback, which says nothing about the inflow.
+  if reading.running.is_empty() { return false }
+  (some(last), some(run)) = (@last, @spells.current) else panic("an estimate is being held")
+
+  // A pump may have started just before this reading, or stopped just after the last.
+  pumped = @pumped_by(reading.running)
+  least_pumped = min(pumped, @pumped_by(last.running))
+  now = @sample_of(reading)
+  held.is_outrun(run.first, now, pumped, @station.pit)
+    or held.is_outrun(@sample_of(last), now, least_pumped, @station.pit)
+}
+
+fn Monitor.sample_of(self, reading: Reading) -> Sample {
+  Sample { time: reading.time, volume: @station.pit.volume(reading.level) }
 }
 
 fn Monitor.pumped_by(self, running: Running) -> Flow { running.sum(pump => @ratings[pump].flow()) }

@@ -5,10 +5,7 @@
 import ./pit { Pit }
 import ./spell { Spell, window }
 import ./trend { volume_in }
-import ./units { Flow, Volume }
-
-// A rise of fewer millimeters than this could be a ripple.
-const ripple = 30
+import ./units { Flow, Volume, ripple }
 
 // Runback may be over this soon after a stop.
 const briefest = 5s

@@ -106,3 +106,15 @@ test "a cloudburst soon after a start isn't taken for a blockage" {
   for _ in 0..60 { trial.step_with(190_000) }
   expect trial.monitor.struggling.is_empty()
 }
+
+test "an ordinary storm is without a countdown for a minute at most" (seed: u16, delay: u8) {
+  var trial = Trial.new(seed), unknown = 0s
+  trial.run(40m + reading_interval * Int(delay))
+  trial.plant.start_storm()
+  while trial.plant.is_raining() {
+    trial.step()
+    if trial.monitor.forecast() is none { unknown += reading_interval }
+  }
+
+  expect unknown <= 1m
+}

@@ -3,6 +3,9 @@ import time
 
 pub const max_level = 100_000
 
+// A rise of fewer millimeters than this could be a ripple.
+pub const ripple = 30
+
 pub type Level = Int where 0 <= it <= max_level  // millimeters above the pit's floor
 pub type Volume = Int                            // milliliters
 pub type Flow = Int                              // milliliters a second
