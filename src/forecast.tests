@@ -102,3 +102,11 @@ test "a countdown is held through a start while the water rises about as it said
   rig.run([a, b], rise, 50s)
   expect (rig.monitor.forecast() is not none) == (rise < 48)
 }
+
+test "a storm isn't over just because the log was silent" {
+  var rig = Rig.new()
+  rig.run([a, b], -20, 2m)
+  rig.time += 11m
+  rig.run([a, b], -20, 5s)
+  expect rig.monitor.is_storm() and rig.last_event() == :gap(11m + 5s)
+}

@@ -98,6 +98,12 @@ test "there's no countdown in dry weather" {
   expect screen_of(rig).contains("No storm. Room for 49.0 m³ more.")
 }
 
+test "a storm isn't ruled out before the inflow is known" {
+  var rig = Rig.new()
+  rig.fill(200, 30s)
+  expect not screen_of(rig).contains("No storm") and screen_of(rig).contains("Room for 44.0 m³")
+}
+
 test "a storm has its countdowns, which run on between readings" {
   screen = screen_of(rig_in_storm(), 3s)
   expect has_line(screen, ["As things stand", "36m 37s"])
