@@ -96,6 +96,14 @@ pub fn Monitor.record(edit self, reading: Reading) {
     estimate.time == reading.time and (estimate.basis is :measured) == reading.running.is_empty()
   }
 
+  // High water or heavy inflow is a storm, which doesn't end until both are known to be low.
+  claim if not @is_storm() {
+    reading.level < @station.high_level and match @inflow {
+      some(estimate) => estimate.flow < @station.storm_inflow
+      none => not (old self).is_storm()
+    }
+  }
+
   // Water that spills isn't seen in the level, so nothing can be deduced while it does.
   is_spilling = reading.level >= @station.overflow
   gap = @gap_before(reading.time)
