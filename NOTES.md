@@ -26,7 +26,7 @@
 - Runback after several pumps stop together is listed, but flags none of them. Runback while another pump is still running isn't looked for.
 - A quick rise after a stop isn't runback if the rise before the stop, and the ratings of the pumps, show that a shower was just ending. A pump that hasn't been rated can't show that, so such a shower may get it flagged.
 - A runback flag clears after one clean stop for each 5 seconds between readings.
-- A storm ends 10 minutes after the inflow and the level were last high.
+- A storm ends 10 minutes after the inflow and the level were last high, but not while the inflow isn't known. Nor does the screen say "No storm" then.
 - At or above the overflow, the inflow isn't known and there's no countdown.
 - After a gap, an overflow or a clock that's set back, the inflow and the cycle start afresh. Ratings and flags stay.
 - When the last reading is further from the clock than `max_gap_seconds`, the screen says so, the picture stops, countdowns run on, and "holding" becomes "not known".

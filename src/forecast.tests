@@ -72,6 +72,8 @@ test "a storm with a time far in the future doesn't last until then" {
   (rig.time, rig.liters) = (Moment.from_seconds(9_000_000_000), 80_000)
   rig.fill(0, 5s)
   (rig.time, rig.liters) = (Moment.epoch(), 10_000)
+  rig.fill(0, 50s)
+  expect rig.monitor.is_storm()
   rig.fill(0, 5s)
   expect not rig.monitor.is_storm()
 }

@@ -259,7 +259,9 @@ fn Monitor.update_storm(edit self, reading: Reading) {
   if is_heavy or reading.level >= @station.high_level {
     if not @is_storm() { @journal.add(reading.time, :storm_began) }
     @last_stormy = reading.time
-  } else if @last_stormy is some(time) and (reading.time - time).abs() > calm_after {
+  } else if @inflow is not none
+      and @last_stormy is some(time)
+      and (reading.time - time).abs() > calm_after {
     @journal.add(reading.time, :storm_ended)
     @last_stormy = none
   }

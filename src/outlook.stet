@@ -69,8 +69,9 @@ pub fn overflow_panel(monitor: Monitor, now: Moment) {
     last = monitor.last else return
     if monitor.is_spilling() { return ui.label("OVERFLOWING", style: danger) }
     room = "Room for {volume_text(monitor.station.room(last.level))} more."
-    if not is_storm { return ui.text("No storm. {room}") }
-    found = monitor.forecast() else return ui.text("No countdown until the inflow is known. {room}")
+    if not is_storm and monitor.inflow is not none { return ui.text("No storm. {room}") }
+    found =
+      monitor.forecast() else return ui.text("No countdown until the inflow is known.\n{room}")
 
     lost = if found.lost is some(pump) { monitor.station.pumps[pump].name } else { "none is on" }
     countdown_row("As things stand", monitor.time_left(found.as_things_stand, now))
