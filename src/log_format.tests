@@ -58,3 +58,8 @@ test "every level reads back" (level: Level) {
   line = "1970-01-01T00:00:00Z,{level / 1000}.{(level % 1000).zero_pad(3)},0,0"
   expect last_of([header, line])?.level == level
 }
+
+test "the word time in another column doesn't make a header of a reading" {
+  lines = ["{header},trigger", "1970-01-01T00:00:00Z,1,0,0,time", "1970-01-01T00:00:05Z,2,1,0,pump"]
+  expect last_of(lines[..2])?.level == 1000 and last_of(lines)?.level == 2000
+}
