@@ -63,3 +63,34 @@ test "the word time in another column doesn't make a header of a reading" {
   lines = ["{header},trigger", "1970-01-01T00:00:00Z,1,0,0,time", "1970-01-01T00:00:05Z,2,1,0,pump"]
   expect last_of(lines[..2])?.level == 1000 and last_of(lines)?.level == 2000
 }
+
+type Word = time | level_m | other(List<u8>)
+
+// A quoted cell, in any encoding, that stays on one line.
+fn Word.cell(self) -> List<u8> {
+  match self {
+    :time => copy "time".bytes
+    :level_m => copy "level_m".bytes
+    :other(text) => concat([`"`, text.filter(byte => byte is not '"' | '\r' | '\n'), `"`])
+  }
+}
+
+test "nothing in other columns changes what's read, even on a torn line" (
+  title: List<u8>,
+  first: Word,
+  second: Word,
+) {
+  var parser = Parser.new()
+  station = rig_station()
+  odd_title = Word.other(concat(["in ", title])).cell()
+  expect parser.parse(concat([header, ",first,", odd_title]), station) is none
+
+  line = concat(["1970-01-01T00:00:00Z,1.5,0,1,", first.cell(), ",", second.cell()])
+  expected = Reading { time: Moment.epoch(), level: 1500, running: [b] }
+  expect parser.parse(line, station) == expected
+
+  // With its time torn off, a line that names both columns can't be told from a header.
+  if (first, second) is (:time, :level_m) | (:level_m, :time) { return }
+  expect parser.parse(line[each(1..28)..], station) fails Problem
+  expect parser.parse(line, station) == expected
+}
