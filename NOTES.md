@@ -31,6 +31,7 @@
 - After a gap, an overflow or a clock that's set back, the inflow and the cycle start afresh. Ratings and flags stay.
 - When the last reading is further from the clock than `max_gap_seconds`, the screen says so, the picture stops, countdowns run on, and "holding" becomes "not known".
 - A line of the log that can't be read is skipped and counted. That includes a level below 0 or above 100 m.
+- A line with a cell that says `time` is a header, unless it has a timestamp, or has a number and no `level_m`. After a header that's wrong, every line is skipped until the next.
 - A line isn't read until it has its line break, even the last one in a replay.
 - A log that's rotated or cut short carries on the same history. One that's replaced by a file that starts earlier is judged afresh.
 - A replay jumps over gaps.

@@ -39,12 +39,12 @@ pub fn Parser.has_header(self) -> Bool { @header is :valid(_) }
 
 // Returns none for a blank line or a header. A header may come again, as where logs were joined.
 pub fn Parser.parse(edit self, line: [u8], station: Station) -> Reading? fails Problem {
-  text = line.utf8() else fail Problem.not_csv
+  text = line.utf8_lossy()  // The columns that aren't used may be in any encoding.
   if text.is_blank() { return none }
   rows = csv.rows(text, ',') catch csv.ParseError(_) { fail Problem.not_csv }
   [cells] = rows else fail Problem.not_csv
 
-  is_header = cells.any(cell => cell.trim() == time_column)
+  is_header = looks_like_header(cells)
   if is_header {
     @header = Header.valid(columns_of(cells, station)) catch e { :invalid(e) }
   }
@@ -53,6 +53,15 @@ pub fn Parser.parse(edit self, line: [u8], station: Station) -> Reading? fails P
     :invalid(problem) => fail problem
     :valid(columns) => if is_header { none } else { reading_of(cells, columns, station) }
   }
+}
+
+// A reading's other columns may hold the word "time" too. But a reading has a timestamp, and even a
+// damaged one has numbers. A header may name its pumps by numbers, so those alone don't settle it.
+fn looks_like_header(cells: [Text]) -> Bool {
+  cells.any(cell => cell.trim() == time_column)
+    and cells.all(cell => time.parse(cell.trim()) is none)
+    and (cells.any(cell => cell.trim() == level_column)
+      or cells.all(cell => cell.trim().to_float() is none))
 }
 
 fn columns_of(cells: [Text], station: Station) -> Columns {

@@ -33,6 +33,13 @@ test "a later header takes over, even if it's wrong" {
   expect last_of([header, "time,level_m,B,C", line]) fails Problem.no_column("A")
 }
 
+test "a header may have numbers for names, or lack the level" {
+  line = "1970-01-01T00:00:00Z,1,1,0,7"
+  expect last_of(["{header},40001", line])?.running == [a]
+  expect last_of([header, "time,level_m,1,2", line]) fails Problem.no_column("A")
+  expect last_of([header, "time,depth,B,A", line]) fails Problem.no_column("level_m")
+}
+
 test "there has to be a header, with one column for each value" {
   expect last_of(["1970-01-01T00:00:00Z,1,1,0"]) fails Problem.no_column("time")
   expect last_of(["time,level_m,A,B,A"]) fails Problem.two_columns("A")
@@ -90,7 +97,7 @@ test "nothing in other columns changes what's read, even on a torn line" (
   expect parser.parse(line, station) == expected
 
   // With its time torn off, a line that names both columns can't be told from a header.
-  if (first, second) is (:time, :level_m) | (:level_m, :time) { return }
+  if line.contains("time") and line.contains("level_m") { return }
   expect parser.parse(line[each(1..28)..], station) fails Problem
   expect parser.parse(line, station) == expected
 }
