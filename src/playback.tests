@@ -73,6 +73,13 @@ test "ratings outlast a rotation, and a fresh copy isn't counted twice" {
   expect player.monitor.ratings[a].outputs == [50_000, 50_000] and player.playback.readings == 108
 }
 
+test "a cycle that the log repeats isn't counted twice" {
+  run_as_written()
+  var player = Player.of(cycle_log(0) + cycle_log(0))
+  player.play()
+  expect player.monitor.ratings[a].outputs == [50_000]
+}
+
 test "a failure is kept only while it lasts" {
   run_as_written()
   var player = Player.of(cycle_log(0))
