@@ -80,6 +80,34 @@ test "a cycle that the log repeats isn't counted twice" {
   expect player.monitor.ratings[a].outputs == [50_000]
 }
 
+type Cut = Int where 0 <= it <= 216
+
+// The readings of four cycles, nine minutes each, in which pump A moves 50, 51, 52 and 53 L/s.
+fn varied_lines() -> List<Text> {
+  var level = 5000, lines = List<Text>()
+  for step in 0..216 {
+    is_on = 18 <= step % 54 < 36
+    level += if is_on { -30 - step / 54 } else { 20 }
+    moment = Moment.from_seconds(10 * step)
+    lines.push("{moment},{F64(level) / 1000.0},{if is_on { 1 } else { 0 }},0\n")
+  }
+
+  lines
+}
+
+const header = "time,level_m,A,B\n"
+const varied_outputs: List<Int> = [50_000, 51_000, 52_000, 53_000]
+
+test "whatever lines are sent again, each cycle counts once" (repeats: [(Cut, Cut); 3]) {
+  run_as_written()
+  lines = varied_lines()
+  var text = header + lines.join("")
+  for (one, other) in repeats { text.add(lines[min(one, other)..max(one, other)].join("")) }
+  var player = Player.of(text)
+  player.play()
+  expect player.monitor.ratings[a].outputs == varied_outputs
+}
+
 test "a failure is kept only while it lasts" {
   run_as_written()
   var player = Player.of(cycle_log(0))
