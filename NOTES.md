@@ -28,7 +28,7 @@
 - A runback flag clears after one clean stop for each 5 seconds between readings.
 - A storm ends 10 minutes after the inflow and the level were last high, but not while the inflow isn't known. Nor does the screen say "No storm" then.
 - At or above the overflow, the inflow isn't known and there's no countdown.
-- After a gap, an overflow or a clock that's set back, the inflow and the cycle start afresh. Ratings and flags stay.
+- After a gap, an overflow or a clock that's set back, the inflow and the cycle start afresh. Ratings and flags stay. A run that overlaps in time with one that was rated is taken for a repeat, and rates nothing.
 - When the last reading is further from the clock than `max_gap_seconds`, the screen says so, the picture stops, countdowns run on, and "holding" becomes "not known".
 - A line of the log that can't be read is skipped and counted. That includes a level below 0 or above 100 m.
 - A line with a cell that says `time` is a header, unless it has a timestamp, or has a number and no `level_m`. After a header that's wrong, every line is skipped until the next.

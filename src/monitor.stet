@@ -8,6 +8,7 @@ import ./rating { Rating, has_one_more }
 import ./runback
 import ./spell { Running }
 import ./station { Station }
+import ./tally { Span, Tally, overlap }
 import ./trend { Sample }
 import ./units { Flow, Level }
 
@@ -27,6 +28,7 @@ pub type Monitor {
   pub readonly journal: Journal = Journal.new(),
   pub readonly chart: Chart = Chart.new(),
   spells: Spells = Spells.new(),
+  counted: Tally = Tally.new(),
   last_stormy: Moment? = none,
 }
   // A pump's rating changes only after a cycle in which it ran alone, with no reading missing. It
@@ -43,6 +45,16 @@ pub type Monitor {
     @spells.judged.at >= old @spells.judged.at
       and (@ratings == old @ratings or @spells.judged.at >= old @spells.seen.size)
       and (old @spells.seen).is_prefix_of(@spells.seen)
+  }
+  // Nor is it if the log repeats it, since no two runs that are counted overlap in time.
+  claim every method {
+    (every span in old @counted.spans { @counted.spans.has(span) })
+      and (@ratings == old @ratings
+        or ((old @spells.previous) is some(run) and any span in @counted.spans {
+          span.from == run.first.time
+            and span.to == run.last_time
+            and not (old @counted.spans).any(counted => overlap(counted, span))
+        }))
   }
 
 pub fn Monitor.new(take station: Station) -> Monitor {
@@ -291,6 +303,10 @@ fn Monitor.rate_cycle(edit self, time: Moment) {
 
   if start.is_disturbed(rated.design, @station.pit) { return @journal.add(time, :unsteady(pump)) }
   output = rated.output_from(start.step, at_stop) else return @journal.add(time, :unsteady(pump))
+  run = @spells.previous else panic("a pump ran alone")
+  if not @counted.add(Span { from: run.first.time, to: run.last_time }) {
+    return @journal.add(time, :repeated(pump))
+  }
 
   health_before = rated.health()
   rated.add(output)

@@ -80,6 +80,23 @@ test "a cycle that the log repeats isn't counted twice" {
   expect player.monitor.ratings[a].outputs == [50_000]
 }
 
+test "a repeat that lacks the reading at the stop is still the same cycle" {
+  run_as_written()
+  var lines = cycle_log(0).lines().map(line => "{line}\n")
+  _ = lines.remove(37)
+  var player = Player.of(cycle_log(0) + lines.join(""))
+  player.play()
+  expect player.monitor.ratings[a].outputs == [50_000]
+  expect player.monitor.journal.entries.last()?.event == :repeated(a)
+}
+
+test "a new cycle is still rated after the clock is set back" {
+  run_as_written()
+  var player = Player.of(cycle_log(60) + cycle_log(0) + cycle_log(30) + cycle_log(0))
+  player.play()
+  expect player.monitor.ratings[a].outputs == [50_000, 50_000, 50_000]
+}
+
 type Cut = Int where 0 <= it <= 216
 
 // The readings of four cycles, nine minutes each, in which pump A moves 50, 51, 52 and 53 L/s.
