@@ -125,6 +125,16 @@ test "whatever lines are sent again, each cycle counts once" (repeats: [(Cut, Cu
   expect player.monitor.ratings[a].outputs == varied_outputs
 }
 
+test "ratings outlast the trimming of the log's old lines" {
+  run_as_written()
+  lines = varied_lines()
+  var player = Player.of(header + lines.join(""))
+  player.play()
+  io.save("log.csv", header + lines.last_items(3).join(""))
+  player.play()
+  expect player.monitor.ratings[a].outputs == varied_outputs
+}
+
 test "a failure is kept only while it lasts" {
   run_as_written()
   var player = Player.of(cycle_log(0))
