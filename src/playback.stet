@@ -21,6 +21,8 @@ pub type Playback {
 pub fn Playback.new(take feed: Feed) -> Playback { Playback { feed } }
 
 pub fn Playback.play(edit self, edit monitor: Monitor, max_lines: Size = batch_lines) {
+  // Whatever happens to the file, the monitor carries on from what it has seen.
+  claim (old monitor).history().is_prefix_of(monitor.history())
   claim never uses Feed.next except [Playback.read_line]
 
   for _ in 0..max_lines {
@@ -32,6 +34,7 @@ pub fn Playback.play(edit self, edit monitor: Monitor, max_lines: Size = batch_l
 // Plays the readings up to `end`, and returns the time that the replay has then reached. That's the
 // last reading's if the log runs out, and it jumps to the first reading, and to one after a gap.
 pub fn Playback.play_until(edit self, edit monitor: Monitor, end: Moment) -> Moment {
+  claim (old monitor).history().is_prefix_of(monitor.history())
   claim never uses Feed.next except [Playback.read_line]
 
   for _ in 0..batch_lines {

@@ -135,6 +135,25 @@ test "ratings outlast the trimming of the log's old lines" {
   expect player.monitor.ratings[a].outputs == varied_outputs
 }
 
+type Kept = Int where 1 <= it <= 216
+type Added = Int where 1 <= it <= 60
+
+test "a log that's replaced again and again by its latest lines is judged as if it only grew" (
+  kept: Kept,
+  added: Added,
+) {
+  run_as_written()
+  lines = varied_lines()
+  var player = Player.of(header)
+  for end in 0..lines.size by added {
+    io.save("log.csv", header + lines[max(end - kept, 0)..min(end + added, lines.size)].join(""))
+    player.play()
+  }
+
+  expect player.monitor.ratings[a].outputs == varied_outputs and player.playback.readings == 216
+  expect player.monitor.journal.entries.all(entry => entry.event is :rated(_, _))
+}
+
 test "a failure is kept only while it lasts" {
   run_as_written()
   var player = Player.of(cycle_log(0))
