@@ -33,7 +33,7 @@
 - A line of the log that can't be read is skipped and counted. That includes a level below 0 or above 100 m.
 - A line with a cell that says `time` is a header, unless it has a timestamp, or has a number and no `level_m`. After a header that's wrong, every line is skipped until the next.
 - A line isn't read until it has its line break, even the last one in a replay.
-- A log that's rotated or cut short carries on the same history. One that's replaced by a file that starts earlier is judged afresh.
+- A log that's rotated, replaced or cut short carries on the same history. If the new file has the last reading, it's read on from there, so older lines that were added or corrected need a restart. One that's rewritten in place at the same size isn't noticed, and the screen says that it's not current.
 - A replay jumps over gaps.
 - Nothing is saved. Ratings are worked out again from the log at each start, so they reach back only as far as it does.
 - Times are shown in UTC.

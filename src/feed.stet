@@ -1,4 +1,7 @@
 // Reads a log as it grows, and carries on if it's rotated, replaced or cut short.
+//
+// A new file may be a copy of the old one, or of its last lines. So it's first searched for the
+// last reading, and only read from its start if that isn't there.
 import io
 import streams
 import ./log_format { Parser, Problem }
@@ -10,7 +13,7 @@ const max_line_bytes = 1 << 20
 
 pub type Item =
   | reading(Reading)
-  | blank  // a blank line or a header
+  | blank  // a blank line, a header, or a line that was only searched
   | skipped(line: Size, why: Problem)
   | reopened  // The file is now being read from its start again.
 
@@ -21,6 +24,9 @@ pub type Feed {
   unread: List<u8> = [],
   lines: streams.LineReader = streams.LineReader.new(max_line_bytes),
   parser: Parser = Parser.new(),
+  last: Reading? = none,
+  // While a new file is searched, this is for going back to its start.
+  before_search: Parser? = none,
 }
 
 pub fn Feed.open(take path: Path) -> Feed {
@@ -42,21 +48,43 @@ fn open_file(path: Path) -> io.File {
 pub fn Feed.next(edit self, station: Station) -> Item? {
   loop {
     has_line = @lines.next_from_buffer(edit @unread, false) catch streams.LineTooLong(_) {
-      return :skipped(@lines.number, :too_long)
+      return @pass_on(:skipped(@lines.number, :too_long))
     }
 
-    if has_line { return @parse_line(station) }
+    if has_line { return @pass_on(@parse_line(station)) }
     size_before = @unread.size
     if not @file.read_more(@offset, edit @unread) { break }
     @offset += @unread.size - size_before
+  }
+
+  if @before_search.take() is some(parser) {
+    @parser = parser
+    @rewind()
+    return :reopened
   }
 
   if not @is_replaced() { return none }
 
   // The parser is kept, because a log that's cut short may not get its header again.
   @file = open_file(@path)
+  @before_search = @parser
+  @rewind()
+  :blank
+}
+
+fn Feed.rewind(edit self) {
   (@offset, @unread, @lines) = (0, [], streams.LineReader.new(max_line_bytes))
-  :reopened
+}
+
+// Nothing is passed on during a search, which ends at the last reading that was.
+fn Feed.pass_on(edit self, take item: Item) -> Item {
+  if @before_search is not none {
+    if item is :reading(reading) and @last == reading { @before_search = none }
+    return :blank
+  }
+
+  if item is :reading(reading) { @last = reading }
+  item
 }
 
 fn Feed.parse_line(edit self, station: Station) -> Item {

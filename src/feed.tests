@@ -63,6 +63,22 @@ test "a log that's cut short needs no new header" {
   expect drain(edit feed) == ["reopened", "2000"]
 }
 
+test "a new file that has the last reading is read on from there" {
+  run_as_written()
+  var feed = feed_of(header + line("1") + line("x") + line("2"))
+  _ = drain(edit feed)
+  io.save("log.csv", header + line("x") + line("2") + line("y") + line("3"))
+  expect drain(edit feed) == ["line 4: its level_m isn't valid", "3000"]
+}
+
+test "a new file that hasn't is read from its start, by the header that came before" {
+  run_as_written()
+  var feed = feed_of(header + line("1"))
+  _ = drain(edit feed)
+  io.save("log.csv", line("2") + "time,level_m,A,C\n")
+  expect drain(edit feed) == ["reopened", "2000", "line 2: the header has no column named B"]
+}
+
 test "a log that has gone is a failure, until it's back" {
   run_as_written()
   var feed = feed_of(header)

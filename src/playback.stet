@@ -14,7 +14,6 @@ pub type Playback {
   pub readonly skipped: Skipped? = none,
   pub readonly failure: Text? = none,  // why the log can't be read just now
   pub readonly is_at_end: Bool = false,
-  is_reopened: Bool = false,
   upcoming: Reading? = none,  // one that a replay has read, and whose time hasn't come
 }
 
@@ -82,23 +81,13 @@ fn Playback.read_line(edit self, edit monitor: Monitor) -> Reading? {
       @skipped = Skipped { count: (@skipped?.count else 0) + 1, last_line, why }
       monitor.miss_reading()
     }
-    :reopened => {
-      @is_reopened = true
-      monitor.miss_reading()
-    }
+    :reopened => monitor.miss_reading()
   }
 
   none
 }
 
 fn Playback.record(edit self, edit monitor: Monitor, reading: Reading) {
-  // A new file that goes back in time is a fresh copy of the log, whose cycles mustn't count twice.
-  if @is_reopened and monitor.last is some(last) and reading.time < last.time {
-    monitor = Monitor.new(monitor.station)
-    (@readings, @skipped) = (0, none)
-  }
-
-  @is_reopened = false
   @readings += 1
   monitor.record(reading)
 }

@@ -135,6 +135,18 @@ test "ratings outlast the trimming of the log's old lines" {
   expect player.monitor.ratings[a].outputs == varied_outputs
 }
 
+test "a copy that's read while it's half written changes no rating" (written: Cut) {
+  run_as_written()
+  lines = varied_lines()
+  var player = Player.of(header + lines.join(""))
+  player.play()
+  io.save("log.csv", header + lines[..written].join(""))
+  player.play()
+  io.append_lines("log.csv", lines[written..].join(""))
+  player.play()
+  expect player.monitor.ratings[a].outputs == varied_outputs
+}
+
 type Kept = Int where 1 <= it <= 216
 type Added = Int where 1 <= it <= 60
 
