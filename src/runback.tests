@@ -122,3 +122,10 @@ test "a stop that's neither clean nor plainly runback leaves the flag" {
   rig.stop_with_runback(liters)
   expect rig.monitor.runbacks.has(a) == (liters == 200)
 }
+
+test "runback is found though it's so great that a pump has to start again at once" {
+  var rig = after_run([a])
+  rig.fill(20 + 200, 30s)
+  rig.run([b], -60, 3m)
+  expect rig.monitor.runbacks.keys() == [a]
+}
