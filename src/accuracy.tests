@@ -101,6 +101,16 @@ test "a bad valve is found at any station with a quick log, and no other" (site:
   expect trial.monitor.runbacks.keys() == [pump]
 }
 
+type RunbackMm = Int where 100 <= it <= 1200
+
+// The pumps start a meter above where they stop, so the largest of these refill the pit.
+test "a bad valve is found however much runs back" (site: Site, millimeters: RunbackMm) {
+  var trial = Trial.new(Site { ..site, interval: site.interval.ceil_div(6) })
+  trial.plant.units[0].runback_mm = F64(millimeters) * site.area(1.0) / site.area(0.6)
+  trial.run_cycles(1)
+  expect trial.monitor.runbacks.keys() == [0]
+}
+
 // The pumps that are flagged five minutes after the first one starts.
 fn flagged_at_start(site: Site, strength: Blocked) -> List<Size> {
   var trial = Trial.new(site)
