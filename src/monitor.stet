@@ -10,7 +10,7 @@ import ./spell { Running }
 import ./station { Station }
 import ./tally { Span, Tally, overlap }
 import ./trend { Sample }
-import ./units { Flow, Level }
+import ./units { Flow, Level, Volume }
 
 // A storm is over once neither the inflow nor the water has been high for this long.
 const calm_after = 10m
@@ -217,6 +217,7 @@ fn Monitor.deduce(edit self, reading: Reading) {
     @check_start(reading.time)
     @rate_cycle(reading.time)
     @check_stop(reading.time)
+    @check_restart(reading.time)
   }
 
   @spells.add(reading.running, @sample_of(reading), @station.settle)
@@ -329,11 +330,7 @@ fn Monitor.check_stop(edit self, time: Moment) {
 
   pumps = @spells.last_running()
   match runback.judge(filling, inflow_before, @least_inflow(last_rate), @station.pit) {
-    :ran_back(volume) => {
-      // If several pumps stopped together, the level can't say whose valve it was.
-      if pumps is [pump] { @runbacks[pump] = 0 }
-      @journal.add(time, :ran_back(pumps, volume))
-    }
+    :ran_back(volume) => @note_runback(time, pumps, volume)
     :held => {
       for pump in pumps {
         if edit @runbacks.get(pump) is some(clean_stops) { clean_stops += 1 }
@@ -344,4 +341,22 @@ fn Monitor.check_stop(edit self, time: Moment) {
     }
     :unclear => {}
   }
+}
+
+// Enough runback starts a pump again before the filling has a rate for `check_stop` to go by.
+fn Monitor.check_restart(edit self, time: Moment) {
+  (some(run), some(filling)) = (@spells.earlier, @spells.previous) else return
+  restart = @spells.current else return
+  if not filling.is_filling() or filling.opening_rise() is not none { return }
+
+  (some(before), some(after)) = (run.recent_rise(), restart.opening_rise()) else return
+  inflow = max(before + @pumped_by(run.running), after + @pumped_by(restart.running))
+  found = runback.before_restart(filling.first, restart.first, max(inflow, 0), @station)
+  if found is some(volume) { @note_runback(time, run.running, volume) }
+}
+
+fn Monitor.note_runback(edit self, time: Moment, pumps: Running, volume: Volume) {
+  // If several pumps stopped together, the level can't say whose valve it was.
+  if pumps is [pump] { @runbacks[pump] = 0 }
+  @journal.add(time, :ran_back(pumps, volume))
 }

@@ -4,7 +4,8 @@
 // reading, and whatever the inflow doesn't explain ran back.
 import ./pit { Pit }
 import ./spell { Spell, window }
-import ./trend { volume_in }
+import ./station { Station }
+import ./trend { Sample, volume_in }
 import ./units { Flow, Volume, ripple }
 
 // Runback may be over this soon after a stop.
@@ -12,6 +13,11 @@ const briefest = 5s
 
 // A change this early in the opening is left out of its drift, as a stray echo would be.
 const unseen_in_drift = 15s
+
+// A filling with no rate is only judged if it ended this soon after the flow should have settled,
+// and the water rose this many times as fast as the inflow. Otherwise a shower could have done it.
+const quick_restart = 1m
+const surge_factor = 3
 
 pub type Verdict = ran_back(Volume) | held | unclear
 
@@ -33,6 +39,16 @@ pub fn judge(filling: Spell, inflow_before: Flow, inflow_at_stop: Flow, pit: Pit
   easing = (-(trend.drift(filling.opening) else -fall)).clamp(0, fall)
   shower = volume_in(settling + unseen_in_drift, fall) + volume_in(window, easing)
   if surplus - max(doubt, shower) > threshold { :ran_back(surplus) } else { :unclear }
+}
+
+// Returns what ran back between a stop and a start that came too soon for the filling to have a
+// rate. `inflow` is the greater of those in the runs on either side.
+pub fn before_restart(stop: Sample, start: Sample, inflow: Flow, station: Station) -> Volume? {
+  length = start.time - stop.time
+  if length > station.settle + quick_restart { return none }
+  (risen, explained) = (start.volume - stop.volume, volume_in(length, inflow))
+  threshold = station.pit.volume_above(stop.volume, ripple)
+  if risen - surge_factor * explained > threshold { risen - explained } else { none }
 }
 
 // How many clean stops in a row clear a pump's flag. `unseen` is the time between the readings on

@@ -129,3 +129,20 @@ test "runback is found though it's so great that a pump has to start again at on
   rig.run([b], -60, 3m)
   expect rig.monitor.runbacks.keys() == [a]
 }
+
+test "a quick restart is put down to runback only if the water far outran the inflow" {
+  var rig = after_run([a])
+
+  // At 80 L/s it gains 3,000 L, which is three times the inflow's 900 L and a ripple's 300 L.
+  rise = each(80, 82)
+  rig.fill(rise, 45s)
+  rig.run([a], -40, 3m)
+  expect rig.monitor.runbacks.has(a) == (rise == 82)
+}
+
+test "a cloudburst that begins at a stop, and starts a pump at once, isn't runback" {
+  var rig = after_run([a])
+  rig.fill(220, 30s)
+  rig.run([b], 220 - 80, 3m)
+  expect rig.monitor.runbacks.is_empty()
+}
