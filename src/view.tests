@@ -47,6 +47,13 @@ test "the screen says what the inflow rests on at each stage of a cycle" {
   expect not screen_of(rig).contains("earlier pump ratings")
 }
 
+test "a countdown that counts on a design flow says so while the inflow is held" {
+  var rig = Rig.new()
+  rig.fill(120, 1m)
+  rig.run([a], 60, 10s)
+  expect has_line(screen_of(rig), ["120.0 L/s", "held for 10s", "design flow used for A"])
+}
+
 test "no size of window shows the inflow without its basis" (columns: u8, rows: u8) {
   screen = screen_of(rig_in_storm(), 1h, (Int(columns), Int(rows)))
   expect screen.contains("160.0") == screen.contains("rests on earlier pump ratings")
