@@ -294,6 +294,18 @@ test "any readings can be judged and shown" (stretches: [Stretch; 8], is_huge: B
   }
 }
 
+type Steps = Int where 1 <= it <= 30
+
+test "the screen says just when a running pump is unrated" (spells: [(Bool, Bool, Steps); 8]) {
+  var rig = Rig.new()
+  for (a_is_on, b_is_on, steps) in spells {
+    running = [a, b].filter(pump => if pump == a { a_is_on } else { b_is_on })
+    rig.run(running, 40 - running.sum(pump => 60 + 20 * pump) / 2, 5s * steps)
+    is_unrated = running.any(pump => not rig.monitor.ratings[pump].is_measured())
+    expect screen_of(rig).contains("design flow") == (is_unrated and rig.monitor.inflow is not none)
+  }
+}
+
 test "the widest swings in the largest pit stay in range" {
   var rig = Rig.new()
   rig.monitor = Monitor.new(Station.parse(huge_station))
