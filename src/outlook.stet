@@ -54,12 +54,17 @@ pub fn inflow_panel(monitor: Monitor) {
 }
 
 fn estimate_remark(monitor: Monitor, estimate: Inflow, last: Reading) -> Text {
+  var remark = ""
   if estimate.time < last.time {
-    return "  held for {duration_text(last.time - estimate.time)}"
+    remark.add("  held for {duration_text(last.time - estimate.time)}")
   }
 
   unrated = last.running.filter(pump => not monitor.ratings[pump].is_measured())
-  if unrated.is_empty() { "" } else { "  design flow used for {monitor.station.names(unrated)}" }
+  if not unrated.is_empty() {
+    remark.add("  design flow used for {monitor.station.names(unrated)}")
+  }
+
+  remark
 }
 
 pub fn overflow_panel(monitor: Monitor, now: Moment) {
