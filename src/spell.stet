@@ -67,4 +67,19 @@ pub fn Spell.add(edit self, sample: Sample, settle: Duration) {
 
 pub fn Spell.opening_rise(self) -> Flow? { trend.rise(@opening) }
 
-pub fn Spell.recent_rise(self) -> Flow? { trend.rise(@recent) }
+pub fn Spell.recent_rise(self) -> Flow? {
+  // The monitor's claims about the inflow go by this, so it can't be just any figure.
+  claim (result is not none)
+    == (@recent.size > 0 and @recent[@recent.size - 1].time - @recent[0].time >= 20s)
+  claim every low: Flow {
+    every high: Flow {
+      if result is some(found) and every j in 0..@recent.size {
+        every i in 0..j { trend.rises_within(@recent[i], @recent[j], low, high) }
+      } {
+        low <= found <= high
+      }
+    }
+  }
+
+  trend.rise(@recent)
+}
