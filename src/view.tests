@@ -1,3 +1,4 @@
+import ./legs { blocked, fill, leg, log_of, p1, p2, played }
 import ./monitor { Reading }
 import ./rig { Rig, a, b, station_source }
 import ./simulation { Simulation }
@@ -88,6 +89,21 @@ test "each row has its own countdown, rounded down" (half_rise: Rise, age: Age) 
   expect has_line(screen, ["As things stand", countdown_text(room / rise - age)])
   expect has_line(screen, ["With one pump lost (A)", countdown_text(room / (rise + 60) - age)])
   expect has_line(screen, ["With every pump on", countdown_text(room / (rise - 80) - age)])
+}
+
+test "every pump on leaves out a struggling pump that's off, and says so" {
+  screen = screen_of(played(log_of([fill, blocked, leg([p1], 300, -4), leg([p1], 300, 3)])))
+  expect has_line(screen, ["P2", "off", "STRUGGLING"]) and screen.contains("90.0 L/s")
+  expect has_line(screen, ["As things stand", "13m 53s"])
+  expect has_line(screen, ["With one pump lost", "4m 37s"])
+  expect has_line(screen, ["With every pump on (P2 left out)", "13m 53s"])
+}
+
+test "a struggling pump that's running still counts" {
+  legs = [fill, blocked, leg([p1, p2], 300, -4), leg([p1, p2], 300, 3)]
+  screen = screen_of(played(log_of(legs)))
+  expect has_line(screen, ["P2", "ON", "STRUGGLING"]) and screen.contains("150.0 L/s")
+  expect has_line(screen, ["With every pump on", "13m 53s"]) and not screen.contains("left out")
 }
 
 test "the picture stops when the readings do" {
