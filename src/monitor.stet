@@ -140,6 +140,13 @@ spec fn Monitor.total_rating(self, pumps: [Size]) -> Int {
   pumps.sum(pump => @ratings.get(pump)?.flow() else 0)
 }
 
+// What every pump would move, if starting one that's struggling did nothing.
+spec fn Monitor.dependable_rating(self, running: [Size]) -> Int {
+  range_list(0, @ratings.size).sum(pump => {
+    if running.has(pump) or not @struggling.has(pump) { @ratings.get(pump)?.flow() else 0 } else { 0 }
+  })
+}
+
 pub fn Monitor.is_spilling(self) -> Bool { @last is some(last) and last.level >= @station.overflow }
 
 pub fn Monitor.is_current(self, now: Moment) -> Bool {
@@ -171,7 +178,7 @@ pub fn Monitor.forecast(self) -> Forecast? {
     room = @station.pit.layers[min(last.level, @station.overflow)..@station.overflow].sum()
     net = estimate.flow - @total_rating(last.running)
     is_exact(found.as_things_stand, room, net)
-      and is_exact(found.with_every_pump, room, estimate.flow - @ratings.sum(pump => pump.flow()))
+      and is_exact(found.with_every_pump, room, estimate.flow - @dependable_rating(last.running))
       and match found.lost {
         some(pump) => last.running.has(pump)
           and is_exact(found.with_one_lost, room, net + @ratings[pump].flow())

@@ -1,4 +1,4 @@
-import ./legs { blocked, fill, leg, log_of, p1, p2, played }
+import ./legs { Leg, blocked, fill, leg, log_of, p1, p2, played, twin_source }
 import ./monitor { Reading }
 import ./rig { Rig, a, b, station_source }
 import ./simulation { Simulation }
@@ -104,6 +104,48 @@ test "a struggling pump that's running still counts" {
   screen = screen_of(played(log_of(legs)))
   expect has_line(screen, ["P2", "ON", "STRUGGLING"]) and screen.contains("150.0 L/s")
   expect has_line(screen, ["With every pump on", "13m 53s"]) and not screen.contains("left out")
+}
+
+// Each start alone is by P1 or by P2, and is blocked or not.
+test "every pump on counts just the pumps that are on or whose last start was good" (
+  starts: [(Bool, Bool); 4],
+  is_on: [Bool; 2],
+) {
+  var legs: List<Leg> = [fill], is_blocked = [false, false]
+  for (is_second, fails_to_pump) in starts {
+    pump = if is_second { p2 } else { p1 }
+    is_blocked[pump] = fails_to_pump
+    legs.extend(
+      if fails_to_pump {
+        [leg([pump], 200, 2), leg([p1, p2], 300, -4), fill]
+      } else {
+        [leg([pump], 100, -4), leg([pump], 100, -4), fill]
+      }
+    )
+  }
+
+  // It ends with an inflow of 180 L/s, at 3.400 m, where there's room for 8,000 L.
+  running = [p1, p2].filter(pump => is_on[pump])
+  rise = 18 - 6 * running.size
+  legs.extend([leg([p1, p2], 50, 36 - 3 * rise), leg(running, 150, rise)])
+  screen = screen_of(played(log_of(legs)))
+
+  idle = [p1, p2].filter(pump => is_blocked[pump] and not is_on[pump])
+  names = idle.map(pump => "P{pump + 1}").join(", ")
+  title = if idle.is_empty() { "With every pump on  " } else { "pump on ({names} left out)" }
+  expect has_line(screen, [title, countdown_text(8000 / (60 + 60 * idle.size))])
+}
+
+test "a pump that's left out is named if there's room, and is always counted" (extra: u8) {
+  name = "泵".repeat(extra % 16) + "2"
+  columns = each(52, 76, 80, 120)
+  log = log_of([fill, blocked, leg([p1], 300, -4), leg([p1], 300, 3)])
+  screen = screen_of(played(log, twin_source.replace("P2", name)), size: (columns, 24))
+
+  // The panel's border and the countdown take 13 columns, and the rest of the title takes 30.
+  width = if columns == 120 { 72 } else { 52 }
+  shown = if 2 * (extra % 16) + 1 <= width - 43 { name } else { "1 pump" }
+  expect has_line(screen, ["With every pump on ({shown} left out)", "13m 53s"])
 }
 
 test "the picture stops when the readings do" {
