@@ -7,7 +7,6 @@
 - **What if the inflow changes at the very moment that a pump starts or stops?** A jump of about the pump's own flow, within a reading or so of its start, leaves the same level as a blockage. The monitor flags the pump, since a missed blockage is the worse mistake. In the same way, a shower of a few minutes that falls on a stop can be flagged as runback.
 - **How sure does WEAK or WEAKENING have to be?** They go by the rating as it stands. One from fewer than three cycles can be pulled down by a shower that begins at the start and ends at the stop. If a pump lowers the water by less than about 1 mm a second, noise in a slow log can pass for WEAKENING. Later cycles usually put both right.
 - **How quickly must the countdowns follow a cloudburst?** They wait for a rate that's steady. If the sample station's inflow jumps to 400 L/s, which overflows it in three minutes, there's no countdown for the first 90 seconds while the pumps start in turn. If they were all on already, it says "holding" for half a minute, and promises too much for a minute more. A shorter window would be quicker, but would jump about with noise and stray echoes.
-- **Should "with every pump on" count on a STRUGGLING pump that's off?** It does, at its old rating, so it can say "holding" when that pump would do nothing. It could leave such pumps out.
 - **How long can runback last?** No longer than `settle_seconds`. What goes on for much longer is taken for inflow: 900 L over three minutes isn't flagged, and 3 m³ over two leaves the pump unrated because "the inflow changed". Only a comparison of many stops could tell that from showers.
 - **Should runback be looked for while another pump runs?** It isn't. So a pump that always stops before the others is never flagged for it.
 - **Does the sensor give stray echoes?** The rates ignore one, but nothing else does. One reading that's too low just after a stop is flagged as RUNBACK until the next clean stop, and one that's too high can begin a storm or an overflow. Waiting for a second reading would delay the true alarms too.
@@ -21,6 +20,7 @@
 4. The countdown never promises more time than the room left in the pit allows at the present inflow, and losing a pump never buys time.
 5. A weak pump and water running back are flagged, and a sound station isn't.
 6. Old or missing readings are never passed off as the present.
+7. "With every pump on" never promises time that depends on starting a pump that's flagged STRUGGLING.
 
 ## Other rules
 - A run or a filling has no rate until it has settled and then lasted 20 seconds. Until then the last inflow is shown as held, for a few minutes at most. While pumps run, it's dropped at once if the water rises by 30 mm more than twice what it explains. There's then no countdown until there's a rate.

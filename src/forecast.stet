@@ -7,12 +7,14 @@ pub type Countdown = overflow_in(seconds: Int) | holding
 // What a countdown has come to, some time after the reading that it was made from.
 pub type TimeLeft = at_most(Duration) | holding | not_known
 
-// `lost` is the strongest running pump, which is the worst one to lose.
+// `lost` is the strongest running pump, which is the worst one to lose. `left_out` has the pumps
+// that `with_every_pump` doesn't count on.
 pub data Forecast {
   as_things_stand: Countdown,
   with_one_lost: Countdown,
   lost: Size?,
   with_every_pump: Countdown,
+  left_out: List<Size>,
 }
 
 pub spec fn is_no_later(one: Countdown, other: Countdown) -> Bool {
@@ -38,6 +40,13 @@ pub spec fn is_safe(countdown: Countdown, room: Int, rise: Int) -> Bool {
   }
 }
 
+// What every pump would move, if starting one that's struggling did nothing.
+pub spec fn dependable_flow(ratings: [Flow], running: [Size], struggling: Set<Size>) -> Int {
+  range_list(0, ratings.size).sum(pump => {
+    if running.has(pump) or not struggling.has(pump) { ratings.get(pump) else 0 } else { 0 }
+  })
+}
+
 fn countdown(room: Volume, rise: Flow) -> Countdown {
   require room >= 0
   claim is_exact(result, room, rise)
@@ -46,11 +55,25 @@ fn countdown(room: Volume, rise: Flow) -> Countdown {
 }
 
 // `ratings` has the flow of each of the station's pumps.
-pub fn Forecast.of(room: Volume, inflow: Flow, ratings: [Flow], running: Running) -> Forecast {
+pub fn Forecast.of(
+  room: Volume,
+  inflow: Flow,
+  ratings: [Flow],
+  running: Running,
+  struggling: Set<Size>,
+) -> Forecast {
   require room >= 0, ratings.all(rating => rating >= 0), running.all(pump => pump < ratings.size)
   spec net = inflow - running.sum(pump => ratings.get(pump) else 0)
   claim is_exact(result.as_things_stand, room, net)
-  claim is_exact(result.with_every_pump, room, inflow - ratings.sum())
+  claim is_exact(
+    result.with_every_pump,
+    room,
+    inflow - dependable_flow(ratings, running, struggling),
+  )
+  claim every pump in 0..ratings.size {
+    result.left_out.has(pump) == (struggling.has(pump) and not running.has(pump))
+  }
+
   claim match result.lost {
     some(pump) => running.has(pump) and is_exact(result.with_one_lost, room, net + ratings[pump])
     none => running.is_empty() and result.with_one_lost == result.as_things_stand
@@ -63,10 +86,20 @@ pub fn Forecast.of(room: Volume, inflow: Flow, ratings: [Flow], running: Running
   rise = inflow - running.sum(pump => ratings[pump])
   lost: Size? = running.max_by(pump => ratings[pump])
   lost_flow = if lost is some(pump) { ratings[pump] } else { 0 }
+  var dependable = 0, left_out = List<Size>()
+  for pump, rating in ratings {
+    if struggling.has(pump) and not running.has(pump) {
+      left_out.push(pump)
+    } else {
+      dependable += rating
+    }
+  }
+
   Forecast {
     as_things_stand: countdown(room, rise),
     with_one_lost: countdown(room, rise + lost_flow),
     lost,
-    with_every_pump: countdown(room, inflow - ratings.sum()),
+    with_every_pump: countdown(room, inflow - dependable),
+    left_out,
   }
 }

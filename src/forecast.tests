@@ -1,21 +1,22 @@
 import ./rig { Rig, a, b }
 
 test "losing a pump means losing the strongest one that's running" {
-  expect Forecast.of(6000, 100, [30, 50, 90], [0, 1]) == Forecast {
+  expect Forecast.of(6000, 100, [30, 50, 90], [0, 1], Set()) == Forecast {
     as_things_stand: :overflow_in(300),
     with_one_lost: :overflow_in(85),
     lost: 1,
     with_every_pump: :holding,
+    left_out: [],
   }
 }
 
 test "pumps that just keep up are holding, until one is lost" {
-  found = Forecast.of(6000, 60, [30, 30], [0, 1])
+  found = Forecast.of(6000, 60, [30, 30], [0, 1], Set())
   expect found.as_things_stand == :holding and found.with_one_lost == :overflow_in(200)
 }
 
 test "with every pump off there's none to lose" {
-  found = Forecast.of(6000, 60, [30], [])
+  found = Forecast.of(6000, 60, [30], [], Set())
   expect found.lost is none and found.with_one_lost == :overflow_in(100)
 }
 

@@ -1,7 +1,7 @@
 // All that has been worked out from the readings so far. It uses no clock and no files.
 import ./chart { Chart }
 import ./cycle { Rate, Seen, Spells, ends_with_solo_cycle }
-import ./forecast { Countdown, Forecast, TimeLeft, is_exact, is_no_later, is_safe }
+import ./forecast { Countdown, Forecast, TimeLeft, dependable_flow, is_exact, is_no_later, is_safe }
 import ./inflow { Inflow }
 import ./journal { Event, Journal }
 import ./rating { Rating, has_one_more }
@@ -140,13 +140,6 @@ spec fn Monitor.total_rating(self, pumps: [Size]) -> Int {
   pumps.sum(pump => @ratings.get(pump)?.flow() else 0)
 }
 
-// What every pump would move, if starting one that's struggling did nothing.
-spec fn Monitor.dependable_rating(self, running: [Size]) -> Int {
-  range_list(0, @ratings.size).sum(pump => {
-    if running.has(pump) or not @struggling.has(pump) { @ratings.get(pump)?.flow() else 0 } else { 0 }
-  })
-}
-
 pub fn Monitor.is_spilling(self) -> Bool { @last is some(last) and last.level >= @station.overflow }
 
 pub fn Monitor.is_current(self, now: Moment) -> Bool {
@@ -177,8 +170,9 @@ pub fn Monitor.forecast(self) -> Forecast? {
   claim if result is some(found) and @last is some(last) and @inflow is some(estimate) {
     room = @station.pit.layers[min(last.level, @station.overflow)..@station.overflow].sum()
     net = estimate.flow - @total_rating(last.running)
+    dependable = dependable_flow(@ratings.map(pump => pump.flow()), last.running, @struggling)
     is_exact(found.as_things_stand, room, net)
-      and is_exact(found.with_every_pump, room, estimate.flow - @dependable_rating(last.running))
+      and is_exact(found.with_every_pump, room, estimate.flow - dependable)
       and match found.lost {
         some(pump) => last.running.has(pump)
           and is_exact(found.with_one_lost, room, net + @ratings[pump].flow())
@@ -192,7 +186,7 @@ pub fn Monitor.forecast(self) -> Forecast? {
 
   (some(last), some(estimate)) = (@last, @inflow) else return none
   flows = @ratings.map(pump => pump.flow())
-  Forecast.of(@station.room(last.level), estimate.flow, flows, last.running)
+  Forecast.of(@station.room(last.level), estimate.flow, flows, last.running, @struggling)
 }
 
 // A countdown keeps going between readings, and after they've stopped. It's below zero once it's

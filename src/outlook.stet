@@ -6,10 +6,13 @@ import ./inflow { Inflow }
 import ./monitor { Monitor, Reading }
 import ./palette { caution, danger, good, muted, plain, strong }
 import ./spell { Running }
+import ./station { Station }
 import ./units { duration_text, flow_text, volume_text }
 
 // A countdown under this is shown as a danger.
 const soon = 30m
+
+const countdown_columns = 11
 
 // Two lines that say what an estimate rests on. They're short enough for the narrowest screen.
 pub fn basis_note(estimate: Inflow, running: Running) -> (Str, Str) {
@@ -81,8 +84,19 @@ pub fn overflow_panel(monitor: Monitor, now: Moment) {
     lost = if found.lost is some(pump) { monitor.station.pumps[pump].name } else { "none is on" }
     countdown_row("As things stand", monitor.time_left(found.as_things_stand, now))
     countdown_row("With one pump lost ({lost})", monitor.time_left(found.with_one_lost, now))
-    countdown_row("With every pump on", monitor.time_left(found.with_every_pump, now))
+    ui.with_size((columns, _) => {
+      row_title = every_pump_title(found.left_out, monitor.station, columns - countdown_columns)
+      countdown_row(row_title, monitor.time_left(found.with_every_pump, now))
+    })
   })
+}
+
+// It names the pumps that are left out if that fits in so many columns, and otherwise counts them.
+fn every_pump_title(left_out: [Size], station: Station, columns: Int) -> Text {
+  if left_out.is_empty() { return "With every pump on" }
+  named = "With every pump on ({station.names(left_out)} left out)"
+  if tui.display_width(named) <= columns { return named }
+  "With every pump on ({left_out.size.with_noun("pump", "pumps")} left out)"
 }
 
 fn countdown_row(title: Str, time_left: TimeLeft) {
@@ -104,6 +118,6 @@ fn countdown_row(title: Str, time_left: TimeLeft) {
 
   ui.row(() => {
     ui.label(title, width: :fill)
-    ui.label(shown.text, style: shown.style, align: :right, width: :fixed(11))
+    ui.label(shown.text, style: shown.style, align: :right, width: :fixed(countdown_columns))
   })
 }
