@@ -1,3 +1,4 @@
+import ./legs { blocked, fill, log_of, p2, played }
 import ./rig { Rig, a, b }
 
 // Whether pump A is flagged for a start after which the water rises at this rate. Its design flow
@@ -67,4 +68,13 @@ test "a filling that's too short to show a steady inflow flags nothing" {
   length = each(70s, 75s)
   rig.fill(20, length)
   expect rig.is_flagged_at(20) == (length == 75s)
+}
+
+test "a blockage is found though every reading is 12 mm out" {
+  var log = log_of([fill, blocked])
+  for at, edit reading in log {
+    reading.level += if at % 2 == 0 { -12 } else { 12 }
+  }
+
+  expect played(log).monitor.struggling.keys() == [p2]
 }
