@@ -1,0 +1,65 @@
+// Starts at the sample station, seen through a noisy sensor that's read every five seconds.
+import random
+import ./monitor { Monitor, Reading }
+import ./spell { Running }
+import ./station { Station }
+import ./units { max_level }
+
+const p2: Size = 1
+
+// P2 starts at second 0, after 400 seconds of filling. The inflow is 15 L/s until the second
+// `onset`, and then has `extra_lps` more.
+data Scene { noise_mm: Int, output_lps: Int, extra_lps: Int = 0, onset: Int = 0 }
+
+fn Scene.is_flagged(self, station: Station, edit rng: random.Rng) -> Bool {
+  var monitor = Monitor.new(station), volume = station.pit.volume(rng.between(900, 1100))
+  phase = rng.below(5)
+  for second in -400..200 {
+    running: Running = if second < 0 { [] } else { [p2] }
+    if second.floor_mod(5) == phase {
+      seen = F64(station.pit.level_of(volume)) + F64(@noise_mm) * rng.normal()
+      level = seen.round().to_int_clamped(0, max_level)
+      monitor.record(Reading { time: Moment.from_seconds(second), level, running })
+    }
+
+    inflow = if second < @onset { 15 } else { 15 + @extra_lps }
+    volume += 1000 * (inflow - @output_lps * running.size)
+  }
+
+  monitor.struggling.has(p2)
+}
+
+fn Scene.times_flagged(self, starts: Int, seed: u16) -> Int {
+  station = Station.sample()
+  var rng = random.new(seed), count = 0
+  for _ in 0..starts {
+    if @is_flagged(station, edit rng) { count += 1 }
+  }
+
+  count
+}
+
+type NoiseMm = Int where 0 <= it <= 10
+type BlockedLps = Int where 0 <= it <= 15
+
+// The shares are those of the owner's trial of the first build, which were 22 and 20 in 24.
+test "a blockage is found at nearly every start, with up to 10 mm of noise" (
+  noise_mm: NoiseMm,
+  output_lps: BlockedLps,
+  seed: u16,
+) {
+  found = Scene { noise_mm, output_lps }.times_flagged(240, seed)
+  expect found >= if noise_mm <= 6 { 220 } else { 200 }
+}
+
+type Distance = Int where 15 <= it <= 90
+
+test "nor does that noise pass off a jump in the inflow as a blockage" (
+  noise_mm: NoiseMm,
+  distance: Distance,
+  is_before: Bool,
+  seed: u16,
+) {
+  onset = if is_before { -distance } else { distance }
+  expect Scene { noise_mm, output_lps: 60, extra_lps: 60, onset }.times_flagged(24, seed) == 0
+}
