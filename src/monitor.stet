@@ -74,6 +74,7 @@ pub fn Monitor.record(edit self, reading: Reading) {
     @history().last() is some(:reading(running, sample))
       and running == reading.running
       and sample.time == reading.time
+      and sample.level == reading.level
       and sample.volume == @station.pit.layers[..reading.level].sum()
       and @history()[..@history().size - 1]
         == (old self).history() + if is_after_gap { [:unknown] } else { [] }
@@ -263,7 +264,7 @@ fn Monitor.has_outrun(self, held: Inflow, reading: Reading) -> Bool {
 }
 
 fn Monitor.sample_of(self, reading: Reading) -> Sample {
-  Sample { time: reading.time, volume: @station.pit.volume(reading.level) }
+  Sample { time: reading.time, level: reading.level, volume: @station.pit.volume(reading.level) }
 }
 
 fn Monitor.pumped_by(self, running: Running) -> Flow { running.sum(pump => @ratings[pump].flow()) }

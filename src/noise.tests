@@ -52,7 +52,7 @@ test "a blockage is found at nearly every start, with up to 10 mm of noise" (
   expect found >= if noise_mm <= 6 { 220 } else { 200 }
 }
 
-type Distance = Int where 15 <= it <= 90
+type Distance = Int where 0 <= it <= 80
 
 test "nor does that noise pass off a jump in the inflow as a blockage" (
   noise_mm: NoiseMm,
@@ -60,6 +60,8 @@ test "nor does that noise pass off a jump in the inflow as a blockage" (
   is_before: Bool,
   seed: u16,
 ) {
-  onset = if is_before { -distance } else { distance }
+  // A jump that's any closer to the start makes a bend that this much noise could make too.
+  closest = if noise_mm <= 3 { 10 } else if noise_mm <= 6 { 15 } else { 25 }
+  onset = (closest + distance) * if is_before { -1 } else { 1 }
   expect Scene { noise_mm, output_lps: 60, extra_lps: 60, onset }.times_flagged(24, seed) == 0
 }

@@ -1,9 +1,9 @@
 // A filling with a sample at each step, whose volume is a function of the second.
 fn filling(length: Duration, step: Duration, volume: fn(Int) -> Int) -> Spell {
-  var spell = Spell.new([], Sample { time: Moment.epoch(), volume: volume(0) })
+  var spell = Spell.new([], Sample { time: Moment.epoch(), level: 0, volume: volume(0) })
   for count in 1..=length / step {
     time = Moment.epoch() + step * count
-    spell.add(Sample { time, volume: volume(time.seconds()) }, 30s)
+    spell.add(Sample { time, level: 0, volume: volume(time.seconds()) }, 30s)
   }
 
   spell

@@ -1,4 +1,4 @@
-import ./legs { blocked, fill, log_of, p2, played }
+import ./legs { blocked, fill, leg, log_of, p2, played }
 import ./rig { Rig, a, b }
 
 // Whether pump A is flagged for a start after which the water rises at this rate. Its design flow
@@ -72,6 +72,16 @@ test "a filling that's too short to show a steady inflow flags nothing" {
 
 test "a blockage is found though every reading is 12 mm out" {
   var log = log_of([fill, blocked])
+  for at, edit reading in log {
+    reading.level += if at % 2 == 0 { -12 } else { 12 }
+  }
+
+  expect played(log).monitor.struggling.keys() == [p2]
+}
+
+test "noise doesn't let an unsteady start clear the flag" {
+  // The inflow eases by 10 L/s in the middle of the second start's first window.
+  var log = log_of([fill, blocked, fill, leg([p2], 90, -3), leg([p2], 110, -4)])
   for at, edit reading in log {
     reading.level += if at % 2 == 0 { -12 } else { 12 }
   }

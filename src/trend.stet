@@ -1,7 +1,8 @@
 // How fast the volume in the pit is changing, from a few noisy samples.
-import ./units { Flow, Volume }
+import ./units { Flow, Level, Volume }
 
-pub data Sample { time: Moment, volume: Volume }
+// Rates go by the volume. The level is there because the sensor's errors are in millimeters.
+pub data Sample { time: Moment, level: Level, volume: Volume }
 
 // Samples have to be at least this far apart.
 pub const min_spacing = 1s
@@ -62,6 +63,20 @@ pub fn surplus(samples: [Sample], origin: Sample, flow: Flow) -> Volume {
   middle_mean(samples.map(sample => {
     sample.volume - origin.volume - volume_in(sample.time - origin.time, flow)
   }))
+}
+
+// How far each level is from the line between its neighbors, in micrometers. What they have in
+// common is taken out, since that's a curve in the water's own rise.
+pub fn jitters(samples: [Sample]) -> List<Int> {
+  if samples.size < 3 { return [] }
+  offsets = List.filled_by(samples.size - 2, at => {
+    (before, middle, after) = (samples[at], samples[at + 1], samples[at + 2])
+    (part, whole) = ((middle.time - before.time).ms(), (after.time - before.time).ms())
+    (middle.level - before.level) * 1000 - (after.level - before.level) * 1000 * part / whole
+  })
+
+  curve = middle_mean(offsets)
+  offsets.map(offset => (offset - curve).abs())
 }
 
 pub fn volume_in(time: Duration, flow: Flow) -> Volume {

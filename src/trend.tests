@@ -2,7 +2,7 @@ type Step = Int where 20 <= it <= 120
 type Position = Int where 0 <= it < 25
 
 fn sample_at(second: Int, volume: Volume) -> Sample {
-  Sample { time: Moment.from_seconds(second), volume }
+  Sample { time: Moment.from_seconds(second), level: 0, volume }
 }
 
 fn steady(flow: Flow, count: Size) -> List<Sample> {
