@@ -90,6 +90,28 @@ test "a log is watched as it's written, and its silence is noticed" {
   })
 }
 
+test "a dry pit whose sensor reads just under zero is still watched" {
+  start = Clock.now() - 900s
+  lines = List.filled_by(181, step => {
+    "{start + 5s * step},{if step <= 60 { "0.000" } else { "-0.002" }},0,0\n"
+  })
+
+  set_up("watch", header + lines.join(""))
+  run_during(20s, () => {
+    wait(1s)
+    expect screen().contains("181 readings") and not screen().contains("NOT CURRENT")
+    expect screen().contains("Pit 0.00 m") and screen().contains("│0.0 L/s")
+    expect screen().contains("Measured from the rise")
+
+    io.append_lines("log.csv", "{start + 905s},-0.100,0,0\n")
+    wait(5s)
+    expect screen().contains("182 readings") and screen().contains("Pit 0.00 m")
+    io.append_lines("log.csv", "{start + 910s},-0.101,0,0\n")
+    wait(5s)
+    expect screen().contains("Skipped 1 line. Line 184")
+  })
+}
+
 test "a log for another station is refused" {
   set_up("watch", "time,level_m,A,C\n")
   expect main() == 2
