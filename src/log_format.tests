@@ -66,6 +66,20 @@ test "every level reads back" (level: Level) {
   expect last_of([header, line])?.level == level
 }
 
+type TenthsOfMm = Int where 0 <= it <= 2000
+
+test "a level down to 100 mm under zero is the floor, and any lower is refused" (
+  below: TenthsOfMm,
+) {
+  tenths = each(below, 1000, 1001)
+  line = "1970-01-01T00:00:00Z,-0.{tenths.zero_pad(4)},0,0"
+  if tenths <= 1000 {
+    expect last_of([header, line])?.level == 0
+  } else {
+    expect last_of([header, line]) fails Problem.bad_cell("level_m")
+  }
+}
+
 test "the word time in another column doesn't make a header of a reading" {
   lines = ["{header},trigger", "1970-01-01T00:00:00Z,1,0,0,time", "1970-01-01T00:00:05Z,2,1,0,pump"]
   expect last_of(lines[..2])?.level == 1000 and last_of(lines)?.level == 2000
