@@ -37,7 +37,7 @@
 - At or above the overflow, the inflow isn't known and there's no countdown.
 - After a gap, an overflow or a clock that's set back, the inflow and the cycle start afresh. Ratings and flags stay. A run that overlaps in time with one that was rated is taken for a repeat, and rates nothing.
 - When the last reading is further from the clock than `max_gap_seconds`, the screen says so, the picture stops, countdowns run on, and "holding" becomes "not known".
-- A line of the log that can't be read is skipped and counted. That includes a level below 0 or above 100 m.
+- A line of the log that can't be read is skipped and counted. That includes a level below -0.100 m or above 100 m.
 - A line with a cell that says `time` is a header, unless it has a timestamp, or has a number and no `level_m`. After a header that's wrong, every line is skipped until the next.
 - A line isn't read until it has its line break, even the last one in a replay.
 - A log that's rotated, replaced or cut short carries on the same history. If the new file has the last reading, it's read on from there, so older lines that were added or corrected need a restart. One that's rewritten in place at the same size isn't noticed, and the screen says that it's not current.

@@ -6,6 +6,9 @@ import ./spell { Running }
 import ./station { Station, level_column, time_column }
 import ./units { Level }
 
+// In a dry pit, the sensor may read this many meters under zero.
+const below_floor = 0.1
+
 pub type Problem =
   | not_csv
   | too_long
@@ -95,7 +98,8 @@ fn reading_of(cells: [Text], columns: Columns, station: Station) -> Reading {
   Reading { time: moment, level, running }
 }
 
-fn parse_level(meters: Str) -> Level? {
-  millimeters = (try meters.to_float()) * 1000.0
-  Level.of(try millimeters.round().to_int())
+fn parse_level(cell: Str) -> Level? {
+  meters = try cell.to_float()
+  if -below_floor <= meters < 0.0 { return 0 }
+  Level.of(try (meters * 1000.0).round().to_int())
 }

@@ -46,7 +46,7 @@ test "there has to be a header, with one column for each value" {
 }
 
 test "a level that no pit could have is refused" {
-  level = each("", "-0.01", "100.001", "NaN", "1e400", "deep")
+  level = each("", "-0.101", "100.001", "NaN", "1e400", "deep")
   expect last_of([header, "1970-01-01T00:00:00Z,{level},0,0"]) fails Problem.bad_cell("level_m")
 }
 
