@@ -1,4 +1,5 @@
 import ./inflow { Basis }
+import ./legs { leg, log_of, p1, played }
 import ./rig { Rig, a, b, station_source }
 
 fn inflow_of(rig: Rig) -> (Flow, Basis)? {
@@ -251,4 +252,21 @@ test "a pump that hardly moves the level of a pond isn't judged" {
 
   expect not monitor.is_flagged(a) and monitor.ratings[a].is_measured() == (area == 240)
   expect (monitor.journal.entries.last()?.event == :too_slow(a)) == (area > 240)
+}
+
+type Puddle = Int where 0 <= it <= 150
+type RunSeconds = Int where 60 <= it <= 600
+
+// The pump takes out what there is in its first half minute, and the sensor wavers at the floor.
+test "a sound pump that's tried out in a dry pit isn't judged" (
+  puddle: Puddle,
+  length: RunSeconds,
+) {
+  var log = log_of([leg([], 400, 0), leg([p1], length, 0), leg([], 400, 0)])
+  for at, edit reading in log {
+    reading.level = max(puddle - 6 * max(reading.time.seconds() - 400, 0) + 2 - at % 5, 0)
+  }
+
+  rig = played(log)
+  expect not rig.monitor.is_flagged(p1) and not rig.monitor.ratings[p1].is_measured()
 }
