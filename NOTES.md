@@ -27,6 +27,7 @@
 - A pump that hasn't been rated counts at its design flow, and the inflow says so while it runs.
 - A cycle alone rates nothing if it's too short, if the inflow plainly changed close to its start, or if its start and its stop disagree by more than 20% of the design flow.
 - A pump that would lower the water by less than 30 mm in two minutes, as in a pond, is never rated or called struggling. The list of what has been noticed says why.
+- Nor is a pump that runs with the water within 30 mm of the floor, once its start has settled. The inflow still counts its rating then, so trying out a pump in a dry pit can begin a storm.
 - A start says nothing about struggling if the rise after it isn't steady. Nor does it flag the pump if there's any sign that the inflow grew: a rise that was already quickening, one that quickened at the start, or a second bend in the level. That takes three settled readings of the filling, over 40 to 120 seconds, so a log that's slower than one a minute never shows it. The flag clears at the pump's next good start alone.
 - The sensor's noise is measured at each start, from about two dozen settled readings or more. If it's above 4 mm or so, a bend or a drift that it could explain doesn't keep a pump from being flagged as struggling. Clearing the flag gets no such allowance.
 - Runback after several pumps stop together is listed, but flags none of them. Runback while another pump is still running isn't looked for.

@@ -10,6 +10,7 @@ pub type Event =
   | too_brief(pump: Size)  // It ran alone, but the run or a filling was too short to have a rate.
   | unsteady(pump: Size)   // It ran alone, but the inflow changed too much.
   | too_slow(pump: Size)   // It ran alone, but it moves this pit's level too little to be measured.
+  | ran_dry(pump: Size)    // It ran alone, but the pit was empty.
   | repeated(pump: Size)   // It ran alone, but a run at that time has been counted.
   | shared_cycle
   | flagged(pump: Size, health: Health)

@@ -299,6 +299,7 @@ fn Monitor.rate_cycle(edit self, time: Moment) {
   if @spells.was_shared() { @journal.add(time, :shared_cycle) }
   pump = @spells.solo_pump() else return
   (start, at_stop) = @spells.steps() else return @journal.add(time, :too_brief(pump))
+  if start.is_dry { return @journal.add(time, :ran_dry(pump)) }
   edit rated = @ratings[pump]
   if not start.can_measure(rated.design, @station.pit) {
     return @journal.add(time, :too_slow(pump))

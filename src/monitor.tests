@@ -269,4 +269,5 @@ test "a sound pump that's tried out in a dry pit isn't judged" (
 
   rig = played(log)
   expect not rig.monitor.is_flagged(p1) and not rig.monitor.ratings[p1].is_measured()
+  expect rig.monitor.journal.entries.any(entry => entry.event == :ran_dry(p1))
 }

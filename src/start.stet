@@ -6,7 +6,7 @@ import ./pit { Pit }
 import ./spell { Spell, window }
 import ./station { DesignFlow }
 import ./trend
-import ./units { Flow, Volume }
+import ./units { Flow, Volume, ripple }
 
 // A pump is struggling if starting it slowed the rise by less than this share of its design flow.
 const struggling_percent = 50
@@ -32,8 +32,9 @@ const scatters_in_bend = 4
 const min_movement = 30
 
 pub type Start {
-  pub readonly step: Flow,  // how much the rise slowed
-  drift_before: Flow?,      // how much it had been quickening, if there are the samples to say
+  pub readonly step: Flow,    // how much the rise slowed
+  pub readonly is_dry: Bool,  // whether the water then lay at the floor, with nothing to pump
+  drift_before: Flow?,        // how much it had been quickening, if there are the samples to say
   drift_after: Flow?,
   volume: Volume,  // in the pit at the filling's last sample
   lift: Volume,    // how far that sample is above the filling's trend
@@ -46,6 +47,7 @@ pub fn Start.of(filling: Spell, run: Spell) -> Start? {
   last = try filling.recent.last()
   Start {
     step: before - after,
+    is_dry: trend.middle_mean(run.opening.map(sample => Int(sample.level))) < ripple,
     drift_before: trend.drift(filling.recent),
     drift_after: trend.drift(run.opening),
     volume: last.volume,
@@ -79,7 +81,7 @@ pub fn Start.is_disturbed(self, design: DesignFlow, pit: Pit) -> Bool {
 // A pump that can't keep up never ends a cycle alone, so its rating can't show that it has failed.
 // Returns none if the start doesn't tell.
 pub fn Start.is_struggling(self, design: DesignFlow, pit: Pit) -> Bool? {
-  if not @can_measure(design, pit) { return none }
+  if @is_dry or not @can_measure(design, pit) { return none }
 
   // In a wide pit, just rounding the level to a millimeter makes the rise seem to drift.
   millimeter = pit.volume_above(@volume, 1)
