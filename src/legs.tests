@@ -25,6 +25,7 @@ pub data Leg { running: Running, seconds: Int, rise: Int }
 pub fn leg(take running: Running, seconds: Int, rise: Int) -> Leg { Leg { running, seconds, rise } }
 
 pub const fill = leg([], 400, 2)
+pub const run = leg([p1], 200, -4)
 pub const blocked = leg([p2], 200, 2)
 
 // The log begins at second 0 at 0.800 m, and the reading at a switch shows the new pumps.

@@ -1,3 +1,4 @@
+import ./legs { fill, leg, log_of, p1, played, run }
 import ./rig { Rig, a, b }
 import ./spell { Running }
 
@@ -145,4 +146,18 @@ test "a cloudburst that begins at a stop, and starts a pump at once, isn't runba
   rig.fill(220, 30s)
   rig.run([b], 220 - 80, 3m)
   expect rig.monitor.runbacks.is_empty()
+}
+
+test "one stray echo is neither runback nor a storm" {
+  var log = log_of([fill, run, fill])
+  log[each(600, 630) / 5].level -= 200
+  monitor = played(log).monitor
+  expect monitor.journal.entries.map(entry => entry.event) == [:rated(p1, 60_000)]
+  expect not monitor.is_flagged(p1)
+}
+
+test "runback that lasts 20 seconds is found, and all of it is measured" {
+  rig = played(log_of([fill, run, leg([], 20, 7), leg([], 380, 2)]))
+  expect rig.monitor.ratings[p1].flow() == 60_000 and rig.monitor.runbacks.keys() == [p1]
+  expect rig.last_event() == :ran_back([p1], 1_000_000)
 }
