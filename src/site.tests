@@ -205,11 +205,12 @@ pub fn Trial.new(site: Site) -> Trial {
   Trial { plant, monitor: Monitor.new(site.station()), rng: random.new(site.seed) }
 }
 
-pub fn Trial.step(edit self) {
+// The reading is out by `echo_mm`, as well as by the noise.
+pub fn Trial.step(edit self, echo_mm: Int = 0) {
   for _ in 0..@plant.site.interval { @plant.tick() }
   time = Moment.from_seconds(@plant.second)
   millimeters = @plant.level * 1000.0 + F64(@plant.site.noise_mm) * @rng.normal()
-  level = millimeters.round().to_int_clamped(0, 4500)
+  level = (millimeters + F64(echo_mm)).round().to_int_clamped(0, 4500)
   @monitor.record(Reading { time, level, running: @plant.running() })
   entries = @monitor.journal.entries
   if entries.last()?.time == time {

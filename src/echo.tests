@@ -1,0 +1,93 @@
+// One wrong reading in a quick log, in steady dry weather, is neither runback nor a storm.
+import ./journal { Event }
+import ./legs { Leg, fill, leg, log_of, p1, played, run }
+import ./monitor { Monitor, Reading }
+import ./site { Site, Trial }
+
+type EchoMm = Int where 200 <= it <= 4000
+type Quick = Int where 1 <= it <= 5
+
+fn events_of(monitor: Monitor) -> List<Event> { monitor.journal.entries.map(entry => entry.event) }
+
+// Whether there's no runback, and an alarm only if the echo itself was at the high level.
+fn is_borne(events: [Event], echo: Reading, high_level: Int) -> Bool {
+  not events.any(event => event is :ran_back(_, _) | :struggled(_) | :flagged(_, _))
+    and events.has(:storm_began) == (echo.level >= high_level)
+}
+
+// A level under zero is read as the floor.
+fn with_echo(log: [Reading], at: Size, echo_mm: Int) -> List<Reading> {
+  var echoed = copy log
+  echoed[at].level = max(log[at].level + echo_mm, 0)
+  echoed
+}
+
+type FillingSeconds = Int where 1 <= it <= 90
+
+test "no echo raises a false alarm, wherever it falls and however short the filling is" (
+  size: EchoMm,
+  length: FillingSeconds,
+  interval: Quick,
+) {
+  echo_mm = each(-200, 200, -size, size)
+  log = log_of(
+    [leg([], 200, 2), leg([p1], 80, -4), leg([], length, 2), leg([p1], 80, -4), leg([], 160, 2)],
+    interval,
+  )
+  for at in 0..log.size {
+    echoed = with_echo(log, at, echo_mm)
+    expect is_borne(events_of(played(echoed).monitor), echoed[at], 2600)
+  }
+}
+
+test "no echo near a start or a stop raises a false alarm at any station" (
+  drawn: Site,
+  interval: Quick,
+  size: EchoMm,
+) {
+  // In a wide pit, noise by itself can make a storm of a rate over 20 seconds.
+  is_wide = drawn.area(1.6) * F64(drawn.noise_mm) > 2.0 * F64(drawn.design_lps) / 3.0
+  site = Site { ..drawn, interval, noise_mm: if is_wide { 0 } else { drawn.noise_mm } }
+  var trial = Trial.new(site)
+  for is_on in [true, false] {
+    switch = trial.plant.next_switch(is_on)
+    trial.run(switch - 3 * interval - trial.plant.second)
+    while trial.plant.second < switch + 65 {
+      for echo_mm in [-200, 200, size * (2 * trial.rng.below(2) - 1)] {
+        var echoed = copy trial
+        echoed.step(echo_mm)
+        echo = echoed.monitor.last else panic("there's a reading")
+        echoed.run(170)
+        expect is_borne(echoed.events, echo, 3000)
+      }
+
+      trial.step()
+    }
+  }
+}
+
+test "an echo that's read as the floor is still an echo" {
+  // The pump stops at 0.100 m, where a reading that's 200 mm too low shows as only 100 mm.
+  log = log_of([fill, leg([p1], 375, -4), fill])
+  expect events_of(played(with_echo(log, 155, -200)).monitor) == [:rated(p1, 60_000)]
+}
+
+test "real runback is still found beside an echo" (size: EchoMm) {
+  log = log_of([fill, run, leg([], 20, 7), leg([], 380, 2)])
+  echoed = with_echo(log, each(115..135), each(-200, 200, -size, size.ceil_div(3) + 200))
+  expect played(echoed).monitor.runbacks.keys() == [p1]
+}
+
+type Gush = Int where 7 <= it <= 200
+
+test "runback that's over by the next reading isn't taken for an echo" (gush: Gush) {
+  log = log_of([fill, run, leg([], 5, 2 + gush), fill])
+  expect events_of(played(log).monitor).has(:ran_back([p1], 50_000 * gush))
+}
+
+test "an echo doesn't pass off a bad stop as a clean one" (size: EchoMm) {
+  leak: List<Leg> = [run, leg([], each(5, 20), 2 + 12), leg([], 300, 2)]
+  log = log_of([fill] + leak + leak)
+  stop = log.find_last_where(reading => not reading.running.is_empty()) else panic("P1 ran")
+  expect played(with_echo(log, stop + each(0..3), size)).monitor.runbacks.keys() == [p1]
+}
