@@ -9,7 +9,6 @@
 - **How quickly must the countdowns follow a cloudburst?** They wait for a rate that's steady. If the sample station's inflow jumps to 400 L/s, which overflows it in three minutes, there's no countdown for the first 90 seconds while the pumps start in turn. If they were all on already, it says "holding" for half a minute, and promises too much for a minute more. A shorter window would be quicker, but would jump about with noise and stray echoes.
 - **How long can runback last?** No longer than `settle_seconds`. What goes on for much longer is taken for inflow: 900 L over three minutes isn't flagged, and 3 m³ over two leaves the pump unrated because "the inflow changed". Only a comparison of many stops could tell that from showers.
 - **Should runback be looked for while another pump runs?** It isn't. So a pump that always stops before the others is never flagged for it.
-- **Does the sensor give stray echoes?** The rates ignore one, but nothing else does. One reading that's too low just after a stop is flagged as RUNBACK until the next clean stop, and one that's too high can begin a storm or an overflow. Waiting for a second reading would delay the true alarms too.
 - **What is a storm?** The engineer says, by giving an inflow and a water level. Reaching either begins one.
 - **Where do the readings come from?** A CSV log that some other program adds to. There's also a simulated station, for trying the monitor without one.
 
@@ -33,6 +32,7 @@
 - Runback after several pumps stop together is listed, but flags none of them. Runback while another pump is still running isn't looked for.
 - If a pump starts again before the filling has a rate, runback is only found if the water rose three times as fast as the inflow in the runs on either side.
 - A quick rise after a stop isn't runback if the rise before the stop, and the ratings of the pumps, show that a shower was just ending. A pump that hasn't been rated can't show that, so such a shower may get it flagged.
+- With up to 6 seconds between readings, the one at a stop or a quick restart is a stray echo if it's more than 90 mm above both of its neighbors, or below both. Runback is then measured from the next reading. A spell's first rate leaves out an echo of that size too.
 - A runback flag clears after one clean stop for each 5 seconds between readings.
 - A storm ends 10 minutes after the inflow and the level were last high, but not while the inflow isn't known. Nor does the screen say "No storm" then.
 - At or above the overflow, the inflow isn't known and there's no countdown.

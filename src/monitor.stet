@@ -9,7 +9,7 @@ import ./runback
 import ./spell { Running }
 import ./station { Station }
 import ./tally { Span, Tally, overlap }
-import ./trend { Sample }
+import ./trend { Sample, unless_echo }
 import ./units { Flow, Level, Volume }
 
 // A storm is over once neither the inflow nor the water has been high for this long.
@@ -52,7 +52,7 @@ pub type Monitor {
       and (@ratings == old @ratings
         or ((old @spells.previous) is some(run) and any span in @counted.spans {
           span.from == run.first.time
-            and span.to == run.last_time
+            and span.to == run.last.time
             and not (old @counted.spans).any(counted => overlap(counted, span))
         }))
   }
@@ -308,7 +308,7 @@ fn Monitor.rate_cycle(edit self, time: Moment) {
   if start.is_disturbed(rated.design, @station.pit) { return @journal.add(time, :unsteady(pump)) }
   output = rated.output_from(start.step, at_stop) else return @journal.add(time, :unsteady(pump))
   run = @spells.previous else panic("a pump ran alone")
-  if not @counted.add(Span { from: run.first.time, to: run.last_time }) {
+  if not @counted.add(Span { from: run.first.time, to: run.last.time }) {
     return @journal.add(time, :repeated(pump))
   }
 
@@ -332,14 +332,15 @@ fn Monitor.check_stop(edit self, time: Moment) {
   if not filling.is_filling() { return }
 
   pumps = @spells.last_running()
-  match runback.judge(filling, inflow_before, @least_inflow(last_rate), @station.pit) {
+  stop = unless_echo(run.last, filling.first, filling.second else return)
+  match runback.judge(filling, stop, inflow_before, @least_inflow(last_rate), @station.pit) {
     :ran_back(volume) => @note_runback(time, pumps, volume)
     :held => {
       for pump in pumps {
         if edit @runbacks.get(pump) is some(clean_stops) { clean_stops += 1 }
       }
 
-      needed = runback.stops_to_clear(filling.first.time - run.last_time)
+      needed = runback.stops_to_clear(stop.time - run.last.time)
       @runbacks.retain((pump, clean_stops) => not pumps.has(pump) or clean_stops < needed)
     }
     :unclear => {}
@@ -354,7 +355,9 @@ fn Monitor.check_restart(edit self, time: Moment) {
 
   (some(before), some(after)) = (run.recent_rise(), restart.opening_rise()) else return
   inflow = max(before + @pumped_by(run.running), after + @pumped_by(restart.running))
-  found = runback.before_restart(filling.first, restart.first, max(inflow, 0), @station)
+  stop = unless_echo(run.last, filling.first, filling.second else restart.first)
+  start = unless_echo(filling.last, restart.first, restart.second else panic("it has a rate"))
+  found = runback.before_restart(stop, start, max(inflow, 0), @station)
   if found is some(volume) { @note_runback(time, run.running, volume) }
 }
 

@@ -21,11 +21,17 @@ const surge_factor = 3
 
 pub type Verdict = ran_back(Volume) | held | unclear
 
-// `inflow_before` is the last inflow that was measured before the pumps started, and
-// `inflow_at_stop` is the least that it can have been shortly before they stopped.
-pub fn judge(filling: Spell, inflow_before: Flow, inflow_at_stop: Flow, pit: Pit) -> Verdict {
+// `stop` is the filling's first sample that isn't an echo. `inflow_before` is the last inflow that
+// was measured before the pumps started, and `inflow_at_stop` is the least that it can have been
+// shortly before they stopped.
+pub fn judge(
+  filling: Spell,
+  stop: Sample,
+  inflow_before: Flow,
+  inflow_at_stop: Flow,
+  pit: Pit,
+) -> Verdict {
   inflow = filling.opening_rise() else return :unclear
-  stop = filling.first
   surplus = trend.surplus(filling.opening, stop, inflow)
 
   // An inflow that's easing off also gives a rise that dies away.

@@ -12,23 +12,28 @@ pub type Running = List<Size>
 // A rate is taken over this long.
 pub const window = 2m
 
-// `first` is the very first sample. The others leave out the time that the flow takes to settle:
-// `opening` has the first window of them, and `recent` the last.
+// `first`, `second` and `last` are those very samples. The others leave out the time that the flow
+// takes to settle: `opening` has the first window of them, and `recent` the last.
 pub type Spell {
   pub readonly running: Running,
   pub readonly first: Sample,
-  pub readonly last_time: Moment,
+  pub readonly second: Sample? = none,
+  pub readonly last: Sample,
   pub readonly opening: List<Sample> = [],
   pub readonly is_opening_over: Bool = false,
   pub readonly recent: List<Sample> = [],
 }
 
 pub fn Spell.new(take running: Running, first: Sample) -> Spell {
-  Spell { running, first, last_time: first.time }
+  Spell { running, first, last: first }
 }
 
 pub spec fn Spell.holds(self, sample: Sample) -> Bool {
-  sample == @first or @opening.has(sample) or @recent.has(sample)
+  sample == @first
+    or @second == sample
+    or sample == @last
+    or @opening.has(sample)
+    or @recent.has(sample)
 }
 
 pub fn Spell.is_filling(self) -> Bool { @running.is_empty() }
@@ -53,7 +58,8 @@ pub fn Spell.add(edit self, sample: Sample, settle: Duration) {
 
   claim @recent == old @recent or @recent.size <= 2 or sample.time - @recent[0].time <= window
 
-  @last_time = sample.time
+  if @second is none { @second = sample }
+  @last = sample
   if @is_past_opening(sample.time) { @is_opening_over = true }
   if sample.time - @first.time < settle { return }
   if @recent.last() is some(last) and sample.time - last.time < trend.min_spacing { return }

@@ -10,6 +10,14 @@ pub const min_spacing = 1s
 // Over less time than this, the sensor's noise would swamp the trend.
 const min_span = 20s
 
+// A reading that's out of line by more than this many millimeters is a stray echo. That leaves room
+// for the water's own movement to hide half of an echo of 200 mm.
+const max_stray = 90
+
+// With longer than this between readings, the water could really have moved that far. It's five
+// seconds, and one more for a logger that's late.
+const max_echo_spacing = 6s
+
 // Whether the volume went from one sample to a later one at a rate within these limits.
 pub spec fn rises_within(from: Sample, to: Sample, low: Flow, high: Flow) -> Bool {
   ms = (to.time - from.time).ms()
@@ -42,7 +50,31 @@ pub fn rise(samples: [Sample]) -> Flow? {
   offset = samples.size.ceil_div(2)
   var slopes = List<Flow>()
   for at in offset..samples.size { slopes.push(slope(samples[at - offset], samples[at])) }
+  if pair_without_echo(samples) is some(pair) { slopes = [slopes[pair]] }
   middle_mean(slopes)
+}
+
+// A quick log's first rate has five samples, and their two pairs can't outvote an echo. So if those
+// differ by one, this returns the pair that's in line with the middle sample, which is in neither.
+fn pair_without_echo(samples: [Sample]) -> Size? {
+  [first, second, middle, fourth, fifth] = samples else return none
+  if fifth.time - first.time > 4 * max_echo_spacing { return none }
+  if ((fourth.level - first.level) - (fifth.level - second.level)).abs() <= max_stray {
+    return none
+  }
+
+  first_miss = surplus([middle], first, slope(first, fourth)).abs()
+  second_miss = surplus([middle], second, slope(second, fifth)).abs()
+  if first_miss <= second_miss { 0 } else { 1 }
+}
+
+// Returns the sample, or the one after it if it's a stray echo: far above both of its neighbors, or
+// far below both. Runback makes a step in the level, which stays.
+pub fn unless_echo(before: Sample, sample: Sample, after: Sample) -> Sample {
+  if after.time - before.time > 2 * max_echo_spacing { return sample }
+  is_low = sample.level < min(before.level, after.level) - max_stray
+  is_high = sample.level > max(before.level, after.level) + max_stray
+  if is_low or is_high { after } else { sample }
 }
 
 fn slope(from: Sample, to: Sample) -> Flow {
