@@ -56,6 +56,17 @@ pub type Monitor {
             and not (old @counted.spans).any(counted => overlap(counted, span))
         }))
   }
+  // A pump stops being flagged as struggling only by starting alone after a filling.
+  claim every method {
+    every pump: Size {
+      if (old @struggling).has(pump) and not @struggling.has(pump) {
+        (old @spells.previous) is some(before)
+          and before.running.is_empty()
+          and (old @spells.current) is some(run)
+          and run.running == [pump]
+      }
+    }
+  }
 
 pub fn Monitor.new(take station: Station) -> Monitor {
   ratings = station.pumps.map(pump => Rating.new(pump.design))
@@ -95,6 +106,13 @@ pub fn Monitor.record(edit self, reading: Reading) {
       and not is_after_gap
       and reading.level < @station.overflow
       and reading.time - held.time <= @station.settle + spell.window + @station.max_gap
+  }
+
+  // However the water rises with every pump off, that may be runback, and drops no estimate.
+  claim if reading.running.is_empty() and (old @inflow) is some(held) and @inflow is none {
+    is_after_gap
+      or reading.level >= @station.overflow
+      or reading.time - held.time > @station.settle + spell.window + @station.max_gap
   }
 
   // No sample from before a gap is kept for a later rise.

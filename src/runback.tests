@@ -1,4 +1,4 @@
-import ./legs { fill, leg, log_of, p1, played, run }
+import ./legs { Leg, fill, leg, log_of, p1, p2, played, run }
 import ./rig { Rig, a, b }
 import ./spell { Running }
 
@@ -160,4 +160,13 @@ test "runback that lasts 20 seconds is found, and all of it is measured" {
   rig = played(log_of([fill, run, leg([], 20, 7), leg([], 380, 2)]))
   expect rig.monitor.ratings[p1].flow() == 60_000 and rig.monitor.runbacks.keys() == [p1]
   expect rig.last_event() == :ran_back([p1], 1_000_000)
+}
+
+test "another pump's clean stops don't count toward clearing the flag" {
+  plain = leg([], 390, 2)
+  var legs: List<Leg> = [plain, leg([p1], 195, -4), leg([], 30, 6), leg([], 300, 2)]
+  for pump in [p2, p2, p1] { legs.extend([leg([pump], 195, -4), plain]) }
+  monitor = played(log_of(legs, 15)).monitor
+  expect monitor.runbacks.get(p1) == 1
+  expect monitor.ratings[p2].health() == :good and not monitor.is_flagged(p2)
 }

@@ -1,4 +1,4 @@
-import ./legs { blocked, fill, leg, log_of, p2, played }
+import ./legs { blocked, fill, leg, log_of, p1, p2, played, run }
 import ./rig { Rig, a, b }
 
 // Whether pump A is flagged for a start after which the water rises at this rate. Its design flow
@@ -87,4 +87,10 @@ test "noise doesn't let an unsteady start clear the flag" {
   }
 
   expect played(log).monitor.struggling.keys() == [p2]
+}
+
+test "another pump's good start doesn't clear the flag" {
+  monitor = played(log_of([fill, blocked, leg([p1, p2], 300, -4), fill, run, fill])).monitor
+  expect monitor.ratings[p1].flow() == 60_000 and monitor.ratings[p1].health() == :good
+  expect not monitor.is_flagged(p1) and monitor.struggling.keys() == [p2]
 }

@@ -1,4 +1,4 @@
-import ./legs { Leg, blocked, fill, leg, log_of, p1, p2, played, twin_source }
+import ./legs { Leg, blocked, fill, leg, log_of, p1, p2, played, run, twin_source }
 import ./monitor { Reading }
 import ./rig { Rig, a, b, station_source }
 import ./simulation { Simulation }
@@ -53,6 +53,12 @@ test "a countdown that counts on a design flow says so while the inflow is held"
   rig.fill(120, 1m)
   rig.run([a], 60, 10s)
   expect has_line(screen_of(rig), ["120.0 L/s", "held for 10s", "design flow used for A"])
+}
+
+test "runback doesn't drop the inflow that's held" {
+  screen = screen_of(played(log_of([fill, run, leg([], 20, 7)])))
+  expect screen.contains("Pit 0.94 m") and has_line(screen, ["20.0 L/s", "held for 25s"])
+  expect screen.contains("rests on earlier pump ratings") and not screen.contains("Not known")
 }
 
 test "no size of window shows the inflow without its basis" (columns: u8, rows: u8) {
