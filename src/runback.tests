@@ -170,3 +170,23 @@ test "another pump's clean stops don't count toward clearing the flag" {
   expect monitor.runbacks.get(p1) == 1
   expect monitor.ratings[p2].health() == :good and not monitor.is_flagged(p2)
 }
+
+test "a pump that stops just before another doesn't get the other's clean stop" {
+  var rig = after_run([a])
+  rig.stop_with_runback(800)
+  rig.run([a, b], -120, 2m)
+
+  // A's valve lets 800 L back again, but that's over by the time that B stops.
+  rig.run([b], -60 + 40, 20s)
+  rig.run([b], -60, 5s)
+  rig.stop_with_runback(0)
+  expect rig.monitor.runbacks.keys() == [a]
+}
+
+test "pumps that stop cleanly at the same reading each get a clean stop" {
+  var rig = after_run([a])
+  rig.stop_with_runback(800)
+  rig.run([a, b], -120, 2m)
+  rig.stop_with_runback(0)
+  expect rig.monitor.runbacks.is_empty()
+}
