@@ -67,6 +67,18 @@ pub type Monitor {
       }
     }
   }
+  // Its runback flag is cleared, or comes closer to that, only by a stop that it ran right up to.
+  claim every method {
+    every pump: Size {
+      if (old @runbacks).get(pump) is some(clean_stops)
+          and not (@runbacks.get(pump) is some(now) and now <= max(clean_stops, 0)) {
+        (old @spells.previous) is some(run)
+          and run.running.has(pump)
+          and (old @spells.current) is some(after)
+          and after.running.is_empty()
+      }
+    }
+  }
 
 pub fn Monitor.new(take station: Station) -> Monitor {
   ratings = station.pumps.map(pump => Rating.new(pump.design))
