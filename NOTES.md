@@ -20,6 +20,7 @@
 5. A weak pump and water running back are flagged, and a sound station isn't.
 6. Old or missing readings are never passed off as the present.
 7. "With every pump on" never promises time that depends on starting a pump that's flagged STRUGGLING.
+8. A pump's flag is cleared only by what that pump itself does.
 
 ## Other rules
 - A run or a filling has no rate until it has settled and then lasted 20 seconds. Until then the last inflow is shown as held, for a few minutes at most. While pumps run, it's dropped at once if the water rises by 30 mm more than twice what it explains. There's then no countdown until there's a rate.
@@ -33,7 +34,7 @@
 - If a pump starts again before the filling has a rate, runback is only found if the water rose three times as fast as the inflow in the runs on either side.
 - A quick rise after a stop isn't runback if the rise before the stop, and the ratings of the pumps, show that a shower was just ending. A pump that hasn't been rated can't show that, so such a shower may get it flagged.
 - With up to 6 seconds between readings, the one at a stop or a quick restart is a stray echo if it's more than 90 mm above both of its neighbors, or below both. Runback is then measured from the next reading. A spell's first rate leaves out an echo of that size too.
-- A runback flag clears after one clean stop for each 5 seconds between readings.
+- A runback flag clears after one clean stop for each 5 seconds between readings. A stop only counts for the pumps that were still on at the reading before it.
 - A storm ends 10 minutes after the inflow and the level were last high, but not while the inflow isn't known. Nor does the screen say "No storm" then.
 - At or above the overflow, the inflow isn't known and there's no countdown.
 - After a gap, an overflow or a clock that's set back, the inflow and the cycle start afresh. Ratings and flags stay. A run that overlaps in time with one that was rated is taken for a repeat, and rates nothing.

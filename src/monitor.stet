@@ -361,11 +361,12 @@ fn Monitor.check_stop(edit self, time: Moment) {
   (some(inflow_before), some(last_rate)) = (@spells.inflow_before, @spells.last_rate) else return
   if not filling.is_filling() { return }
 
-  pumps = @spells.last_running()
   stop = unless_echo(run.last, filling.first, filling.second else return)
   match runback.judge(filling, stop, inflow_before, @least_inflow(last_rate), @station.pit) {
-    :ran_back(volume) => @note_runback(time, pumps, volume)
+    :ran_back(volume) => @note_runback(time, @spells.last_running(), volume)
     :held => {
+      // A pump that stopped a little sooner may have let water back unseen.
+      pumps = run.running
       for pump in pumps {
         if edit @runbacks.get(pump) is some(clean_stops) { clean_stops += 1 }
       }
