@@ -34,9 +34,13 @@ test "no echo raises a false alarm, wherever it falls and however short the fill
     [leg([], 200, 2), leg([p1], 80, -4), leg([], length, 2), leg([p1], 80, -4), leg([], 160, 2)],
     interval,
   )
-  for at in 0..log.size {
+  var so_far = played([]).monitor
+  for at, reading in log {
     echoed = with_echo(log, at, echo_mm)
-    expect is_borne(events_of(played(echoed).monitor), echoed[at], 2600)
+    var monitor = copy so_far
+    for later in echoed[at..] { monitor.record(later) }
+    expect is_borne(events_of(monitor), echoed[at], 2600)
+    so_far.record(reading)
   }
 }
 
