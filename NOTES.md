@@ -12,6 +12,8 @@ None.
 6. Old or missing readings are never passed off as the present.
 7. "With every pump on" never promises time that depends on starting a pump that's flagged STRUGGLING.
 8. A pump's flag is cleared only by what that pump itself does.
+9. A climbing countdown never promises more time than the one beside it, and losing a pump never buys time in either column.
+10. Whenever a reading puts a storm's countdown with every pump on under `warn_seconds`, the warning is up.
 
 ## Other rules
 The limits under "Its limits" in README.md are rules too, which the owner has accepted.
@@ -34,8 +36,13 @@ The limits under "Its limits" in README.md are rules too, which the owner has ac
 - With up to 6 seconds between readings, the one at a stop or a quick restart is a stray echo if it's more than 90 mm above both of its neighbors, or below both. Runback is then measured from the next reading. A spell's first rate leaves out an echo of that size too.
 - A runback flag clears after one clean stop for each 5 seconds between readings. A stop only counts for the pumps that were still on at the reading before it.
 - A storm ends 10 minutes after the inflow and the level were last high, but not while the inflow isn't known. Nor does the screen say "No storm" then.
+- The climb is the inflow's change over about the last five minutes. It's steady if a minute's change is under a twentieth of `storm_inflow_lps`. It carries on while pumps switch and while the inflow is held. A start or a stop is no climb, whatever the pump delivers, and nor are runback, the pit's shape or a stray echo.
+- The trend isn't known while the inflow isn't, or with under three minutes of settled readings.
+- The second countdown counts on the same pumps as the first. It starts from the inflow at the last reading, which grows at the same pace for `climb_seconds` and then stays there. While the pumps beat it, the level is taken to stay where it is. The column is empty while the inflow is steady or easing, and says "not known" while the trend isn't.
+- The warning is raised by a reading in a storm that puts either countdown with every pump on under `warn_seconds`, and is listed once in each storm. It goes when the storm ends, or at a reading where the trend is known and neither is under that time.
+- `climb_seconds` and `warn_seconds` are whole numbers from 60 to 7200, and default to 1200 and 600.
 - At or above the overflow, the inflow isn't known and there's no countdown.
-- After a gap, an overflow or a clock that's set back, the inflow and the cycle start afresh. Ratings and flags stay. A run that overlaps in time with one that was rated is taken for a repeat, and rates nothing.
+- After a gap, an overflow or a clock that's set back, the inflow, its climb and the cycle start afresh. Ratings and flags stay. A run that overlaps in time with one that was rated is taken for a repeat, and rates nothing.
 - When the last reading is further from the clock than `max_gap_seconds`, the screen says so, the picture stops, countdowns run on, and "holding" becomes "not known".
 - A line of the log that can't be read is skipped and counted. That includes a level below -0.100 m or above 100 m.
 - A line with a cell that says `time` is a header, unless it has a timestamp, or has a number and no `level_m`. After a header that's wrong, every line is skipped until the next.
