@@ -1,5 +1,5 @@
-// Logs that are made of straight legs, at a station with two pumps of 60 L/s. Its pit is 2 m by
-// 5 m, so a millimeter is 10 L.
+// Logs that are made of straight or evenly curved legs, at a station with two pumps of 60 L/s. Its
+// pit is 2 m by 5 m, so a millimeter is 10 L.
 import ./monitor { Monitor, Reading }
 import ./rig { Rig }
 import ./spell { Running }
@@ -19,27 +19,38 @@ pub const twin_source = """
 pub const p1: Size = 0
 pub const p2: Size = 1
 
-// `rise` is in millimeters a second.
-pub data Leg { running: Running, seconds: Int, rise: Int }
+// After u seconds, the level has gained `rise` × u + `bend` × u² / 200 millimeters. So each unit of
+// bend is a climb of 6 L/s a minute.
+pub data Leg { running: Running, seconds: Int, rise: Int, bend: Int = 0 }
+
+fn Leg.gain(self, seconds: Int) -> Int {
+  @rise * seconds + (@bend * seconds * seconds + 100).floor_div(200)
+}
 
 pub fn leg(take running: Running, seconds: Int, rise: Int) -> Leg { Leg { running, seconds, rise } }
+
+pub fn curved(take running: Running, seconds: Int, rise: Int, bend: Int) -> Leg {
+  Leg { running, seconds, rise, bend }
+}
 
 pub const fill = leg([], 400, 2)
 pub const run = leg([p1], 200, -4)
 pub const blocked = leg([p2], 200, 2)
 
-// The log begins at second 0 at 0.800 m, and the reading at a switch shows the new pumps.
-pub fn log_of(legs: [Leg], interval: Int = 5) -> List<Reading> {
-  var readings = List<Reading>(), second = 0, level = 800
+// The log begins at second 0, and the reading at a switch shows the new pumps.
+pub fn log_of(legs: [Leg], interval: Int = 5, from: Int = 800) -> List<Reading> {
+  var readings = List<Reading>(), second = 0, start = from
   for at, part in legs {
-    for _ in 0..part.seconds + if at == legs.size - 1 { 1 } else { 0 } {
+    for age in 0..part.seconds + if at == legs.size - 1 { 1 } else { 0 } {
       if second % interval == 0 {
+        level = start + part.gain(age)
         readings.push(Reading { time: Moment.from_seconds(second), level, running: part.running })
       }
 
       second += 1
-      level += part.rise
     }
+
+    start += part.gain(part.seconds)
   }
 
   readings
@@ -54,4 +65,27 @@ pub fn played(readings: [Reading], source: Str = twin_source) -> Rig {
   }
 
   rig
+}
+
+// Storms that are building or easing. The numbers are those of the owner's cases.
+pub fn case_1() -> List<Reading> { log_of([curved([p1, p2], 300, 0, 2)], from: 2000) }
+
+pub fn case_2() -> List<Reading> { log_of([curved([p1], 400, 0, 1)], from: 1000) }
+
+pub fn case_4(seconds: Int) -> List<Reading> {
+  log_of([curved([p1], 400, 0, 1), curved([p1, p2], seconds, -2, 1)], from: 1000)
+}
+
+pub fn case_5() -> List<Reading> {
+  log_of([fill, blocked, leg([p1], 300, -4), curved([p1], 400, 0, 1)])
+}
+
+pub fn case_7() -> List<Reading> { log_of([curved([p1, p2], 300, 6, -1)], from: 1000) }
+
+pub fn case_8(end: Int) -> List<Reading> {
+  case_1() + delayed(log_of([leg([p1, p2], end - 500, -1)], from: 3000), 500s)
+}
+
+pub fn delayed(log: [Reading], delay: Duration) -> List<Reading> {
+  log.map(reading => Reading { ..reading, time: reading.time + delay })
 }

@@ -1,5 +1,6 @@
 // All that has been worked out from the readings so far. It uses no clock and no files.
 import ./chart { Chart }
+import ./climb { Climb, Curve }
 import ./cycle { Rate, Seen, Spells, ends_with_solo_cycle }
 import ./forecast { Countdown, Forecast, TimeLeft, dependable_flow, is_exact, is_no_later, is_safe }
 import ./inflow { Inflow }
@@ -28,6 +29,7 @@ pub type Monitor {
   pub readonly journal: Journal = Journal.new(),
   pub readonly chart: Chart = Chart.new(),
   spells: Spells = Spells.new(),
+  curve: Curve = Curve.new(),
   counted: Tally = Tally.new(),
   last_stormy: Moment? = none,
 }
@@ -193,6 +195,12 @@ pub fn Monitor.is_flagged(self, pump: Size) -> Bool {
 
 pub fn Monitor.is_storm(self) -> Bool { @last_stormy is not none }
 
+// It's none while the trend isn't known.
+pub fn Monitor.climb(self) -> Climb? {
+  if @inflow is none { return none }
+  Climb.of(try @curve.change((try @last).time), @station.storm_inflow)
+}
+
 // Counts from the time of the last reading. It's none while there's no estimate of the inflow.
 pub fn Monitor.forecast(self) -> Forecast? {
   claim (result is none) == (@last is none or @inflow is none)
@@ -253,6 +261,7 @@ fn Monitor.deduce(edit self, reading: Reading) {
   }
 
   @spells.add(reading.running, @sample_of(reading), @station.settle)
+  @curve.follow(@spells.current else panic("a reading was just added"))
   @update_inflow(reading)
 }
 
@@ -264,6 +273,7 @@ pub fn Monitor.gap_before(self, time: Moment) -> Duration? {
 
 fn Monitor.start_afresh(edit self) {
   @spells.forget()
+  @curve = Curve.new()
   @inflow = none
 }
 

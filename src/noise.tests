@@ -1,5 +1,6 @@
-// Starts at the sample station, seen through a noisy sensor that's read every five seconds.
+// The sample station, seen through a noisy sensor that's read every five seconds.
 import random
+import ./climb { Climb }
 import ./monitor { Monitor, Reading }
 import ./spell { Running }
 import ./station { Station }
@@ -64,4 +65,40 @@ test "nor does that noise pass off a jump in the inflow as a blockage" (
   closest = if noise_mm <= 3 { 10 } else if noise_mm <= 6 { 15 } else { 25 }
   onset = (closest + distance) * if is_before { -1 } else { 1 }
   expect Scene { noise_mm, output_lps: 60, extra_lps: 60, onset }.times_flagged(24, seed) == 0
+}
+
+// The climb after each reading of five hours of a constant inflow. The pumps take turns to start at
+// 1.6, 2.0 and 2.4 m, and all stop at 0.7 m.
+fn climbs_in_steady_inflow(inflow_lps: Int, seed: u16) -> List<Climb?> {
+  station = Station.sample()
+  var monitor = Monitor.new(station), volume = station.pit.volume(1000), rng = random.new(seed)
+  var running: Running = [], lead: Size = 0, climbs = List<Climb?>()
+  for second in 0..5 * 3600 {
+    level = station.pit.level_of(volume)
+    if level <= 700 { running.clear() }
+    if running.size < 3 and level >= 1600 + 400 * running.size {
+      running = (running + [lead]).sorted()
+      lead = (lead + 1) % 3
+    }
+
+    if second % 5 == 0 {
+      seen = (F64(level) + 3.0 * rng.normal()).round().to_int_clamped(0, max_level)
+      monitor.record(Reading { time: Moment.from_seconds(second), level: seen, running })
+      climbs.push(monitor.climb())
+    }
+
+    volume += 1000 * inflow_lps - running.sum(pump => station.pumps[pump].design)
+  }
+
+  climbs
+}
+
+type InflowLps = Int where 0 <= it <= 200
+
+test "with 3 mm of noise, a constant inflow is steady at 99 readings in 100" (
+  inflow_lps: InflowLps,
+  seed: u16,
+) {
+  climbs = climbs_in_steady_inflow(inflow_lps, seed)[10 * 12..]
+  expect climbs.count(climb => climb != :steady) * 100 < climbs.size
 }

@@ -1,6 +1,7 @@
 // The panels that say how much water is coming in, and when the pit will overflow.
 import extra/term_ui as ui
 import extra/tui { Run }
+import ./climb { Climb }
 import ./forecast { TimeLeft }
 import ./inflow { Inflow }
 import ./monitor { Monitor, Reading }
@@ -30,7 +31,7 @@ pub fn basis_note(estimate: Inflow, running: Running) -> (Str, Str) {
 }
 
 pub fn inflow_panel(monitor: Monitor) {
-  ui.panel("Inflow", height: :fixed(5), () => {
+  ui.panel("Inflow: {climb_text(monitor.climb())}", height: :fixed(5), () => {
     (some(last), some(estimate)) = (monitor.last, monitor.inflow) else {
       ui.label("Not known", style: strong)
       ui.text(
@@ -54,6 +55,13 @@ pub fn inflow_panel(monitor: Monitor) {
     ui.label(first, style: style)
     ui.label(second, style: style)
   })
+}
+
+table climb_text(climb: Climb?) -> Text {
+  some(:climbing(change)) => "climbing {flow_text(change)} L/s a minute"
+  some(:easing(change))   => "easing {flow_text(change)} L/s a minute"
+  some(:steady)           => "steady"
+  none                    => "trend not known"
 }
 
 fn estimate_remark(monitor: Monitor, estimate: Inflow, last: Reading) -> Text {

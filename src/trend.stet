@@ -1,5 +1,5 @@
 // How fast the volume in the pit is changing, from a few noisy samples.
-import ./units { Flow, Level, Volume }
+import ./units { Flow, Level, Volume, ripple }
 
 // Rates go by the volume. The level is there because the sensor's errors are in millimeters.
 pub data Sample { time: Moment, level: Level, volume: Volume }
@@ -75,6 +75,16 @@ pub fn unless_echo(before: Sample, sample: Sample, after: Sample) -> Sample {
   is_low = sample.level < min(before.level, after.level) - max_stray
   is_high = sample.level > max(before.level, after.level) + max_stray
   if is_low or is_high { after } else { sample }
+}
+
+// Whether none of three samples in a row is more than two ripples from the line through the others.
+// In a slower log the water's own curve can be more than that, since it grows as the time's square.
+pub fn are_in_line(before: Sample, middle: Sample, after: Sample) -> Bool {
+  (part, whole) = ((middle.time - before.time).ms(), (after.time - before.time).ms())
+  quick = (2 * max_echo_spacing).ms()
+  allowed = 2 * ripple * max(whole, quick).pow(2) / quick.pow(2)
+  miss = (middle.level - before.level) * whole - (after.level - before.level) * part
+  miss.abs() <= allowed * min(part, whole - part)
 }
 
 fn slope(from: Sample, to: Sample) -> Flow {

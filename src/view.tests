@@ -1,4 +1,7 @@
-import ./legs { Leg, blocked, fill, leg, log_of, p1, p2, played, run, twin_source }
+import ./legs {
+  Leg, blocked, case_1, case_2, case_4, case_7, case_8, fill, leg, log_of, p1, p2, played, run,
+  twin_source,
+}
 import ./monitor { Reading }
 import ./rig { Rig, a, b, station_source }
 import ./simulation { Simulation }
@@ -59,6 +62,23 @@ test "runback doesn't drop the inflow that's held" {
   screen = screen_of(played(log_of([fill, run, leg([], 20, 7)])))
   expect screen.contains("Pit 0.94 m") and has_line(screen, ["20.0 L/s", "held for 25s"])
   expect screen.contains("rests on earlier pump ratings") and not screen.contains("Not known")
+}
+
+test "the inflow is shown with its climb" {
+  (log, inflow, climb) = each(
+    (case_1(), "168.0 L/s", "climbing 12.0 L/s a minute"),
+    (case_2(), "94.0 L/s", "climbing 6.0 L/s a minute"),
+    (case_4(20), "93.5 L/s  held", "climbing 6.0 L/s a minute"),
+    (case_4(200), "114.0 L/s", "climbing 6.0 L/s a minute"),
+    (log_of([fill, leg([p2], 100, 2)]), "80.0 L/s", "steady"),
+    (case_7(), "156.0 L/s", "easing 6.0 L/s a minute"),
+    (case_8(500), "Not known", "trend not known"),
+    (case_8(560), "110.0 L/s", "trend not known"),
+    (case_8(900), "110.0 L/s", "steady"),
+  )
+
+  screen = screen_of(played(log))
+  expect screen.contains("│{inflow}") and screen.contains("Inflow: {climb} ")
 }
 
 test "no size of window shows the inflow without its basis" (columns: u8, rows: u8) {

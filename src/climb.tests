@@ -1,0 +1,157 @@
+import ./legs {
+  Leg, case_1, case_2, case_4, case_5, case_7, case_8, curved, delayed, fill, leg, log_of, p1, p2,
+  played, run,
+}
+import ./monitor { Reading }
+
+test Climb.of {
+  2499, 50_000  => :steady
+  -2499, 50_000 => :steady
+  2500, 50_000  => :climbing(2500)
+  -2500, 50_000 => :easing(2500)
+  0, 1          => :steady
+}
+
+// The climb after each reading.
+fn climbs(log: [Reading]) -> List<Climb?> {
+  var monitor = played([]).monitor, found = List<Climb?>()
+  for reading in log {
+    monitor.record(reading)
+    found.push(monitor.climb())
+  }
+
+  found
+}
+
+fn last_climb(log: [Reading]) -> Climb? { played(log).monitor.climb() }
+
+// Whether it's within 0.3 L/s a minute of this.
+fn is_near(climb: Climb?, liters: Int) -> Bool {
+  change = match climb else return false {
+    :climbing(gain) => Int(gain)
+    :easing(loss) => -loss
+    :steady => 0
+  }
+
+  (change - 1000 * liters).abs() <= 300
+}
+
+fn is_always_steady(log: [Reading]) -> Bool {
+  climbs(log).all(climb => climb is none | some(:steady)) and last_climb(log) == :steady
+}
+
+test "an inflow that changes evenly is found" {
+  expect is_near(last_climb(case_1()), 12) and is_near(last_climb(case_2()), 6)
+  expect is_near(last_climb(case_5()), 6) and is_near(last_climb(case_7()), -6)
+}
+
+test "it takes three minutes of settled readings" {
+  expect climbs(case_2()).find_where(climb => climb is not none) == 210 / 5
+  stopped = log_of([leg([p1], 125, -4), fill])
+  expect climbs(stopped).find_where(climb => climb is not none) == (125 + 30 + 90) / 5
+}
+
+test "the climb carries on through a start, and while the inflow is held" {
+  expect climbs(case_4(200))[210 / 5..].all(climb => is_near(climb, 6))
+}
+
+// A spell of under 55 seconds has no rate, so the inflow wouldn't be known.
+test "it carries on while a weak pump starts and stops again and again" {
+  spell_seconds = 5 * each(11..40)
+  var monitor = played([]).monitor, milliliters = 10_000_000
+  for second in 0..=900 {
+    running: List<Size> = if second / spell_seconds % 2 == 1 { [p1] } else { [] }
+    if second % 5 == 0 {
+      level = milliliters / 10_000
+      monitor.record(Reading { time: Moment.from_seconds(second), level, running })
+
+      // The water can outrun a held inflow, since the pump counts at its design flow.
+      if second >= 600 {
+        expect is_near(monitor.climb(), 3) == (monitor.inflow is not none)
+      }
+    }
+
+    // The inflow grows from 5 L/s by 3 L/s a minute, and the pump moves 30 L/s.
+    milliliters += 5025 + 50 * second - 30_000 * running.size
+  }
+}
+
+test "it's the last five minutes that count" {
+  log = log_of([curved([p1, p2], 400, -2, 1), leg([p1, p2], 300, 2)])
+  expect last_climb(log[..=(400 + 60) / 5]) is some(:climbing(_))
+  expect is_near(last_climb(log), 0)
+}
+
+test "a blocked pump's start and runback are no climb" {
+  expect is_always_steady(log_of([fill, leg([p2], 100, 2)]))
+  expect is_always_steady(log_of([fill, run, leg([], 20, 7), leg([], 100, 2)]))
+}
+
+type OutputMm = Int where 0 <= it <= 6
+type Seconds = Int where 60 <= it <= 200
+
+test "nor is any start or stop, whatever the pump delivers each time" (
+  cycles: [(Bool, OutputMm, Seconds, Seconds); 3],
+) {
+  var legs: List<Leg> = [leg([], 200, 1)]
+  for (is_second, output, on, off) in cycles {
+    legs.extend([leg([if is_second { p2 } else { p1 }], on, 1 - output), leg([], off, 1)])
+  }
+
+  expect is_always_steady(log_of(legs, from: 2790))
+}
+
+test "nor is a pump that empties the pit" {
+  log = log_of([fill, leg([p1], 400, -4), leg([p1], each(200, 900), 0), fill])
+  expect is_always_steady(log)
+}
+
+type EchoMm = Int where 100 <= it <= 1500
+
+test "nor is a stray echo, wherever it falls" (size: EchoMm) {
+  var log = log_of([fill, run, fill])
+  at = each(0..log.size)
+  log[at].level = max(log[at].level + each(-200, size), 0)
+  expect is_always_steady(log)
+}
+
+test "nor does an echo hide a climb" {
+  var log = case_4(200)
+  at = each(50..log.size)
+  log[at].level += each(-200, 200)
+  expect is_near(last_climb(log), 6)
+}
+
+test "the trend isn't known while the inflow isn't, and then carries on" {
+  log = log_of([fill, leg([p1], 60, 10)])
+  outrun = played(log[..=420 / 5]).monitor
+  expect outrun.inflow is none and outrun.climb() is none and last_climb(log) is not none
+}
+
+test "it starts afresh after a gap" {
+  expect last_climb(case_8(each(500, 560, 705))) is none
+  expect last_climb(case_8(each(710, 900))) == :steady
+}
+
+test "it starts afresh after an overflow, or a clock that's set back" {
+  spill = Reading { time: Moment.from_seconds(305), level: 4200, running: [p1, p2] }
+  (before, resumed) = each((case_1() + [spill], 310s), (case_1(), 295s))
+  after = delayed(log_of([leg([p1, p2], 210, -1)], from: 3000), resumed)
+  expect climbs(before + after)[before.size..] == List<Climb?>.filled(42, none) + [:steady]
+}
+
+test "a reading that's logged twice counts once" {
+  twice = case_1().flat_map(reading => [reading, reading])
+  expect last_climb(twice) == last_climb(case_1())
+}
+
+test "a slow log has a climb too" {
+  log = log_of([curved([p1], 600, 0, 1)], each(1, 10, 30, 60, 120))
+  expect is_near(last_climb(log), 6)
+}
+
+test "a climb isn't kept for long once the pumps switch too often to settle" {
+  flicker = List.filled_by(30, at => leg(if at % 2 == 0 { [p1] } else { [p1, p2] }, 20, 0))
+  log = log_of([curved([p1], 400, 0, 1)] + flicker + [leg([p1], 60, 0)])
+  expect played(log).monitor.inflow is not none and last_climb(log) is none
+}
