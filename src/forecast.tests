@@ -1,3 +1,6 @@
+import ./legs {
+  case_1, case_2, case_4, case_5, case_7, case_8, curved, log_of, p1, played, twin_with,
+}
 import ./rig { Rig, a, b }
 
 test "losing a pump means losing the strongest one that's running" {
@@ -112,4 +115,89 @@ test "a storm isn't over just because the log was silent" {
   rig.time += 11m
   rig.run([a, b], -20, 5s)
   expect rig.monitor.is_storm() and rig.last_event() == :gap(11m + 5s)
+}
+
+type Liters = Int where 0 <= it <= 40_000
+type RiseLps = Int where -300 <= it <= 300
+type Pace = Int where 1 <= it <= 60_000
+
+// Fills the pit a tenth of a second at a time, and returns the time at which it spills.
+fn slow_countdown(room: F64, rise: F64, growth: Growth) -> F64? {
+  var left = room, flow = rise
+  gain = F64(growth.per_minute) / 600.0
+  for tenth in 0..growth.seconds * 10 {
+    left -= max(flow + gain / 2.0, 0.0) / 10.0
+    flow += gain
+    if left < 0.0 { return F64(tenth) / 10.0 }
+  }
+
+  if flow < 0.001 { none } else { F64(growth.seconds) + left / flow }
+}
+
+test "a climbing countdown agrees with filling the pit bit by bit" (
+  liters: Liters,
+  rise_lps: RiseLps,
+  per_minute: Pace,
+  seconds: OutlookSeconds,
+) {
+  (room, rise, growth) = (1000 * liters, 1000 * rise_lps, Growth { per_minute, seconds })
+  spills = slow_countdown(F64(room), F64(rise), growth)
+  match climbing_countdown(room, rise, growth) {
+    :holding => expect spills is none
+    :overflow_in(found) =>
+      expect spills is some(time) and time * 0.9999 - 1.1 <= F64(found) <= time * 1.0001 + 0.1
+  }
+}
+
+test "pumps that keep up to the very end are holding" {
+  growth = Growth { per_minute: 6000, seconds: 200 }
+  expect climbing_countdown(1000, -20_000, growth) == :holding
+  expect climbing_countdown(1000, -19_999, growth) == :overflow_in(1199)
+}
+
+// Whether the three countdowns are within 4% of these seconds, where none is "holding".
+fn are_near(forecast: Forecast?, seconds: [Int?; 3]) -> Bool {
+  found = forecast else return false
+  rows = [found.as_things_stand, found.with_one_lost, found.with_every_pump]
+  every row in 0..3 {
+    match (rows[row], seconds[row]) {
+      (:overflow_in(left), some(right)) => (left - right).abs() * 100 <= 4 * right
+      (:holding, none) => true
+      else => false
+    }
+  }
+}
+
+test "a storm that's building has its climbing countdowns" {
+  expect are_near(played(case_1()).monitor.climbing_forecast(), [169, 100, 169])
+  expect are_near(played(case_2()).monitor.climbing_forecast(), [400, 216, 892])
+  expect are_near(played(case_4(200)).monitor.climbing_forecast(), [721, 338, 721])
+}
+
+test "they allow for the time that the inflow has been held" {
+  expect are_near(played(case_4(20)).monitor.climbing_forecast(), [878, 394, 878])
+}
+
+test "they allow for the shorter lag of a spell's first rate" {
+  // The inflow is 105 L/s, so the pumps keep up for 150 s, and there's room for 24,870 L.
+  expect are_near(played(case_4(50)).monitor.climbing_forecast(), [855, 387, 855])
+}
+
+test "they allow for the lag when readings are missing" {
+  (from, to) = each((285, 380), (305, 400))
+  log = case_2().filter(reading => not from <= reading.time.seconds() < to)
+  expect are_near(played(log).monitor.climbing_forecast(), [400, 216, 892])
+}
+
+test "the inflow stops growing after climb_seconds" {
+  monitor = played(case_2(), twin_with("climb_seconds", "150")).monitor
+  expect are_near(monitor.climbing_forecast(), [456, 218, none])
+}
+
+test "a struggling pump that's off is left out of a climbing countdown too" {
+  expect are_near(played(case_5()).monitor.climbing_forecast(), [424, 232, 424])
+}
+
+test "there's none unless the inflow is climbing" {
+  expect played(each(case_7(), case_8(560), case_8(900))).monitor.climbing_forecast() is none
 }

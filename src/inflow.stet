@@ -1,4 +1,5 @@
 // An estimate of the inflow, which always carries what it rests on.
+import ./climb { Change }
 import ./pit { Pit }
 import ./trend { Sample, volume_in }
 import ./units { Flow, ripple }
@@ -7,17 +8,27 @@ pub type Basis =
   | measured      // from the rise, with every pump off
   | from_ratings  // from the rise, plus what the running pumps are rated to take out
 
-// `time` is that of the last reading that went into it.
-pub data Inflow { flow: Flow, basis: Basis, time: Moment }
+// `time` is that of the last reading that went into it. A changing inflow had this flow `lag`
+// earlier.
+pub data Inflow { flow: Flow, basis: Basis, time: Moment, lag: Duration }
 
 // `pumped` is the total rating of the running pumps, or none if they're all off.
-pub fn Inflow.of(rise: Flow, pumped: Flow?, time: Moment) -> Inflow {
+pub fn Inflow.of(rise: Flow, pumped: Flow?, time: Moment, lag: Duration) -> Inflow {
   claim (result.basis is :measured) == (pumped is none) and result.time == time
 
   // The sum is below zero if a pump beats its rating, or by noise, but no water leaves by the
   // inlet.
   flow = max(rise + (pumped else 0), 0)
-  Inflow { flow, basis: if pumped is none { :measured } else { :from_ratings }, time }
+  Inflow { flow, basis: if pumped is none { :measured } else { :from_ratings }, time, lag }
+}
+
+// What the inflow has come to by this time, if it's been gaining so much in each minute.
+pub fn Inflow.grown_to(self, time: Moment, per_minute: Change) -> Flow {
+  require time >= @time, @lag >= 0s
+
+  age = time - @time + @lag
+  @flow
+    + (per_minute.mul_div(age.ms(), 60_000, :ceiling) else panic("it's a few hours old at most"))
 }
 
 // Whether the water rose by a ripple more than twice what this inflow and these pumps explain. The

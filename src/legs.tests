@@ -16,6 +16,10 @@ pub const twin_source = """
   }
   """
 
+pub fn twin_with(field: Str, value: Str) -> Text {
+  twin_source.replace(`"name": "Twin",`, "\"name\": \"Twin\", \"{field}\": {value},")
+}
+
 pub const p1: Size = 0
 pub const p2: Size = 1
 

@@ -2,7 +2,9 @@
 import ./chart { Chart }
 import ./climb { Climb, Curve }
 import ./cycle { Rate, Seen, Spells, ends_with_solo_cycle }
-import ./forecast { Countdown, Forecast, TimeLeft, dependable_flow, is_exact, is_no_later, is_safe }
+import ./forecast {
+  Countdown, Forecast, Growth, TimeLeft, dependable_flow, is_exact, is_no_later, is_safe,
+}
 import ./inflow { Inflow }
 import ./journal { Event, Journal }
 import ./rating { Rating, has_one_more }
@@ -210,15 +212,15 @@ pub fn Monitor.forecast(self) -> Forecast? {
     room = @station.pit.layers[min(last.level, @station.overflow)..@station.overflow].sum()
     net = estimate.flow - @total_rating(last.running)
     dependable = dependable_flow(@ratings.map(pump => pump.flow()), last.running, @struggling)
-    is_exact(found.as_things_stand, room, net)
-      and is_exact(found.with_every_pump, room, estimate.flow - dependable)
+    is_exact(found.as_things_stand, room, net, none)
+      and is_exact(found.with_every_pump, room, estimate.flow - dependable, none)
       and match found.lost {
         some(pump) => last.running.has(pump)
-          and is_exact(found.with_one_lost, room, net + @ratings[pump].flow())
+          and is_exact(found.with_one_lost, room, net + @ratings[pump].flow(), none)
         none => last.running.is_empty() and found.with_one_lost == found.as_things_stand
       }
       and (every pump in last.running {
-        is_safe(found.with_one_lost, room, net + @ratings[pump].flow())
+        is_safe(found.with_one_lost, room, net + @ratings[pump].flow(), none)
       })
       and is_no_later(found.with_one_lost, found.as_things_stand)
   }
@@ -226,6 +228,16 @@ pub fn Monitor.forecast(self) -> Forecast? {
   (some(last), some(estimate)) = (@last, @inflow) else return none
   flows = @ratings.map(pump => pump.flow())
   Forecast.of(@station.room(last.level), estimate.flow, flows, last.running, @struggling)
+}
+
+// The same countdowns if the inflow keeps climbing. It's none unless it's known to be climbing.
+pub fn Monitor.climbing_forecast(self) -> Forecast? {
+  (some(last), some(estimate)) = (@last, @inflow) else return none
+  some(:climbing(per_minute)) = @climb() else return none
+  inflow = estimate.grown_to(last.time, per_minute)
+  growth = Growth { per_minute, seconds: @station.climb_seconds }
+  flows = @ratings.map(pump => pump.flow())
+  Forecast.of(@station.room(last.level), inflow, flows, last.running, @struggling, growth)
 }
 
 // A countdown keeps going between readings, and after they've stopped. It's below zero once it's
@@ -282,7 +294,7 @@ fn Monitor.start_afresh(edit self) {
 fn Monitor.update_inflow(edit self, reading: Reading) {
   if @spells.current is some(current) and current.recent_rise() is some(rise) {
     pumped: Flow? = if reading.running.is_empty() { none } else { @pumped_by(reading.running) }
-    @inflow = Inflow.of(rise, pumped, reading.time)
+    @inflow = Inflow.of(rise, pumped, reading.time, current.recent_lag())
   } else if @inflow is some(held) {
     max_hold = @station.settle + spell.window + @station.max_gap
     if reading.time - held.time > max_hold or @has_outrun(held, reading) { @inflow = none }

@@ -73,6 +73,13 @@ pub fn Spell.add(edit self, sample: Sample, settle: Duration) {
 
 pub fn Spell.opening_rise(self) -> Flow? { trend.rise(@opening) }
 
+// How long before the last reading the recent rise was true, if it's changing evenly.
+pub fn Spell.recent_lag(self) -> Duration {
+  require not @recent.is_empty()
+
+  trend.lag(@recent) + (@last.time - @recent[@recent.size - 1].time)
+}
+
 pub fn Spell.recent_rise(self) -> Flow? {
   // The monitor's claims about the inflow go by this, so it can't be just any figure.
   claim (result is not none)

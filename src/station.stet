@@ -6,6 +6,7 @@ import ./units { Flow, Level, Thousandths, Volume }
 type Meters = Thousandths where 0 < it <= 100
 type LitersPerSecond = Thousandths where 0 < it <= 1_000_000
 type Seconds = Int where 1 <= it <= 3600
+pub type OutlookSeconds = Int where 60 <= it <= 7200
 
 // A log has these columns, and one that's named after each pump.
 pub const time_column = "time"
@@ -22,6 +23,7 @@ data StationFile is Json {
   pumps: List<PumpEntry>,
   settle_seconds: Seconds = 30,
   max_gap_seconds: Seconds = 120,
+  climb_seconds: OutlookSeconds = 1200,
 }
 
 pub type DesignFlow = Int where 1 <= it <= 1_000_000_000
@@ -35,8 +37,9 @@ pub data Station {
   high_level: Level,
   storm_inflow: Flow,
   pumps: List<Pump>,
-  settle: Duration,   // how long the flow is disturbed after a pump starts or stops
+  settle: Duration,  // how long the flow is disturbed after a pump starts or stops
   max_gap: Duration,  // the longest silence in which no pump could start and stop unseen
+  climb_seconds: OutlookSeconds,  // how long a climbing inflow is taken to go on growing
 } where high_level < overflow <= pit.depth()
 
 pub data Invalid { reason: Text }
@@ -65,6 +68,7 @@ pub fn Station.parse(source: [u8]) -> Station {
     pumps: file.pumps.map(entry => Pump { name: entry.name, design: entry.design_lps.units }),
     settle: 1s * file.settle_seconds,
     max_gap: 1s * file.max_gap_seconds,
+    climb_seconds: file.climb_seconds,
   }
 }
 

@@ -1,3 +1,5 @@
+import ./legs { twin_with }
+
 // Returns why the sample is refused once a part of it is replaced.
 fn refusal(part: Str, replacement: Str) -> Text {
   _ = Station.parse(sample_source.replace(part, replacement)) catch e { return e.reason }
@@ -37,4 +39,17 @@ test "a misspelled size isn't taken for a straight wall" {
 test "a number that's out of range is named" {
   expect refusal("80", "0").contains("pumps[2].design_lps")
   expect refusal("5.0", "-5.0").contains("width_m")
+}
+
+test "a time to look ahead is a whole number from 60 to 7200" {
+  field = "climb_seconds"
+  value = each("60", "7200", "59", "7201", "90.5", "-600", `"600"`, "null", "true", "1e30")
+  reason = {
+    _ = Station.parse(twin_with(field, value))
+    "accepted"
+  } catch e {
+    e.reason
+  }
+
+  expect reason.contains(if value is "60" | "7200" { "accepted" } else { field })
 }

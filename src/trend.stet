@@ -54,6 +54,16 @@ pub fn rise(samples: [Sample]) -> Flow? {
   middle_mean(slopes)
 }
 
+// How long before the last sample a rise that's changing evenly was what `rise` found. That's
+// midway between the samples of the middle pair.
+pub fn lag(samples: [Sample]) -> Duration {
+  require not samples.is_empty()
+
+  (last, quarter) = (samples.size - 1, samples.size / 4)
+  end = samples[last].time
+  ((end - samples[quarter].time) + (end - samples[last - quarter].time)) / 2
+}
+
 // A quick log's first rate has five samples, and their two pairs can't outvote an echo. So if those
 // differ by one, this returns the pair that's in line with the middle sample, which is in neither.
 fn pair_without_echo(samples: [Sample]) -> Size? {
