@@ -2,7 +2,7 @@
 import extra/term_ui as ui
 import extra/tui { Run }
 import ./climb { Climb }
-import ./forecast { TimeLeft }
+import ./forecast { Forecast, TimeLeft }
 import ./inflow { Inflow }
 import ./monitor { Monitor, Reading }
 import ./palette { caution, danger, good, muted, plain, strong }
@@ -13,7 +13,12 @@ import ./units { duration_text, flow_text, volume_text }
 // A countdown under this is shown as a danger.
 const soon = 30m
 
-const countdown_columns = 11
+const climbing_heading = "if it keeps climbing ↓"
+
+// The first column doesn't shift as the minutes pass, and an empty second one keeps it off the
+// arrow.
+const min_first_columns = 8
+const min_second_columns = 3
 
 // Two lines that say what an estimate rests on. They're short enough for the narrowest screen.
 pub fn basis_note(estimate: Inflow, running: Running) -> (Str, Str) {
@@ -80,8 +85,13 @@ fn estimate_remark(monitor: Monitor, estimate: Inflow, last: Reading) -> Text {
 
 pub fn overflow_panel(monitor: Monitor, now: Moment) {
   is_storm = monitor.is_storm()
-  title = if is_storm { "STORM: time to overflow" } else { "Overflow" }
-  ui.panel(title, height: :fixed(5), border_style: if is_storm { danger } else { plain }, () => {
+  (title, rows, border_style) = if is_storm {
+    ("STORM: time to overflow", 6, danger)
+  } else {
+    ("Overflow", 5, plain)
+  }
+
+  ui.panel(title, height: :fixed(rows), border_style: border_style, () => {
     last = monitor.last else return
     if monitor.is_spilling() { return ui.label("OVERFLOWING", style: danger) }
     room = "Room for {volume_text(monitor.station.room(last.level))} more."
@@ -89,26 +99,82 @@ pub fn overflow_panel(monitor: Monitor, now: Moment) {
     found =
       monitor.forecast() else return ui.text("No countdown until the inflow is known.\n{room}")
 
-    lost = if found.lost is some(pump) { monitor.station.pumps[pump].name } else { "none is on" }
-    countdown_row("As things stand", monitor.time_left(found.as_things_stand, now))
-    countdown_row("With one pump lost ({lost})", monitor.time_left(found.with_one_lost, now))
-    ui.with_size((columns, _) => {
-      row_title = every_pump_title(found.left_out, monitor.station, columns - countdown_columns)
-      countdown_row(row_title, monitor.time_left(found.with_every_pump, now))
-    })
+    ui.with_size((columns, _) => countdown_table(monitor, found, now, columns))
   })
 }
 
-// It names the pumps that are left out if that fits in so many columns, and otherwise counts them.
-fn every_pump_title(left_out: [Size], station: Station, columns: Int) -> Text {
-  if left_out.is_empty() { return "With every pump on" }
-  named = "With every pump on ({station.names(left_out)} left out)"
-  if tui.display_width(named) <= columns { return named }
-  "With every pump on ({left_out.size.with_noun("pump", "pumps")} left out)"
+fn countdown_table(monitor: Monitor, found: Forecast, now: Moment, columns: Int) {
+  first = countdown_cells(monitor, found, now)
+  second = if monitor.climbing_forecast() is some(climbing) {
+    countdown_cells(monitor, climbing, now)
+  } else {
+    List.filled(
+      3,
+      if monitor.climb() is none { countdown_cell(:not_known) } else { Run { text: "" } },
+    )
+  }
+
+  first_columns = max(1 + widest(first.map(cell => cell.text)), min_first_columns)
+  second_columns = max(1 + widest(second.map(cell => cell.text)), min_second_columns)
+  max_title = columns - first_columns - second_columns
+  titles = [
+    "As things stand",
+    lost_title(found.lost, monitor.station, max_title),
+    every_pump_title(found.left_out, monitor.station, max_title),
+  ]
+
+  // As far as the titles allow, the first column keeps clear of the second's heading.
+  clear = columns - first_columns - tui.display_width(climbing_heading)
+  title_columns = min(max(widest(titles), clear), max_title)
+  ui.label(climbing_heading, align: :right)
+  for row, title in titles {
+    ui.row(() => {
+      ui.label(title, width: :fixed(title_columns))
+      ui.label(
+        first[row].text,
+        style: first[row].style,
+        align: :right,
+        width: :fixed(first_columns),
+      )
+      ui.label(second[row].text, style: second[row].style, align: :right, width: :fill)
+    })
+  }
 }
 
-fn countdown_row(title: Str, time_left: TimeLeft) {
-  shown = match time_left {
+fn widest(texts: [Text]) -> Size { texts.map(text => tui.display_width(text)).max() else 0 }
+
+// The first wording that fits in so many columns, or else the last.
+fn fitting(wordings: [Text], columns: Int) -> Text {
+  wordings.first_where(text => tui.display_width(text) <= columns) else wordings[wordings.size - 1]
+}
+
+fn lost_title(lost: Size?, station: Station, columns: Int) -> Text {
+  name = if lost is some(pump) { station.pumps[pump].name } else { "none is on" }
+  fitting(["With one pump lost ({name})", "One pump lost ({name})"], columns)
+}
+
+// It names the pumps that are left out if that fits, and otherwise counts them.
+fn every_pump_title(left_out: [Size], station: Station, columns: Int) -> Text {
+  if left_out.is_empty() { return "With every pump on" }
+  names = station.names(left_out)
+  wordings = [
+    "With every pump on ({names} left out)",
+    "With every pump on ({left_out.size.with_noun("pump", "pumps")} left out)",
+    "Every pump on ({names} left out)",
+    "Every pump on ({left_out.size} left out)",
+  ]
+
+  fitting(wordings, columns)
+}
+
+// In the order of the rows.
+fn countdown_cells(monitor: Monitor, found: Forecast, now: Moment) -> List<Run> {
+  countdowns = [found.as_things_stand, found.with_one_lost, found.with_every_pump]
+  countdowns.map(countdown => countdown_cell(monitor.time_left(countdown, now)))
+}
+
+fn countdown_cell(time_left: TimeLeft) -> Run {
+  match time_left {
     :holding => Run { text: "holding", style: good }
     :not_known => Run { text: "not known", style: caution }
     :at_most(left) => {
@@ -123,9 +189,4 @@ fn countdown_row(title: Str, time_left: TimeLeft) {
       Run { text, style: if left < soon { danger } else { caution } }
     }
   }
-
-  ui.row(() => {
-    ui.label(title, width: :fill)
-    ui.label(shown.text, style: shown.style, align: :right, width: :fixed(countdown_columns))
-  })
 }

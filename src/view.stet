@@ -16,7 +16,7 @@ pub const tick = 100ms
 
 // Any smaller, and a figure could be shown without what it rests on.
 const min_columns = 52
-const min_rows = 19
+const min_rows = 20
 
 const min_picture_columns = 24
 
@@ -57,7 +57,10 @@ fn figures(edit app: App, rows: Size) {
   outlook.inflow_panel(app.monitor)
   outlook.overflow_panel(app.monitor, app.now)
   app.selected = findings.pumps_panel(app.monitor, app.selected, max(rows - 18, 5))
-  if rows >= 22 { findings.journal_panel(app.monitor, app.now) }
+  if rows < 22 { return }
+
+  // A storm and its warnings may leave no room for a line inside the border.
+  ui.with_size((_, rows_left) => if rows_left >= 3 { findings.journal_panel(app.monitor, app.now) })
 }
 
 fn pit_panel(monitor: Monitor, beat: Int) {

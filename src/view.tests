@@ -1,6 +1,6 @@
 import ./legs {
-  Leg, blocked, case_1, case_2, case_4, case_7, case_8, fill, leg, log_of, p1, p2, played, run,
-  twin_source,
+  Leg, blocked, case_1, case_2, case_4, case_5, case_7, case_8, delayed, fill, leg, log_of, p1, p2,
+  played, run, twin_source, twin_with,
 }
 import ./monitor { Reading }
 import ./rig { Rig, a, b, station_source }
@@ -84,7 +84,7 @@ test "the inflow is shown with its climb" {
 test "no size of window shows the inflow without its basis" (columns: u8, rows: u8) {
   screen = screen_of(rig_in_storm(), 1h, (Int(columns), Int(rows)))
   expect screen.contains("160.0") == screen.contains("rests on earlier pump ratings")
-  expect screen.contains("160.0") == (columns >= 52 and rows >= 19)
+  expect screen.contains("160.0") == (columns >= 52 and rows >= 20)
 }
 
 test "no size of window shows old figures without saying so" (columns: u8, rows: u8) {
@@ -115,6 +115,67 @@ test "each row has its own countdown, rounded down" (half_rise: Rise, age: Age) 
   expect has_line(screen, ["As things stand", countdown_text(room / rise - age)])
   expect has_line(screen, ["With one pump lost (A)", countdown_text(room / (rise + 60) - age)])
   expect has_line(screen, ["With every pump on", countdown_text(room / (rise - 80) - age)])
+}
+
+// What the three rows say after their titles, with single spaces.
+fn countdown_rows(screen: Str) -> List<Text> {
+  lines = screen.lines()
+  top = lines.find_where(line => line.contains("if it keeps climbing")) else panic("no heading")
+  lines[top + 1..top + 4].map(line => {
+    row = line.trim_suffix("│").split_text("│").last() else panic("there's a row")
+    figures =
+      row.cut(')').1 else row.trim_prefix("As things stand").trim_prefix("With every pump on")
+    figures.words().list().join(" ")
+  })
+}
+
+// Rounding the levels leaves a few of these a second under the true times, which forecast.tests
+// has.
+test "each row has a second countdown while the inflow climbs" {
+  (log, rows) = each(
+    (case_1(), ["4m 30s 2m 49s", "2m 00s 1m 39s", "4m 30s 2m 49s"]),
+    (case_2(), ["11m 45s 6m 40s", "4m 15s 3m 36s", "holding 14m 52s"]),
+    (case_4(200), ["holding 12m 00s", "8m 01s 5m 37s", "holding 12m 00s"]),
+    (case_5(), ["12m 44s 7m 04s", "4m 36s 3m 52s", "12m 44s 7m 04s"]),
+  )
+
+  screen = screen_of(played(log), size: each((80, 24), (min_columns, min_rows), (120, 40)))
+  expect countdown_rows(screen).join(", ") == rows.join(", ")
+}
+
+test "the second column is empty while the inflow is steady or easing" {
+  expect countdown_rows(screen_of(played(case_7()))) == ["8m 33s", "3m 12s", "8m 33s"]
+  expect countdown_rows(screen_of(played(case_8(900)))) == ["holding", "5m 20s", "holding"]
+  blocked_start = screen_of(played(log_of([fill, leg([p2], 100, 2)])))
+  expect countdown_rows(blocked_start) == ["20m 00s", "5m 00s", "holding"]
+}
+
+test "it says so while the trend isn't known" {
+  expect countdown_rows(screen_of(played(case_8(560))))
+    == ["holding not known", "4m 12s not known", "holding not known"]
+}
+
+test "it runs on between readings, and old ones don't show that it's holding" {
+  rig = played(case_2(), twin_with("climb_seconds", "150"))
+  expect countdown_rows(screen_of(rig)) == ["11m 45s 7m 36s", "4m 15s 3m 38s", "holding holding"]
+  expect screen_of(rig, 180s).contains("NOT CURRENT")
+  expect countdown_rows(screen_of(rig, 180s))
+    == ["8m 45s 4m 36s", "1m 15s 38s", "not known not known"]
+}
+
+test "the rows' titles are shortened to make room for both columns" {
+  // After a gap, the trend isn't known.
+  later = delayed(log_of([leg(each([], [p1]), 60, 0)], from: 3000), 1h)
+  rig = played(log_of([fill, blocked]) + later)
+  screen = screen_of(rig, 3m, (min_columns, min_rows))
+  lost = if rig.monitor.is_on(p1) {
+    "With one pump lost (P1) "
+  } else {
+    "One pump lost (none is on) "
+  }
+
+  expect screen.contains(lost)
+    and screen.contains("Every pump on (P2 left out) not known    not known")
 }
 
 test "every pump on leaves out a struggling pump that's off, and says so" {
