@@ -101,6 +101,7 @@ fn describe(event: Event, station: Station) -> Run {
       ("{volume_text(volume)} ran back after {station.names(pumps)} stopped", caution)
     :storm_began => ("A storm began", danger)
     :storm_ended => ("The storm is over", good)
+    :may_not_be_enough => ("Every pump may not be enough", danger)
     :gap(length) if length < 0s => ("The log's clock went back {duration_text(-length)}", caution)
     :gap(length) => ("There was no reading for {duration_text(length)}", caution)
     :overflowed => ("The pit overflowed", danger)

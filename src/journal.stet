@@ -18,6 +18,7 @@ pub type Event =
   | ran_back(pumps: Running, volume: Volume)
   | storm_began
   | storm_ended
+  | may_not_be_enough
   | overflowed
   | gap(Duration)
 

@@ -4,6 +4,7 @@ import system { FakeDisk, FakeEnv, FakeLog, FakeStdin, FakeStdout }
 import tasks
 import unix { FakeTerminal }
 import extra/tui
+import ./legs { case_1, twin_source, twin_with }
 import ./rig { station_source }
 
 with Env = FakeEnv.new(),
@@ -124,6 +125,25 @@ test "a station that's invalid or missing is refused" {
   expect main() == 2 and Log.lines[0].contains("have to reach up to overflow_m")
   io.remove("station.json")
   expect main() == 2 and Log.lines[1].contains("station.json")
+}
+
+test "a time to look ahead that's out of range is refused by name" {
+  (field, value) =
+    each(("climb_seconds", "59"), ("climb_seconds", "90.5"), ("warn_seconds", "7201"))
+  set_up("watch", header)
+  io.save("station.json", twin_with(field, value))
+  expect main() == 2 and Log.lines[0].contains(field)
+}
+
+test "a replay shows a storm that's building" {
+  lines = case_1().map(reading => "{reading.time},{F64(reading.level) / 1000.0},1,1\n")
+  set_up("replay", "time,level_m,P1,P2\n" + lines.join(""))
+  io.save("station.json", twin_source)
+  run_during(20s, () => {
+    wait(15s)
+    expect screen().contains("REPLAY ended") and screen().contains("EVERY PUMP MAY NOT BE ENOUGH")
+    expect screen().contains("climbing 12.0 L/s a minute") and screen().contains("2m 49s")
+  })
 }
 
 test "an old log is replayed on its own clock" {

@@ -20,6 +20,9 @@ const calm_after = 10m
 
 pub data Reading { time: Moment, level: Level, running: Running }
 
+// The warning that every pump may not be enough, in the storm that's under way.
+pub type Warning = not_raised | up | lifted
+
 pub type Monitor {
   pub readonly station: Station,
   pub readonly last: Reading? = none,
@@ -28,6 +31,7 @@ pub type Monitor {
   pub readonly struggling: Set<Size> = Set(),  // pumps whose last start alone did little
   // The pumps that are flagged for runback, and how many clean stops each has had since.
   pub readonly runbacks: Map<Size, Int> = Map(),
+  pub readonly warning: Warning = :not_raised,
   pub readonly journal: Journal = Journal.new(),
   pub readonly chart: Chart = Chart.new(),
   spells: Spells = Spells.new(),
@@ -161,6 +165,7 @@ pub fn Monitor.record(edit self, reading: Reading) {
   if is_spilling and not @is_spilling() { @journal.add(reading.time, :overflowed) }
   @chart.add(reading.time, reading.level, not reading.running.is_empty())
   @last = reading
+  @update_warning(reading.time)
 }
 
 pub fn Monitor.miss_reading(edit self) {
@@ -332,6 +337,21 @@ fn Monitor.update_storm(edit self, reading: Reading) {
     @journal.add(reading.time, :storm_ended)
     @last_stormy = none
   }
+}
+
+fn Monitor.update_warning(edit self, time: Moment) {
+  if not @is_storm() {
+    @warning = :not_raised
+  } else if @is_short(@forecast()) or @is_short(@climbing_forecast()) {
+    if @warning is :not_raised { @journal.add(time, :may_not_be_enough) }
+    @warning = :up
+  } else if @warning is :up and @climb() is not none {
+    @warning = :lifted
+  }
+}
+
+fn Monitor.is_short(self, found: Forecast?) -> Bool {
+  found?.with_every_pump is some(:overflow_in(seconds)) and seconds < @station.warn_seconds
 }
 
 fn Monitor.check_start(edit self, time: Moment) {

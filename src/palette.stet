@@ -7,6 +7,7 @@ pub const muted = Style { dim: true }
 pub const good = Style { color: :green }
 pub const caution = Style { color: :yellow }
 pub const danger = Style { color: :red, bold: true }
+pub const alarm = Style { color: :red, bold: true, reverse: true }
 pub const water = Style { color: :blue }
 
 const eighths: List<Text> = [" ", "▁", "▂", "▃", "▄", "▅", "▆", "▇", "█"]

@@ -24,6 +24,7 @@ data StationFile is Json {
   settle_seconds: Seconds = 30,
   max_gap_seconds: Seconds = 120,
   climb_seconds: OutlookSeconds = 1200,
+  warn_seconds: OutlookSeconds = 600,
 }
 
 pub type DesignFlow = Int where 1 <= it <= 1_000_000_000
@@ -40,6 +41,7 @@ pub data Station {
   settle: Duration,  // how long the flow is disturbed after a pump starts or stops
   max_gap: Duration,  // the longest silence in which no pump could start and stop unseen
   climb_seconds: OutlookSeconds,  // how long a climbing inflow is taken to go on growing
+  warn_seconds: OutlookSeconds,  // any less time with every pump on raises the warning
 } where high_level < overflow <= pit.depth()
 
 pub data Invalid { reason: Text }
@@ -69,6 +71,7 @@ pub fn Station.parse(source: [u8]) -> Station {
     settle: 1s * file.settle_seconds,
     max_gap: 1s * file.max_gap_seconds,
     climb_seconds: file.climb_seconds,
+    warn_seconds: file.warn_seconds,
   }
 }
 

@@ -42,7 +42,7 @@ test "a number that's out of range is named" {
 }
 
 test "a time to look ahead is a whole number from 60 to 7200" {
-  field = "climb_seconds"
+  field = each("climb_seconds", "warn_seconds")
   value = each("60", "7200", "59", "7201", "90.5", "-600", `"600"`, "null", "true", "1e30")
   reason = {
     _ = Station.parse(twin_with(field, value))

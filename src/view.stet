@@ -6,7 +6,7 @@ import ./findings
 import ./monitor { Monitor }
 import ./outlook
 import ./pace { Pace }
-import ./palette { caution, danger, muted, strong }
+import ./palette { alarm, caution, danger, muted, strong }
 import ./picture
 import ./playback { Playback }
 import ./simulation { Simulation }
@@ -16,9 +16,12 @@ pub const tick = 100ms
 
 // Any smaller, and a figure could be shown without what it rests on.
 const min_columns = 52
-const min_rows = 20
+const min_rows = 21
 
 const min_picture_columns = 24
+
+// From this width the two warnings share a row, which leaves one for what has been noticed.
+const both_warnings_columns = 76
 
 pub fn show(edit app: App) {
   if ui.every("tick", tick) { app.tick(tick, Clock.now()) }
@@ -32,7 +35,12 @@ pub fn show(edit app: App) {
     }
 
     header(app)
-    silence_warning(app.monitor, app.now)
+    if columns >= both_warnings_columns {
+      ui.row(() => warnings(app.monitor, app.now))
+    } else {
+      warnings(app.monitor, app.now)
+    }
+
     ui.row(height: :fill, children: () => {
       if columns >= min_columns + min_picture_columns {
         ui.column(width: :fixed(min(columns - min_columns, columns * 2 / 5)), children: () => {
@@ -137,6 +145,11 @@ fn header(app: App) {
     ui.label("{time.date(app.now)} {clock_text(app.now)} UTC")
     ui.label(mode, style: strong)
   })
+}
+
+fn warnings(monitor: Monitor, now: Moment) {
+  if monitor.warning is :up { ui.label(" EVERY PUMP MAY NOT BE ENOUGH ", style: alarm) }
+  silence_warning(monitor, now)
 }
 
 fn silence_warning(monitor: Monitor, now: Moment) {

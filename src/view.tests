@@ -84,7 +84,7 @@ test "the inflow is shown with its climb" {
 test "no size of window shows the inflow without its basis" (columns: u8, rows: u8) {
   screen = screen_of(rig_in_storm(), 1h, (Int(columns), Int(rows)))
   expect screen.contains("160.0") == screen.contains("rests on earlier pump ratings")
-  expect screen.contains("160.0") == (columns >= 52 and rows >= 20)
+  expect screen.contains("160.0") == (columns >= 52 and rows >= 21)
 }
 
 test "no size of window shows old figures without saying so" (columns: u8, rows: u8) {
@@ -176,6 +176,35 @@ test "the rows' titles are shortened to make room for both columns" {
 
   expect screen.contains(lost)
     and screen.contains("Every pump on (P2 left out) not known    not known")
+}
+
+const warning = "EVERY PUMP MAY NOT BE ENOUGH"
+
+test "the warning is at the top just while it's up" {
+  (log, is_up) =
+    each((case_1(), true), (case_2(), false), (case_8(560), true), (case_8(900), false))
+  screen = screen_of(played(log), each(0s, 1h))
+  expect screen.contains(warning) == is_up and screen.lines()[1].contains(warning) == is_up
+}
+
+test "all of it shows at 80 by 24, with old readings and three pumps" {
+  three = twin_source.replace("60 }]", `60 }, { "name": "P3", "design_lps": 1 }]`)
+  screen = screen_of(played(case_1(), three), 121s)
+  expect screen.contains(warning) and screen.contains("NOT CURRENT: the last reading is 2m 01s old")
+  expect screen.contains("climbing 12.0 L/s a minute") and screen.contains("earlier pump ratings")
+  expect countdown_rows(screen) == ["2m 29s 48s", "due now due now", "2m 35s 49s"]
+  expect ["P1", "P2", "P3"].all(name => has_line(screen, [name, "not rated"]))
+  expect screen.contains("Every pump may not be enough")
+}
+
+test "no size of window leaves out the climb, a column or a warning" (columns: u8, rows: u8) {
+  size = each((Int(columns), Int(rows)), (min_columns + columns % 32, min_rows + rows % 4))
+  (age, silence) = each((121s, "is 2m 01s old"), (-3599s, "are 59m 59s ahead"))
+  screen = screen_of(played(case_5()), age, size)
+  if not screen.contains("94.0 L/s") { return }
+  expect screen.contains(warning) and screen.contains(silence)
+  expect screen.contains("climbing 6.0 L/s a minute") and screen.contains("(P2 left out)")
+  expect countdown_rows(screen)[2] == if age > 0s { "10m 43s 5m 03s" } else { "12m 44s 7m 04s" }
 }
 
 test "every pump on leaves out a struggling pump that's off, and says so" {
@@ -396,6 +425,16 @@ test "the demo's storm overflows only if a pump trips" {
   _ = demo.press("", 9s)
   overflowed = demo.state.monitor.journal.entries.any(entry => entry.event is :overflowed)
   expect overflowed == keys.contains("t")
+}
+
+test "the demo's storm climbs, and is warned of before a tripped pump lets it overflow" {
+  var demo = Demo.new(), screen = demo.press("st+")
+  while not screen.contains(warning) {
+    expect not screen.contains("OVERFLOWING")
+    screen = demo.press("", tick)
+  }
+
+  expect screen.contains("Inflow: climbing") and screen.contains("if it keeps climbing")
 }
 
 test "no keys or clicks lose the selected pump" (choices: [u8; 12]) {
