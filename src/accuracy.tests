@@ -133,3 +133,40 @@ test "rounding to a millimeter doesn't hide a blockage in a wide pit" {
   site = Site { shape: :ledge, emptying: 14, interval: 11, noise_mm: 0, dry_percent: 27 }
   expect flagged_at_start(site, 19) == [0]
 }
+
+// How far off a minute's climb may be, in liters a second, from noise and from rounding the level.
+fn climb_tolerance(site: Site, level: F64) -> F64 {
+  site.area(max(level, 2.0)) * (0.3 + F64(site.noise_mm)) * 0.15
+}
+
+type ClimbPercent = Int where 0 <= it <= 20
+
+// The pumps haven't been rated, so each delivers less than it's counted for.
+test "the climb is found at any station with a quick log, through worn pumps and bad valves" (
+  drawn: Site,
+  strengths: [Worn; 4],
+  percent: ClimbPercent,
+) {
+  site = Site { ..drawn, interval: drawn.interval.ceil_div(12) }
+  var trial = Trial.new(site)
+  for pump, edit unit in trial.plant.units {
+    (unit.strength, unit.runback_mm) = (F64(strengths[pump]) / 100.0, 100.0)
+  }
+
+  if percent > 0 {
+    trial.plant.storm = (0, Storm { peak_percent: 20 * percent, rise: 1200, hold: 0, fall: 0 })
+  }
+
+  truth = F64(site.design_lps * percent) / 100.0
+  steady_limit = F64(site.design_lps) / 20.0
+  while trial.plant.second < 1190 and trial.plant.level < 4.1 {
+    trial.step()
+    tolerance = climb_tolerance(site, trial.plant.level)
+    expect match trial.monitor.climb() {
+      some(:climbing(change)) => error_of(change, truth) <= tolerance
+      some(:easing(change)) => error_of(-change, truth) <= tolerance
+      some(:steady) => truth <= steady_limit + tolerance
+      none => trial.plant.second < 420 or trial.monitor.inflow is none
+    }
+  }
+}

@@ -108,11 +108,18 @@ test "nor is a pump that empties the pit" {
 
 type EchoMm = Int where 100 <= it <= 1500
 
-test "nor is a stray echo, wherever it falls" (size: EchoMm) {
+fn echoed(at: Size, echo_mm: Int) -> List<Reading> {
   var log = log_of([fill, run, fill])
-  at = each(0..log.size)
-  log[at].level = max(log[at].level + each(-200, size), 0)
-  expect is_always_steady(log)
+  log[at].level = max(log[at].level + echo_mm, 0)
+  log
+}
+
+test "nor is a stray echo, wherever it falls" {
+  expect is_always_steady(echoed(each(0..=200), each(-200, 200)))
+}
+
+test "nor is one of any other size" (size: EchoMm, at: u8) {
+  expect is_always_steady(echoed(at % 201, each(-size, size)))
 }
 
 test "nor does an echo hide a climb" {

@@ -1,6 +1,5 @@
 // The sample station, seen through a noisy sensor that's read every five seconds.
 import random
-import ./climb { Climb }
 import ./monitor { Monitor, Reading }
 import ./spell { Running }
 import ./station { Station }
@@ -67,30 +66,38 @@ test "nor does that noise pass off a jump in the inflow as a blockage" (
   expect Scene { noise_mm, output_lps: 60, extra_lps: 60, onset }.times_flagged(24, seed) == 0
 }
 
-// The climb after each reading of five hours of a constant inflow. The pumps take turns to start at
-// 1.6, 2.0 and 2.4 m, and all stop at 0.7 m.
-fn climbs_in_steady_inflow(inflow_lps: Int, seed: u16) -> List<Climb?> {
+// The sample station, whose pumps take turns to start at 1.6, 2.0 and 2.4 m, and all stop at 0.7 m.
+data Plant {
+  monitor: Monitor,
+  rng: random.Rng,
+  volume: Int,
+  second: Int = 0,
+  running: Running = [],
+  lead: Size = 0,
+}
+
+fn Plant.new(seed: u16) -> Plant {
   station = Station.sample()
-  var monitor = Monitor.new(station), volume = station.pit.volume(1000), rng = random.new(seed)
-  var running: Running = [], lead: Size = 0, climbs = List<Climb?>()
-  for second in 0..5 * 3600 {
-    level = station.pit.level_of(volume)
-    if level <= 700 { running.clear() }
-    if running.size < 3 and level >= 1600 + 400 * running.size {
-      running = (running + [lead]).sorted()
-      lead = (lead + 1) % 3
+  Plant { volume: station.pit.volume(1000), monitor: Monitor.new(station), rng: random.new(seed) }
+}
+
+fn Plant.level(self) -> Int { @monitor.station.pit.level_of(@volume) }
+
+// Lets five seconds pass, and takes a reading with 3 mm of noise.
+fn Plant.step(edit self, inflow: Int) {
+  for _ in 0..5 {
+    if @level() <= 700 { @running.clear() }
+    if @running.size < 3 and @level() >= 1600 + 400 * @running.size {
+      @running = (@running + [@lead]).sorted()
+      @lead = (@lead + 1) % 3
     }
 
-    if second % 5 == 0 {
-      seen = (F64(level) + 3.0 * rng.normal()).round().to_int_clamped(0, max_level)
-      monitor.record(Reading { time: Moment.from_seconds(second), level: seen, running })
-      climbs.push(monitor.climb())
-    }
-
-    volume += 1000 * inflow_lps - running.sum(pump => station.pumps[pump].design)
+    @volume += inflow - @running.sum(pump => @monitor.station.pumps[pump].design)
+    @second += 1
   }
 
-  climbs
+  level = (F64(@level()) + 3.0 * @rng.normal()).round().to_int_clamped(0, max_level)
+  @monitor.record(Reading { time: Moment.from_seconds(@second), level, running: @running })
 }
 
 type InflowLps = Int where 0 <= it <= 200
@@ -99,6 +106,32 @@ test "with 3 mm of noise, a constant inflow is steady at 99 readings in 100" (
   inflow_lps: InflowLps,
   seed: u16,
 ) {
-  climbs = climbs_in_steady_inflow(inflow_lps, seed)[10 * 12..]
-  expect climbs.count(climb => climb != :steady) * 100 < climbs.size
+  var plant = Plant.new(seed), misses = 0
+  while plant.second < 600 { plant.step(1000 * inflow_lps) }
+  for _ in 0..3000 {
+    plant.step(1000 * inflow_lps)
+    if plant.monitor.climb() != :steady { misses += 1 }
+  }
+
+  expect misses < 30
+}
+
+type Onset = Int where 600 <= it <= 3000
+
+// This is the owner's trial, in which the inflow grows from 15 to 300 L/s over 20 minutes.
+test "a storm that builds is counted down, and warned of in time" (onset: Onset, seed: u16) {
+  var plant = Plant.new(seed), calm_at = 0, promises = List<Int>()
+  while plant.level() < 4200 {
+    plant.step(15_000 + 285_000 * (plant.second + 2 - onset).clamp(0, 1200) / 1200)
+    if plant.monitor.warning is not :up { calm_at = plant.second }
+    if 2600 <= plant.level() <= 3600 {
+      found = plant.monitor.climbing_forecast() else panic("it's climbing")
+      :overflow_in(left) = found.with_every_pump else panic("it isn't holding")
+      promises.push(plant.second + left)
+    }
+  }
+
+  // Until the last pump starts, the level rises though every pump would hold it.
+  expect plant.second - calm_at >= 8 * 60
+  expect promises.size > 0 and promises.all(spill => (spill - plant.second).abs() <= 30)
 }
