@@ -29,6 +29,12 @@ pub spec fn is_no_later(one: Countdown, other: Countdown) -> Bool {
   }
 }
 
+pub spec fn promises_no_more(one: Forecast, other: Forecast) -> Bool {
+  is_no_later(one.as_things_stand, other.as_things_stand)
+    and is_no_later(one.with_one_lost, other.with_one_lost)
+    and is_no_later(one.with_every_pump, other.with_every_pump)
+}
+
 // Sixty times the rise after so many seconds of growth, or zero while the pumps beat the inflow.
 spec fn grown(rise: Int, growth: Growth, seconds: Int) -> Int {
   max(60 * rise + growth.per_minute * min(seconds, growth.seconds), 0)
@@ -39,14 +45,17 @@ spec fn is_held(rise: Int, growth: Growth?) -> Bool {
   if growth is some(climb) { grown(rise, climb, climb.seconds) == 0 } else { rise <= 0 }
 }
 
-// Whether the room holds all that the water gains in so many seconds. With growth, that's the mean
-// rise for the time that it took to grow from `first` to `last`, and then `last` for the rest. Both
-// sides are multiplied by 120 times the growth.
+// What the water gains in so many seconds, multiplied by 120 times the growth. That's the mean rise
+// for the time that it took to grow from `first` to `last`, and then `last` for the rest.
+spec fn gain(rise: Int, growth: Growth, seconds: Int) -> Int {
+  (first, last) = (grown(rise, growth, 0), grown(rise, growth, seconds))
+  last * last - first * first + 2 * growth.per_minute * last * max(seconds - growth.seconds, 0)
+}
+
+// Whether the room holds all that the water gains in so many seconds.
 spec fn fits(room: Int, rise: Int, growth: Growth?, seconds: Int) -> Bool {
   climb = growth else return seconds * rise <= room
-  (first, last) = (grown(rise, climb, 0), grown(rise, climb, seconds))
-  last * last - first * first + 2 * climb.per_minute * last * max(seconds - climb.seconds, 0)
-    <= 120 * climb.per_minute * room
+  gain(rise, climb, seconds) <= 120 * climb.per_minute * room
 }
 
 // Whether this is the last whole second before water that rises at this rate has filled the room.
@@ -64,6 +73,101 @@ pub spec fn is_safe(countdown: Countdown, room: Int, rise: Int, growth: Growth?)
   match countdown {
     :holding => is_held(rise, growth)
     :overflow_in(seconds) => fits(room, rise, growth, seconds)
+  }
+}
+
+// Whether it's no later than the countdown for any constant rise up to this one.
+pub spec fn is_cautious(countdown: Countdown, room: Int, rise: Int) -> Bool {
+  every slower: Int {
+    every other: Countdown {
+      if slower <= rise and is_exact(other, room, slower, none) { is_no_later(countdown, other) }
+    }
+  }
+}
+
+proof fn gain_grows_with_time(rise: Int, growth: Growth, sooner: Int, later: Int) {
+  require sooner <= later
+  claim gain(rise, growth, sooner) <= gain(rise, growth, later)
+
+  (low, high) = (grown(rise, growth, sooner), grown(rise, growth, later))
+  prove 0 <= low <= high
+  prove low * low <= high * high
+  prove low * max(sooner - growth.seconds, 0) <= high * max(later - growth.seconds, 0)
+}
+
+proof fn gain_grows_with_rise(slower: Int, faster: Int, growth: Growth, seconds: Int) {
+  require slower <= faster, seconds >= 0
+  claim gain(slower, growth, seconds) <= gain(faster, growth, seconds)
+
+  (slow_first, slow_last) = (grown(slower, growth, 0), grown(slower, growth, seconds))
+  (fast_first, fast_last) = (grown(faster, growth, 0), grown(faster, growth, seconds))
+  prove 0 <= slow_last - slow_first <= fast_last - fast_first
+  prove 0 <= slow_last + slow_first <= fast_last + fast_first
+  prove (slow_last - slow_first) * (slow_last + slow_first)
+    <= (fast_last - fast_first) * (fast_last + fast_first)
+  mul_monotonic(slow_last, fast_last, 2 * growth.per_minute * max(seconds - growth.seconds, 0))
+}
+
+proof fn growth_only_adds(rise: Int, growth: Growth, seconds: Int) {
+  require rise > 0, seconds >= 0
+  claim gain(rise, growth, seconds) >= 120 * growth.per_minute * (seconds * rise)
+
+  cases seconds <= growth.seconds
+}
+
+// A countdown for a faster rise is safe for a slower one, and no later than that one's own.
+proof fn faster_is_sooner(countdown: Countdown, room: Int, rise: Int, growth: Growth?) {
+  require room >= 0, is_exact(countdown, room, rise, growth)
+  claim every slower: Int {
+    if slower <= rise { is_safe(countdown, room, slower, growth) }
+  }
+
+  if growth is some(climb) and countdown is :overflow_in(seconds) {
+    if seconds < 0 { gain_grows_with_time(rise, climb, seconds + 1, 0) }
+    prove every slower: Int {
+      if slower <= rise { fits(room, slower, growth, seconds) }
+    } by {
+      gain_grows_with_rise(slower, rise, climb, seconds)
+    }
+  }
+}
+
+// No safe countdown is later than the exact one.
+proof fn safe_is_no_later(
+  safe: Countdown,
+  exact: Countdown,
+  room: Int,
+  rise: Int,
+  growth: Growth?,
+) {
+  require is_safe(safe, room, rise, growth), is_exact(exact, room, rise, growth)
+  claim is_no_later(safe, exact)
+
+  if growth is some(climb)
+      and safe is :overflow_in(one)
+      and exact is :overflow_in(other)
+      and one > other {
+    gain_grows_with_time(rise, climb, other + 1, one)
+  }
+}
+
+proof fn growing_is_sooner(countdown: Countdown, room: Int, rise: Int, growth: Growth?) {
+  require room >= 0, is_exact(countdown, room, rise, growth)
+  claim is_cautious(countdown, room, rise)
+
+  faster_is_sooner(countdown, room, rise, growth)
+  prove every slower: Int {
+    every other: Countdown {
+      if slower <= rise and is_exact(other, room, slower, none) { is_no_later(countdown, other) }
+    }
+  } by {
+    prove is_safe(countdown, room, slower, growth)
+    if growth is some(climb) and countdown is :overflow_in(seconds) {
+      if seconds < 0 { gain_grows_with_time(rise, climb, seconds + 1, 0) }
+      if slower > 0 { growth_only_adds(slower, climb, seconds) }
+    }
+
+    safe_is_no_later(countdown, other, room, slower, none)
   }
 }
 
@@ -101,6 +205,9 @@ fn climbing_countdown(room: Volume, rise: Flow, growth: Growth) -> Countdown {
 
   var safe = 0, late = Int(growth.seconds)
   while late - safe > 1 {
+    invariant 0 <= safe < late <= growth.seconds
+    invariant fits(room, rise, growth, safe) and not fits(room, rise, growth, late)
+
     middle = (safe + late) / 2
     reached = max(start + pace * middle, 0)
     if reached * reached <= full { safe = middle } else { late = middle }
@@ -137,12 +244,29 @@ pub fn Forecast.of(
     none => running.is_empty() and result.with_one_lost == result.as_things_stand
   }
 
+  claim if result.lost is some(pump) {
+    every other in running { ratings[other] <= ratings[pump] }
+  }
+
   // Whichever pump is lost, there's at least as much time as was promised, and no more than before.
   claim every pump in running {
     is_safe(result.with_one_lost, room, net + ratings[pump], growth)
   }
 
   claim is_no_later(result.with_one_lost, result.as_things_stand)
+
+  // Growth never buys time.
+  claim is_cautious(result.as_things_stand, room, net)
+  claim is_cautious(
+    result.with_one_lost,
+    room,
+    net + if result.lost is some(pump) { ratings[pump] } else { 0 },
+  )
+  claim is_cautious(
+    result.with_every_pump,
+    room,
+    inflow - dependable_flow(ratings, running, struggling),
+  )
 
   rise = inflow - running.sum(pump => ratings[pump])
   lost: Size? = running.max_by(pump => ratings[pump])
@@ -156,11 +280,18 @@ pub fn Forecast.of(
     }
   }
 
-  Forecast {
-    as_things_stand: countdown(room, rise, growth),
-    with_one_lost: countdown(room, rise + lost_flow, growth),
-    lost,
-    with_every_pump: countdown(room, inflow - dependable, growth),
-    left_out,
+  as_things_stand = countdown(room, rise, growth)
+  with_one_lost = countdown(room, rise + lost_flow, growth)
+  prove if lost is none { with_one_lost == as_things_stand } by {
+    safe_is_no_later(with_one_lost, as_things_stand, room, rise, growth)
+    safe_is_no_later(as_things_stand, with_one_lost, room, rise, growth)
   }
+
+  with_every_pump = countdown(room, inflow - dependable, growth)
+  proof growing_is_sooner(as_things_stand, room, rise, growth)
+  proof growing_is_sooner(with_one_lost, room, rise + lost_flow, growth)
+  proof growing_is_sooner(with_every_pump, room, inflow - dependable, growth)
+  proof faster_is_sooner(with_one_lost, room, rise + lost_flow, growth)
+  proof safe_is_no_later(with_one_lost, as_things_stand, room, rise, growth)
+  Forecast { as_things_stand, with_one_lost, lost, with_every_pump, left_out }
 }

@@ -3,7 +3,8 @@ import ./chart { Chart }
 import ./climb { Climb, Curve }
 import ./cycle { Rate, Seen, Spells, ends_with_solo_cycle }
 import ./forecast {
-  Countdown, Forecast, Growth, TimeLeft, dependable_flow, is_exact, is_no_later, is_safe,
+  Countdown, Forecast, Growth, TimeLeft, promises_no_more, dependable_flow, is_exact, is_no_later,
+  is_safe,
 }
 import ./inflow { Inflow }
 import ./journal { Event, Journal }
@@ -155,6 +156,14 @@ pub fn Monitor.record(edit self, reading: Reading) {
     }
   }
 
+  // The warning is up whenever a storm has too little time with every pump on. Otherwise it's up
+  // just if it already was, the storm goes on, and the trend isn't known.
+  claim (@warning is :up)
+    == (@is_storm()
+      and (is_under(@forecast(), @station.warn_seconds)
+        or is_under(@climbing_forecast(), @station.warn_seconds)
+        or ((old @warning) is :up and @climb() is none)))
+
   // Water that spills isn't seen in the level, so nothing can be deduced while it does.
   is_spilling = reading.level >= @station.overflow
   gap = @gap_before(reading.time)
@@ -172,6 +181,10 @@ pub fn Monitor.miss_reading(edit self) {
   claim @history() == (old self).history() + [:unknown]
 
   @spells.miss_reading()
+}
+
+spec fn is_under(found: Forecast?, seconds: Int) -> Bool {
+  found is some(forecast) and forecast.with_every_pump is :overflow_in(left) and left < seconds
 }
 
 pub spec fn Monitor.history(self) -> [Seen] { @spells.seen }
@@ -216,7 +229,7 @@ pub fn Monitor.forecast(self) -> Forecast? {
   claim if result is some(found) and @last is some(last) and @inflow is some(estimate) {
     room = @station.pit.layers[min(last.level, @station.overflow)..@station.overflow].sum()
     net = estimate.flow - @total_rating(last.running)
-    dependable = dependable_flow(@ratings.map(pump => pump.flow()), last.running, @struggling)
+    dependable = dependable_flow(@flows(), last.running, @struggling)
     is_exact(found.as_things_stand, room, net, none)
       and is_exact(found.with_every_pump, room, estimate.flow - dependable, none)
       and match found.lost {
@@ -231,17 +244,49 @@ pub fn Monitor.forecast(self) -> Forecast? {
   }
 
   (some(last), some(estimate)) = (@last, @inflow) else return none
-  flows = @ratings.map(pump => pump.flow())
+  flows = @flows()
   Forecast.of(@station.room(last.level), estimate.flow, flows, last.running, @struggling)
 }
 
 // The same countdowns if the inflow keeps climbing. It's none unless it's known to be climbing.
 pub fn Monitor.climbing_forecast(self) -> Forecast? {
+  claim (result is not none) == (@climb() is some(:climbing(_)))
+
+  // They go by the same room and pumps, and by the estimate as it has grown up to the last reading.
+  claim if result is some(found)
+      and @last is some(last)
+      and @inflow is some(estimate)
+      and @climb() is some(:climbing(per_minute)) {
+    room = @station.pit.layers[min(last.level, @station.overflow)..@station.overflow].sum()
+    age = last.time - estimate.time + estimate.lag
+    inflow = estimate.flow + (per_minute * age.ms()).ceil_div(60_000)
+    growth = Growth { per_minute, seconds: @station.climb_seconds }
+    net = inflow - @total_rating(last.running)
+    dependable = dependable_flow(@flows(), last.running, @struggling)
+    is_exact(found.as_things_stand, room, net, growth)
+      and is_exact(found.with_every_pump, room, inflow - dependable, growth)
+      and match found.lost {
+        some(pump) => last.running.has(pump)
+          and is_exact(found.with_one_lost, room, net + @ratings[pump].flow(), growth)
+        none => last.running.is_empty() and found.with_one_lost == found.as_things_stand
+      }
+      and (every pump in last.running {
+        is_safe(found.with_one_lost, room, net + @ratings[pump].flow(), growth)
+      })
+  }
+
+  // None promises more time than the one beside it, and losing a pump never buys any.
+  claim if result is some(found) { is_no_later(found.with_one_lost, found.as_things_stand) }
+  claim if @forecast() returns first {
+    if result is some(found) { first is some(beside) and promises_no_more(found, beside) }
+  }
+
   (some(last), some(estimate)) = (@last, @inflow) else return none
   some(:climbing(per_minute)) = @climb() else return none
   inflow = estimate.grown_to(last.time, per_minute)
   growth = Growth { per_minute, seconds: @station.climb_seconds }
-  flows = @ratings.map(pump => pump.flow())
+  flows = @flows()
+  prove inflow >= estimate.flow
   Forecast.of(@station.room(last.level), inflow, flows, last.running, @struggling, growth)
 }
 
@@ -323,6 +368,8 @@ fn Monitor.has_outrun(self, held: Inflow, reading: Reading) -> Bool {
 fn Monitor.sample_of(self, reading: Reading) -> Sample {
   Sample { time: reading.time, level: reading.level, volume: @station.pit.volume(reading.level) }
 }
+
+fn Monitor.flows(self) -> List<Flow> { @ratings.map(pump => pump.flow()) }
 
 fn Monitor.pumped_by(self, running: Running) -> Flow { running.sum(pump => @ratings[pump].flow()) }
 
