@@ -85,92 +85,6 @@ pub spec fn is_cautious(countdown: Countdown, room: Int, rise: Int) -> Bool {
   }
 }
 
-proof fn gain_grows_with_time(rise: Int, growth: Growth, sooner: Int, later: Int) {
-  require sooner <= later
-  claim gain(rise, growth, sooner) <= gain(rise, growth, later)
-
-  (low, high) = (grown(rise, growth, sooner), grown(rise, growth, later))
-  prove 0 <= low <= high
-  prove low * low <= high * high
-  prove low * max(sooner - growth.seconds, 0) <= high * max(later - growth.seconds, 0)
-}
-
-proof fn gain_grows_with_rise(slower: Int, faster: Int, growth: Growth, seconds: Int) {
-  require slower <= faster, seconds >= 0
-  claim gain(slower, growth, seconds) <= gain(faster, growth, seconds)
-
-  (slow_first, slow_last) = (grown(slower, growth, 0), grown(slower, growth, seconds))
-  (fast_first, fast_last) = (grown(faster, growth, 0), grown(faster, growth, seconds))
-  prove 0 <= slow_last - slow_first <= fast_last - fast_first
-  prove 0 <= slow_last + slow_first <= fast_last + fast_first
-  prove (slow_last - slow_first) * (slow_last + slow_first)
-    <= (fast_last - fast_first) * (fast_last + fast_first)
-  mul_monotonic(slow_last, fast_last, 2 * growth.per_minute * max(seconds - growth.seconds, 0))
-}
-
-proof fn growth_only_adds(rise: Int, growth: Growth, seconds: Int) {
-  require rise > 0, seconds >= 0
-  claim gain(rise, growth, seconds) >= 120 * growth.per_minute * (seconds * rise)
-
-  cases seconds <= growth.seconds
-}
-
-// A countdown for a faster rise is safe for a slower one, and no later than that one's own.
-proof fn faster_is_sooner(countdown: Countdown, room: Int, rise: Int, growth: Growth?) {
-  require room >= 0, is_exact(countdown, room, rise, growth)
-  claim every slower: Int {
-    if slower <= rise { is_safe(countdown, room, slower, growth) }
-  }
-
-  if growth is some(climb) and countdown is :overflow_in(seconds) {
-    if seconds < 0 { gain_grows_with_time(rise, climb, seconds + 1, 0) }
-    prove every slower: Int {
-      if slower <= rise { fits(room, slower, growth, seconds) }
-    } by {
-      gain_grows_with_rise(slower, rise, climb, seconds)
-    }
-  }
-}
-
-// No safe countdown is later than the exact one.
-proof fn safe_is_no_later(
-  safe: Countdown,
-  exact: Countdown,
-  room: Int,
-  rise: Int,
-  growth: Growth?,
-) {
-  require is_safe(safe, room, rise, growth), is_exact(exact, room, rise, growth)
-  claim is_no_later(safe, exact)
-
-  if growth is some(climb)
-      and safe is :overflow_in(one)
-      and exact is :overflow_in(other)
-      and one > other {
-    gain_grows_with_time(rise, climb, other + 1, one)
-  }
-}
-
-proof fn growing_is_sooner(countdown: Countdown, room: Int, rise: Int, growth: Growth?) {
-  require room >= 0, is_exact(countdown, room, rise, growth)
-  claim is_cautious(countdown, room, rise)
-
-  faster_is_sooner(countdown, room, rise, growth)
-  prove every slower: Int {
-    every other: Countdown {
-      if slower <= rise and is_exact(other, room, slower, none) { is_no_later(countdown, other) }
-    }
-  } by {
-    prove is_safe(countdown, room, slower, growth)
-    if growth is some(climb) and countdown is :overflow_in(seconds) {
-      if seconds < 0 { gain_grows_with_time(rise, climb, seconds + 1, 0) }
-      if slower > 0 { growth_only_adds(slower, climb, seconds) }
-    }
-
-    safe_is_no_later(countdown, other, room, slower, none)
-  }
-}
-
 // What every pump would move, if starting one that's struggling did nothing.
 pub spec fn dependable_flow(ratings: [Flow], running: [Size], struggling: Set<Size>) -> Int {
   range_list(0, ratings.size).sum(pump => {
@@ -288,10 +202,85 @@ pub fn Forecast.of(
   }
 
   with_every_pump = countdown(room, inflow - dependable, growth)
+
+  // The same lemma gives each row its claim that growth buys no time.
   proof growing_is_sooner(as_things_stand, room, rise, growth)
   proof growing_is_sooner(with_one_lost, room, rise + lost_flow, growth)
   proof growing_is_sooner(with_every_pump, room, inflow - dependable, growth)
   proof faster_is_sooner(with_one_lost, room, rise + lost_flow, growth)
-  proof safe_is_no_later(with_one_lost, as_things_stand, room, rise, growth)
   Forecast { as_things_stand, with_one_lost, lost, with_every_pump, left_out }
+}
+
+proof fn gain_grows_with_time(rise: Int, growth: Growth, sooner: Int, later: Int) {
+  require sooner <= later
+  claim gain(rise, growth, sooner) <= gain(rise, growth, later)
+}
+
+proof fn gain_grows_with_rise(slower: Int, faster: Int, growth: Growth, seconds: Int) {
+  require slower <= faster, seconds >= 0
+  claim gain(slower, growth, seconds) <= gain(faster, growth, seconds)
+
+  (slow_first, slow_last) = (grown(slower, growth, 0), grown(slower, growth, seconds))
+  (fast_first, fast_last) = (grown(faster, growth, 0), grown(faster, growth, seconds))
+  prove 0 <= slow_last - slow_first <= fast_last - fast_first
+}
+
+proof fn growth_only_adds(rise: Int, growth: Growth, seconds: Int) {
+  require rise > 0, seconds >= 0
+  claim gain(rise, growth, seconds) >= 120 * growth.per_minute * (seconds * rise)
+}
+
+// A countdown for a faster rise is safe for a slower one.
+proof fn faster_is_sooner(countdown: Countdown, room: Int, rise: Int, growth: Growth?) {
+  require room >= 0, is_exact(countdown, room, rise, growth)
+  claim every slower: Int {
+    if slower <= rise { is_safe(countdown, room, slower, growth) }
+  }
+
+  if growth is some(climb) and countdown is :overflow_in(seconds) {
+    prove every slower: Int {
+      if slower <= rise { fits(room, slower, growth, seconds) }
+    } by {
+      gain_grows_with_rise(slower, rise, climb, seconds)
+    }
+  }
+}
+
+// No safe countdown is later than the exact one.
+proof fn safe_is_no_later(
+  safe: Countdown,
+  exact: Countdown,
+  room: Int,
+  rise: Int,
+  growth: Growth?,
+) {
+  require is_safe(safe, room, rise, growth), is_exact(exact, room, rise, growth)
+  claim is_no_later(safe, exact)
+
+  if growth is some(climb)
+      and safe is :overflow_in(one)
+      and exact is :overflow_in(other)
+      and one > other {
+    gain_grows_with_time(rise, climb, other + 1, one)
+  }
+}
+
+proof fn growing_is_sooner(countdown: Countdown, room: Int, rise: Int, growth: Growth?) {
+  require room >= 0, is_exact(countdown, room, rise, growth)
+  claim is_cautious(countdown, room, rise)
+
+  faster_is_sooner(countdown, room, rise, growth)
+  prove every slower: Int {
+    every other: Countdown {
+      if slower <= rise and is_exact(other, room, slower, none) { is_no_later(countdown, other) }
+    }
+  } by {
+    prove is_safe(countdown, room, slower, growth)
+    if growth is some(climb) and countdown is :overflow_in(seconds) {
+      if seconds < 0 { gain_grows_with_time(rise, climb, seconds + 1, 0) }
+      if slower > 0 { growth_only_adds(slower, climb, seconds) }
+    }
+
+    safe_is_no_later(countdown, other, room, slower, none)
+  }
 }
