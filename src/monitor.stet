@@ -3,8 +3,8 @@ import ./chart { Chart }
 import ./climb { Climb, Curve }
 import ./cycle { Rate, Seen, Spells, ends_with_solo_cycle }
 import ./forecast {
-  Countdown, Forecast, Growth, TimeLeft, promises_no_more, dependable_flow, is_exact, is_no_later,
-  is_safe,
+  Countdown, Forecast, Growth, TimeLeft, dependable_flow, is_exact, is_no_later, is_safe,
+  promises_no_more,
 }
 import ./inflow { Inflow }
 import ./journal { Event, Journal }
@@ -229,7 +229,7 @@ pub fn Monitor.forecast(self) -> Forecast? {
   claim if result is some(found) and @last is some(last) and @inflow is some(estimate) {
     room = @station.pit.layers[min(last.level, @station.overflow)..@station.overflow].sum()
     net = estimate.flow - @total_rating(last.running)
-    dependable = dependable_flow(@flows(), last.running, @struggling)
+    dependable = dependable_flow(@ratings.map(pump => pump.flow()), last.running, @struggling)
     is_exact(found.as_things_stand, room, net, none)
       and is_exact(found.with_every_pump, room, estimate.flow - dependable, none)
       and match found.lost {
@@ -244,7 +244,7 @@ pub fn Monitor.forecast(self) -> Forecast? {
   }
 
   (some(last), some(estimate)) = (@last, @inflow) else return none
-  flows = @flows()
+  flows = @ratings.map(pump => pump.flow())
   Forecast.of(@station.room(last.level), estimate.flow, flows, last.running, @struggling)
 }
 
@@ -262,7 +262,7 @@ pub fn Monitor.climbing_forecast(self) -> Forecast? {
     inflow = estimate.flow + (per_minute * age.ms()).ceil_div(60_000)
     growth = Growth { per_minute, seconds: @station.climb_seconds }
     net = inflow - @total_rating(last.running)
-    dependable = dependable_flow(@flows(), last.running, @struggling)
+    dependable = dependable_flow(@ratings.map(pump => pump.flow()), last.running, @struggling)
     is_exact(found.as_things_stand, room, net, growth)
       and is_exact(found.with_every_pump, room, inflow - dependable, growth)
       and match found.lost {
@@ -285,7 +285,7 @@ pub fn Monitor.climbing_forecast(self) -> Forecast? {
   some(:climbing(per_minute)) = @climb() else return none
   inflow = estimate.grown_to(last.time, per_minute)
   growth = Growth { per_minute, seconds: @station.climb_seconds }
-  flows = @flows()
+  flows = @ratings.map(pump => pump.flow())
   prove inflow >= estimate.flow
   Forecast.of(@station.room(last.level), inflow, flows, last.running, @struggling, growth)
 }
@@ -368,8 +368,6 @@ fn Monitor.has_outrun(self, held: Inflow, reading: Reading) -> Bool {
 fn Monitor.sample_of(self, reading: Reading) -> Sample {
   Sample { time: reading.time, level: reading.level, volume: @station.pit.volume(reading.level) }
 }
-
-fn Monitor.flows(self) -> List<Flow> { @ratings.map(pump => pump.flow()) }
 
 fn Monitor.pumped_by(self, running: Running) -> Flow { running.sum(pump => @ratings[pump].flow()) }
 
