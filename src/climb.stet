@@ -43,7 +43,7 @@ pub fn Curve.new() -> Curve { Curve {} }
 // Takes in the spell's last reading, if that's one of its settled samples.
 pub fn Curve.follow(edit self, spell: Spell) {
   sample = spell.last
-  @forget_before(sample.time - max_span)
+  @forget_before((sample.time - max_span).round_down(1m))  // It's quicker a minute at a time.
   if spell.recent.last() != sample or @latest.last() == sample { return }
 
   // A pump that has emptied the pit holds the level at the floor, whatever comes in.
@@ -69,7 +69,8 @@ pub fn Curve.follow(edit self, spell: Spell) {
 fn Curve.forget_before(edit self, time: Moment) {
   while not @stretches.is_empty() {
     edit oldest = @stretches[0].samples
-    while oldest.first() is some(first) and first.time < time { _ = oldest.remove(0) }
+    if oldest.first() is some(first) and first.time >= time { return }
+    oldest.retain(sample => sample.time >= time)
     if not oldest.is_empty() or @stretches.size == 1 { return }
     _ = @stretches.remove(0)
   }
