@@ -36,11 +36,12 @@ The limits under "Its limits" in README.md are rules too, which the owner has ac
 - With up to 6 seconds between readings, the one at a stop or a quick restart is a stray echo if it's more than 90 mm above both of its neighbors, or below both. Runback is then measured from the next reading. A spell's first rate leaves out an echo of that size too.
 - A runback flag clears after one clean stop for each 5 seconds between readings. A stop only counts for the pumps that were still on at the reading before it.
 - A storm ends 10 minutes after the inflow and the level were last high, but not while the inflow isn't known. Nor does the screen say "No storm" then.
-- The climb is the inflow's change over about the last five minutes. It's steady if a minute's change is under a twentieth of `storm_inflow_lps`. It carries on while pumps switch and while the inflow is held. A start or a stop is no climb, whatever the pump delivers, and nor are runback, the pit's shape or a stray echo.
-- The trend isn't known while the inflow isn't, or with under three minutes of settled readings.
-- The second countdown counts on the same pumps as the first. It starts from the inflow at the last reading, which grows at the same pace for `climb_seconds` and then stays there. While the pumps beat it, the level is taken to stay where it is. The column is empty while the inflow is steady or easing, and says "not known" while the trend isn't.
-- The warning is raised by a reading in a storm that puts either countdown with every pump on under `warn_seconds`, and is listed once in each storm. It goes when the storm ends, or at a reading where the trend is known and neither is under that time.
-- `climb_seconds` and `warn_seconds` are whole numbers from 60 to 7200, and default to 1200 and 600.
+- The climb carries on while pumps switch and while the inflow is held. A start or a stop is no climb, whatever the pump delivers, and nor are runback, the pit's shape or a stray echo.
+- If starts and stops leave the last five minutes with under three of settled readings, or in pieces too short to see through noise, the climb reaches further back, to ten minutes at most.
+- Settled readings count toward the trend only in threes or more, between one start or stop and the next. An echo doesn't count, nor does a reading at which a pump runs with the water within 30 mm of the floor.
+- The second column says "not known" while the trend isn't known, and "holding" if the pumps keep up to the end of `climb_seconds`. Between readings, and when they're old, it behaves as the first does.
+- The warning is listed once in each storm, even if it goes and comes back. Only a reading raises it, and not a countdown that runs on after one.
+- If a row's title doesn't fit beside both columns, it drops its "With". In a window under 24 rows or 76 columns, a storm and its warnings may leave no room for the list of what has been noticed.
 - At or above the overflow, the inflow isn't known and there's no countdown.
 - After a gap, an overflow or a clock that's set back, the inflow, its climb and the cycle start afresh. Ratings and flags stay. A run that overlaps in time with one that was rated is taken for a repeat, and rates nothing.
 - When the last reading is further from the clock than `max_gap_seconds`, the screen says so, the picture stops, countdowns run on, and "holding" becomes "not known".
