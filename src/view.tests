@@ -505,6 +505,26 @@ test "the widest swings in the largest pit stay in range" {
   expect rig.monitor.ratings[a].is_measured() and screen_of(rig).contains("STORM")
 }
 
+type Pause = Int where 1 <= it <= 300
+
+// Four readings in a line or a curve, after a switch.
+data Swing { is_on: Bool, spacing: Pause, is_even: Bool, level: Level, slope: Slope, bend: Slope }
+
+test "any climb in the largest pit stays in range" (swings: [Swing; 12]) {
+  source = huge_station.replace(`"settle_seconds":3600`, `"settle_seconds":1,"climb_seconds":7200`)
+  var rig = Rig { monitor: Monitor.new(Station.parse(source)) }
+  for swing in swings {
+    running: List<Size> = if swing.is_on { [a, b] } else { [] }
+    for step in 0..4 {
+      rig.time += if swing.is_even or step == 3 { 1s * swing.spacing } else { 1s }
+      level = (swing.level + (swing.slope + swing.bend * step) * step).clamp(0, max_level - 1)
+      rig.monitor.record(Reading { time: rig.time, level, running })
+    }
+
+    expect screen_of(rig).contains("trend not known") == (rig.monitor.climb() is none)
+  }
+}
+
 test "a station with more pumps than fit scrolls to the last" {
   many = List.filled_by(200, number => `{"name":"No. ` + "{number}" + `","design_lps":1}`).join(",")
   crowded = Station.parse(station_source.replace(`"pumps": [`, `"pumps": [` + many + ","))
