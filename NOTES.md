@@ -1,7 +1,7 @@
 # Notes
 
 ## Open questions about the spec
-None.
+- Should the station's file refuse shares at which more pumps move less than fewer do, as `[40, 30]` has it? The ticket allows any from 1 to 100, so they're accepted. But losing a pump would then buy time, which rules 4 and 9 forbid. So "one pump lost" counts on no more flow than "As things stand" does. That's the one place where a countdown departs from the ticket's shares.
 
 ## Rules that must always hold
 1. Every volume follows the pit's actual shape at that depth.
@@ -14,6 +14,8 @@ None.
 8. A pump's flag is cleared only by what that pump itself does.
 9. A climbing countdown never promises more time than the one beside it, and losing a pump never buys time in either column.
 10. Whenever a reading puts a storm's countdown with every pump on under `warn_seconds`, the warning is up.
+11. Without `together_percent`, or with every share at 100, every answer is the one for pumps that each move their whole rating.
+12. The inflow and the countdowns count the same pumps at the same flow.
 
 ## Other rules
 The limits under "Its limits" in README.md are rules too, which the owner has accepted.
@@ -25,6 +27,8 @@ The limits under "Its limits" in README.md are rules too, which the owner has ac
 - WEAK and WEAKENING go by the rating as it stands, however few cycles it rests on.
 - A run or a filling has no rate until it has settled and then lasted 20 seconds. Until then the last inflow is shown as held, for a few minutes at most. While pumps run, it's dropped at once if the water rises by 30 mm more than twice what it explains. There's then no countdown until there's a rate.
 - A pump that hasn't been rated counts at its design flow, and the inflow says so while it runs.
+- What pumps move together is rounded down to a milliliter a second. `together_percent` can't be `null`, and at a station with one pump it can only be `[]`.
+- "With every pump on" goes by the share for all the pumps that it counts on, even if fewer would move more. It can then be shorter than "As things stand".
 - A cycle alone rates nothing if it's too short, if the inflow plainly changed close to its start, or if its start and its stop disagree by more than 20% of the design flow.
 - A pump that would lower the water by less than 30 mm in two minutes, as in a pond, is never rated or called struggling. The list of what has been noticed says why.
 - Nor is a pump that runs with the water within 30 mm of the floor, once its start has settled.
@@ -32,6 +36,7 @@ The limits under "Its limits" in README.md are rules too, which the owner has ac
 - The sensor's noise is measured at each start, from about two dozen settled readings or more. If it's above 4 or 5 mm, a bend or a drift that it could explain doesn't keep a pump from being flagged as struggling. Clearing the flag gets no such allowance.
 - Runback after several pumps stop together is listed, but flags none of them.
 - If a pump starts again before the filling has a rate, runback is only found if the water rose three times as fast as the inflow in the runs on either side.
+- The inflow that runback is judged against counts pumps at their share too. Where one that hasn't been rated is taken to have moved nothing, it's still in the number that sets the share.
 - A quick rise after a stop isn't runback if the rise before the stop, and the ratings of the pumps, show that a shower was just ending. A pump that hasn't been rated can't show that, so such a shower may get it flagged.
 - With up to 6 seconds between readings, the one at a stop or a quick restart is a stray echo if it's more than 90 mm above both of its neighbors, or below both. Runback is then measured from the next reading. A spell's first rate leaves out an echo of that size too.
 - A runback flag clears after one clean stop for each 5 seconds between readings. A stop only counts for the pumps that were still on at the reading before it.
