@@ -20,6 +20,13 @@ pub fn twin_with(field: Str, value: Str) -> Text {
   twin_source.replace(`"name": "Twin",`, "\"name\": \"Twin\", \"{field}\": {value},")
 }
 
+// The same station with a third pump, of 80 L/s.
+pub const trio_source = twin_source.replace("60 }]", `60 }, { "name": "P3", "design_lps": 80 }]`)
+
+pub fn trio_sharing(shares: Str) -> Text {
+  trio_source.replace(`"name": "Twin",`, "\"name\": \"Twin\", \"together_percent\": {shares},")
+}
+
 pub const p1: Size = 0
 pub const p2: Size = 1
 

@@ -4,7 +4,7 @@ import system { FakeDisk, FakeEnv, FakeLog, FakeStdin, FakeStdout }
 import tasks
 import unix { FakeTerminal }
 import extra/tui
-import ./legs { case_1, twin_source, twin_with }
+import ./legs { case_1, trio_sharing, twin_source, twin_with }
 import ./rig { station_source }
 
 with Env = FakeEnv.new(),
@@ -133,6 +133,13 @@ test "a time to look ahead that's out of range is refused by name" {
   set_up("watch", header)
   io.save("station.json", twin_with(field, value))
   expect main() == 2 and Log.lines[0].contains(field)
+}
+
+test "a list of shares of the wrong length, or with a bad entry, is refused by name" {
+  shares = each("[85]", "[85, 70, 60]", "[85, 0]", "[101, 70]", "[85.5, 70]")
+  set_up(each("watch", "replay"), "time,level_m,P1,P2,P3\n")
+  io.save("station.json", trio_sharing(shares))
+  expect main() == 2 and Log.lines[0].contains("together_percent")
 }
 
 test "a replay shows a storm that's building" {

@@ -1,6 +1,7 @@
 // What the engineer says about a station, and reading it from a JSON file.
 import json { Json }
 import ./pit { Pit, Section }
+import ./rising_main { Share }
 import ./units { Flow, Level, Thousandths, Volume }
 
 type Meters = Thousandths where 0 < it <= 100
@@ -14,18 +15,21 @@ pub const level_column = "level_m"
 
 data PumpEntry { name: Text, design_lps: LitersPerSecond }
 
-data StationFile is Json {
+data StationFile {
   name: Text,
   pit: List<Section>,
   overflow_m: Meters,
   high_level_m: Meters,
   storm_inflow_lps: LitersPerSecond,
   pumps: List<PumpEntry>,
+  together_percent: List<Share>? = none,
   settle_seconds: Seconds = 30,
   max_gap_seconds: Seconds = 120,
   climb_seconds: OutlookSeconds = 1200,
   warn_seconds: OutlookSeconds = 600,
 }
+
+StationFile is Json { null_is_none = false }
 
 pub type DesignFlow = Int where 1 <= it <= 1_000_000_000
 
@@ -38,11 +42,12 @@ pub data Station {
   high_level: Level,
   storm_inflow: Flow,
   pumps: List<Pump>,
+  shares: List<Share>,  // one for each number of pumps, from two up
   settle: Duration,  // how long the flow is disturbed after a pump starts or stops
   max_gap: Duration,  // the longest silence in which no pump could start and stop unseen
   climb_seconds: OutlookSeconds,  // how long a climbing inflow is taken to go on growing
   warn_seconds: OutlookSeconds,  // any less time with every pump on raises the warning
-} where high_level < overflow <= pit.depth()
+} where high_level < overflow <= pit.depth() and shares.size == pumps.size - 1
 
 pub data Invalid { reason: Text }
 
@@ -61,6 +66,12 @@ pub fn Station.parse(source: [u8]) -> Station {
   }
 
   check_pump_names(file.pumps)
+  share_count = file.pumps.size - 1
+  shares: List<Share> = file.together_percent else List.filled(share_count, 100)
+  if shares.size != share_count {
+    fail Invalid { reason: "together_percent has to have one entry fewer than there are pumps" }
+  }
+
   Station {
     name: file.name,
     pit: shape,
@@ -68,6 +79,7 @@ pub fn Station.parse(source: [u8]) -> Station {
     high_level: file.high_level_m.units,
     storm_inflow: file.storm_inflow_lps.units,
     pumps: file.pumps.map(entry => Pump { name: entry.name, design: entry.design_lps.units }),
+    shares,
     settle: 1s * file.settle_seconds,
     max_gap: 1s * file.max_gap_seconds,
     climb_seconds: file.climb_seconds,

@@ -1,4 +1,4 @@
-import ./legs { twin_with }
+import ./legs { trio_sharing, trio_source, twin_source, twin_with }
 
 // Returns why the sample is refused once a part of it is replaced.
 fn refusal(part: Str, replacement: Str) -> Text {
@@ -52,4 +52,26 @@ test "a time to look ahead is a whole number from 60 to 7200" {
   }
 
   expect reason.contains(if value is "60" | "7200" { "accepted" } else { field })
+}
+
+test "the shares are read in order, and are all 100 if there are none" {
+  expect Station.parse(trio_sharing("[100, 1]")).shares == [100, 1]
+  expect Station.parse(trio_source).shares == [100, 100]
+}
+
+test "a station with one pump has no shares" {
+  lone = twin_source.replace(`, { "name": "P2", "design_lps": 60 }`, "")
+  with_field = lone.replace(`"pumps"`, `"together_percent": [], "pumps"`)
+  expect Station.parse(each(lone, with_field)).shares.is_empty()
+  expect Station.parse(with_field.replace("[]", "[85]")) fails Invalid { .. }
+}
+
+test "shares that are too few or aren't a list of numbers are refused by name" {
+  shares = each("[]", "null", "85", "[85, null]", `[85, "70"]`, "[85, -70]", "[85, 1e30]")
+  reason = refusal(`"pumps"`, "\"together_percent\": {shares}, \"pumps\"")
+  expect reason.contains("together_percent")
+}
+
+test "a null size at a section's top is a straight wall" {
+  expect refusal(`"top_diameter_m": 3.6`, `"top_diameter_m": null`) == "accepted"
 }
