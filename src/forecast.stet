@@ -1,5 +1,6 @@
 // How long it will be until the pit overflows, if the inflow stays as it is or keeps climbing.
 import ./climb { Change }
+import ./rising_main { Share }
 import ./spell { Running }
 import ./station { OutlookSeconds }
 import ./units { Flow, Volume }
@@ -135,6 +136,7 @@ pub fn Forecast.of(
   room: Volume,
   inflow: Flow,
   ratings: [Flow],
+  shares: [Share],
   running: Running,
   struggling: Set<Size>,
   growth: Growth? = none,
@@ -182,9 +184,17 @@ pub fn Forecast.of(
     inflow - dependable_flow(ratings, running, struggling),
   )
 
-  rise = inflow - running.sum(pump => ratings[pump])
+  total = running.sum(pump => ratings[pump])
+  rise = inflow - rising_main.flow(shares, running.size, total)
   lost: Size? = running.max_by(pump => ratings[pump])
-  lost_flow = if lost is some(pump) { ratings[pump] } else { 0 }
+
+  // Some shares have fewer pumps move more, but losing one is never counted on to buy time.
+  lost_rise = if lost is some(pump) {
+    max(inflow - rising_main.flow(shares, running.size - 1, total - ratings[pump]), rise)
+  } else {
+    rise
+  }
+
   var dependable = 0, left_out = List<Size>()
   for pump, rating in ratings {
     if struggling.has(pump) and not running.has(pump) {
@@ -194,20 +204,21 @@ pub fn Forecast.of(
     }
   }
 
+  every_rise = inflow - rising_main.flow(shares, ratings.size - left_out.size, dependable)
   as_things_stand = countdown(room, rise, growth)
-  with_one_lost = countdown(room, rise + lost_flow, growth)
+  with_one_lost = countdown(room, lost_rise, growth)
   prove if lost is none { with_one_lost == as_things_stand } by {
     safe_is_no_later(with_one_lost, as_things_stand, room, rise, growth)
     safe_is_no_later(as_things_stand, with_one_lost, room, rise, growth)
   }
 
-  with_every_pump = countdown(room, inflow - dependable, growth)
+  with_every_pump = countdown(room, every_rise, growth)
 
   // The same lemma gives each row its claim that growth buys no time.
   proof growing_is_sooner(as_things_stand, room, rise, growth)
-  proof growing_is_sooner(with_one_lost, room, rise + lost_flow, growth)
-  proof growing_is_sooner(with_every_pump, room, inflow - dependable, growth)
-  proof faster_is_sooner(with_one_lost, room, rise + lost_flow, growth)
+  proof growing_is_sooner(with_one_lost, room, lost_rise, growth)
+  proof growing_is_sooner(with_every_pump, room, every_rise, growth)
+  proof faster_is_sooner(with_one_lost, room, lost_rise, growth)
   Forecast { as_things_stand, with_one_lost, lost, with_every_pump, left_out }
 }
 

@@ -12,7 +12,7 @@ pub type Basis =
 // earlier.
 pub data Inflow { flow: Flow, basis: Basis, time: Moment, lag: Duration }
 
-// `pumped` is the total rating of the running pumps, or none if they're all off.
+// `pumped` is what the running pumps are rated to move together, or none if they're all off.
 pub fn Inflow.of(rise: Flow, pumped: Flow?, time: Moment, lag: Duration) -> Inflow {
   claim (result.basis is :measured) == (pumped is none) and result.time == time
 

@@ -29,6 +29,7 @@ pub fn trio_sharing(shares: Str) -> Text {
 
 pub const p1: Size = 0
 pub const p2: Size = 1
+pub const p3: Size = 2
 
 // After u seconds, the level has gained `rise` × u + `bend` × u² / 200 millimeters. So each unit of
 // bend is a climb of 6 L/s a minute.

@@ -9,6 +9,7 @@ import ./forecast {
 import ./inflow { Inflow }
 import ./journal { Event, Journal }
 import ./rating { Rating, has_one_more }
+import ./rising_main
 import ./runback
 import ./spell { Running }
 import ./station { Station }
@@ -245,7 +246,8 @@ pub fn Monitor.forecast(self) -> Forecast? {
 
   (some(last), some(estimate)) = (@last, @inflow) else return none
   flows = @ratings.map(pump => pump.flow())
-  Forecast.of(@station.room(last.level), estimate.flow, flows, last.running, @struggling)
+  room_left = @station.room(last.level)
+  Forecast.of(room_left, estimate.flow, flows, @station.shares, last.running, @struggling)
 }
 
 // The same countdowns if the inflow keeps climbing. It's none unless it's known to be climbing.
@@ -286,8 +288,9 @@ pub fn Monitor.climbing_forecast(self) -> Forecast? {
   inflow = estimate.grown_to(last.time, per_minute)
   growth = Growth { per_minute, seconds: @station.climb_seconds }
   flows = @ratings.map(pump => pump.flow())
+  room_left = @station.room(last.level)
   prove inflow >= estimate.flow
-  Forecast.of(@station.room(last.level), inflow, flows, last.running, @struggling, growth)
+  Forecast.of(room_left, inflow, flows, @station.shares, last.running, @struggling, growth)
 }
 
 // A countdown keeps going between readings, and after they've stopped. It's below zero once it's
@@ -369,7 +372,9 @@ fn Monitor.sample_of(self, reading: Reading) -> Sample {
   Sample { time: reading.time, level: reading.level, volume: @station.pit.volume(reading.level) }
 }
 
-fn Monitor.pumped_by(self, running: Running) -> Flow { running.sum(pump => @ratings[pump].flow()) }
+fn Monitor.pumped_by(self, running: Running) -> Flow {
+  rising_main.flow(@station.shares, running.size, running.sum(pump => @ratings[pump].flow()))
+}
 
 fn Monitor.update_storm(edit self, reading: Reading) {
   is_heavy = @inflow is some(estimate) and estimate.flow >= @station.storm_inflow
@@ -440,7 +445,9 @@ fn Monitor.rate_cycle(edit self, time: Moment) {
 
 // The least that the inflow can have been. A pump that hasn't been rated may have moved nothing.
 fn Monitor.least_inflow(self, rate: Rate) -> Flow {
-  rate.rise + @pumped_by(rate.running.filter(pump => @ratings[pump].is_measured()))
+  rated = rate.running.filter(pump => @ratings[pump].is_measured())
+  total = rated.sum(pump => @ratings[pump].flow())
+  rate.rise + rising_main.flow(@station.shares, rate.running.size, total)
 }
 
 fn Monitor.check_stop(edit self, time: Moment) {

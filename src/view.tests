@@ -1,6 +1,6 @@
 import ./legs {
   Leg, blocked, case_1, case_2, case_4, case_5, case_7, case_8, delayed, fill, leg, log_of, p1, p2,
-  played, run, twin_source, twin_with,
+  p3, curved, played, run, trio_sharing, trio_source, twin_source, twin_with,
 }
 import ./monitor { Reading }
 import ./rig { Rig, a, b, station_source }
@@ -185,6 +185,57 @@ test "the warning is at the top just while it's up" {
     each((case_1(), true), (case_2(), false), (case_8(560), true), (case_8(900), false))
   screen = screen_of(played(log), each(0s, 1h))
   expect screen.contains(warning) == is_up and screen.lines()[1].contains(warning) == is_up
+}
+
+// The owner's cases for a shared main, where two pumps move 85% of their sum and three move 70%.
+const shared_main = trio_sharing("[85, 70]")
+
+// The inflow and the three rows, at the end of a log.
+fn inflow_and_rows(log: [Reading], source: Str) -> Text {
+  screen = screen_of(played(log, source))
+  line = screen.lines().first_where(line => line.contains(" L/s ") and not line.contains("Inflow"))
+  (before, _) = (line else panic("no inflow")).cut_text(" L/s")
+  inflow = before.split_text("│").last() else panic("there's a figure")
+  "{inflow}: {countdown_rows(screen).join(", ")}"
+}
+
+test "three pumps move their share, and the two that are left move theirs" {
+  log = log_of([leg([p1, p2, p3], 300, 2)], from: 2000)
+  expect inflow_and_rows(log, shared_main) == "160.0: 13m 20s, 4m 35s, 13m 20s"
+  expect inflow_and_rows(log, each(trio_source, trio_sharing("[100, 100]")))
+    == "220.0: 13m 20s, 2m 40s, 13m 20s"
+}
+
+test "a third pump that wouldn't be enough on a shared main is warned of" {
+  log = log_of([leg([p1, p2], 300, 6)], from: 1200)
+  expect inflow_and_rows(log, shared_main) == "162.0: 3m 20s, 1m 57s, 9m 05s"
+  expect screen_of(played(log, shared_main)).contains(warning)
+  expect inflow_and_rows(log, trio_source) == "180.0: 3m 20s, 1m 40s, holding"
+  expect not screen_of(played(log, trio_source)).contains(warning)
+}
+
+test "a pump alone on a shared main moves its whole rating" {
+  log = log_of([leg([p3], 300, 7)], from: 500)
+  expect inflow_and_rows(log, shared_main) == "150.0: 3m 48s, 1m 46s, 26m 40s"
+}
+
+test "the second column goes by the shares too" {
+  log = log_of([curved([p1, p2, p3], 300, 0, 2)], from: 2000)
+  expect inflow_and_rows(log, shared_main) == "188.0: 4m 30s 2m 49s, 2m 31s 1m 58s, 4m 30s 2m 49s"
+  expect screen_of(played(log, shared_main)).contains("climbing 12.0 L/s a minute")
+}
+
+test "a pump that's left out isn't in the number that sets the share" {
+  log = log_of([fill, blocked, leg([p1], 300, -4), leg([p1], 300, 7)])
+  expect inflow_and_rows(log, shared_main) == "130.0: 3m 05s, 1m 40s, 19m 41s"
+  screen = screen_of(played(log, shared_main))
+  expect has_line(screen, ["P2", "STRUGGLING"]) and screen.contains("(P2 left out)")
+}
+
+test "the share is of the ratings as they were measured" {
+  log = log_of([fill, leg([p1], 400, -2), fill, leg([p1, p3], 300, 3)])
+  expect inflow_and_rows(log, shared_main) == "132.0: 9m 26s, 3m 04s, 47m 13s"
+  expect has_line(screen_of(played(log, shared_main)), ["P1", "40.0", "WEAK "])
 }
 
 test "all of it shows at 80 by 24, with old readings and three pumps" {
