@@ -1,6 +1,6 @@
 // How long it will be until the pit overflows, if the inflow stays as it is or keeps climbing.
 import ./climb { Change }
-import ./rising_main { Share }
+import ./rising_main { Share, moved }
 import ./spell { Running }
 import ./station { OutlookSeconds }
 import ./units { Flow, Volume }
@@ -86,11 +86,31 @@ pub spec fn is_cautious(countdown: Countdown, room: Int, rise: Int) -> Bool {
   }
 }
 
-// What every pump would move, if starting one that's struggling did nothing.
-pub spec fn dependable_flow(ratings: [Flow], running: [Size], struggling: Set<Size>) -> Int {
-  range_list(0, ratings.size).sum(pump => {
+// What the running pumps move. The claims about the inflow go by this too.
+pub spec fn running_flow(ratings: [Flow], shares: [Share], running: [Size]) -> Int {
+  moved(shares, running.size, running.sum(pump => ratings.get(pump) else 0))
+}
+
+// What the others would move if this one were lost.
+pub spec fn flow_without(ratings: [Flow], shares: [Share], running: [Size], lost: Size) -> Int {
+  total = running.sum(pump => ratings.get(pump) else 0)
+  moved(shares, running.size - 1, total - (ratings.get(lost) else 0))
+}
+
+// What every pump would move, if those that are struggling weren't started.
+pub spec fn dependable_flow(
+  ratings: [Flow],
+  shares: [Share],
+  running: [Size],
+  struggling: Set<Size>,
+) -> Int {
+  pumps = range_list(0, ratings.size)
+  count = pumps.count(pump => running.has(pump) or not struggling.has(pump))
+  total = pumps.sum(pump => {
     if running.has(pump) or not struggling.has(pump) { ratings.get(pump) else 0 } else { 0 }
   })
+
+  moved(shares, count, total)
 }
 
 fn countdown(room: Volume, rise: Flow, growth: Growth?) -> Countdown {
@@ -142,12 +162,12 @@ pub fn Forecast.of(
   growth: Growth? = none,
 ) -> Forecast {
   require room >= 0, ratings.all(rating => rating >= 0), running.all(pump => pump < ratings.size)
-  spec net = inflow - running.sum(pump => ratings.get(pump) else 0)
+  spec net = inflow - running_flow(ratings, shares, running)
   claim is_exact(result.as_things_stand, room, net, growth)
   claim is_exact(
     result.with_every_pump,
     room,
-    inflow - dependable_flow(ratings, running, struggling),
+    inflow - dependable_flow(ratings, shares, running, struggling),
     growth,
   )
   claim every pump in 0..ratings.size {
@@ -155,8 +175,13 @@ pub fn Forecast.of(
   }
 
   claim match result.lost {
-    some(pump) =>
-      running.has(pump) and is_exact(result.with_one_lost, room, net + ratings[pump], growth)
+    some(pump) => running.has(pump)
+      and is_exact(
+        result.with_one_lost,
+        room,
+        max(inflow - flow_without(ratings, shares, running, pump), net),
+        growth,
+      )
     none => running.is_empty() and result.with_one_lost == result.as_things_stand
   }
 
@@ -166,22 +191,37 @@ pub fn Forecast.of(
 
   // Whichever pump is lost, there's at least as much time as was promised, and no more than before.
   claim every pump in running {
-    is_safe(result.with_one_lost, room, net + ratings[pump], growth)
+    is_safe(
+      result.with_one_lost,
+      room,
+      inflow - flow_without(ratings, shares, running, pump),
+      growth,
+    )
   }
 
   claim is_no_later(result.with_one_lost, result.as_things_stand)
+
+  // With every share at 100, losing a pump costs just its rating.
+  claim if shares.all(share => share == 100) and result.lost is some(pump) {
+    rise_without = inflow - running.sum(other => ratings.get(other) else 0) + ratings[pump]
+    is_exact(result.with_one_lost, room, rise_without, growth)
+  }
 
   // Growth never buys time.
   claim is_cautious(result.as_things_stand, room, net)
   claim is_cautious(
     result.with_one_lost,
     room,
-    net + if result.lost is some(pump) { ratings[pump] } else { 0 },
+    if result.lost is some(pump) {
+      max(inflow - flow_without(ratings, shares, running, pump), net)
+    } else {
+      net
+    },
   )
   claim is_cautious(
     result.with_every_pump,
     room,
-    inflow - dependable_flow(ratings, running, struggling),
+    inflow - dependable_flow(ratings, shares, running, struggling),
   )
 
   total = running.sum(pump => ratings[pump])
@@ -197,6 +237,9 @@ pub fn Forecast.of(
 
   var dependable = 0, left_out = List<Size>()
   for pump, rating in ratings {
+    invariant pump - left_out.size
+      == range_list(0, pump).count(other => running.has(other) or not struggling.has(other))
+
     if struggling.has(pump) and not running.has(pump) {
       left_out.push(pump)
     } else {
@@ -205,6 +248,11 @@ pub fn Forecast.of(
   }
 
   every_rise = inflow - rising_main.flow(shares, ratings.size - left_out.size, dependable)
+  prove every_rise == inflow - dependable_flow(ratings, shares, running, struggling)
+  prove every pump in running {
+    inflow - flow_without(ratings, shares, running, pump) <= lost_rise
+  }
+
   as_things_stand = countdown(room, rise, growth)
   with_one_lost = countdown(room, lost_rise, growth)
   prove if lost is none { with_one_lost == as_things_stand } by {
@@ -218,7 +266,18 @@ pub fn Forecast.of(
   proof growing_is_sooner(as_things_stand, room, rise, growth)
   proof growing_is_sooner(with_one_lost, room, lost_rise, growth)
   proof growing_is_sooner(with_every_pump, room, every_rise, growth)
-  proof faster_is_sooner(with_one_lost, room, lost_rise, growth)
+  prove every pump in running {
+    is_safe(with_one_lost, room, inflow - flow_without(ratings, shares, running, pump), growth)
+  } by {
+    slower = inflow - flow_without(ratings, shares, running, pump)
+    faster_is_sooner(with_one_lost, room, slower, lost_rise, growth)
+  }
+
+  prove is_no_later(with_one_lost, as_things_stand) by {
+    faster_is_sooner(with_one_lost, room, rise, lost_rise, growth)
+    safe_is_no_later(with_one_lost, as_things_stand, room, rise, growth)
+  }
+
   Forecast { as_things_stand, with_one_lost, lost, with_every_pump, left_out }
 }
 
@@ -242,18 +301,18 @@ proof fn growth_only_adds(rise: Int, growth: Growth, seconds: Int) {
 }
 
 // A countdown for a faster rise is safe for a slower one.
-proof fn faster_is_sooner(countdown: Countdown, room: Int, rise: Int, growth: Growth?) {
-  require room >= 0, is_exact(countdown, room, rise, growth)
-  claim every slower: Int {
-    if slower <= rise { is_safe(countdown, room, slower, growth) }
-  }
+proof fn faster_is_sooner(
+  countdown: Countdown,
+  room: Int,
+  slower: Int,
+  rise: Int,
+  growth: Growth?,
+) {
+  require room >= 0, slower <= rise, is_exact(countdown, room, rise, growth)
+  claim is_safe(countdown, room, slower, growth)
 
   if growth is some(climb) and countdown is :overflow_in(seconds) {
-    prove every slower: Int {
-      if slower <= rise { fits(room, slower, growth, seconds) }
-    } by {
-      gain_grows_with_rise(slower, rise, climb, seconds)
-    }
+    gain_grows_with_rise(slower, rise, climb, seconds)
   }
 }
 
@@ -280,13 +339,12 @@ proof fn growing_is_sooner(countdown: Countdown, room: Int, rise: Int, growth: G
   require room >= 0, is_exact(countdown, room, rise, growth)
   claim is_cautious(countdown, room, rise)
 
-  faster_is_sooner(countdown, room, rise, growth)
   prove every slower: Int {
     every other: Countdown {
       if slower <= rise and is_exact(other, room, slower, none) { is_no_later(countdown, other) }
     }
   } by {
-    prove is_safe(countdown, room, slower, growth)
+    faster_is_sooner(countdown, room, slower, rise, growth)
     if growth is some(climb) and countdown is :overflow_in(seconds) {
       if seconds < 0 { gain_grows_with_time(rise, climb, seconds + 1, 0) }
       if slower > 0 { growth_only_adds(slower, climb, seconds) }

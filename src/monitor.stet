@@ -3,8 +3,8 @@ import ./chart { Chart }
 import ./climb { Climb, Curve }
 import ./cycle { Rate, Seen, Spells, ends_with_solo_cycle }
 import ./forecast {
-  Countdown, Forecast, Growth, TimeLeft, dependable_flow, is_exact, is_no_later, is_safe,
-  promises_no_more,
+  Countdown, Forecast, Growth, TimeLeft, dependable_flow, flow_without, is_exact, is_no_later,
+  is_safe, promises_no_more, running_flow,
 }
 import ./inflow { Inflow }
 import ./journal { Event, Journal }
@@ -116,18 +116,30 @@ pub fn Monitor.record(edit self, reading: Reading) {
   claim @last == reading and identical(@station, old @station)
   claim (@spells.current is none) == (reading.level >= @station.overflow)
 
-  // The inflow is the rise since these pumps have been on, plus their ratings. While there's no
-  // rise, the last estimate may be held for a time, but not across a gap or an overflow.
+  // The inflow is the rise since these pumps have been on, plus their share of their ratings. While
+  // there's no rise, the last estimate may be held for a time, but not across a gap or an overflow.
   claim if @spells.current is some(current) and current.recent_rise() is some(rise) {
     current.running == reading.running
       and @inflow is some(estimate)
       and estimate.time == reading.time
-      and estimate.flow == max(rise + @total_rating(reading.running), 0)
+      and estimate.flow == max(rise + @flow_of(reading.running), 0)
   } else if @inflow is some(held) {
     @inflow == old @inflow
       and not is_after_gap
       and reading.level < @station.overflow
       and reading.time - held.time <= @station.settle + spell.window + @station.max_gap
+  }
+
+  // The inflow and the countdowns count the same pumps at the same flow. So whatever the shares,
+  // the countdown as things stand goes by the very rise that was seen.
+  claim if @forecast() returns first {
+    if first is some(found)
+        and @spells.current is some(current)
+        and current.recent_rise() is some(rise)
+        and rise >= 0 {
+      room = @station.pit.layers[reading.level..@station.overflow].sum()
+      is_exact(found.as_things_stand, room, rise, none)
+    }
   }
 
   // However the water rises with every pump off, that may be runback, and drops no estimate.
@@ -190,8 +202,8 @@ spec fn is_under(found: Forecast?, seconds: Int) -> Bool {
 
 pub spec fn Monitor.history(self) -> [Seen] { @spells.seen }
 
-spec fn Monitor.total_rating(self, pumps: [Size]) -> Int {
-  pumps.sum(pump => @ratings.get(pump)?.flow() else 0)
+spec fn Monitor.flow_of(self, running: [Size]) -> Int {
+  running_flow(@ratings.map(pump => pump.flow()), @station.shares, running)
 }
 
 pub fn Monitor.is_spilling(self) -> Bool { @last is some(last) and last.level >= @station.overflow }
@@ -226,20 +238,24 @@ pub fn Monitor.climb(self) -> Climb? {
 pub fn Monitor.forecast(self) -> Forecast? {
   claim (result is none) == (@last is none or @inflow is none)
 
-  // They go by the room above the last level, the inflow, and the ratings of the running pumps.
+  // They go by the room above the last level, the inflow, and the pumps' ratings and shares.
   claim if result is some(found) and @last is some(last) and @inflow is some(estimate) {
     room = @station.pit.layers[min(last.level, @station.overflow)..@station.overflow].sum()
-    net = estimate.flow - @total_rating(last.running)
-    dependable = dependable_flow(@ratings.map(pump => pump.flow()), last.running, @struggling)
+    rated = @ratings.map(pump => pump.flow())
+    net = estimate.flow - @flow_of(last.running)
+    dependable = dependable_flow(rated, @station.shares, last.running, @struggling)
     is_exact(found.as_things_stand, room, net, none)
       and is_exact(found.with_every_pump, room, estimate.flow - dependable, none)
       and match found.lost {
-        some(pump) => last.running.has(pump)
-          and is_exact(found.with_one_lost, room, net + @ratings[pump].flow(), none)
+        some(pump) => {
+          rise = estimate.flow - flow_without(rated, @station.shares, last.running, pump)
+          last.running.has(pump) and is_exact(found.with_one_lost, room, max(rise, net), none)
+        }
         none => last.running.is_empty() and found.with_one_lost == found.as_things_stand
       }
       and (every pump in last.running {
-        is_safe(found.with_one_lost, room, net + @ratings[pump].flow(), none)
+        rise = estimate.flow - flow_without(rated, @station.shares, last.running, pump)
+        is_safe(found.with_one_lost, room, rise, none)
       })
       and is_no_later(found.with_one_lost, found.as_things_stand)
   }
@@ -263,17 +279,21 @@ pub fn Monitor.climbing_forecast(self) -> Forecast? {
     age = last.time - estimate.time + estimate.lag
     inflow = estimate.flow + (per_minute * age.ms()).ceil_div(60_000)
     growth = Growth { per_minute, seconds: @station.climb_seconds }
-    net = inflow - @total_rating(last.running)
-    dependable = dependable_flow(@ratings.map(pump => pump.flow()), last.running, @struggling)
+    rated = @ratings.map(pump => pump.flow())
+    net = inflow - @flow_of(last.running)
+    dependable = dependable_flow(rated, @station.shares, last.running, @struggling)
     is_exact(found.as_things_stand, room, net, growth)
       and is_exact(found.with_every_pump, room, inflow - dependable, growth)
       and match found.lost {
-        some(pump) => last.running.has(pump)
-          and is_exact(found.with_one_lost, room, net + @ratings[pump].flow(), growth)
+        some(pump) => {
+          rise = inflow - flow_without(rated, @station.shares, last.running, pump)
+          last.running.has(pump) and is_exact(found.with_one_lost, room, max(rise, net), growth)
+        }
         none => last.running.is_empty() and found.with_one_lost == found.as_things_stand
       }
       and (every pump in last.running {
-        is_safe(found.with_one_lost, room, net + @ratings[pump].flow(), growth)
+        rise = inflow - flow_without(rated, @station.shares, last.running, pump)
+        is_safe(found.with_one_lost, room, rise, growth)
       })
   }
 
