@@ -1,5 +1,5 @@
 import ./legs {
-  case_1, case_2, case_4, case_5, case_7, case_8, curved, log_of, p1, played, twin_with,
+  case_1, case_2, case_4, case_5, case_7, case_8, curved, leg, log_of, p1, p2, played, twin_with,
 }
 import ./rig { Rig, a, b }
 
@@ -138,6 +138,21 @@ test "a countdown is held through a start while the water rises about as it said
   rise = each(20, 46, 48)
   rig.run([a, b], rise, 50s)
   expect (rig.monitor.forecast() is not none) == (rise < 48)
+}
+
+test "on a shared main, it's held while the water rises as the pumps' share explains" {
+  // Against 160 L/s, two pumps at 85% explain a rise of 58 L/s.
+  rise = each(6, 12, 13)
+  log = log_of([leg([p1], 120, 10), leg([p1, p2], 45, rise)])
+  monitor = played(log, twin_with("together_percent", "[85]")).monitor
+  expect (monitor.forecast() is not none) == (rise < 13)
+}
+
+test "a storm begins by the inflow at the pumps' share" {
+  // That's 42 L/s at 85%, and 54 L/s at 95%.
+  (shares, is_storm) = each(("[85]", false), ("[95]", true))
+  log = log_of([leg([p1, p2], 120, -6)], from: 2000)
+  expect played(log, twin_with("together_percent", shares)).monitor.is_storm() == is_storm
 }
 
 test "a storm isn't over just because the log was silent" {

@@ -1,4 +1,4 @@
-import ./legs { Leg, fill, leg, log_of, p1, p2, played, run }
+import ./legs { Leg, fill, leg, log_of, p1, p2, played, run, twin_with }
 import ./rig { Rig, a, b }
 import ./spell { Running }
 
@@ -189,4 +189,27 @@ test "pumps that stop cleanly at the same reading each get a clean stop" {
   rig.run([a, b], -120, 2m)
   rig.stop_with_runback(0)
   expect rig.monitor.runbacks.is_empty()
+}
+
+// Two pumps move 102 L/s, so the inflow is 18 L/s less than their ratings would have it.
+const shared_main = twin_with("together_percent", "[85]")
+
+test "a shared main doesn't pass for a shower that would explain runback" {
+  rated = [fill, run, fill, leg([p2], 200, -4), fill]
+  log = log_of(rated + [leg([p1, p2], 150, -8), leg([], 20, 6), leg([], 380, 2)])
+  expect played(log, shared_main).last_event() == :ran_back([p1, p2], 800_000)
+}
+
+test "a pump that isn't rated still sets the share in the least inflow before a stop" {
+  // The least is 21 L/s with P1 at 85%. With its whole rating, 30 L/s would explain the rise.
+  log = log_of([fill, run, fill, leg([p1, p2], 150, -3), leg([], 20, 5), leg([], 380, 2)])
+  expect played(log, shared_main).last_event() == :ran_back([p1, p2], 600_000)
+}
+
+test "a quick restart on a shared main is judged by the inflow at the pumps' share" {
+  // At 22 L/s, three times the inflow and a ripple come to 3,270 L.
+  rise = each(7, 8)
+  log = log_of([leg([p1, p2], 150, -8), leg([], 45, rise), leg([p1, p2], 160, -8)], from: 2400)
+  entries = played(log, shared_main).monitor.journal.entries
+  expect entries.any(entry => entry.event is :ran_back(_, _)) == (rise == 8)
 }
