@@ -1,5 +1,5 @@
 // The monitor has to find the flows and the faults at drawn stations, from their readings alone.
-import ./site { PeakPercent, Site, Storm, StormSeconds, Trial }
+import ./site { PeakPercent, Shares, Site, Storm, StormSeconds, Trial }
 import ./units { Flow }
 
 type Worn = Int where 55 <= it <= 100
@@ -11,8 +11,8 @@ fn is_sparse(site: Site) -> Bool { site.interval > 45 and site.emptying == 3 }
 fn error_of(found: Flow, truth: F64) -> F64 { (F64(found) / 1000.0 - truth).abs() }
 
 // Every pump has had its turn.
-fn worn_trial(site: Site, strengths: [Worn; 4]) -> Trial {
-  var trial = Trial.new(site)
+fn worn_trial(site: Site, strengths: [Worn; 4], shares: Shares? = none) -> Trial {
+  var trial = Trial.new(site, shares)
   for pump, edit unit in trial.plant.units { unit.strength = F64(strengths[pump]) / 100.0 }
   trial.run_cycles(site.pump_count)
   trial
@@ -39,7 +39,22 @@ test "the inflow is found at any station, once it and the pumps have been steady
   peak_percent: PeakPercent,
   rise: StormSeconds,
 ) {
-  var trial = worn_trial(site, strengths)
+  check_inflow(worn_trial(site, strengths), peak_percent, rise)
+}
+
+test "so it is on a shared main" (
+  site: Site,
+  strengths: [Worn; 4],
+  shares: Shares,
+  peak_percent: PeakPercent,
+  rise: StormSeconds,
+) {
+  check_inflow(worn_trial(site, strengths, shares), peak_percent, rise)
+}
+
+fn check_inflow(take settled: Trial, peak_percent: PeakPercent, rise: StormSeconds) {
+  var trial = settled
+  site = trial.plant.site
   storm = Storm { peak_percent, rise, hold: 1500, fall: 0 }
   trial.plant.storm = (trial.plant.second + 600, storm)
   var conditions = (trial.plant.running(), trial.plant.inflow()), since = trial.plant.second
@@ -53,7 +68,7 @@ test "the inflow is found at any station, once it and the pumps have been steady
     if trial.plant.second - since < 150 + 2 * site.interval { continue }
 
     // An error in the ratings is passed on, and that's what the screen warns of.
-    misrated = running.sum(pump => {
+    misrated = trial.plant.share() * running.sum(pump => {
       F64(trial.monitor.ratings[pump].flow()) / 1000.0 - trial.plant.output(pump)
     })
 
@@ -61,6 +76,23 @@ test "the inflow is found at any station, once it and the pumps have been steady
     expect error_of(found.flow, truth + misrated) <= site.tolerance(max(trial.plant.level, 2.0))
     expect (found.basis == :measured) == running.is_empty()
   }
+}
+
+test "on a shared main, the spill is foreseen before the third pump starts" (seed: u16) {
+  // The inflow is 159 L/s, and pumps of 198 L/s in all move 139.
+  var trial = worn_trial(Site { seed }, [100; 4], [85, 70, 60])
+  storm = Storm { peak_percent: 240, rise: 0, hold: 1500, fall: 0 }
+  trial.plant.storm = (trial.plant.second, storm)
+  while trial.plant.level < 2.35 { trial.step() }
+  expect trial.plant.running().size == 2
+  found = trial.monitor.forecast() else panic("there's no forecast")
+  :overflow_in(promised) = found.with_every_pump else panic("it's said to be holding")
+
+  // The third pump starts now, as the row supposes.
+  began = trial.plant.second
+  for edit unit in trial.plant.units { unit.started = began }
+  while trial.plant.level < 4.2 and trial.plant.second < began + 1500 { trial.step() }
+  expect (trial.plant.second - began - promised).abs() * 100 <= 15 * promised
 }
 
 // The level, in meters, that the countdown says the water will reach in so many seconds.

@@ -71,7 +71,19 @@ fn Notice.is_false_alarm(self) -> Bool {
 }
 
 test "a sound station of any kind isn't flagged in storms of any shape" (site: Site) {
-  var settled = Trial.new(site)
+  check_storms(Trial.new(site))
+}
+
+// With less than this, two pumps might never empty the pit once the storm is over.
+type WorkingShare = Int where 40 <= it <= 100
+
+test "nor is one whose pumps share a main" (site: Site, shares: [WorkingShare; 3]) {
+  check_storms(Trial.new(site, [shares[0], shares[1], shares[2]]))
+}
+
+fn check_storms(take fresh: Trial) {
+  var settled = fresh
+  site = settled.plant.site
   settled.run_cycles(3 * site.pump_count)
   expect not settled.events.any(event => event is :flagged(_, _) | :struggled(_) | :ran_back(_, _))
 

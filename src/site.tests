@@ -4,6 +4,7 @@ import math { pi }
 import random
 import ./journal { Event }
 import ./monitor { Monitor, Reading }
+import ./rising_main { Share }
 import ./spell { Running }
 import ./station { Station }
 
@@ -105,15 +106,24 @@ pub fn Site.tolerance(self, level: F64) -> F64 {
 // Whether noise alone can put a rate out by a tenth of this pump's flow.
 pub fn Site.is_noisy(self, pump: Size) -> Bool { @tolerance(start_level) > @design(pump) * 0.1 }
 
-fn Site.station(self) -> Station {
+// The shares for two, three and four pumps on one main.
+pub type Shares = [Share; 3]
+
+fn Site.station(self, shares: Shares?) -> Station {
   pumps = List.filled_by(@pump_count, pump => {
     "\{ \"name\": \"P{pump}\", \"design_lps\": {@design(pump)} }"
   })
 
+  together = if shares is some(all) {
+    "\"together_percent\": {all[..@pump_count - 1]},"
+  } else {
+    ""
+  }
+
   source = """
     \{
       "name": "Drawn", "pit": [{@sections().join(", ")}], "pumps": [{pumps.join(", ")}],
-      "overflow_m": 4.2, "high_level_m": 3, "storm_inflow_lps": {@design_lps}
+      {together} "overflow_m": 4.2, "high_level_m": 3, "storm_inflow_lps": {@design_lps}
     }
     """
 
@@ -131,6 +141,7 @@ pub data Unit {
 pub data Plant {
   site: Site,
   units: List<Unit>,
+  shares: Shares?,
   second: Int = 0,
   level: F64 = 1.0,
   next_lead: Size = 0,
@@ -160,6 +171,12 @@ pub fn Plant.inflow_at(self, second: Int) -> F64 {
 
 pub fn Plant.output(self, pump: Size) -> F64 { @site.design(pump) * @units[pump].strength }
 
+// How much of its output each running pump moves.
+pub fn Plant.share(self) -> F64 {
+  count = @units.count(unit => unit.started is not none)
+  if @shares is some(shares) and count > 1 { F64(shares[count - 2]) / 100.0 } else { 1.0 }
+}
+
 // The pumps take turns to start.
 fn Plant.switch_pumps(edit self) {
   count = @units.count(unit => unit.started is not none)
@@ -183,7 +200,8 @@ pub fn Plant.tick(edit self) {
   var flow = @inflow()
   for pump, unit in @units {
     if unit.started is some(started) {
-      flow -= @output(pump) * min(F64(@second - started + 1) / F64(@site.spin_up + 1), 1.0)
+      speed = min(F64(@second - started + 1) / F64(@site.spin_up + 1), 1.0)
+      flow -= @output(pump) * @share() * speed
     } else if unit.stopped is some(stopped) and @second - stopped < 20 {
       flow += unit.runback_mm * @site.area(stop_level) / 20.0
     }
@@ -200,9 +218,9 @@ pub fn Plant.tick(edit self) {
 // A plant with a monitor that reads its level. `events` has all that the monitor has noticed.
 pub data Trial { plant: Plant, monitor: Monitor, rng: random.Rng, events: List<Event> = [] }
 
-pub fn Trial.new(site: Site) -> Trial {
-  plant = Plant { site, units: List.filled(site.pump_count, Unit {}) }
-  Trial { plant, monitor: Monitor.new(site.station()), rng: random.new(site.seed) }
+pub fn Trial.new(site: Site, shares: Shares? = none) -> Trial {
+  plant = Plant { site, units: List.filled(site.pump_count, Unit {}), shares }
+  Trial { plant, monitor: Monitor.new(site.station(shares)), rng: random.new(site.seed) }
 }
 
 // The reading is out by `echo_mm`, as well as by the noise.
