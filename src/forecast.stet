@@ -266,6 +266,8 @@ pub fn Forecast.of(
   proof growing_is_sooner(as_things_stand, room, rise, growth)
   proof growing_is_sooner(with_one_lost, room, lost_rise, growth)
   proof growing_is_sooner(with_every_pump, room, every_rise, growth)
+
+  // A countdown for the worst loss is safe for any other, and for none.
   prove every pump in running {
     is_safe(with_one_lost, room, inflow - flow_without(ratings, shares, running, pump), growth)
   } by {
@@ -275,7 +277,6 @@ pub fn Forecast.of(
 
   prove is_no_later(with_one_lost, as_things_stand) by {
     faster_is_sooner(with_one_lost, room, rise, lost_rise, growth)
-    safe_is_no_later(with_one_lost, as_things_stand, room, rise, growth)
   }
 
   Forecast { as_things_stand, with_one_lost, lost, with_every_pump, left_out }
