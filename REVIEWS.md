@@ -71,3 +71,75 @@ These follow the ticket or a stated limit, or no rule covers them. But each coul
 7. **Runback can go unnoticed where fillings are short.** At the sample station, with 40 L/s coming in and pumps that start at 1.0 m and stop at 0.7 m, 900 L ran back at each of P3's stops for eight hours. P3 wasn't flagged, since the water has to rise three times as fast as the inflow.
 8. **A bare quote or a quoted line break in an unused column loses the reading.** With a note such as `6" main` on every line, no line is read. The screen does count them as skipped.
 9. **Long names are cut to ten columns in the list of pumps.** "Stormwater pump 1" to "3" all show as "Stormwate…".
+
+## 2027-01-09, a second review, at fc86f09
+Five more bugs were found, and each was seen in the built program on a terminal. The code is the same as in the review above, so its four bugs still stand. The station and the readings are as they were there, unless a case says otherwise.
+
+### What was tried
+- Pits with a narrow sump, a steep cone or a narrow neck, with and without noise.
+- One echo, in three sizes, at every reading of four logs with short runs and quick restarts. None of those 1,407 raised a flag, and a storm began only where the echo reached the high level.
+- A damaged line at each reading around a start and a stop, pumps that are repaired, and three that stop in turn.
+- Logs with ten readings a second, with every line twice, with a line only when the level changes, out of order, and from a damped sensor. Odd times and levels, and mistakes in the station's file.
+- A log that's copied over itself, and one that's rotated while the program is stopped. `replay` ended with the same ratings and flags as `watch`.
+- Three weeks of storms in the demo, which weren't seen to flag its sound pump. Six pumps in the smallest window, control characters in a name, SIGTERM, and closing the terminal.
+- A year of readings, one every 5 seconds, took 7 s and 6 MB.
+
+### Bugs, worst first
+**1. The warning goes down when a pump that's flagged STRUGGLING starts.**
+
+Input: from 0.400 m, the level goes as follows. It would spill at second 1085.
+
+| Seconds | On | mm a second |
+|-|-|-|
+| 0 to 200 | none | +2 |
+| 200 to 400 | P2, which is blocked | +2 |
+| 400 to 675 | P1 | -4 |
+| 675 to 1005 | P1 | +10 |
+| 1005 to 1060 | P1, and P2, still blocked | +10 |
+
+Right answer: the warning stays up. At second 1000 it's up, and "With every pump on (P2 left out)" is 7m 04s. Starting P2 changes nothing in the water, and P2 is still flagged. Rule 7 forbids promising time that depends on starting such a pump, and rule 4 forbids more time than the inflow allows.
+
+It did: the warning was down from second 1005 to 1050, which is 50 of the last 80 seconds before the spill. Up to second 1020, "With every pump on" said "holding", and "As things stand" began at 3m 19s for a real 1m 20s. After that there was no countdown. Question 4 above saw 10 seconds of this in one row. README.md does say that a running pump counts at its rating, but not that this takes down the warning.
+
+**2. One damaged line hides a blockage or runback, and the list doesn't say so.**
+
+Input: from 0.800 m, the level rises 2 mm a second for 400 s with every pump off, and for 200 s more with a blocked P2 on. With P1 alone, it then falls 4 mm a second for 300 s, and rises 10 mm a second for 300 s. The line for second 545 has an empty level.
+
+Right answer: what it shows if that line is sound, or is left out altogether. P2 is STRUGGLING, "With every pump on (P2 left out)" is 3m 19s, and the warning is up. The 145 s before the damage show the blockage plainly, and rule 5 says that it's flagged. Rule 2 sets such a cycle aside only for a rating, and no stated limit covers the flags.
+
+It did: P2 isn't flagged, "With every pump on" is "holding", and there's no warning, 40 seconds before the spill. The only sign is "Skipped 1 line". Damage to any one of the 33 lines from second 395 to 555 loses the flag, and the same 33 lines around a stop lose RUNBACK for 1,000 L.
+
+With a line such as `# modem ok` every two minutes in the log from examples/make_log.py, nothing is rated or flagged in eight hours. Without those lines, P2 is WEAK and P3 has RUNBACK.
+
+**3. Sound valves are flagged RUNBACK where the pumps stop in a narrow sump.**
+
+Input: the pit is 1 m by 1 m up to 0.8 m, and 4 m by 5 m above that. 18.3 L/s comes in, and the pumps take turns to start at 1.6 m and stop at 0.5 m. Nothing runs back, and the sensor has 3 mm of noise.
+
+For a case with no chance in it, start at 1.000 m in that pit. The level rises 1 mm a second for 400 s with every pump off. With P1 on, it falls 2 mm a second for 300 s, and 40 mm a second for 5 s. With every pump off, it rises 20 mm a second for 10 s, and 1 mm a second for 300 s. Every reading after second 715 is 2 mm too high.
+
+Right answer: no flag, by rule 5. README.md says that it bears up to 10 mm of noise, with a false RUNBACK only "now and then" at 10 mm.
+
+It did: the second case lists "40 L ran back after P1 stopped", and flags P1. In the first, 11 of 170 stops were flagged, and 43 of 170 with 10 mm of noise. With no sump, none of 125 was, at either noise.
+
+**4. A weak pump that has been repaired is flagged RUNBACK when it's tried out.**
+
+Input: from 0.800 m, the level rises 2 mm a second whenever every pump is off, so 20 L/s comes in throughout. After 400 s, P1 lowers it 1.6 mm a second for 300 s, which rates it at 36 L/s. It's off for 400 s, and is repaired. It then lowers the level 4 mm a second for 90 s, is off for 40 s, does the same for another 90 s, and is off for 30 s.
+
+Right answer: no RUNBACK, by rule 5. In those 40 s the water rose at just the inflow that was measured before. NOTES.md says that it has to rise three times as fast, and this isn't among README.md's false flags.
+
+It did: it listed "800 L ran back after P1 stopped", and P1 is "WEAK, RUNBACK". If P1 was rated at 60 L/s before the same trial, it isn't flagged.
+
+**5. When three pumps stop in turn, runback is listed against the wrong two.**
+
+Input: from 0.800 m, the level rises 2 mm a second for 600 s with every pump off, and falls 18 mm a second for 70 s with all three on. P3 stops, then P2 after 5 s, and P1 after 5 s more. 1,000 L runs back past P3's valve in 20 s. So the level falls 5 mm a second for 5 s, rises 1 mm a second for 5 s and 7 mm a second for 10 s, and then rises 2 mm a second for 300 s.
+
+Right answer: the list names all three, since the level can't say whose valve it was. It names both when two pumps stop 10 s apart.
+
+It did: it listed "500 L ran back after P1, P2 stopped". That sends the fitter to the two sound valves. No pump is flagged, so this is the least of the five.
+
+### For the owner to decide
+1. **A pump that works again can hide a storm's inflow until it's rated afresh.** P1's only cycle so far was blocked, so it's rated 0.0 L/s. It's freed, and its next start clears STRUGGLING. It runs on, and holds 60 L/s at 2.8 m. The inflow shows as 0.0 L/s, and "With one pump lost (P1)" says "holding" for a real 3m 53s. At 1.6 m it says "No storm". Rule 2 keeps the rating, but the monitor has seen this pump lower the water faster than its rating allows. Should the inflow then be "not known"?
+2. **Old readings that arrive late replace a pump's rating.** Three cycles rate P1 at 36 L/s, WEAK. The logger then sends three earlier cycles at 60 L/s, which the monitor hadn't seen, and returns to the present. P1 is now 60.0 L/s and "good". No line is repeated, so a cure for the first review's bug 1 may miss this. Should "the last three outputs" go by their times?
+3. **A damped sensor hides runback.** At the sample station, 900 L runs back at each of P3's 14 stops. If the sensor smooths the level with a time constant of 10 s, 9 of them are found, and with 15 s none is. Should README.md say to turn the damping down?
+4. **A fourth pump isn't in the picture at 80 by 24.** While it runs alone, the picture has three stopped pumps and a flowing pipe. The list of pumps has to be scrolled to show it too.
+5. **A log whose lines end in CR alone gives no reason for being unread.** The screen says "NO READINGS YET" and "0 readings so far".
