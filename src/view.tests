@@ -273,6 +273,29 @@ test "a struggling pump that's running still counts" {
   expect has_line(screen, ["With every pump on", "13m 53s"]) and not screen.contains("left out")
 }
 
+// P2 is flagged, and then joins P1 at second 1005, which changes nothing in the water.
+fn futile_start() -> List<Reading> {
+  flagged = [leg([], 200, 2), blocked, leg([p1], 275, -4)]
+  log_of(flagged + [leg([p1], 330, 10), leg([p1, p2], 55, 10)], from: 400)
+}
+
+test "starting a struggling pump leaves the warning up" {
+  log = futile_start()[..=each(1000 / 5..=1060 / 5)]
+  expect screen_of(played(log, trio_source)).contains(warning)
+}
+
+test "it's left out of every row until the inflow has a new figure" {
+  (second, rows) = each(
+    (1005, "160.0: 1m 20s, 50s, 6m 40s"),
+    (1020, "160.0: 1m 05s, 40s, 5m 25s"),
+    (1060, "220.0: 25s, 15s, 2m 05s"),
+  )
+
+  log = futile_start()[..=second / 5]
+  expect inflow_and_rows(log, trio_source) == rows
+  expect screen_of(played(log, trio_source)).contains("(P2 left out)") == (second < 1060)
+}
+
 // Each start alone is by P1 or by P2, and is blocked or not.
 test "every pump on counts just the pumps that are on or whose last start was good" (
   starts: [(Bool, Bool); 4],
