@@ -1,0 +1,40 @@
+// Starting a pump that's flagged as struggling buys no time until the level shows it.
+import ./legs { blocked, curved, fill, leg, log_of, p1, p2, p3, played, trio_sharing }
+import ./monitor { Reading }
+import ./rising_main { Share }
+import ./spell { Running }
+
+type RiseMm = Int where -10 <= it <= 30
+
+// A reading, five seconds after the last.
+data Step { is_on: [Bool; 3], rise: RiseMm }
+
+// Two stations see the same water, but at one of them nobody starts P2. P3 starts first at both, so
+// the inflow is held for all of the steps.
+test "whatever switches, the countdowns are those of a station that doesn't start it" (
+  steps: [Step; 9],
+  was_on: Bool,
+  is_climbing: Bool,
+  shares: [Share; 2],
+) {
+  before: Running = if was_on { [p1, p2] } else { [p1] }
+  storm = curved(before, 400, 1, if is_climbing { 1 } else { 0 })
+  log = log_of([fill, blocked, leg([p1], 300, -4), storm])
+  var started = played(log, trio_sharing("{shares}")).monitor, idle = copy started
+  expect started.struggling.keys() == [p2] and started.is_storm()
+  expect (started.climbing_forecast() is not none) == is_climbing
+
+  var reading = log[log.size - 1], has_run_on = was_on
+  for at, step in steps {
+    running = [p1, p2, p3].filter(pump => step.is_on[pump] or (at == 0 and pump == p3))
+    reading = Reading { time: reading.time + 5s, level: reading.level + step.rise, running }
+    has_run_on = has_run_on and running.has(p2)
+    started.record(reading)
+    idle.record(Reading { ..reading, running: running.filter(pump => pump != p2 or has_run_on) })
+
+    // Once the water has outrun the inflow, there's no countdown to promise anything.
+    if started.inflow is none { return }
+    expect started.forecast() == idle.forecast() and started.warning == idle.warning
+    expect started.climbing_forecast() == idle.climbing_forecast()
+  }
+}
