@@ -1,7 +1,7 @@
 # Notes
 
 ## Open questions about the spec
-- Should the station's file refuse shares at which more pumps move less than fewer do, as `[40, 30]` has it? The ticket allows any from 1 to 100, so they're accepted. But losing a pump would then buy time, which rules 4 and 9 forbid. So "one pump lost" counts on no more flow than "As things stand" does. That's the one place where a countdown departs from the ticket's shares.
+None.
 
 ## Rules that must always hold
 1. Every volume follows the pit's actual shape at that depth.
@@ -16,6 +16,7 @@
 10. Whenever a reading puts a storm's countdown with every pump on under `warn_seconds`, the warning is up.
 11. Without `together_percent`, or with every share at 100, every answer is the one for pumps that each move their whole rating.
 12. The inflow and the countdowns count the same pumps at the same flow.
+13. Starting a pump that's flagged STRUGGLING buys no time until the level shows it.
 
 ## Other rules
 The limits under "Its limits" in README.md are rules too, which the owner has accepted.
@@ -25,9 +26,11 @@ The limits under "Its limits" in README.md are rules too, which the owner has ac
 - A pump that's too weak to finish a cycle alone keeps its rating, and is flagged STRUGGLING from how little its start did.
 - If the level can't tell a blockage from a jump in the inflow, the pump is flagged, since a missed blockage is the worse mistake.
 - WEAK and WEAKENING go by the rating as it stands, however few cycles it rests on.
-- A run or a filling has no rate until it has settled and then lasted 20 seconds. Until then the last inflow is shown as held, for a few minutes at most. While pumps run, it's dropped at once if the water rises by 30 mm more than twice what it explains. There's then no countdown until there's a rate.
+- A run or a filling has no rate until it has settled and then lasted 20 seconds. Until then the last inflow is shown as held, for a few minutes at most. While pumps run, it's dropped at once if the water rises by 30 mm more than twice what it explains, with the pumps that the countdowns count on. There's then no countdown until there's a rate.
 - A pump that hasn't been rated counts at its design flow, and the inflow says so while it runs.
 - What pumps move together is rounded down to a milliliter a second. `together_percent` can't be `null`, and at a station with one pump it can only be `[]`.
+- Shares at which more pumps move less than fewer do, as `[40, 30]` has it, are accepted.
+- A STRUGGLING pump that stops and starts again while the inflow is held is left out too. If no running pump is counted on, "one pump lost" says "none counts".
 - "With every pump on" goes by the share for all the pumps that it counts on, even if fewer would move more. It can then be shorter than "As things stand".
 - A cycle alone rates nothing if it's too short, if the inflow plainly changed close to its start, or if its start and its stop disagree by more than 20% of the design flow.
 - A pump that would lower the water by less than 30 mm in two minutes, as in a pond, is never rated or called struggling. The list of what has been noticed says why.

@@ -38,6 +38,7 @@ pub type Monitor {
   pub readonly chart: Chart = Chart.new(),
   spells: Spells = Spells.new(),
   curve: Curve = Curve.new(),
+  on_since_estimate: Running = [],  // the pumps that have been on ever since the inflow's figure
   counted: Tally = Tally.new(),
   last_stormy: Moment? = none,
 }
@@ -263,7 +264,7 @@ pub fn Monitor.forecast(self) -> Forecast? {
   (some(last), some(estimate)) = (@last, @inflow) else return none
   flows = @ratings.map(pump => pump.flow())
   room_left = @station.room(last.level)
-  Forecast.of(room_left, estimate.flow, flows, @station.shares, last.running, @struggling)
+  Forecast.of(room_left, estimate.flow, flows, @station.shares, @relied_on(last), @struggling)
 }
 
 // The same countdowns if the inflow keeps climbing. It's none unless it's known to be climbing.
@@ -310,7 +311,13 @@ pub fn Monitor.climbing_forecast(self) -> Forecast? {
   flows = @ratings.map(pump => pump.flow())
   room_left = @station.room(last.level)
   prove inflow >= estimate.flow
-  Forecast.of(room_left, inflow, flows, @station.shares, last.running, @struggling, growth)
+  Forecast.of(room_left, inflow, flows, @station.shares, @relied_on(last), @struggling, growth)
+}
+
+// The running pumps that the countdowns count on. A struggling one may move nothing. That's
+// harmless once the inflow's figure has its rating in it too, since the two cancel.
+fn Monitor.relied_on(self, reading: Reading) -> Running {
+  reading.running.filter(pump => not @struggling.has(pump) or @on_since_estimate.has(pump))
 }
 
 // A countdown keeps going between readings, and after they've stopped. It's below zero once it's
@@ -368,9 +375,11 @@ fn Monitor.update_inflow(edit self, reading: Reading) {
   if @spells.current is some(current) and current.recent_rise() is some(rise) {
     pumped: Flow? = if reading.running.is_empty() { none } else { @pumped_by(reading.running) }
     @inflow = Inflow.of(rise, pumped, reading.time, current.recent_lag())
+    @on_since_estimate = reading.running
   } else if @inflow is some(held) {
     max_hold = @station.settle + spell.window + @station.max_gap
     if reading.time - held.time > max_hold or @has_outrun(held, reading) { @inflow = none }
+    @on_since_estimate.retain(pump => reading.running.has(pump))
   }
 }
 
@@ -381,8 +390,8 @@ fn Monitor.has_outrun(self, held: Inflow, reading: Reading) -> Bool {
   (some(last), some(run)) = (@last, @spells.current) else panic("an estimate is being held")
 
   // A pump may have started just before this reading, or stopped just after the last.
-  pumped = @pumped_by(reading.running)
-  least_pumped = min(pumped, @pumped_by(last.running))
+  pumped = @pumped_by(@relied_on(reading))
+  least_pumped = min(pumped, @pumped_by(@relied_on(last)))
   now = @sample_of(reading)
   held.is_outrun(run.first, now, pumped, @station.pit)
     or held.is_outrun(@sample_of(last), now, least_pumped, @station.pit)

@@ -119,7 +119,7 @@ fn countdown_table(monitor: Monitor, found: Forecast, now: Moment, columns: Int)
   max_title = columns - first_columns - second_columns
   titles = [
     "As things stand",
-    lost_title(found.lost, monitor.station, max_title),
+    lost_title(found.lost, monitor, max_title),
     every_pump_title(found.left_out, monitor.station, max_title),
   ]
 
@@ -148,8 +148,13 @@ fn fitting(wordings: [Text], columns: Int) -> Text {
   wordings.first_where(text => tui.display_width(text) <= columns) else wordings[wordings.size - 1]
 }
 
-fn lost_title(lost: Size?, station: Station, columns: Int) -> Text {
-  name = if lost is some(pump) { station.pumps[pump].name } else { "none is on" }
+fn lost_title(lost: Size?, monitor: Monitor, columns: Int) -> Text {
+  name: Text = match lost {
+    some(pump) => monitor.station.pumps[pump].name
+    none if monitor.last is some(last) and not last.running.is_empty() => "none counts"
+    none => "none is on"
+  }
+
   fitting(["With one pump lost ({name})", "One pump lost ({name})"], columns)
 }
 

@@ -18,7 +18,7 @@ test "whatever switches, the countdowns are those of a station that doesn't star
   shares: [Share; 2],
 ) {
   before: Running = if was_on { [p1, p2] } else { [p1] }
-  storm = curved(before, 400, 1, if is_climbing { 1 } else { 0 })
+  storm = curved(before, 400, 5, if is_climbing { 1 } else { 0 })
   log = log_of([fill, blocked, leg([p1], 300, -4), storm])
   var started = played(log, trio_sharing("{shares}")).monitor, idle = copy started
   expect started.struggling.keys() == [p2] and started.is_storm()
@@ -32,9 +32,17 @@ test "whatever switches, the countdowns are those of a station that doesn't star
     started.record(reading)
     idle.record(Reading { ..reading, running: running.filter(pump => pump != p2 or has_run_on) })
 
-    // Once the water has outrun the inflow, there's no countdown to promise anything.
-    if started.inflow is none { return }
+    // Outrunning the inflow is judged from the last switch, which isn't the same at both.
+    if started.inflow is none or idle.inflow is none { return }
     expect started.forecast() == idle.forecast() and started.warning == idle.warning
     expect started.climbing_forecast() == idle.climbing_forecast()
   }
+}
+
+// With P1 alone, that's 10 mm a second. Twice that and a ripple come to 530 mm.
+test "the held inflow is dropped by the rise that's explained without it" {
+  rise = each(10, 21, 22)
+  legs = [fill, blocked, leg([p1], 300, -4), leg([p1], 200, 10), leg([p1, p2], 25, rise)]
+  monitor = played(log_of(legs), trio_sharing(each("[100, 100]", "[1, 1]"))).monitor
+  expect (monitor.forecast() is not none) == (rise < 22)
 }

@@ -288,12 +288,19 @@ test "it's left out of every row until the inflow has a new figure" {
   (second, rows) = each(
     (1005, "160.0: 1m 20s, 50s, 6m 40s"),
     (1020, "160.0: 1m 05s, 40s, 5m 25s"),
+    (1050, "160.0: 35s, 21s, 2m 55s"),
     (1060, "220.0: 25s, 15s, 2m 05s"),
   )
 
   log = futile_start()[..=second / 5]
   expect inflow_and_rows(log, trio_source) == rows
   expect screen_of(played(log, trio_source)).contains("(P2 left out)") == (second < 1060)
+}
+
+test "if it's the only pump that's on, there's none to lose" {
+  log = log_of([fill, blocked, leg([p1], 300, -4), leg([], 300, 6), leg([p2], 5, 6)])
+  expect inflow_and_rows(log, twin_source) == "60.0: 4m 21s, 4m 21s, holding"
+  expect screen_of(played(log)).contains("With one pump lost (none counts)")
 }
 
 // Each start alone is by P1 or by P2, and is blocked or not.
