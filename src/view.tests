@@ -187,6 +187,45 @@ test "the warning is at the top just while it's up" {
   expect screen.contains(warning) == is_up and screen.lines()[1].contains(warning) == is_up
 }
 
+const not_moving = "LEVEL NOT MOVING"
+
+// In a storm, the sensor sticks at second 300. If it's freed, that's at second 400.
+fn sticking(is_freed: Bool = false) -> List<Reading> {
+  all: List<Size> = [p1, p2, p3]
+  log = log_of([leg(all, 300, 6), leg(all, 300, 0)], from: 1200)
+  if not is_freed { return log }
+  log[..400 / 5] + delayed(log_of([leg(all, 80, 6)], from: 3600), 400s)
+}
+
+test "a sensor that sticks in a storm leaves the warning up, and is called out after a minute" {
+  second = 5 * each(300 / 5..=600 / 5)
+  screen = screen_of(played(sticking()[..=second / 5], trio_source))
+  expect screen.contains(warning) and screen.contains(not_moving) == (second >= 360)
+  if second >= 360 {
+    expect screen.contains("│Not known") and screen.contains("Inflow: trend not known")
+    expect screen.contains("No countdown") and not screen.contains("holding")
+  }
+}
+
+test "still water with every pump off is no inflow" {
+  screen = screen_of(played(log_of([leg([], 300, 0)], from: 3000), trio_source))
+  expect screen.contains("│0.0 L/s") and screen.contains("Measured from the rise")
+  expect not screen.contains(not_moving)
+}
+
+test "once the sensor comes free, the inflow starts afresh" {
+  log = sticking(is_freed: true)
+  freed = screen_of(played(log[..=400 / 5], trio_source))
+  expect freed.contains(warning) and not freed.contains(not_moving) and freed.contains("│Not known")
+  expect inflow_and_rows(log, trio_source) == "260.0: 20s not known, 8s not known, 20s not known"
+}
+
+test "no size of window leaves out that the level isn't moving" (columns: u8, rows: u8) {
+  size = each((Int(columns), Int(rows)), (min_columns + columns % 32, min_rows + rows % 4))
+  screen = screen_of(played(sticking(), trio_source), each(0s, 1h), size)
+  expect screen.contains(not_moving) == (size.0 >= min_columns and size.1 >= min_rows)
+}
+
 // The owner's cases for a shared main, where two pumps move 85% of their sum and three move 70%.
 const shared_main = trio_sharing("[85, 70]")
 
