@@ -17,6 +17,7 @@ None.
 11. Without `together_percent`, or with every share at 100, every answer is the one for pumps that each move their whole rating.
 12. The inflow and the countdowns count the same pumps at the same flow.
 13. Starting a pump that's flagged STRUGGLING buys no time until the level shows it.
+14. A level that has stopped moving never takes down a storm's warning.
 
 ## Other rules
 The limits under "Its limits" in README.md are rules too, which the owner has accepted.
@@ -51,7 +52,8 @@ The limits under "Its limits" in README.md are rules too, which the owner has ac
 - The warning is listed once in each storm, even if it goes and comes back. Only a reading raises it, and not a countdown that runs on after one.
 - If a row's title doesn't fit beside both columns, it drops its "With". In a window under 24 rows or 76 columns, a storm and its warnings may leave no room for the list of what has been noticed.
 - At or above the overflow, the inflow isn't known and there's no countdown.
-- After a gap, an overflow or a clock that's set back, the inflow, its climb and the cycle start afresh. Ratings and flags stay. A run that overlaps in time with one that was rated is taken for a repeat, and rates nothing.
+- LEVEL NOT MOVING needs some pump, though not the same one, on at each of its readings. Neither a gap nor a clock that's set back ends it, and a gap counts toward its 60 seconds. A start or a stop that it interrupts isn't judged.
+- After a gap, an overflow, LEVEL NOT MOVING or a clock that's set back, the inflow, its climb and the cycle start afresh. Ratings and flags stay. A run that overlaps in time with one that was rated is taken for a repeat, and rates nothing.
 - When the last reading is further from the clock than `max_gap_seconds`, the screen says so, the picture stops, countdowns run on, and "holding" becomes "not known".
 - A line of the log that can't be read is skipped and counted. That includes a level below -0.100 m or above 100 m.
 - A line with a cell that says `time` is a header, unless it has a timestamp, or has a number and no `level_m`. After a header that's wrong, every line is skipped until the next.

@@ -61,7 +61,7 @@ fn check_inflow(take settled: Trial, peak_percent: PeakPercent, rise: StormSecon
   for _ in 0..(1200 + storm.seconds()) / site.interval {
     trial.step()
     (running, truth) = (trial.plant.running(), trial.plant.inflow())
-    if (running, truth) != conditions or trial.monitor.is_spilling() {
+    if (running, truth) != conditions or trial.monitor.is_spilling() or trial.monitor.is_stuck() {
       (conditions, since) = ((running, truth), trial.plant.second)
     }
 
@@ -191,14 +191,16 @@ test "the climb is found at any station with a quick log, through worn pumps and
 
   truth = F64(site.design_lps * percent) / 100.0
   steady_limit = F64(site.design_lps) / 20.0
+  var began = 0
   while trial.plant.second < 1190 and trial.plant.level < 4.1 {
     trial.step()
+    if trial.monitor.is_stuck() { began = trial.plant.second }
     tolerance = climb_tolerance(site, trial.plant.level)
     expect match trial.monitor.climb() {
       some(:climbing(change)) => error_of(change, truth) <= tolerance
       some(:easing(change)) => error_of(-change, truth) <= tolerance
       some(:steady) => truth <= steady_limit + tolerance
-      none => trial.plant.second < 420 or trial.monitor.inflow is none
+      none => trial.plant.second < began + 420 or trial.monitor.inflow is none
     }
   }
 }

@@ -98,7 +98,10 @@ test "nor is any start or stop, whatever the pump delivers each time" (
     legs.extend([leg([if is_second { p2 } else { p1 }], on, 1 - output), leg([], off, 1)])
   }
 
-  expect is_always_steady(log_of(legs, from: 2790))
+  // A pump that just holds the level passes for a stuck sensor, and the climb then starts afresh.
+  log = log_of(legs, from: 2790)
+  expect climbs(log).all(climb => climb is none | some(:steady))
+  expect last_climb(log) == :steady or legs.any(part => part.rise == 0)
 }
 
 test "nor is a pump that empties the pit" {
@@ -158,7 +161,7 @@ test "a slow log has a climb too" {
 }
 
 test "a climb isn't kept for long once the pumps switch too often to settle" {
-  flicker = List.filled_by(30, at => leg(if at % 2 == 0 { [p1] } else { [p1, p2] }, 20, 0))
-  log = log_of([curved([p1], 400, 0, 1)] + flicker + [leg([p1], 60, 0)])
+  flicker = List.filled_by(30, at => leg(if at % 2 == 0 { [p1] } else { [p1, p2] }, 20, 1))
+  log = log_of([curved([p1], 400, 0, 1)] + flicker + [leg([p1], 60, 1)])
   expect played(log).monitor.inflow is not none and last_climb(log) is none
 }

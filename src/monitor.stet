@@ -15,10 +15,13 @@ import ./spell { Running }
 import ./station { Station }
 import ./tally { Span, Tally, overlap }
 import ./trend { Sample, unless_echo }
-import ./units { Flow, Level, Volume }
+import ./units { Flow, Level, Volume, ripple }
 
 // A storm is over once neither the inflow nor the water has been high for this long.
 const calm_after = 10m
+
+// In a storm, the sensor may be stuck once the level has stood still for this long with a pump on.
+const stuck_after = 60s
 
 pub data Reading { time: Moment, level: Level, running: Running }
 
@@ -41,6 +44,7 @@ pub type Monitor {
   on_since_estimate: Running = [],  // the pumps that have been on ever since the inflow's figure
   counted: Tally = Tally.new(),
   last_stormy: Moment? = none,
+  still_for: Duration = 0s,  // how long the level has been just the same, with some pump on
 }
   // A pump's rating changes only after a cycle in which it ran alone, with no reading missing. It
   // then gains just one output, and the cycle stopped after the last one that was judged.
@@ -178,17 +182,21 @@ pub fn Monitor.record(edit self, reading: Reading) {
         or is_under(@climbing_forecast(), @station.warn_seconds)
         or ((old @warning) is :up and @climb() is none)))
 
-  // Water that spills isn't seen in the level, so nothing can be deduced while it does.
+  // Nothing can be deduced while water spills unseen, or from a sensor that may be stuck.
+  @update_stillness(reading)
   is_spilling = reading.level >= @station.overflow
+  is_blind = is_spilling or @is_stuck()
   gap = @gap_before(reading.time)
   if gap is some(length) { @journal.add(reading.time, :gap(length)) }
-  if is_spilling or gap is not none { @start_afresh() }
-  if not is_spilling { @deduce(reading) }
+  if is_blind or gap is not none { @start_afresh() }
+  if not is_blind { @deduce(reading) }
   @update_storm(reading)
+  if not is_blind and @is_stuck() { @start_afresh() }  // The storm began with this reading.
   if is_spilling and not @is_spilling() { @journal.add(reading.time, :overflowed) }
   @chart.add(reading.time, reading.level, not reading.running.is_empty())
+  has_moved = @last?.level != reading.level
   @last = reading
-  @update_warning(reading.time)
+  @update_warning(reading.time, has_moved)
 }
 
 pub fn Monitor.miss_reading(edit self) {
@@ -228,6 +236,9 @@ pub fn Monitor.is_flagged(self, pump: Size) -> Bool {
 }
 
 pub fn Monitor.is_storm(self) -> Bool { @last_stormy is not none }
+
+// The log can't tell a sensor that's stuck from water that really holds.
+pub fn Monitor.is_stuck(self) -> Bool { @is_storm() and @still_for >= stuck_after }
 
 // It's none while the trend isn't known.
 pub fn Monitor.climb(self) -> Climb? {
@@ -363,6 +374,18 @@ pub fn Monitor.gap_before(self, time: Moment) -> Duration? {
   if 0s <= since <= @station.max_gap { none } else { since }
 }
 
+fn Monitor.update_stillness(edit self, reading: Reading) {
+  if @last is some(last)
+      and last.level == reading.level
+      and ripple < reading.level < @station.overflow
+      and not last.running.is_empty()
+      and not reading.running.is_empty() {
+    @still_for += max(reading.time - last.time, 0s)  // A clock that's set back frees no sensor.
+  } else {
+    @still_for = 0s
+  }
+}
+
 fn Monitor.start_afresh(edit self) {
   @spells.forget()
   @curve = Curve.new()
@@ -418,13 +441,13 @@ fn Monitor.update_storm(edit self, reading: Reading) {
   }
 }
 
-fn Monitor.update_warning(edit self, time: Moment) {
+fn Monitor.update_warning(edit self, time: Moment, has_moved: Bool) {
   if not @is_storm() {
     @warning = :not_raised
   } else if @is_short(@forecast()) or @is_short(@climbing_forecast()) {
     if @warning is :not_raised { @journal.add(time, :may_not_be_enough) }
     @warning = :up
-  } else if @warning is :up and @climb() is not none {
+  } else if @warning is :up and has_moved and @climb() is not none {
     @warning = :lifted
   }
 }

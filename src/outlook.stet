@@ -5,7 +5,7 @@ import ./climb { Climb }
 import ./forecast { Forecast, TimeLeft }
 import ./inflow { Inflow }
 import ./monitor { Monitor, Reading }
-import ./palette { caution, danger, good, muted, plain, strong }
+import ./palette { alarm, caution, danger, good, muted, plain, strong }
 import ./spell { Running }
 import ./station { Station }
 import ./units { duration_text, flow_text, volume_text }
@@ -39,9 +39,12 @@ pub fn inflow_panel(monitor: Monitor) {
   ui.panel("Inflow: {climb_text(monitor.climb())}", height: :fixed(5), () => {
     (some(last), some(estimate)) = (monitor.last, monitor.inflow) else {
       ui.label("Not known", style: strong)
+      if monitor.is_stuck() { ui.label(" LEVEL NOT MOVING ", style: alarm) }
       ui.text(
         if monitor.is_spilling() {
           "The water that spills can't be seen in the level."
+        } else if monitor.is_stuck() {
+          "The sensor may be stuck."
         } else {
           "Waiting for a run of steady readings."
         }

@@ -1,5 +1,5 @@
 // A level that has stopped moving never gives an all-clear.
-import ./legs { leg, log_of, p1, p2, played, trio_source }
+import ./legs { blocked, delayed, fill, leg, log_of, p1, p2, played, trio_source }
 import ./monitor { Reading }
 
 type Readings = Int where 1 <= it <= 30
@@ -24,6 +24,7 @@ test "in any storm, a level that isn't moving keeps the warning up and soon ends
 
       // No figure may rest on a minute of such readings, even once they're over.
       log.push(reading)
+      expect monitor.is_stuck() == is_still(log.last_items(13))
       if any age in 0..10 { is_still(log[..log.size - age].last_items(13)) } {
         expect monitor.inflow is none and monitor.climb() is none and monitor.forecast() is none
       }
@@ -33,4 +34,41 @@ test "in any storm, a level that isn't moving keeps the warning up and soon ends
 
 fn is_still(readings: [Reading]) -> Bool {
   readings.all(reading => reading.level == readings[0].level and not reading.running.is_empty())
+}
+
+test "it applies more than 30 mm above the floor, and below the overflow" {
+  level = each(30, 31, 4199, 4200)
+  monitor = played(log_of([leg([p1], 60, 0)], from: level)).monitor
+  expect monitor.is_storm() and monitor.is_stuck() == (level is 31 | 4199)
+}
+
+test "it applies only in a storm, and from the very reading that begins one" {
+  // The inflow is 40 L/s at first, and comes to 60 once the level has long been still.
+  var monitor = played([]).monitor
+  for reading in log_of([leg([p1], 200, -2), leg([p1], 900, 0)]) {
+    monitor.record(reading)
+    expect monitor.is_stuck() == monitor.is_storm()
+    if monitor.is_storm() { expect monitor.inflow is none }
+  }
+
+  expect monitor.is_stuck()
+}
+
+test "a storm doesn't end while the level isn't moving" {
+  // The water stays below the high level, and the last figure is no storm.
+  source = trio_source.replace(": 50,", ": 70,")
+  legs = [leg([p1], 200, 2), leg([p1], 500, -1), leg([p1], 900, 0)]
+  monitor = played(log_of(legs), source).monitor
+  expect monitor.is_storm() and monitor.is_stuck()
+}
+
+test "neither a gap nor a clock that's set back frees the sensor" {
+  still = log_of([leg([p1], 60, 0)], from: 3000)
+  expect played(still + delayed(still[..1], each(1h, 30s, -1h))).monitor.is_stuck()
+}
+
+test "a sensor that sticks at a start neither flags a sound pump nor clears a blocked one" {
+  (pump, rise) = each((p1, 2), (p2, 6))
+  legs = [fill, blocked, leg([p1], 300, -4), leg([], 1800 / rise, rise), leg([pump], 200, 0)]
+  expect played(log_of(legs)).monitor.struggling.keys() == [p2]
 }

@@ -165,7 +165,7 @@ test "it runs on between readings, and old ones don't show that it's holding" {
 
 test "the rows' titles are shortened to make room for both columns" {
   // After a gap, the trend isn't known.
-  later = delayed(log_of([leg(each([], [p1]), 60, 0)], from: 3000), 1h)
+  later = delayed(log_of([leg(each([], [p1]), 55, 0)], from: 3000), 1h)
   rig = played(log_of([fill, blocked]) + later)
   screen = screen_of(rig, 3m, (min_columns, min_rows))
   lost = if rig.monitor.is_on(p1) {
