@@ -4,7 +4,10 @@ import system { FakeDisk, FakeEnv, FakeLog, FakeStdin, FakeStdout }
 import tasks
 import unix { FakeTerminal }
 import extra/tui
-import ./legs { case_1, trio_sharing, twin_source, twin_with }
+import ./legs {
+  Leg, blocked, case_1, fill, leg, log_of, p1, p2, p3, run, trio_sharing, trio_source, twin_source,
+  twin_with,
+}
 import ./rig { station_source }
 
 with Env = FakeEnv.new(),
@@ -110,6 +113,43 @@ test "a dry pit whose sensor reads just under zero is still watched" {
     io.append_lines("log.csv", "{start + 910s},-0.101,0,0\n")
     wait(5s)
     expect screen().contains("Skipped 1 line. Line 184")
+  })
+}
+
+// Watches a log that ends now, and in which the line for one second has an empty level.
+fn set_up_damaged(legs: [Leg], second: Int) {
+  start = Clock.now() - 1s * legs.sum(part => part.seconds)
+  lines = log_of(legs).map(reading => {
+    level = if reading.time.seconds() == second { "" } else { "{F64(reading.level) / 1000.0}" }
+    states = [p1, p2, p3].map(pump => if reading.running.has(pump) { "1" } else { "0" })
+    "{start + 1s * reading.time.seconds()},{level},{states.join(",")}\n"
+  })
+
+  set_up("watch", "time,level_m,P1,P2,P3\n" + lines.join(""))
+  io.save("station.json", trio_source)
+}
+
+fn shows_line(parts: [Str]) -> Bool {
+  screen().lines().any(line => parts.all(part => line.contains(part)))
+}
+
+test "a damaged line doesn't hide a blockage" {
+  set_up_damaged([fill, blocked, leg([p1], 300, -4), leg([p1], 300, 10)], 545)
+  run_during(1s, () => {
+    wait(500ms)
+    expect shows_line(["P2", "STRUGGLING"]) and screen().contains("EVERY PUMP MAY NOT BE ENOUGH")
+    expect shows_line(["As things stand", " 39s"]) and shows_line(["one pump lost", " 24s"])
+    expect shows_line(["(P2 left out)", "3m 19s"]) and screen().contains("Skipped 1 line.")
+  })
+}
+
+test "nor does it hide runback, and the list says why its cycle rates nothing" {
+  set_up_damaged([fill, run, leg([], 20, 7), leg([], 380, 2)], 700)
+  run_during(1s, () => {
+    wait(500ms)
+    expect shows_line(["P1", "not rated, RUNBACK"])
+    expect screen().contains("1.0 m³ ran back after P1 stopped")
+    expect screen().contains("P1 not rated: the log had a damaged line")
   })
 }
 
