@@ -49,6 +49,33 @@ pub const fill = leg([], 400, 2)
 pub const run = leg([p1], 200, -4)
 pub const blocked = leg([p2], 200, 2)
 
+pub type Fault = sound | weak | blockage | bad_valve | shower
+pub type Seconds = Int where 10 <= it <= 240
+
+// A run and the filling after it, against an inflow of 20 L/s. P3 may join in before the stop.
+pub data Cycle { is_second: Bool, fault: Fault, on: Seconds, is_joined: Bool, off: Seconds }
+
+// From 2.4 m, four cycles stay above the floor.
+pub fn legs_of(cycles: [Cycle]) -> List<Leg> {
+  var legs: List<Leg> = [leg([], 200, 2)]
+  for cycle in cycles {
+    pump = if cycle.is_second { p2 } else { p1 }
+    (rise, surge) = match cycle.fault {
+      :sound => (-4, 2)
+      :weak => (-2, 2)
+      :blockage => (2, 2)
+      :bad_valve => (-4, 12)
+      :shower => (-1, 5)
+    }
+
+    legs.push(leg([pump], cycle.on / 2 + 30, rise))
+    if cycle.is_joined { legs.push(leg([pump, p3], 10, rise - 8)) }
+    legs.extend([leg([], 20, surge), leg([], cycle.off, 2)])
+  }
+
+  legs
+}
+
 // The log begins at second 0, and the reading at a switch shows the new pumps.
 pub fn log_of(legs: [Leg], interval: Int = 5, from: Int = 800) -> List<Reading> {
   var readings = List<Reading>(), second = 0, start = from

@@ -1,0 +1,50 @@
+// For the flags and the runback that's listed, a damaged line counts as if it weren't there.
+import ./legs { Cycle, fill, leg, legs_of, log_of, p1, p2, p3, played, run, trio_source }
+
+type Every = Int where 2 <= it <= 400
+
+test "whichever lines are damaged, the flags are those of the log without them" (
+  cycles: [Cycle; 4],
+  every_so_many: Every,
+  offset: u8,
+  is_extra: Bool,
+) {
+  var damaged = played([], trio_source).monitor, without = copy damaged
+  for at, reading in log_of(legs_of(cycles), from: 2400) {
+    is_damaged = (at + offset) % every_so_many == 0
+    if is_damaged { damaged.miss_reading() }
+
+    // The damaged line is a reading, or else something that's logged between two.
+    if is_damaged and not is_extra { continue }
+    damaged.record(reading)
+    without.record(reading)
+    expect damaged.struggling == without.struggling and damaged.runbacks == without.runbacks
+  }
+
+  (listed, expected) = (damaged.journal.entries, without.journal.entries)
+  expect listed.filter(entry => entry.event is :struggled(_) | :ran_back(_, _))
+    == expected.filter(entry => entry.event is :struggled(_) | :ran_back(_, _))
+}
+
+test "a damaged line doesn't put one pump's runback on another" {
+  legs = [leg([], 600, 2), leg([p1, p3], 120, -12), leg([p1], 10, 1), leg([], 10, 7), fill]
+  var monitor = played([], trio_source).monitor
+  second = each(715, 720)
+  for reading in log_of(legs) {
+    if reading.time.seconds() == second { monitor.miss_reading() } else { monitor.record(reading) }
+  }
+
+  expect monitor.runbacks.is_empty()
+  expect monitor.journal.entries.last()?.event == :ran_back([p1, p3], 500_000)
+}
+
+// It takes a rating to show that the shower was still on at the second stop.
+test "nor does the rating that it costs make a shower pass for runback" {
+  shower = [leg([p1], 100, -4), leg([p1], 200, -1), leg([], 25, 5)]
+  var monitor = played([]).monitor
+  for reading in log_of([fill, run, fill] + shower + [fill]) {
+    if reading.time.seconds() == 500 { monitor.miss_reading() } else { monitor.record(reading) }
+  }
+
+  expect not monitor.ratings[p1].is_measured() and monitor.runbacks.is_empty()
+}
