@@ -18,6 +18,7 @@ None.
 12. The inflow and the countdowns count the same pumps at the same flow.
 13. Starting a pump that's flagged STRUGGLING buys no time until the level shows it.
 14. A level that has stopped moving never takes down a storm's warning.
+15. A damaged line never raises or clears a flag.
 
 ## Other rules
 The limits under "Its limits" in README.md are rules too, which the owner has accepted.
@@ -56,6 +57,8 @@ The limits under "Its limits" in README.md are rules too, which the owner has ac
 - After a gap, an overflow, LEVEL NOT MOVING or a clock that's set back, the inflow, its climb and the cycle start afresh. Ratings and flags stay. A run that overlaps in time with one that was rated is taken for a repeat, and rates nothing.
 - When the last reading is further from the clock than `max_gap_seconds`, the screen says so, the picture stops, countdowns run on, and "holding" becomes "not known".
 - A line of the log that can't be read is skipped and counted. That includes a level below -0.100 m or above 100 m.
+- No start or stop is judged across a wrong header, or a change of file that loses the last reading.
+- A cycle with a damaged line still shows what its pump moved, for judging later runback alone. If there's another reason not to rate it, the list gives both.
 - A line with a cell that says `time` is a header, unless it has a timestamp, or has a number and no `level_m`. After a header that's wrong, every line is skipped until the next.
 - A log that's rotated, replaced or cut short carries on the same history. If the new file has the last reading, it's read on from there.
 - A replay jumps over gaps.

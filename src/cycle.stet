@@ -4,8 +4,8 @@ import ./start { Start }
 import ./trend { Sample }
 import ./units { Flow }
 
-// A step in the history that the proofs are about. `unknown` stands for a damaged line, a gap or an
-// overflow.
+// A step in the history that the proofs are about. `unknown` stands for a line that wasn't read, a
+// change of file, a gap, or a reading that shows nothing.
 pub spec type Seen = reading(Running, Sample) | unknown
 
 pub spec fn shows(seen: Seen, running: [Size]) -> Bool { seen is :reading(on, _) and on == running }
@@ -32,6 +32,8 @@ pub spec fn is_solo_cycle(seen: [Seen], pump: Size, start: Int, stop: Int) -> Bo
     and (every at in stop..seen.size { shows(seen[at], []) })
 }
 
+type Reach = Int where 0 <= it <= 2
+
 pub data Rate { running: Running, rise: Flow }
 
 // For the proofs, `seen` is the whole history, and the two starts say where in it those spells
@@ -42,7 +44,10 @@ pub type Spells {
   pub readonly current: Spell? = none,
   pub readonly inflow_before: Flow? = none,  // at the end of the last filling that has ended
   pub readonly last_rate: Rate? = none,      // at the end of the last spell that ended with one
+  // How many spells before the current one are reached without crossing a reading that was lost.
+  reach: Reach = 0,
   is_after_miss: Bool = false,
+  is_after_break: Bool = false,
   pub readonly seen: ProofOnly<List<Seen>> = proof_only([]),
   pub readonly judged: ProofOnly<Position> = proof_only(Position { at: 0 }),
   previous_start: ProofOnly<Position> = proof_only(Position { at: 0 }),
@@ -54,14 +59,14 @@ pub type Spells {
       and (@is_after_miss or shows(@seen[@seen.size - 1], current.running))
       and (current.is_opening_over or @judged.at <= @current_start.at)
   }
-  claim if @previous is some(previous) {
+  claim if @previous is some(previous) and @reach >= 1 {
     @current is some(current)
       and not @is_after_miss
       and 0 < @current_start.at < @seen.size
       and shows(@seen[@current_start.at - 1], previous.running)
       and every at in @current_start.at..@seen.size { shows(@seen[at], current.running) }
   }
-  claim if @earlier is some(earlier) {
+  claim if @earlier is some(earlier) and @reach == 2 {
     @previous is some(previous)
       and 0 < @previous_start.at < @current_start.at < @seen.size
       and shows(@seen[@previous_start.at - 1], earlier.running)
@@ -100,21 +105,32 @@ pub fn Spells.add(edit self, running: Running, sample: Sample, settle: Duration)
     @earlier = @previous.take()
     @previous = @current.take()
     @current = Spell.new(running, sample)
+    @reach = min(@reach + 1, 2)
     @previous_start = proof_only(@current_start)
     @current_start = proof_only(Position { at: @seen.size })
   }
 
   @judged = proof_only(Position { at: judged })
   @seen = proof_only(@seen + [:reading(running, sample)])
-  if @is_after_miss { (@earlier, @previous, @is_after_miss) = (none, none, false) }
+  if @is_after_miss { (@reach, @is_after_miss) = (0, false) }
+  if @is_after_break { (@earlier, @previous, @is_after_break) = (none, none, false) }
 }
 
-// A reading that was lost could have shown any pump running, so no cycle may reach across it. That
-// goes for the spell before it and the one after. A spell's own rate survives a missing sample.
+// A reading that was lost could have shown any pump running, so no cycle that reaches across it is
+// rated. That goes for the spell before it and the one after. Starts and stops are still judged.
 pub fn Spells.miss_reading(edit self) {
-  (@earlier, @previous, @is_after_miss) = (none, none, true)
+  (@reach, @is_after_miss) = (0, true)
   @seen = proof_only(@seen + [:unknown])
 }
+
+// Nothing is judged across a wrong header or a change of file. A spell's own rate survives.
+pub fn Spells.break_off(edit self) {
+  @miss_reading()
+  (@earlier, @previous, @is_after_break) = (none, none, true)
+}
+
+// Whether no reading has been lost since the last one of the earliest spell.
+pub fn Spells.is_whole(self) -> Bool { @reach == 2 }
 
 // After a gap or an overflow, not even a spell's own rate survives.
 pub fn Spells.forget(edit self) {
@@ -140,7 +156,10 @@ pub fn Spells.solo_start(self) -> (Size, Start)? {
 
 // The pump that ran between two fillings with no other, if the last three spells were such a cycle.
 pub fn Spells.solo_pump(self) -> Size? {
-  claim if result is some(pump) and @current is some(after) and not after.is_opening_over {
+  claim if result is some(pump)
+      and @is_whole()
+      and @current is some(after)
+      and not after.is_opening_over {
     ends_with_solo_cycle(@seen, pump, @judged.at)
   }
 

@@ -12,6 +12,7 @@ pub type Event =
   | too_slow(pump: Size)   // It ran alone, but it moves this pit's level too little to be measured.
   | ran_dry(pump: Size)    // It ran alone, but the pit was empty.
   | repeated(pump: Size)   // It ran alone, but a run at that time has been counted.
+  | damaged(pump: Size)    // It ran alone, as far as the lines that could be read show.
   | shared_cycle
   | flagged(pump: Size, health: Health)
   | struggled(pump: Size)

@@ -28,6 +28,14 @@ pub fn Problem.message(self) -> Text {
   }
 }
 
+// Whether the header is at fault, rather than this one line.
+pub fn Problem.is_in_header(self) -> Bool {
+  match self {
+    :no_column(_) | :two_columns(_) => true
+    :not_csv | :too_long | :cell_count | :bad_cell(_) => false
+  }
+}
+
 // Where each value is in a line of `count` cells.
 data Columns { count: Size, time: Size, level: Size, pumps: List<Size> }
 

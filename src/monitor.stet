@@ -39,6 +39,9 @@ pub type Monitor {
   pub readonly warning: Warning = :not_raised,
   pub readonly journal: Journal = Journal.new(),
   pub readonly chart: Chart = Chart.new(),
+  // The ratings as they'd be if damaged lines weren't there at all. Only runback is judged by
+  // these, so that a damaged line can't raise or clear that flag by costing a rating.
+  apparent: List<Rating>,
   spells: Spells = Spells.new(),
   curve: Curve = Curve.new(),
   on_since_estimate: Running = [],  // the pumps that have been on ever since the inflow's figure
@@ -97,7 +100,7 @@ pub type Monitor {
 
 pub fn Monitor.new(take station: Station) -> Monitor {
   ratings = station.pumps.map(pump => Rating.new(pump.design))
-  Monitor { station, ratings }
+  Monitor { station, ratings, apparent: ratings }
 }
 
 pub fn Monitor.record(edit self, reading: Reading) {
@@ -199,10 +202,18 @@ pub fn Monitor.record(edit self, reading: Reading) {
   @update_warning(reading.time, has_moved)
 }
 
+// A line was damaged.
 pub fn Monitor.miss_reading(edit self) {
   claim @history() == (old self).history() + [:unknown]
 
   @spells.miss_reading()
+}
+
+// The header was wrong, or the log goes on in another file.
+pub fn Monitor.break_off(edit self) {
+  claim @history() == (old self).history() + [:unknown]
+
+  @spells.break_off()
 }
 
 spec fn is_under(found: Forecast?, seconds: Int) -> Bool {
@@ -472,6 +483,7 @@ fn Monitor.rate_cycle(edit self, time: Moment) {
 
   if @spells.was_shared() { @journal.add(time, :shared_cycle) }
   pump = @spells.solo_pump() else return
+  if not @spells.is_whole() { @journal.add(time, :damaged(pump)) }
   (start, at_stop) = @spells.steps() else return @journal.add(time, :too_brief(pump))
   if start.is_dry { return @journal.add(time, :ran_dry(pump)) }
   edit rated = @ratings[pump]
@@ -486,6 +498,9 @@ fn Monitor.rate_cycle(edit self, time: Moment) {
     return @journal.add(time, :repeated(pump))
   }
 
+  @apparent[pump].add(output)
+  if not @spells.is_whole() { return }
+
   health_before = rated.health()
   rated.add(output)
   @journal.add(time, :rated(pump, output))
@@ -497,9 +512,13 @@ fn Monitor.rate_cycle(edit self, time: Moment) {
 
 // The least that the inflow can have been. A pump that hasn't been rated may have moved nothing.
 fn Monitor.least_inflow(self, rate: Rate) -> Flow {
-  rated = rate.running.filter(pump => @ratings[pump].is_measured())
-  total = rated.sum(pump => @ratings[pump].flow())
+  rated = rate.running.filter(pump => @apparent[pump].is_measured())
+  total = rated.sum(pump => @apparent[pump].flow())
   rate.rise + rising_main.flow(@station.shares, rate.running.size, total)
+}
+
+fn Monitor.apparent_flow(self, running: Running) -> Flow {
+  rising_main.flow(@station.shares, running.size, running.sum(pump => @apparent[pump].flow()))
 }
 
 fn Monitor.check_stop(edit self, time: Moment) {
@@ -531,7 +550,7 @@ fn Monitor.check_restart(edit self, time: Moment) {
   if not filling.is_filling() or filling.opening_rise() is not none { return }
 
   (some(before), some(after)) = (run.recent_rise(), restart.opening_rise()) else return
-  inflow = max(before + @pumped_by(run.running), after + @pumped_by(restart.running))
+  inflow = max(before + @apparent_flow(run.running), after + @apparent_flow(restart.running))
   stop = unless_echo(run.last, filling.first, filling.second else restart.first)
   start = unless_echo(filling.last, restart.first, restart.second else panic("it has a rate"))
   found = runback.before_restart(stop, start, max(inflow, 0), @station)

@@ -79,9 +79,9 @@ fn Playback.read_line(edit self, edit monitor: Monitor) -> Reading? {
     :blank => {}
     :skipped(last_line, why) => {
       @skipped = Skipped { count: (@skipped?.count else 0) + 1, last_line, why }
-      monitor.miss_reading()
+      if why.is_in_header() { monitor.break_off() } else { monitor.miss_reading() }
     }
-    :reopened => monitor.miss_reading()
+    :reopened => monitor.break_off()
   }
 
   none

@@ -4,12 +4,12 @@ import ./rig { a, rig_station }
 
 with Fs, Disk, FileInfo, FileControl = FakeDisk.new()
 
-// Nine minutes with one cycle, in which pump A moves 50 L/s.
-fn cycle_log(start_minute: Int) -> Text {
+// Nine minutes with one cycle, in which pump A moves so many liters a second.
+fn cycle_log(start_minute: Int, output: Int = 50) -> Text {
   var text = "time,level_m,A,B\n", level = 5000
   for step in 0..54 {
     is_on = 18 <= step < 36
-    level += if is_on { -30 } else { 20 }
+    level += if is_on { 20 - output } else { 20 }
     moment = Moment.from_seconds(60 * start_minute + 10 * step)
     text.add("{moment},{F64(level) / 1000.0},{if is_on { 1 } else { 0 }},0\n")
   }
@@ -51,6 +51,29 @@ test "a damaged line spoils a cycle from just before its start until it has been
   var player = Player.of(lines.join(""))
   player.play()
   expect player.monitor.ratings[a].outputs == if 17 <= step <= 52 { [] } else { [50_000] }
+  expect player.monitor.journal.entries.map(entry => entry.event)
+    == if 17 <= step <= 52 { [:damaged(a)] } else { [:rated(a, 50_000)] }
+}
+
+test "a start is judged across any damaged line, but not a wrong header or a change of file" {
+  run_as_written()
+  lines = cycle_log(0, output: 10).lines().map(line => "{line}\n")
+  (between, is_damage) = each(
+    ("# modem ok\n", true),
+    ("\"\n", true),
+    ("never,5.3,1,0\n", true),
+    ("time,level_m,A,C\n" + header, false),
+    ("time,level_m,A,A\n" + header, false),
+    ("", false),
+  )
+
+  at = each(19, 25)
+  var player = Player.of(lines[..at].join("") + between)
+  player.play()
+  if between.is_empty() { io.save("log.csv", "") }
+  io.append_lines("log.csv", lines[at..].join(""))
+  player.play()
+  expect player.playback.readings == 54 and player.monitor.struggling.has(a) == is_damage
 }
 
 test "a log that's rotated in the middle of a run doesn't rate it" {
