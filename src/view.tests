@@ -342,6 +342,23 @@ test "if it's the only pump that's on, there's none to lose" {
   expect screen_of(played(log)).contains("With one pump lost (none counts)")
 }
 
+const storm_on_p1: List<Leg> = [leg([p1], 300, -4), leg([p1], 300, 10)]
+
+test "old lines that are sent again don't clear a blocked pump's flag" {
+  log = log_of([fill, leg([p2], 200, -4), fill, blocked] + storm_on_p1)
+  resent = log[..=1395 / 5] + log[..=1000 / 5] + log[1400 / 5..]
+  screen = screen_of(played(resent, trio_source))
+  expect has_line(screen, ["P2", "60.0", "STRUGGLING"]) and screen.contains(warning)
+  expect inflow_and_rows(resent, trio_source) == "160.0: 40s, 25s, 3m 20s"
+}
+
+test "one line that's dated far ahead doesn't stop later flags" {
+  var log = log_of([fill, blocked] + storm_on_p1)
+  log[100 / 5].time = time.parse("2099-01-01T00:00:00Z") else panic("it's a time")
+  screen = screen_of(played(log, trio_source))
+  expect has_line(screen, ["P2", "STRUGGLING"]) and screen.contains(warning)
+}
+
 // Each start alone is by P1 or by P2, and is blocked or not.
 test "every pump on counts just the pumps that are on or whose last start was good" (
   starts: [(Bool, Bool); 4],
