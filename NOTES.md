@@ -18,7 +18,7 @@ None.
 12. The inflow and the countdowns count the same pumps at the same flow.
 13. Starting a pump that's flagged STRUGGLING buys no time until the level shows it.
 14. A level that has stopped moving never takes down a storm's warning.
-15. A damaged line never raises or clears a flag.
+15. Neither a damaged line nor a repeated one ever raises or clears a flag.
 
 ## Other rules
 The limits under "Its limits" in README.md are rules too, which the owner has accepted.
@@ -54,7 +54,9 @@ The limits under "Its limits" in README.md are rules too, which the owner has ac
 - If a row's title doesn't fit beside both columns, it drops its "With". In a window under 24 rows or 76 columns, a storm and its warnings may leave no room for the list of what has been noticed.
 - At or above the overflow, the inflow isn't known and there's no countdown.
 - LEVEL NOT MOVING needs some pump, though not the same one, on at each of its readings. Neither a gap nor a clock that's set back ends it, and a gap counts toward its 60 seconds. A start or a stop that it interrupts isn't judged.
-- After a gap, an overflow, LEVEL NOT MOVING or a clock that's set back, the inflow, its climb and the cycle start afresh. Ratings and flags stay. A run that overlaps in time with one that was rated is taken for a repeat, and rates nothing.
+- After a gap, an overflow, LEVEL NOT MOVING or a clock that's set back, the inflow, its climb and the cycle start afresh. Ratings and flags stay.
+- A cycle does carry on past old lines that are sent again, as if they weren't there. They're told from a clock that was set back by how they end: with a jump forward of more than `max_gap_seconds`, or with a reading that the log already had.
+- A reading with the same timestamp as the new one before it is new too, unless it's just the same. A reading with a gap on both sides covers no time.
 - When the last reading is further from the clock than `max_gap_seconds`, the screen says so, the picture stops, countdowns run on, and "holding" becomes "not known".
 - A line of the log that can't be read is skipped and counted. That includes a level below -0.100 m or above 100 m.
 - No start or stop is judged across a wrong header, or a change of file that loses the last reading.

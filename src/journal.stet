@@ -11,7 +11,7 @@ pub type Event =
   | unsteady(pump: Size)   // It ran alone, but the inflow changed too much.
   | too_slow(pump: Size)   // It ran alone, but it moves this pit's level too little to be measured.
   | ran_dry(pump: Size)    // It ran alone, but the pit was empty.
-  | repeated(pump: Size)   // It ran alone, but a run at that time has been counted.
+  | repeated(pump: Size)   // It ran alone, but the log had already covered that time.
   | damaged(pump: Size)    // It ran alone, as far as the lines that could be read show.
   | shared_cycle
   | flagged(pump: Size, health: Health)

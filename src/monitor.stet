@@ -1,6 +1,7 @@
 // All that has been worked out from the readings so far. It uses no clock and no files.
 import ./chart { Chart }
 import ./climb { Climb, Curve }
+import ./coverage { Coverage }
 import ./cycle { Rate, Seen, Spells, ends_with_solo_cycle }
 import ./forecast {
   Countdown, Forecast, Growth, TimeLeft, dependable_flow, flow_without, is_exact, is_no_later,
@@ -13,15 +14,13 @@ import ./rising_main
 import ./runback
 import ./spell { Running }
 import ./station { Station }
+import ./stillness { Stillness }
 import ./tally { Span, Tally, overlap }
 import ./trend { Sample, unless_echo }
-import ./units { Flow, Level, Volume, ripple }
+import ./units { Flow, Level, Volume }
 
 // A storm is over once neither the inflow nor the water has been high for this long.
 const calm_after = 10m
-
-// In a storm, the sensor may be stuck once the level has stood still for this long with a pump on.
-const stuck_after = 60s
 
 pub data Reading { time: Moment, level: Level, running: Running }
 
@@ -42,12 +41,17 @@ pub type Monitor {
   // The ratings as they'd be if damaged lines weren't there at all. Only runback is judged by
   // these, so that a damaged line can't raise or clear that flag by costing a rating.
   apparent: List<Rating>,
+  // The inflow follows every reading.
   spells: Spells = Spells.new(),
+  stillness: Stillness = Stillness.new(),
+  // The ratings and the flags go by the new ones alone.
+  coverage: Coverage = Coverage.new(),
+  cycles: Spells = Spells.new(),
+  cycle_stillness: Stillness = Stillness.new(),
   curve: Curve = Curve.new(),
   on_since_estimate: Running = [],  // the pumps that have been on ever since the inflow's figure
   counted: Tally = Tally.new(),
   last_stormy: Moment? = none,
-  still_for: Duration = 0s,  // how long the level has been just the same, with some pump on
 }
   // A pump's rating changes only after a cycle in which it ran alone, with no reading missing. It
   // then gains just one output, and the cycle stopped after the last one that was judged.
@@ -55,20 +59,20 @@ pub type Monitor {
     @ratings.size == old @ratings.size and every pump in 0..@ratings.size {
       @ratings[pump] == (old @ratings)[pump]
         or (has_one_more(@ratings[pump], (old @ratings)[pump])
-          and ends_with_solo_cycle(old @spells.seen, pump, old @spells.judged.at))
+          and ends_with_solo_cycle(old @cycles.seen, pump, old @cycles.judged.at))
     }
   }
   // That cycle is then behind the mark for good, so it's never counted again.
   claim every pub method {
-    @spells.judged.at >= old @spells.judged.at
-      and (@ratings == old @ratings or @spells.judged.at >= old @spells.seen.size)
-      and (old @spells.seen).is_prefix_of(@spells.seen)
+    @cycles.judged.at >= old @cycles.judged.at
+      and (@ratings == old @ratings or @cycles.judged.at >= old @cycles.seen.size)
+      and (old @cycles.seen).is_prefix_of(@cycles.seen)
   }
   // Nor is it if the log repeats it, since no two runs that are counted overlap in time.
   claim every method {
     (every span in old @counted.spans { @counted.spans.has(span) })
       and (@ratings == old @ratings
-        or ((old @spells.previous) is some(run) and any span in @counted.spans {
+        or ((old @cycles.previous) is some(run) and any span in @counted.spans {
           span.from == run.first.time
             and span.to == run.last.time
             and not (old @counted.spans).any(counted => overlap(counted, span))
@@ -78,9 +82,9 @@ pub type Monitor {
   claim every method {
     every pump: Size {
       if (old @struggling).has(pump) and not @struggling.has(pump) {
-        (old @spells.previous) is some(before)
+        (old @cycles.previous) is some(before)
           and before.running.is_empty()
-          and (old @spells.current) is some(run)
+          and (old @cycles.current) is some(run)
           and run.running == [pump]
       }
     }
@@ -90,9 +94,9 @@ pub type Monitor {
     every pump: Size {
       if (old @runbacks).get(pump) is some(clean_stops)
           and not (@runbacks.get(pump) is some(now) and now <= max(clean_stops, 0)) {
-        (old @spells.previous) is some(run)
+        (old @cycles.previous) is some(run)
           and run.running.has(pump)
-          and (old @spells.current) is some(after)
+          and (old @cycles.current) is some(after)
           and after.running.is_empty()
       }
     }
@@ -186,12 +190,13 @@ pub fn Monitor.record(edit self, reading: Reading) {
         or ((old @warning) is :up and @climb() is none)))
 
   // Nothing can be deduced while water spills unseen, or from a sensor that may be stuck.
-  @update_stillness(reading)
+  @stillness.follow(reading, @station.overflow)
   is_spilling = reading.level >= @station.overflow
   is_blind = is_spilling or @is_stuck()
   gap = @gap_before(reading.time)
   if gap is some(length) { @journal.add(reading.time, :gap(length)) }
   if is_blind or gap is not none { @start_afresh() }
+  @judge_pumps(reading)
   if not is_blind { @deduce(reading) }
   @update_storm(reading)
   if not is_blind and @is_stuck() { @start_afresh() }  // The storm began with this reading.
@@ -206,21 +211,21 @@ pub fn Monitor.record(edit self, reading: Reading) {
 pub fn Monitor.miss_reading(edit self) {
   claim @history() == (old self).history() + [:unknown]
 
-  @spells.miss_reading()
+  @cycles.miss_reading()
 }
 
 // The header was wrong, or the log goes on in another file.
 pub fn Monitor.break_off(edit self) {
   claim @history() == (old self).history() + [:unknown]
 
-  @spells.break_off()
+  @cycles.break_off()
 }
 
 spec fn is_under(found: Forecast?, seconds: Int) -> Bool {
   found is some(forecast) and forecast.with_every_pump is :overflow_in(left) and left < seconds
 }
 
-pub spec fn Monitor.history(self) -> [Seen] { @spells.seen }
+pub spec fn Monitor.history(self) -> [Seen] { @cycles.seen }
 
 spec fn Monitor.flow_of(self, running: [Size]) -> Int {
   running_flow(@ratings.map(pump => pump.flow()), @station.shares, running)
@@ -249,7 +254,7 @@ pub fn Monitor.is_flagged(self, pump: Size) -> Bool {
 pub fn Monitor.is_storm(self) -> Bool { @last_stormy is not none }
 
 // The log can't tell a sensor that's stuck from water that really holds.
-pub fn Monitor.is_stuck(self) -> Bool { @is_storm() and @still_for >= stuck_after }
+pub fn Monitor.is_stuck(self) -> Bool { @is_storm() and @stillness.is_long() }
 
 // It's none while the trend isn't known.
 pub fn Monitor.climb(self) -> Climb? {
@@ -366,14 +371,32 @@ pub fn Monitor.time_left(self, countdown: Countdown, now: Moment) -> TimeLeft {
   }
 }
 
-fn Monitor.deduce(edit self, reading: Reading) {
-  if @spells.is_due(reading.running, reading.time) {
+// An old reading counts as if it weren't there.
+fn Monitor.judge_pumps(edit self, reading: Reading) {
+  arrival = @coverage.add(reading, @station.max_gap)
+  if arrival is :covered {
+    if @spells.is_due(reading.running, reading.time) and @spells.solo_pump() is some(pump) {
+      @journal.add(reading.time, :repeated(pump))
+    }
+
+    return
+  }
+
+  @cycle_stillness.follow(reading, @station.overflow)
+  is_blind = reading.level >= @station.overflow or (@is_storm() and @cycle_stillness.is_long())
+  if is_blind or arrival is :apart { @cycles.forget() }
+  if is_blind { return }
+  if @cycles.is_due(reading.running, reading.time) {
     @check_start(reading.time)
     @rate_cycle(reading.time)
     @check_stop(reading.time)
     @check_restart(reading.time)
   }
 
+  @cycles.add(reading.running, @sample_of(reading), @station.settle)
+}
+
+fn Monitor.deduce(edit self, reading: Reading) {
   @spells.add(reading.running, @sample_of(reading), @station.settle)
   @curve.follow(@spells.current else panic("a reading was just added"))
   @update_inflow(reading)
@@ -383,18 +406,6 @@ fn Monitor.deduce(edit self, reading: Reading) {
 pub fn Monitor.gap_before(self, time: Moment) -> Duration? {
   since = time - (try @last).time
   if 0s <= since <= @station.max_gap { none } else { since }
-}
-
-fn Monitor.update_stillness(edit self, reading: Reading) {
-  if @last is some(last)
-      and last.level == reading.level
-      and ripple < reading.level < @station.overflow
-      and not last.running.is_empty()
-      and not reading.running.is_empty() {
-    @still_for += max(reading.time - last.time, 0s)  // A clock that's set back frees no sensor.
-  } else {
-    @still_for = 0s
-  }
 }
 
 fn Monitor.start_afresh(edit self) {
@@ -468,7 +479,7 @@ fn Monitor.is_short(self, found: Forecast?) -> Bool {
 }
 
 fn Monitor.check_start(edit self, time: Moment) {
-  (pump, start) = @spells.solo_start() else return
+  (pump, start) = @cycles.solo_start() else return
   is_struggling = start.is_struggling(@ratings[pump].design, @station.pit) else return
   if is_struggling {
     @struggling.add(pump)
@@ -479,12 +490,12 @@ fn Monitor.check_start(edit self, time: Moment) {
 }
 
 fn Monitor.rate_cycle(edit self, time: Moment) {
-  proved require @spells.current is some(current) and not current.is_opening_over
+  proved require @cycles.current is some(current) and not current.is_opening_over
 
-  if @spells.was_shared() { @journal.add(time, :shared_cycle) }
-  pump = @spells.solo_pump() else return
-  if not @spells.is_whole() { @journal.add(time, :damaged(pump)) }
-  (start, at_stop) = @spells.steps() else return @journal.add(time, :too_brief(pump))
+  if @cycles.was_shared() { @journal.add(time, :shared_cycle) }
+  pump = @cycles.solo_pump() else return
+  if not @cycles.is_whole() { @journal.add(time, :damaged(pump)) }
+  (start, at_stop) = @cycles.steps() else return @journal.add(time, :too_brief(pump))
   if start.is_dry { return @journal.add(time, :ran_dry(pump)) }
   edit rated = @ratings[pump]
   if not start.can_measure(rated.design, @station.pit) {
@@ -493,13 +504,13 @@ fn Monitor.rate_cycle(edit self, time: Moment) {
 
   if start.is_disturbed(rated.design, @station.pit) { return @journal.add(time, :unsteady(pump)) }
   output = rated.output_from(start.step, at_stop) else return @journal.add(time, :unsteady(pump))
-  run = @spells.previous else panic("a pump ran alone")
+  run = @cycles.previous else panic("a pump ran alone")
   if not @counted.add(Span { from: run.first.time, to: run.last.time }) {
     return @journal.add(time, :repeated(pump))
   }
 
   @apparent[pump].add(output)
-  if not @spells.is_whole() { return }
+  if not @cycles.is_whole() { return }
 
   health_before = rated.health()
   rated.add(output)
@@ -522,13 +533,13 @@ fn Monitor.apparent_flow(self, running: Running) -> Flow {
 }
 
 fn Monitor.check_stop(edit self, time: Moment) {
-  (some(run), some(filling)) = (@spells.previous, @spells.current) else return
-  (some(inflow_before), some(last_rate)) = (@spells.inflow_before, @spells.last_rate) else return
+  (some(run), some(filling)) = (@cycles.previous, @cycles.current) else return
+  (some(inflow_before), some(last_rate)) = (@cycles.inflow_before, @cycles.last_rate) else return
   if not filling.is_filling() { return }
 
   stop = unless_echo(run.last, filling.first, filling.second else return)
   match runback.judge(filling, stop, inflow_before, @least_inflow(last_rate), @station.pit) {
-    :ran_back(volume) => @note_runback(time, @spells.last_running(), volume)
+    :ran_back(volume) => @note_runback(time, @cycles.last_running(), volume)
     :held => {
       // A pump that stopped a little sooner may have let water back unseen.
       pumps = run.running
@@ -545,8 +556,8 @@ fn Monitor.check_stop(edit self, time: Moment) {
 
 // Enough runback starts a pump again before the filling has a rate for `check_stop` to go by.
 fn Monitor.check_restart(edit self, time: Moment) {
-  (some(run), some(filling)) = (@spells.earlier, @spells.previous) else return
-  restart = @spells.current else return
+  (some(run), some(filling)) = (@cycles.earlier, @cycles.previous) else return
+  restart = @cycles.current else return
   if not filling.is_filling() or filling.opening_rise() is not none { return }
 
   (some(before), some(after)) = (run.recent_rise(), restart.opening_rise()) else return

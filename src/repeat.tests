@@ -2,7 +2,7 @@
 import ./legs {
   Cycle, Leg, blocked, delayed, fill, leg, legs_of, log_of, p1, p2, played, run, trio_source,
 }
-import ./monitor { Monitor }
+import ./monitor { Monitor, Reading }
 
 const leaky_stop: List<Leg> = [leg([], 20, 7), leg([], 380, 2)]
 
@@ -68,4 +68,37 @@ test "after the clock is set back, no flag changes until it has caught up" (
     monitor.record(reading)
     expect have_same_flags(monitor, settled)
   }
+}
+
+test "once it has caught up, the water before and after isn't joined into runback" {
+  // The clock is set back five minutes just after a stop, and the water is 600 mm higher by then.
+  before = log_of([fill, run, leg([], 10, 2)])
+  after = delayed(log_of([leg([], 700, 2), blocked], from: 830), 315s)
+  monitor = played(before + after).monitor
+  expect monitor.runbacks.is_empty() and monitor.struggling.keys() == [p2]
+}
+
+test "a gap isn't covered, so readings that fill it later are judged" {
+  calm = log_of([fill])
+  log = calm + delayed(calm, 1h) + delayed(log_of([fill, blocked]), 30m)
+  expect played(log).monitor.struggling.keys() == [p2]
+}
+
+test "a line that's dated ahead doesn't cost a flag when its time comes" {
+  var log = log_of([fill, blocked])
+  log[100 / 5].time = Moment.from_seconds(each(400, 450, 555))
+  expect played(log).monitor.struggling.keys() == [p2]
+}
+
+test "readings that share a timestamp are all new" {
+  log = log_of([fill, blocked], 1)
+    .map(reading => Reading { ..reading, time: reading.time.round_down(3s) })
+  expect played(log).monitor.struggling.keys() == [p2]
+}
+
+test "an old line that happens to have the next one's level doesn't interrupt a cycle" {
+  log = log_of([fill, run, fill, run, fill], from: 2400)
+  monitor = played(log[..1100 / 5] + [log[500 / 5]] + log[1100 / 5..]).monitor
+  expect log[500 / 5].level == log[1100 / 5].level and monitor.is_storm()
+  expect monitor.ratings[p1].outputs == [60_000, 60_000]
 }

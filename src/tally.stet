@@ -1,6 +1,5 @@
-// When the runs took place that have been counted in a rating, so that a log which repeats itself
-// doesn't count one again. A repeat may lack a line or two, so any overlap is taken for the same
-// run.
+// Stretches of time that have been counted, so that a log which repeats itself doesn't count one
+// again.
 
 pub data Span { from: Moment, to: Moment } where from <= to
 
@@ -16,6 +15,11 @@ pub type Tally { pub readonly spans: List<Span> = [] }
 
 pub fn Tally.new() -> Tally { Tally {} }
 
+pub fn Tally.has(self, time: Moment) -> Bool {
+  at = @spans.partition_point(counted => counted.to < time)
+  at < @spans.size and @spans[at].from <= time
+}
+
 // Returns false if the span overlaps one that has been counted.
 pub fn Tally.add(edit self, span: Span) -> Bool {
   claim result == not (old @spans).any(counted => overlap(counted, span))
@@ -26,4 +30,18 @@ pub fn Tally.add(edit self, span: Span) -> Bool {
   if at < @spans.size and @spans[at].from <= span.to { return false }
   @spans.insert(at, span)
   true
+}
+
+// Counts the span, and joins it to any that it overlaps.
+pub fn Tally.merge(edit self, span: Span) {
+  first = @spans.partition_point(counted => counted.to < span.from)
+  end = @spans.partition_point(counted => counted.from <= span.to)
+  if first == end { return @spans.insert(first, span) }
+
+  @spans[first] = Span {
+    from: min(span.from, @spans[first].from),
+    to: max(span.to, @spans[end - 1].to),
+  }
+
+  @spans.remove_range(first + 1, end)
 }
