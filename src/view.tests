@@ -462,6 +462,18 @@ test "a pump shows no figure until it has been rated" {
   expect screen_of(rig).contains("A ran alone and moved 57.0 L/s")
 }
 
+test "a sound pump that empties the pit in a short trial isn't rated or flagged" {
+  narrow = trio_source.replace(`"length_m": 5`, `"length_m": 2`)
+  rise = leg([], 200, 1)
+  emptied = [rise, leg([p1], 40, -14), leg([p1], 5, -10), leg([p1], 15, 0), rise]
+  screen = screen_of(played(log_of(emptied, from: 410), narrow))
+  expect has_line(screen, ["P1", "-   -", "not rated"]) and not screen.contains("flagged")
+  expect screen.contains("P1 not rated: the pit was empty")
+
+  deeper = screen_of(played(log_of([rise, leg([p1], 60, -14), rise]), narrow))
+  expect has_line(deeper, ["P1", "60.0 100", "good"])
+}
+
 test "a pump that loses strength is flagged on the screen" {
   var rig = Rig.new()
   for output in [60, 60, 60, 52, 52] { rig.cycle(a, output) }
