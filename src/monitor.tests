@@ -1,5 +1,5 @@
 import ./inflow { Basis }
-import ./legs { leg, log_of, p1, played }
+import ./legs { leg, log_of, p1, played, twin_source }
 import ./rig { Rig, a, b, station_source }
 
 fn inflow_of(rig: Rig) -> (Flow, Basis)? {
@@ -270,4 +270,30 @@ test "a sound pump that's tried out in a dry pit isn't judged" (
   rig = played(log)
   expect not rig.monitor.is_flagged(p1) and not rig.monitor.ratings[p1].is_measured()
   expect rig.monitor.journal.entries.any(entry => entry.event == :ran_dry(p1))
+}
+
+type Depth = Int where 0 <= it <= 3000
+type FallMm = Int where 1 <= it <= 20
+type TrialSeconds = Int where 35 <= it <= 400
+type Intake = Int where 0 <= it <= 30
+
+// The pump moves its design flow until the water is down to its intake.
+test "wherever in a run the pit empties, a sound pump is rated rightly or not at all" (
+  depth: Depth,
+  fall: FallMm,
+  length: TrialSeconds,
+  intake: Intake,
+) {
+  var log = log_of([leg([], 200, 1), leg([p1], length, 0), leg([], 200, 0)], from: depth)
+  for edit reading in log[200 / 5..] {
+    age = reading.time.seconds() - 200
+    reading.level = max(depth + 200 - fall * min(age, length), intake) + max(age - length, 0)
+  }
+
+  design = 10 * (fall + 1)
+  monitor = played(log, twin_source.replace(`"design_lps": 60`, "\"design_lps\": {design}")).monitor
+  is_dry = log[230 / 5..].any(reading => reading.running == [p1] and reading.level <= 30)
+  expect monitor.journal.entries.any(entry => entry.event == :ran_dry(p1)) == is_dry
+  expect monitor.ratings[p1].outputs == if is_dry or length <= 50 { [] } else { [1000 * design] }
+  expect not monitor.is_flagged(p1)
 }
