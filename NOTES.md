@@ -36,7 +36,7 @@ The limits under "Its limits" in README.md are rules too, which the owner has ac
 - "With every pump on" goes by the share for all the pumps that it counts on, even if fewer would move more. It can then be shorter than "As things stand".
 - A cycle alone rates nothing if it's too short, if the inflow plainly changed close to its start, or if its start and its stop disagree by more than 20% of the design flow.
 - A pump that would lower the water by less than 30 mm in two minutes, as in a pond, is never rated or called struggling. The list of what has been noticed says why.
-- Nor is a pump that runs with the water within 30 mm of the floor, once its start has settled.
+- Nor is a pump called struggling if the water mostly lies at the floor in the two minutes after its start has settled.
 - A start says nothing about struggling if the rise after it isn't steady. Nor does it flag the pump if there's any sign that the inflow grew: a rise that was already quickening, one that quickened at the start, or a second bend in the level. That takes three settled readings of the filling, over 40 to 120 seconds, so a log that's slower than one a minute never shows it. The flag clears at the pump's next good start alone.
 - The sensor's noise is measured at each start, from about two dozen settled readings or more. If it's above 4 or 5 mm, a bend or a drift that it could explain doesn't keep a pump from being flagged as struggling. Clearing the flag gets no such allowance.
 - Runback after several pumps stop together is listed, but flags none of them.

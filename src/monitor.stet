@@ -495,8 +495,9 @@ fn Monitor.rate_cycle(edit self, time: Moment) {
   if @cycles.was_shared() { @journal.add(time, :shared_cycle) }
   pump = @cycles.solo_pump() else return
   if not @cycles.is_whole() { @journal.add(time, :damaged(pump)) }
+  run = @cycles.previous else panic("a pump ran alone")
+  if run.has_reached_floor { return @journal.add(time, :ran_dry(pump)) }
   (start, at_stop) = @cycles.steps() else return @journal.add(time, :too_brief(pump))
-  if start.is_dry { return @journal.add(time, :ran_dry(pump)) }
   edit rated = @ratings[pump]
   if not start.can_measure(rated.design, @station.pit) {
     return @journal.add(time, :too_slow(pump))
@@ -504,7 +505,6 @@ fn Monitor.rate_cycle(edit self, time: Moment) {
 
   if start.is_disturbed(rated.design, @station.pit) { return @journal.add(time, :unsteady(pump)) }
   output = rated.output_from(start.step, at_stop) else return @journal.add(time, :unsteady(pump))
-  run = @cycles.previous else panic("a pump ran alone")
   if not @counted.add(Span { from: run.first.time, to: run.last.time }) {
     return @journal.add(time, :repeated(pump))
   }

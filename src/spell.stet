@@ -4,7 +4,7 @@
 // A pump starts or stops at some unknown time between two readings, so no rate is ever taken across
 // the end of a spell.
 import ./trend { Sample }
-import ./units { Flow }
+import ./units { Flow, ripple }
 
 // The positions in the station's list of the pumps that are on, in order.
 pub type Running = List<Size>
@@ -22,6 +22,7 @@ pub type Spell {
   pub readonly opening: List<Sample> = [],
   pub readonly is_opening_over: Bool = false,
   pub readonly recent: List<Sample> = [],
+  pub readonly has_reached_floor: Bool = false,  // at any reading since the flow settled
 }
 
 pub fn Spell.new(take running: Running, first: Sample) -> Spell {
@@ -62,6 +63,7 @@ pub fn Spell.add(edit self, sample: Sample, settle: Duration) {
   @last = sample
   if @is_past_opening(sample.time) { @is_opening_over = true }
   if sample.time - @first.time < settle { return }
+  if sample.level <= ripple { @has_reached_floor = true }
   if @recent.last() is some(last) and sample.time - last.time < trend.min_spacing { return }
 
   if not @is_opening_over { @opening.push(sample) }

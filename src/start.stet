@@ -32,9 +32,9 @@ const scatters_in_bend = 4
 const min_movement = 30
 
 pub type Start {
-  pub readonly step: Flow,    // how much the rise slowed
-  pub readonly is_dry: Bool,  // whether the water then lay at the floor, with nothing to pump
-  drift_before: Flow?,        // how much it had been quickening, if there are the samples to say
+  pub readonly step: Flow,  // how much the rise slowed
+  is_dry: Bool,             // whether the water then lay at the floor, with nothing to pump
+  drift_before: Flow?,      // how much it had been quickening, if there are the samples to say
   drift_after: Flow?,
   volume: Volume,  // in the pit at the filling's last sample
   lift: Volume,    // how far that sample is above the filling's trend

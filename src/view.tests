@@ -644,7 +644,7 @@ test "the widest swings in the largest pit stay in range" {
   rig.monitor = Monitor.new(Station.parse(huge_station))
   for spell in 0..9 {
     running: List<Size> = if spell % 2 == 0 { [] } else { [a] }
-    levels = if spell % 2 == 0 { [0, 0, max_level - 1] } else { [0, max_level - 1, 0] }
+    levels = if spell % 2 == 0 { [0, 0, max_level - 1] } else { [0, max_level - 1, 31] }
     for at, level in levels {
       rig.time += [1s, 1h, 20s][at]
       rig.monitor.record(Reading { time: rig.time, level, running })
