@@ -11,14 +11,50 @@ pub type Arrival =
 
 pub type Coverage {
   // The time between each new reading and the next, unless that's a gap.
-  pub readonly covered: Tally = Tally.new(),
+  covered: Tally = Tally.new(),
   latest: Deque<Reading> = Deque(),  // the new readings of the last `max_gap`, one for each moment
   last_old: Reading? = none,         // the last reading, if the log has gone back from those
 }
 
 pub fn Coverage.new() -> Coverage { Coverage {} }
 
+// The only new readings in covered time are those that come straight after one at the same moment.
+pub spec fn Coverage.is_old(self, reading: Reading) -> Bool {
+  @latest.last() == reading
+    or (@covered.covers(reading.time)
+      and not (@latest.last()?.time == reading.time and @last_old is none))
+}
+
+// Whether there's no gap between the last new reading and this time.
+pub spec fn Coverage.is_within(self, time: Moment, max_gap: Duration) -> Bool {
+  @latest.last() is some(newest) and 0s <= time - newest.time <= max_gap
+}
+
+// Whether this is `before` with one more reading. A new one covers the time since the last, unless
+// that's a gap. Nothing else is covered, and nothing stops being.
+pub spec fn Coverage.has_taken(
+  self,
+  reading: Reading,
+  before: Coverage,
+  max_gap: Duration,
+) -> Bool {
+  is_new = not before.is_old(reading)
+  @latest.last() == (if is_new { some(reading) } else { before.latest.last() })
+    and every time: Moment {
+      @covered.covers(time)
+        == (before.covered.covers(time)
+          or (is_new
+            and before.latest.last() is some(newest)
+            and 0s < reading.time - newest.time <= max_gap
+            and newest.time <= time <= reading.time))
+    }
+}
+
 pub fn Coverage.add(edit self, reading: Reading, max_gap: Duration) -> Arrival {
+  claim (result is :covered) == (old self).is_old(reading)
+  claim if result is :follows_on { (old self).is_within(reading.time, max_gap) }
+  claim @has_taken(reading, old self, max_gap)
+
   if @latest.last() == reading {
     @last_old = none
     return :covered

@@ -111,22 +111,45 @@ pub fn Monitor.record(edit self, reading: Reading) {
   spec is_after_gap =
     (old @last) is some(last) and not 0s <= reading.time - last.time <= old @station.max_gap
 
-  // The history has every reading, with the volume of the pit's layers up to its level. It has a
-  // mark for each gap, and for each reading at the overflow.
+  // The inflow's history has every reading, with the volume of the pit's layers up to its level. It
+  // has a mark for each gap, and for each reading at the overflow or from a stuck sensor.
   claim if reading.level >= @station.overflow {
-    @history() == (old self).history() + [:unknown]
+    @spells.seen == old @spells.seen + [:unknown]
+  } else if @is_stuck() {
+    @spells.seen.last() is some(:unknown)
   } else {
-    @history().last() is some(:reading(running, sample))
-      and running == reading.running
-      and sample.time == reading.time
-      and sample.level == reading.level
-      and sample.volume == @station.pit.layers[..reading.level].sum()
-      and @history()[..@history().size - 1]
-        == (old self).history() + if is_after_gap { [:unknown] } else { [] }
+    @ends_with(@spells.seen, reading)
+      and @spells.seen[..@spells.seen.size - 1]
+        == old @spells.seen + if is_after_gap { [:unknown] } else { [] }
   }
 
+  // The pumps' history has the new readings in the same way, and a mark wherever they don't follow
+  // on from one another.
+  claim if (old @coverage).is_old(reading) {
+    @history() == (old self).history()
+  } else if reading.level >= @station.overflow
+      or ((old self).is_storm() and @cycle_stillness.is_long()) {
+    @history() == (old self).history() + [:unknown]
+  } else {
+    before = @history()[..@history().size - 1]
+    @ends_with(@history(), reading)
+      and (before == (old self).history() + [:unknown]
+        or (before == (old self).history()
+          and (old @coverage).is_within(reading.time, @station.max_gap)))
+  }
+
+  // An old reading changes no rating and no flag, and is no clean stop.
+  claim if (old @coverage).is_old(reading) {
+    identical(@ratings, old @ratings)
+      and identical(@struggling, old @struggling)
+      and identical(@runbacks, old @runbacks)
+  }
+
+  claim @coverage.has_taken(reading, old @coverage, @station.max_gap)
+
   claim @last == reading and identical(@station, old @station)
-  claim (@spells.current is none) == (reading.level >= @station.overflow)
+  claim (@spells.current is none) == (reading.level >= @station.overflow or @is_stuck())
+  claim if @is_stuck() { @inflow is none }
 
   // The inflow is the rise since these pumps have been on, plus their share of their ratings. While
   // there's no rise, the last estimate may be held for a time, but not across a gap or an overflow.
@@ -140,6 +163,15 @@ pub fn Monitor.record(edit self, reading: Reading) {
       and not is_after_gap
       and reading.level < @station.overflow
       and reading.time - held.time <= @station.settle + spell.window + @station.max_gap
+  }
+
+  // A pump that starts while the inflow is held isn't among those that its figure has seen running.
+  claim if @inflow is not none and @spells.current is some(current) {
+    every pump: Size {
+      @on_since_estimate.has(pump)
+        == (reading.running.has(pump)
+          and (current.recent_rise() is not none or (old @on_since_estimate).has(pump)))
+    }
   }
 
   // The inflow and the countdowns count the same pumps at the same flow. So whatever the shares,
@@ -182,12 +214,12 @@ pub fn Monitor.record(edit self, reading: Reading) {
   }
 
   // The warning is up whenever a storm has too little time with every pump on. Otherwise it's up
-  // just if it already was, the storm goes on, and the trend isn't known.
+  // just if it already was, the storm goes on, and the trend isn't known or the level hasn't moved.
   claim (@warning is :up)
     == (@is_storm()
       and (is_under(@forecast(), @station.warn_seconds)
         or is_under(@climbing_forecast(), @station.warn_seconds)
-        or ((old @warning) is :up and @climb() is none)))
+        or ((old @warning) is :up and (@climb() is none or (old @last)?.level == reading.level))))
 
   // Nothing can be deduced while water spills unseen, or from a sensor that may be stuck.
   @stillness.follow(reading, @station.overflow)
@@ -210,6 +242,12 @@ pub fn Monitor.record(edit self, reading: Reading) {
 // A line was damaged.
 pub fn Monitor.miss_reading(edit self) {
   claim @history() == (old self).history() + [:unknown]
+  claim identical(self, Monitor { ..old self, cycles: @cycles })
+
+  // All that starts and stops are judged from is as it was.
+  claim @cycles.earlier == old @cycles.earlier
+    and @cycles.previous == old @cycles.previous
+    and @cycles.current == old @cycles.current
 
   @cycles.miss_reading()
 }
@@ -226,6 +264,20 @@ spec fn is_under(found: Forecast?, seconds: Int) -> Bool {
 }
 
 pub spec fn Monitor.history(self) -> [Seen] { @cycles.seen }
+
+spec fn Monitor.ends_with(self, seen: [Seen], reading: Reading) -> Bool {
+  seen.last() is some(:reading(running, sample))
+    and running == reading.running
+    and sample.time == reading.time
+    and sample.level == reading.level
+    and reading.level < @station.overflow
+    and sample.volume == @station.pit.layers[..reading.level].sum()
+}
+
+// The running pumps, but for any that's struggling and has started since the inflow's figure.
+spec fn Monitor.counted_on(self, last: Reading) -> [Size] {
+  last.running.filter(pump => not (@struggling.has(pump) and not @on_since_estimate.has(pump)))
+}
 
 spec fn Monitor.flow_of(self, running: [Size]) -> Int {
   running_flow(@ratings.map(pump => pump.flow()), @station.shares, running)
@@ -270,19 +322,20 @@ pub fn Monitor.forecast(self) -> Forecast? {
   claim if result is some(found) and @last is some(last) and @inflow is some(estimate) {
     room = @station.pit.layers[min(last.level, @station.overflow)..@station.overflow].sum()
     rated = @ratings.map(pump => pump.flow())
-    net = estimate.flow - @flow_of(last.running)
-    dependable = dependable_flow(rated, @station.shares, last.running, @struggling)
+    running = @counted_on(last)
+    net = estimate.flow - @flow_of(running)
+    dependable = dependable_flow(rated, @station.shares, running, @struggling)
     is_exact(found.as_things_stand, room, net, none)
       and is_exact(found.with_every_pump, room, estimate.flow - dependable, none)
       and match found.lost {
         some(pump) => {
-          rise = estimate.flow - flow_without(rated, @station.shares, last.running, pump)
-          last.running.has(pump) and is_exact(found.with_one_lost, room, max(rise, net), none)
+          rise = estimate.flow - flow_without(rated, @station.shares, running, pump)
+          running.has(pump) and is_exact(found.with_one_lost, room, max(rise, net), none)
         }
-        none => last.running.is_empty() and found.with_one_lost == found.as_things_stand
+        none => running.is_empty() and found.with_one_lost == found.as_things_stand
       }
-      and (every pump in last.running {
-        rise = estimate.flow - flow_without(rated, @station.shares, last.running, pump)
+      and (every pump in running {
+        rise = estimate.flow - flow_without(rated, @station.shares, running, pump)
         is_safe(found.with_one_lost, room, rise, none)
       })
       and is_no_later(found.with_one_lost, found.as_things_stand)
@@ -308,19 +361,20 @@ pub fn Monitor.climbing_forecast(self) -> Forecast? {
     inflow = estimate.flow + (per_minute * age.ms()).ceil_div(60_000)
     growth = Growth { per_minute, seconds: @station.climb_seconds }
     rated = @ratings.map(pump => pump.flow())
-    net = inflow - @flow_of(last.running)
-    dependable = dependable_flow(rated, @station.shares, last.running, @struggling)
+    running = @counted_on(last)
+    net = inflow - @flow_of(running)
+    dependable = dependable_flow(rated, @station.shares, running, @struggling)
     is_exact(found.as_things_stand, room, net, growth)
       and is_exact(found.with_every_pump, room, inflow - dependable, growth)
       and match found.lost {
         some(pump) => {
-          rise = inflow - flow_without(rated, @station.shares, last.running, pump)
-          last.running.has(pump) and is_exact(found.with_one_lost, room, max(rise, net), growth)
+          rise = inflow - flow_without(rated, @station.shares, running, pump)
+          running.has(pump) and is_exact(found.with_one_lost, room, max(rise, net), growth)
         }
-        none => last.running.is_empty() and found.with_one_lost == found.as_things_stand
+        none => running.is_empty() and found.with_one_lost == found.as_things_stand
       }
-      and (every pump in last.running {
-        rise = inflow - flow_without(rated, @station.shares, last.running, pump)
+      and (every pump in running {
+        rise = inflow - flow_without(rated, @station.shares, running, pump)
         is_safe(found.with_one_lost, room, rise, growth)
       })
   }
@@ -344,6 +398,8 @@ pub fn Monitor.climbing_forecast(self) -> Forecast? {
 // The running pumps that the countdowns count on. A struggling one may move nothing. That's
 // harmless once the inflow's figure has its rating in it too, since the two cancel.
 fn Monitor.relied_on(self, reading: Reading) -> Running {
+  claim result == @counted_on(reading)
+
   reading.running.filter(pump => not @struggling.has(pump) or @on_since_estimate.has(pump))
 }
 

@@ -15,7 +15,13 @@ pub type Tally { pub readonly spans: List<Span> = [] }
 
 pub fn Tally.new() -> Tally { Tally {} }
 
+pub spec fn Tally.covers(self, time: Moment) -> Bool {
+  any span in @spans { span.from <= time <= span.to }
+}
+
 pub fn Tally.has(self, time: Moment) -> Bool {
+  claim result == @covers(time)
+
   at = @spans.partition_point(counted => counted.to < time)
   at < @spans.size and @spans[at].from <= time
 }
@@ -34,6 +40,10 @@ pub fn Tally.add(edit self, span: Span) -> Bool {
 
 // Counts the span, and joins it to any that it overlaps.
 pub fn Tally.merge(edit self, span: Span) {
+  claim every time: Moment {
+    @covers(time) == ((old self).covers(time) or span.from <= time <= span.to)
+  }
+
   first = @spans.partition_point(counted => counted.to < span.from)
   end = @spans.partition_point(counted => counted.from <= span.to)
   if first == end { return @spans.insert(first, span) }
