@@ -1,7 +1,7 @@
 # Notes
 
 ## Open questions about the spec
-None.
+- Should a start be judged while the screen says LEVEL NOT MOVING? The ticket starts only the inflow and its climb afresh, so pumps are judged as usual. That's how a partly blocked pump that just holds the level gets flagged. But a sensor that sticks around a start can then flag a sound pump or clear a blocked one's flag, and the cycle can be misrated.
 
 ## Rules that must always hold
 1. Every volume follows the pit's actual shape at that depth.
@@ -53,8 +53,8 @@ The limits under "Its limits" in README.md are rules too, which the owner has ac
 - The warning is listed once in each storm, even if it goes and comes back. Only a reading raises it, and not a countdown that runs on after one.
 - If a row's title doesn't fit beside both columns, it drops its "With". In a window under 24 rows or 76 columns, a storm and its warnings may leave no room for the list of what has been noticed.
 - At or above the overflow, the inflow isn't known and there's no countdown.
-- LEVEL NOT MOVING needs some pump, though not the same one, on at each of its readings. Neither a gap nor a clock that's set back ends it, and a gap counts toward its 60 seconds. A start or a stop that it interrupts isn't judged.
-- After a gap, an overflow, LEVEL NOT MOVING or a clock that's set back, the inflow, its climb and the cycle start afresh. Ratings and flags stay.
+- LEVEL NOT MOVING needs some pump, though not the same one, on at each of its readings. Neither a gap nor a clock that's set back ends it, and a gap counts toward its 60 seconds.
+- After a gap, an overflow or a clock that's set back, the inflow, its climb and the cycle start afresh. Ratings and flags stay.
 - A cycle does carry on past old lines that are sent again, as if they weren't there. They're told from a clock that was set back by how they end: with a jump forward of more than `max_gap_seconds`, or with a reading that the log already had.
 - A reading with the same timestamp as the new one before it is new too, unless it's just the same. A reading with a gap on both sides covers no time.
 - When the last reading is further from the clock than `max_gap_seconds`, the screen says so, the picture stops, countdowns run on, and "holding" becomes "not known".

@@ -47,7 +47,6 @@ pub type Monitor {
   // The ratings and the flags go by the new ones alone.
   coverage: Coverage = Coverage.new(),
   cycles: Spells = Spells.new(),
-  cycle_stillness: Stillness = Stillness.new(),
   curve: Curve = Curve.new(),
   on_since_estimate: Running = [],  // the pumps that have been on ever since the inflow's figure
   counted: Tally = Tally.new(),
@@ -123,12 +122,11 @@ pub fn Monitor.record(edit self, reading: Reading) {
         == old @spells.seen + if is_after_gap { [:unknown] } else { [] }
   }
 
-  // The pumps' history has the new readings in the same way, and a mark wherever they don't follow
-  // on from one another.
+  // The pumps' history has just the new readings. It has a mark for each one at the overflow, and
+  // wherever they don't follow on from one another.
   claim if (old @coverage).is_old(reading) {
     @history() == (old self).history()
-  } else if reading.level >= @station.overflow
-      or ((old self).is_storm() and @cycle_stillness.is_long()) {
+  } else if reading.level >= @station.overflow {
     @history() == (old self).history() + [:unknown]
   } else {
     before = @history()[..@history().size - 1]
@@ -221,14 +219,14 @@ pub fn Monitor.record(edit self, reading: Reading) {
         or is_under(@climbing_forecast(), @station.warn_seconds)
         or ((old @warning) is :up and (@climb() is none or (old @last)?.level == reading.level))))
 
-  // Nothing can be deduced while water spills unseen, or from a sensor that may be stuck.
+  // The inflow can't be deduced while water spills unseen, or from a sensor that may be stuck.
   @stillness.follow(reading, @station.overflow)
   is_spilling = reading.level >= @station.overflow
   is_blind = is_spilling or @is_stuck()
   gap = @gap_before(reading.time)
   if gap is some(length) { @journal.add(reading.time, :gap(length)) }
-  if is_blind or gap is not none { @start_afresh() }
   @judge_pumps(reading)
+  if is_blind or gap is not none { @start_afresh() }
   if not is_blind { @deduce(reading) }
   @update_storm(reading)
   if not is_blind and @is_stuck() { @start_afresh() }  // The storm began with this reading.
@@ -427,7 +425,8 @@ pub fn Monitor.time_left(self, countdown: Countdown, now: Moment) -> TimeLeft {
   }
 }
 
-// An old reading counts as if it weren't there.
+// An old reading counts as if it weren't there. A level that isn't moving is still judged, since a
+// pump that's partly blocked can hold it.
 fn Monitor.judge_pumps(edit self, reading: Reading) {
   arrival = @coverage.add(reading, @station.max_gap)
   if arrival is :covered {
@@ -438,10 +437,8 @@ fn Monitor.judge_pumps(edit self, reading: Reading) {
     return
   }
 
-  @cycle_stillness.follow(reading, @station.overflow)
-  is_blind = reading.level >= @station.overflow or (@is_storm() and @cycle_stillness.is_long())
-  if is_blind or arrival is :apart { @cycles.forget() }
-  if is_blind { return }
+  if reading.level >= @station.overflow { return @cycles.forget() }
+  if arrival is :apart { @cycles.forget() }
   if @cycles.is_due(reading.running, reading.time) {
     @check_start(reading.time)
     @rate_cycle(reading.time)

@@ -1,5 +1,5 @@
 // A level that has stopped moving never gives an all-clear.
-import ./legs { blocked, delayed, fill, leg, log_of, p1, p2, played, trio_source }
+import ./legs { delayed, fill, leg, log_of, p1, p2, played, trio_source }
 import ./monitor { Reading }
 
 type Readings = Int where 1 <= it <= 30
@@ -67,8 +67,8 @@ test "neither a gap nor a clock that's set back frees the sensor" {
   expect played(still + delayed(still[..1], each(1h, 30s, -1h))).monitor.is_stuck()
 }
 
-test "a sensor that sticks at a start neither flags a sound pump nor clears a blocked one" {
-  (pump, rise) = each((p1, 2), (p2, 6))
-  legs = [fill, blocked, leg([p1], 300, -4), leg([], 1800 / rise, rise), leg([pump], 200, 0)]
-  expect played(log_of(legs)).monitor.struggling.keys() == [p2]
+// Its design flow begins a storm, though it moves only the 20 L/s that comes in.
+test "a pump that's so blocked that it just holds the level is still flagged" {
+  monitor = played(log_of([fill, leg([p2], 200, 0)])).monitor
+  expect monitor.is_stuck() and monitor.struggling.keys() == [p2]
 }
