@@ -235,6 +235,11 @@ pub fn Monitor.record(edit self, reading: Reading) {
   has_moved = @last?.level != reading.level
   @last = reading
   @update_warning(reading.time, has_moved)
+
+  // A new figure has every running pump in it, so the countdowns leave none of those out.
+  prove if @spells.current is some(current) and current.recent_rise() is not none {
+    @counted_on(reading) == reading.running
+  }
 }
 
 // A line was damaged.
