@@ -198,6 +198,13 @@ pub fn Monitor.record(edit self, reading: Reading) {
     }
   }
 
+  // Nor is one from an overflow or a stuck sensor, or from before it.
+  claim if (old @spells.current) is none and @spells.current is some(current) {
+    every sample: Sample {
+      if current.holds(sample) { sample.time == reading.time }
+    }
+  }
+
   // A new estimate is called measured exactly when every pump is off.
   claim if @inflow is some(estimate) and @inflow != old @inflow {
     estimate.time == reading.time and (estimate.basis is :measured) == reading.running.is_empty()
