@@ -442,6 +442,7 @@ pub fn Monitor.time_left(self, countdown: Countdown, now: Moment) -> TimeLeft {
 fn Monitor.judge_pumps(edit self, reading: Reading) {
   arrival = @coverage.add(reading, @station.max_gap)
   if arrival is :covered {
+    // Only the inflow's spells show an old cycle, and they have yet to take in this reading.
     if @spells.is_due(reading.running, reading.time) and @spells.solo_pump() is some(pump) {
       @journal.add(reading.time, :repeated(pump))
     }
