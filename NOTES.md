@@ -1,24 +1,16 @@
 # Notes
 
-## Open questions about the spec
-- Should a start be judged while the screen says LEVEL NOT MOVING? The ticket starts only the inflow and its climb afresh, so pumps are judged as usual. That's how a partly blocked pump that just holds the level gets flagged. But a sensor that sticks around a start can then flag a sound pump or clear a blocked one's flag, and the cycle can be misrated.
-
 ## Rules that must always hold
 1. Every volume follows the pit's actual shape at that depth.
 2. A pump's rating changes only after a cycle in which it ran alone. A cycle counts once, and not at all if one of its readings is missing.
 3. When inflow can't be measured separately, the screen says that it rests on earlier pump ratings.
-4. The countdown never promises more time than the room left in the pit allows at the present inflow, and losing a pump never buys time.
-5. A weak pump and water running back are flagged, and a sound station isn't.
-6. Old or missing readings are never passed off as the present.
-7. "With every pump on" never promises time that depends on starting a pump that's flagged STRUGGLING.
-8. A pump's flag is cleared only by what that pump itself does.
-9. A climbing countdown never promises more time than the one beside it, and losing a pump never buys time in either column.
-10. Whenever a reading puts a storm's countdown with every pump on under `warn_seconds`, the warning is up.
-11. Without `together_percent`, or with every share at 100, every answer is the one for pumps that each move their whole rating.
-12. The inflow and the countdowns count the same pumps at the same flow.
-13. Starting a pump that's flagged STRUGGLING buys no time until the level shows it.
-14. A level that has stopped moving never takes down a storm's warning.
-15. Neither a damaged line nor a repeated one ever raises or clears a flag.
+4. No countdown promises more time than the room left in the pit allows at the present inflow. A climbing one never promises more than the one beside it, and losing a pump never buys time in either column.
+5. The inflow and the countdowns count the same pumps at the same flow.
+6. Starting a pump that's flagged STRUGGLING buys no time in any row, even "With every pump on", until the level shows it.
+7. Whenever a reading puts a storm's countdown with every pump on under `warn_seconds`, the warning is up. A level that has stopped moving never takes it down.
+8. A weak pump and water running back are flagged, and a sound station isn't.
+9. A pump's flag is cleared only by what that pump itself does. Neither a damaged line nor a repeated one ever raises or clears a flag.
+10. Old or missing readings are never passed off as the present.
 
 ## Other rules
 The limits under "Its limits" in README.md are rules too, which the owner has accepted.
