@@ -1,29 +1,14 @@
+import ./kit/screens {
+  countdown_rows, countdown_text, has_line, inflow_and_rows, not_moving, render, screen_of, warning,
+}
 import ./legs {
-  Leg, blocked, case_1, case_2, case_4, case_5, case_7, case_8, delayed, fill, leg, log_of, p1, p2,
-  p3, curved, played, run, trio_sharing, trio_source, twin_source, twin_with,
+  Leg, blocked, case_1, case_2, case_4, case_5, case_7, case_8, curved, delayed, fill, leg, log_of,
+  p1, p2, p3, played, run, trio_sharing, trio_source, twin_source, twin_with,
 }
 import ./monitor { Reading }
 import ./rig { Rig, a, b, station_source }
-import ./simulation { Simulation }
 import ./station { Station }
 import ./units { Level, max_level }
-
-fn render(edit session: ui.Session, edit state: App) -> Text {
-  session.render((edit provider) => with ui.View = edit provider { show(edit state) }).text()
-}
-
-// The screen for a rig, this long after its last reading.
-fn screen_of(rig: Rig, age: Duration = 0s, size: (Int, Int) = (80, 24)) -> Text {
-  plant = Simulation.new(Station.sample(), rig.time, 0)
-  var state = App { monitor: rig.monitor, source: :demo(plant), now: rig.time + age }
-  var session = ui.Session.new(size)
-  render(edit session, edit state)
-}
-
-// Whether one line has all of these.
-fn has_line(screen: Str, parts: [Str]) -> Bool {
-  screen.lines().any(line => parts.all(part => line.contains(part)))
-}
 
 fn rig_in_storm() -> Rig {
   var rig = Rig.new()
@@ -98,14 +83,6 @@ test "no size of window shows old figures without saying so" (columns: u8, rows:
 type Rise = Int where 1 <= it <= 40
 type Age = Int where 0 <= it <= 600
 
-// What the screen should say for a time of under two days.
-fn countdown_text(seconds: Int) -> Text {
-  (hours, minutes) = (seconds / 3600, seconds % 3600 / 60)
-  if seconds < 1 { return "due now" }
-  if hours > 0 { return " {hours}h {minutes.zero_pad(2)}m" }
-  if minutes > 0 { " {minutes}m {(seconds % 60).zero_pad(2)}s" } else { " {seconds}s" }
-}
-
 test "each row has its own countdown, rounded down" (half_rise: Rise, age: Age) {
   var rig = Rig.new()
   rise = 2 * half_rise + 80
@@ -115,18 +92,6 @@ test "each row has its own countdown, rounded down" (half_rise: Rise, age: Age) 
   expect has_line(screen, ["As things stand", countdown_text(room / rise - age)])
   expect has_line(screen, ["With one pump lost (A)", countdown_text(room / (rise + 60) - age)])
   expect has_line(screen, ["With every pump on", countdown_text(room / (rise - 80) - age)])
-}
-
-// What the three rows say after their titles, with single spaces.
-fn countdown_rows(screen: Str) -> List<Text> {
-  lines = screen.lines()
-  top = lines.find_where(line => line.contains("if it keeps climbing")) else panic("no heading")
-  lines[top + 1..top + 4].map(line => {
-    row = line.trim_suffix("│").split_text("│").last() else panic("there's a row")
-    figures =
-      row.cut(')').1 else row.trim_prefix("As things stand").trim_prefix("With every pump on")
-    figures.words().list().join(" ")
-  })
 }
 
 // Rounding the levels leaves a few of these a second under the true times, which forecast.tests
@@ -178,16 +143,12 @@ test "the rows' titles are shortened to make room for both columns" {
     and screen.contains("Every pump on (P2 left out) not known    not known")
 }
 
-const warning = "EVERY PUMP MAY NOT BE ENOUGH"
-
 test "the warning is at the top just while it's up" {
   (log, is_up) =
     each((case_1(), true), (case_2(), false), (case_8(560), true), (case_8(900), false))
   screen = screen_of(played(log), each(0s, 1h))
   expect screen.contains(warning) == is_up and screen.lines()[1].contains(warning) == is_up
 }
-
-const not_moving = "LEVEL NOT MOVING"
 
 // In a storm, the sensor sticks at second 300. If it's freed, that's at second 400.
 fn sticking(is_freed: Bool = false) -> List<Reading> {
@@ -228,15 +189,6 @@ test "no size of window leaves out that the level isn't moving" (columns: u8, ro
 
 // The owner's cases for a shared main, where two pumps move 85% of their sum and three move 70%.
 const shared_main = trio_sharing("[85, 70]")
-
-// The inflow and the three rows, at the end of a log.
-fn inflow_and_rows(log: [Reading], source: Str) -> Text {
-  screen = screen_of(played(log, source))
-  line = screen.lines().first_where(line => line.contains(" L/s ") and not line.contains("Inflow"))
-  (before, _) = (line else panic("no inflow")).cut_text(" L/s")
-  inflow = before.split_text("│").last() else panic("there's a figure")
-  "{inflow}: {countdown_rows(screen).join(", ")}"
-}
 
 test "three pumps move their share, and the two that are left move theirs" {
   log = log_of([leg([p1, p2, p3], 300, 2)], from: 2000)

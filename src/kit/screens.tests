@@ -1,0 +1,59 @@
+// Renders a monitor's screen without a terminal, and reads parts of it back.
+import extra/term_ui as ui
+import ../app { App }
+import ../legs { played }
+import ../monitor { Reading }
+import ../rig { Rig }
+import ../simulation { Simulation }
+import ../station { Station }
+import ../view
+
+pub const warning = "EVERY PUMP MAY NOT BE ENOUGH"
+
+pub const not_moving = "LEVEL NOT MOVING"
+
+pub fn render(edit session: ui.Session, edit state: App) -> Text {
+  session.render((edit provider) => with ui.View = edit provider { view.show(edit state) }).text()
+}
+
+// The screen for a rig, this long after its last reading.
+pub fn screen_of(rig: Rig, age: Duration = 0s, size: (Int, Int) = (80, 24)) -> Text {
+  plant = Simulation.new(Station.sample(), rig.time, 0)
+  var state = App { monitor: rig.monitor, source: :demo(plant), now: rig.time + age }
+  var session = ui.Session.new(size)
+  render(edit session, edit state)
+}
+
+// Whether one line has all of these.
+pub fn has_line(screen: Str, parts: [Str]) -> Bool {
+  screen.lines().any(line => parts.all(part => line.contains(part)))
+}
+
+// What the screen should say for a time of under two days.
+pub fn countdown_text(seconds: Int) -> Text {
+  (hours, minutes) = (seconds / 3600, seconds % 3600 / 60)
+  if seconds < 1 { return "due now" }
+  if hours > 0 { return " {hours}h {minutes.zero_pad(2)}m" }
+  if minutes > 0 { " {minutes}m {(seconds % 60).zero_pad(2)}s" } else { " {seconds}s" }
+}
+
+// What the three rows say after their titles, with single spaces.
+pub fn countdown_rows(screen: Str) -> List<Text> {
+  lines = screen.lines()
+  top = lines.find_where(line => line.contains("if it keeps climbing")) else panic("no heading")
+  lines[top + 1..top + 4].map(line => {
+    row = line.trim_suffix("│").split_text("│").last() else panic("there's a row")
+    figures =
+      row.cut(')').1 else row.trim_prefix("As things stand").trim_prefix("With every pump on")
+    figures.words().list().join(" ")
+  })
+}
+
+// The inflow and the three rows, at the end of a log.
+pub fn inflow_and_rows(log: [Reading], source: Str) -> Text {
+  screen = screen_of(played(log, source))
+  line = screen.lines().first_where(line => line.contains(" L/s ") and not line.contains("Inflow"))
+  (before, _) = (line else panic("no inflow")).cut_text(" L/s")
+  inflow = before.split_text("│").last() else panic("there's a figure")
+  "{inflow}: {countdown_rows(screen).join(", ")}"
+}
