@@ -1,5 +1,6 @@
 // For the flags and the runback that's listed, a damaged line counts as if it weren't there.
-import ./legs { Cycle, fill, leg, legs_of, log_of, p1, p2, p3, played, run, trio_source }
+import ./kit/screens { has_line, screen_of, tall }
+import ./legs { Cycle, Leg, fill, leg, legs_of, log_of, p1, p3, played, run, trio_source }
 
 type Every = Int where 2 <= it <= 400
 
@@ -47,4 +48,37 @@ test "nor does the rating that it costs make a shower pass for runback" {
   }
 
   expect not monitor.ratings[p1].is_measured() and monitor.runbacks.is_empty()
+}
+
+// The screen after a log in which the line for one second has an empty level.
+fn screen_with_damage(legs: [Leg], second: Int) -> Text {
+  var rig = played([], trio_source)
+  for reading in log_of(legs) {
+    rig.time = reading.time
+    if rig.time.seconds() == second {
+      rig.monitor.miss_reading()
+    } else {
+      rig.monitor.record(reading)
+    }
+  }
+
+  screen_of(rig, size: tall)
+}
+
+test "a quick restart's runback is measured the same if a damaged line cost the rating" {
+  weak_run = leg([p1], 300, -2)
+  legs = [fill, weak_run, fill, leg([p1], 120, -2), leg([], 40, 8), leg([p1], 200, -2)]
+  whole = screen_of(played(log_of(legs), trio_source), size: tall)
+  expect has_line(whole, ["P1", "40.0", "WEAK, RUNBACK"])
+  expect whole.contains("2.4 m³ ran back after P1 stopped")
+
+  damaged = screen_with_damage(legs, 500)
+  expect has_line(damaged, ["P1", "not rated, RUNBACK"])
+  expect damaged.contains("2.4 m³ ran back after P1 stopped")
+}
+
+test "a cycle that's both damaged and too short is listed for both reasons" {
+  screen = screen_with_damage([fill, leg([p1], 40, -4), fill], 420)
+  expect screen.contains("P1 not rated: the log had a damaged line")
+  expect screen.contains("P1 not rated: the cycle was too short")
 }

@@ -1,5 +1,5 @@
 import ./legs {
-  case_1, case_2, case_4, case_5, case_7, case_8, curved, leg, log_of, p1, p2, played, twin_with,
+  case_1, case_2, case_4, case_5, case_7, case_8, leg, log_of, p1, p2, played, twin_with,
 }
 import ./rig { Rig, a, b }
 

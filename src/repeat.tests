@@ -1,4 +1,5 @@
 // Readings in a stretch of time that the log has already covered neither raise nor clear a flag.
+import ./kit/screens { has_line, screen_of, tall }
 import ./legs {
   Cycle, Leg, blocked, delayed, fill, leg, legs_of, log_of, p1, p2, played, run, trio_source,
 }
@@ -101,4 +102,15 @@ test "an old line that happens to have the next one's level doesn't interrupt a 
   monitor = played(log[..1100 / 5] + [log[500 / 5]] + log[1100 / 5..]).monitor
   expect log[500 / 5].level == log[1100 / 5].level and monitor.is_storm()
   expect monitor.ratings[p1].outputs == [60_000, 60_000]
+}
+
+test "after the clock is set back, the inflow follows the readings and the rating doesn't" {
+  before = log_of([fill, run, fill])
+  again = log_of([fill, leg([p1], 200, -2), leg([], 300, 2)])
+  expect screen_of(played(before + again[..=595 / 5], trio_source)).contains("│40.0 L/s")
+
+  screen = screen_of(played(before + again, trio_source), size: tall)
+  expect has_line(screen, ["P1", "60.0 100", "good"])
+  expect screen.contains("The log's clock went back 16m 40s")
+  expect screen.contains("P1 not rated: the log repeats this time")
 }

@@ -1,5 +1,6 @@
 // A level that has stopped moving never gives an all-clear.
-import ./legs { delayed, fill, leg, log_of, p1, p2, played, trio_source }
+import ./kit/screens { countdown_rows, not_moving, screen_of, tall, warning }
+import ./legs { delayed, fill, leg, log_of, p1, p2, p3, played, trio_source }
 import ./monitor { Reading }
 
 type Readings = Int where 1 <= it <= 30
@@ -71,4 +72,30 @@ test "neither a gap nor a clock that's set back frees the sensor" {
 test "a pump that's so blocked that it just holds the level is still flagged" {
   monitor = played(log_of([fill, leg([p2], 200, 0)])).monitor
   expect monitor.is_stuck() and monitor.struggling.keys() == [p2]
+}
+
+// With all three pumps on, the level rises to 3.000 m at second 300, and sticks there.
+fn stuck_until(second: Int) -> List<Reading> {
+  log_of([leg([p1, p2, p3], 300, 6), leg([p1, p2, p3], second - 300, 0)], from: 1200)
+}
+
+test "an overflow takes the place of LEVEL NOT MOVING, and leaves the warning up" {
+  stuck = screen_of(played(stuck_until(400), trio_source))
+  expect stuck.contains(not_moving) and stuck.contains("The sensor may be stuck.")
+
+  spill = Reading { time: Moment.from_seconds(405), level: 4200, running: [p1, p2, p3] }
+  screen = screen_of(played(stuck_until(400) + [spill], trio_source), size: tall)
+  expect screen.contains("OVERFLOWING") and not screen.contains(not_moving)
+  expect screen.contains(warning) and screen.contains("The pit overflowed")
+}
+
+test "once the sensor comes free, the warning stays up until the trend is known" {
+  log = stuck_until(395) + delayed(log_of([leg([p1, p2, p3], 210, -2)], from: 2900), 400s)
+  before = screen_of(played(log[..=605 / 5], trio_source))
+  expect before.contains("│180.0 L/s") and before.contains("Inflow: trend not known")
+  expect before.contains(warning)
+
+  after = screen_of(played(log[..=610 / 5], trio_source))
+  expect after.contains("Inflow: steady") and not after.contains(warning)
+  expect countdown_rows(after) == ["holding", "4m 46s", "holding"]
 }

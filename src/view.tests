@@ -1,5 +1,6 @@
 import ./kit/screens {
-  countdown_rows, countdown_text, has_line, inflow_and_rows, not_moving, render, screen_of, warning,
+  countdown_rows, countdown_text, has_line, inflow_and_rows, not_moving, render, screen_of, tall,
+  warning,
 }
 import ./legs {
   Leg, blocked, case_1, case_2, case_4, case_5, case_7, case_8, curved, delayed, fill, leg, log_of,
@@ -637,4 +638,27 @@ test "a station with more pumps than fit scrolls to the last" {
 
   expect demo.press("").contains("No. 0")
   expect demo.press("\x1b[F").contains("No. 199")
+}
+
+test "a countdown of more than a day says just that" {
+  log = List.filled_by(6, at => {
+    Reading { time: Moment.from_seconds(120 * at), level: 3000 + at, running: [] }
+  })
+
+  expect inflow_and_rows(log, trio_source) == "0.1: over a day, over a day, holding"
+}
+
+test "after a day's silence the inflow isn't known, and what was noticed before has a date" {
+  late = Reading { time: Moment.from_seconds(1000) + 25h, level: 1000, running: [] }
+  screen = screen_of(played(log_of([fill, run, fill]) + [late], trio_source), size: tall)
+  expect screen.contains("│Not known") and screen.contains("Waiting for a run of steady readings.")
+  expect screen.contains("01:16:40 There was no reading for 25h 00m")
+  expect screen.contains("1970-01-01 P1 ran alone and moved 60.0 L/s")
+}
+
+test "each press of w wears the demo's pump further, until it's renewed" {
+  var demo = Demo.new()
+  for output in ["51.0", "42.0", "33.0", "24.0", "15.0", "60.0"] {
+    expect demo.press("w").contains("P1 moves {output} L/s")
+  }
 }
