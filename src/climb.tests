@@ -2,7 +2,7 @@ import ./legs {
   Leg, case_1, case_2, case_4, case_5, case_7, case_8, curved, delayed, fill, leg, log_of, p1, p2,
   played, run,
 }
-import ./monitor { Reading }
+import ./reading { Reading }
 
 test Climb.of {
   2499, 50_000  => :steady

@@ -1,7 +1,7 @@
 // The stretches of time that the log has covered, which tell a new reading from an old one.
 //
 // An old one may be a line that the logger has sent again, or come from a clock that was set back.
-import ./monitor { Reading }
+import ./reading { Reading }
 import ./tally { Span, Tally }
 
 pub type Arrival =

@@ -1,5 +1,6 @@
 // The last three spells, which is enough to hold a whole cycle: a filling, a run and a filling.
-import ./spell { Running, Spell }
+import ./reading { Running }
+import ./spell { Spell }
 import ./start { Start }
 import ./trend { Sample }
 import ./units { Flow }

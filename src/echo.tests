@@ -1,7 +1,8 @@
 // One wrong reading in a quick log, in steady dry weather, is neither runback nor a storm.
 import ./journal { Event }
 import ./legs { Leg, fill, leg, log_of, p1, played, run }
-import ./monitor { Monitor, Reading }
+import ./monitor { Monitor }
+import ./reading { Reading }
 import ./site { Site, Trial }
 
 type EchoMm = Int where 200 <= it <= 4000

@@ -5,7 +5,7 @@
 import io
 import streams
 import ./log_format { Parser, Problem }
-import ./monitor { Reading }
+import ./reading { Reading }
 import ./station { Station }
 
 // Nothing this long is a reading, and a file with no line breaks mustn't fill the memory.

@@ -1,7 +1,7 @@
 // How long it will be until the pit overflows, if the inflow stays as it is or keeps climbing.
 import ./climb { Change }
+import ./reading { Running }
 import ./rising_main { Share, moved }
-import ./spell { Running }
 import ./station { OutlookSeconds }
 import ./units { Flow, Volume }
 

@@ -1,6 +1,6 @@
 // The latest things that the monitor has noticed.
 import ./rating { Health }
-import ./spell { Running }
+import ./reading { Running }
 import ./units { Flow, Volume }
 
 const entries_kept = 100

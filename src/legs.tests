@@ -1,8 +1,8 @@
 // Logs that are made of straight or evenly curved legs, at a station with two pumps of 60 L/s. Its
 // pit is 2 m by 5 m, so a millimeter is 10 L.
-import ./monitor { Monitor, Reading }
+import ./monitor { Monitor }
+import ./reading { Reading, Running }
 import ./rig { Rig }
-import ./spell { Running }
 import ./station { Station }
 
 pub const twin_source = """

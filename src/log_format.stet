@@ -1,8 +1,7 @@
 // The lines of a log, which is CSV with a column for the time, the level and each pump.
 import csv
 import time
-import ./monitor { Reading }
-import ./spell { Running }
+import ./reading { Reading, Running }
 import ./station { Station, level_column, time_column }
 import ./units { Level }
 

@@ -8,21 +8,20 @@ import ./forecast {
   is_safe, promises_no_more, running_flow,
 }
 import ./inflow { Inflow }
-import ./journal { Event, Journal }
+import ./journal { Journal }
 import ./rating { Rating, has_one_more }
+import ./reading { Reading, Running }
 import ./rising_main
 import ./runback
-import ./spell { Running }
+import ./spell
 import ./station { Station }
 import ./stillness { Stillness }
 import ./tally { Span, Tally, overlap }
 import ./trend { Sample, unless_echo }
-import ./units { Flow, Level, Volume }
+import ./units { Flow, Volume }
 
 // A storm is over once neither the inflow nor the water has been high for this long.
 const calm_after = 10m
-
-pub data Reading { time: Moment, level: Level, running: Running }
 
 // The warning that every pump may not be enough, in the storm that's under way.
 pub type Warning = not_raised | up | lifted
@@ -459,19 +458,18 @@ fn Monitor.judge_pumps(edit self, reading: Reading) {
     @check_restart(reading.time)
   }
 
-  @cycles.add(reading.running, @sample_of(reading), @station.settle)
+  @cycles.add(reading.running, reading.sample(@station.pit), @station.settle)
 }
 
 fn Monitor.deduce(edit self, reading: Reading) {
-  @spells.add(reading.running, @sample_of(reading), @station.settle)
+  @spells.add(reading.running, reading.sample(@station.pit), @station.settle)
   @curve.follow(@spells.current else panic("a reading was just added"))
   @update_inflow(reading)
 }
 
 // The time since the last reading, if that's too long, or negative because a clock was set back.
 pub fn Monitor.gap_before(self, time: Moment) -> Duration? {
-  since = time - (try @last).time
-  if 0s <= since <= @station.max_gap { none } else { since }
+  (try @last).gap_until(time, @station.max_gap)
 }
 
 fn Monitor.start_afresh(edit self) {
@@ -503,13 +501,9 @@ fn Monitor.has_outrun(self, held: Inflow, reading: Reading) -> Bool {
   // A pump may have started just before this reading, or stopped just after the last.
   pumped = @pumped_by(@relied_on(reading))
   least_pumped = min(pumped, @pumped_by(@relied_on(last)))
-  now = @sample_of(reading)
+  now = reading.sample(@station.pit)
   held.is_outrun(run.first, now, pumped, @station.pit)
-    or held.is_outrun(@sample_of(last), now, least_pumped, @station.pit)
-}
-
-fn Monitor.sample_of(self, reading: Reading) -> Sample {
-  Sample { time: reading.time, level: reading.level, volume: @station.pit.volume(reading.level) }
+    or held.is_outrun(last.sample(@station.pit), now, least_pumped, @station.pit)
 }
 
 fn Monitor.pumped_by(self, running: Running) -> Flow {

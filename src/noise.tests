@@ -1,7 +1,7 @@
 // The sample station, seen through a noisy sensor that's read every five seconds.
 import random
-import ./monitor { Monitor, Reading }
-import ./spell { Running }
+import ./monitor { Monitor }
+import ./reading { Reading, Running }
 import ./station { Station }
 import ./units { max_level }
 

@@ -4,9 +4,9 @@ import extra/tui { Run }
 import ./climb { Climb }
 import ./forecast { Forecast, TimeLeft }
 import ./inflow { Inflow }
-import ./monitor { Monitor, Reading }
+import ./monitor { Monitor }
 import ./palette { alarm, caution, danger, good, muted, plain, strong }
-import ./spell { Running }
+import ./reading { Reading, Running }
 import ./station { Station }
 import ./units { duration_text, flow_text, volume_text }
 

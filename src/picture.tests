@@ -1,4 +1,4 @@
-import ./monitor { Reading }
+import ./reading { Reading }
 import ./rig { Rig, a, b }
 import ./station { Station }
 

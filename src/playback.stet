@@ -1,7 +1,8 @@
 // Passes a log's readings to the monitor, and keeps track of what went wrong with the log.
 import ./feed { Feed }
 import ./log_format { Problem }
-import ./monitor { Monitor, Reading }
+import ./monitor { Monitor }
+import ./reading { Reading }
 
 // A long log is taken in batches, so that the screen and the keys keep working.
 pub const batch_lines = 100_000

@@ -3,7 +3,8 @@ import ./kit/screens { has_line, screen_of, tall }
 import ./legs {
   Cycle, Leg, blocked, delayed, fill, leg, legs_of, log_of, p1, p2, played, run, trio_source,
 }
-import ./monitor { Monitor, Reading }
+import ./monitor { Monitor }
+import ./reading { Reading }
 
 const leaky_stop: List<Leg> = [leg([], 20, 7), leg([], 380, 2)]
 

@@ -2,8 +2,8 @@
 //
 // Its pit is 10 m² at every depth, so 10 L is a millimeter and tests can do their sums by hand.
 import ./journal { Event }
-import ./monitor { Monitor, Reading }
-import ./spell { Running }
+import ./monitor { Monitor }
+import ./reading { Reading, Running }
 import ./station { Station }
 
 pub const station_source = """

@@ -1,6 +1,6 @@
 import ./legs { Leg, fill, leg, log_of, p1, p2, played, run, twin_with }
+import ./reading { Running }
 import ./rig { Rig, a, b }
-import ./spell { Running }
 
 // The pumps stop, and so many liters run back over 20 seconds, on top of an inflow of 20 L/s.
 fn Rig.stop_with_runback(edit self, liters: Int) {

@@ -1,8 +1,7 @@
 // A make-believe station, for the demo and for checking the monitor against flows that are known.
 // It gives out only what a real station would: a noisy level, and which pumps are on.
 import random
-import ./monitor { Reading }
-import ./spell { Running }
+import ./reading { Reading, Running }
 import ./station { Station }
 import ./units { Flow, Level, Volume, max_level }
 

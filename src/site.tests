@@ -3,9 +3,9 @@
 import math { pi }
 import random
 import ./journal { Event }
-import ./monitor { Monitor, Reading }
+import ./monitor { Monitor }
+import ./reading { Reading, Running }
 import ./rising_main { Share }
-import ./spell { Running }
 import ./station { Station }
 
 pub type Shape = tank | cone | hopper | ledge

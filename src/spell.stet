@@ -3,11 +3,9 @@
 //
 // A pump starts or stops at some unknown time between two readings, so no rate is ever taken across
 // the end of a spell.
+import ./reading { Running }
 import ./trend { Sample }
 import ./units { Flow, ripple }
-
-// The positions in the station's list of the pumps that are on, in order.
-pub type Running = List<Size>
 
 // A rate is taken over this long.
 pub const window = 2m

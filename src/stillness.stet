@@ -1,5 +1,5 @@
 // How long the level has been just the same with some pump on, as it is when the sensor sticks.
-import ./monitor { Reading }
+import ./reading { Reading }
 import ./units { Level, ripple }
 
 // In a storm, the sensor may be stuck after this long.

@@ -1,8 +1,7 @@
 // Starting a pump that's flagged as struggling buys no time until the level shows it.
 import ./legs { blocked, curved, fill, leg, log_of, p1, p2, p3, played, trio_sharing }
-import ./monitor { Reading }
+import ./reading { Reading, Running }
 import ./rising_main { Share }
-import ./spell { Running }
 
 type RiseMm = Int where -10 <= it <= 30
 

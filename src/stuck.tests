@@ -1,7 +1,7 @@
 // A level that has stopped moving never gives an all-clear.
 import ./kit/screens { countdown_rows, not_moving, screen_of, tall, warning }
 import ./legs { delayed, fill, leg, log_of, p1, p2, p3, played, trio_source }
-import ./monitor { Reading }
+import ./reading { Reading }
 
 type Readings = Int where 1 <= it <= 30
 type RiseMm = Int where -20 <= it <= 20

@@ -6,7 +6,7 @@ import ./legs {
   Leg, blocked, case_1, case_2, case_4, case_5, case_7, case_8, curved, delayed, fill, leg, log_of,
   p1, p2, p3, played, run, trio_sharing, trio_source, twin_source, twin_with,
 }
-import ./monitor { Reading }
+import ./reading { Reading }
 import ./rig { Rig, a, b, station_source }
 import ./station { Station }
 import ./units { Level, max_level }

@@ -2,7 +2,8 @@
 import ./legs {
   case_1, case_2, case_5, case_7, case_8, delayed, leg, log_of, p1, p2, played, twin_with,
 }
-import ./monitor { Monitor, Reading }
+import ./monitor { Monitor }
+import ./reading { Reading }
 
 fn times_listed(monitor: Monitor) -> Int {
   monitor.journal.entries.count(entry => entry.event is :may_not_be_enough)

@@ -2,7 +2,7 @@
 import extra/term_ui as ui
 import ../app { App }
 import ../legs { played }
-import ../monitor { Reading }
+import ../reading { Reading }
 import ../rig { Rig }
 import ../simulation { Simulation }
 import ../station { Station }
