@@ -130,7 +130,7 @@ test "a bad valve is found at any station with a quick log, and no other" (site:
   pump: Size = choice % site.pump_count
   trial.plant.units[pump].runback_mm = 100.0
   trial.run_cycles(site.pump_count)
-  expect trial.monitor.runbacks.keys() == [pump]
+  expect trial.monitor.valves.runbacks.keys() == [pump]
 }
 
 type RunbackMm = Int where 100 <= it <= 1200
@@ -140,7 +140,7 @@ test "a bad valve is found however much runs back" (site: Site, millimeters: Run
   var trial = Trial.new(Site { ..site, interval: site.interval.ceil_div(6) })
   trial.plant.units[0].runback_mm = F64(millimeters) * site.area(1.0) / site.area(0.6)
   trial.run_cycles(1)
-  expect trial.monitor.runbacks.keys() == [0]
+  expect trial.monitor.valves.runbacks.keys() == [0]
 }
 
 // The pumps that are flagged five minutes after the first one starts.

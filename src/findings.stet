@@ -64,7 +64,7 @@ fn condition(monitor: Monitor, pump: Size) -> List<Run> {
     :weak => Run { text: "WEAK", style: danger }
   }
 
-  if not monitor.runbacks.has(pump) { return [strength] }
+  if not monitor.valves.runbacks.has(pump) { return [strength] }
   [strength, Run { text: ", " }, Run { text: "RUNBACK", style: caution }]
 }
 

@@ -2,23 +2,22 @@
 import ./chart { Chart }
 import ./climb { Climb, Curve }
 import ./coverage { Coverage }
-import ./cycle { Rate, Seen, Spells, ends_with_solo_cycle }
+import ./cycle { Seen, Spells, ends_with_solo_cycle }
 import ./forecast {
   Countdown, Forecast, Growth, TimeLeft, dependable_flow, flow_without, is_exact, is_no_later,
   is_safe, promises_no_more, running_flow,
 }
 import ./inflow { Inflow }
 import ./journal { Journal }
-import ./rating { Rating, has_one_more }
+import ./rating { Rating, has_one_more, pumped_by }
 import ./reading { Reading, Running }
-import ./rising_main
-import ./runback
 import ./spell
 import ./station { Station }
 import ./stillness { Stillness }
 import ./tally { Span, Tally, overlap }
-import ./trend { Sample, unless_echo }
-import ./units { Flow, Volume }
+import ./trend { Sample }
+import ./units { Flow }
+import ./valves { Valves }
 
 // A storm is over once neither the inflow nor the water has been high for this long.
 const calm_after = 10m
@@ -32,14 +31,10 @@ pub type Monitor {
   pub readonly inflow: Inflow? = none,
   pub readonly ratings: List<Rating>,          // one for each of the station's pumps
   pub readonly struggling: Set<Size> = Set(),  // pumps whose last start alone did little
-  // The pumps that are flagged for runback, and how many clean stops each has had since.
-  pub readonly runbacks: Map<Size, Int> = Map(),
+  pub readonly valves: Valves,
   pub readonly warning: Warning = :not_raised,
   pub readonly journal: Journal = Journal.new(),
   pub readonly chart: Chart = Chart.new(),
-  // The ratings as they'd be if damaged lines weren't there at all. Only runback is judged by
-  // these, so that a damaged line can't raise or clear that flag by costing a rating.
-  apparent: List<Rating>,
   // The inflow follows every reading.
   spells: Spells = Spells.new(),
   stillness: Stillness = Stillness.new(),
@@ -90,8 +85,8 @@ pub type Monitor {
   // Its runback flag is cleared, or comes closer to that, only by a stop that it ran right up to.
   claim every method {
     every pump: Size {
-      if (old @runbacks).get(pump) is some(clean_stops)
-          and not (@runbacks.get(pump) is some(now) and now <= max(clean_stops, 0)) {
+      if (old @valves.runbacks).get(pump) is some(clean_stops)
+          and not (@valves.runbacks.get(pump) is some(now) and now <= max(clean_stops, 0)) {
         (old @cycles.previous) is some(run)
           and run.running.has(pump)
           and (old @cycles.current) is some(after)
@@ -102,7 +97,7 @@ pub type Monitor {
 
 pub fn Monitor.new(take station: Station) -> Monitor {
   ratings = station.pumps.map(pump => Rating.new(pump.design))
-  Monitor { station, ratings, apparent: ratings }
+  Monitor { station, ratings, valves: Valves.new(ratings) }
 }
 
 pub fn Monitor.record(edit self, reading: Reading) {
@@ -139,7 +134,7 @@ pub fn Monitor.record(edit self, reading: Reading) {
   claim if (old @coverage).is_old(reading) {
     identical(@ratings, old @ratings)
       and identical(@struggling, old @struggling)
-      and identical(@runbacks, old @runbacks)
+      and identical(@valves.runbacks, old @valves.runbacks)
   }
 
   claim @coverage.has_taken(reading, old @coverage, @station.max_gap)
@@ -309,7 +304,9 @@ pub fn Monitor.has_just_stopped(self, pump: Size) -> Bool {
 }
 
 pub fn Monitor.is_flagged(self, pump: Size) -> Bool {
-  @ratings[pump].health() is :weakening | :weak or @struggling.has(pump) or @runbacks.has(pump)
+  @ratings[pump].health() is :weakening | :weak
+    or @struggling.has(pump)
+    or @valves.runbacks.has(pump)
 }
 
 pub fn Monitor.is_storm(self) -> Bool { @last_stormy is not none }
@@ -454,8 +451,8 @@ fn Monitor.judge_pumps(edit self, reading: Reading) {
   if @cycles.is_due(reading.running, reading.time) {
     @check_start(reading.time)
     @rate_cycle(reading.time)
-    @check_stop(reading.time)
-    @check_restart(reading.time)
+    if @valves.check_stop(@cycles, @station) is some(event) { @journal.add(reading.time, event) }
+    if @valves.check_restart(@cycles, @station) is some(event) { @journal.add(reading.time, event) }
   }
 
   @cycles.add(reading.running, reading.sample(@station.pit), @station.settle)
@@ -482,7 +479,12 @@ fn Monitor.start_afresh(edit self) {
 // take, nor once the water shows that it's too low.
 fn Monitor.update_inflow(edit self, reading: Reading) {
   if @spells.current is some(current) and current.recent_rise() is some(rise) {
-    pumped: Flow? = if reading.running.is_empty() { none } else { @pumped_by(reading.running) }
+    pumped: Flow? = if reading.running.is_empty() {
+      none
+    } else {
+      pumped_by(reading.running, @ratings, @station.shares)
+    }
+
     @inflow = Inflow.of(rise, pumped, reading.time, current.recent_lag())
     @on_since_estimate = reading.running
   } else if @inflow is some(held) {
@@ -499,15 +501,11 @@ fn Monitor.has_outrun(self, held: Inflow, reading: Reading) -> Bool {
   (some(last), some(run)) = (@last, @spells.current) else panic("an estimate is being held")
 
   // A pump may have started just before this reading, or stopped just after the last.
-  pumped = @pumped_by(@relied_on(reading))
-  least_pumped = min(pumped, @pumped_by(@relied_on(last)))
+  pumped = pumped_by(@relied_on(reading), @ratings, @station.shares)
+  least_pumped = min(pumped, pumped_by(@relied_on(last), @ratings, @station.shares))
   now = reading.sample(@station.pit)
   held.is_outrun(run.first, now, pumped, @station.pit)
     or held.is_outrun(last.sample(@station.pit), now, least_pumped, @station.pit)
-}
-
-fn Monitor.pumped_by(self, running: Running) -> Flow {
-  rising_main.flow(@station.shares, running.size, running.sum(pump => @ratings[pump].flow()))
 }
 
 fn Monitor.update_storm(edit self, reading: Reading) {
@@ -569,7 +567,7 @@ fn Monitor.rate_cycle(edit self, time: Moment) {
     return @journal.add(time, :repeated(pump))
   }
 
-  @apparent[pump].add(output)
+  @valves.note_output(pump, output)
   if not @cycles.is_whole() { return }
 
   health_before = rated.health()
@@ -579,57 +577,4 @@ fn Monitor.rate_cycle(edit self, time: Moment) {
   if health != health_before and health is :weakening | :weak {
     @journal.add(time, :flagged(pump, health))
   }
-}
-
-// The least that the inflow can have been. A pump that hasn't been rated may have moved nothing.
-fn Monitor.least_inflow(self, rate: Rate) -> Flow {
-  rated = rate.running.filter(pump => @apparent[pump].is_measured())
-  total = rated.sum(pump => @apparent[pump].flow())
-  rate.rise + rising_main.flow(@station.shares, rate.running.size, total)
-}
-
-fn Monitor.apparent_flow(self, running: Running) -> Flow {
-  rising_main.flow(@station.shares, running.size, running.sum(pump => @apparent[pump].flow()))
-}
-
-fn Monitor.check_stop(edit self, time: Moment) {
-  (some(run), some(filling)) = (@cycles.previous, @cycles.current) else return
-  (some(inflow_before), some(last_rate)) = (@cycles.inflow_before, @cycles.last_rate) else return
-  if not filling.is_filling() { return }
-
-  stop = unless_echo(run.last, filling.first, filling.second else return)
-  match runback.judge(filling, stop, inflow_before, @least_inflow(last_rate), @station.pit) {
-    :ran_back(volume) => @note_runback(time, @cycles.last_running(), volume)
-    :held => {
-      // A pump that stopped a little sooner may have let water back unseen.
-      pumps = run.running
-      for pump in pumps {
-        if edit @runbacks.get(pump) is some(clean_stops) { clean_stops += 1 }
-      }
-
-      needed = runback.stops_to_clear(stop.time - run.last.time)
-      @runbacks.retain((pump, clean_stops) => not pumps.has(pump) or clean_stops < needed)
-    }
-    :unclear => {}
-  }
-}
-
-// Enough runback starts a pump again before the filling has a rate for `check_stop` to go by.
-fn Monitor.check_restart(edit self, time: Moment) {
-  (some(run), some(filling)) = (@cycles.earlier, @cycles.previous) else return
-  restart = @cycles.current else return
-  if not filling.is_filling() or filling.opening_rise() is not none { return }
-
-  (some(before), some(after)) = (run.recent_rise(), restart.opening_rise()) else return
-  inflow = max(before + @apparent_flow(run.running), after + @apparent_flow(restart.running))
-  stop = unless_echo(run.last, filling.first, filling.second else restart.first)
-  start = unless_echo(filling.last, restart.first, restart.second else panic("it has a rate"))
-  found = runback.before_restart(stop, start, max(inflow, 0), @station)
-  if found is some(volume) { @note_runback(time, run.running, volume) }
-}
-
-fn Monitor.note_runback(edit self, time: Moment, pumps: Running, volume: Volume) {
-  // If several pumps stopped together, the level can't say whose valve it was.
-  if pumps is [pump] { @runbacks[pump] = 0 }
-  @journal.add(time, :ran_back(pumps, volume))
 }

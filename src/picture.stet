@@ -156,6 +156,6 @@ fn riser_cell(monitor: Monitor, pump: Size, band: Int, beat: Int) -> (Str, Style
   }
 
   if band == 0 { return ("○", Style {}) }
-  is_draining = monitor.runbacks.has(pump) and monitor.has_just_stopped(pump)
+  is_draining = monitor.valves.runbacks.has(pump) and monitor.has_just_stopped(pump)
   if is_draining and (band + beat) % 2 == 0 { ("▼", caution) } else { ("║", muted) }
 }

@@ -1,4 +1,6 @@
 // What one pump is rated to deliver, from the cycles in which it ran alone.
+import ./reading { Running }
+import ./rising_main { Share }
 import ./station { DesignFlow }
 import ./trend
 import ./units { Flow }
@@ -80,4 +82,9 @@ pub fn Rating.health(self) -> Health {
   if @flow() * 100 < @design * weak_percent { return :weak }
   if @baseline is some(first) and @flow() * 100 < first * weakening_percent { return :weakening }
   :good
+}
+
+// What these pumps are rated to move together. `ratings` has one for each of the station's pumps.
+pub fn pumped_by(running: Running, ratings: [Rating], shares: [Share]) -> Flow {
+  rising_main.flow(shares, running.size, running.sum(pump => ratings[pump].flow()))
 }

@@ -10,23 +10,23 @@ const leaky_stop: List<Leg> = [leg([], 20, 7), leg([], 380, 2)]
 
 test "a clean stop from before a valve failed doesn't clear its flag" {
   log = log_of([fill, run, fill, run] + leaky_stop)
-  expect played(log + log[..=1000 / 5]).monitor.runbacks.keys() == [p1]
+  expect played(log + log[..=1000 / 5]).monitor.valves.runbacks.keys() == [p1]
 }
 
 test "a clean stop that's sent twice counts once" {
   log = log_of([fill, run] + leaky_stop + [run, fill], 10)
-  expect played(log + log[800 / 10..]).monitor.runbacks.get(p1) == 1
+  expect played(log + log[800 / 10..]).monitor.valves.runbacks.get(p1) == 1
 }
 
 test "a fault from before a repair isn't flagged again" {
   log = log_of([fill, blocked, leg([p1], 300, -4)] + leaky_stop + [run, fill, leg([p2], 200, -4)])
   monitor = played(log + log[..=1300 / 5]).monitor
-  expect monitor.struggling.is_empty() and monitor.runbacks.is_empty()
+  expect monitor.struggling.is_empty() and monitor.valves.runbacks.is_empty()
 }
 
 fn have_same_flags(one: Monitor, other: Monitor) -> Bool {
   one.struggling == other.struggling
-    and one.runbacks == other.runbacks
+    and one.valves.runbacks == other.valves.runbacks
     and one.ratings.map(pump => pump.outputs) == other.ratings.map(pump => pump.outputs)
 }
 
@@ -77,7 +77,7 @@ test "once it has caught up, the water before and after isn't joined into runbac
   before = log_of([fill, run, leg([], 10, 2)])
   after = delayed(log_of([leg([], 700, 2), blocked], from: 830), 315s)
   monitor = played(before + after).monitor
-  expect monitor.runbacks.is_empty() and monitor.struggling.keys() == [p2]
+  expect monitor.valves.runbacks.is_empty() and monitor.struggling.keys() == [p2]
 }
 
 test "a gap isn't covered, so readings that fill it later are judged" {

@@ -36,7 +36,7 @@ test "a bad valve is found, and no other" (seed: u16, pump: Position) {
   var trial = Trial.new(seed)
   trial.plant.machines[pump].has_bad_valve = true
   trial.run(1h)
-  expect trial.monitor.runbacks.keys() == [pump]
+  expect trial.monitor.valves.runbacks.keys() == [pump]
 
   // Up to five seconds of it can run back before the first reading after the stop.
   for entry in trial.monitor.journal.entries {
