@@ -20,7 +20,7 @@ fn worn_trial(site: Site, strengths: [Worn; 4], shares: Shares? = none) -> Trial
 
 test "each pump's real output is found at any station" (site: Site, strengths: [Worn; 4]) {
   trial = worn_trial(site, strengths)
-  for pump, rating in trial.monitor.ratings {
+  for pump, rating in trial.monitor.judge.ratings {
     if is_sparse(site) and trial.events.has(:too_brief(pump)) { continue }
 
     // A cycle is set aside if its four rates disagree by 20%, which noise can do in a wide pit.
@@ -69,7 +69,7 @@ fn check_inflow(take settled: Trial, peak_percent: PeakPercent, rise: StormSecon
 
     // An error in the ratings is passed on, and that's what the screen warns of.
     misrated = trial.plant.share() * running.sum(pump => {
-      F64(trial.monitor.ratings[pump].flow()) / 1000.0 - trial.plant.output(pump)
+      F64(trial.monitor.judge.ratings[pump].flow()) / 1000.0 - trial.plant.output(pump)
     })
 
     found = trial.monitor.inflow else panic("there's no estimate")
@@ -130,7 +130,7 @@ test "a bad valve is found at any station with a quick log, and no other" (site:
   pump: Size = choice % site.pump_count
   trial.plant.units[pump].runback_mm = 100.0
   trial.run_cycles(site.pump_count)
-  expect trial.monitor.valves.runbacks.keys() == [pump]
+  expect trial.monitor.judge.valves.runbacks.keys() == [pump]
 }
 
 type RunbackMm = Int where 100 <= it <= 1200
@@ -140,7 +140,7 @@ test "a bad valve is found however much runs back" (site: Site, millimeters: Run
   var trial = Trial.new(Site { ..site, interval: site.interval.ceil_div(6) })
   trial.plant.units[0].runback_mm = F64(millimeters) * site.area(1.0) / site.area(0.6)
   trial.run_cycles(1)
-  expect trial.monitor.valves.runbacks.keys() == [0]
+  expect trial.monitor.judge.valves.runbacks.keys() == [0]
 }
 
 // The pumps that are flagged five minutes after the first one starts.
@@ -149,7 +149,7 @@ fn flagged_at_start(site: Site, strength: Blocked) -> List<Size> {
   trial.plant.units[0].strength = F64(strength) / 100.0
   trial.plant.level -= 0.3 * trial.rng.float()  // No two starts fall alike between readings.
   trial.run(trial.plant.next_switch(true) + 300)
-  trial.monitor.struggling.keys()
+  trial.monitor.judge.struggling.keys()
 }
 
 test "a blocked pump is found at any station" (site: Site, strength: Blocked) {

@@ -1,7 +1,8 @@
 // The last three spells, which is enough to hold a whole cycle: a filling, a run and a filling.
-import ./reading { Running }
+import ./reading { Reading, Running }
 import ./spell { Spell }
 import ./start { Start }
+import ./station { Station }
 import ./trend { Sample }
 import ./units { Flow }
 
@@ -10,6 +11,16 @@ import ./units { Flow }
 pub spec type Seen = reading(Running, Sample) | unknown
 
 pub spec fn shows(seen: Seen, running: [Size]) -> Bool { seen is :reading(on, _) and on == running }
+
+// Whether the history ends with this reading, and the volume of the pit's layers up to its level.
+pub spec fn ends_with(seen: [Seen], reading: Reading, station: Station) -> Bool {
+  seen.last() is some(:reading(running, sample))
+    and running == reading.running
+    and sample.time == reading.time
+    and sample.level == reading.level
+    and reading.level < station.overflow
+    and sample.volume == station.pit.layers[..reading.level].sum()
+}
 
 // Whether all of a spell's samples are from readings at which its pumps were on.
 pub spec fn is_drawn_from(seen: [Seen], spell: Spell) -> Bool {
@@ -168,6 +179,11 @@ pub fn Spells.solo_pump(self) -> Size? {
   [pump] = run.running else return none
   if not before.is_filling() or not after.is_filling() { return none }
   pump
+}
+
+// The pump that ran alone in the cycle which this reading ends, if it ends one.
+pub fn Spells.cycle_ended_by(self, reading: Reading) -> Size? {
+  if @is_due(reading.running, reading.time) { @solo_pump() } else { none }
 }
 
 // Whether more than one pump is known to have run before the filling that's under way.

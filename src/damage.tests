@@ -19,8 +19,8 @@ test "whichever lines are damaged, the flags are those of the log without them" 
     if is_damaged and not is_extra { continue }
     damaged.record(reading)
     without.record(reading)
-    expect damaged.struggling == without.struggling
-      and damaged.valves.runbacks == without.valves.runbacks
+    expect damaged.judge.struggling == without.judge.struggling
+      and damaged.judge.valves.runbacks == without.judge.valves.runbacks
   }
 
   (listed, expected) = (damaged.journal.entries, without.journal.entries)
@@ -36,7 +36,7 @@ test "a damaged line doesn't put one pump's runback on another" {
     if reading.time.seconds() == second { monitor.miss_reading() } else { monitor.record(reading) }
   }
 
-  expect monitor.valves.runbacks.is_empty()
+  expect monitor.judge.valves.runbacks.is_empty()
   expect monitor.journal.entries.last()?.event == :ran_back([p1, p3], 500_000)
 }
 
@@ -48,7 +48,7 @@ test "nor does the rating that it costs make a shower pass for runback" {
     if reading.time.seconds() == 500 { monitor.miss_reading() } else { monitor.record(reading) }
   }
 
-  expect not monitor.ratings[p1].is_measured() and monitor.valves.runbacks.is_empty()
+  expect not monitor.judge.ratings[p1].is_measured() and monitor.judge.valves.runbacks.is_empty()
 }
 
 // The screen after a log in which the line for one second has an empty level.

@@ -80,7 +80,7 @@ test "an echo that's read as the floor is still an echo" {
 test "real runback is still found beside an echo" (size: EchoMm) {
   log = log_of([fill, run, leg([], 20, 7), leg([], 380, 2)])
   echoed = with_echo(log, each(115..135), each(-200, 200, -size, size.ceil_div(3) + 200))
-  expect played(echoed).monitor.valves.runbacks.keys() == [p1]
+  expect played(echoed).monitor.judge.valves.runbacks.keys() == [p1]
 }
 
 type Gush = Int where 7 <= it <= 200
@@ -94,5 +94,6 @@ test "an echo doesn't pass off a bad stop as a clean one" (size: EchoMm) {
   leak: List<Leg> = [run, leg([], each(5, 20), 2 + 12), leg([], 300, 2)]
   log = log_of([fill] + leak + leak)
   stop = log.find_last_where(reading => not reading.running.is_empty()) else panic("P1 ran")
-  expect played(with_echo(log, stop + each(0..3), size)).monitor.valves.runbacks.keys() == [p1]
+  expect played(with_echo(log, stop + each(0..3), size)).monitor.judge.valves.runbacks.keys()
+    == [p1]
 }

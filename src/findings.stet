@@ -11,8 +11,9 @@ import ./units { clock_text, duration_text, flow_text, volume_text }
 
 // Returns the pump that's selected. `max_rows` is for the whole panel, whose list scrolls.
 pub fn pumps_panel(monitor: Monitor, selected: Size, max_rows: Size) -> Size {
-  count = monitor.ratings.size
-  flagged = List.filled_by(count, pump => monitor.is_flagged(pump)).count(is_flagged => is_flagged)
+  count = monitor.judge.ratings.size
+  flagged =
+    List.filled_by(count, pump => monitor.judge.is_flagged(pump)).count(is_flagged => is_flagged)
   columns = [
     ui.TableColumn { title: "Pump", width: :at_most(10) },
     ui.TableColumn { title: "", width: :fixed(3) },
@@ -34,7 +35,7 @@ pub fn pumps_panel(monitor: Monitor, selected: Size, max_rows: Size) -> Size {
 }
 
 fn pump_cell(monitor: Monitor, pump: Size, column: Size) {
-  rated = monitor.ratings[pump]
+  rated = monitor.judge.ratings[pump]
   match column {
     0 => ui.label(monitor.station.pumps[pump].name)
     1 => if monitor.is_on(pump) {
@@ -56,15 +57,15 @@ fn trend_bars(rated: Rating) {
 }
 
 fn condition(monitor: Monitor, pump: Size) -> List<Run> {
-  strength = match monitor.ratings[pump].health() {
-    _ if monitor.struggling.has(pump) => Run { text: "STRUGGLING", style: danger }
+  strength = match monitor.judge.ratings[pump].health() {
+    _ if monitor.judge.struggling.has(pump) => Run { text: "STRUGGLING", style: danger }
     :unrated => Run { text: "not rated", style: muted }
     :good => Run { text: "good", style: good }
     :weakening => Run { text: "WEAKENING", style: caution }
     :weak => Run { text: "WEAK", style: danger }
   }
 
-  if not monitor.valves.runbacks.has(pump) { return [strength] }
+  if not monitor.judge.valves.runbacks.has(pump) { return [strength] }
   [strength, Run { text: ", " }, Run { text: "RUNBACK", style: caution }]
 }
 

@@ -1,23 +1,21 @@
 // All that has been worked out from the readings so far. It uses no clock and no files.
 import ./chart { Chart }
 import ./climb { Climb, Curve }
-import ./coverage { Coverage }
-import ./cycle { Seen, Spells, ends_with_solo_cycle }
+import ./cycle { Spells, ends_with }
 import ./forecast {
   Countdown, Forecast, Growth, TimeLeft, dependable_flow, flow_without, is_exact, is_no_later,
   is_safe, promises_no_more, running_flow,
 }
 import ./inflow { Inflow }
 import ./journal { Journal }
-import ./rating { Rating, has_one_more, pumped_by }
+import ./judge { Judge }
+import ./rating { pumped_by }
 import ./reading { Reading, Running }
 import ./spell
 import ./station { Station }
 import ./stillness { Stillness }
-import ./tally { Span, Tally, overlap }
 import ./trend { Sample }
 import ./units { Flow }
-import ./valves { Valves }
 
 // A storm is over once neither the inflow nor the water has been high for this long.
 const calm_after = 10m
@@ -29,75 +27,23 @@ pub type Monitor {
   pub readonly station: Station,
   pub readonly last: Reading? = none,
   pub readonly inflow: Inflow? = none,
-  pub readonly ratings: List<Rating>,          // one for each of the station's pumps
-  pub readonly struggling: Set<Size> = Set(),  // pumps whose last start alone did little
-  pub readonly valves: Valves,
+  pub readonly judge: Judge,
   pub readonly warning: Warning = :not_raised,
   pub readonly journal: Journal = Journal.new(),
   pub readonly chart: Chart = Chart.new(),
   // The inflow follows every reading.
   spells: Spells = Spells.new(),
   stillness: Stillness = Stillness.new(),
-  // The ratings and the flags go by the new ones alone.
-  coverage: Coverage = Coverage.new(),
-  cycles: Spells = Spells.new(),
   curve: Curve = Curve.new(),
   on_since_estimate: Running = [],  // the pumps that have been on ever since the inflow's figure
-  counted: Tally = Tally.new(),
   last_stormy: Moment? = none,
 }
-  // A pump's rating changes only after a cycle in which it ran alone, with no reading missing. It
-  // then gains just one output, and the cycle stopped after the last one that was judged.
   claim every method {
-    @ratings.size == old @ratings.size and every pump in 0..@ratings.size {
-      @ratings[pump] == (old @ratings)[pump]
-        or (has_one_more(@ratings[pump], (old @ratings)[pump])
-          and ends_with_solo_cycle(old @cycles.seen, pump, old @cycles.judged.at))
-    }
-  }
-  // That cycle is then behind the mark for good, so it's never counted again.
-  claim every pub method {
-    @cycles.judged.at >= old @cycles.judged.at
-      and (@ratings == old @ratings or @cycles.judged.at >= old @cycles.seen.size)
-      and (old @cycles.seen).is_prefix_of(@cycles.seen)
-  }
-  // Nor is it if the log repeats it, since no two runs that are counted overlap in time.
-  claim every method {
-    (every span in old @counted.spans { @counted.spans.has(span) })
-      and (@ratings == old @ratings
-        or ((old @cycles.previous) is some(run) and any span in @counted.spans {
-          span.from == run.first.time
-            and span.to == run.last.time
-            and not (old @counted.spans).any(counted => overlap(counted, span))
-        }))
-  }
-  // A pump stops being flagged as struggling only by starting alone after a filling.
-  claim every method {
-    every pump: Size {
-      if (old @struggling).has(pump) and not @struggling.has(pump) {
-        (old @cycles.previous) is some(before)
-          and before.running.is_empty()
-          and (old @cycles.current) is some(run)
-          and run.running == [pump]
-      }
-    }
-  }
-  // Its runback flag is cleared, or comes closer to that, only by a stop that it ran right up to.
-  claim every method {
-    every pump: Size {
-      if (old @valves.runbacks).get(pump) is some(clean_stops)
-          and not (@valves.runbacks.get(pump) is some(now) and now <= max(clean_stops, 0)) {
-        (old @cycles.previous) is some(run)
-          and run.running.has(pump)
-          and (old @cycles.current) is some(after)
-          and after.running.is_empty()
-      }
-    }
+    @judge.keeps_rules(old @judge) and @judge.counts_no_cycle_twice(old @judge)
   }
 
 pub fn Monitor.new(take station: Station) -> Monitor {
-  ratings = station.pumps.map(pump => Rating.new(pump.design))
-  Monitor { station, ratings, valves: Valves.new(ratings) }
+  Monitor { judge: Judge.new(station), station }
 }
 
 pub fn Monitor.record(edit self, reading: Reading) {
@@ -111,34 +57,12 @@ pub fn Monitor.record(edit self, reading: Reading) {
   } else if @is_stuck() {
     @spells.seen.last() is some(:unknown)
   } else {
-    @ends_with(@spells.seen, reading)
+    ends_with(@spells.seen, reading, @station)
       and @spells.seen[..@spells.seen.size - 1]
         == old @spells.seen + if is_after_gap { [:unknown] } else { [] }
   }
 
-  // The pumps' history has just the new readings. It has a mark for each one at the overflow, and
-  // wherever they don't follow on from one another.
-  claim if (old @coverage).is_old(reading) {
-    @history() == (old self).history()
-  } else if reading.level >= @station.overflow {
-    @history() == (old self).history() + [:unknown]
-  } else {
-    before = @history()[..@history().size - 1]
-    @ends_with(@history(), reading)
-      and (before == (old self).history() + [:unknown]
-        or (before == (old self).history()
-          and (old @coverage).is_within(reading.time, @station.max_gap)))
-  }
-
-  // An old reading changes no rating and no flag, and is no clean stop.
-  claim if (old @coverage).is_old(reading) {
-    identical(@ratings, old @ratings)
-      and identical(@struggling, old @struggling)
-      and identical(@valves.runbacks, old @valves.runbacks)
-  }
-
-  claim @coverage.has_taken(reading, old @coverage, @station.max_gap)
-
+  claim @judge.has_recorded(reading, old @judge, @station)
   claim @last == reading and identical(@station, old @station)
   claim (@spells.current is none) == (reading.level >= @station.overflow or @is_stuck())
   claim if @is_stuck() { @inflow is none }
@@ -225,8 +149,10 @@ pub fn Monitor.record(edit self, reading: Reading) {
   is_spilling = reading.level >= @station.overflow
   is_blind = is_spilling or @is_stuck()
   gap = @gap_before(reading.time)
+  ended_cycle = @spells.cycle_ended_by(reading)
   if gap is some(length) { @journal.add(reading.time, :gap(length)) }
-  @judge_pumps(reading)
+  is_new = @judge.record(reading, @station, edit @journal)
+  if not is_new and ended_cycle is some(pump) { @journal.add(reading.time, :repeated(pump)) }
   if is_blind or gap is not none { @start_afresh() }
   if not is_blind { @deduce(reading) }
   @update_storm(reading)
@@ -245,46 +171,32 @@ pub fn Monitor.record(edit self, reading: Reading) {
 
 // A line was damaged.
 pub fn Monitor.miss_reading(edit self) {
-  claim @history() == (old self).history() + [:unknown]
-  claim identical(self, Monitor { ..old self, cycles: @cycles })
+  claim @judge.has_missed_reading(old @judge)
+  claim identical(self, Monitor { ..old self, judge: @judge })
 
-  // All that starts and stops are judged from is as it was.
-  claim @cycles.earlier == old @cycles.earlier
-    and @cycles.previous == old @cycles.previous
-    and @cycles.current == old @cycles.current
-
-  @cycles.miss_reading()
+  @judge.miss_reading()
 }
 
 // The header was wrong, or the log goes on in another file.
 pub fn Monitor.break_off(edit self) {
-  claim @history() == (old self).history() + [:unknown]
+  claim @judge.history() == (old @judge).history() + [:unknown]
 
-  @cycles.break_off()
+  @judge.break_off()
 }
 
 spec fn is_under(found: Forecast?, seconds: Int) -> Bool {
   found is some(forecast) and forecast.with_every_pump is :overflow_in(left) and left < seconds
 }
 
-pub spec fn Monitor.history(self) -> [Seen] { @cycles.seen }
-
-spec fn Monitor.ends_with(self, seen: [Seen], reading: Reading) -> Bool {
-  seen.last() is some(:reading(running, sample))
-    and running == reading.running
-    and sample.time == reading.time
-    and sample.level == reading.level
-    and reading.level < @station.overflow
-    and sample.volume == @station.pit.layers[..reading.level].sum()
-}
-
 // The running pumps, but for any that's struggling and has started since the inflow's figure.
 spec fn Monitor.counted_on(self, last: Reading) -> [Size] {
-  last.running.filter(pump => not (@struggling.has(pump) and not @on_since_estimate.has(pump)))
+  last.running.filter(
+    pump => not (@judge.struggling.has(pump) and not @on_since_estimate.has(pump))
+  )
 }
 
 spec fn Monitor.flow_of(self, running: [Size]) -> Int {
-  running_flow(@ratings.map(pump => pump.flow()), @station.shares, running)
+  running_flow(@judge.ratings.map(pump => pump.flow()), @station.shares, running)
 }
 
 pub fn Monitor.is_spilling(self) -> Bool { @last is some(last) and last.level >= @station.overflow }
@@ -301,12 +213,6 @@ pub fn Monitor.has_just_stopped(self, pump: Size) -> Bool {
     and current.is_filling()
     and current.opening.is_empty()
     and @spells.last_running().has(pump)
-}
-
-pub fn Monitor.is_flagged(self, pump: Size) -> Bool {
-  @ratings[pump].health() is :weakening | :weak
-    or @struggling.has(pump)
-    or @valves.runbacks.has(pump)
 }
 
 pub fn Monitor.is_storm(self) -> Bool { @last_stormy is not none }
@@ -327,10 +233,10 @@ pub fn Monitor.forecast(self) -> Forecast? {
   // They go by the room above the last level, the inflow, and the pumps' ratings and shares.
   claim if result is some(found) and @last is some(last) and @inflow is some(estimate) {
     room = @station.pit.layers[min(last.level, @station.overflow)..@station.overflow].sum()
-    rated = @ratings.map(pump => pump.flow())
+    rated = @judge.ratings.map(pump => pump.flow())
     running = @counted_on(last)
     net = estimate.flow - @flow_of(running)
-    dependable = dependable_flow(rated, @station.shares, running, @struggling)
+    dependable = dependable_flow(rated, @station.shares, running, @judge.struggling)
     is_exact(found.as_things_stand, room, net, none)
       and is_exact(found.with_every_pump, room, estimate.flow - dependable, none)
       and match found.lost {
@@ -348,9 +254,9 @@ pub fn Monitor.forecast(self) -> Forecast? {
   }
 
   (some(last), some(estimate)) = (@last, @inflow) else return none
-  flows = @ratings.map(pump => pump.flow())
+  flows = @judge.ratings.map(pump => pump.flow())
   room_left = @station.room(last.level)
-  Forecast.of(room_left, estimate.flow, flows, @station.shares, @relied_on(last), @struggling)
+  Forecast.of(room_left, estimate.flow, flows, @station.shares, @relied_on(last), @judge.struggling)
 }
 
 // The same countdowns if the inflow keeps climbing. It's none unless it's known to be climbing.
@@ -366,10 +272,10 @@ pub fn Monitor.climbing_forecast(self) -> Forecast? {
     age = last.time - estimate.time + estimate.lag
     inflow = estimate.flow + (per_minute * age.ms()).ceil_div(60_000)
     growth = Growth { per_minute, seconds: @station.climb_seconds }
-    rated = @ratings.map(pump => pump.flow())
+    rated = @judge.ratings.map(pump => pump.flow())
     running = @counted_on(last)
     net = inflow - @flow_of(running)
-    dependable = dependable_flow(rated, @station.shares, running, @struggling)
+    dependable = dependable_flow(rated, @station.shares, running, @judge.struggling)
     is_exact(found.as_things_stand, room, net, growth)
       and is_exact(found.with_every_pump, room, inflow - dependable, growth)
       and match found.lost {
@@ -395,10 +301,18 @@ pub fn Monitor.climbing_forecast(self) -> Forecast? {
   some(:climbing(per_minute)) = @climb() else return none
   inflow = estimate.grown_to(last.time, per_minute)
   growth = Growth { per_minute, seconds: @station.climb_seconds }
-  flows = @ratings.map(pump => pump.flow())
+  flows = @judge.ratings.map(pump => pump.flow())
   room_left = @station.room(last.level)
   prove inflow >= estimate.flow
-  Forecast.of(room_left, inflow, flows, @station.shares, @relied_on(last), @struggling, growth)
+  Forecast.of(
+    room_left,
+    inflow,
+    flows,
+    @station.shares,
+    @relied_on(last),
+    @judge.struggling,
+    growth,
+  )
 }
 
 // The running pumps that the countdowns count on. A struggling one may move nothing. That's
@@ -406,7 +320,7 @@ pub fn Monitor.climbing_forecast(self) -> Forecast? {
 fn Monitor.relied_on(self, reading: Reading) -> Running {
   claim result == @counted_on(reading)
 
-  reading.running.filter(pump => not @struggling.has(pump) or @on_since_estimate.has(pump))
+  reading.running.filter(pump => not @judge.struggling.has(pump) or @on_since_estimate.has(pump))
 }
 
 // A countdown keeps going between readings, and after they've stopped. It's below zero once it's
@@ -433,31 +347,6 @@ pub fn Monitor.time_left(self, countdown: Countdown, now: Moment) -> TimeLeft {
   }
 }
 
-// An old reading counts as if it weren't there. A level that isn't moving is still judged, since a
-// pump that's partly blocked can hold it.
-fn Monitor.judge_pumps(edit self, reading: Reading) {
-  arrival = @coverage.add(reading, @station.max_gap)
-  if arrival is :covered {
-    // Only the inflow's spells show an old cycle, and they have yet to take in this reading.
-    if @spells.is_due(reading.running, reading.time) and @spells.solo_pump() is some(pump) {
-      @journal.add(reading.time, :repeated(pump))
-    }
-
-    return
-  }
-
-  if reading.level >= @station.overflow { return @cycles.forget() }
-  if arrival is :apart { @cycles.forget() }
-  if @cycles.is_due(reading.running, reading.time) {
-    @check_start(reading.time)
-    @rate_cycle(reading.time)
-    if @valves.check_stop(@cycles, @station) is some(event) { @journal.add(reading.time, event) }
-    if @valves.check_restart(@cycles, @station) is some(event) { @journal.add(reading.time, event) }
-  }
-
-  @cycles.add(reading.running, reading.sample(@station.pit), @station.settle)
-}
-
 fn Monitor.deduce(edit self, reading: Reading) {
   @spells.add(reading.running, reading.sample(@station.pit), @station.settle)
   @curve.follow(@spells.current else panic("a reading was just added"))
@@ -482,7 +371,7 @@ fn Monitor.update_inflow(edit self, reading: Reading) {
     pumped: Flow? = if reading.running.is_empty() {
       none
     } else {
-      pumped_by(reading.running, @ratings, @station.shares)
+      pumped_by(reading.running, @judge.ratings, @station.shares)
     }
 
     @inflow = Inflow.of(rise, pumped, reading.time, current.recent_lag())
@@ -501,8 +390,8 @@ fn Monitor.has_outrun(self, held: Inflow, reading: Reading) -> Bool {
   (some(last), some(run)) = (@last, @spells.current) else panic("an estimate is being held")
 
   // A pump may have started just before this reading, or stopped just after the last.
-  pumped = pumped_by(@relied_on(reading), @ratings, @station.shares)
-  least_pumped = min(pumped, pumped_by(@relied_on(last), @ratings, @station.shares))
+  pumped = pumped_by(@relied_on(reading), @judge.ratings, @station.shares)
+  least_pumped = min(pumped, pumped_by(@relied_on(last), @judge.ratings, @station.shares))
   now = reading.sample(@station.pit)
   held.is_outrun(run.first, now, pumped, @station.pit)
     or held.is_outrun(last.sample(@station.pit), now, least_pumped, @station.pit)
@@ -534,47 +423,4 @@ fn Monitor.update_warning(edit self, time: Moment, has_moved: Bool) {
 
 fn Monitor.is_short(self, found: Forecast?) -> Bool {
   found?.with_every_pump is some(:overflow_in(seconds)) and seconds < @station.warn_seconds
-}
-
-fn Monitor.check_start(edit self, time: Moment) {
-  (pump, start) = @cycles.solo_start() else return
-  is_struggling = start.is_struggling(@ratings[pump].design, @station.pit) else return
-  if is_struggling {
-    @struggling.add(pump)
-    @journal.add(time, :struggled(pump))
-  } else {
-    _ = @struggling.swap_remove(pump)
-  }
-}
-
-fn Monitor.rate_cycle(edit self, time: Moment) {
-  proved require @cycles.current is some(current) and not current.is_opening_over
-
-  if @cycles.was_shared() { @journal.add(time, :shared_cycle) }
-  pump = @cycles.solo_pump() else return
-  if not @cycles.is_whole() { @journal.add(time, :damaged(pump)) }
-  run = @cycles.previous else panic("a pump ran alone")
-  if run.has_reached_floor { return @journal.add(time, :ran_dry(pump)) }
-  (start, at_stop) = @cycles.steps() else return @journal.add(time, :too_brief(pump))
-  edit rated = @ratings[pump]
-  if not start.can_measure(rated.design, @station.pit) {
-    return @journal.add(time, :too_slow(pump))
-  }
-
-  if start.is_disturbed(rated.design, @station.pit) { return @journal.add(time, :unsteady(pump)) }
-  output = rated.output_from(start.step, at_stop) else return @journal.add(time, :unsteady(pump))
-  if not @counted.add(Span { from: run.first.time, to: run.last.time }) {
-    return @journal.add(time, :repeated(pump))
-  }
-
-  @valves.note_output(pump, output)
-  if not @cycles.is_whole() { return }
-
-  health_before = rated.health()
-  rated.add(output)
-  @journal.add(time, :rated(pump, output))
-  health = rated.health()
-  if health != health_before and health is :weakening | :weak {
-    @journal.add(time, :flagged(pump, health))
-  }
 }

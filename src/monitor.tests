@@ -79,12 +79,12 @@ test "the same inflow is found at every depth of a shaped pit" {
   expect level > 4000
 }
 
-fn ratings_of(rig: Rig) -> List<Flow> { rig.monitor.ratings.map(pump => pump.flow()) }
+fn ratings_of(rig: Rig) -> List<Flow> { rig.monitor.judge.ratings.map(pump => pump.flow()) }
 
 test "a cycle alone rates that pump and no other" {
   var rig = Rig.new()
   rig.cycle(b, 70)
-  expect ratings_of(rig) == [60_000, 70_000] and not rig.monitor.ratings[a].is_measured()
+  expect ratings_of(rig) == [60_000, 70_000] and not rig.monitor.judge.ratings[a].is_measured()
   expect rig.last_event() == :rated(b, 70_000) and rig.monitor.journal.entries.size == 1
 }
 
@@ -116,7 +116,7 @@ test "another pump at a single reading spoils the cycle" {
   }
 
   rig.fill(20)
-  expect rig.monitor.ratings.all(pump => not pump.is_measured())
+  expect rig.monitor.judge.ratings.all(pump => not pump.is_measured())
   expect rig.last_event() == :shared_cycle
 }
 
@@ -199,7 +199,7 @@ test "a pump is reported once as it becomes weak" {
   for output in [60, 60, 60, 44, 44] { rig.cycle(a, output) }
   expect rig.last_event() == :flagged(a, :weak)
   rig.cycle(a, 44)
-  expect rig.last_event() == :rated(a, 44_000) and rig.monitor.struggling.is_empty()
+  expect rig.last_event() == :rated(a, 44_000) and rig.monitor.judge.struggling.is_empty()
 }
 
 test "a blocked pump is flagged though it never ends a cycle alone" {
@@ -208,10 +208,10 @@ test "a blocked pump is flagged though it never ends a cycle alone" {
   rig.run([a], 16, 2m)
   rig.run([a, b], -64, 3m)
   rig.fill(20)
-  expect rig.monitor.struggling.keys() == [a] and ratings_of(rig) == [60_000, 80_000]
+  expect rig.monitor.judge.struggling.keys() == [a] and ratings_of(rig) == [60_000, 80_000]
 
   rig.cycle(a, 60)
-  expect rig.monitor.struggling.is_empty()
+  expect rig.monitor.judge.struggling.is_empty()
 }
 
 test "a reading that's lost in or beside a run spoils the cycle" {
@@ -250,7 +250,7 @@ test "a pump that hardly moves the level of a pond isn't judged" {
     monitor.record(Reading { time: Moment.from_seconds(5 * step), level: liters / area, running })
   }
 
-  expect not monitor.is_flagged(a) and monitor.ratings[a].is_measured() == (area == 240)
+  expect not monitor.judge.is_flagged(a) and monitor.judge.ratings[a].is_measured() == (area == 240)
   expect (monitor.journal.entries.last()?.event == :too_slow(a)) == (area > 240)
 }
 
@@ -268,7 +268,7 @@ test "a sound pump that's tried out in a dry pit isn't judged" (
   }
 
   rig = played(log)
-  expect not rig.monitor.is_flagged(p1) and not rig.monitor.ratings[p1].is_measured()
+  expect not rig.monitor.judge.is_flagged(p1) and not rig.monitor.judge.ratings[p1].is_measured()
   expect rig.monitor.journal.entries.any(entry => entry.event == :ran_dry(p1))
 }
 
@@ -294,6 +294,7 @@ test "wherever in a run the pit empties, a sound pump is rated rightly or not at
   monitor = played(log, twin_source.replace(`"design_lps": 60`, "\"design_lps\": {design}")).monitor
   is_dry = log[230 / 5..].any(reading => reading.running == [p1] and reading.level <= 30)
   expect monitor.journal.entries.any(entry => entry.event == :ran_dry(p1)) == is_dry
-  expect monitor.ratings[p1].outputs == if is_dry or length <= 50 { [] } else { [1000 * design] }
-  expect not monitor.is_flagged(p1)
+  expect monitor.judge.ratings[p1].outputs
+    == if is_dry or length <= 50 { [] } else { [1000 * design] }
+  expect not monitor.judge.is_flagged(p1)
 }

@@ -26,7 +26,7 @@ fn Scene.is_flagged(self, station: Station, edit rng: random.Rng) -> Bool {
     volume += 1000 * (inflow - @output_lps * running.size)
   }
 
-  monitor.struggling.has(p2)
+  monitor.judge.struggling.has(p2)
 }
 
 fn Scene.times_flagged(self, starts: Int, seed: u16) -> Int {

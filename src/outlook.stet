@@ -78,7 +78,7 @@ fn estimate_remark(monitor: Monitor, estimate: Inflow, last: Reading) -> Text {
     remark.add("  held for {duration_text(last.time - estimate.time)}")
   }
 
-  unrated = last.running.filter(pump => not monitor.ratings[pump].is_measured())
+  unrated = last.running.filter(pump => not monitor.judge.ratings[pump].is_measured())
   if not unrated.is_empty() {
     remark.add("  design flow used for {monitor.station.names(unrated)}")
   }

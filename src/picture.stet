@@ -40,7 +40,7 @@ pub fn draw(edit frame: Frame, monitor: Monitor, beat: Int) {
   if max_reach < 2 or bands < 3 { return }
 
   shape = monitor.station.pit
-  shown_pumps = min(monitor.ratings.size, max_reach / pump_spacing + 1)
+  shown_pumps = min(monitor.judge.ratings.size, max_reach / pump_spacing + 1)
   scene = Scene {
     middle: left_margin + 1 + max_reach,
     max_reach,
@@ -142,7 +142,7 @@ fn draw_pumps(edit frame: Frame, scene: Scene, monitor: Monitor, count: Size) {
       column,
       scene.bands() + 2,
       label,
-      if monitor.is_flagged(pump) { caution } else { muted },
+      if monitor.judge.is_flagged(pump) { caution } else { muted },
     )
   }
 }
@@ -156,6 +156,6 @@ fn riser_cell(monitor: Monitor, pump: Size, band: Int, beat: Int) -> (Str, Style
   }
 
   if band == 0 { return ("○", Style {}) }
-  is_draining = monitor.valves.runbacks.has(pump) and monitor.has_just_stopped(pump)
+  is_draining = monitor.judge.valves.runbacks.has(pump) and monitor.has_just_stopped(pump)
   if is_draining and (band + beat) % 2 == 0 { ("▼", caution) } else { ("║", muted) }
 }

@@ -22,7 +22,7 @@ pub fn Playback.new(take feed: Feed) -> Playback { Playback { feed } }
 
 pub fn Playback.play(edit self, edit monitor: Monitor, max_lines: Size = batch_lines) {
   // Whatever happens to the file, the monitor carries on from what it has seen.
-  claim (old monitor).history().is_prefix_of(monitor.history())
+  claim (old monitor).judge.history().is_prefix_of(monitor.judge.history())
   claim never uses Feed.next except [Playback.read_line]
 
   for _ in 0..max_lines {
@@ -34,7 +34,7 @@ pub fn Playback.play(edit self, edit monitor: Monitor, max_lines: Size = batch_l
 // Plays the readings up to `end`, and returns the time that the replay has then reached. That's the
 // last reading's if the log runs out, and it jumps to the first reading, and to one after a gap.
 pub fn Playback.play_until(edit self, edit monitor: Monitor, end: Moment) -> Moment {
-  claim (old monitor).history().is_prefix_of(monitor.history())
+  claim (old monitor).judge.history().is_prefix_of(monitor.judge.history())
   claim never uses Feed.next except [Playback.read_line]
 
   for _ in 0..batch_lines {
@@ -62,7 +62,7 @@ fn Playback.read_line(edit self, edit monitor: Monitor) -> Reading? {
   claim every Feed.next(_, _) returned item {
     match item {
       some(:skipped(_, _)) | some(:reopened) =>
-        result is none and monitor.history() == (old monitor).history() + [:unknown]
+        result is none and monitor.judge.history() == (old monitor).judge.history() + [:unknown]
       some(:reading(reading)) => result == reading and identical(monitor, old monitor)
       some(:blank) | none => result is none and identical(monitor, old monitor)
     }

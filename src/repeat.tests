@@ -10,24 +10,24 @@ const leaky_stop: List<Leg> = [leg([], 20, 7), leg([], 380, 2)]
 
 test "a clean stop from before a valve failed doesn't clear its flag" {
   log = log_of([fill, run, fill, run] + leaky_stop)
-  expect played(log + log[..=1000 / 5]).monitor.valves.runbacks.keys() == [p1]
+  expect played(log + log[..=1000 / 5]).monitor.judge.valves.runbacks.keys() == [p1]
 }
 
 test "a clean stop that's sent twice counts once" {
   log = log_of([fill, run] + leaky_stop + [run, fill], 10)
-  expect played(log + log[800 / 10..]).monitor.valves.runbacks.get(p1) == 1
+  expect played(log + log[800 / 10..]).monitor.judge.valves.runbacks.get(p1) == 1
 }
 
 test "a fault from before a repair isn't flagged again" {
   log = log_of([fill, blocked, leg([p1], 300, -4)] + leaky_stop + [run, fill, leg([p2], 200, -4)])
   monitor = played(log + log[..=1300 / 5]).monitor
-  expect monitor.struggling.is_empty() and monitor.valves.runbacks.is_empty()
+  expect monitor.judge.struggling.is_empty() and monitor.judge.valves.runbacks.is_empty()
 }
 
 fn have_same_flags(one: Monitor, other: Monitor) -> Bool {
-  one.struggling == other.struggling
-    and one.valves.runbacks == other.valves.runbacks
-    and one.ratings.map(pump => pump.outputs) == other.ratings.map(pump => pump.outputs)
+  one.judge.struggling == other.judge.struggling
+    and one.judge.valves.runbacks == other.judge.valves.runbacks
+    and one.judge.ratings.map(pump => pump.outputs) == other.judge.ratings.map(pump => pump.outputs)
 }
 
 // After one line, so many are sent again, which end so far back.
@@ -77,32 +77,32 @@ test "once it has caught up, the water before and after isn't joined into runbac
   before = log_of([fill, run, leg([], 10, 2)])
   after = delayed(log_of([leg([], 700, 2), blocked], from: 830), 315s)
   monitor = played(before + after).monitor
-  expect monitor.valves.runbacks.is_empty() and monitor.struggling.keys() == [p2]
+  expect monitor.judge.valves.runbacks.is_empty() and monitor.judge.struggling.keys() == [p2]
 }
 
 test "a gap isn't covered, so readings that fill it later are judged" {
   calm = log_of([fill])
   log = calm + delayed(calm, 1h) + delayed(log_of([fill, blocked]), 30m)
-  expect played(log).monitor.struggling.keys() == [p2]
+  expect played(log).monitor.judge.struggling.keys() == [p2]
 }
 
 test "a line that's dated ahead doesn't cost a flag when its time comes" {
   var log = log_of([fill, blocked])
   log[100 / 5].time = Moment.from_seconds(each(400, 450, 555))
-  expect played(log).monitor.struggling.keys() == [p2]
+  expect played(log).monitor.judge.struggling.keys() == [p2]
 }
 
 test "readings that share a timestamp are all new" {
   log = log_of([fill, blocked], 1)
     .map(reading => Reading { ..reading, time: reading.time.round_down(3s) })
-  expect played(log).monitor.struggling.keys() == [p2]
+  expect played(log).monitor.judge.struggling.keys() == [p2]
 }
 
 test "an old line that happens to have the next one's level doesn't interrupt a cycle" {
   log = log_of([fill, run, fill, run, fill], from: 2400)
   monitor = played(log[..1100 / 5] + [log[500 / 5]] + log[1100 / 5..]).monitor
   expect log[500 / 5].level == log[1100 / 5].level and monitor.is_storm()
-  expect monitor.ratings[p1].outputs == [60_000, 60_000]
+  expect monitor.judge.ratings[p1].outputs == [60_000, 60_000]
 }
 
 test "after the clock is set back, the inflow follows the readings and the rating doesn't" {

@@ -20,56 +20,57 @@ test "runback is measured, and blamed on the pump that stopped" {
   var rig = after_run([a])
   rig.stop_with_runback(800)
   expect rig.last_event() == :ran_back([a], 800_000)
-  expect rig.monitor.valves.runbacks.keys() == [a]
+  expect rig.monitor.judge.valves.runbacks.keys() == [a]
 }
 
 test "runback isn't counted as inflow, or in the rating" {
   var rig = after_run([a])
   rig.stop_with_runback(800)
-  expect rig.monitor.ratings[a].flow() == 60_000 and rig.monitor.inflow?.flow == 20_000
+  expect rig.monitor.judge.ratings[a].flow() == 60_000 and rig.monitor.inflow?.flow == 20_000
 }
 
 test "a rise of 30 mm is taken for a ripple" {
   var rig = after_run([a])
   liters = each(0, 300, 320)
   rig.stop_with_runback(liters)
-  expect rig.monitor.valves.runbacks.has(a) == (liters > 300)
+  expect rig.monitor.judge.valves.runbacks.has(a) == (liters > 300)
 }
 
 test "the flag stays until that same pump stops cleanly" {
   var rig = after_run([a])
   rig.stop_with_runback(800)
   rig.cycle(b, 80)
-  expect rig.monitor.valves.runbacks.has(a)
+  expect rig.monitor.judge.valves.runbacks.has(a)
   rig.cycle(a, 60)
-  expect rig.monitor.valves.runbacks.is_empty()
+  expect rig.monitor.judge.valves.runbacks.is_empty()
 }
 
 test "a slow log, which can miss runback, takes more clean stops to clear the flag" {
   var rig = after_run([a])
   rig.stop_with_runback(800)
   for _ in 0..4 {
-    expect rig.monitor.valves.runbacks.has(a)
+    expect rig.monitor.judge.valves.runbacks.has(a)
     rig.run([a], -40, 3m)
     rig.time += 15s
     rig.fill(20, 6m)
   }
 
-  expect rig.monitor.valves.runbacks.is_empty()
+  expect rig.monitor.judge.valves.runbacks.is_empty()
 }
 
 test "pumps that stop together, or nearly, are named but not flagged" {
   var rig = after_run([a, b])
   rig.run([b], -40, each(0s, 10s))
   rig.stop_with_runback(800)
-  expect rig.last_event() == :ran_back([a, b], 800_000) and rig.monitor.valves.runbacks.is_empty()
+  expect rig.last_event() == :ran_back([a, b], 800_000)
+    and rig.monitor.judge.valves.runbacks.is_empty()
 }
 
 test "a pump that carried on alone takes the blame" {
   var rig = after_run([a, b])
   rig.run([b], -40, 1m)
   rig.stop_with_runback(800)
-  expect rig.monitor.valves.runbacks.keys() == [b]
+  expect rig.monitor.judge.valves.runbacks.keys() == [b]
 }
 
 test "rain that eases off just after a stop isn't runback" {
@@ -78,7 +79,7 @@ test "rain that eases off just after a stop isn't runback" {
   rig.run([a], -10, 3m)
   rig.fill(50, 30s)
   rig.fill(10)
-  expect rig.monitor.valves.runbacks.is_empty()
+  expect rig.monitor.judge.valves.runbacks.is_empty()
 }
 
 test "a shower that comes during a run, and ends soon after the stop, isn't runback" {
@@ -88,7 +89,7 @@ test "a shower that comes during a run, and ends soon after the stop, isn't runb
   rig.run([a], 55 - 60, 3m)
   rig.fill(55, 5s * each(1..=24))
   rig.fill(20)
-  expect rig.monitor.valves.runbacks.is_empty()
+  expect rig.monitor.judge.valves.runbacks.is_empty()
 }
 
 test "runback is found though the pump slows as the pit empties" {
@@ -121,14 +122,14 @@ test "a stop that's neither clean nor plainly runback leaves the flag" {
   rig.run([a], -40, 3m)
   liters = each(140, 200)
   rig.stop_with_runback(liters)
-  expect rig.monitor.valves.runbacks.has(a) == (liters == 200)
+  expect rig.monitor.judge.valves.runbacks.has(a) == (liters == 200)
 }
 
 test "runback is found though it's so great that a pump has to start again at once" {
   var rig = after_run([a])
   rig.fill(20 + 200, 30s)
   rig.run([b], -60, 3m)
-  expect rig.monitor.valves.runbacks.keys() == [a]
+  expect rig.monitor.judge.valves.runbacks.keys() == [a]
 }
 
 test "a quick restart is put down to runback only if the water far outran the inflow" {
@@ -138,14 +139,14 @@ test "a quick restart is put down to runback only if the water far outran the in
   rise = each(80, 82)
   rig.fill(rise, 45s)
   rig.run([a], -40, 3m)
-  expect rig.monitor.valves.runbacks.has(a) == (rise == 82)
+  expect rig.monitor.judge.valves.runbacks.has(a) == (rise == 82)
 }
 
 test "a cloudburst that begins at a stop, and starts a pump at once, isn't runback" {
   var rig = after_run([a])
   rig.fill(220, 30s)
   rig.run([b], 220 - 80, 3m)
-  expect rig.monitor.valves.runbacks.is_empty()
+  expect rig.monitor.judge.valves.runbacks.is_empty()
 }
 
 test "one stray echo is neither runback nor a storm" {
@@ -153,12 +154,13 @@ test "one stray echo is neither runback nor a storm" {
   log[each(600, 630) / 5].level -= 200
   monitor = played(log).monitor
   expect monitor.journal.entries.map(entry => entry.event) == [:rated(p1, 60_000)]
-  expect not monitor.is_flagged(p1)
+  expect not monitor.judge.is_flagged(p1)
 }
 
 test "runback that lasts 20 seconds is found, and all of it is measured" {
   rig = played(log_of([fill, run, leg([], 20, 7), leg([], 380, 2)]))
-  expect rig.monitor.ratings[p1].flow() == 60_000 and rig.monitor.valves.runbacks.keys() == [p1]
+  expect rig.monitor.judge.ratings[p1].flow() == 60_000
+    and rig.monitor.judge.valves.runbacks.keys() == [p1]
   expect rig.last_event() == :ran_back([p1], 1_000_000)
 }
 
@@ -167,8 +169,8 @@ test "another pump's clean stops don't count toward clearing the flag" {
   var legs: List<Leg> = [plain, leg([p1], 195, -4), leg([], 30, 6), leg([], 300, 2)]
   for pump in [p2, p2, p1] { legs.extend([leg([pump], 195, -4), plain]) }
   monitor = played(log_of(legs, 15)).monitor
-  expect monitor.valves.runbacks.get(p1) == 1
-  expect monitor.ratings[p2].health() == :good and not monitor.is_flagged(p2)
+  expect monitor.judge.valves.runbacks.get(p1) == 1
+  expect monitor.judge.ratings[p2].health() == :good and not monitor.judge.is_flagged(p2)
 }
 
 test "a pump that stops just before another doesn't get the other's clean stop" {
@@ -180,7 +182,7 @@ test "a pump that stops just before another doesn't get the other's clean stop" 
   rig.run([b], -60 + 40, 20s)
   rig.run([b], -60, 5s)
   rig.stop_with_runback(0)
-  expect rig.monitor.valves.runbacks.keys() == [a]
+  expect rig.monitor.judge.valves.runbacks.keys() == [a]
 }
 
 test "pumps that stop cleanly at the same reading each get a clean stop" {
@@ -188,7 +190,7 @@ test "pumps that stop cleanly at the same reading each get a clean stop" {
   rig.stop_with_runback(800)
   rig.run([a, b], -120, 2m)
   rig.stop_with_runback(0)
-  expect rig.monitor.valves.runbacks.is_empty()
+  expect rig.monitor.judge.valves.runbacks.is_empty()
 }
 
 // Two pumps move 102 L/s, so the inflow is 18 L/s less than their ratings would have it.

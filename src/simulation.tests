@@ -25,7 +25,7 @@ test "each pump's real output is found" (seed: u16, strengths: [Worn; 3]) {
   var trial = Trial.new(seed)
   for pump, strength in strengths { trial.plant.machines[pump].strength = strength }
   trial.run(150m)
-  for pump, rating in trial.monitor.ratings {
+  for pump, rating in trial.monitor.judge.ratings {
     expect rating.is_measured() and is_within(2, rating.flow(), trial.plant.output(pump))
     if strengths[pump] < 78 { expect rating.health() == :weak }
     if strengths[pump] > 82 { expect rating.health() == :good }
@@ -36,14 +36,14 @@ test "a bad valve is found, and no other" (seed: u16, pump: Position) {
   var trial = Trial.new(seed)
   trial.plant.machines[pump].has_bad_valve = true
   trial.run(1h)
-  expect trial.monitor.valves.runbacks.keys() == [pump]
+  expect trial.monitor.judge.valves.runbacks.keys() == [pump]
 
   // Up to five seconds of it can run back before the first reading after the stop.
   for entry in trial.monitor.journal.entries {
     if entry.event is :ran_back(_, volume) { expect 600_000 < volume < pipe_volume * 105 / 100 }
   }
 
-  expect is_within(3, trial.monitor.ratings[pump].flow(), trial.plant.output(pump))
+  expect is_within(3, trial.monitor.judge.ratings[pump].flow(), trial.plant.output(pump))
 }
 
 test "a sound station is never flagged, even through a storm" (seed: u16, delay: u8) {
@@ -61,7 +61,7 @@ test "a storm that sets in as a pump starts isn't taken for a blockage" {
   trial.run(1h)
   trial.plant.start_storm()
   trial.run(10m)
-  expect trial.monitor.struggling.is_empty()
+  expect trial.monitor.judge.struggling.is_empty()
 }
 
 test "the inflow is followed through a storm, with a worn pump" {
@@ -104,7 +104,7 @@ test "a cloudburst soon after a start isn't taken for a blockage" {
 
   for _ in 0..each(0..30) { trial.step_with(15_000) }
   for _ in 0..60 { trial.step_with(190_000) }
-  expect trial.monitor.struggling.is_empty()
+  expect trial.monitor.judge.struggling.is_empty()
 }
 
 test "an ordinary storm is without a countdown for a minute at most" (seed: u16, delay: u8) {

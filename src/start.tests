@@ -5,7 +5,7 @@ import ./rig { Rig, a, b }
 // is 60 L/s.
 fn Rig.is_flagged_at(edit self, rise: Int) -> Bool {
   @run([a], rise, 3m)
-  @monitor.struggling.has(a)
+  @monitor.judge.struggling.has(a)
 }
 
 fn filled() -> Rig {
@@ -60,7 +60,7 @@ test "a blockage is found even if the next pump starts a minute later" {
   var rig = filled()
   rig.run([a], 20, 1m)
   rig.run([a, b], -60, 5s)
-  expect rig.monitor.struggling.keys() == [a]
+  expect rig.monitor.judge.struggling.keys() == [a]
 }
 
 test "a filling that's too short to show a steady inflow flags nothing" {
@@ -76,7 +76,7 @@ test "a blockage is found though every reading is 12 mm out" {
     reading.level += if at % 2 == 0 { -12 } else { 12 }
   }
 
-  expect played(log).monitor.struggling.keys() == [p2]
+  expect played(log).monitor.judge.struggling.keys() == [p2]
 }
 
 test "noise doesn't let an unsteady start clear the flag" {
@@ -86,11 +86,11 @@ test "noise doesn't let an unsteady start clear the flag" {
     reading.level += if at % 2 == 0 { -12 } else { 12 }
   }
 
-  expect played(log).monitor.struggling.keys() == [p2]
+  expect played(log).monitor.judge.struggling.keys() == [p2]
 }
 
 test "another pump's good start doesn't clear the flag" {
   monitor = played(log_of([fill, blocked, leg([p1, p2], 300, -4), fill, run, fill])).monitor
-  expect monitor.ratings[p1].flow() == 60_000 and monitor.ratings[p1].health() == :good
-  expect not monitor.is_flagged(p1) and monitor.struggling.keys() == [p2]
+  expect monitor.judge.ratings[p1].flow() == 60_000 and monitor.judge.ratings[p1].health() == :good
+  expect not monitor.judge.is_flagged(p1) and monitor.judge.struggling.keys() == [p2]
 }

@@ -20,7 +20,7 @@ test "whatever switches, the countdowns are those of a station that doesn't star
   storm = curved(before, 400, 5, if is_climbing { 1 } else { 0 })
   log = log_of([fill, blocked, leg([p1], 300, -4), storm])
   var started = played(log, trio_sharing("{shares}")).monitor, idle = copy started
-  expect started.struggling.keys() == [p2] and started.is_storm()
+  expect started.judge.struggling.keys() == [p2] and started.is_storm()
   expect (started.climbing_forecast() is not none) == is_climbing
 
   var reading = log[log.size - 1], has_run_on = was_on

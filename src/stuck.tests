@@ -71,7 +71,7 @@ test "neither a gap nor a clock that's set back frees the sensor" {
 // Its design flow begins a storm, though it moves only the 20 L/s that comes in.
 test "a pump that's so blocked that it just holds the level is still flagged" {
   monitor = played(log_of([fill, leg([p2], 200, 0)])).monitor
-  expect monitor.is_stuck() and monitor.struggling.keys() == [p2]
+  expect monitor.is_stuck() and monitor.judge.struggling.keys() == [p2]
 }
 
 // With all three pumps on, the level rises to 3.000 m at second 300, and sticks there.

@@ -29,6 +29,8 @@ pub fn Valves.note_output(edit self, pump: Size, output: Flow) {
 
 // Judges the stop that began the current spell, if that's a filling.
 pub fn Valves.check_stop(edit self, spells: Spells, station: Station) -> Event? {
+  claim @clears_only_by_a_stop(old self, spells)
+
   (some(run), some(filling)) = (spells.previous, spells.current) else return none
   (some(inflow_before), some(last_rate)) = (spells.inflow_before, spells.last_rate) else return none
   if not filling.is_filling() { return none }
@@ -47,6 +49,8 @@ pub fn Valves.check_stop(edit self, spells: Spells, station: Station) -> Event? 
 
 // Enough runback starts a pump again before the filling has a rate for `check_stop` to go by.
 pub fn Valves.check_restart(edit self, spells: Spells, station: Station) -> Event? {
+  claim @clears_only_by_a_stop(old self, spells)
+
   (some(run), some(filling)) = (spells.earlier, spells.previous) else return none
   restart = try spells.current
   if not filling.is_filling() or filling.opening_rise() is not none { return none }
@@ -74,9 +78,27 @@ fn Valves.blame(edit self, pumps: Running, volume: Volume) -> Event {
 }
 
 fn Valves.count_clean_stop(edit self, pumps: Running, needed: Int) {
+  claim every pump: Size {
+    if not pumps.has(pump) { @runbacks.get(pump) == (old @runbacks).get(pump) }
+  }
+
   for pump in pumps {
     if edit @runbacks.get(pump) is some(clean_stops) { clean_stops += 1 }
   }
 
   @runbacks.retain((pump, clean_stops) => not pumps.has(pump) or clean_stops < needed)
+}
+
+// A pump's runback flag is cleared, or comes closer to that, only by a stop that it ran right up
+// to.
+pub spec fn Valves.clears_only_by_a_stop(self, before: Valves, spells: Spells) -> Bool {
+  every pump: Size {
+    if before.runbacks.get(pump) is some(clean_stops)
+        and not (@runbacks.get(pump) is some(now) and now <= max(clean_stops, 0)) {
+      spells.previous is some(run)
+        and run.running.has(pump)
+        and spells.current is some(filling)
+        and filling.running.is_empty()
+    }
+  }
 }

@@ -587,7 +587,7 @@ test "the screen says just when a running pump is unrated" (spells: [(Bool, Bool
   for (a_is_on, b_is_on, steps) in spells {
     running = [a, b].filter(pump => if pump == a { a_is_on } else { b_is_on })
     rig.run(running, 40 - running.sum(pump => 60 + 20 * pump) / 2, 5s * steps)
-    is_unrated = running.any(pump => not rig.monitor.ratings[pump].is_measured())
+    is_unrated = running.any(pump => not rig.monitor.judge.ratings[pump].is_measured())
     expect screen_of(rig).contains("design flow") == (is_unrated and rig.monitor.inflow is not none)
   }
 }
@@ -604,7 +604,7 @@ test "the widest swings in the largest pit stay in range" {
     }
   }
 
-  expect rig.monitor.ratings[a].is_measured() and screen_of(rig).contains("STORM")
+  expect rig.monitor.judge.ratings[a].is_measured() and screen_of(rig).contains("STORM")
 }
 
 type Pause = Int where 1 <= it <= 300
