@@ -14,21 +14,16 @@ import ./reading { Reading, Running }
 import ./spell
 import ./station { Station }
 import ./stillness { Stillness }
+import ./storm { Storm }
 import ./trend { Sample }
 import ./units { Flow }
-
-// A storm is over once neither the inflow nor the water has been high for this long.
-const calm_after = 10m
-
-// The warning that every pump may not be enough, in the storm that's under way.
-pub type Warning = not_raised | up | lifted
 
 pub type Monitor {
   pub readonly station: Station,
   pub readonly last: Reading? = none,
   pub readonly inflow: Inflow? = none,
   pub readonly judge: Judge,
-  pub readonly warning: Warning = :not_raised,
+  pub readonly storm: Storm = Storm.new(),
   pub readonly journal: Journal = Journal.new(),
   pub readonly chart: Chart = Chart.new(),
   // The inflow follows every reading.
@@ -36,7 +31,6 @@ pub type Monitor {
   stillness: Stillness = Stillness.new(),
   curve: Curve = Curve.new(),
   on_since_estimate: Running = [],  // the pumps that have been on ever since the inflow's figure
-  last_stormy: Moment? = none,
 }
   claim every method {
     @judge.keeps_rules(old @judge) and @judge.counts_no_cycle_twice(old @judge)
@@ -138,11 +132,12 @@ pub fn Monitor.record(edit self, reading: Reading) {
 
   // The warning is up whenever a storm has too little time with every pump on. Otherwise it's up
   // just if it already was, the storm goes on, and the trend isn't known or the level hasn't moved.
-  claim (@warning is :up)
+  claim (@storm.warning is :up)
     == (@is_storm()
       and (is_under(@forecast(), @station.warn_seconds)
         or is_under(@climbing_forecast(), @station.warn_seconds)
-        or ((old @warning) is :up and (@climb() is none or (old @last)?.level == reading.level))))
+        or ((old @storm.warning) is :up
+          and (@climb() is none or (old @last)?.level == reading.level))))
 
   // The inflow can't be deduced while water spills unseen, or from a sensor that may be stuck.
   @stillness.follow(reading, @station.overflow)
@@ -155,7 +150,7 @@ pub fn Monitor.record(edit self, reading: Reading) {
   if not is_new and ended_cycle is some(pump) { @journal.add(reading.time, :repeated(pump)) }
   if is_blind or gap is not none { @start_afresh() }
   if not is_blind { @deduce(reading) }
-  @update_storm(reading)
+  @storm.follow(reading, @inflow?.flow, @station, edit @journal)
   if not is_blind and @is_stuck() { @start_afresh() }  // The storm began with this reading.
   if is_spilling and not @is_spilling() { @journal.add(reading.time, :overflowed) }
   @chart.add(reading.time, reading.level, not reading.running.is_empty())
@@ -215,7 +210,7 @@ pub fn Monitor.has_just_stopped(self, pump: Size) -> Bool {
     and @spells.last_running().has(pump)
 }
 
-pub fn Monitor.is_storm(self) -> Bool { @last_stormy is not none }
+pub fn Monitor.is_storm(self) -> Bool { @storm.is_under_way() }
 
 // The log can't tell a sensor that's stuck from water that really holds.
 pub fn Monitor.is_stuck(self) -> Bool { @is_storm() and @stillness.is_long() }
@@ -397,27 +392,12 @@ fn Monitor.has_outrun(self, held: Inflow, reading: Reading) -> Bool {
     or held.is_outrun(last.sample(@station.pit), now, least_pumped, @station.pit)
 }
 
-fn Monitor.update_storm(edit self, reading: Reading) {
-  is_heavy = @inflow is some(estimate) and estimate.flow >= @station.storm_inflow
-  if is_heavy or reading.level >= @station.high_level {
-    if not @is_storm() { @journal.add(reading.time, :storm_began) }
-    @last_stormy = reading.time
-  } else if @inflow is not none
-      and @last_stormy is some(time)
-      and (reading.time - time).abs() > calm_after {
-    @journal.add(reading.time, :storm_ended)
-    @last_stormy = none
-  }
-}
-
 fn Monitor.update_warning(edit self, time: Moment, has_moved: Bool) {
-  if not @is_storm() {
-    @warning = :not_raised
-  } else if @is_short(@forecast()) or @is_short(@climbing_forecast()) {
-    if @warning is :not_raised { @journal.add(time, :may_not_be_enough) }
-    @warning = :up
-  } else if @warning is :up and has_moved and @climb() is not none {
-    @warning = :lifted
+  if not @is_storm() { return }
+  if @is_short(@forecast()) or @is_short(@climbing_forecast()) {
+    @storm.raise_warning(time, edit @journal)
+  } else if @storm.warning is :up and has_moved and @climb() is not none {
+    @storm.lift_warning()
   }
 }
 

@@ -123,7 +123,7 @@ test "a storm that builds is counted down, and warned of in time" (onset: Onset,
   var plant = Plant.new(seed), calm_at = 0, promises = List<Int>()
   while plant.level() < 4200 {
     plant.step(15_000 + 285_000 * (plant.second + 2 - onset).clamp(0, 1200) / 1200)
-    if plant.monitor.warning is not :up { calm_at = plant.second }
+    if plant.monitor.storm.warning is not :up { calm_at = plant.second }
     if 2600 <= plant.level() <= 3600 {
       found = plant.monitor.climbing_forecast() else panic("it's climbing")
       :overflow_in(left) = found.with_every_pump else panic("it isn't holding")

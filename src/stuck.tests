@@ -17,11 +17,11 @@ test "in any storm, a level that isn't moving keeps the warning up and soon ends
   for part in parts {
     running = [p1, p2].filter(pump => part.is_on[pump])
     for _ in 0..part.readings {
-      (last, was_up) = (log[log.size - 1], monitor.warning == :up)
+      (last, was_up) = (log[log.size - 1], monitor.storm.warning == :up)
       level = (last.level + if part.is_moving { part.rise } else { 0 }).clamp(2600, 4199)
       reading = Reading { time: last.time + 5s, level, running }
       monitor.record(reading)
-      if was_up and level == last.level { expect monitor.warning == :up }
+      if was_up and level == last.level { expect monitor.storm.warning == :up }
 
       // No figure may rest on a minute of such readings, even once they're over.
       log.push(reading)

@@ -148,7 +148,7 @@ fn header(app: App) {
 }
 
 fn warnings(monitor: Monitor, now: Moment) {
-  if monitor.warning is :up { ui.label(" EVERY PUMP MAY NOT BE ENOUGH ", style: alarm) }
+  if monitor.storm.warning is :up { ui.label(" EVERY PUMP MAY NOT BE ENOUGH ", style: alarm) }
   silence_warning(monitor, now)
 }
 
