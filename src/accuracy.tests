@@ -72,7 +72,7 @@ fn check_inflow(take settled: Trial, peak_percent: PeakPercent, rise: StormSecon
       F64(trial.monitor.judge.ratings[pump].flow()) / 1000.0 - trial.plant.output(pump)
     })
 
-    found = trial.monitor.inflow else panic("there's no estimate")
+    found = trial.monitor.gauge.inflow else panic("there's no estimate")
     expect error_of(found.flow, truth + misrated) <= site.tolerance(max(trial.plant.level, 2.0))
     expect (found.basis == :measured) == running.is_empty()
   }
@@ -115,7 +115,8 @@ test "no countdown is held once the water has plainly outrun it" (
   while trial.plant.second < onset + 600 {
     trial.step()
     if trial.plant.running() != switched.running() { switched = trial.plant }
-    is_held = trial.monitor.inflow is some(found) and found.time.seconds() < trial.plant.second
+    is_held =
+      trial.monitor.gauge.inflow is some(found) and found.time.seconds() < trial.plant.second
     if not is_held or trial.plant.running().is_empty() { continue }
 
     // It may rise twice as fast as promised, and by a ripple and the noise of two readings.
@@ -200,7 +201,7 @@ test "the climb is found at any station with a quick log, through worn pumps and
       some(:climbing(change)) => error_of(change, truth) <= tolerance
       some(:easing(change)) => error_of(-change, truth) <= tolerance
       some(:steady) => truth <= steady_limit + tolerance
-      none => trial.plant.second < began + 420 or trial.monitor.inflow is none
+      none => trial.plant.second < began + 420 or trial.monitor.gauge.inflow is none
     }
   }
 }

@@ -67,7 +67,7 @@ test "it carries on while a weak pump starts and stops again and again" {
 
       // The water can outrun a held inflow, since the pump counts at its design flow.
       if second >= 600 {
-        expect is_near(monitor.climb(), 3) == (monitor.inflow is not none)
+        expect is_near(monitor.climb(), 3) == (monitor.gauge.inflow is not none)
       }
     }
 
@@ -135,7 +135,7 @@ test "nor does an echo hide a climb" {
 test "the trend isn't known while the inflow isn't, and then carries on" {
   log = log_of([fill, leg([p1], 60, 10)])
   outrun = played(log[..=420 / 5]).monitor
-  expect outrun.inflow is none and outrun.climb() is none and last_climb(log) is not none
+  expect outrun.gauge.inflow is none and outrun.climb() is none and last_climb(log) is not none
 }
 
 test "it starts afresh after a gap" {
@@ -163,5 +163,5 @@ test "a slow log has a climb too" {
 test "a climb isn't kept for long once the pumps switch too often to settle" {
   flicker = List.filled_by(30, at => leg(if at % 2 == 0 { [p1] } else { [p1, p2] }, 20, 1))
   log = log_of([curved([p1], 400, 0, 1)] + flicker + [leg([p1], 60, 1)])
-  expect played(log).monitor.inflow is not none and last_climb(log) is none
+  expect played(log).monitor.gauge.inflow is not none and last_climb(log) is none
 }

@@ -1,9 +1,10 @@
 import ./inflow { Basis }
 import ./legs { leg, log_of, p1, played, twin_source }
+import ./reading { Running }
 import ./rig { Rig, a, b, station_source }
 
 fn inflow_of(rig: Rig) -> (Flow, Basis)? {
-  rig.monitor.inflow.map(estimate => (estimate.flow, estimate.basis))
+  rig.monitor.gauge.inflow.map(estimate => (estimate.flow, estimate.basis))
 }
 
 test "inflow is measured while the pit fills" {
@@ -72,7 +73,7 @@ test "the same inflow is found at every depth of a shaped pit" {
     while station.pit.volume(level) < 20_000 * second { level += 1 }
     monitor.record(Reading { time: Moment.from_seconds(second), level, running: [] })
     if second >= 55 {
-      expect monitor.inflow is some(found) and 19_700 < found.flow < 20_300
+      expect monitor.gauge.inflow is some(found) and 19_700 < found.flow < 20_300
     }
   }
 

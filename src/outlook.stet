@@ -37,7 +37,7 @@ pub fn basis_note(estimate: Inflow, running: Running) -> (Str, Str) {
 
 pub fn inflow_panel(monitor: Monitor) {
   ui.panel("Inflow: {climb_text(monitor.climb())}", height: :fixed(5), () => {
-    (some(last), some(estimate)) = (monitor.last, monitor.inflow) else {
+    (some(last), some(estimate)) = (monitor.last, monitor.gauge.inflow) else {
       ui.label("Not known", style: strong)
       if monitor.is_stuck() { ui.label(" LEVEL NOT MOVING ", style: alarm) }
       ui.text(
@@ -98,7 +98,7 @@ pub fn overflow_panel(monitor: Monitor, now: Moment) {
     last = monitor.last else return
     if monitor.is_spilling() { return ui.label("OVERFLOWING", style: danger) }
     room = "Room for {volume_text(monitor.station.room(last.level))} more."
-    if not is_storm and monitor.inflow is not none { return ui.text("No storm. {room}") }
+    if not is_storm and monitor.gauge.inflow is not none { return ui.text("No storm. {room}") }
     found =
       monitor.forecast() else return ui.text("No countdown until the inflow is known.\n{room}")
 

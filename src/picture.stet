@@ -104,7 +104,7 @@ fn draw_spill(edit frame: Frame, scene: Scene, overflow: Level) {
 fn draw_inlet(edit frame: Frame, scene: Scene, monitor: Monitor) {
   top = scene.bands() * 3 / 4
   column = scene.middle - scene.reaches[top / 2]
-  is_flowing = monitor.inflow is some(estimate) and estimate.flow > 0
+  is_flowing = monitor.gauge.inflow is some(estimate) and estimate.flow > 0
   for at in 0..column {
     is_arrow = is_flowing and (at - scene.beat).floor_mod(3) == 0
     style = if is_arrow { water } else { muted }
@@ -156,6 +156,6 @@ fn riser_cell(monitor: Monitor, pump: Size, band: Int, beat: Int) -> (Str, Style
   }
 
   if band == 0 { return ("○", Style {}) }
-  is_draining = monitor.judge.valves.runbacks.has(pump) and monitor.has_just_stopped(pump)
+  is_draining = monitor.judge.valves.runbacks.has(pump) and monitor.gauge.has_just_stopped(pump)
   if is_draining and (band + beat) % 2 == 0 { ("▼", caution) } else { ("║", muted) }
 }

@@ -26,7 +26,7 @@ test "runback is measured, and blamed on the pump that stopped" {
 test "runback isn't counted as inflow, or in the rating" {
   var rig = after_run([a])
   rig.stop_with_runback(800)
-  expect rig.monitor.judge.ratings[a].flow() == 60_000 and rig.monitor.inflow?.flow == 20_000
+  expect rig.monitor.judge.ratings[a].flow() == 60_000 and rig.monitor.gauge.inflow?.flow == 20_000
 }
 
 test "a rise of 30 mm is taken for a ripple" {

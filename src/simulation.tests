@@ -70,7 +70,7 @@ test "the inflow is followed through a storm, with a worn pump" {
   trial.run(2h)
   trial.plant.start_storm()
   trial.run(20m)
-  expect trial.monitor.inflow is some(found)
+  expect trial.monitor.gauge.inflow is some(found)
     and found.basis == :from_ratings
     and is_within(2, found.flow, trial.plant.inflow())
 }

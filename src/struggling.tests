@@ -32,7 +32,7 @@ test "whatever switches, the countdowns are those of a station that doesn't star
     idle.record(Reading { ..reading, running: running.filter(pump => pump != p2 or has_run_on) })
 
     // Outrunning the inflow is judged from the last switch, which isn't the same at both.
-    if started.inflow is none or idle.inflow is none { return }
+    if started.gauge.inflow is none or idle.gauge.inflow is none { return }
     expect started.forecast() == idle.forecast() and started.storm.warning == idle.storm.warning
     expect started.climbing_forecast() == idle.climbing_forecast()
   }

@@ -27,7 +27,9 @@ test "in any storm, a level that isn't moving keeps the warning up and soon ends
       log.push(reading)
       expect monitor.is_stuck() == is_still(log.last_items(13))
       if any age in 0..10 { is_still(log[..log.size - age].last_items(13)) } {
-        expect monitor.inflow is none and monitor.climb() is none and monitor.forecast() is none
+        expect monitor.gauge.inflow is none
+          and monitor.climb() is none
+          and monitor.forecast() is none
       }
     }
   }
@@ -49,7 +51,7 @@ test "it applies only in a storm, and from the very reading that begins one" {
   for reading in log_of([leg([p1], 200, -2), leg([p1], 900, 0)]) {
     monitor.record(reading)
     expect monitor.is_stuck() == monitor.is_storm()
-    if monitor.is_storm() { expect monitor.inflow is none }
+    if monitor.is_storm() { expect monitor.gauge.inflow is none }
   }
 
   expect monitor.is_stuck()

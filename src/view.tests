@@ -574,7 +574,7 @@ test "any readings can be judged and shown" (stretches: [Stretch; 8], is_huge: B
     }
 
     screen = screen_of(rig)
-    if not running.is_empty() and rig.monitor.inflow is not none {
+    if not running.is_empty() and rig.monitor.gauge.inflow is not none {
       expect screen.contains("rests on earlier pump ratings")
     }
   }
@@ -588,7 +588,8 @@ test "the screen says just when a running pump is unrated" (spells: [(Bool, Bool
     running = [a, b].filter(pump => if pump == a { a_is_on } else { b_is_on })
     rig.run(running, 40 - running.sum(pump => 60 + 20 * pump) / 2, 5s * steps)
     is_unrated = running.any(pump => not rig.monitor.judge.ratings[pump].is_measured())
-    expect screen_of(rig).contains("design flow") == (is_unrated and rig.monitor.inflow is not none)
+    expect screen_of(rig).contains("design flow")
+      == (is_unrated and rig.monitor.gauge.inflow is not none)
   }
 }
 
