@@ -4,10 +4,8 @@
 // spec functions at the end spell out the rules that are proved of the whole.
 import ./chart { Chart }
 import ./climb { Climb }
-import ./forecast {
-  Countdown, Forecast, Growth, TimeLeft, dependable_flow, flow_without, is_exact, is_no_later,
-  is_safe, promises_no_more,
-}
+import ./countdown { Countdown, Growth, TimeLeft, is_exact, is_no_later, is_safe }
+import ./forecast { Forecast, dependable_flow, flow_without, promises_no_more }
 import ./gauge { Gauge, flow_of }
 import ./journal { Journal }
 import ./judge { Judge }

@@ -2,7 +2,8 @@
 import extra/term_ui as ui
 import extra/tui { Run }
 import ./climb { Climb }
-import ./forecast { Forecast, TimeLeft }
+import ./countdown { TimeLeft }
+import ./forecast { Forecast }
 import ./inflow { Inflow }
 import ./monitor { Monitor }
 import ./palette { alarm, caution, danger, good, muted, plain, strong }
