@@ -4,7 +4,7 @@ import ./legs {
 import ./rig { Rig, a, b }
 
 test "losing a pump means losing the strongest one that's running" {
-  expect Forecast.of(6000, 100, [30, 50, 90], [100, 100], [0, 1], Set()) == Forecast {
+  expect Forecast.of(6000, 100, Capacity.of([30, 50, 90], [100, 100], [0, 1], Set())) == Forecast {
     as_things_stand: :overflow_in(300),
     with_one_lost: :overflow_in(85),
     lost: 1,
@@ -14,43 +14,46 @@ test "losing a pump means losing the strongest one that's running" {
 }
 
 test "pumps that just keep up are holding, until one is lost" {
-  found = Forecast.of(6000, 60, [30, 30], [100], [0, 1], Set())
+  found = Forecast.of(6000, 60, Capacity.of([30, 30], [100], [0, 1], Set()))
   expect found.as_things_stand == :holding and found.with_one_lost == :overflow_in(200)
 }
 
 test "with every pump off there's none to lose" {
-  found = Forecast.of(6000, 60, [30], [], [], Set())
+  found = Forecast.of(6000, 60, Capacity.of([30], [], [], Set()))
   expect found.lost is none and found.with_one_lost == :overflow_in(100)
 }
 
 test "each row counts its pumps at the share for their number" {
-  found =
-    Forecast.of(6000, 400, [100, 200, 100, 100, 100], [90, 80, 70, 60], [0, 1, 2], Set.of([4]))
+  found = Forecast.of(
+    6000,
+    400,
+    Capacity.of([100, 200, 100, 100, 100], [90, 80, 70, 60], [0, 1, 2], Set.of([4])),
+  )
   expect found.as_things_stand == :overflow_in(6000 / (400 - 320))
   expect found.with_one_lost == :overflow_in(6000 / (400 - 180))
   expect found.with_every_pump == :overflow_in(6000 / (400 - 350))
 }
 
 test "a struggling pump that's running is still in the number" {
-  found = Forecast.of(6000, 200, [100, 100], [85], [0, 1], Set.of([1]))
+  found = Forecast.of(6000, 200, Capacity.of([100, 100], [85], [0, 1], Set.of([1])))
   expect found.with_every_pump == :overflow_in(200)
 }
 
 test "with every pump left out, none is counted on" {
-  found = Forecast.of(6000, 200, [100, 100], [85], [], Set.of([0, 1]))
+  found = Forecast.of(6000, 200, Capacity.of([100, 100], [85], [], Set.of([0, 1])))
   expect found.with_every_pump == :overflow_in(30)
 }
 
 test "losing a pump buys no time, even if the shares have fewer pumps move more" {
   // Three move 150, and two would move 200.
   growth = each(none, Growth { per_minute: 60, seconds: 600 })
-  found = Forecast.of(6000, 180, [100, 100, 100], [100, 50], [0, 1, 2], Set(), growth)
+  found = Forecast.of(6000, 180, Capacity.of([100, 100, 100], [100, 50], [0, 1, 2], Set()), growth)
   expect found.as_things_stand == :overflow_in(if growth is none { 200 } else { 83 })
   expect found.with_one_lost == found.as_things_stand
 }
 
 test "every pump on goes by its own share, even if that's less than is moved now" {
-  found = Forecast.of(6000, 180, [100, 100, 100], [100, 50], [0, 1], Set())
+  found = Forecast.of(6000, 180, Capacity.of([100, 100, 100], [100, 50], [0, 1], Set()))
   expect found.as_things_stand == :holding and found.with_every_pump == :overflow_in(200)
 }
 

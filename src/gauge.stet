@@ -1,9 +1,9 @@
 // Stands in for the flow meter: works out the inflow and its climb from every reading, old or new.
 //
 // The spec functions at the end spell out the rules that are proved of it.
+import ./capacity { flow_with }
 import ./climb { Curve }
 import ./cycle { Seen, Spells, ends_with }
-import ./forecast { running_flow }
 import ./inflow { Inflow }
 import ./judge { Judge }
 import ./rating { Rating, pumped_by }
@@ -78,7 +78,7 @@ pub fn Gauge.has_just_stopped(self, pump: Size) -> Bool {
 
 // The running pumps that the countdowns count on. A struggling one may move nothing. That's
 // harmless once the inflow's figure has its rating in it too, since the two cancel.
-pub fn Gauge.relied_on(self, running: Running, struggling: Set<Size>) -> Running {
+pub fn Gauge.find_counted_on(self, running: Running, struggling: Set<Size>) -> Running {
   claim result == @counted_on(running, struggling)
 
   running.filter(pump => not struggling.has(pump) or @on_since_estimate.has(pump))
@@ -106,18 +106,19 @@ fn Gauge.has_outrun(
 }
 
 fn Gauge.flow_counted_on(self, running: Running, judge: Judge, station: Station) -> Flow {
-  pumped_by(@relied_on(running, judge.struggling), judge.ratings, station.shares)
+  pumped_by(@find_counted_on(running, judge.struggling), judge.ratings, station.shares)
 }
 
 pub spec fn Gauge.history(self) -> [Seen] { @spells.seen }
 
-// The running pumps, but for any that's struggling and has started since the inflow's figure.
+// The running pumps, but for any that's struggling and has started since the inflow's figure. It's
+// kept apart from `find_counted_on`, which it checks.
 pub spec fn Gauge.counted_on(self, running: [Size], struggling: Set<Size>) -> [Size] {
   running.filter(pump => not (struggling.has(pump) and not @on_since_estimate.has(pump)))
 }
 
-pub spec fn flow_of(running: [Size], ratings: [Rating], shares: [Share]) -> Int {
-  running_flow(ratings.map(pump => pump.flow()), shares, running)
+spec fn flow_of(running: [Size], ratings: [Rating], shares: [Share]) -> Int {
+  flow_with(ratings.map(pump => pump.flow()), shares, running)
 }
 
 // Whether there's no estimate, and no reading so far that a later one could go by.

@@ -2,11 +2,12 @@
 //
 // It hands each reading to its parts, and works out the countdowns from what they've found. The
 // spec functions at the end spell out the rules that are proved of the whole.
+import ./capacity { Capacity, flow_with, flow_with_every_pump, flow_without }
 import ./chart { Chart }
 import ./climb { Climb }
 import ./countdown { Countdown, Growth, TimeLeft, is_exact, is_no_later, is_safe }
-import ./forecast { Forecast, dependable_flow, flow_without, promises_no_more }
-import ./gauge { Gauge, flow_of }
+import ./forecast { Forecast, promises_no_more }
+import ./gauge { Gauge }
 import ./journal { Journal }
 import ./judge { Judge }
 import ./reading { Reading }
@@ -105,77 +106,28 @@ pub fn Monitor.climb(self) -> Climb? {
 // Counts from the time of the last reading. It's none while there's no estimate of the inflow.
 pub fn Monitor.forecast(self) -> Forecast? {
   claim (result is none) == (@last is none or @gauge.inflow is none)
-
-  // They go by the room above the last level, the inflow, and the pumps' ratings and shares.
   claim if result is some(found) and @last is some(last) and @gauge.inflow is some(estimate) {
-    room = @station.pit.layers[min(last.level, @station.overflow)..@station.overflow].sum()
-    rated = @judge.ratings.map(pump => pump.flow())
-    running = @gauge.counted_on(last.running, @judge.struggling)
-    net = estimate.flow - flow_of(running, @judge.ratings, @station.shares)
-    dependable = dependable_flow(rated, @station.shares, running, @judge.struggling)
-    is_exact(found.as_things_stand, room, net, none)
-      and is_exact(found.with_every_pump, room, estimate.flow - dependable, none)
-      and match found.lost {
-        some(pump) => {
-          rise = estimate.flow - flow_without(rated, @station.shares, running, pump)
-          running.has(pump) and is_exact(found.with_one_lost, room, max(rise, net), none)
-        }
-        none => running.is_empty() and found.with_one_lost == found.as_things_stand
-      }
-      and (every pump in running {
-        rise = estimate.flow - flow_without(rated, @station.shares, running, pump)
-        is_safe(found.with_one_lost, room, rise, none)
-      })
-      and is_no_later(found.with_one_lost, found.as_things_stand)
+    @is_right(found, last, estimate.flow, none)
   }
 
-  (some(last), some(estimate)) = (@last, @gauge.inflow) else return none
-  flows = @judge.ratings.map(pump => pump.flow())
-  room_left = @station.room(last.level)
-  Forecast.of(
-    room_left,
-    estimate.flow,
-    flows,
-    @station.shares,
-    @gauge.relied_on(last.running, @judge.struggling),
-    @judge.struggling,
-  )
+  @forecast_for(try @last, (try @gauge.inflow).flow, none)
 }
 
 // The same countdowns if the inflow keeps climbing. It's none unless it's known to be climbing.
 pub fn Monitor.climbing_forecast(self) -> Forecast? {
   claim (result is not none) == (@climb() is some(:climbing(_)))
 
-  // They go by the same room and pumps, and by the estimate as it has grown up to the last reading.
+  // They go by the estimate as it has grown up to the last reading.
   claim if result is some(found)
       and @last is some(last)
       and @gauge.inflow is some(estimate)
       and @climb() is some(:climbing(per_minute)) {
-    room = @station.pit.layers[min(last.level, @station.overflow)..@station.overflow].sum()
     age = last.time - estimate.time + estimate.lag
     inflow = estimate.flow + (per_minute * age.ms()).ceil_div(60_000)
-    growth = Growth { per_minute, seconds: @station.climb_seconds }
-    rated = @judge.ratings.map(pump => pump.flow())
-    running = @gauge.counted_on(last.running, @judge.struggling)
-    net = inflow - flow_of(running, @judge.ratings, @station.shares)
-    dependable = dependable_flow(rated, @station.shares, running, @judge.struggling)
-    is_exact(found.as_things_stand, room, net, growth)
-      and is_exact(found.with_every_pump, room, inflow - dependable, growth)
-      and match found.lost {
-        some(pump) => {
-          rise = inflow - flow_without(rated, @station.shares, running, pump)
-          running.has(pump) and is_exact(found.with_one_lost, room, max(rise, net), growth)
-        }
-        none => running.is_empty() and found.with_one_lost == found.as_things_stand
-      }
-      and (every pump in running {
-        rise = inflow - flow_without(rated, @station.shares, running, pump)
-        is_safe(found.with_one_lost, room, rise, growth)
-      })
+    @is_right(found, last, inflow, Growth { per_minute, seconds: @station.climb_seconds })
   }
 
-  // None promises more time than the one beside it, and losing a pump never buys any.
-  claim if result is some(found) { is_no_later(found.with_one_lost, found.as_things_stand) }
+  // None promises more time than the one beside it.
   claim if @forecast() returns first {
     if result is some(found) { first is some(beside) and promises_no_more(found, beside) }
   }
@@ -183,19 +135,37 @@ pub fn Monitor.climbing_forecast(self) -> Forecast? {
   (some(last), some(estimate)) = (@last, @gauge.inflow) else return none
   some(:climbing(per_minute)) = @climb() else return none
   inflow = estimate.grown_to(last.time, per_minute)
-  growth = Growth { per_minute, seconds: @station.climb_seconds }
-  flows = @judge.ratings.map(pump => pump.flow())
-  room_left = @station.room(last.level)
   prove inflow >= estimate.flow
-  Forecast.of(
-    room_left,
-    inflow,
-    flows,
-    @station.shares,
-    @gauge.relied_on(last.running, @judge.struggling),
-    @judge.struggling,
-    growth,
-  )
+  @forecast_for(last, inflow, Growth { per_minute, seconds: @station.climb_seconds })
+}
+
+fn Monitor.forecast_for(self, last: Reading, inflow: Flow, growth: Growth?) -> Forecast {
+  claim @is_right(result, last, inflow, growth)
+
+  // Nor is it later than the forecast for any constant inflow up to this one.
+  claim every less: Int {
+    every other: Forecast {
+      if less <= inflow and @is_right(other, last, less, none) { promises_no_more(result, other) }
+    }
+  }
+
+  (flows, shares) = (@judge.ratings.map(pump => pump.flow()), @station.shares)
+  counted_on = @gauge.find_counted_on(last.running, @judge.struggling)
+  capacity = Capacity.of(flows, shares, counted_on, @judge.struggling)
+  spec fastest = inflow - capacity.with_one_lost
+  room = @station.room(last.level)
+  found = Forecast.of(room, inflow, capacity, growth)
+
+  // A countdown for the worst loss is safe for any other.
+  prove every pump in counted_on {
+    rise = inflow - flow_without(flows, shares, counted_on, pump)
+    is_safe(found.with_one_lost, room, rise, growth)
+  } by {
+    slower = inflow - flow_without(flows, shares, counted_on, pump)
+    countdown.faster_is_sooner(found.with_one_lost, room, slower, fastest, growth)
+  }
+
+  found
 }
 
 // A countdown keeps going between readings, and after they've stopped. It's below zero once it's
@@ -257,6 +227,41 @@ fn Monitor.update_warning(edit self, time: Moment, has_moved: Bool) {
 
 fn Monitor.is_short(self, found: Forecast?) -> Bool {
   found?.with_every_pump is some(:overflow_in(seconds)) and seconds < @station.warn_seconds
+}
+
+// Each countdown is right to the second for the room above the last level, this inflow, and the
+// ratings and shares of its pumps. Whichever pump is lost, there's at least as much time as was
+// promised, and no more than before.
+spec fn Monitor.is_right(
+  self,
+  found: Forecast,
+  last: Reading,
+  inflow: Int,
+  growth: Growth?,
+) -> Bool {
+  room = @station.pit.layers[min(last.level, @station.overflow)..@station.overflow].sum()
+  (rated, shares) = (@judge.ratings.map(pump => pump.flow()), @station.shares)
+  counted_on = @gauge.counted_on(last.running, @judge.struggling)
+  net = inflow - flow_with(rated, shares, counted_on)
+  with_every_pump = flow_with_every_pump(rated, shares, counted_on, @judge.struggling)
+  is_exact(found.as_things_stand, room, net, growth)
+    and is_exact(found.with_every_pump, room, inflow - with_every_pump, growth)
+    and match found.lost {
+      some(pump) => {
+        rise = inflow - flow_without(rated, shares, counted_on, pump)
+        counted_on.has(pump) and is_exact(found.with_one_lost, room, max(rise, net), growth)
+      }
+      none => counted_on.is_empty() and found.with_one_lost == found.as_things_stand
+    }
+    and (every pump in counted_on {
+      is_safe(
+        found.with_one_lost,
+        room,
+        inflow - flow_without(rated, shares, counted_on, pump),
+        growth,
+      )
+    })
+    and is_no_later(found.with_one_lost, found.as_things_stand)
 }
 
 // The inflow and the countdowns count the same pumps at the same flow. So whatever the shares, the

@@ -21,7 +21,7 @@ proof fn growth_only_adds(rise: Int, growth: Growth, seconds: Int) {
 }
 
 // A countdown for a faster rise is safe for a slower one.
-proof fn faster_is_sooner(
+pub proof fn faster_is_sooner(
   countdown: Countdown,
   room: Int,
   slower: Int,
