@@ -44,7 +44,10 @@ pub spec fn is_solo_cycle(seen: [Seen], pump: Size, start: Int, stop: Int) -> Bo
     and (every at in stop..seen.size { shows(seen[at], []) })
 }
 
-type Reach = Int where 0 <= it <= 2
+// What has come between two readings.
+type Interruption =
+  | damaged_line  // No cycle is rated across it.
+  | broken_log    // Nothing is judged across it.
 
 pub data Rate { running: Running, rise: Flow }
 
@@ -56,10 +59,10 @@ pub type Spells {
   pub readonly current: Spell? = none,
   pub readonly inflow_before: Flow? = none,  // at the end of the last filling that has ended
   pub readonly last_rate: Rate? = none,      // at the end of the last spell that ended with one
-  // How many spells before the current one are reached without crossing a reading that was lost.
-  reach: Reach = 0,
-  is_after_miss: Bool = false,
-  is_after_break: Bool = false,
+  interruption: Interruption? = none,        // since the last reading
+  // Whether that spell had no interruption, either among its readings or just before the first.
+  is_previous_whole: Bool = true,
+  is_current_whole: Bool = true,
   pub readonly seen: ProofOnly<List<Seen>> = proof_only([]),
   pub readonly judged: ProofOnly<Position> = proof_only(Position { at: 0 }),
   previous_start: ProofOnly<Position> = proof_only(Position { at: 0 }),
@@ -68,22 +71,26 @@ pub type Spells {
   claim 0 <= @judged.at <= @seen.size
   claim if @current is some(current) {
     0 <= @current_start.at < @seen.size
-      and (@is_after_miss or shows(@seen[@seen.size - 1], current.running))
+      and (@interruption is not none or shows(@seen[@seen.size - 1], current.running))
       and (current.is_opening_over or @judged.at <= @current_start.at)
   }
-  claim if @previous is some(previous) and @reach >= 1 {
+  claim if @previous is some(previous) and @is_current_whole and @interruption is none {
     @current is some(current)
-      and not @is_after_miss
       and 0 < @current_start.at < @seen.size
       and shows(@seen[@current_start.at - 1], previous.running)
       and every at in @current_start.at..@seen.size { shows(@seen[at], current.running) }
   }
-  claim if @earlier is some(earlier) and @reach == 2 {
-    @previous is some(previous)
-      and 0 < @previous_start.at < @current_start.at < @seen.size
-      and shows(@seen[@previous_start.at - 1], earlier.running)
-      and every at in @previous_start.at..@current_start.at { shows(@seen[at], previous.running) }
-  }
+  claim if @earlier is some(earlier)
+      and @is_previous_whole
+      and @is_current_whole
+      and @interruption is none {
+        @previous is some(previous)
+          and 0 < @previous_start.at < @current_start.at < @seen.size
+          and shows(@seen[@previous_start.at - 1], earlier.running)
+          and every at in @previous_start.at..@current_start.at {
+            shows(@seen[at], previous.running)
+          }
+      }
   // Every sample that a rate is taken from is one in the history.
   claim if @current is some(current) { is_drawn_from(@seen[@current_start.at..], current) }
   claim if @previous is some(previous) { is_drawn_from(@seen, previous) }
@@ -115,38 +122,39 @@ pub fn Spells.add(edit self, running: Running, sample: Sample, settle: Duration)
     }
 
     @earlier = @previous.take()
-    @previous = @current.take()
+    @previous = if @interruption is some(:broken_log) { none } else { @current.take() }
     @current = Spell.new(running, sample)
-    @reach = min(@reach + 1, 2)
+    (@is_previous_whole, @is_current_whole) = (@is_current_whole, true)
     @previous_start = proof_only(@current_start)
     @current_start = proof_only(Position { at: @seen.size })
   }
 
   @judged = proof_only(Position { at: judged })
   @seen = proof_only(@seen + [:reading(running, sample)])
-  if @is_after_miss { (@reach, @is_after_miss) = (0, false) }
-  if @is_after_break { (@earlier, @previous, @is_after_break) = (none, none, false) }
+  if @interruption.take() is not none { @is_current_whole = false }
 }
 
 // A reading that was lost could have shown any pump running, so no cycle that reaches across it is
 // rated. That goes for the spell before it and the one after. Starts and stops are still judged.
 pub fn Spells.miss_reading(edit self) {
-  (@reach, @is_after_miss) = (0, true)
+  if @interruption is none { @interruption = :damaged_line }
   @seen = proof_only(@seen + [:unknown])
 }
 
 // Nothing is judged across a wrong header or a change of file. A spell's own rate survives.
 pub fn Spells.break_off(edit self) {
-  @miss_reading()
-  (@earlier, @previous, @is_after_break) = (none, none, true)
+  (@earlier, @previous, @interruption) = (none, none, :broken_log)
+  @seen = proof_only(@seen + [:unknown])
 }
-
-// Whether no reading has been lost since the last one of the earliest spell.
-pub fn Spells.is_whole(self) -> Bool { @reach == 2 }
 
 // After a gap or an overflow, not even a spell's own rate survives.
 pub fn Spells.forget(edit self) {
   self = Spells { seen: proof_only(@seen + [:unknown]), judged: proof_only(@judged) }
+}
+
+// Whether no reading has been lost since the last one of the earliest spell.
+pub fn Spells.is_whole(self) -> Bool {
+  @is_previous_whole and @is_current_whole and @interruption is none
 }
 
 // Whether a reading like this is the first that can add nothing to the current spell's opening,
