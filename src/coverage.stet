@@ -1,7 +1,9 @@
-// The stretches of time that the log has covered, which tell a new reading from an old one.
+// Keeps any stretch of time from counting twice in the pumps' ratings and flags.
 //
-// An old one may be a line that the logger has sent again, or come from a clock that was set back.
+// `add` tells a new reading from an old one, which may be a line that the logger has sent again, or
+// come from a clock that was set back. That's nearly always enough, and `count_run` has the rest.
 import ./reading { Reading }
+import ./spell { Spell }
 import ./tally { Span, Tally }
 
 pub type Arrival =
@@ -13,7 +15,8 @@ pub type Coverage {
   // The time between each new reading and the next, unless that's a gap.
   covered: Tally = Tally.new(),
   latest: Deque<Reading> = Deque(),  // the new readings of the last `max_gap`, one for each moment
-  last_old: Reading? = none,         // the last reading, if the log has gone back from those
+  last_old: Reading? = none,  // the last reading, if the log has gone back from those
+  pub readonly runs: Tally = Tally.new(),  // those that `count_run` has accepted
 }
 
 pub fn Coverage.new() -> Coverage { Coverage {} }
@@ -80,6 +83,13 @@ pub fn Coverage.add(edit self, reading: Reading, max_gap: Duration) -> Arrival {
   while reading.time - @latest[0].time > max_gap { @latest.pop_front() }
   @last_old = none
   arrival
+}
+
+// Returns false if the run overlaps one whose output has been counted. A run's readings can all be
+// new and still step over such a run, if the clock was set back and `max_gap` is longer than the
+// whole of the earlier cycle.
+pub fn Coverage.count_run(edit self, run: Spell) -> Bool {
+  @runs.add(Span { from: run.first.time, to: run.last.time })
 }
 
 // Whether old readings lead up to this time that aren't the ones which the log had there. The clock

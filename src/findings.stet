@@ -94,7 +94,8 @@ fn describe(event: Event, station: Station) -> Run {
     :unsteady(pump) => ("{station.names([pump])} not rated: the inflow changed", muted)
     :too_slow(pump) => ("{station.names([pump])} not rated: the level moves too slowly", muted)
     :ran_dry(pump) => ("{station.names([pump])} not rated: the pit was empty", muted)
-    :repeated(pump) => ("{station.names([pump])} not rated: the log repeats this time", muted)
+    :repeated(pump) | :overlapped(pump) =>
+      ("{station.names([pump])} not rated: the log repeats this time", muted)
     :damaged(pump) => ("{station.names([pump])} not rated: the log had a damaged line", muted)
     :shared_cycle => ("Pumps shared a cycle, so none is rated", muted)
     :flagged(pump, health) => ("{station.names([pump])} is {health.name}", caution)

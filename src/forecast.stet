@@ -1,6 +1,6 @@
 // One column of countdowns: how long until the pit overflows, with each of three sets of pumps.
 import ./capacity { Capacity }
-import ./countdown { Countdown, Growth, is_cautious, is_exact, is_no_later, is_safe }
+import ./countdown { Countdown, Growth, is_cautious, is_exact, is_no_later }
 import ./units { Flow, Volume }
 
 // The fields match those of the `Capacity` that it goes by.

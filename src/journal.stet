@@ -8,11 +8,12 @@ const entries_kept = 100
 pub type Event =
   | rated(pump: Size, output: Flow)
   | too_brief(pump: Size)  // It ran alone, but the run or a filling was too short to have a rate.
-  | unsteady(pump: Size)   // It ran alone, but the inflow changed too much.
-  | too_slow(pump: Size)   // It ran alone, but it moves this pit's level too little to be measured.
-  | ran_dry(pump: Size)    // It ran alone, but the pit was empty.
-  | repeated(pump: Size)   // It ran alone, but the log had already covered that time.
-  | damaged(pump: Size)    // It ran alone, as far as the lines that could be read show.
+  | unsteady(pump: Size)  // It ran alone, but the inflow changed too much.
+  | too_slow(pump: Size)  // It ran alone, but it moves this pit's level too little to be measured.
+  | ran_dry(pump: Size)  // It ran alone, but the pit was empty.
+  | repeated(pump: Size)  // It ran alone, but in old readings, which the judge leaves out.
+  | overlapped(pump: Size)  // It ran alone in new readings, but across a run that had been counted.
+  | damaged(pump: Size)  // It ran alone, as far as the lines that could be read show.
   | shared_cycle
   | flagged(pump: Size, health: Health)
   | struggled(pump: Size)

@@ -3,13 +3,17 @@
 // The spec functions at the end spell out the rules that are proved of it.
 import ./coverage { Coverage }
 import ./cycle { Seen, Spells, ends_with, ends_with_solo_cycle }
-import ./journal { Journal }
+import ./journal { Event, Journal }
 import ./pit { Pit }
-import ./rating { Rating, has_one_more }
+import ./rating { Health, Rating, has_one_more }
 import ./reading { Reading }
 import ./station { Station }
-import ./tally { Span, Tally, overlap }
+import ./tally { overlap }
+import ./units { Flow }
 import ./valves { Valves }
+
+// What a cycle in which one pump ran alone shows of its output.
+type Outcome = moved(Flow) | set_aside(why: Event)
 
 pub type Judge {
   pub readonly ratings: List<Rating>,          // one for each of the station's pumps
@@ -17,7 +21,6 @@ pub type Judge {
   pub readonly valves: Valves,
   coverage: Coverage = Coverage.new(),
   spells: Spells = Spells.new(),
-  counted: Tally = Tally.new(),
 }
   claim every method { @keeps_rules(old self) }
   claim every pub method { @counts_no_cycle_twice(old self) }
@@ -72,33 +75,46 @@ fn Judge.check_start(edit self, time: Moment, pit: Pit, edit journal: Journal) {
   }
 }
 
+// If a damaged cycle has another reason not to be rated, both are listed.
 fn Judge.rate_cycle(edit self, time: Moment, pit: Pit, edit journal: Journal) {
   proved require @spells.current is some(current) and not current.is_opening_over
 
   if @spells.was_shared() { journal.add(time, :shared_cycle) }
   pump = @spells.solo_pump() else return
-  if not @spells.is_whole() { journal.add(time, :damaged(pump)) }
+  outcome = @measure(pump, pit)
+  if not @spells.is_whole() {
+    journal.add(time, :damaged(pump))
+  } else if outcome is :moved(output) {
+    journal.add(time, :rated(pump, output))
+    if add_output(edit @ratings[pump], output) is some(health) {
+      journal.add(time, :flagged(pump, health))
+    }
+  }
+
+  match outcome {
+    :moved(output) => @valves.note_output(pump, output)
+    :set_aside(why) => journal.add(time, why)
+  }
+}
+
+// Measures the cycle that this pump has just run alone. Its time can't then be counted again.
+fn Judge.measure(edit self, pump: Size, pit: Pit) -> Outcome {
+  rating = @ratings[pump]
   run = @spells.previous else panic("a pump ran alone")
-  if run.has_reached_floor { return journal.add(time, :ran_dry(pump)) }
-  (start, at_stop) = @spells.steps() else return journal.add(time, :too_brief(pump))
-  edit rated = @ratings[pump]
-  if not start.can_measure(rated.design, pit) { return journal.add(time, :too_slow(pump)) }
-  if start.is_disturbed(rated.design, pit) { return journal.add(time, :unsteady(pump)) }
-  output = rated.output_from(start.step, at_stop) else return journal.add(time, :unsteady(pump))
-  if not @counted.add(Span { from: run.first.time, to: run.last.time }) {
-    return journal.add(time, :repeated(pump))
-  }
+  if run.has_reached_floor { return :set_aside(:ran_dry(pump)) }
+  (start, at_stop) = @spells.steps() else return :set_aside(:too_brief(pump))
+  if not start.can_measure(rating.design, pit) { return :set_aside(:too_slow(pump)) }
+  if start.is_disturbed(rating.design, pit) { return :set_aside(:unsteady(pump)) }
+  output = rating.output_from(start.step, at_stop) else return :set_aside(:unsteady(pump))
+  if @coverage.count_run(run) { :moved(output) } else { :set_aside(:overlapped(pump)) }
+}
 
-  @valves.note_output(pump, output)
-  if not @spells.is_whole() { return }
-
-  health_before = rated.health()
-  rated.add(output)
-  journal.add(time, :rated(pump, output))
-  health = rated.health()
-  if health != health_before and health is :weakening | :weak {
-    journal.add(time, :flagged(pump, health))
-  }
+// Returns the pump's health if this output has made it weakening or weak.
+fn add_output(edit rating: Rating, output: Flow) -> Health? {
+  before = rating.health()
+  rating.add(output)
+  after = rating.health()
+  if after != before and after is :weakening | :weak { after } else { none }
 }
 
 pub spec fn Judge.history(self) -> [Seen] { @spells.seen }
@@ -130,12 +146,12 @@ pub spec fn Judge.counts_no_cycle_twice(self, before: Judge) -> Bool {
 
 // Nor is it if the log repeats it, since no two runs that are counted overlap in time.
 spec fn Judge.counts_no_time_twice(self, before: Judge) -> Bool {
-  (every span in before.counted.spans { @counted.spans.has(span) })
+  (every span in before.coverage.runs.spans { @coverage.runs.spans.has(span) })
     and (@ratings == before.ratings
-      or (before.spells.previous is some(run) and any span in @counted.spans {
+      or (before.spells.previous is some(run) and any span in @coverage.runs.spans {
         span.from == run.first.time
           and span.to == run.last.time
-          and not before.counted.spans.any(counted => overlap(counted, span))
+          and not before.coverage.runs.spans.any(counted => overlap(counted, span))
       }))
 }
 

@@ -2,6 +2,7 @@
 import ./kit/screens { has_line, screen_of, tall }
 import ./legs {
   Cycle, Leg, blocked, delayed, fill, leg, legs_of, log_of, p1, p2, played, run, trio_source,
+  twin_with,
 }
 import ./monitor { Monitor }
 import ./reading { Reading }
@@ -114,4 +115,17 @@ test "after the clock is set back, the inflow follows the readings and the ratin
   expect has_line(screen, ["P1", "60.0 100", "good"])
   expect screen.contains("The log's clock went back 16m 40s")
   expect screen.contains("P1 not rated: the log repeats this time")
+}
+
+// The readings of the second run are all new, since none of them is in the first cycle's time.
+test "a run isn't rated if its readings step over a run that has been" {
+  first = delayed(log_of([fill, run, fill]), 1h)
+  second = delayed(log_of([fill, leg([p1], 1400, -1), fill], from: 1500), 3000s)
+    .filter(reading => not 3600 <= reading.time.seconds() <= 4600)
+  patient = twin_with("max_gap_seconds", "3600")
+  expect played(second, patient).monitor.judge.ratings[p1].outputs == [30_000]
+
+  rig = played(first + second, patient)
+  expect rig.monitor.judge.ratings[p1].outputs == [60_000]
+  expect screen_of(rig, size: tall).contains("P1 not rated: the log repeats this time")
 }

@@ -1,5 +1,4 @@
-// Stretches of time that have been counted, so that a log which repeats itself doesn't count one
-// again.
+// Stretches of time that don't overlap. `add` refuses one that would, and `merge` joins it on.
 
 pub data Span { from: Moment, to: Moment } where from <= to
 
