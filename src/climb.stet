@@ -2,9 +2,10 @@
 //
 // The curve is only looked for within a spell's settled readings. So no rating goes into it, and
 // neither a pump that starts or stops nor runback can pass for a change.
+import ./floor { is_strictly_at_floor }
 import ./spell { Spell }
 import ./trend { Sample, are_in_line }
-import ./units { Flow, ripple }
+import ./units { Flow }
 
 // The change is taken over the usual span, or from further back if pumps have broken that up.
 const usual_span = 5m
@@ -47,7 +48,7 @@ pub fn Curve.follow(edit self, spell: Spell) {
   if spell.recent.last() != sample or @latest.last() == sample { return }
 
   // A pump that has emptied the pit holds the level at the floor, whatever comes in.
-  if not spell.is_filling() and sample.level < ripple { return @latest.clear() }
+  if not spell.is_filling() and is_strictly_at_floor(sample.level) { return @latest.clear() }
 
   if @stretches.last()?.began != spell.first.time {
     @stretches.push(Stretch { began: spell.first.time, is_filling: spell.is_filling() })

@@ -3,9 +3,10 @@
 //
 // A pump starts or stops at some unknown time between two readings, so no rate is ever taken across
 // the end of a spell.
+import ./floor { is_at_floor }
 import ./reading { Running }
 import ./trend { Sample }
-import ./units { Flow, ripple }
+import ./units { Flow }
 
 // A rate is taken over this long.
 pub const window = 2m
@@ -61,7 +62,7 @@ pub fn Spell.add(edit self, sample: Sample, settle: Duration) {
   @last = sample
   if @is_past_opening(sample.time) { @is_opening_over = true }
   if sample.time - @first.time < settle { return }
-  if sample.level <= ripple { @has_reached_floor = true }
+  if is_at_floor(sample.level) { @has_reached_floor = true }
   if @recent.last() is some(last) and sample.time - last.time < trend.min_spacing { return }
 
   if not @is_opening_over { @opening.push(sample) }

@@ -2,11 +2,12 @@
 //
 // Inflow that jumps near a start hides the pump's work, just as a blockage would. But unless it
 // jumps at the very same moment, it leaves a second bend in the level.
+import ./floor { is_strictly_at_floor }
 import ./pit { Pit }
 import ./spell { Spell, window }
 import ./station { DesignFlow }
 import ./trend
-import ./units { Flow, Volume, ripple }
+import ./units { Flow, Volume }
 
 // A pump is struggling if starting it slowed the rise by less than this share of its design flow.
 const struggling_percent = 50
@@ -47,7 +48,7 @@ pub fn Start.of(filling: Spell, run: Spell) -> Start? {
   last = try filling.recent.last()
   Start {
     step: before - after,
-    is_dry: trend.middle_mean(run.opening.map(sample => Int(sample.level))) < ripple,
+    is_dry: is_strictly_at_floor(trend.middle_mean(run.opening.map(sample => Int(sample.level)))),
     drift_before: trend.drift(filling.recent),
     drift_after: trend.drift(run.opening),
     volume: last.volume,
