@@ -1,6 +1,7 @@
+import ./kit/stations { p1, p2 }
 import ./legs {
-  Leg, case_1, case_2, case_4, case_5, case_7, case_8, curved, delayed, fill, leg, log_of, p1, p2,
-  played, run,
+  Leg, case_1, case_2, case_4, case_5, case_7, case_8, curved, delayed, fill, leg, log_of, played,
+  run,
 }
 import ./reading { Reading }
 

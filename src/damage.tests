@@ -1,6 +1,7 @@
 // For the flags and the runback that's listed, a damaged line counts as if it weren't there.
 import ./kit/screens { has_line, screen_of, tall }
-import ./legs { Cycle, Leg, fill, leg, legs_of, log_of, p1, p3, played, run, trio_source }
+import ./kit/stations { p1, p3, trio }
+import ./legs { Cycle, Leg, fill, leg, legs_of, log_of, played, run }
 
 type Every = Int where 2 <= it <= 400
 
@@ -10,7 +11,7 @@ test "whichever lines are damaged, the flags are those of the log without them" 
   offset: u8,
   is_extra: Bool,
 ) {
-  var damaged = played([], trio_source).monitor, without = copy damaged
+  var damaged = played([], trio).monitor, without = copy damaged
   for at, reading in log_of(legs_of(cycles), from: 2400) {
     is_damaged = (at + offset) % every_so_many == 0
     if is_damaged { damaged.miss_reading() }
@@ -30,7 +31,7 @@ test "whichever lines are damaged, the flags are those of the log without them" 
 
 test "a damaged line doesn't put one pump's runback on another" {
   legs = [leg([], 600, 2), leg([p1, p3], 120, -12), leg([p1], 10, 1), leg([], 10, 7), fill]
-  var monitor = played([], trio_source).monitor
+  var monitor = played([], trio).monitor
   second = each(715, 720)
   for reading in log_of(legs) {
     if reading.time.seconds() == second { monitor.miss_reading() } else { monitor.record(reading) }
@@ -53,7 +54,7 @@ test "nor does the rating that it costs make a shower pass for runback" {
 
 // The screen after a log in which the line for one second has an empty level.
 fn screen_with_damage(legs: [Leg], second: Int) -> Text {
-  var rig = played([], trio_source)
+  var rig = played([], trio)
   for reading in log_of(legs) {
     rig.time = reading.time
     if rig.time.seconds() == second {
@@ -69,7 +70,7 @@ fn screen_with_damage(legs: [Leg], second: Int) -> Text {
 test "a quick restart's runback is measured the same if a damaged line cost the rating" {
   weak_run = leg([p1], 300, -2)
   legs = [fill, weak_run, fill, leg([p1], 120, -2), leg([], 40, 8), leg([p1], 200, -2)]
-  whole = screen_of(played(log_of(legs), trio_source), size: tall)
+  whole = screen_of(played(log_of(legs), trio), size: tall)
   expect has_line(whole, ["P1", "40.0", "WEAK, RUNBACK"])
   expect whole.contains("2.4 m³ ran back after P1 stopped")
 

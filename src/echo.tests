@@ -1,6 +1,7 @@
 // One wrong reading in a quick log, in steady dry weather, is neither runback nor a storm.
 import ./journal { Event }
-import ./legs { Leg, fill, leg, log_of, p1, played, run }
+import ./kit/stations { p1 }
+import ./legs { Leg, fill, leg, log_of, played, run }
 import ./monitor { Monitor }
 import ./reading { Reading }
 import ./site { Site, Trial }

@@ -1,9 +1,9 @@
 import system { FakeDisk }
-import ./rig { rig_station }
+import ./kit/stations { deep }
 
 with Fs, Disk, FileInfo, FileControl = FakeDisk.new()
 
-const header = "time,level_m,A,B\n"
+const header = "time,level_m,P1,P2\n"
 
 fn line(level: Str) -> Text { "2027-01-09T00:00:00Z,{level},0,0\n" }
 
@@ -17,7 +17,7 @@ fn feed_of(text: Str) -> Feed {
 // Describes all that can be read for now.
 fn drain(edit feed: Feed) -> List<Text> {
   var found = List<Text>()
-  while feed.next(rig_station()) is some(item) {
+  while feed.next(deep.station()) is some(item) {
     match item {
       :reading(reading) => found.push("{reading.level}")
       :blank => {}
@@ -31,7 +31,7 @@ fn drain(edit feed: Feed) -> List<Text> {
 
 test "lines are read once, as they're finished" {
   run_as_written()
-  var feed = feed_of("time,A,B,level_m\r\n2027-01-09T00:00:00Z,0,0,1")
+  var feed = feed_of("time,P1,P2,level_m\r\n2027-01-09T00:00:00Z,0,0,1")
   expect drain(edit feed).is_empty()
   append(".25\r\n")
   expect drain(edit feed) == ["1250"] and drain(edit feed).is_empty()
@@ -75,8 +75,8 @@ test "a new file that hasn't is read from its start, by the header that came bef
   run_as_written()
   var feed = feed_of(header + line("1"))
   _ = drain(edit feed)
-  io.save("log.csv", line("2") + "time,level_m,A,C\n")
-  expect drain(edit feed) == ["reopened", "2000", "line 2: the header has no column named B"]
+  io.save("log.csv", line("2") + "time,level_m,P1,P3\n")
+  expect drain(edit feed) == ["reopened", "2000", "line 2: the header has no column named P2"]
 }
 
 test "a log that has gone is a failure, until it's back" {
@@ -91,8 +91,8 @@ test "a log that has gone is a failure, until it's back" {
 test "checking the header takes no reading, and waits for one that's unwritten" {
   run_as_written()
   var feed = feed_of("")
-  feed.check_header(rig_station())
+  feed.check_header(deep.station())
   append("\n" + header + line("1"))
-  feed.check_header(rig_station())
+  feed.check_header(deep.station())
   expect drain(edit feed) == ["1000"]
 }

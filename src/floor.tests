@@ -1,5 +1,6 @@
 // Water at the floor can't fall, so it says nothing about the pumps or the inflow.
-import ./legs { leg, log_of, p1, played }
+import ./kit/stations { p1 }
+import ./legs { leg, log_of, played }
 
 test "a start is judged with the water 30 mm above the floor, but not 29" {
   level = each(29, 30)

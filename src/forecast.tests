@@ -1,7 +1,6 @@
-import ./legs {
-  case_1, case_2, case_4, case_5, case_7, case_8, leg, log_of, p1, p2, played, twin_with,
-}
-import ./rig { Rig, a, b }
+import ./kit/stations { Setup, p1, p2, twin }
+import ./legs { case_1, case_2, case_4, case_5, case_7, case_8, leg, log_of, played }
+import ./rig { Rig }
 
 test "losing a pump means losing the strongest one that's running" {
   expect Forecast.of(6000, 100, Capacity.of([30, 50, 90], [100, 100], [0, 1], Set())) == Forecast {
@@ -59,36 +58,36 @@ test "every pump on goes by its own share, even if that's less than is moved now
 
 test "the pit overflows when the countdown said that it would" {
   var rig = Rig.new()
-  rig.run([a, b], 20, 5m)
+  rig.run([p1, p2], 20, 5m)
   expect rig.monitor.forecast()?.as_things_stand == :overflow_in(2200)
   expect rig.monitor.forecast()?.with_one_lost == :overflow_in(440)
 
-  rig.run([a], 100, 435s)
+  rig.run([p1], 100, 435s)
   expect not rig.monitor.is_spilling()
     and rig.monitor.forecast()?.as_things_stand == :overflow_in(5)
-  rig.run([a], 100, 5s)
+  rig.run([p1], 100, 5s)
   expect rig.monitor.is_spilling() and rig.last_event() == :overflowed
 }
 
 test "a pump that trips shortens the countdown at the very next reading" {
   var rig = Rig.new()
-  rig.run([a, b], 20, 5m)
-  rig.run([a], 100, 5s)
+  rig.run([p1, p2], 20, 5m)
+  rig.run([p1], 100, 5s)
   expect rig.monitor.forecast()?.as_things_stand == :overflow_in(435)
 }
 
 test "the worst pump to lose goes by its rating and not its design" {
   var rig = Rig.new()
-  rig.cycle(b, 50)
-  rig.run([a, b], 20, 2m)
-  expect rig.monitor.forecast()?.lost == a
+  rig.cycle(p2, 50)
+  rig.run([p1, p2], 20, 2m)
+  expect rig.monitor.forecast()?.lost == p1
 }
 
 test "a storm begins with heavy inflow, and ends ten minutes after it" {
   var rig = Rig.new()
-  rig.run([a], 38, 1m)
+  rig.run([p1], 38, 1m)
   expect not rig.monitor.is_storm()
-  rig.run([a, b], -40, 1m)
+  rig.run([p1, p2], -40, 1m)
   expect rig.monitor.is_storm() and rig.last_event() == :storm_began
 
   // The last heavy estimate is held for the first 50 seconds of this.
@@ -119,9 +118,9 @@ test "a storm with a time far in the future doesn't last until then" {
 test "a cloudburst that starts one pump after another isn't said to be holding" {
   var rig = Rig.new()
   rig.fill(18)
-  rig.run([a], 400 - 60, 20s)
+  rig.run([p1], 400 - 60, 20s)
   for _ in 0..10 {
-    rig.run([a, b], 400 - 140, 5s)
+    rig.run([p1, p2], 400 - 140, 5s)
     expect rig.monitor.forecast()?.as_things_stand != :holding
   }
 }
@@ -131,15 +130,15 @@ test "a cloudburst between two slow readings isn't said to be holding" {
   rig.fill(18)
   rig.time += 55s
   rig.liters += 55 * each(60, 300)
-  rig.run([a, b], 0, 5s)
+  rig.run([p1, p2], 0, 5s)
   expect rig.monitor.forecast() is none
 }
 
 test "a countdown is held through a start while the water rises about as it said" {
   var rig = Rig.new()
-  rig.run([a], 160 - 60, 2m)
+  rig.run([p1], 160 - 60, 2m)
   rise = each(20, 46, 48)
-  rig.run([a, b], rise, 50s)
+  rig.run([p1, p2], rise, 50s)
   expect (rig.monitor.forecast() is not none) == (rise < 48)
 }
 
@@ -147,22 +146,22 @@ test "on a shared main, it's held while the water rises as the pumps' share expl
   // Against 160 L/s, two pumps at 85% explain a rise of 58 L/s.
   rise = each(6, 12, 13)
   log = log_of([leg([p1], 120, 10), leg([p1, p2], 45, rise)])
-  monitor = played(log, twin_with("together_percent", "[85]")).monitor
+  monitor = played(log, Setup { ..twin, together_percent: [85] }).monitor
   expect (monitor.forecast() is not none) == (rise < 13)
 }
 
 test "a storm begins by the inflow at the pumps' share" {
   // That's 42 L/s at 85%, and 54 L/s at 95%.
-  (shares, is_storm) = each(("[85]", false), ("[95]", true))
+  (share, is_storm) = each((85, false), (95, true))
   log = log_of([leg([p1, p2], 120, -6)], from: 2000)
-  expect played(log, twin_with("together_percent", shares)).monitor.is_storm() == is_storm
+  expect played(log, Setup { ..twin, together_percent: [share] }).monitor.is_storm() == is_storm
 }
 
 test "a storm isn't over just because the log was silent" {
   var rig = Rig.new()
-  rig.run([a, b], -20, 2m)
+  rig.run([p1, p2], -20, 2m)
   rig.time += 11m
-  rig.run([a, b], -20, 5s)
+  rig.run([p1, p2], -20, 5s)
   expect rig.monitor.is_storm() and rig.last_event() == :gap(11m + 5s)
 }
 
@@ -201,7 +200,7 @@ test "they allow for the lag when readings are missing" {
 }
 
 test "the inflow stops growing after climb_seconds" {
-  monitor = played(case_2(), twin_with("climb_seconds", "150")).monitor
+  monitor = played(case_2(), Setup { ..twin, climb_seconds: 150 }).monitor
   expect are_near(monitor.climbing_forecast(), [456, 218, none])
 }
 

@@ -1,35 +1,8 @@
-// Logs that are made of straight or evenly curved legs, at a station with two pumps of 60 L/s. Its
-// pit is 2 m by 5 m, so a millimeter is 10 L.
+// Logs that are made of straight or evenly curved legs.
+import ./kit/stations { Setup, p1, p2, p3, twin }
 import ./monitor { Monitor }
 import ./reading { Reading, Running }
 import ./rig { Rig }
-import ./station { Station }
-
-pub const twin_source = """
-  \{
-    "name": "Twin",
-    "pit": [\{ "shape": "rectangular", "height_m": 5, "width_m": 2, "length_m": 5 }],
-    "overflow_m": 4.2,
-    "high_level_m": 2.6,
-    "storm_inflow_lps": 50,
-    "pumps": [\{ "name": "P1", "design_lps": 60 }, \{ "name": "P2", "design_lps": 60 }]
-  }
-  """
-
-pub fn twin_with(field: Str, value: Str) -> Text {
-  twin_source.replace(`"name": "Twin",`, "\"name\": \"Twin\", \"{field}\": {value},")
-}
-
-// The same station with a third pump, of 80 L/s.
-pub const trio_source = twin_source.replace("60 }]", `60 }, { "name": "P3", "design_lps": 80 }]`)
-
-pub fn trio_sharing(shares: Str) -> Text {
-  trio_source.replace(`"name": "Twin",`, "\"name\": \"Twin\", \"together_percent\": {shares},")
-}
-
-pub const p1: Size = 0
-pub const p2: Size = 1
-pub const p3: Size = 2
 
 // After u seconds, the level has gained `rise` × u + `bend` × u² / 200 millimeters. So each unit of
 // bend is a climb of 6 L/s a minute.
@@ -95,9 +68,8 @@ pub fn log_of(legs: [Leg], interval: Int = 5, from: Int = 800) -> List<Reading> 
   readings
 }
 
-pub fn played(readings: [Reading], source: Str = twin_source) -> Rig {
-  station = Station.parse(source) catch e { panic("the station is invalid: {e.reason}") }
-  var rig = Rig { monitor: Monitor.new(station) }
+pub fn played(readings: [Reading], setup: Setup = twin) -> Rig {
+  var rig = Rig { monitor: Monitor.new(setup.station()) }
   for reading in readings {
     rig.monitor.record(reading)
     rig.time = reading.time

@@ -1,11 +1,11 @@
-import ./rig { a, b, rig_station }
+import ./kit/stations { deep, p1, p2 }
 
-const header = "time,level_m,A,B"
+const header = "time,level_m,P1,P2"
 
 // Parses the lines in turn, and returns what came of the last.
 fn last_of(lines: [Str]) -> Reading? {
   var parser = Parser.new()
-  station = rig_station()
+  station = deep.station()
   for line in lines[..lines.size - 1] {
     _ = parser.parse(line, station) catch _ { none }
   }
@@ -15,12 +15,12 @@ fn last_of(lines: [Str]) -> Reading? {
 
 test "a line gives the time, the level and the pumps that are on" {
   expect last_of([header, "1970-01-01T01:00:05+01:00,1.2346,0,1"])
-    == Reading { time: Moment.from_seconds(5), level: 1235, running: [b] }
+    == Reading { time: Moment.from_seconds(5), level: 1235, running: [p2] }
 }
 
 test "columns are found by name, and others are ignored" {
-  lines = ["\u{feff}B, note, A, level_m, time", `0,"wet, cold", 1, 2, 1970-01-01T00:00:00Z`]
-  expect last_of(lines) == Reading { time: Moment.epoch(), level: 2000, running: [a] }
+  lines = ["\u{feff}P2, note, P1, level_m, time", `0,"wet, cold", 1, 2, 1970-01-01T00:00:00Z`]
+  expect last_of(lines) == Reading { time: Moment.epoch(), level: 2000, running: [p1] }
 }
 
 test "blank lines and headers aren't readings" {
@@ -29,20 +29,20 @@ test "blank lines and headers aren't readings" {
 
 test "a later header takes over, even if it's wrong" {
   line = "1970-01-01T00:00:00Z,1,1,0"
-  expect last_of([header, "time,level_m,B,A", line])?.running == [b]
-  expect last_of([header, "time,level_m,B,C", line]) fails Problem.no_column("A")
+  expect last_of([header, "time,level_m,P2,P1", line])?.running == [p2]
+  expect last_of([header, "time,level_m,P2,P3", line]) fails Problem.no_column("P1")
 }
 
 test "a header may have numbers for names, or lack the level" {
   line = "1970-01-01T00:00:00Z,1,1,0,7"
-  expect last_of(["{header},40001", line])?.running == [a]
-  expect last_of([header, "time,level_m,1,2", line]) fails Problem.no_column("A")
-  expect last_of([header, "time,depth,B,A", line]) fails Problem.no_column("level_m")
+  expect last_of(["{header},40001", line])?.running == [p1]
+  expect last_of([header, "time,level_m,1,2", line]) fails Problem.no_column("P1")
+  expect last_of([header, "time,depth,P2,P1", line]) fails Problem.no_column("level_m")
 }
 
 test "there has to be a header, with one column for each value" {
   expect last_of(["1970-01-01T00:00:00Z,1,1,0"]) fails Problem.no_column("time")
-  expect last_of(["time,level_m,A,B,A"]) fails Problem.two_columns("A")
+  expect last_of(["time,level_m,P1,P2,P1"]) fails Problem.two_columns("P1")
 }
 
 test "a level that no pit could have is refused" {
@@ -52,7 +52,7 @@ test "a level that no pit could have is refused" {
 
 test "a pump in an unknown state isn't taken to be off" {
   state = each("", "2", "?")
-  expect last_of([header, "1970-01-01T00:00:00Z,1,0,{state}"]) fails Problem.bad_cell("B")
+  expect last_of([header, "1970-01-01T00:00:00Z,1,0,{state}"]) fails Problem.bad_cell("P2")
   expect last_of([header, "1970-01-01T00:00:00Z,1,0"]) fails Problem.cell_count
 }
 
@@ -102,12 +102,12 @@ test "nothing in other columns changes what's read, even on a torn line" (
   second: Word,
 ) {
   var parser = Parser.new()
-  station = rig_station()
+  station = deep.station()
   odd_title = Word.other(concat(["in ", title])).cell()
   expect parser.parse(concat([header, ",first,", odd_title]), station) is none
 
   line = concat(["1970-01-01T00:00:00Z,1.5,0,1,", first.cell(), ",", second.cell()])
-  expected = Reading { time: Moment.epoch(), level: 1500, running: [b] }
+  expected = Reading { time: Moment.epoch(), level: 1500, running: [p2] }
   expect parser.parse(line, station) == expected
 
   // With its time torn off, a line that names both columns can't be told from a header.

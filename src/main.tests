@@ -4,11 +4,8 @@ import system { FakeDisk, FakeEnv, FakeLog, FakeStdin, FakeStdout }
 import tasks
 import unix { FakeTerminal }
 import extra/tui
-import ./legs {
-  Leg, blocked, case_1, fill, leg, log_of, p1, p2, p3, run, trio_sharing, trio_source, twin_source,
-  twin_with,
-}
-import ./rig { station_source }
+import ./kit/stations { Setup, deep, p1, p2, p3, tank, trio, twin }
+import ./legs { Leg, blocked, case_1, fill, leg, log_of, run }
 
 with Env = FakeEnv.new(),
   Fs, Disk, FileInfo, FileControl = FakeDisk.new(),
@@ -44,11 +41,11 @@ test "it says so if there's no terminal" {
   expect main() == 1 and Log.lines.any(line => line.contains("can't use the terminal"))
 }
 
-const header = "time,level_m,A,B\n"
+const header = "time,level_m,P1,P2\n"
 
 fn set_up(command: Str, log: Str) {
   run_as_written()
-  io.save("station.json", station_source)
+  io.save("station.json", deep.source())
   io.save("log.csv", log)
   Env.arguments = [command, "station.json", "log.csv"]
 }
@@ -126,7 +123,7 @@ fn set_up_damaged(legs: [Leg], second: Int) {
   })
 
   set_up("watch", "time,level_m,P1,P2,P3\n" + lines.join(""))
-  io.save("station.json", trio_source)
+  io.save("station.json", trio.source())
 }
 
 fn shows_line(parts: [Str]) -> Bool {
@@ -154,14 +151,14 @@ test "nor does it hide runback, and the list says why its cycle rates nothing" {
 }
 
 test "a log for another station is refused" {
-  set_up("watch", "time,level_m,A,C\n")
+  set_up("watch", "time,level_m,P1,P3\n")
   expect main() == 2
-  expect Log.lines == ["pumpwatch: the log isn't valid: the header has no column named B"]
+  expect Log.lines == ["pumpwatch: the log isn't valid: the header has no column named P2"]
 }
 
 test "a station that's invalid or missing is refused" {
   set_up("watch", header)
-  io.save("station.json", station_source.replace("12", "9"))
+  io.save("station.json", Setup { ..deep, pit: tank(2, 5, height_m: 9) }.source())
   expect main() == 2 and Log.lines[0].contains("have to reach up to overflow_m")
   io.remove("station.json")
   expect main() == 2 and Log.lines[1].contains("station.json")
@@ -171,21 +168,21 @@ test "a time to look ahead that's out of range is refused by name" {
   (field, value) =
     each(("climb_seconds", "59"), ("climb_seconds", "90.5"), ("warn_seconds", "7201"))
   set_up("watch", header)
-  io.save("station.json", twin_with(field, value))
+  io.save("station.json", twin.source_with(field, value))
   expect main() == 2 and Log.lines[0].contains(field)
 }
 
 test "a list of shares of the wrong length, or with a bad entry, is refused by name" {
   shares = each("[85]", "[85, 70, 60]", "[85, 0]", "[101, 70]", "[85.5, 70]")
   set_up(each("watch", "replay"), "time,level_m,P1,P2,P3\n")
-  io.save("station.json", trio_sharing(shares))
+  io.save("station.json", trio.source_with("together_percent", shares))
   expect main() == 2 and Log.lines[0].contains("together_percent")
 }
 
 test "a replay shows a storm that's building" {
   lines = case_1().map(reading => "{reading.time},{F64(reading.level) / 1000.0},1,1\n")
   set_up("replay", "time,level_m,P1,P2\n" + lines.join(""))
-  io.save("station.json", twin_source)
+  io.save("station.json", twin.source())
   run_during(20s, () => {
     wait(15s)
     expect screen().contains("REPLAY ended") and screen().contains("EVERY PUMP MAY NOT BE ENOUGH")

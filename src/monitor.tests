@@ -1,7 +1,10 @@
 import ./inflow { Basis }
-import ./legs { leg, log_of, p1, played, twin_source }
+import ./kit/stations { Setup, deep, p1, p2, pumps_of }
+import ./legs { leg, log_of, played }
+import ./pit { Surveyed }
 import ./reading { Running }
-import ./rig { Rig, a, b, station_source }
+import ./rig { Rig }
+import ./units { Thousandths }
 
 fn inflow_of(rig: Rig) -> (Flow, Basis)? {
   rig.monitor.gauge.inflow.map(estimate => (estimate.flow, estimate.basis))
@@ -17,21 +20,21 @@ test "inflow is measured while the pit fills" {
 
 test "while pumps run, it's the rise plus their ratings" {
   var rig = Rig.new()
-  rig.run([a], -40, 2m)
+  rig.run([p1], -40, 2m)
   expect inflow_of(rig) == (20_000, :from_ratings)
-  rig.run([a, b], 10, 2m)
+  rig.run([p1, p2], 10, 2m)
   expect inflow_of(rig) == (150_000, :from_ratings)
 }
 
 test "a pump that beats its rating doesn't make the inflow negative" {
   var rig = Rig.new()
-  rig.run([a], -70, 2m)
+  rig.run([p1], -70, 2m)
   expect inflow_of(rig) == (0, :from_ratings)
 }
 
 test "an estimate keeps its basis while the flow settles" {
   var rig = Rig.new()
-  rig.run([a], -40, 2m)
+  rig.run([p1], -40, 2m)
   rig.fill(18, 50s)
   expect inflow_of(rig) == (20_000, :from_ratings)
   rig.fill(18, 5s)
@@ -42,7 +45,7 @@ test "an estimate isn't held for long if the pumps keep switching" {
   var rig = Rig.new()
   rig.fill(12)
   for _ in 0..5 {
-    rig.run([a], -40, 30s)
+    rig.run([p1], -40, 30s)
     rig.fill(40, 30s)
   }
 
@@ -84,36 +87,36 @@ fn ratings_of(rig: Rig) -> List<Flow> { rig.monitor.judge.ratings.map(pump => pu
 
 test "a cycle alone rates that pump and no other" {
   var rig = Rig.new()
-  rig.cycle(b, 70)
-  expect ratings_of(rig) == [60_000, 70_000] and not rig.monitor.judge.ratings[a].is_measured()
-  expect rig.last_event() == :rated(b, 70_000) and rig.monitor.journal.entries.size == 1
+  rig.cycle(p2, 70)
+  expect ratings_of(rig) == [60_000, 70_000] and not rig.monitor.judge.ratings[p1].is_measured()
+  expect rig.last_event() == :rated(p2, 70_000) and rig.monitor.journal.entries.size == 1
 }
 
 test "a rating waits for the end of its cycle" {
   var rig = Rig.new()
   rig.fill(20)
-  rig.run([a], -30, 10m)
+  rig.run([p1], -30, 10m)
   expect ratings_of(rig) == [60_000, 80_000]
   rig.fill(20, 1m)
-  rig.run([b], -60, 5s)
+  rig.run([p2], -60, 5s)
   expect ratings_of(rig) == [50_000, 80_000]
 }
 
 test "later inflow rests on the measured rating" {
   var rig = Rig.new()
-  rig.cycle(a, 44)
-  rig.run([a], -10, 1m)
+  rig.cycle(p1, 44)
+  rig.run([p1], -10, 1m)
   expect inflow_of(rig) == (34_000, :from_ratings)
 }
 
 test "another pump at a single reading spoils the cycle" {
   var rig = Rig.new()
-  others: List<Size> = if each(false, true) { [a, b] } else { [b] }
+  others: List<Size> = if each(false, true) { [p1, p2] } else { [p2] }
   position = each(0..3)
   rig.fill(20)
   for part in 0..3 {
     if part == position { rig.run(others, -30, 5s) }
-    if part < 2 { rig.run([a], -30, 3m) }
+    if part < 2 { rig.run([p1], -30, 3m) }
   }
 
   rig.fill(20)
@@ -126,11 +129,11 @@ test "a run with an unseen start or middle rates nothing" {
   has_gap = each(false, true)
   if has_gap {
     rig.fill(20)
-    rig.run([a], -30, 3m)
+    rig.run([p1], -30, 3m)
     rig.time += 10m
   }
 
-  rig.run([a], -30, 3m)
+  rig.run([p1], -30, 3m)
   rig.fill(20)
   expect ratings_of(rig) == [60_000, 80_000]
   expect rig.last_event() == if has_gap { some(:gap(10m + 5s)) } else { none }
@@ -139,42 +142,42 @@ test "a run with an unseen start or middle rates nothing" {
 test "a run that's too brief rates nothing" {
   var rig = Rig.new()
   rig.fill(20)
-  rig.run([a], -30, 40s)
+  rig.run([p1], -30, 40s)
   rig.fill(20)
-  expect ratings_of(rig) == [60_000, 80_000] and rig.last_event() == :too_brief(a)
+  expect ratings_of(rig) == [60_000, 80_000] and rig.last_event() == :too_brief(p1)
 }
 
 test "a burst of rain at the start isn't blamed on the pump" {
   var rig = Rig.new()
   rig.fill(10)
-  rig.run([a], 40 - 60, 3m)
+  rig.run([p1], 40 - 60, 3m)
   rig.fill(40)
-  expect ratings_of(rig) == [60_000, 80_000] and rig.last_event() == :unsteady(a)
+  expect ratings_of(rig) == [60_000, 80_000] and rig.last_event() == :unsteady(p1)
 }
 
 test "a shower from just before the start until the stop isn't blamed on the pump" {
   var rig = Rig.new()
   rig.fill(20)
   rig.fill(45, 5s * each(2..=12))
-  rig.run([a], 45 - 60, 5m)
+  rig.run([p1], 45 - 60, 5m)
   rig.fill(20)
-  expect ratings_of(rig) == [60_000, 80_000] and rig.last_event() == :unsteady(a)
+  expect ratings_of(rig) == [60_000, 80_000] and rig.last_event() == :unsteady(p1)
 }
 
 test "a shower from soon after the start until the stop isn't blamed on the pump" {
   var rig = Rig.new()
   rig.fill(20)
-  rig.run([a], 20 - 60, 1m)
-  rig.run([a], 55 - 60, 5m)
+  rig.run([p1], 20 - 60, 1m)
+  rig.run([p1], 55 - 60, 5m)
   rig.fill(20)
-  expect ratings_of(rig) == [60_000, 80_000] and rig.last_event() == :unsteady(a)
+  expect ratings_of(rig) == [60_000, 80_000] and rig.last_event() == :unsteady(p1)
 }
 
 test "a pump that's quick or slow to get going is still rated" {
   var rig = Rig.new()
   rig.fill(20)
-  rig.run([a], each(-90, 20), 25s)
-  rig.run([a], 20 - 54, 3m)
+  rig.run([p1], each(-90, 20), 25s)
+  rig.run([p1], 20 - 54, 3m)
   rig.fill(20)
   expect ratings_of(rig) == [54_000, 80_000]
 }
@@ -182,36 +185,36 @@ test "a pump that's quick or slow to get going is still rated" {
 test "a storm in the middle of a long run doesn't affect its rating" {
   var rig = Rig.new()
   rig.fill(10)
-  for inflow_now in [10, 70, 40] { rig.run([a], inflow_now - 54, 4m) }
+  for inflow_now in [10, 70, 40] { rig.run([p1], inflow_now - 54, 4m) }
   rig.fill(40)
-  expect rig.last_event() == :rated(a, 54_000)
+  expect rig.last_event() == :rated(p1, 54_000)
 }
 
 test "one odd cycle doesn't move a settled rating, but two do" {
   var rig = Rig.new()
-  for output in [58, 58, 58, 30] { rig.cycle(a, output) }
-  expect ratings_of(rig)[a] == 58_000
-  rig.cycle(a, 32)
-  expect ratings_of(rig)[a] == 32_000
+  for output in [58, 58, 58, 30] { rig.cycle(p1, output) }
+  expect ratings_of(rig)[p1] == 58_000
+  rig.cycle(p1, 32)
+  expect ratings_of(rig)[p1] == 32_000
 }
 
 test "a pump is reported once as it becomes weak" {
   var rig = Rig.new()
-  for output in [60, 60, 60, 44, 44] { rig.cycle(a, output) }
-  expect rig.last_event() == :flagged(a, :weak)
-  rig.cycle(a, 44)
-  expect rig.last_event() == :rated(a, 44_000) and rig.monitor.judge.struggling.is_empty()
+  for output in [60, 60, 60, 44, 44] { rig.cycle(p1, output) }
+  expect rig.last_event() == :flagged(p1, :weak)
+  rig.cycle(p1, 44)
+  expect rig.last_event() == :rated(p1, 44_000) and rig.monitor.judge.struggling.is_empty()
 }
 
 test "a blocked pump is flagged though it never ends a cycle alone" {
   var rig = Rig.new()
   rig.fill(20)
-  rig.run([a], 16, 2m)
-  rig.run([a, b], -64, 3m)
+  rig.run([p1], 16, 2m)
+  rig.run([p1, p2], -64, 3m)
   rig.fill(20)
-  expect rig.monitor.judge.struggling.keys() == [a] and ratings_of(rig) == [60_000, 80_000]
+  expect rig.monitor.judge.struggling.keys() == [p1] and ratings_of(rig) == [60_000, 80_000]
 
-  rig.cycle(a, 60)
+  rig.cycle(p1, 60)
   expect rig.monitor.judge.struggling.is_empty()
 }
 
@@ -221,12 +224,12 @@ test "a reading that's lost in or beside a run spoils the cycle" {
   rig.fill(20)
   for part in 0..3 {
     if part == position { rig.monitor.miss_reading() }
-    if part < 2 { rig.run([a], -30, 3m) }
+    if part < 2 { rig.run([p1], -30, 3m) }
   }
 
   rig.fill(20)
   expect ratings_of(rig) == [60_000, 80_000]
-  rig.cycle(a, 50)
+  rig.cycle(p1, 50)
   expect ratings_of(rig) == [50_000, 80_000]
 }
 
@@ -241,18 +244,19 @@ test "lost readings don't stop the inflow from being measured" {
 }
 
 test "a pump that hardly moves the level of a pond isn't judged" {
-  // In two minutes, pump A's design flow is 30 mm of 240 m².
+  // In two minutes, P1's design flow is 30 mm of 240 m².
   area = each(240, 250, 10_000)
-  pond = Station.parse(station_source.replace(`"area_m2": 10`, "\"area_m2\": {area}"))
-  var monitor = Monitor.new(pond), liters = 5000 * area
+  pond = Setup { ..deep, pit: [:surveyed(Surveyed { height_m: 12, area_m2: Thousandths(area) })] }
+  var monitor = Monitor.new(pond.station()), liters = 5000 * area
   for step in 0..300 {
-    running: Running = if 100 <= step < 200 { [a] } else { [] }
+    running: Running = if 100 <= step < 200 { [p1] } else { [] }
     liters += 5 * (20 - 60 * running.size)
     monitor.record(Reading { time: Moment.from_seconds(5 * step), level: liters / area, running })
   }
 
-  expect not monitor.judge.is_flagged(a) and monitor.judge.ratings[a].is_measured() == (area == 240)
-  expect (monitor.journal.entries.last()?.event == :too_slow(a)) == (area > 240)
+  expect not monitor.judge.is_flagged(p1)
+    and monitor.judge.ratings[p1].is_measured() == (area == 240)
+  expect (monitor.journal.entries.last()?.event == :too_slow(p1)) == (area > 240)
 }
 
 type Puddle = Int where 0 <= it <= 150
@@ -292,7 +296,8 @@ test "wherever in a run the pit empties, a sound pump is rated rightly or not at
   }
 
   design = 10 * (fall + 1)
-  monitor = played(log, twin_source.replace(`"design_lps": 60`, "\"design_lps\": {design}")).monitor
+  monitor =
+    played(log, Setup { pumps: pumps_of([Thousandths(design), Thousandths(design)]) }).monitor
   is_dry = log[230 / 5..].any(reading => reading.running == [p1] and reading.level <= 30)
   expect monitor.journal.entries.any(entry => entry.event == :ran_dry(p1)) == is_dry
   expect monitor.judge.ratings[p1].outputs

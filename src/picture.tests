@@ -1,5 +1,6 @@
+import ./kit/stations { p1, p2 }
 import ./reading { Reading }
-import ./rig { Rig, a, b }
+import ./rig { Rig }
 import ./station { Station }
 
 fn drawn(shown: Monitor, beat: Int = 0, size: (Int, Int) = (26, 15)) -> Text {
@@ -38,18 +39,18 @@ test "only a running pump has water going up its pipe, and that moves" {
   var rig = Rig.new()
   rig.fill(20)
   expect not drawn(rig.monitor).contains("▲")
-  rig.run([b], -60, 5s)
+  rig.run([p2], -60, 5s)
   expect drawn(rig.monitor).contains("▲") and drawn(rig.monitor, 0) != drawn(rig.monitor, 1)
 }
 
 test "water goes down the pipe of a pump with runback, just after it stops" {
   var rig = Rig.new()
   rig.fill(20)
-  rig.run([a], -40, 3m)
+  rig.run([p1], -40, 3m)
   rig.fill(60, 25s)
   rig.fill(20)
   expect not drawn(rig.monitor).contains("▼")
-  rig.run([a], -40, 3m)
+  rig.run([p1], -40, 3m)
   rig.fill(60, 10s)
   expect drawn(rig.monitor).contains("▼")
 }

@@ -1,12 +1,12 @@
 import io
 import system { FakeDisk }
-import ./rig { a, rig_station }
+import ./kit/stations { deep, p1 }
 
 with Fs, Disk, FileInfo, FileControl = FakeDisk.new()
 
-// Nine minutes with one cycle, in which pump A moves so many liters a second.
+// Nine minutes with one cycle, in which P1 moves so many liters a second.
 fn cycle_log(start_minute: Int, output: Int = 50) -> Text {
-  var text = "time,level_m,A,B\n", level = 5000
+  var text = "time,level_m,P1,P2\n", level = 5000
   for step in 0..54 {
     is_on = 18 <= step < 36
     level += if is_on { 20 - output } else { 20 }
@@ -21,7 +21,7 @@ data Player { playback: Playback, monitor: Monitor }
 
 fn Player.of(text: Str) -> Player {
   io.save("log.csv", text)
-  Player { playback: Playback.new(Feed.open("log.csv")), monitor: Monitor.new(rig_station()) }
+  Player { playback: Playback.new(Feed.open("log.csv")), monitor: Monitor.new(deep.station()) }
 }
 
 fn Player.play(edit self) { @playback.play(edit @monitor) }
@@ -32,7 +32,7 @@ test "a log is played in batches, to its end" {
   player.playback.play(edit player.monitor, 11)
   expect player.playback.readings == 10 and not player.playback.is_at_end
   player.play()
-  expect player.playback.is_at_end and player.monitor.judge.ratings[a].outputs == [50_000]
+  expect player.playback.is_at_end and player.monitor.judge.ratings[p1].outputs == [50_000]
 }
 
 test "a bad line that hides a second pump rates nothing" {
@@ -40,7 +40,7 @@ test "a bad line that hides a second pump rates nothing" {
   var player = Player.of(cycle_log(0).replace(",5.3,1,0", ",,1,1"))
   player.play()
   expect player.playback.skipped == Skipped { count: 1, last_line: 21, why: :bad_cell("level_m") }
-  expect not player.monitor.judge.ratings[a].is_measured()
+  expect not player.monitor.judge.ratings[p1].is_measured()
 }
 
 test "a damaged line spoils a cycle from just before its start until it has been judged" {
@@ -50,9 +50,9 @@ test "a damaged line spoils a cycle from just before its start until it has been
   lines[step + 1] = "#{lines[step + 1]}"
   var player = Player.of(lines.join(""))
   player.play()
-  expect player.monitor.judge.ratings[a].outputs == if 17 <= step <= 52 { [] } else { [50_000] }
+  expect player.monitor.judge.ratings[p1].outputs == if 17 <= step <= 52 { [] } else { [50_000] }
   expect player.monitor.journal.entries.map(entry => entry.event)
-    == if 17 <= step <= 52 { [:damaged(a)] } else { [:rated(a, 50_000)] }
+    == if 17 <= step <= 52 { [:damaged(p1)] } else { [:rated(p1, 50_000)] }
 }
 
 test "a start is judged across any damaged line, but not a wrong header or a change of file" {
@@ -62,8 +62,8 @@ test "a start is judged across any damaged line, but not a wrong header or a cha
     ("# modem ok\n", true),
     ("\"\n", true),
     ("never,5.3,1,0\n", true),
-    ("time,level_m,A,C\n" + header, false),
-    ("time,level_m,A,A\n" + header, false),
+    ("time,level_m,P1,P3\n" + header, false),
+    ("time,level_m,P1,P1\n" + header, false),
     ("", false),
   )
 
@@ -73,7 +73,7 @@ test "a start is judged across any damaged line, but not a wrong header or a cha
   if between.is_empty() { io.save("log.csv", "") }
   io.append_lines("log.csv", lines[at..].join(""))
   player.play()
-  expect player.playback.readings == 54 and player.monitor.judge.struggling.has(a) == is_damage
+  expect player.playback.readings == 54 and player.monitor.judge.struggling.has(p1) == is_damage
 }
 
 test "a log that's rotated in the middle of a run doesn't rate it" {
@@ -83,7 +83,7 @@ test "a log that's rotated in the middle of a run doesn't rate it" {
   player.play()
   io.save("log.csv", lines[28..].join(""))
   player.play()
-  expect player.playback.readings == 54 and not player.monitor.judge.ratings[a].is_measured()
+  expect player.playback.readings == 54 and not player.monitor.judge.ratings[p1].is_measured()
 }
 
 test "ratings outlast a rotation, and a fresh copy isn't counted twice" {
@@ -93,7 +93,7 @@ test "ratings outlast a rotation, and a fresh copy isn't counted twice" {
   is_copy = each(false, true)
   io.save("log.csv", if is_copy { cycle_log(0) + cycle_log(20) } else { cycle_log(20) })
   player.play()
-  expect player.monitor.judge.ratings[a].outputs == [50_000, 50_000]
+  expect player.monitor.judge.ratings[p1].outputs == [50_000, 50_000]
     and player.playback.readings == 108
 }
 
@@ -101,7 +101,7 @@ test "a cycle that the log repeats isn't counted twice" {
   run_as_written()
   var player = Player.of(cycle_log(0) + cycle_log(0))
   player.play()
-  expect player.monitor.judge.ratings[a].outputs == [50_000]
+  expect player.monitor.judge.ratings[p1].outputs == [50_000]
 }
 
 test "a repeat that lacks the reading at the stop is still the same cycle" {
@@ -110,20 +110,20 @@ test "a repeat that lacks the reading at the stop is still the same cycle" {
   _ = lines.remove(37)
   var player = Player.of(cycle_log(0) + lines.join(""))
   player.play()
-  expect player.monitor.judge.ratings[a].outputs == [50_000]
-  expect player.monitor.journal.entries.last()?.event == :repeated(a)
+  expect player.monitor.judge.ratings[p1].outputs == [50_000]
+  expect player.monitor.journal.entries.last()?.event == :repeated(p1)
 }
 
 test "a new cycle is still rated after the clock is set back" {
   run_as_written()
   var player = Player.of(cycle_log(60) + cycle_log(0) + cycle_log(30) + cycle_log(0))
   player.play()
-  expect player.monitor.judge.ratings[a].outputs == [50_000, 50_000, 50_000]
+  expect player.monitor.judge.ratings[p1].outputs == [50_000, 50_000, 50_000]
 }
 
 type Cut = Int where 0 <= it <= 216
 
-// The readings of four cycles, nine minutes each, in which pump A moves 50, 51, 52 and 53 L/s.
+// The readings of four cycles, nine minutes each, in which P1 moves 50, 51, 52 and 53 L/s.
 fn varied_lines() -> List<Text> {
   var level = 5000, lines = List<Text>()
   for step in 0..216 {
@@ -136,7 +136,7 @@ fn varied_lines() -> List<Text> {
   lines
 }
 
-const header = "time,level_m,A,B\n"
+const header = "time,level_m,P1,P2\n"
 const varied_outputs: List<Int> = [50_000, 51_000, 52_000, 53_000]
 
 test "whatever lines are sent again, each cycle counts once" (repeats: [(Cut, Cut); 3]) {
@@ -146,7 +146,7 @@ test "whatever lines are sent again, each cycle counts once" (repeats: [(Cut, Cu
   for (one, other) in repeats { text.add(lines[min(one, other)..max(one, other)].join("")) }
   var player = Player.of(text)
   player.play()
-  expect player.monitor.judge.ratings[a].outputs == varied_outputs
+  expect player.monitor.judge.ratings[p1].outputs == varied_outputs
 }
 
 test "ratings outlast the trimming of the log's old lines" {
@@ -156,7 +156,7 @@ test "ratings outlast the trimming of the log's old lines" {
   player.play()
   io.save("log.csv", header + lines.last_items(3).join(""))
   player.play()
-  expect player.monitor.judge.ratings[a].outputs == varied_outputs
+  expect player.monitor.judge.ratings[p1].outputs == varied_outputs
 }
 
 test "a copy that's read while it's half written changes no rating" (written: Cut) {
@@ -168,7 +168,7 @@ test "a copy that's read while it's half written changes no rating" (written: Cu
   player.play()
   io.append_lines("log.csv", lines[written..].join(""))
   player.play()
-  expect player.monitor.judge.ratings[a].outputs == varied_outputs
+  expect player.monitor.judge.ratings[p1].outputs == varied_outputs
 }
 
 type Kept = Int where 1 <= it <= 216
@@ -186,7 +186,7 @@ test "a log that's replaced again and again by its latest lines is judged as if 
     player.play()
   }
 
-  expect player.monitor.judge.ratings[a].outputs == varied_outputs
+  expect player.monitor.judge.ratings[p1].outputs == varied_outputs
     and player.playback.readings == 216
   expect player.monitor.journal.entries.all(entry => entry.event is :rated(_, _))
 }
@@ -215,5 +215,5 @@ test "a replay keeps to its clock, jumps a gap, and stops at the end" {
   expect player.play_until(630) == 630 and player.playback.readings == 4
   expect player.play_until(1200) == 3600 and player.playback.readings == 55
   expect player.play_until(99_999) == 4130 and player.playback.is_at_end
-  expect player.monitor.judge.ratings[a].outputs == [50_000, 50_000]
+  expect player.monitor.judge.ratings[p1].outputs == [50_000, 50_000]
 }

@@ -1,9 +1,7 @@
 // Readings in a stretch of time that the log has already covered neither raise nor clear a flag.
 import ./kit/screens { has_line, screen_of, tall }
-import ./legs {
-  Cycle, Leg, blocked, delayed, fill, leg, legs_of, log_of, p1, p2, played, run, trio_source,
-  twin_with,
-}
+import ./kit/stations { Setup, p1, p2, trio, twin }
+import ./legs { Cycle, Leg, blocked, delayed, fill, leg, legs_of, log_of, played, run }
 import ./monitor { Monitor }
 import ./reading { Reading }
 
@@ -40,7 +38,7 @@ test "whatever is sent again, and whenever, the flags and ratings are those of t
   is_doubled: Bool,
 ) {
   log = log_of(legs_of(cycles), from: 2400)
-  var resent = played([], trio_source).monitor, plain = copy resent
+  var resent = played([], trio).monitor, plain = copy resent
   for at, reading in log {
     plain.record(reading)
     resent.record(reading)
@@ -64,7 +62,7 @@ test "after the clock is set back, no flag changes until it has caught up" (
 ) {
   log = log_of(legs_of(before), from: 2400)
   end = log[log.size - 1].time
-  settled = played(log, trio_source).monitor
+  settled = played(log, trio).monitor
   var monitor = copy settled
   for reading in delayed(log_of(legs_of(after), from: 2400), 1s * (back % end.seconds())) {
     if reading.time > end { break }
@@ -109,9 +107,9 @@ test "an old line that happens to have the next one's level doesn't interrupt a 
 test "after the clock is set back, the inflow follows the readings and the rating doesn't" {
   before = log_of([fill, run, fill])
   again = log_of([fill, leg([p1], 200, -2), leg([], 300, 2)])
-  expect screen_of(played(before + again[..=595 / 5], trio_source)).contains("│40.0 L/s")
+  expect screen_of(played(before + again[..=595 / 5], trio)).contains("│40.0 L/s")
 
-  screen = screen_of(played(before + again, trio_source), size: tall)
+  screen = screen_of(played(before + again, trio), size: tall)
   expect has_line(screen, ["P1", "60.0 100", "good"])
   expect screen.contains("The log's clock went back 16m 40s")
   expect screen.contains("P1 not rated: the log repeats this time")
@@ -122,7 +120,7 @@ test "a run isn't rated if its readings step over a run that has been" {
   first = delayed(log_of([fill, run, fill]), 1h)
   second = delayed(log_of([fill, leg([p1], 1400, -1), fill], from: 1500), 3000s)
     .filter(reading => not 3600 <= reading.time.seconds() <= 4600)
-  patient = twin_with("max_gap_seconds", "3600")
+  patient = Setup { ..twin, max_gap_seconds: 3600 }
   expect played(second, patient).monitor.judge.ratings[p1].outputs == [30_000]
 
   rig = played(first + second, patient)

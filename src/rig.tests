@@ -1,32 +1,12 @@
-// A test rig that feeds a monitor exact readings, five seconds apart.
-//
-// Its pit is 10 m² at every depth, so 10 L is a millimeter and tests can do their sums by hand.
+// A test rig that feeds a monitor exact readings, five seconds apart, at the station `deep`.
 import ./journal { Event }
+import ./kit/stations { deep }
 import ./monitor { Monitor }
 import ./reading { Reading, Running }
-import ./station { Station }
-
-pub const station_source = """
-  \{
-    "name": "Rig",
-    "pit": [\{ "shape": "surveyed", "height_m": 12, "area_m2": 10 }],
-    "overflow_m": 10,
-    "high_level_m": 8,
-    "storm_inflow_lps": 100,
-    "pumps": [\{ "name": "A", "design_lps": 60 }, \{ "name": "B", "design_lps": 80 }]
-  }
-  """
-
-pub const a: Size = 0
-pub const b: Size = 1
 
 pub data Rig { monitor: Monitor, time: Moment = Moment.epoch(), liters: Int = 50_000 }
 
-pub fn rig_station() -> Station {
-  Station.parse(station_source) catch e { panic("the rig is invalid: {e.reason}") }
-}
-
-pub fn Rig.new() -> Rig { Rig { monitor: Monitor.new(rig_station()) } }
+pub fn Rig.new() -> Rig { Rig { monitor: Monitor.new(deep.station()) } }
 
 // Lets the volume rise by so many liters a second, with these pumps on.
 pub fn Rig.run(edit self, running: Running, rise: Int, length: Duration) {

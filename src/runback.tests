@@ -1,6 +1,7 @@
-import ./legs { Leg, fill, leg, log_of, p1, p2, played, run, twin_with }
+import ./kit/stations { Setup, p1, p2, twin }
+import ./legs { Leg, fill, leg, log_of, played, run }
 import ./reading { Running }
-import ./rig { Rig, a, b }
+import ./rig { Rig }
 
 // The pumps stop, and so many liters run back over 20 seconds, on top of an inflow of 20 L/s.
 fn Rig.stop_with_runback(edit self, liters: Int) {
@@ -17,40 +18,40 @@ fn after_run(running: Running) -> Rig {
 }
 
 test "runback is measured, and blamed on the pump that stopped" {
-  var rig = after_run([a])
+  var rig = after_run([p1])
   rig.stop_with_runback(800)
-  expect rig.last_event() == :ran_back([a], 800_000)
-  expect rig.monitor.judge.valves.runbacks.keys() == [a]
+  expect rig.last_event() == :ran_back([p1], 800_000)
+  expect rig.monitor.judge.valves.runbacks.keys() == [p1]
 }
 
 test "runback isn't counted as inflow, or in the rating" {
-  var rig = after_run([a])
+  var rig = after_run([p1])
   rig.stop_with_runback(800)
-  expect rig.monitor.judge.ratings[a].flow() == 60_000 and rig.monitor.gauge.inflow?.flow == 20_000
+  expect rig.monitor.judge.ratings[p1].flow() == 60_000 and rig.monitor.gauge.inflow?.flow == 20_000
 }
 
 test "a rise of 30 mm is taken for a ripple" {
-  var rig = after_run([a])
+  var rig = after_run([p1])
   liters = each(0, 300, 320)
   rig.stop_with_runback(liters)
-  expect rig.monitor.judge.valves.runbacks.has(a) == (liters > 300)
+  expect rig.monitor.judge.valves.runbacks.has(p1) == (liters > 300)
 }
 
 test "the flag stays until that same pump stops cleanly" {
-  var rig = after_run([a])
+  var rig = after_run([p1])
   rig.stop_with_runback(800)
-  rig.cycle(b, 80)
-  expect rig.monitor.judge.valves.runbacks.has(a)
-  rig.cycle(a, 60)
+  rig.cycle(p2, 80)
+  expect rig.monitor.judge.valves.runbacks.has(p1)
+  rig.cycle(p1, 60)
   expect rig.monitor.judge.valves.runbacks.is_empty()
 }
 
 test "a slow log, which can miss runback, takes more clean stops to clear the flag" {
-  var rig = after_run([a])
+  var rig = after_run([p1])
   rig.stop_with_runback(800)
   for _ in 0..4 {
-    expect rig.monitor.judge.valves.runbacks.has(a)
-    rig.run([a], -40, 3m)
+    expect rig.monitor.judge.valves.runbacks.has(p1)
+    rig.run([p1], -40, 3m)
     rig.time += 15s
     rig.fill(20, 6m)
   }
@@ -59,24 +60,24 @@ test "a slow log, which can miss runback, takes more clean stops to clear the fl
 }
 
 test "pumps that stop together, or nearly, are named but not flagged" {
-  var rig = after_run([a, b])
-  rig.run([b], -40, each(0s, 10s))
+  var rig = after_run([p1, p2])
+  rig.run([p2], -40, each(0s, 10s))
   rig.stop_with_runback(800)
-  expect rig.last_event() == :ran_back([a, b], 800_000)
+  expect rig.last_event() == :ran_back([p1, p2], 800_000)
     and rig.monitor.judge.valves.runbacks.is_empty()
 }
 
 test "a pump that carried on alone takes the blame" {
-  var rig = after_run([a, b])
-  rig.run([b], -40, 1m)
+  var rig = after_run([p1, p2])
+  rig.run([p2], -40, 1m)
   rig.stop_with_runback(800)
-  expect rig.monitor.judge.valves.runbacks.keys() == [b]
+  expect rig.monitor.judge.valves.runbacks.keys() == [p2]
 }
 
 test "rain that eases off just after a stop isn't runback" {
   var rig = Rig.new()
   rig.fill(50)
-  rig.run([a], -10, 3m)
+  rig.run([p1], -10, 3m)
   rig.fill(50, 30s)
   rig.fill(10)
   expect rig.monitor.judge.valves.runbacks.is_empty()
@@ -84,9 +85,9 @@ test "rain that eases off just after a stop isn't runback" {
 
 test "a shower that comes during a run, and ends soon after the stop, isn't runback" {
   var rig = Rig.new()
-  rig.cycle(a, 60)
-  rig.run([a], 20 - 60, 3m)
-  rig.run([a], 55 - 60, 3m)
+  rig.cycle(p1, 60)
+  rig.run([p1], 20 - 60, 3m)
+  rig.run([p1], 55 - 60, 3m)
   rig.fill(55, 5s * each(1..=24))
   rig.fill(20)
   expect rig.monitor.judge.valves.runbacks.is_empty()
@@ -95,57 +96,57 @@ test "a shower that comes during a run, and ends soon after the stop, isn't runb
 test "runback is found though the pump slows as the pit empties" {
   var rig = Rig.new()
   rig.fill(20)
-  for output in [64, 60, 56] { rig.run([a], 20 - output, 3m) }
+  for output in [64, 60, 56] { rig.run([p1], 20 - output, 3m) }
   rig.stop_with_runback(500)
-  expect rig.last_event() == :ran_back([a], 500_000)
+  expect rig.last_event() == :ran_back([p1], 500_000)
 }
 
 test "runback is listed however many quick switches came before the stop" {
-  var rig = after_run([a, b])
-  for running in [[a][..], [a, b][..], [b][..]] { rig.run(copy running, -40, 10s) }
+  var rig = after_run([p1, p2])
+  for running in [[p1][..], [p1, p2][..], [p2][..]] { rig.run(copy running, -40, 10s) }
   rig.stop_with_runback(800)
-  expect rig.last_event() == :ran_back([a, b], 800_000)
+  expect rig.last_event() == :ran_back([p1, p2], 800_000)
 }
 
 test "a downpour that ends just after the flow has settled isn't runback" {
   var rig = Rig.new()
   for pump, output in [60, 80] { rig.cycle(pump, output) }
-  rig.run([a, b], 130 - 140, 4m)
+  rig.run([p1, p2], 130 - 140, 4m)
   rig.fill(130, 5s * each(6..=11))
   rig.fill(20)
   expect rig.last_event() is not some(:ran_back(_, _))
 }
 
 test "a stop that's neither clean nor plainly runback leaves the flag" {
-  var rig = after_run([a])
+  var rig = after_run([p1])
   rig.stop_with_runback(800)
-  rig.run([a], -40, 3m)
+  rig.run([p1], -40, 3m)
   liters = each(140, 200)
   rig.stop_with_runback(liters)
-  expect rig.monitor.judge.valves.runbacks.has(a) == (liters == 200)
+  expect rig.monitor.judge.valves.runbacks.has(p1) == (liters == 200)
 }
 
 test "runback is found though it's so great that a pump has to start again at once" {
-  var rig = after_run([a])
+  var rig = after_run([p1])
   rig.fill(20 + 200, 30s)
-  rig.run([b], -60, 3m)
-  expect rig.monitor.judge.valves.runbacks.keys() == [a]
+  rig.run([p2], -60, 3m)
+  expect rig.monitor.judge.valves.runbacks.keys() == [p1]
 }
 
 test "a quick restart is put down to runback only if the water far outran the inflow" {
-  var rig = after_run([a])
+  var rig = after_run([p1])
 
   // At 80 L/s it gains 3,000 L, which is three times the inflow's 900 L and a ripple's 300 L.
   rise = each(80, 82)
   rig.fill(rise, 45s)
-  rig.run([a], -40, 3m)
-  expect rig.monitor.judge.valves.runbacks.has(a) == (rise == 82)
+  rig.run([p1], -40, 3m)
+  expect rig.monitor.judge.valves.runbacks.has(p1) == (rise == 82)
 }
 
 test "a cloudburst that begins at a stop, and starts a pump at once, isn't runback" {
-  var rig = after_run([a])
+  var rig = after_run([p1])
   rig.fill(220, 30s)
-  rig.run([b], 220 - 80, 3m)
+  rig.run([p2], 220 - 80, 3m)
   expect rig.monitor.judge.valves.runbacks.is_empty()
 }
 
@@ -174,27 +175,27 @@ test "another pump's clean stops don't count toward clearing the flag" {
 }
 
 test "a pump that stops just before another doesn't get the other's clean stop" {
-  var rig = after_run([a])
+  var rig = after_run([p1])
   rig.stop_with_runback(800)
-  rig.run([a, b], -120, 2m)
+  rig.run([p1, p2], -120, 2m)
 
-  // A's valve lets 800 L back again, but that's over by the time that B stops.
-  rig.run([b], -60 + 40, 20s)
-  rig.run([b], -60, 5s)
+  // P1's valve lets 800 L back again, but that's over by the time that P2 stops.
+  rig.run([p2], -60 + 40, 20s)
+  rig.run([p2], -60, 5s)
   rig.stop_with_runback(0)
-  expect rig.monitor.judge.valves.runbacks.keys() == [a]
+  expect rig.monitor.judge.valves.runbacks.keys() == [p1]
 }
 
 test "pumps that stop cleanly at the same reading each get a clean stop" {
-  var rig = after_run([a])
+  var rig = after_run([p1])
   rig.stop_with_runback(800)
-  rig.run([a, b], -120, 2m)
+  rig.run([p1, p2], -120, 2m)
   rig.stop_with_runback(0)
   expect rig.monitor.judge.valves.runbacks.is_empty()
 }
 
 // Two pumps move 102 L/s, so the inflow is 18 L/s less than their ratings would have it.
-const shared_main = twin_with("together_percent", "[85]")
+const shared_main = Setup { ..twin, together_percent: [85] }
 
 test "a shared main doesn't pass for a shower that would explain runback" {
   rated = [fill, run, fill, leg([p2], 200, -4), fill]

@@ -1,11 +1,12 @@
-import ./legs { blocked, fill, leg, log_of, p1, p2, played, run }
-import ./rig { Rig, a, b }
+import ./kit/stations { p1, p2 }
+import ./legs { blocked, fill, leg, log_of, played, run }
+import ./rig { Rig }
 
-// Whether pump A is flagged for a start after which the water rises at this rate. Its design flow
+// Whether P1 is flagged for a start after which the water rises at this rate. Its design flow
 // is 60 L/s.
 fn Rig.is_flagged_at(edit self, rise: Int) -> Bool {
-  @run([a], rise, 3m)
-  @monitor.judge.struggling.has(a)
+  @run([p1], rise, 3m)
+  @monitor.judge.struggling.has(p1)
 }
 
 fn filled() -> Rig {
@@ -30,7 +31,7 @@ test "inflow that jumps by the pump's own flow, before or after the start, isn't
   var rig = filled()
   is_before = each(false, true)
   distance = 5s * each(1..=24)
-  if is_before { rig.fill(80, distance) } else { rig.run([a], -40, distance) }
+  if is_before { rig.fill(80, distance) } else { rig.run([p1], -40, distance) }
   expect not rig.is_flagged_at(20)
 }
 
@@ -45,7 +46,7 @@ test "a pump that fills its pipe quickly at the start still clears its flag" {
   var rig = filled()
   expect rig.is_flagged_at(20)
   rig.fill(20)
-  rig.run([a], -80, 15s)
+  rig.run([p1], -80, 15s)
   expect not rig.is_flagged_at(-40)
 }
 
@@ -58,9 +59,9 @@ test "inflow that was already climbing is supposed to have carried on" {
 
 test "a blockage is found even if the next pump starts a minute later" {
   var rig = filled()
-  rig.run([a], 20, 1m)
-  rig.run([a, b], -60, 5s)
-  expect rig.monitor.judge.struggling.keys() == [a]
+  rig.run([p1], 20, 1m)
+  rig.run([p1, p2], -60, 5s)
+  expect rig.monitor.judge.struggling.keys() == [p1]
 }
 
 test "a filling that's too short to show a steady inflow flags nothing" {

@@ -1,5 +1,6 @@
 // Starting a pump that's flagged as struggling buys no time until the level shows it.
-import ./legs { blocked, curved, fill, leg, log_of, p1, p2, p3, played, trio_sharing }
+import ./kit/stations { Setup, p1, p2, p3, trio }
+import ./legs { blocked, curved, fill, leg, log_of, played }
 import ./reading { Reading, Running }
 import ./rising_main { Share }
 
@@ -19,7 +20,8 @@ test "whatever switches, the countdowns are those of a station that doesn't star
   before: Running = if was_on { [p1, p2] } else { [p1] }
   storm = curved(before, 400, 5, if is_climbing { 1 } else { 0 })
   log = log_of([fill, blocked, leg([p1], 300, -4), storm])
-  var started = played(log, trio_sharing("{shares}")).monitor, idle = copy started
+  var started = played(log, Setup { ..trio, together_percent: [shares[0], shares[1]] }).monitor
+  var idle = copy started
   expect started.judge.struggling.keys() == [p2] and started.is_storm()
   expect (started.climbing_forecast() is not none) == is_climbing
 
@@ -42,6 +44,7 @@ test "whatever switches, the countdowns are those of a station that doesn't star
 test "the held inflow is dropped by the rise that's explained without it" {
   rise = each(10, 21, 22)
   legs = [fill, blocked, leg([p1], 300, -4), leg([p1], 200, 10), leg([p1, p2], 25, rise)]
-  monitor = played(log_of(legs), trio_sharing(each("[100, 100]", "[1, 1]"))).monitor
+  share = each(100, 1)
+  monitor = played(log_of(legs), Setup { ..trio, together_percent: [share, share] }).monitor
   expect (monitor.forecast() is not none) == (rise < 22)
 }

@@ -1,6 +1,7 @@
 // A level that has stopped moving never gives an all-clear.
 import ./kit/screens { countdown_rows, not_moving, screen_of, tall, warning }
-import ./legs { delayed, fill, leg, log_of, p1, p2, p3, played, trio_source }
+import ./kit/stations { Setup, p1, p2, p3, trio }
+import ./legs { delayed, fill, leg, log_of, played }
 import ./reading { Reading }
 
 type Readings = Int where 1 <= it <= 30
@@ -13,7 +14,7 @@ data Part { is_on: [Bool; 2], readings: Readings, is_moving: Bool, rise: RiseMm 
 test "in any storm, a level that isn't moving keeps the warning up and soon ends the countdown" (
   parts: [Part; 5],
 ) {
-  var log = log_of([leg([p1, p2], 300, 6)], from: 1600), monitor = played(log, trio_source).monitor
+  var log = log_of([leg([p1, p2], 300, 6)], from: 1600), monitor = played(log, trio).monitor
   for part in parts {
     running = [p1, p2].filter(pump => part.is_on[pump])
     for _ in 0..part.readings {
@@ -59,9 +60,9 @@ test "it applies only in a storm, and from the very reading that begins one" {
 
 test "a storm doesn't end while the level isn't moving" {
   // The water stays below the high level, and the last figure is no storm.
-  source = trio_source.replace(": 50,", ": 70,")
+  setup = Setup { ..trio, storm_inflow_lps: 70 }
   legs = [leg([p1], 200, 2), leg([p1], 500, -1), leg([p1], 900, 0)]
-  monitor = played(log_of(legs), source).monitor
+  monitor = played(log_of(legs), setup).monitor
   expect monitor.is_storm() and monitor.is_stuck()
 }
 
@@ -82,22 +83,22 @@ fn stuck_until(second: Int) -> List<Reading> {
 }
 
 test "an overflow takes the place of LEVEL NOT MOVING, and leaves the warning up" {
-  stuck = screen_of(played(stuck_until(400), trio_source))
+  stuck = screen_of(played(stuck_until(400), trio))
   expect stuck.contains(not_moving) and stuck.contains("The sensor may be stuck.")
 
   spill = Reading { time: Moment.from_seconds(405), level: 4200, running: [p1, p2, p3] }
-  screen = screen_of(played(stuck_until(400) + [spill], trio_source), size: tall)
+  screen = screen_of(played(stuck_until(400) + [spill], trio), size: tall)
   expect screen.contains("OVERFLOWING") and not screen.contains(not_moving)
   expect screen.contains(warning) and screen.contains("The pit overflowed")
 }
 
 test "once the sensor comes free, the warning stays up until the trend is known" {
   log = stuck_until(395) + delayed(log_of([leg([p1, p2, p3], 210, -2)], from: 2900), 400s)
-  before = screen_of(played(log[..=605 / 5], trio_source))
+  before = screen_of(played(log[..=605 / 5], trio))
   expect before.contains("│180.0 L/s") and before.contains("Inflow: trend not known")
   expect before.contains(warning)
 
-  after = screen_of(played(log[..=610 / 5], trio_source))
+  after = screen_of(played(log[..=610 / 5], trio))
   expect after.contains("Inflow: steady") and not after.contains(warning)
   expect countdown_rows(after) == ["holding", "4m 46s", "holding"]
 }

@@ -2,18 +2,20 @@ import ./kit/screens {
   countdown_rows, countdown_text, has_line, inflow_and_rows, not_moving, render, screen_of, tall,
   warning,
 }
+import ./kit/stations { PumpSetup, Setup, deep, p1, p2, p3, pumps_of, tank, trio, twin }
 import ./legs {
   Leg, blocked, case_1, case_2, case_4, case_5, case_7, case_8, curved, delayed, fill, leg, log_of,
-  p1, p2, p3, played, run, trio_sharing, trio_source, twin_source, twin_with,
+  played, run,
 }
+import ./pit { Surveyed }
 import ./reading { Reading }
-import ./rig { Rig, a, b, station_source }
+import ./rig { Rig }
 import ./station { Station }
 import ./units { Level, max_level }
 
 fn rig_in_storm() -> Rig {
   var rig = Rig.new()
-  rig.run([a, b], 20, 5m)
+  rig.run([p1, p2], 20, 5m)
   rig
 }
 
@@ -24,11 +26,11 @@ test "the screen says what the inflow rests on at each stage of a cycle" {
   expect screen_of(rig).contains("12.0 L/s") and screen_of(rig).contains("with every pump off")
   expect not screen_of(rig).contains("earlier pump ratings")
 
-  rig.run([a], -40, 10s)
+  rig.run([p1], -40, 10s)
   expect has_line(screen_of(rig), ["12.0 L/s", "held for 10s"])
   expect screen_of(rig).contains("earlier pump ratings")
-  rig.run([a], -40, 2m)
-  expect has_line(screen_of(rig), ["20.0 L/s", "design flow used for A"])
+  rig.run([p1], -40, 2m)
+  expect has_line(screen_of(rig), ["20.0 L/s", "design flow used for P1"])
   expect screen_of(rig).contains("so it rests on earlier pump ratings")
 
   rig.fill(12, 10s)
@@ -40,8 +42,8 @@ test "the screen says what the inflow rests on at each stage of a cycle" {
 test "a countdown that counts on a design flow says so while the inflow is held" {
   var rig = Rig.new()
   rig.fill(120, 1m)
-  rig.run([a], 60, 10s)
-  expect has_line(screen_of(rig), ["120.0 L/s", "held for 10s", "design flow used for A"])
+  rig.run([p1], 60, 10s)
+  expect has_line(screen_of(rig), ["120.0 L/s", "held for 10s", "design flow used for P1"])
 }
 
 test "runback doesn't drop the inflow that's held" {
@@ -87,11 +89,11 @@ type Age = Int where 0 <= it <= 600
 test "each row has its own countdown, rounded down" (half_rise: Rise, age: Age) {
   var rig = Rig.new()
   rise = 2 * half_rise + 80
-  rig.run([a], rise, 2m)
+  rig.run([p1], rise, 2m)
   room = 100_000 - rig.liters
   screen = screen_of(rig, 1s * age)
   expect has_line(screen, ["As things stand", countdown_text(room / rise - age)])
-  expect has_line(screen, ["With one pump lost (A)", countdown_text(room / (rise + 60) - age)])
+  expect has_line(screen, ["With one pump lost (P1)", countdown_text(room / (rise + 60) - age)])
   expect has_line(screen, ["With every pump on", countdown_text(room / (rise - 80) - age)])
 }
 
@@ -122,7 +124,7 @@ test "it says so while the trend isn't known" {
 }
 
 test "it runs on between readings, and old ones don't show that it's holding" {
-  rig = played(case_2(), twin_with("climb_seconds", "150"))
+  rig = played(case_2(), Setup { ..twin, climb_seconds: 150 })
   expect countdown_rows(screen_of(rig)) == ["11m 45s 7m 36s", "4m 15s 3m 38s", "holding holding"]
   expect screen_of(rig, 180s).contains("NOT CURRENT")
   expect countdown_rows(screen_of(rig, 180s))
@@ -161,7 +163,7 @@ fn sticking(is_freed: Bool = false) -> List<Reading> {
 
 test "a sensor that sticks in a storm leaves the warning up, and is called out after a minute" {
   second = 5 * each(300 / 5..=600 / 5)
-  screen = screen_of(played(sticking()[..=second / 5], trio_source))
+  screen = screen_of(played(sticking()[..=second / 5], trio))
   expect screen.contains(warning) and screen.contains(not_moving) == (second >= 360)
   if second >= 360 {
     expect screen.contains("│Not known") and screen.contains("Inflow: trend not known")
@@ -170,31 +172,31 @@ test "a sensor that sticks in a storm leaves the warning up, and is called out a
 }
 
 test "still water with every pump off is no inflow" {
-  screen = screen_of(played(log_of([leg([], 300, 0)], from: 3000), trio_source))
+  screen = screen_of(played(log_of([leg([], 300, 0)], from: 3000), trio))
   expect screen.contains("│0.0 L/s") and screen.contains("Measured from the rise")
   expect not screen.contains(not_moving)
 }
 
 test "once the sensor comes free, the inflow starts afresh" {
   log = sticking(is_freed: true)
-  freed = screen_of(played(log[..=400 / 5], trio_source))
+  freed = screen_of(played(log[..=400 / 5], trio))
   expect freed.contains(warning) and not freed.contains(not_moving) and freed.contains("│Not known")
-  expect inflow_and_rows(log, trio_source) == "260.0: 20s not known, 8s not known, 20s not known"
+  expect inflow_and_rows(log, trio) == "260.0: 20s not known, 8s not known, 20s not known"
 }
 
 test "no size of window leaves out that the level isn't moving" (columns: u8, rows: u8) {
   size = each((Int(columns), Int(rows)), (min_columns + columns % 32, min_rows + rows % 4))
-  screen = screen_of(played(sticking(), trio_source), each(0s, 1h), size)
+  screen = screen_of(played(sticking(), trio), each(0s, 1h), size)
   expect screen.contains(not_moving) == (size.0 >= min_columns and size.1 >= min_rows)
 }
 
 // The owner's cases for a shared main, where two pumps move 85% of their sum and three move 70%.
-const shared_main = trio_sharing("[85, 70]")
+const shared_main = Setup { ..trio, together_percent: [85, 70] }
 
 test "three pumps move their share, and the two that are left move theirs" {
   log = log_of([leg([p1, p2, p3], 300, 2)], from: 2000)
   expect inflow_and_rows(log, shared_main) == "160.0: 13m 20s, 4m 35s, 13m 20s"
-  expect inflow_and_rows(log, each(trio_source, trio_sharing("[100, 100]")))
+  expect inflow_and_rows(log, each(trio, Setup { ..trio, together_percent: [100, 100] }))
     == "220.0: 13m 20s, 2m 40s, 13m 20s"
 }
 
@@ -202,8 +204,8 @@ test "a third pump that wouldn't be enough on a shared main is warned of" {
   log = log_of([leg([p1, p2], 300, 6)], from: 1200)
   expect inflow_and_rows(log, shared_main) == "162.0: 3m 20s, 1m 57s, 9m 05s"
   expect screen_of(played(log, shared_main)).contains(warning)
-  expect inflow_and_rows(log, trio_source) == "180.0: 3m 20s, 1m 40s, holding"
-  expect not screen_of(played(log, trio_source)).contains(warning)
+  expect inflow_and_rows(log, trio) == "180.0: 3m 20s, 1m 40s, holding"
+  expect not screen_of(played(log, trio)).contains(warning)
 }
 
 test "a pump alone on a shared main moves its whole rating" {
@@ -231,7 +233,7 @@ test "the share is of the ratings as they were measured" {
 }
 
 test "all of it shows at 80 by 24, with old readings and three pumps" {
-  three = twin_source.replace("60 }]", `60 }, { "name": "P3", "design_lps": 1 }]`)
+  three = Setup { pumps: pumps_of([60, 60, 1]) }
   screen = screen_of(played(case_1(), three), 121s)
   expect screen.contains(warning) and screen.contains("NOT CURRENT: the last reading is 2m 01s old")
   expect screen.contains("climbing 12.0 L/s a minute") and screen.contains("earlier pump ratings")
@@ -273,7 +275,7 @@ fn futile_start() -> List<Reading> {
 
 test "starting a struggling pump leaves the warning up" {
   log = futile_start()[..=each(1000 / 5..=1060 / 5)]
-  expect screen_of(played(log, trio_source)).contains(warning)
+  expect screen_of(played(log, trio)).contains(warning)
 }
 
 test "it's left out of every row until the inflow has a new figure" {
@@ -285,13 +287,13 @@ test "it's left out of every row until the inflow has a new figure" {
   )
 
   log = futile_start()[..=second / 5]
-  expect inflow_and_rows(log, trio_source) == rows
-  expect screen_of(played(log, trio_source)).contains("(P2 left out)") == (second < 1060)
+  expect inflow_and_rows(log, trio) == rows
+  expect screen_of(played(log, trio)).contains("(P2 left out)") == (second < 1060)
 }
 
 test "if it's the only pump that's on, there's none to lose" {
   log = log_of([fill, blocked, leg([p1], 300, -4), leg([], 300, 6), leg([p2], 5, 6)])
-  expect inflow_and_rows(log, twin_source) == "60.0: 4m 21s, 4m 21s, holding"
+  expect inflow_and_rows(log, twin) == "60.0: 4m 21s, 4m 21s, holding"
   expect screen_of(played(log)).contains("With one pump lost (none counts)")
 }
 
@@ -300,15 +302,15 @@ const storm_on_p1: List<Leg> = [leg([p1], 300, -4), leg([p1], 300, 10)]
 test "old lines that are sent again don't clear a blocked pump's flag" {
   log = log_of([fill, leg([p2], 200, -4), fill, blocked] + storm_on_p1)
   resent = log[..=1395 / 5] + log[..=1000 / 5] + log[1400 / 5..]
-  screen = screen_of(played(resent, trio_source))
+  screen = screen_of(played(resent, trio))
   expect has_line(screen, ["P2", "60.0", "STRUGGLING"]) and screen.contains(warning)
-  expect inflow_and_rows(resent, trio_source) == "160.0: 40s, 25s, 3m 20s"
+  expect inflow_and_rows(resent, trio) == "160.0: 40s, 25s, 3m 20s"
 }
 
 test "one line that's dated far ahead doesn't stop later flags" {
   var log = log_of([fill, blocked] + storm_on_p1)
   log[100 / 5].time = time.parse("2099-01-01T00:00:00Z") else panic("it's a time")
-  screen = screen_of(played(log, trio_source))
+  screen = screen_of(played(log, trio))
   expect has_line(screen, ["P2", "STRUGGLING"]) and screen.contains(warning)
 }
 
@@ -346,7 +348,7 @@ test "a pump that's left out is named if there's room, and is always counted" (e
   name = "泵".repeat(extra % 16) + "2"
   columns = each(52, 76, 80, 120)
   log = log_of([fill, blocked, leg([p1], 300, -4), leg([p1], 300, 3)])
-  screen = screen_of(played(log, twin_source.replace("P2", name)), size: (columns, 24))
+  screen = screen_of(played(log, twin.with_name(p2, name)), size: (columns, 24))
 
   // The panel's border and the countdown take 13 columns, and the rest of the title takes 30.
   width = if columns == 120 { 72 } else { 52 }
@@ -378,7 +380,7 @@ test "a storm isn't ruled out before the inflow is known" {
 test "a storm has its countdowns, which run on between readings" {
   screen = screen_of(rig_in_storm(), 3s)
   expect has_line(screen, ["As things stand", "36m 37s"])
-  expect has_line(screen, ["With one pump lost (B)", "7m 17s"])
+  expect has_line(screen, ["With one pump lost (P2)", "7m 17s"])
 }
 
 test "old readings are called old, and their countdowns run out" {
@@ -390,7 +392,7 @@ test "old readings are called old, and their countdowns run out" {
 
 test "old readings don't show that the pumps are holding" {
   var rig = Rig.new()
-  rig.run([a, b], -10, 5m)
+  rig.run([p1, p2], -10, 5m)
   expect has_line(screen_of(rig), ["As things stand", "holding"])
   expect has_line(screen_of(rig, 3m), ["As things stand", "not known"])
 }
@@ -402,21 +404,21 @@ test "readings from the future add no time" {
 
 test "an overflow is announced" {
   var rig = Rig.new()
-  rig.run([a, b], 200, 5m)
+  rig.run([p1, p2], 200, 5m)
   expect screen_of(rig).contains("OVERFLOWING") and screen_of(rig).contains("can't be seen")
 }
 
 test "a pump shows no figure until it has been rated" {
   var rig = Rig.new()
-  rig.cycle(a, 57)
-  rig.run([b], -60, 5s)
-  expect has_line(screen_of(rig), ["A ", "off", "57.0  95", "good"])
-  expect has_line(screen_of(rig), ["B ", "ON", "-   -", "not rated"])
-  expect screen_of(rig).contains("A ran alone and moved 57.0 L/s")
+  rig.cycle(p1, 57)
+  rig.run([p2], -60, 5s)
+  expect has_line(screen_of(rig), ["P1 ", "off", "57.0  95", "good"])
+  expect has_line(screen_of(rig), ["P2 ", "ON", "-   -", "not rated"])
+  expect screen_of(rig).contains("P1 ran alone and moved 57.0 L/s")
 }
 
 test "a sound pump that empties the pit in a short trial isn't rated or flagged" {
-  narrow = trio_source.replace(`"length_m": 5`, `"length_m": 2`)
+  narrow = Setup { ..trio, pit: tank(2, 2, height_m: 5) }
   rise = leg([], 200, 1)
   emptied = [rise, leg([p1], 40, -14), leg([p1], 5, -10), leg([p1], 15, 0), rise]
   screen = screen_of(played(log_of(emptied, from: 410), narrow))
@@ -429,20 +431,21 @@ test "a sound pump that empties the pit in a short trial isn't rated or flagged"
 
 test "a pump that loses strength is flagged on the screen" {
   var rig = Rig.new()
-  for output in [60, 60, 60, 52, 52] { rig.cycle(a, output) }
-  expect has_line(screen_of(rig), ["A ", "WEAKENING"]) and screen_of(rig).contains("A is weakening")
-  for output in [44, 44] { rig.cycle(a, output) }
-  expect has_line(screen_of(rig), ["A ", "WEAK "]) and screen_of(rig).contains("1 flagged")
+  for output in [60, 60, 60, 52, 52] { rig.cycle(p1, output) }
+  expect has_line(screen_of(rig), ["P1 ", "WEAKENING"])
+    and screen_of(rig).contains("P1 is weakening")
+  for output in [44, 44] { rig.cycle(p1, output) }
+  expect has_line(screen_of(rig), ["P1 ", "WEAK "]) and screen_of(rig).contains("1 flagged")
 }
 
 test "runback and a struggling start are shown together" {
   var rig = Rig.new()
   rig.fill(20)
-  rig.run([b], 10, 3m)
+  rig.run([p2], 10, 3m)
   rig.fill(60, 25s)
   rig.fill(20)
-  expect has_line(screen_of(rig), ["B ", "STRUGGLING, RUNBACK"])
-  expect screen_of(rig).contains("800 L ran back after B stopped")
+  expect has_line(screen_of(rig), ["P2 ", "STRUGGLING, RUNBACK"])
+  expect screen_of(rig).contains("800 L ran back after P2 stopped")
 }
 
 test "each kind of flag is counted, in case its pump is scrolled out of sight" {
@@ -450,10 +453,10 @@ test "each kind of flag is counted, in case its pump is scrolled out of sight" {
   rig.fill(20)
   expect not screen_of(rig).contains("flagged")
   match each(0..3) {
-    0 => for output in [60, 60, 60, 52, 52] { rig.cycle(a, output) }
-    1 => rig.run([a], 20, 3m)
+    0 => for output in [60, 60, 60, 52, 52] { rig.cycle(p1, output) }
+    1 => rig.run([p1], 20, 3m)
     else => {
-      rig.run([a], -40, 3m)
+      rig.run([p1], -40, 3m)
       rig.fill(60, 25s)
       rig.fill(20)
     }
@@ -551,22 +554,27 @@ test "no keys or clicks lose the selected pump" (choices: [u8; 12]) {
 }
 
 // The largest pit, flows and times that a station's file allows.
-const huge_station = `{"name":"Huge","pit":[{"shape":"surveyed","height_m":100,"area_m2":100000}],`
-  + `"overflow_m":100,"high_level_m":50,"storm_inflow_lps":0.001,`
-  + `"settle_seconds":3600,"max_gap_seconds":3600,`
-  + `"pumps":[{"name":"A","design_lps":0.001},{"name":"B","design_lps":1000000}]}`
+const huge = Setup {
+  pit: [:surveyed(Surveyed { height_m: 100, area_m2: 100_000 })],
+  overflow_m: 100,
+  high_level_m: 50,
+  storm_inflow_lps: 0.001,
+  pumps: pumps_of([0.001, 1_000_000]),
+  settle_seconds: 3600,
+  max_gap_seconds: 3600,
+}
 
 type Spacing = Int where -1 <= it <= 3601
 type Slope = Int where -100_000 <= it <= 100_000
 
 // Eight readings with the same pumps on.
-data Stretch { a_is_on: Bool, b_is_on: Bool, spacing: Spacing, level: Level, slope: Slope }
+data Stretch { p1_is_on: Bool, p2_is_on: Bool, spacing: Spacing, level: Level, slope: Slope }
 
 test "any readings can be judged and shown" (stretches: [Stretch; 8], is_huge: Bool) {
   var rig = Rig.new()
-  if is_huge { rig.monitor = Monitor.new(Station.parse(huge_station)) }
+  if is_huge { rig.monitor = Monitor.new(huge.station()) }
   for stretch in stretches {
-    running = [a, b].filter(pump => if pump == a { stretch.a_is_on } else { stretch.b_is_on })
+    running = [p1, p2].filter(pump => if pump == p1 { stretch.p1_is_on } else { stretch.p2_is_on })
     for step in 0..8 {
       rig.time += 1s * stretch.spacing
       level = (stretch.level + stretch.slope * step).floor_mod(max_level + 1)
@@ -584,8 +592,8 @@ type Steps = Int where 1 <= it <= 30
 
 test "the screen says just when a running pump is unrated" (spells: [(Bool, Bool, Steps); 8]) {
   var rig = Rig.new()
-  for (a_is_on, b_is_on, steps) in spells {
-    running = [a, b].filter(pump => if pump == a { a_is_on } else { b_is_on })
+  for (p1_is_on, p2_is_on, steps) in spells {
+    running = [p1, p2].filter(pump => if pump == p1 { p1_is_on } else { p2_is_on })
     rig.run(running, 40 - running.sum(pump => 60 + 20 * pump) / 2, 5s * steps)
     is_unrated = running.any(pump => not rig.monitor.judge.ratings[pump].is_measured())
     expect screen_of(rig).contains("design flow")
@@ -595,9 +603,9 @@ test "the screen says just when a running pump is unrated" (spells: [(Bool, Bool
 
 test "the widest swings in the largest pit stay in range" {
   var rig = Rig.new()
-  rig.monitor = Monitor.new(Station.parse(huge_station))
+  rig.monitor = Monitor.new(huge.station())
   for spell in 0..9 {
-    running: List<Size> = if spell % 2 == 0 { [] } else { [a] }
+    running: List<Size> = if spell % 2 == 0 { [] } else { [p1] }
     levels = if spell % 2 == 0 { [0, 0, max_level - 1] } else { [0, max_level - 1, 31] }
     for at, level in levels {
       rig.time += [1s, 1h, 20s][at]
@@ -605,7 +613,7 @@ test "the widest swings in the largest pit stay in range" {
     }
   }
 
-  expect rig.monitor.judge.ratings[a].is_measured() and screen_of(rig).contains("STORM")
+  expect rig.monitor.judge.ratings[p1].is_measured() and screen_of(rig).contains("STORM")
 }
 
 type Pause = Int where 1 <= it <= 300
@@ -614,10 +622,10 @@ type Pause = Int where 1 <= it <= 300
 data Swing { is_on: Bool, spacing: Pause, is_even: Bool, level: Level, slope: Slope, bend: Slope }
 
 test "any climb in the largest pit stays in range" (swings: [Swing; 12]) {
-  source = huge_station.replace(`"settle_seconds":3600`, `"settle_seconds":1,"climb_seconds":7200`)
-  var rig = Rig { monitor: Monitor.new(Station.parse(source)) }
+  setup = Setup { ..huge, settle_seconds: 1, climb_seconds: 7200 }
+  var rig = Rig { monitor: Monitor.new(setup.station()) }
   for swing in swings {
-    running: List<Size> = if swing.is_on { [a, b] } else { [] }
+    running: List<Size> = if swing.is_on { [p1, p2] } else { [] }
     for step in 0..4 {
       rig.time += if swing.is_even or step == 3 { 1s * swing.spacing } else { 1s }
       level = (swing.level + (swing.slope + swing.bend * step) * step).clamp(0, max_level - 1)
@@ -629,8 +637,8 @@ test "any climb in the largest pit stays in range" (swings: [Swing; 12]) {
 }
 
 test "a station with more pumps than fit scrolls to the last" {
-  many = List.filled_by(200, number => `{"name":"No. ` + "{number}" + `","design_lps":1}`).join(",")
-  crowded = Station.parse(station_source.replace(`"pumps": [`, `"pumps": [` + many + ","))
+  many = List.filled_by(200, number => PumpSetup { name: "No. {number}", design_lps: 1 })
+  crowded = Setup { ..deep, pumps: many + deep.pumps }.station()
   plant = Simulation.new(crowded, Moment.epoch(), 0)
   var demo = Demo {
     state: App.new(crowded, :demo(plant), plant.time),
@@ -646,12 +654,12 @@ test "a countdown of more than a day says just that" {
     Reading { time: Moment.from_seconds(120 * at), level: 3000 + at, running: [] }
   })
 
-  expect inflow_and_rows(log, trio_source) == "0.1: over a day, over a day, holding"
+  expect inflow_and_rows(log, trio) == "0.1: over a day, over a day, holding"
 }
 
 test "after a day's silence the inflow isn't known, and what was noticed before has a date" {
   late = Reading { time: Moment.from_seconds(1000) + 25h, level: 1000, running: [] }
-  screen = screen_of(played(log_of([fill, run, fill]) + [late], trio_source), size: tall)
+  screen = screen_of(played(log_of([fill, run, fill]) + [late], trio), size: tall)
   expect screen.contains("│Not known") and screen.contains("Waiting for a run of steady readings.")
   expect screen.contains("01:16:40 There was no reading for 25h 00m")
   expect screen.contains("1970-01-01 P1 ran alone and moved 60.0 L/s")

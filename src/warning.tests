@@ -1,7 +1,6 @@
 // The warning that every pump may not be enough.
-import ./legs {
-  case_1, case_2, case_5, case_7, case_8, delayed, leg, log_of, p1, p2, played, twin_with,
-}
+import ./kit/stations { Setup, p1, p2, twin }
+import ./legs { case_1, case_2, case_5, case_7, case_8, delayed, leg, log_of, played }
 import ./monitor { Monitor }
 import ./reading { Reading }
 
@@ -17,7 +16,7 @@ test "either countdown raises it, and it's listed once" {
 test "it goes by warn_seconds" {
   calm = played(case_2()).monitor
   expect calm.storm.warning == :not_raised and times_listed(calm) == 0
-  expect played(case_2(), twin_with("warn_seconds", "1200")).monitor.storm.warning == :up
+  expect played(case_2(), Setup { ..twin, warn_seconds: 1200 }).monitor.storm.warning == :up
 }
 
 test "a countdown of just that time doesn't raise it, and the trend needn't be known" {
@@ -28,8 +27,8 @@ test "a countdown of just that time doesn't raise it, and the trend needn't be k
 }
 
 test "there's none without a storm" {
-  source = twin_with("warn_seconds", "7200").replace(": 50,", ": 100,")
-  monitor = played(case_2(), source).monitor
+  setup = Setup { ..twin, warn_seconds: 7200, storm_inflow_lps: 100 }
+  monitor = played(case_2(), setup).monitor
   expect monitor.climbing_forecast()?.with_every_pump is some(:overflow_in(0..7200))
   expect monitor.storm.warning == :not_raised
 }

@@ -7,6 +7,7 @@ import ../rig { Rig }
 import ../simulation { Simulation }
 import ../station { Station }
 import ../view
+import ./stations { Setup }
 
 pub const warning = "EVERY PUMP MAY NOT BE ENOUGH"
 
@@ -53,8 +54,8 @@ pub fn countdown_rows(screen: Str) -> List<Text> {
 }
 
 // The inflow and the three rows, at the end of a log.
-pub fn inflow_and_rows(log: [Reading], source: Str) -> Text {
-  screen = screen_of(played(log, source))
+pub fn inflow_and_rows(log: [Reading], setup: Setup) -> Text {
+  screen = screen_of(played(log, setup))
   line = screen.lines().first_where(line => line.contains(" L/s ") and not line.contains("Inflow"))
   (before, _) = (line else panic("no inflow")).cut_text(" L/s")
   inflow = before.split_text("│").last() else panic("there's a figure")
