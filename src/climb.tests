@@ -1,7 +1,7 @@
+import ./kit/monitors { new_monitor, played }
 import ./kit/stations { p1, p2 }
 import ./legs {
-  Leg, case_1, case_2, case_4, case_5, case_7, case_8, curved, delayed, fill, leg, log_of, played,
-  run,
+  Leg, case_1, case_2, case_4, case_5, case_7, case_8, curved, delayed, fill, leg, log_of, run,
 }
 import ./reading { Reading }
 
@@ -15,7 +15,7 @@ test Climb.of {
 
 // The climb after each reading.
 fn climbs(log: [Reading]) -> List<Climb?> {
-  var monitor = played([]).monitor, found = List<Climb?>()
+  var monitor = new_monitor(), found = List<Climb?>()
   for reading in log {
     monitor.record(reading)
     found.push(monitor.climb())
@@ -24,7 +24,7 @@ fn climbs(log: [Reading]) -> List<Climb?> {
   found
 }
 
-fn last_climb(log: [Reading]) -> Climb? { played(log).monitor.climb() }
+fn last_climb(log: [Reading]) -> Climb? { played(log).climb() }
 
 // Whether it's within 0.3 L/s a minute of this.
 fn is_near(climb: Climb?, liters: Int) -> Bool {
@@ -59,7 +59,7 @@ test "the climb carries on through a start, and while the inflow is held" {
 // A spell of under 55 seconds has no rate, so the inflow wouldn't be known.
 test "it carries on while a weak pump starts and stops again and again" {
   spell_seconds = 5 * each(11..40)
-  var monitor = played([]).monitor, milliliters = 10_000_000
+  var monitor = new_monitor(), milliliters = 10_000_000
   for second in 0..=900 {
     running: List<Size> = if second / spell_seconds % 2 == 1 { [p1] } else { [] }
     if second % 5 == 0 {
@@ -135,7 +135,7 @@ test "nor does an echo hide a climb" {
 
 test "the trend isn't known while the inflow isn't, and then carries on" {
   log = log_of([fill, leg([p1], 60, 10)])
-  outrun = played(log[..=420 / 5]).monitor
+  outrun = played(log[..=420 / 5])
   expect outrun.gauge.inflow is none and outrun.climb() is none and last_climb(log) is not none
 }
 
@@ -164,5 +164,5 @@ test "a slow log has a climb too" {
 test "a climb isn't kept for long once the pumps switch too often to settle" {
   flicker = List.filled_by(30, at => leg(if at % 2 == 0 { [p1] } else { [p1, p2] }, 20, 1))
   log = log_of([curved([p1], 400, 0, 1)] + flicker + [leg([p1], 60, 1)])
-  expect played(log).monitor.gauge.inflow is not none and last_climb(log) is none
+  expect played(log).gauge.inflow is not none and last_climb(log) is none
 }

@@ -1,7 +1,19 @@
 // For the flags and the runback that's listed, a damaged line counts as if it weren't there.
+import ./kit/monitors { last_event, new_monitor, played }
 import ./kit/screens { has_line, screen_of, tall }
-import ./kit/stations { p1, p3, trio }
-import ./legs { Cycle, Leg, fill, leg, legs_of, log_of, played, run }
+import ./kit/stations { Setup, p1, p3, trio, twin }
+import ./legs { Cycle, Leg, fill, leg, legs_of, log_of, run }
+import ./monitor { Monitor }
+
+// A monitor that has read a log in which the line for one second is damaged.
+fn played_with_damage(legs: [Leg], second: Int, setup: Setup = trio) -> Monitor {
+  var monitor = new_monitor(setup)
+  for reading in log_of(legs) {
+    if reading.time.seconds() == second { monitor.miss_reading() } else { monitor.record(reading) }
+  }
+
+  monitor
+}
 
 type Every = Int where 2 <= it <= 400
 
@@ -11,7 +23,7 @@ test "whichever lines are damaged, the flags are those of the log without them" 
   offset: u8,
   is_extra: Bool,
 ) {
-  var damaged = played([], trio).monitor, without = copy damaged
+  var damaged = new_monitor(trio), without = copy damaged
   for at, reading in log_of(legs_of(cycles), from: 2400) {
     is_damaged = (at + offset) % every_so_many == 0
     if is_damaged { damaged.miss_reading() }
@@ -31,40 +43,16 @@ test "whichever lines are damaged, the flags are those of the log without them" 
 
 test "a damaged line doesn't put one pump's runback on another" {
   legs = [leg([], 600, 2), leg([p1, p3], 120, -12), leg([p1], 10, 1), leg([], 10, 7), fill]
-  var monitor = played([], trio).monitor
-  second = each(715, 720)
-  for reading in log_of(legs) {
-    if reading.time.seconds() == second { monitor.miss_reading() } else { monitor.record(reading) }
-  }
-
+  monitor = played_with_damage(legs, each(715, 720))
   expect monitor.judge.valves.runbacks.is_empty()
-  expect monitor.journal.entries.last()?.event == :ran_back([p1, p3], 500_000)
+  expect last_event(monitor) == :ran_back([p1, p3], 500_000)
 }
 
 // It takes a rating to show that the shower was still on at the second stop.
 test "nor does the rating that it costs make a shower pass for runback" {
   shower = [leg([p1], 100, -4), leg([p1], 200, -1), leg([], 25, 5)]
-  var monitor = played([]).monitor
-  for reading in log_of([fill, run, fill] + shower + [fill]) {
-    if reading.time.seconds() == 500 { monitor.miss_reading() } else { monitor.record(reading) }
-  }
-
+  monitor = played_with_damage([fill, run, fill] + shower + [fill], 500, twin)
   expect not monitor.judge.ratings[p1].is_measured() and monitor.judge.valves.runbacks.is_empty()
-}
-
-// The screen after a log in which the line for one second has an empty level.
-fn screen_with_damage(legs: [Leg], second: Int) -> Text {
-  var rig = played([], trio)
-  for reading in log_of(legs) {
-    rig.time = reading.time
-    if rig.time.seconds() == second {
-      rig.monitor.miss_reading()
-    } else {
-      rig.monitor.record(reading)
-    }
-  }
-
-  screen_of(rig, size: tall)
 }
 
 test "a quick restart's runback is measured the same if a damaged line cost the rating" {
@@ -74,13 +62,13 @@ test "a quick restart's runback is measured the same if a damaged line cost the 
   expect has_line(whole, ["P1", "40.0", "WEAK, RUNBACK"])
   expect whole.contains("2.4 m³ ran back after P1 stopped")
 
-  damaged = screen_with_damage(legs, 500)
+  damaged = screen_of(played_with_damage(legs, 500), size: tall)
   expect has_line(damaged, ["P1", "not rated, RUNBACK"])
   expect damaged.contains("2.4 m³ ran back after P1 stopped")
 }
 
 test "a cycle that's both damaged and too short is listed for both reasons" {
-  screen = screen_with_damage([fill, leg([p1], 40, -4), fill], 420)
+  screen = screen_of(played_with_damage([fill, leg([p1], 40, -4), fill], 420), size: tall)
   expect screen.contains("P1 not rated: the log had a damaged line")
   expect screen.contains("P1 not rated: the cycle was too short")
 }

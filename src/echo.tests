@@ -1,15 +1,13 @@
 // One wrong reading in a quick log, in steady dry weather, is neither runback nor a storm.
 import ./journal { Event }
+import ./kit/monitors { events_of, new_monitor, played }
 import ./kit/stations { p1 }
-import ./legs { Leg, fill, leg, log_of, played, run }
-import ./monitor { Monitor }
+import ./legs { Leg, fill, leg, log_of, run }
 import ./reading { Reading }
 import ./site { Site, Trial }
 
 type EchoMm = Int where 200 <= it <= 4000
 type Quick = Int where 1 <= it <= 5
-
-fn events_of(monitor: Monitor) -> List<Event> { monitor.journal.entries.map(entry => entry.event) }
 
 // Whether there's no runback, and an alarm only if the echo itself was at the high level.
 fn is_borne(events: [Event], echo: Reading, high_level: Int) -> Bool {
@@ -36,7 +34,7 @@ test "no echo raises a false alarm, wherever it falls and however short the fill
     [leg([], 200, 2), leg([p1], 80, -4), leg([], length, 2), leg([p1], 80, -4), leg([], 160, 2)],
     interval,
   )
-  var so_far = played([]).monitor
+  var so_far = new_monitor()
   for at, reading in log {
     echoed = with_echo(log, at, echo_mm)
     var monitor = copy so_far
@@ -75,26 +73,25 @@ test "no echo near a start or a stop raises a false alarm at any station" (
 test "an echo that's read as the floor is still an echo" {
   // The pump stops at 0.100 m, where a reading that's 200 mm too low shows as only 100 mm.
   log = log_of([fill, leg([p1], 375, -4), fill])
-  expect events_of(played(with_echo(log, 155, -200)).monitor) == [:rated(p1, 60_000)]
+  expect events_of(played(with_echo(log, 155, -200))) == [:rated(p1, 60_000)]
 }
 
 test "real runback is still found beside an echo" (size: EchoMm) {
   log = log_of([fill, run, leg([], 20, 7), leg([], 380, 2)])
   echoed = with_echo(log, each(115..135), each(-200, 200, -size, size.ceil_div(3) + 200))
-  expect played(echoed).monitor.judge.valves.runbacks.keys() == [p1]
+  expect played(echoed).judge.valves.runbacks.keys() == [p1]
 }
 
 type Gush = Int where 7 <= it <= 200
 
 test "runback that's over by the next reading isn't taken for an echo" (gush: Gush) {
   log = log_of([fill, run, leg([], 5, 2 + gush), fill])
-  expect events_of(played(log).monitor).has(:ran_back([p1], 50_000 * gush))
+  expect events_of(played(log)).has(:ran_back([p1], 50_000 * gush))
 }
 
 test "an echo doesn't pass off a bad stop as a clean one" (size: EchoMm) {
   leak: List<Leg> = [run, leg([], each(5, 20), 2 + 12), leg([], 300, 2)]
   log = log_of([fill] + leak + leak)
   stop = log.find_last_where(reading => not reading.running.is_empty()) else panic("P1 ran")
-  expect played(with_echo(log, stop + each(0..3), size)).monitor.judge.valves.runbacks.keys()
-    == [p1]
+  expect played(with_echo(log, stop + each(0..3), size)).judge.valves.runbacks.keys() == [p1]
 }

@@ -1,6 +1,7 @@
+import ./kit/monitors { last_event, played }
+import ./kit/rig { Rig }
 import ./kit/stations { Setup, p1, p2, twin }
-import ./legs { case_1, case_2, case_4, case_5, case_7, case_8, leg, log_of, played }
-import ./rig { Rig }
+import ./legs { case_1, case_2, case_4, case_5, case_7, case_8, leg, log_of }
 
 test "losing a pump means losing the strongest one that's running" {
   expect Forecast.of(6000, 100, Capacity.of([30, 50, 90], [100, 100], [0, 1], Set())) == Forecast {
@@ -66,7 +67,7 @@ test "the pit overflows when the countdown said that it would" {
   expect not rig.monitor.is_spilling()
     and rig.monitor.forecast()?.as_things_stand == :overflow_in(5)
   rig.run([p1], 100, 5s)
-  expect rig.monitor.is_spilling() and rig.last_event() == :overflowed
+  expect rig.monitor.is_spilling() and last_event(rig.monitor) == :overflowed
 }
 
 test "a pump that trips shortens the countdown at the very next reading" {
@@ -88,13 +89,13 @@ test "a storm begins with heavy inflow, and ends ten minutes after it" {
   rig.run([p1], 38, 1m)
   expect not rig.monitor.is_storm()
   rig.run([p1, p2], -40, 1m)
-  expect rig.monitor.is_storm() and rig.last_event() == :storm_began
+  expect rig.monitor.is_storm() and last_event(rig.monitor) == :storm_began
 
   // The last heavy estimate is held for the first 50 seconds of this.
   rig.fill(10, 10m + 50s)
   expect rig.monitor.is_storm()
   rig.fill(10, 5s)
-  expect not rig.monitor.is_storm() and rig.last_event() == :storm_ended
+  expect not rig.monitor.is_storm() and last_event(rig.monitor) == :storm_ended
 }
 
 test "high water is a storm, even before there's any estimate" {
@@ -146,7 +147,7 @@ test "on a shared main, it's held while the water rises as the pumps' share expl
   // Against 160 L/s, two pumps at 85% explain a rise of 58 L/s.
   rise = each(6, 12, 13)
   log = log_of([leg([p1], 120, 10), leg([p1, p2], 45, rise)])
-  monitor = played(log, Setup { ..twin, together_percent: [85] }).monitor
+  monitor = played(log, Setup { ..twin, together_percent: [85] })
   expect (monitor.forecast() is not none) == (rise < 13)
 }
 
@@ -154,7 +155,7 @@ test "a storm begins by the inflow at the pumps' share" {
   // That's 42 L/s at 85%, and 54 L/s at 95%.
   (share, is_storm) = each((85, false), (95, true))
   log = log_of([leg([p1, p2], 120, -6)], from: 2000)
-  expect played(log, Setup { ..twin, together_percent: [share] }).monitor.is_storm() == is_storm
+  expect played(log, Setup { ..twin, together_percent: [share] }).is_storm() == is_storm
 }
 
 test "a storm isn't over just because the log was silent" {
@@ -162,7 +163,7 @@ test "a storm isn't over just because the log was silent" {
   rig.run([p1, p2], -20, 2m)
   rig.time += 11m
   rig.run([p1, p2], -20, 5s)
-  expect rig.monitor.is_storm() and rig.last_event() == :gap(11m + 5s)
+  expect rig.monitor.is_storm() and last_event(rig.monitor) == :gap(11m + 5s)
 }
 
 // Whether the three countdowns are within 4% of these seconds, where none is "holding".
@@ -179,35 +180,35 @@ fn are_near(forecast: Forecast?, seconds: [Int?; 3]) -> Bool {
 }
 
 test "a storm that's building has its climbing countdowns" {
-  expect are_near(played(case_1()).monitor.climbing_forecast(), [169, 100, 169])
-  expect are_near(played(case_2()).monitor.climbing_forecast(), [400, 216, 892])
-  expect are_near(played(case_4(200)).monitor.climbing_forecast(), [721, 338, 721])
+  expect are_near(played(case_1()).climbing_forecast(), [169, 100, 169])
+  expect are_near(played(case_2()).climbing_forecast(), [400, 216, 892])
+  expect are_near(played(case_4(200)).climbing_forecast(), [721, 338, 721])
 }
 
 test "they allow for the time that the inflow has been held" {
-  expect are_near(played(case_4(20)).monitor.climbing_forecast(), [878, 394, 878])
+  expect are_near(played(case_4(20)).climbing_forecast(), [878, 394, 878])
 }
 
 test "they allow for the shorter lag of a spell's first rate" {
   // The inflow is 105 L/s, so the pumps keep up for 150 s, and there's room for 24,870 L.
-  expect are_near(played(case_4(50)).monitor.climbing_forecast(), [855, 387, 855])
+  expect are_near(played(case_4(50)).climbing_forecast(), [855, 387, 855])
 }
 
 test "they allow for the lag when readings are missing" {
   (from, to) = each((285, 380), (305, 400))
   log = case_2().filter(reading => not from <= reading.time.seconds() < to)
-  expect are_near(played(log).monitor.climbing_forecast(), [400, 216, 892])
+  expect are_near(played(log).climbing_forecast(), [400, 216, 892])
 }
 
 test "the inflow stops growing after climb_seconds" {
-  monitor = played(case_2(), Setup { ..twin, climb_seconds: 150 }).monitor
+  monitor = played(case_2(), Setup { ..twin, climb_seconds: 150 })
   expect are_near(monitor.climbing_forecast(), [456, 218, none])
 }
 
 test "a struggling pump that's off is left out of a climbing countdown too" {
-  expect are_near(played(case_5()).monitor.climbing_forecast(), [424, 232, 424])
+  expect are_near(played(case_5()).climbing_forecast(), [424, 232, 424])
 }
 
 test "there's none unless the inflow is climbing" {
-  expect played(each(case_7(), case_8(560), case_8(900))).monitor.climbing_forecast() is none
+  expect played(each(case_7(), case_8(560), case_8(900))).climbing_forecast() is none
 }

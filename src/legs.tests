@@ -1,8 +1,6 @@
 // Logs that are made of straight or evenly curved legs.
-import ./kit/stations { Setup, p1, p2, p3, twin }
-import ./monitor { Monitor }
+import ./kit/stations { p1, p2, p3 }
 import ./reading { Reading, Running }
-import ./rig { Rig }
 
 // After u seconds, the level has gained `rise` × u + `bend` × u² / 200 millimeters. So each unit of
 // bend is a climb of 6 L/s a minute.
@@ -66,16 +64,6 @@ pub fn log_of(legs: [Leg], interval: Int = 5, from: Int = 800) -> List<Reading> 
   }
 
   readings
-}
-
-pub fn played(readings: [Reading], setup: Setup = twin) -> Rig {
-  var rig = Rig { monitor: Monitor.new(setup.station()) }
-  for reading in readings {
-    rig.monitor.record(reading)
-    rig.time = reading.time
-  }
-
-  rig
 }
 
 // Storms that are building or easing. The numbers are those of the owner's cases.

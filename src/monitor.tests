@@ -1,9 +1,10 @@
 import ./inflow { Basis }
+import ./kit/monitors { last_event, new_monitor, played }
+import ./kit/rig { Rig }
 import ./kit/stations { Setup, deep, p1, p2, pumps_of }
-import ./legs { leg, log_of, played }
+import ./legs { leg, log_of }
 import ./pit { Surveyed }
 import ./reading { Running }
-import ./rig { Rig }
 import ./units { Thousandths }
 
 fn inflow_of(rig: Rig) -> (Flow, Basis)? {
@@ -89,7 +90,7 @@ test "a cycle alone rates that pump and no other" {
   var rig = Rig.new()
   rig.cycle(p2, 70)
   expect ratings_of(rig) == [60_000, 70_000] and not rig.monitor.judge.ratings[p1].is_measured()
-  expect rig.last_event() == :rated(p2, 70_000) and rig.monitor.journal.entries.size == 1
+  expect last_event(rig.monitor) == :rated(p2, 70_000) and rig.monitor.journal.entries.size == 1
 }
 
 test "a rating waits for the end of its cycle" {
@@ -121,7 +122,7 @@ test "another pump at a single reading spoils the cycle" {
 
   rig.fill(20)
   expect rig.monitor.judge.ratings.all(pump => not pump.is_measured())
-  expect rig.last_event() == :shared_cycle
+  expect last_event(rig.monitor) == :shared_cycle
 }
 
 test "a run with an unseen start or middle rates nothing" {
@@ -136,7 +137,7 @@ test "a run with an unseen start or middle rates nothing" {
   rig.run([p1], -30, 3m)
   rig.fill(20)
   expect ratings_of(rig) == [60_000, 80_000]
-  expect rig.last_event() == if has_gap { some(:gap(10m + 5s)) } else { none }
+  expect last_event(rig.monitor) == if has_gap { some(:gap(10m + 5s)) } else { none }
 }
 
 test "a run that's too brief rates nothing" {
@@ -144,7 +145,7 @@ test "a run that's too brief rates nothing" {
   rig.fill(20)
   rig.run([p1], -30, 40s)
   rig.fill(20)
-  expect ratings_of(rig) == [60_000, 80_000] and rig.last_event() == :too_brief(p1)
+  expect ratings_of(rig) == [60_000, 80_000] and last_event(rig.monitor) == :too_brief(p1)
 }
 
 test "a burst of rain at the start isn't blamed on the pump" {
@@ -152,7 +153,7 @@ test "a burst of rain at the start isn't blamed on the pump" {
   rig.fill(10)
   rig.run([p1], 40 - 60, 3m)
   rig.fill(40)
-  expect ratings_of(rig) == [60_000, 80_000] and rig.last_event() == :unsteady(p1)
+  expect ratings_of(rig) == [60_000, 80_000] and last_event(rig.monitor) == :unsteady(p1)
 }
 
 test "a shower from just before the start until the stop isn't blamed on the pump" {
@@ -161,7 +162,7 @@ test "a shower from just before the start until the stop isn't blamed on the pum
   rig.fill(45, 5s * each(2..=12))
   rig.run([p1], 45 - 60, 5m)
   rig.fill(20)
-  expect ratings_of(rig) == [60_000, 80_000] and rig.last_event() == :unsteady(p1)
+  expect ratings_of(rig) == [60_000, 80_000] and last_event(rig.monitor) == :unsteady(p1)
 }
 
 test "a shower from soon after the start until the stop isn't blamed on the pump" {
@@ -170,7 +171,7 @@ test "a shower from soon after the start until the stop isn't blamed on the pump
   rig.run([p1], 20 - 60, 1m)
   rig.run([p1], 55 - 60, 5m)
   rig.fill(20)
-  expect ratings_of(rig) == [60_000, 80_000] and rig.last_event() == :unsteady(p1)
+  expect ratings_of(rig) == [60_000, 80_000] and last_event(rig.monitor) == :unsteady(p1)
 }
 
 test "a pump that's quick or slow to get going is still rated" {
@@ -187,7 +188,7 @@ test "a storm in the middle of a long run doesn't affect its rating" {
   rig.fill(10)
   for inflow_now in [10, 70, 40] { rig.run([p1], inflow_now - 54, 4m) }
   rig.fill(40)
-  expect rig.last_event() == :rated(p1, 54_000)
+  expect last_event(rig.monitor) == :rated(p1, 54_000)
 }
 
 test "one odd cycle doesn't move a settled rating, but two do" {
@@ -201,9 +202,9 @@ test "one odd cycle doesn't move a settled rating, but two do" {
 test "a pump is reported once as it becomes weak" {
   var rig = Rig.new()
   for output in [60, 60, 60, 44, 44] { rig.cycle(p1, output) }
-  expect rig.last_event() == :flagged(p1, :weak)
+  expect last_event(rig.monitor) == :flagged(p1, :weak)
   rig.cycle(p1, 44)
-  expect rig.last_event() == :rated(p1, 44_000) and rig.monitor.judge.struggling.is_empty()
+  expect last_event(rig.monitor) == :rated(p1, 44_000) and rig.monitor.judge.struggling.is_empty()
 }
 
 test "a blocked pump is flagged though it never ends a cycle alone" {
@@ -247,7 +248,7 @@ test "a pump that hardly moves the level of a pond isn't judged" {
   // In two minutes, P1's design flow is 30 mm of 240 m².
   area = each(240, 250, 10_000)
   pond = Setup { ..deep, pit: [:surveyed(Surveyed { height_m: 12, area_m2: Thousandths(area) })] }
-  var monitor = Monitor.new(pond.station()), liters = 5000 * area
+  var monitor = new_monitor(pond), liters = 5000 * area
   for step in 0..300 {
     running: Running = if 100 <= step < 200 { [p1] } else { [] }
     liters += 5 * (20 - 60 * running.size)
@@ -256,7 +257,7 @@ test "a pump that hardly moves the level of a pond isn't judged" {
 
   expect not monitor.judge.is_flagged(p1)
     and monitor.judge.ratings[p1].is_measured() == (area == 240)
-  expect (monitor.journal.entries.last()?.event == :too_slow(p1)) == (area > 240)
+  expect (last_event(monitor) == :too_slow(p1)) == (area > 240)
 }
 
 type Puddle = Int where 0 <= it <= 150
@@ -272,9 +273,9 @@ test "a sound pump that's tried out in a dry pit isn't judged" (
     reading.level = max(puddle - 6 * max(reading.time.seconds() - 400, 0) + 2 - at % 5, 0)
   }
 
-  rig = played(log)
-  expect not rig.monitor.judge.is_flagged(p1) and not rig.monitor.judge.ratings[p1].is_measured()
-  expect rig.monitor.journal.entries.any(entry => entry.event == :ran_dry(p1))
+  monitor = played(log)
+  expect not monitor.judge.is_flagged(p1) and not monitor.judge.ratings[p1].is_measured()
+  expect monitor.journal.entries.any(entry => entry.event == :ran_dry(p1))
 }
 
 type Depth = Int where 0 <= it <= 3000
@@ -296,8 +297,7 @@ test "wherever in a run the pit empties, a sound pump is rated rightly or not at
   }
 
   design = 10 * (fall + 1)
-  monitor =
-    played(log, Setup { pumps: pumps_of([Thousandths(design), Thousandths(design)]) }).monitor
+  monitor = played(log, Setup { pumps: pumps_of([Thousandths(design), Thousandths(design)]) })
   is_dry = log[230 / 5..].any(reading => reading.running == [p1] and reading.level <= 30)
   expect monitor.journal.entries.any(entry => entry.event == :ran_dry(p1)) == is_dry
   expect monitor.judge.ratings[p1].outputs

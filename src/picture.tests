@@ -1,6 +1,6 @@
+import ./kit/rig { Rig }
 import ./kit/stations { p1, p2 }
 import ./reading { Reading }
-import ./rig { Rig }
 import ./station { Station }
 
 fn drawn(shown: Monitor, beat: Int = 0, size: (Int, Int) = (26, 15)) -> Text {

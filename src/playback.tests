@@ -1,5 +1,6 @@
 import io
 import system { FakeDisk }
+import ./kit/monitors { events_of, last_event, new_monitor }
 import ./kit/stations { deep, p1 }
 
 with Fs, Disk, FileInfo, FileControl = FakeDisk.new()
@@ -21,7 +22,7 @@ data Player { playback: Playback, monitor: Monitor }
 
 fn Player.of(text: Str) -> Player {
   io.save("log.csv", text)
-  Player { playback: Playback.new(Feed.open("log.csv")), monitor: Monitor.new(deep.station()) }
+  Player { playback: Playback.new(Feed.open("log.csv")), monitor: new_monitor(deep) }
 }
 
 fn Player.play(edit self) { @playback.play(edit @monitor) }
@@ -51,7 +52,7 @@ test "a damaged line spoils a cycle from just before its start until it has been
   var player = Player.of(lines.join(""))
   player.play()
   expect player.monitor.judge.ratings[p1].outputs == if 17 <= step <= 52 { [] } else { [50_000] }
-  expect player.monitor.journal.entries.map(entry => entry.event)
+  expect events_of(player.monitor)
     == if 17 <= step <= 52 { [:damaged(p1)] } else { [:rated(p1, 50_000)] }
 }
 
@@ -111,7 +112,7 @@ test "a repeat that lacks the reading at the stop is still the same cycle" {
   var player = Player.of(cycle_log(0) + lines.join(""))
   player.play()
   expect player.monitor.judge.ratings[p1].outputs == [50_000]
-  expect player.monitor.journal.entries.last()?.event == :repeated(p1)
+  expect last_event(player.monitor) == :repeated(p1)
 }
 
 test "a new cycle is still rated after the clock is set back" {

@@ -1,7 +1,8 @@
 // Readings in a stretch of time that the log has already covered neither raise nor clear a flag.
+import ./kit/monitors { new_monitor, played }
 import ./kit/screens { has_line, screen_of, tall }
 import ./kit/stations { Setup, p1, p2, trio, twin }
-import ./legs { Cycle, Leg, blocked, delayed, fill, leg, legs_of, log_of, played, run }
+import ./legs { Cycle, Leg, blocked, delayed, fill, leg, legs_of, log_of, run }
 import ./monitor { Monitor }
 import ./reading { Reading }
 
@@ -9,17 +10,17 @@ const leaky_stop: List<Leg> = [leg([], 20, 7), leg([], 380, 2)]
 
 test "a clean stop from before a valve failed doesn't clear its flag" {
   log = log_of([fill, run, fill, run] + leaky_stop)
-  expect played(log + log[..=1000 / 5]).monitor.judge.valves.runbacks.keys() == [p1]
+  expect played(log + log[..=1000 / 5]).judge.valves.runbacks.keys() == [p1]
 }
 
 test "a clean stop that's sent twice counts once" {
   log = log_of([fill, run] + leaky_stop + [run, fill], 10)
-  expect played(log + log[800 / 10..]).monitor.judge.valves.runbacks.get(p1) == 1
+  expect played(log + log[800 / 10..]).judge.valves.runbacks.get(p1) == 1
 }
 
 test "a fault from before a repair isn't flagged again" {
   log = log_of([fill, blocked, leg([p1], 300, -4)] + leaky_stop + [run, fill, leg([p2], 200, -4)])
-  monitor = played(log + log[..=1300 / 5]).monitor
+  monitor = played(log + log[..=1300 / 5])
   expect monitor.judge.struggling.is_empty() and monitor.judge.valves.runbacks.is_empty()
 }
 
@@ -38,7 +39,7 @@ test "whatever is sent again, and whenever, the flags and ratings are those of t
   is_doubled: Bool,
 ) {
   log = log_of(legs_of(cycles), from: 2400)
-  var resent = played([], trio).monitor, plain = copy resent
+  var resent = new_monitor(trio), plain = copy resent
   for at, reading in log {
     plain.record(reading)
     resent.record(reading)
@@ -62,7 +63,7 @@ test "after the clock is set back, no flag changes until it has caught up" (
 ) {
   log = log_of(legs_of(before), from: 2400)
   end = log[log.size - 1].time
-  settled = played(log, trio).monitor
+  settled = played(log, trio)
   var monitor = copy settled
   for reading in delayed(log_of(legs_of(after), from: 2400), 1s * (back % end.seconds())) {
     if reading.time > end { break }
@@ -75,31 +76,31 @@ test "once it has caught up, the water before and after isn't joined into runbac
   // The clock is set back five minutes just after a stop, and the water is 600 mm higher by then.
   before = log_of([fill, run, leg([], 10, 2)])
   after = delayed(log_of([leg([], 700, 2), blocked], from: 830), 315s)
-  monitor = played(before + after).monitor
+  monitor = played(before + after)
   expect monitor.judge.valves.runbacks.is_empty() and monitor.judge.struggling.keys() == [p2]
 }
 
 test "a gap isn't covered, so readings that fill it later are judged" {
   calm = log_of([fill])
   log = calm + delayed(calm, 1h) + delayed(log_of([fill, blocked]), 30m)
-  expect played(log).monitor.judge.struggling.keys() == [p2]
+  expect played(log).judge.struggling.keys() == [p2]
 }
 
 test "a line that's dated ahead doesn't cost a flag when its time comes" {
   var log = log_of([fill, blocked])
   log[100 / 5].time = Moment.from_seconds(each(400, 450, 555))
-  expect played(log).monitor.judge.struggling.keys() == [p2]
+  expect played(log).judge.struggling.keys() == [p2]
 }
 
 test "readings that share a timestamp are all new" {
   log = log_of([fill, blocked], 1)
     .map(reading => Reading { ..reading, time: reading.time.round_down(3s) })
-  expect played(log).monitor.judge.struggling.keys() == [p2]
+  expect played(log).judge.struggling.keys() == [p2]
 }
 
 test "an old line that happens to have the next one's level doesn't interrupt a cycle" {
   log = log_of([fill, run, fill, run, fill], from: 2400)
-  monitor = played(log[..1100 / 5] + [log[500 / 5]] + log[1100 / 5..]).monitor
+  monitor = played(log[..1100 / 5] + [log[500 / 5]] + log[1100 / 5..])
   expect log[500 / 5].level == log[1100 / 5].level and monitor.is_storm()
   expect monitor.judge.ratings[p1].outputs == [60_000, 60_000]
 }
@@ -121,9 +122,9 @@ test "a run isn't rated if its readings step over a run that has been" {
   second = delayed(log_of([fill, leg([p1], 1400, -1), fill], from: 1500), 3000s)
     .filter(reading => not 3600 <= reading.time.seconds() <= 4600)
   patient = Setup { ..twin, max_gap_seconds: 3600 }
-  expect played(second, patient).monitor.judge.ratings[p1].outputs == [30_000]
+  expect played(second, patient).judge.ratings[p1].outputs == [30_000]
 
-  rig = played(first + second, patient)
-  expect rig.monitor.judge.ratings[p1].outputs == [60_000]
-  expect screen_of(rig, size: tall).contains("P1 not rated: the log repeats this time")
+  monitor = played(first + second, patient)
+  expect monitor.judge.ratings[p1].outputs == [60_000]
+  expect screen_of(monitor, size: tall).contains("P1 not rated: the log repeats this time")
 }

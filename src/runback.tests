@@ -1,7 +1,8 @@
+import ./kit/monitors { events_of, last_event, played }
+import ./kit/rig { Rig }
 import ./kit/stations { Setup, p1, p2, twin }
-import ./legs { Leg, fill, leg, log_of, played, run }
+import ./legs { Leg, fill, leg, log_of, run }
 import ./reading { Running }
-import ./rig { Rig }
 
 // The pumps stop, and so many liters run back over 20 seconds, on top of an inflow of 20 L/s.
 fn Rig.stop_with_runback(edit self, liters: Int) {
@@ -20,7 +21,7 @@ fn after_run(running: Running) -> Rig {
 test "runback is measured, and blamed on the pump that stopped" {
   var rig = after_run([p1])
   rig.stop_with_runback(800)
-  expect rig.last_event() == :ran_back([p1], 800_000)
+  expect last_event(rig.monitor) == :ran_back([p1], 800_000)
   expect rig.monitor.judge.valves.runbacks.keys() == [p1]
 }
 
@@ -63,7 +64,7 @@ test "pumps that stop together, or nearly, are named but not flagged" {
   var rig = after_run([p1, p2])
   rig.run([p2], -40, each(0s, 10s))
   rig.stop_with_runback(800)
-  expect rig.last_event() == :ran_back([p1, p2], 800_000)
+  expect last_event(rig.monitor) == :ran_back([p1, p2], 800_000)
     and rig.monitor.judge.valves.runbacks.is_empty()
 }
 
@@ -98,14 +99,14 @@ test "runback is found though the pump slows as the pit empties" {
   rig.fill(20)
   for output in [64, 60, 56] { rig.run([p1], 20 - output, 3m) }
   rig.stop_with_runback(500)
-  expect rig.last_event() == :ran_back([p1], 500_000)
+  expect last_event(rig.monitor) == :ran_back([p1], 500_000)
 }
 
 test "runback is listed however many quick switches came before the stop" {
   var rig = after_run([p1, p2])
   for running in [[p1][..], [p1, p2][..], [p2][..]] { rig.run(copy running, -40, 10s) }
   rig.stop_with_runback(800)
-  expect rig.last_event() == :ran_back([p1, p2], 800_000)
+  expect last_event(rig.monitor) == :ran_back([p1, p2], 800_000)
 }
 
 test "a downpour that ends just after the flow has settled isn't runback" {
@@ -114,7 +115,7 @@ test "a downpour that ends just after the flow has settled isn't runback" {
   rig.run([p1, p2], 130 - 140, 4m)
   rig.fill(130, 5s * each(6..=11))
   rig.fill(20)
-  expect rig.last_event() is not some(:ran_back(_, _))
+  expect last_event(rig.monitor) is not some(:ran_back(_, _))
 }
 
 test "a stop that's neither clean nor plainly runback leaves the flag" {
@@ -153,23 +154,22 @@ test "a cloudburst that begins at a stop, and starts a pump at once, isn't runba
 test "one stray echo is neither runback nor a storm" {
   var log = log_of([fill, run, fill])
   log[each(600, 630) / 5].level -= 200
-  monitor = played(log).monitor
-  expect monitor.journal.entries.map(entry => entry.event) == [:rated(p1, 60_000)]
+  monitor = played(log)
+  expect events_of(monitor) == [:rated(p1, 60_000)]
   expect not monitor.judge.is_flagged(p1)
 }
 
 test "runback that lasts 20 seconds is found, and all of it is measured" {
-  rig = played(log_of([fill, run, leg([], 20, 7), leg([], 380, 2)]))
-  expect rig.monitor.judge.ratings[p1].flow() == 60_000
-    and rig.monitor.judge.valves.runbacks.keys() == [p1]
-  expect rig.last_event() == :ran_back([p1], 1_000_000)
+  monitor = played(log_of([fill, run, leg([], 20, 7), leg([], 380, 2)]))
+  expect monitor.judge.ratings[p1].flow() == 60_000 and monitor.judge.valves.runbacks.keys() == [p1]
+  expect last_event(monitor) == :ran_back([p1], 1_000_000)
 }
 
 test "another pump's clean stops don't count toward clearing the flag" {
   plain = leg([], 390, 2)
   var legs: List<Leg> = [plain, leg([p1], 195, -4), leg([], 30, 6), leg([], 300, 2)]
   for pump in [p2, p2, p1] { legs.extend([leg([pump], 195, -4), plain]) }
-  monitor = played(log_of(legs, 15)).monitor
+  monitor = played(log_of(legs, 15))
   expect monitor.judge.valves.runbacks.get(p1) == 1
   expect monitor.judge.ratings[p2].health() == :good and not monitor.judge.is_flagged(p2)
 }
@@ -200,19 +200,19 @@ const shared_main = Setup { ..twin, together_percent: [85] }
 test "a shared main doesn't pass for a shower that would explain runback" {
   rated = [fill, run, fill, leg([p2], 200, -4), fill]
   log = log_of(rated + [leg([p1, p2], 150, -8), leg([], 20, 6), leg([], 380, 2)])
-  expect played(log, shared_main).last_event() == :ran_back([p1, p2], 800_000)
+  expect last_event(played(log, shared_main)) == :ran_back([p1, p2], 800_000)
 }
 
 test "a pump that isn't rated still sets the share in the least inflow before a stop" {
   // The least is 21 L/s with P1 at 85%. With its whole rating, 30 L/s would explain the rise.
   log = log_of([fill, run, fill, leg([p1, p2], 150, -3), leg([], 20, 5), leg([], 380, 2)])
-  expect played(log, shared_main).last_event() == :ran_back([p1, p2], 600_000)
+  expect last_event(played(log, shared_main)) == :ran_back([p1, p2], 600_000)
 }
 
 test "a quick restart on a shared main is judged by the inflow at the pumps' share" {
   // At 22 L/s, three times the inflow and a ripple come to 3,270 L.
   rise = each(7, 8)
   log = log_of([leg([p1, p2], 150, -8), leg([], 45, rise), leg([p1, p2], 160, -8)], from: 2400)
-  entries = played(log, shared_main).monitor.journal.entries
+  entries = played(log, shared_main).journal.entries
   expect entries.any(entry => entry.event is :ran_back(_, _)) == (rise == 8)
 }

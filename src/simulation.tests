@@ -1,4 +1,5 @@
 // The monitor sees only the simulation's noisy readings, and has to find the flows behind them.
+import ./kit/monitors { events_of }
 import ./monitor { Monitor }
 
 type Worn = Int where 55 <= it <= 100
@@ -51,7 +52,7 @@ test "a sound station is never flagged, even through a storm" (seed: u16, delay:
   trial.run(40m + reading_interval * Int(delay))
   trial.plant.start_storm()
   trial.run(90m)
-  events = trial.monitor.journal.entries.map(entry => entry.event)
+  events = events_of(trial.monitor)
   expect events.has(:storm_began) and events.has(:storm_ended)
   expect not events.any(event => event is :flagged(_, _) | :struggled(_) | :ran_back(_, _))
 }

@@ -1,6 +1,7 @@
+import ./kit/monitors { played }
+import ./kit/rig { Rig }
 import ./kit/stations { p1, p2 }
-import ./legs { blocked, fill, leg, log_of, played, run }
-import ./rig { Rig }
+import ./legs { blocked, fill, leg, log_of, run }
 
 // Whether P1 is flagged for a start after which the water rises at this rate. Its design flow
 // is 60 L/s.
@@ -77,7 +78,7 @@ test "a blockage is found though every reading is 12 mm out" {
     reading.level += if at % 2 == 0 { -12 } else { 12 }
   }
 
-  expect played(log).monitor.judge.struggling.keys() == [p2]
+  expect played(log).judge.struggling.keys() == [p2]
 }
 
 test "noise doesn't let an unsteady start clear the flag" {
@@ -87,11 +88,11 @@ test "noise doesn't let an unsteady start clear the flag" {
     reading.level += if at % 2 == 0 { -12 } else { 12 }
   }
 
-  expect played(log).monitor.judge.struggling.keys() == [p2]
+  expect played(log).judge.struggling.keys() == [p2]
 }
 
 test "another pump's good start doesn't clear the flag" {
-  monitor = played(log_of([fill, blocked, leg([p1, p2], 300, -4), fill, run, fill])).monitor
+  monitor = played(log_of([fill, blocked, leg([p1, p2], 300, -4), fill, run, fill]))
   expect monitor.judge.ratings[p1].flow() == 60_000 and monitor.judge.ratings[p1].health() == :good
   expect not monitor.judge.is_flagged(p1) and monitor.judge.struggling.keys() == [p2]
 }

@@ -1,6 +1,7 @@
 // Starting a pump that's flagged as struggling buys no time until the level shows it.
+import ./kit/monitors { played }
 import ./kit/stations { Setup, p1, p2, p3, trio }
-import ./legs { blocked, curved, fill, leg, log_of, played }
+import ./legs { blocked, curved, fill, leg, log_of }
 import ./reading { Reading, Running }
 import ./rising_main { Share }
 
@@ -20,7 +21,7 @@ test "whatever switches, the countdowns are those of a station that doesn't star
   before: Running = if was_on { [p1, p2] } else { [p1] }
   storm = curved(before, 400, 5, if is_climbing { 1 } else { 0 })
   log = log_of([fill, blocked, leg([p1], 300, -4), storm])
-  var started = played(log, Setup { ..trio, together_percent: [shares[0], shares[1]] }).monitor
+  var started = played(log, Setup { ..trio, together_percent: [shares[0], shares[1]] })
   var idle = copy started
   expect started.judge.struggling.keys() == [p2] and started.is_storm()
   expect (started.climbing_forecast() is not none) == is_climbing
@@ -45,6 +46,6 @@ test "the held inflow is dropped by the rise that's explained without it" {
   rise = each(10, 21, 22)
   legs = [fill, blocked, leg([p1], 300, -4), leg([p1], 200, 10), leg([p1, p2], 25, rise)]
   share = each(100, 1)
-  monitor = played(log_of(legs), Setup { ..trio, together_percent: [share, share] }).monitor
+  monitor = played(log_of(legs), Setup { ..trio, together_percent: [share, share] })
   expect (monitor.forecast() is not none) == (rise < 22)
 }

@@ -1,7 +1,8 @@
 // A level that has stopped moving never gives an all-clear.
+import ./kit/monitors { new_monitor, played }
 import ./kit/screens { countdown_rows, not_moving, screen_of, tall, warning }
 import ./kit/stations { Setup, p1, p2, p3, trio }
-import ./legs { delayed, fill, leg, log_of, played }
+import ./legs { delayed, fill, leg, log_of }
 import ./reading { Reading }
 
 type Readings = Int where 1 <= it <= 30
@@ -14,7 +15,7 @@ data Part { is_on: [Bool; 2], readings: Readings, is_moving: Bool, rise: RiseMm 
 test "in any storm, a level that isn't moving keeps the warning up and soon ends the countdown" (
   parts: [Part; 5],
 ) {
-  var log = log_of([leg([p1, p2], 300, 6)], from: 1600), monitor = played(log, trio).monitor
+  var log = log_of([leg([p1, p2], 300, 6)], from: 1600), monitor = played(log, trio)
   for part in parts {
     running = [p1, p2].filter(pump => part.is_on[pump])
     for _ in 0..part.readings {
@@ -42,13 +43,13 @@ fn is_still(readings: [Reading]) -> Bool {
 
 test "it applies more than 30 mm above the floor, and below the overflow" {
   level = each(30, 31, 4199, 4200)
-  monitor = played(log_of([leg([p1], 60, 0)], from: level)).monitor
+  monitor = played(log_of([leg([p1], 60, 0)], from: level))
   expect monitor.is_storm() and monitor.is_stuck() == (level is 31 | 4199)
 }
 
 test "it applies only in a storm, and from the very reading that begins one" {
   // The inflow is 40 L/s at first, and comes to 60 once the level has long been still.
-  var monitor = played([]).monitor
+  var monitor = new_monitor()
   for reading in log_of([leg([p1], 200, -2), leg([p1], 900, 0)]) {
     monitor.record(reading)
     expect monitor.is_stuck() == monitor.is_storm()
@@ -62,18 +63,18 @@ test "a storm doesn't end while the level isn't moving" {
   // The water stays below the high level, and the last figure is no storm.
   setup = Setup { ..trio, storm_inflow_lps: 70 }
   legs = [leg([p1], 200, 2), leg([p1], 500, -1), leg([p1], 900, 0)]
-  monitor = played(log_of(legs), setup).monitor
+  monitor = played(log_of(legs), setup)
   expect monitor.is_storm() and monitor.is_stuck()
 }
 
 test "neither a gap nor a clock that's set back frees the sensor" {
   still = log_of([leg([p1], 60, 0)], from: 3000)
-  expect played(still + delayed(still[..1], each(1h, 30s, -1h))).monitor.is_stuck()
+  expect played(still + delayed(still[..1], each(1h, 30s, -1h))).is_stuck()
 }
 
 // Its design flow begins a storm, though it moves only the 20 L/s that comes in.
 test "a pump that's so blocked that it just holds the level is still flagged" {
-  monitor = played(log_of([fill, leg([p2], 200, 0)])).monitor
+  monitor = played(log_of([fill, leg([p2], 200, 0)]))
   expect monitor.is_stuck() and monitor.judge.struggling.keys() == [p2]
 }
 

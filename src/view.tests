@@ -1,3 +1,5 @@
+import ./kit/monitors { new_monitor, played }
+import ./kit/rig { Rig }
 import ./kit/screens {
   countdown_rows, countdown_text, has_line, inflow_and_rows, not_moving, render, screen_of, tall,
   warning,
@@ -5,45 +7,48 @@ import ./kit/screens {
 import ./kit/stations { PumpSetup, Setup, deep, p1, p2, p3, pumps_of, tank, trio, twin }
 import ./legs {
   Leg, blocked, case_1, case_2, case_4, case_5, case_7, case_8, curved, delayed, fill, leg, log_of,
-  played, run,
+  run,
 }
 import ./pit { Surveyed }
 import ./reading { Reading }
-import ./rig { Rig }
 import ./station { Station }
 import ./units { Level, max_level }
 
-fn rig_in_storm() -> Rig {
+// The inflow is 160 L/s, against both pumps.
+fn in_storm() -> Monitor {
   var rig = Rig.new()
   rig.run([p1, p2], 20, 5m)
-  rig
+  rig.monitor
 }
 
 test "the screen says what the inflow rests on at each stage of a cycle" {
   var rig = Rig.new()
-  expect screen_of(rig).contains("NO READINGS YET") and screen_of(rig).contains("Not known")
+  expect screen_of(rig.monitor).contains("NO READINGS YET")
+    and screen_of(rig.monitor).contains("Not known")
   rig.fill(12)
-  expect screen_of(rig).contains("12.0 L/s") and screen_of(rig).contains("with every pump off")
-  expect not screen_of(rig).contains("earlier pump ratings")
+  expect screen_of(rig.monitor).contains("12.0 L/s")
+    and screen_of(rig.monitor).contains("with every pump off")
+  expect not screen_of(rig.monitor).contains("earlier pump ratings")
 
   rig.run([p1], -40, 10s)
-  expect has_line(screen_of(rig), ["12.0 L/s", "held for 10s"])
-  expect screen_of(rig).contains("earlier pump ratings")
+  expect has_line(screen_of(rig.monitor), ["12.0 L/s", "held for 10s"])
+  expect screen_of(rig.monitor).contains("earlier pump ratings")
   rig.run([p1], -40, 2m)
-  expect has_line(screen_of(rig), ["20.0 L/s", "design flow used for P1"])
-  expect screen_of(rig).contains("so it rests on earlier pump ratings")
+  expect has_line(screen_of(rig.monitor), ["20.0 L/s", "design flow used for P1"])
+  expect screen_of(rig.monitor).contains("so it rests on earlier pump ratings")
 
   rig.fill(12, 10s)
-  expect screen_of(rig).contains("20.0 L/s") and screen_of(rig).contains("earlier pump ratings")
+  expect screen_of(rig.monitor).contains("20.0 L/s")
+    and screen_of(rig.monitor).contains("earlier pump ratings")
   rig.fill(12, 1m)
-  expect not screen_of(rig).contains("earlier pump ratings")
+  expect not screen_of(rig.monitor).contains("earlier pump ratings")
 }
 
 test "a countdown that counts on a design flow says so while the inflow is held" {
   var rig = Rig.new()
   rig.fill(120, 1m)
   rig.run([p1], 60, 10s)
-  expect has_line(screen_of(rig), ["120.0 L/s", "held for 10s", "design flow used for P1"])
+  expect has_line(screen_of(rig.monitor), ["120.0 L/s", "held for 10s", "design flow used for P1"])
 }
 
 test "runback doesn't drop the inflow that's held" {
@@ -70,13 +75,13 @@ test "the inflow is shown with its climb" {
 }
 
 test "no size of window shows the inflow without its basis" (columns: u8, rows: u8) {
-  screen = screen_of(rig_in_storm(), 1h, (Int(columns), Int(rows)))
+  screen = screen_of(in_storm(), 1h, (Int(columns), Int(rows)))
   expect screen.contains("160.0") == screen.contains("rests on earlier pump ratings")
   expect screen.contains("160.0") == (columns >= 52 and rows >= 21)
 }
 
 test "no size of window shows old figures without saying so" (columns: u8, rows: u8) {
-  screen = screen_of(rig_in_storm(), 3m, (Int(columns), Int(rows)))
+  screen = screen_of(in_storm(), 3m, (Int(columns), Int(rows)))
   is_shown = screen.contains("160.0")
   expect screen.contains("NOT CURRENT") == is_shown
   expect has_line(screen, ["As things stand", "33m 40s"]) == is_shown
@@ -91,7 +96,7 @@ test "each row has its own countdown, rounded down" (half_rise: Rise, age: Age) 
   rise = 2 * half_rise + 80
   rig.run([p1], rise, 2m)
   room = 100_000 - rig.liters
-  screen = screen_of(rig, 1s * age)
+  screen = screen_of(rig.monitor, 1s * age)
   expect has_line(screen, ["As things stand", countdown_text(room / rise - age)])
   expect has_line(screen, ["With one pump lost (P1)", countdown_text(room / (rise + 60) - age)])
   expect has_line(screen, ["With every pump on", countdown_text(room / (rise - 80) - age)])
@@ -124,23 +129,20 @@ test "it says so while the trend isn't known" {
 }
 
 test "it runs on between readings, and old ones don't show that it's holding" {
-  rig = played(case_2(), Setup { ..twin, climb_seconds: 150 })
-  expect countdown_rows(screen_of(rig)) == ["11m 45s 7m 36s", "4m 15s 3m 38s", "holding holding"]
-  expect screen_of(rig, 180s).contains("NOT CURRENT")
-  expect countdown_rows(screen_of(rig, 180s))
+  monitor = played(case_2(), Setup { ..twin, climb_seconds: 150 })
+  expect countdown_rows(screen_of(monitor))
+    == ["11m 45s 7m 36s", "4m 15s 3m 38s", "holding holding"]
+  expect screen_of(monitor, 180s).contains("NOT CURRENT")
+  expect countdown_rows(screen_of(monitor, 180s))
     == ["8m 45s 4m 36s", "1m 15s 38s", "not known not known"]
 }
 
 test "the rows' titles are shortened to make room for both columns" {
   // After a gap, the trend isn't known.
   later = delayed(log_of([leg(each([], [p1]), 55, 0)], from: 3000), 1h)
-  rig = played(log_of([fill, blocked]) + later)
-  screen = screen_of(rig, 3m, (min_columns, min_rows))
-  lost = if rig.monitor.is_on(p1) {
-    "With one pump lost (P1) "
-  } else {
-    "One pump lost (none is on) "
-  }
+  monitor = played(log_of([fill, blocked]) + later)
+  screen = screen_of(monitor, 3m, (min_columns, min_rows))
+  lost = if monitor.is_on(p1) { "With one pump lost (P1) " } else { "One pump lost (none is on) " }
 
   expect screen.contains(lost)
     and screen.contains("Every pump on (P2 left out) not known    not known")
@@ -357,10 +359,11 @@ test "a pump that's left out is named if there's room, and is always counted" (e
 }
 
 test "the picture stops when the readings do" {
-  rig = rig_in_storm()
+  monitor = in_storm()
+  time = monitor.last?.time else panic("it has had a reading")
   age = each(2m, 3m)
-  plant = Simulation.new(Station.sample(), rig.time + 1h, 0)  // It has no reading for an hour.
-  var state = App { monitor: rig.monitor, source: :demo(plant), now: rig.time + age }
+  plant = Simulation.new(Station.sample(), time + 1h, 0)  // It has no reading for an hour.
+  var state = App { monitor, source: :demo(plant), now: time + age }
   state.tick(0s, state.now)
   expect state.beat == if age == 2m { 1 } else { 0 }
 }
@@ -368,24 +371,25 @@ test "the picture stops when the readings do" {
 test "there's no countdown in dry weather" {
   var rig = Rig.new()
   rig.fill(10, 100s)
-  expect screen_of(rig).contains("No storm. Room for 49.0 m³ more.")
+  expect screen_of(rig.monitor).contains("No storm. Room for 49.0 m³ more.")
 }
 
 test "a storm isn't ruled out before the inflow is known" {
   var rig = Rig.new()
   rig.fill(200, 30s)
-  expect not screen_of(rig).contains("No storm") and screen_of(rig).contains("Room for 44.0 m³")
+  expect not screen_of(rig.monitor).contains("No storm")
+    and screen_of(rig.monitor).contains("Room for 44.0 m³")
 }
 
 test "a storm has its countdowns, which run on between readings" {
-  screen = screen_of(rig_in_storm(), 3s)
+  screen = screen_of(in_storm(), 3s)
   expect has_line(screen, ["As things stand", "36m 37s"])
   expect has_line(screen, ["With one pump lost (P2)", "7m 17s"])
 }
 
 test "old readings are called old, and their countdowns run out" {
-  expect not screen_of(rig_in_storm(), 2m).contains("NOT CURRENT")
-  screen = screen_of(rig_in_storm(), 10m)
+  expect not screen_of(in_storm(), 2m).contains("NOT CURRENT")
+  screen = screen_of(in_storm(), 10m)
   expect screen.contains("NOT CURRENT: the last reading is 10m 00s old")
   expect has_line(screen, ["As things stand", "26m 40s"]) and has_line(screen, ["lost", "due now"])
 }
@@ -393,28 +397,29 @@ test "old readings are called old, and their countdowns run out" {
 test "old readings don't show that the pumps are holding" {
   var rig = Rig.new()
   rig.run([p1, p2], -10, 5m)
-  expect has_line(screen_of(rig), ["As things stand", "holding"])
-  expect has_line(screen_of(rig, 3m), ["As things stand", "not known"])
+  expect has_line(screen_of(rig.monitor), ["As things stand", "holding"])
+  expect has_line(screen_of(rig.monitor, 3m), ["As things stand", "not known"])
 }
 
 test "readings from the future add no time" {
-  screen = screen_of(rig_in_storm(), -2h)
+  screen = screen_of(in_storm(), -2h)
   expect screen.contains("readings are 2h 00m ahead") and screen.contains("36m 40s")
 }
 
 test "an overflow is announced" {
   var rig = Rig.new()
   rig.run([p1, p2], 200, 5m)
-  expect screen_of(rig).contains("OVERFLOWING") and screen_of(rig).contains("can't be seen")
+  expect screen_of(rig.monitor).contains("OVERFLOWING")
+    and screen_of(rig.monitor).contains("can't be seen")
 }
 
 test "a pump shows no figure until it has been rated" {
   var rig = Rig.new()
   rig.cycle(p1, 57)
   rig.run([p2], -60, 5s)
-  expect has_line(screen_of(rig), ["P1 ", "off", "57.0  95", "good"])
-  expect has_line(screen_of(rig), ["P2 ", "ON", "-   -", "not rated"])
-  expect screen_of(rig).contains("P1 ran alone and moved 57.0 L/s")
+  expect has_line(screen_of(rig.monitor), ["P1 ", "off", "57.0  95", "good"])
+  expect has_line(screen_of(rig.monitor), ["P2 ", "ON", "-   -", "not rated"])
+  expect screen_of(rig.monitor).contains("P1 ran alone and moved 57.0 L/s")
 }
 
 test "a sound pump that empties the pit in a short trial isn't rated or flagged" {
@@ -432,10 +437,11 @@ test "a sound pump that empties the pit in a short trial isn't rated or flagged"
 test "a pump that loses strength is flagged on the screen" {
   var rig = Rig.new()
   for output in [60, 60, 60, 52, 52] { rig.cycle(p1, output) }
-  expect has_line(screen_of(rig), ["P1 ", "WEAKENING"])
-    and screen_of(rig).contains("P1 is weakening")
+  expect has_line(screen_of(rig.monitor), ["P1 ", "WEAKENING"])
+    and screen_of(rig.monitor).contains("P1 is weakening")
   for output in [44, 44] { rig.cycle(p1, output) }
-  expect has_line(screen_of(rig), ["P1 ", "WEAK "]) and screen_of(rig).contains("1 flagged")
+  expect has_line(screen_of(rig.monitor), ["P1 ", "WEAK "])
+    and screen_of(rig.monitor).contains("1 flagged")
 }
 
 test "runback and a struggling start are shown together" {
@@ -444,14 +450,14 @@ test "runback and a struggling start are shown together" {
   rig.run([p2], 10, 3m)
   rig.fill(60, 25s)
   rig.fill(20)
-  expect has_line(screen_of(rig), ["P2 ", "STRUGGLING, RUNBACK"])
-  expect screen_of(rig).contains("800 L ran back after P2 stopped")
+  expect has_line(screen_of(rig.monitor), ["P2 ", "STRUGGLING, RUNBACK"])
+  expect screen_of(rig.monitor).contains("800 L ran back after P2 stopped")
 }
 
 test "each kind of flag is counted, in case its pump is scrolled out of sight" {
   var rig = Rig.new()
   rig.fill(20)
-  expect not screen_of(rig).contains("flagged")
+  expect not screen_of(rig.monitor).contains("flagged")
   match each(0..3) {
     0 => for output in [60, 60, 60, 52, 52] { rig.cycle(p1, output) }
     1 => rig.run([p1], 20, 3m)
@@ -462,15 +468,15 @@ test "each kind of flag is counted, in case its pump is scrolled out of sight" {
     }
   }
 
-  expect screen_of(rig).contains("1 flagged")
+  expect screen_of(rig.monitor).contains("1 flagged")
 }
 
 test "the volume on the screen follows the pit's shape" {
   // The cone holds 6.3 m³, the cylinder 20.4 m³, and the box above them 20 m³ a meter.
   (level, text) = each((1000, "1.00 m, 6.3 m³"), (3000, "26.7 m³"), (3500, "36.7 m³"))
-  var rig = Rig { monitor: Monitor.new(Station.sample()) }
-  rig.monitor.record(Reading { time: rig.time, level, running: [] })
-  expect has_line(screen_of(rig), ["Pit", text])
+  var monitor = Monitor.new(Station.sample())
+  monitor.record(Reading { time: Moment.epoch(), level, running: [] })
+  expect has_line(screen_of(monitor), ["Pit", text])
 }
 
 data Demo { state: App, session: ui.Session }
@@ -571,18 +577,17 @@ type Slope = Int where -100_000 <= it <= 100_000
 data Stretch { p1_is_on: Bool, p2_is_on: Bool, spacing: Spacing, level: Level, slope: Slope }
 
 test "any readings can be judged and shown" (stretches: [Stretch; 8], is_huge: Bool) {
-  var rig = Rig.new()
-  if is_huge { rig.monitor = Monitor.new(huge.station()) }
+  var monitor = new_monitor(if is_huge { huge } else { deep }), time = Moment.epoch()
   for stretch in stretches {
     running = [p1, p2].filter(pump => if pump == p1 { stretch.p1_is_on } else { stretch.p2_is_on })
     for step in 0..8 {
-      rig.time += 1s * stretch.spacing
+      time += 1s * stretch.spacing
       level = (stretch.level + stretch.slope * step).floor_mod(max_level + 1)
-      rig.monitor.record(Reading { time: rig.time, level, running })
+      monitor.record(Reading { time, level, running })
     }
 
-    screen = screen_of(rig)
-    if not running.is_empty() and rig.monitor.gauge.inflow is not none {
+    screen = screen_of(monitor)
+    if not running.is_empty() and monitor.gauge.inflow is not none {
       expect screen.contains("rests on earlier pump ratings")
     }
   }
@@ -596,24 +601,23 @@ test "the screen says just when a running pump is unrated" (spells: [(Bool, Bool
     running = [p1, p2].filter(pump => if pump == p1 { p1_is_on } else { p2_is_on })
     rig.run(running, 40 - running.sum(pump => 60 + 20 * pump) / 2, 5s * steps)
     is_unrated = running.any(pump => not rig.monitor.judge.ratings[pump].is_measured())
-    expect screen_of(rig).contains("design flow")
+    expect screen_of(rig.monitor).contains("design flow")
       == (is_unrated and rig.monitor.gauge.inflow is not none)
   }
 }
 
 test "the widest swings in the largest pit stay in range" {
-  var rig = Rig.new()
-  rig.monitor = Monitor.new(huge.station())
+  var monitor = new_monitor(huge), time = Moment.epoch()
   for spell in 0..9 {
     running: List<Size> = if spell % 2 == 0 { [] } else { [p1] }
     levels = if spell % 2 == 0 { [0, 0, max_level - 1] } else { [0, max_level - 1, 31] }
     for at, level in levels {
-      rig.time += [1s, 1h, 20s][at]
-      rig.monitor.record(Reading { time: rig.time, level, running })
+      time += [1s, 1h, 20s][at]
+      monitor.record(Reading { time, level, running })
     }
   }
 
-  expect rig.monitor.judge.ratings[p1].is_measured() and screen_of(rig).contains("STORM")
+  expect monitor.judge.ratings[p1].is_measured() and screen_of(monitor).contains("STORM")
 }
 
 type Pause = Int where 1 <= it <= 300
@@ -623,16 +627,16 @@ data Swing { is_on: Bool, spacing: Pause, is_even: Bool, level: Level, slope: Sl
 
 test "any climb in the largest pit stays in range" (swings: [Swing; 12]) {
   setup = Setup { ..huge, settle_seconds: 1, climb_seconds: 7200 }
-  var rig = Rig { monitor: Monitor.new(setup.station()) }
+  var monitor = new_monitor(setup), time = Moment.epoch()
   for swing in swings {
     running: List<Size> = if swing.is_on { [p1, p2] } else { [] }
     for step in 0..4 {
-      rig.time += if swing.is_even or step == 3 { 1s * swing.spacing } else { 1s }
+      time += if swing.is_even or step == 3 { 1s * swing.spacing } else { 1s }
       level = (swing.level + (swing.slope + swing.bend * step) * step).clamp(0, max_level - 1)
-      rig.monitor.record(Reading { time: rig.time, level, running })
+      monitor.record(Reading { time, level, running })
     }
 
-    expect screen_of(rig).contains("trend not known") == (rig.monitor.climb() is none)
+    expect screen_of(monitor).contains("trend not known") == (monitor.climb() is none)
   }
 }
 

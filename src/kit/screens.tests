@@ -1,12 +1,12 @@
 // Renders a monitor's screen without a terminal, and reads parts of it back.
 import extra/term_ui as ui
 import ../app { App }
-import ../legs { played }
+import ../monitor { Monitor }
 import ../reading { Reading }
-import ../rig { Rig }
 import ../simulation { Simulation }
 import ../station { Station }
 import ../view
+import ./monitors { played }
 import ./stations { Setup }
 
 pub const warning = "EVERY PUMP MAY NOT BE ENOUGH"
@@ -20,10 +20,11 @@ pub fn render(edit session: ui.Session, edit state: App) -> Text {
   session.render((edit provider) => with ui.View = edit provider { view.show(edit state) }).text()
 }
 
-// The screen for a rig, this long after its last reading.
-pub fn screen_of(rig: Rig, age: Duration = 0s, size: (Int, Int) = (80, 24)) -> Text {
-  plant = Simulation.new(Station.sample(), rig.time, 0)
-  var state = App { monitor: rig.monitor, source: :demo(plant), now: rig.time + age }
+// The screen this long after the monitor's last reading.
+pub fn screen_of(monitor: Monitor, age: Duration = 0s, size: (Int, Int) = (80, 24)) -> Text {
+  time = monitor.last?.time else Moment.epoch()
+  plant = Simulation.new(Station.sample(), time, 0)
+  var state = App { monitor, source: :demo(plant), now: time + age }
   var session = ui.Session.new(size)
   render(edit session, edit state)
 }

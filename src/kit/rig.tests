@@ -1,12 +1,12 @@
 // A test rig that feeds a monitor exact readings, five seconds apart, at the station `deep`.
-import ./journal { Event }
-import ./kit/stations { deep }
-import ./monitor { Monitor }
-import ./reading { Reading, Running }
+import ../monitor { Monitor }
+import ../reading { Reading, Running }
+import ./monitors { new_monitor }
+import ./stations { deep }
 
 pub data Rig { monitor: Monitor, time: Moment = Moment.epoch(), liters: Int = 50_000 }
 
-pub fn Rig.new() -> Rig { Rig { monitor: Monitor.new(deep.station()) } }
+pub fn Rig.new() -> Rig { Rig { monitor: new_monitor(deep) } }
 
 // Lets the volume rise by so many liters a second, with these pumps on.
 pub fn Rig.run(edit self, running: Running, rise: Int, length: Duration) {
@@ -27,5 +27,3 @@ pub fn Rig.cycle(edit self, pump: Size, output: Int) {
   @fill(20)
   @fill(20, 1s * max((liters_before - @liters) / 20, 0))
 }
-
-pub fn Rig.last_event(self) -> Event? { @monitor.journal.entries.last().map(entry => entry.event) }
