@@ -1,8 +1,8 @@
+import ./kit/logs {
+  Leg, case_1, case_2, case_4, case_5, case_7, case_8, delayed, fill, leg, log_of, run,
+}
 import ./kit/monitors { new_monitor, played }
 import ./kit/stations { p1, p2 }
-import ./legs {
-  Leg, case_1, case_2, case_4, case_5, case_7, case_8, curved, delayed, fill, leg, log_of, run,
-}
 import ./reading { Reading }
 
 test Climb.of {
@@ -48,7 +48,7 @@ test "an inflow that changes evenly is found" {
 
 test "it takes three minutes of settled readings" {
   expect climbs(case_2()).find_where(climb => climb is not none) == 210 / 5
-  stopped = log_of([leg([p1], 125, -4), fill])
+  stopped = log_of([leg([p1], -40, 125s), fill])
   expect climbs(stopped).find_where(climb => climb is not none) == (125 + 30 + 90) / 5
 }
 
@@ -78,14 +78,14 @@ test "it carries on while a weak pump starts and stops again and again" {
 }
 
 test "it's the last five minutes that count" {
-  log = log_of([curved([p1, p2], 400, -2, 1), leg([p1, p2], 300, 2)])
+  log = log_of([leg([p1, p2], -20, 400s, climb: 6), leg([p1, p2], 20, 300s)])
   expect last_climb(log[..=(400 + 60) / 5]) is some(:climbing(_))
   expect is_near(last_climb(log), 0)
 }
 
 test "a blocked pump's start and runback are no climb" {
-  expect is_always_steady(log_of([fill, leg([p2], 100, 2)]))
-  expect is_always_steady(log_of([fill, run, leg([], 20, 7), leg([], 100, 2)]))
+  expect is_always_steady(log_of([fill, leg([p2], 20, 100s)]))
+  expect is_always_steady(log_of([fill, run, leg([], 70, 20s), leg([], 20, 100s)]))
 }
 
 type OutputMm = Int where 0 <= it <= 6
@@ -94,9 +94,12 @@ type Seconds = Int where 60 <= it <= 200
 test "nor is any start or stop, whatever the pump delivers each time" (
   cycles: [(Bool, OutputMm, Seconds, Seconds); 3],
 ) {
-  var legs: List<Leg> = [leg([], 200, 1)]
-  for (is_second, output, on, off) in cycles {
-    legs.extend([leg([if is_second { p2 } else { p1 }], on, 1 - output), leg([], off, 1)])
+  var legs: List<Leg> = [leg([], 10, 200s)]
+  for (is_second, output_mm, on, off) in cycles {
+    legs.extend([
+      leg([if is_second { p2 } else { p1 }], 10 - 10 * output_mm, 1s * on),
+      leg([], 10, 1s * off),
+    ])
   }
 
   // A pump that just holds the level passes for a stuck sensor, and the climb then starts afresh.
@@ -106,7 +109,7 @@ test "nor is any start or stop, whatever the pump delivers each time" (
 }
 
 test "nor is a pump that empties the pit" {
-  log = log_of([fill, leg([p1], 400, -4), leg([p1], each(200, 900), 0), fill])
+  log = log_of([fill, leg([p1], -40, 400s), leg([p1], 0, each(200s, 900s)), fill])
   expect is_always_steady(log)
 }
 
@@ -134,7 +137,7 @@ test "nor does an echo hide a climb" {
 }
 
 test "the trend isn't known while the inflow isn't, and then carries on" {
-  log = log_of([fill, leg([p1], 60, 10)])
+  log = log_of([fill, leg([p1], 100, 60s)])
   outrun = played(log[..=420 / 5])
   expect outrun.gauge.inflow is none and outrun.climb() is none and last_climb(log) is not none
 }
@@ -147,7 +150,7 @@ test "it starts afresh after a gap" {
 test "it starts afresh after an overflow, or a clock that's set back" {
   spill = Reading { time: Moment.from_seconds(305), level: 4200, running: [p1, p2] }
   (before, resumed) = each((case_1() + [spill], 310s), (case_1(), 295s))
-  after = delayed(log_of([leg([p1, p2], 210, -1)], from: 3000), resumed)
+  after = delayed(log_of([leg([p1, p2], -10, 210s)], from: 3000), resumed)
   expect climbs(before + after)[before.size..] == List<Climb?>.filled(42, none) + [:steady]
 }
 
@@ -157,12 +160,12 @@ test "a reading that's logged twice counts once" {
 }
 
 test "a slow log has a climb too" {
-  log = log_of([curved([p1], 600, 0, 1)], each(1, 10, 30, 60, 120))
+  log = log_of([leg([p1], 0, 600s, climb: 6)], each(1s, 10s, 30s, 1m, 2m))
   expect is_near(last_climb(log), 6)
 }
 
 test "a climb isn't kept for long once the pumps switch too often to settle" {
-  flicker = List.filled_by(30, at => leg(if at % 2 == 0 { [p1] } else { [p1, p2] }, 20, 1))
-  log = log_of([curved([p1], 400, 0, 1)] + flicker + [leg([p1], 60, 1)])
+  flicker = List.filled_by(30, at => leg(if at % 2 == 0 { [p1] } else { [p1, p2] }, 10, 20s))
+  log = log_of([leg([p1], 0, 400s, climb: 6)] + flicker + [leg([p1], 10, 60s)])
   expect played(log).gauge.inflow is not none and last_climb(log) is none
 }

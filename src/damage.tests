@@ -1,8 +1,8 @@
 // For the flags and the runback that's listed, a damaged line counts as if it weren't there.
+import ./kit/logs { Cycle, Leg, fill, leg, legs_of, log_of, run }
 import ./kit/monitors { last_event, new_monitor, played }
 import ./kit/screens { has_line, screen_of, tall }
 import ./kit/stations { Setup, p1, p3, trio, twin }
-import ./legs { Cycle, Leg, fill, leg, legs_of, log_of, run }
 import ./monitor { Monitor }
 
 // A monitor that has read a log in which the line for one second is damaged.
@@ -42,7 +42,7 @@ test "whichever lines are damaged, the flags are those of the log without them" 
 }
 
 test "a damaged line doesn't put one pump's runback on another" {
-  legs = [leg([], 600, 2), leg([p1, p3], 120, -12), leg([p1], 10, 1), leg([], 10, 7), fill]
+  legs = [leg([], 20, 600s), leg([p1, p3], -120, 120s), leg([p1], 10, 10s), leg([], 70, 10s), fill]
   monitor = played_with_damage(legs, each(715, 720))
   expect monitor.judge.valves.runbacks.is_empty()
   expect last_event(monitor) == :ran_back([p1, p3], 500_000)
@@ -50,14 +50,14 @@ test "a damaged line doesn't put one pump's runback on another" {
 
 // It takes a rating to show that the shower was still on at the second stop.
 test "nor does the rating that it costs make a shower pass for runback" {
-  shower = [leg([p1], 100, -4), leg([p1], 200, -1), leg([], 25, 5)]
+  shower = [leg([p1], -40, 100s), leg([p1], -10, 200s), leg([], 50, 25s)]
   monitor = played_with_damage([fill, run, fill] + shower + [fill], 500, twin)
   expect not monitor.judge.ratings[p1].is_measured() and monitor.judge.valves.runbacks.is_empty()
 }
 
 test "a quick restart's runback is measured the same if a damaged line cost the rating" {
-  weak_run = leg([p1], 300, -2)
-  legs = [fill, weak_run, fill, leg([p1], 120, -2), leg([], 40, 8), leg([p1], 200, -2)]
+  weak_run = leg([p1], -20, 300s)
+  legs = [fill, weak_run, fill, leg([p1], -20, 120s), leg([], 80, 40s), leg([p1], -20, 200s)]
   whole = screen_of(played(log_of(legs), trio), size: tall)
   expect has_line(whole, ["P1", "40.0", "WEAK, RUNBACK"])
   expect whole.contains("2.4 m³ ran back after P1 stopped")
@@ -68,7 +68,7 @@ test "a quick restart's runback is measured the same if a damaged line cost the 
 }
 
 test "a cycle that's both damaged and too short is listed for both reasons" {
-  screen = screen_of(played_with_damage([fill, leg([p1], 40, -4), fill], 420), size: tall)
+  screen = screen_of(played_with_damage([fill, leg([p1], -40, 40s), fill], 420), size: tall)
   expect screen.contains("P1 not rated: the log had a damaged line")
   expect screen.contains("P1 not rated: the cycle was too short")
 }

@@ -1,8 +1,8 @@
 // One wrong reading in a quick log, in steady dry weather, is neither runback nor a storm.
 import ./journal { Event }
+import ./kit/logs { Leg, fill, leg, log_of, run }
 import ./kit/monitors { events_of, new_monitor, played }
 import ./kit/stations { p1 }
-import ./legs { Leg, fill, leg, log_of, run }
 import ./reading { Reading }
 import ./site { Site, Trial }
 
@@ -31,8 +31,14 @@ test "no echo raises a false alarm, wherever it falls and however short the fill
 ) {
   echo_mm = each(-200, 200, -size, size)
   log = log_of(
-    [leg([], 200, 2), leg([p1], 80, -4), leg([], length, 2), leg([p1], 80, -4), leg([], 160, 2)],
-    interval,
+    [
+      leg([], 20, 200s),
+      leg([p1], -40, 80s),
+      leg([], 20, 1s * length),
+      leg([p1], -40, 80s),
+      leg([], 20, 160s),
+    ],
+    1s * interval,
   )
   var so_far = new_monitor()
   for at, reading in log {
@@ -72,25 +78,25 @@ test "no echo near a start or a stop raises a false alarm at any station" (
 
 test "an echo that's read as the floor is still an echo" {
   // The pump stops at 0.100 m, where a reading that's 200 mm too low shows as only 100 mm.
-  log = log_of([fill, leg([p1], 375, -4), fill])
+  log = log_of([fill, leg([p1], -40, 375s), fill])
   expect events_of(played(with_echo(log, 155, -200))) == [:rated(p1, 60_000)]
 }
 
 test "real runback is still found beside an echo" (size: EchoMm) {
-  log = log_of([fill, run, leg([], 20, 7), leg([], 380, 2)])
+  log = log_of([fill, run, leg([], 70, 20s), leg([], 20, 380s)])
   echoed = with_echo(log, each(115..135), each(-200, 200, -size, size.ceil_div(3) + 200))
   expect played(echoed).judge.valves.runbacks.keys() == [p1]
 }
 
-type Gush = Int where 7 <= it <= 200
+type GushMm = Int where 7 <= it <= 200
 
-test "runback that's over by the next reading isn't taken for an echo" (gush: Gush) {
-  log = log_of([fill, run, leg([], 5, 2 + gush), fill])
-  expect events_of(played(log)).has(:ran_back([p1], 50_000 * gush))
+test "runback that's over by the next reading isn't taken for an echo" (gush_mm: GushMm) {
+  log = log_of([fill, run, leg([], 20 + 10 * gush_mm, 5s), fill])
+  expect events_of(played(log)).has(:ran_back([p1], 50_000 * gush_mm))
 }
 
 test "an echo doesn't pass off a bad stop as a clean one" (size: EchoMm) {
-  leak: List<Leg> = [run, leg([], each(5, 20), 2 + 12), leg([], 300, 2)]
+  leak: List<Leg> = [run, leg([], 20 + 120, each(5s, 20s)), leg([], 20, 300s)]
   log = log_of([fill] + leak + leak)
   stop = log.find_last_where(reading => not reading.running.is_empty()) else panic("P1 ran")
   expect played(with_echo(log, stop + each(0..3), size)).judge.valves.runbacks.keys() == [p1]

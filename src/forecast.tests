@@ -1,7 +1,7 @@
+import ./kit/logs { case_1, case_2, case_4, case_5, case_7, case_8, leg, log_of }
 import ./kit/monitors { last_event, played }
 import ./kit/rig { Rig }
 import ./kit/stations { Setup, p1, p2, twin }
-import ./legs { case_1, case_2, case_4, case_5, case_7, case_8, leg, log_of }
 
 test "losing a pump means losing the strongest one that's running" {
   expect Forecast.of(6000, 100, Capacity.of([30, 50, 90], [100, 100], [0, 1], Set())) == Forecast {
@@ -145,16 +145,16 @@ test "a countdown is held through a start while the water rises about as it said
 
 test "on a shared main, it's held while the water rises as the pumps' share explains" {
   // Against 160 L/s, two pumps at 85% explain a rise of 58 L/s.
-  rise = each(6, 12, 13)
-  log = log_of([leg([p1], 120, 10), leg([p1, p2], 45, rise)])
+  rise = each(60, 120, 130)
+  log = log_of([leg([p1], 100, 120s), leg([p1, p2], rise, 45s)])
   monitor = played(log, Setup { ..twin, together_percent: [85] })
-  expect (monitor.forecast() is not none) == (rise < 13)
+  expect (monitor.forecast() is not none) == (rise < 130)
 }
 
 test "a storm begins by the inflow at the pumps' share" {
   // That's 42 L/s at 85%, and 54 L/s at 95%.
   (share, is_storm) = each((85, false), (95, true))
-  log = log_of([leg([p1, p2], 120, -6)], from: 2000)
+  log = log_of([leg([p1, p2], -60, 120s)], from: 2000)
   expect played(log, Setup { ..twin, together_percent: [share] }).is_storm() == is_storm
 }
 

@@ -4,8 +4,8 @@ import system { FakeDisk, FakeEnv, FakeLog, FakeStdin, FakeStdout }
 import tasks
 import unix { FakeTerminal }
 import extra/tui
+import ./kit/logs { Leg, blocked, case_1, fill, leg, log_of, run }
 import ./kit/stations { Setup, deep, p1, p2, p3, tank, trio, twin }
-import ./legs { Leg, blocked, case_1, fill, leg, log_of, run }
 
 with Env = FakeEnv.new(),
   Fs, Disk, FileInfo, FileControl = FakeDisk.new(),
@@ -115,7 +115,7 @@ test "a dry pit whose sensor reads just under zero is still watched" {
 
 // Watches a log that ends now, and in which the line for one second has an empty level.
 fn set_up_damaged(legs: [Leg], second: Int) {
-  start = Clock.now() - 1s * legs.sum(part => part.seconds)
+  start = Clock.now() - 1s * legs.sum(part => part.length.seconds())
   lines = log_of(legs).map(reading => {
     level = if reading.time.seconds() == second { "" } else { "{F64(reading.level) / 1000.0}" }
     states = [p1, p2, p3].map(pump => if reading.running.has(pump) { "1" } else { "0" })
@@ -131,7 +131,7 @@ fn shows_line(parts: [Str]) -> Bool {
 }
 
 test "a damaged line doesn't hide a blockage" {
-  set_up_damaged([fill, blocked, leg([p1], 300, -4), leg([p1], 300, 10)], 545)
+  set_up_damaged([fill, blocked, leg([p1], -40, 300s), leg([p1], 100, 300s)], 545)
   run_during(1s, () => {
     wait(500ms)
     expect shows_line(["P2", "STRUGGLING"]) and screen().contains("EVERY PUMP MAY NOT BE ENOUGH")
@@ -141,7 +141,7 @@ test "a damaged line doesn't hide a blockage" {
 }
 
 test "nor does it hide runback, and the list says why its cycle rates nothing" {
-  set_up_damaged([fill, run, leg([], 20, 7), leg([], 380, 2)], 700)
+  set_up_damaged([fill, run, leg([], 70, 20s), leg([], 20, 380s)], 700)
   run_during(1s, () => {
     wait(500ms)
     expect shows_line(["P1", "not rated, RUNBACK"])

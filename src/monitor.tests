@@ -1,8 +1,8 @@
 import ./inflow { Basis }
+import ./kit/logs { leg, log_of }
 import ./kit/monitors { last_event, new_monitor, played }
 import ./kit/rig { Rig }
 import ./kit/stations { Setup, deep, p1, p2, pumps_of }
-import ./legs { leg, log_of }
 import ./pit { Surveyed }
 import ./reading { Running }
 import ./units { Thousandths }
@@ -268,7 +268,7 @@ test "a sound pump that's tried out in a dry pit isn't judged" (
   puddle: Puddle,
   length: RunSeconds,
 ) {
-  var log = log_of([leg([], 400, 0), leg([p1], length, 0), leg([], 400, 0)])
+  var log = log_of([leg([], 0, 400s), leg([p1], 0, 1s * length), leg([], 0, 400s)])
   for at, edit reading in log {
     reading.level = max(puddle - 6 * max(reading.time.seconds() - 400, 0) + 2 - at % 5, 0)
   }
@@ -290,7 +290,7 @@ test "wherever in a run the pit empties, a sound pump is rated rightly or not at
   length: TrialSeconds,
   intake: Intake,
 ) {
-  var log = log_of([leg([], 200, 1), leg([p1], length, 0), leg([], 200, 0)], from: depth)
+  var log = log_of([leg([], 10, 200s), leg([p1], 0, 1s * length), leg([], 0, 200s)], from: depth)
   for edit reading in log[200 / 5..] {
     age = reading.time.seconds() - 200
     reading.level = max(depth + 200 - fall * min(age, length), intake) + max(age - length, 0)

@@ -1,12 +1,12 @@
 // Readings in a stretch of time that the log has already covered neither raise nor clear a flag.
+import ./kit/logs { Cycle, Leg, blocked, delayed, fill, leg, legs_of, log_of, run }
 import ./kit/monitors { new_monitor, played }
 import ./kit/screens { has_line, screen_of, tall }
 import ./kit/stations { Setup, p1, p2, trio, twin }
-import ./legs { Cycle, Leg, blocked, delayed, fill, leg, legs_of, log_of, run }
 import ./monitor { Monitor }
 import ./reading { Reading }
 
-const leaky_stop: List<Leg> = [leg([], 20, 7), leg([], 380, 2)]
+const leaky_stop: List<Leg> = [leg([], 70, 20s), leg([], 20, 380s)]
 
 test "a clean stop from before a valve failed doesn't clear its flag" {
   log = log_of([fill, run, fill, run] + leaky_stop)
@@ -14,12 +14,14 @@ test "a clean stop from before a valve failed doesn't clear its flag" {
 }
 
 test "a clean stop that's sent twice counts once" {
-  log = log_of([fill, run] + leaky_stop + [run, fill], 10)
+  log = log_of([fill, run] + leaky_stop + [run, fill], 10s)
   expect played(log + log[800 / 10..]).judge.valves.runbacks.get(p1) == 1
 }
 
 test "a fault from before a repair isn't flagged again" {
-  log = log_of([fill, blocked, leg([p1], 300, -4)] + leaky_stop + [run, fill, leg([p2], 200, -4)])
+  log = log_of(
+    [fill, blocked, leg([p1], -40, 300s)] + leaky_stop + [run, fill, leg([p2], -40, 200s)]
+  )
   monitor = played(log + log[..=1300 / 5])
   expect monitor.judge.struggling.is_empty() and monitor.judge.valves.runbacks.is_empty()
 }
@@ -74,8 +76,8 @@ test "after the clock is set back, no flag changes until it has caught up" (
 
 test "once it has caught up, the water before and after isn't joined into runback" {
   // The clock is set back five minutes just after a stop, and the water is 600 mm higher by then.
-  before = log_of([fill, run, leg([], 10, 2)])
-  after = delayed(log_of([leg([], 700, 2), blocked], from: 830), 315s)
+  before = log_of([fill, run, leg([], 20, 10s)])
+  after = delayed(log_of([leg([], 20, 700s), blocked], from: 830), 315s)
   monitor = played(before + after)
   expect monitor.judge.valves.runbacks.is_empty() and monitor.judge.struggling.keys() == [p2]
 }
@@ -93,7 +95,7 @@ test "a line that's dated ahead doesn't cost a flag when its time comes" {
 }
 
 test "readings that share a timestamp are all new" {
-  log = log_of([fill, blocked], 1)
+  log = log_of([fill, blocked], 1s)
     .map(reading => Reading { ..reading, time: reading.time.round_down(3s) })
   expect played(log).judge.struggling.keys() == [p2]
 }
@@ -107,7 +109,7 @@ test "an old line that happens to have the next one's level doesn't interrupt a 
 
 test "after the clock is set back, the inflow follows the readings and the rating doesn't" {
   before = log_of([fill, run, fill])
-  again = log_of([fill, leg([p1], 200, -2), leg([], 300, 2)])
+  again = log_of([fill, leg([p1], -20, 200s), leg([], 20, 300s)])
   expect screen_of(played(before + again[..=595 / 5], trio)).contains("│40.0 L/s")
 
   screen = screen_of(played(before + again, trio), size: tall)
@@ -119,7 +121,7 @@ test "after the clock is set back, the inflow follows the readings and the ratin
 // The readings of the second run are all new, since none of them is in the first cycle's time.
 test "a run isn't rated if its readings step over a run that has been" {
   first = delayed(log_of([fill, run, fill]), 1h)
-  second = delayed(log_of([fill, leg([p1], 1400, -1), fill], from: 1500), 3000s)
+  second = delayed(log_of([fill, leg([p1], -10, 1400s), fill], from: 1500), 3000s)
     .filter(reading => not 3600 <= reading.time.seconds() <= 4600)
   patient = Setup { ..twin, max_gap_seconds: 3600 }
   expect played(second, patient).judge.ratings[p1].outputs == [30_000]

@@ -1,7 +1,7 @@
+import ./kit/logs { Leg, fill, leg, log_of, run }
 import ./kit/monitors { events_of, last_event, played }
 import ./kit/rig { Rig }
 import ./kit/stations { Setup, p1, p2, twin }
-import ./legs { Leg, fill, leg, log_of, run }
 import ./reading { Running }
 
 // The pumps stop, and so many liters run back over 20 seconds, on top of an inflow of 20 L/s.
@@ -160,16 +160,16 @@ test "one stray echo is neither runback nor a storm" {
 }
 
 test "runback that lasts 20 seconds is found, and all of it is measured" {
-  monitor = played(log_of([fill, run, leg([], 20, 7), leg([], 380, 2)]))
+  monitor = played(log_of([fill, run, leg([], 70, 20s), leg([], 20, 380s)]))
   expect monitor.judge.ratings[p1].flow() == 60_000 and monitor.judge.valves.runbacks.keys() == [p1]
   expect last_event(monitor) == :ran_back([p1], 1_000_000)
 }
 
 test "another pump's clean stops don't count toward clearing the flag" {
-  plain = leg([], 390, 2)
-  var legs: List<Leg> = [plain, leg([p1], 195, -4), leg([], 30, 6), leg([], 300, 2)]
-  for pump in [p2, p2, p1] { legs.extend([leg([pump], 195, -4), plain]) }
-  monitor = played(log_of(legs, 15))
+  plain = leg([], 20, 390s)
+  var legs: List<Leg> = [plain, leg([p1], -40, 195s), leg([], 60, 30s), leg([], 20, 300s)]
+  for pump in [p2, p2, p1] { legs.extend([leg([pump], -40, 195s), plain]) }
+  monitor = played(log_of(legs, 15s))
   expect monitor.judge.valves.runbacks.get(p1) == 1
   expect monitor.judge.ratings[p2].health() == :good and not monitor.judge.is_flagged(p2)
 }
@@ -198,21 +198,21 @@ test "pumps that stop cleanly at the same reading each get a clean stop" {
 const shared_main = Setup { ..twin, together_percent: [85] }
 
 test "a shared main doesn't pass for a shower that would explain runback" {
-  rated = [fill, run, fill, leg([p2], 200, -4), fill]
-  log = log_of(rated + [leg([p1, p2], 150, -8), leg([], 20, 6), leg([], 380, 2)])
+  rated = [fill, run, fill, leg([p2], -40, 200s), fill]
+  log = log_of(rated + [leg([p1, p2], -80, 150s), leg([], 60, 20s), leg([], 20, 380s)])
   expect last_event(played(log, shared_main)) == :ran_back([p1, p2], 800_000)
 }
 
 test "a pump that isn't rated still sets the share in the least inflow before a stop" {
   // The least is 21 L/s with P1 at 85%. With its whole rating, 30 L/s would explain the rise.
-  log = log_of([fill, run, fill, leg([p1, p2], 150, -3), leg([], 20, 5), leg([], 380, 2)])
+  log = log_of([fill, run, fill, leg([p1, p2], -30, 150s), leg([], 50, 20s), leg([], 20, 380s)])
   expect last_event(played(log, shared_main)) == :ran_back([p1, p2], 600_000)
 }
 
 test "a quick restart on a shared main is judged by the inflow at the pumps' share" {
   // At 22 L/s, three times the inflow and a ripple come to 3,270 L.
-  rise = each(7, 8)
-  log = log_of([leg([p1, p2], 150, -8), leg([], 45, rise), leg([p1, p2], 160, -8)], from: 2400)
+  rise = each(70, 80)
+  log = log_of([leg([p1, p2], -80, 150s), leg([], rise, 45s), leg([p1, p2], -80, 160s)], from: 2400)
   entries = played(log, shared_main).journal.entries
-  expect entries.any(entry => entry.event is :ran_back(_, _)) == (rise == 8)
+  expect entries.any(entry => entry.event is :ran_back(_, _)) == (rise == 80)
 }

@@ -1,7 +1,7 @@
+import ./kit/logs { blocked, fill, leg, log_of, run }
 import ./kit/monitors { played }
 import ./kit/rig { Rig }
 import ./kit/stations { p1, p2 }
-import ./legs { blocked, fill, leg, log_of, run }
 
 // Whether P1 is flagged for a start after which the water rises at this rate. Its design flow
 // is 60 L/s.
@@ -83,7 +83,7 @@ test "a blockage is found though every reading is 12 mm out" {
 
 test "noise doesn't let an unsteady start clear the flag" {
   // The inflow eases by 10 L/s in the middle of the second start's first window.
-  var log = log_of([fill, blocked, fill, leg([p2], 90, -3), leg([p2], 110, -4)])
+  var log = log_of([fill, blocked, fill, leg([p2], -30, 90s), leg([p2], -40, 110s)])
   for at, edit reading in log {
     reading.level += if at % 2 == 0 { -12 } else { 12 }
   }
@@ -92,7 +92,7 @@ test "noise doesn't let an unsteady start clear the flag" {
 }
 
 test "another pump's good start doesn't clear the flag" {
-  monitor = played(log_of([fill, blocked, leg([p1, p2], 300, -4), fill, run, fill]))
+  monitor = played(log_of([fill, blocked, leg([p1, p2], -40, 300s), fill, run, fill]))
   expect monitor.judge.ratings[p1].flow() == 60_000 and monitor.judge.ratings[p1].health() == :good
   expect not monitor.judge.is_flagged(p1) and monitor.judge.struggling.keys() == [p2]
 }

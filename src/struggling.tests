@@ -1,7 +1,7 @@
 // Starting a pump that's flagged as struggling buys no time until the level shows it.
+import ./kit/logs { blocked, fill, leg, log_of }
 import ./kit/monitors { played }
 import ./kit/stations { Setup, p1, p2, p3, trio }
-import ./legs { blocked, curved, fill, leg, log_of }
 import ./reading { Reading, Running }
 import ./rising_main { Share }
 
@@ -19,8 +19,8 @@ test "whatever switches, the countdowns are those of a station that doesn't star
   shares: [Share; 2],
 ) {
   before: Running = if was_on { [p1, p2] } else { [p1] }
-  storm = curved(before, 400, 5, if is_climbing { 1 } else { 0 })
-  log = log_of([fill, blocked, leg([p1], 300, -4), storm])
+  storm = leg(before, 50, 400s, climb: if is_climbing { 6 } else { 0 })
+  log = log_of([fill, blocked, leg([p1], -40, 300s), storm])
   var started = played(log, Setup { ..trio, together_percent: [shares[0], shares[1]] })
   var idle = copy started
   expect started.judge.struggling.keys() == [p2] and started.is_storm()
@@ -41,11 +41,11 @@ test "whatever switches, the countdowns are those of a station that doesn't star
   }
 }
 
-// With P1 alone, that's 10 mm a second. Twice that and a ripple come to 530 mm.
+// With P1 alone, that's 100 L/s. In 25 seconds, twice that and a ripple come to 5,300 L.
 test "the held inflow is dropped by the rise that's explained without it" {
-  rise = each(10, 21, 22)
-  legs = [fill, blocked, leg([p1], 300, -4), leg([p1], 200, 10), leg([p1, p2], 25, rise)]
+  rise = each(100, 210, 220)
+  legs = [fill, blocked, leg([p1], -40, 300s), leg([p1], 100, 200s), leg([p1, p2], rise, 25s)]
   share = each(100, 1)
   monitor = played(log_of(legs), Setup { ..trio, together_percent: [share, share] })
-  expect (monitor.forecast() is not none) == (rise < 22)
+  expect (monitor.forecast() is not none) == (rise < 220)
 }

@@ -1,8 +1,8 @@
 // A level that has stopped moving never gives an all-clear.
+import ./kit/logs { delayed, fill, leg, log_of }
 import ./kit/monitors { new_monitor, played }
 import ./kit/screens { countdown_rows, not_moving, screen_of, tall, warning }
 import ./kit/stations { Setup, p1, p2, p3, trio }
-import ./legs { delayed, fill, leg, log_of }
 import ./reading { Reading }
 
 type Readings = Int where 1 <= it <= 30
@@ -15,7 +15,7 @@ data Part { is_on: [Bool; 2], readings: Readings, is_moving: Bool, rise: RiseMm 
 test "in any storm, a level that isn't moving keeps the warning up and soon ends the countdown" (
   parts: [Part; 5],
 ) {
-  var log = log_of([leg([p1, p2], 300, 6)], from: 1600), monitor = played(log, trio)
+  var log = log_of([leg([p1, p2], 60, 300s)], from: 1600), monitor = played(log, trio)
   for part in parts {
     running = [p1, p2].filter(pump => part.is_on[pump])
     for _ in 0..part.readings {
@@ -43,14 +43,14 @@ fn is_still(readings: [Reading]) -> Bool {
 
 test "it applies more than 30 mm above the floor, and below the overflow" {
   level = each(30, 31, 4199, 4200)
-  monitor = played(log_of([leg([p1], 60, 0)], from: level))
+  monitor = played(log_of([leg([p1], 0, 60s)], from: level))
   expect monitor.is_storm() and monitor.is_stuck() == (level is 31 | 4199)
 }
 
 test "it applies only in a storm, and from the very reading that begins one" {
   // The inflow is 40 L/s at first, and comes to 60 once the level has long been still.
   var monitor = new_monitor()
-  for reading in log_of([leg([p1], 200, -2), leg([p1], 900, 0)]) {
+  for reading in log_of([leg([p1], -20, 200s), leg([p1], 0, 900s)]) {
     monitor.record(reading)
     expect monitor.is_stuck() == monitor.is_storm()
     if monitor.is_storm() { expect monitor.gauge.inflow is none }
@@ -62,25 +62,25 @@ test "it applies only in a storm, and from the very reading that begins one" {
 test "a storm doesn't end while the level isn't moving" {
   // The water stays below the high level, and the last figure is no storm.
   setup = Setup { ..trio, storm_inflow_lps: 70 }
-  legs = [leg([p1], 200, 2), leg([p1], 500, -1), leg([p1], 900, 0)]
+  legs = [leg([p1], 20, 200s), leg([p1], -10, 500s), leg([p1], 0, 900s)]
   monitor = played(log_of(legs), setup)
   expect monitor.is_storm() and monitor.is_stuck()
 }
 
 test "neither a gap nor a clock that's set back frees the sensor" {
-  still = log_of([leg([p1], 60, 0)], from: 3000)
+  still = log_of([leg([p1], 0, 60s)], from: 3000)
   expect played(still + delayed(still[..1], each(1h, 30s, -1h))).is_stuck()
 }
 
 // Its design flow begins a storm, though it moves only the 20 L/s that comes in.
 test "a pump that's so blocked that it just holds the level is still flagged" {
-  monitor = played(log_of([fill, leg([p2], 200, 0)]))
+  monitor = played(log_of([fill, leg([p2], 0, 200s)]))
   expect monitor.is_stuck() and monitor.judge.struggling.keys() == [p2]
 }
 
 // With all three pumps on, the level rises to 3.000 m at second 300, and sticks there.
 fn stuck_until(second: Int) -> List<Reading> {
-  log_of([leg([p1, p2, p3], 300, 6), leg([p1, p2, p3], second - 300, 0)], from: 1200)
+  log_of([leg([p1, p2, p3], 60, 300s), leg([p1, p2, p3], 0, 1s * (second - 300))], from: 1200)
 }
 
 test "an overflow takes the place of LEVEL NOT MOVING, and leaves the warning up" {
@@ -94,7 +94,7 @@ test "an overflow takes the place of LEVEL NOT MOVING, and leaves the warning up
 }
 
 test "once the sensor comes free, the warning stays up until the trend is known" {
-  log = stuck_until(395) + delayed(log_of([leg([p1, p2, p3], 210, -2)], from: 2900), 400s)
+  log = stuck_until(395) + delayed(log_of([leg([p1, p2, p3], -20, 210s)], from: 2900), 400s)
   before = screen_of(played(log[..=605 / 5], trio))
   expect before.contains("│180.0 L/s") and before.contains("Inflow: trend not known")
   expect before.contains(warning)

@@ -1,3 +1,6 @@
+import ./kit/logs {
+  Leg, blocked, case_1, case_2, case_4, case_5, case_7, case_8, delayed, fill, leg, log_of, run,
+}
 import ./kit/monitors { new_monitor, played }
 import ./kit/rig { Rig }
 import ./kit/screens {
@@ -5,10 +8,6 @@ import ./kit/screens {
   warning,
 }
 import ./kit/stations { PumpSetup, Setup, deep, p1, p2, p3, pumps_of, tank, trio, twin }
-import ./legs {
-  Leg, blocked, case_1, case_2, case_4, case_5, case_7, case_8, curved, delayed, fill, leg, log_of,
-  run,
-}
 import ./pit { Surveyed }
 import ./reading { Reading }
 import ./station { Station }
@@ -52,7 +51,7 @@ test "a countdown that counts on a design flow says so while the inflow is held"
 }
 
 test "runback doesn't drop the inflow that's held" {
-  screen = screen_of(played(log_of([fill, run, leg([], 20, 7)])))
+  screen = screen_of(played(log_of([fill, run, leg([], 70, 20s)])))
   expect screen.contains("Pit 0.94 m") and has_line(screen, ["20.0 L/s", "held for 25s"])
   expect screen.contains("rests on earlier pump ratings") and not screen.contains("Not known")
 }
@@ -63,7 +62,7 @@ test "the inflow is shown with its climb" {
     (case_2(), "94.0 L/s", "climbing 6.0 L/s a minute"),
     (case_4(20), "93.5 L/s  held", "climbing 6.0 L/s a minute"),
     (case_4(200), "114.0 L/s", "climbing 6.0 L/s a minute"),
-    (log_of([fill, leg([p2], 100, 2)]), "80.0 L/s", "steady"),
+    (log_of([fill, leg([p2], 20, 100s)]), "80.0 L/s", "steady"),
     (case_7(), "156.0 L/s", "easing 6.0 L/s a minute"),
     (case_8(500), "Not known", "trend not known"),
     (case_8(560), "110.0 L/s", "trend not known"),
@@ -119,7 +118,7 @@ test "each row has a second countdown while the inflow climbs" {
 test "the second column is empty while the inflow is steady or easing" {
   expect countdown_rows(screen_of(played(case_7()))) == ["8m 33s", "3m 12s", "8m 33s"]
   expect countdown_rows(screen_of(played(case_8(900)))) == ["holding", "5m 20s", "holding"]
-  blocked_start = screen_of(played(log_of([fill, leg([p2], 100, 2)])))
+  blocked_start = screen_of(played(log_of([fill, leg([p2], 20, 100s)])))
   expect countdown_rows(blocked_start) == ["20m 00s", "5m 00s", "holding"]
 }
 
@@ -139,7 +138,7 @@ test "it runs on between readings, and old ones don't show that it's holding" {
 
 test "the rows' titles are shortened to make room for both columns" {
   // After a gap, the trend isn't known.
-  later = delayed(log_of([leg(each([], [p1]), 55, 0)], from: 3000), 1h)
+  later = delayed(log_of([leg(each([], [p1]), 0, 55s)], from: 3000), 1h)
   monitor = played(log_of([fill, blocked]) + later)
   screen = screen_of(monitor, 3m, (min_columns, min_rows))
   lost = if monitor.is_on(p1) { "With one pump lost (P1) " } else { "One pump lost (none is on) " }
@@ -158,9 +157,9 @@ test "the warning is at the top just while it's up" {
 // In a storm, the sensor sticks at second 300. If it's freed, that's at second 400.
 fn sticking(is_freed: Bool = false) -> List<Reading> {
   all: List<Size> = [p1, p2, p3]
-  log = log_of([leg(all, 300, 6), leg(all, 300, 0)], from: 1200)
+  log = log_of([leg(all, 60, 300s), leg(all, 0, 300s)], from: 1200)
   if not is_freed { return log }
-  log[..400 / 5] + delayed(log_of([leg(all, 80, 6)], from: 3600), 400s)
+  log[..400 / 5] + delayed(log_of([leg(all, 60, 80s)], from: 3600), 400s)
 }
 
 test "a sensor that sticks in a storm leaves the warning up, and is called out after a minute" {
@@ -174,7 +173,7 @@ test "a sensor that sticks in a storm leaves the warning up, and is called out a
 }
 
 test "still water with every pump off is no inflow" {
-  screen = screen_of(played(log_of([leg([], 300, 0)], from: 3000), trio))
+  screen = screen_of(played(log_of([leg([], 0, 300s)], from: 3000), trio))
   expect screen.contains("│0.0 L/s") and screen.contains("Measured from the rise")
   expect not screen.contains(not_moving)
 }
@@ -196,14 +195,14 @@ test "no size of window leaves out that the level isn't moving" (columns: u8, ro
 const shared_main = Setup { ..trio, together_percent: [85, 70] }
 
 test "three pumps move their share, and the two that are left move theirs" {
-  log = log_of([leg([p1, p2, p3], 300, 2)], from: 2000)
+  log = log_of([leg([p1, p2, p3], 20, 300s)], from: 2000)
   expect inflow_and_rows(log, shared_main) == "160.0: 13m 20s, 4m 35s, 13m 20s"
   expect inflow_and_rows(log, each(trio, Setup { ..trio, together_percent: [100, 100] }))
     == "220.0: 13m 20s, 2m 40s, 13m 20s"
 }
 
 test "a third pump that wouldn't be enough on a shared main is warned of" {
-  log = log_of([leg([p1, p2], 300, 6)], from: 1200)
+  log = log_of([leg([p1, p2], 60, 300s)], from: 1200)
   expect inflow_and_rows(log, shared_main) == "162.0: 3m 20s, 1m 57s, 9m 05s"
   expect screen_of(played(log, shared_main)).contains(warning)
   expect inflow_and_rows(log, trio) == "180.0: 3m 20s, 1m 40s, holding"
@@ -211,25 +210,25 @@ test "a third pump that wouldn't be enough on a shared main is warned of" {
 }
 
 test "a pump alone on a shared main moves its whole rating" {
-  log = log_of([leg([p3], 300, 7)], from: 500)
+  log = log_of([leg([p3], 70, 300s)], from: 500)
   expect inflow_and_rows(log, shared_main) == "150.0: 3m 48s, 1m 46s, 26m 40s"
 }
 
 test "the second column goes by the shares too" {
-  log = log_of([curved([p1, p2, p3], 300, 0, 2)], from: 2000)
+  log = log_of([leg([p1, p2, p3], 0, 300s, climb: 12)], from: 2000)
   expect inflow_and_rows(log, shared_main) == "188.0: 4m 30s 2m 49s, 2m 31s 1m 58s, 4m 30s 2m 49s"
   expect screen_of(played(log, shared_main)).contains("climbing 12.0 L/s a minute")
 }
 
 test "a pump that's left out isn't in the number that sets the share" {
-  log = log_of([fill, blocked, leg([p1], 300, -4), leg([p1], 300, 7)])
+  log = log_of([fill, blocked, leg([p1], -40, 300s), leg([p1], 70, 300s)])
   expect inflow_and_rows(log, shared_main) == "130.0: 3m 05s, 1m 40s, 19m 41s"
   screen = screen_of(played(log, shared_main))
   expect has_line(screen, ["P2", "STRUGGLING"]) and screen.contains("(P2 left out)")
 }
 
 test "the share is of the ratings as they were measured" {
-  log = log_of([fill, leg([p1], 400, -2), fill, leg([p1, p3], 300, 3)])
+  log = log_of([fill, leg([p1], -20, 400s), fill, leg([p1, p3], 30, 300s)])
   expect inflow_and_rows(log, shared_main) == "132.0: 9m 26s, 3m 04s, 47m 13s"
   expect has_line(screen_of(played(log, shared_main)), ["P1", "40.0", "WEAK "])
 }
@@ -255,7 +254,7 @@ test "no size of window leaves out the climb, a column or a warning" (columns: u
 }
 
 test "every pump on leaves out a struggling pump that's off, and says so" {
-  screen = screen_of(played(log_of([fill, blocked, leg([p1], 300, -4), leg([p1], 300, 3)])))
+  screen = screen_of(played(log_of([fill, blocked, leg([p1], -40, 300s), leg([p1], 30, 300s)])))
   expect has_line(screen, ["P2", "off", "STRUGGLING"]) and screen.contains("90.0 L/s")
   expect has_line(screen, ["As things stand", "13m 53s"])
   expect has_line(screen, ["With one pump lost", "4m 37s"])
@@ -263,7 +262,7 @@ test "every pump on leaves out a struggling pump that's off, and says so" {
 }
 
 test "a struggling pump that's running still counts" {
-  legs = [fill, blocked, leg([p1, p2], 300, -4), leg([p1, p2], 300, 3)]
+  legs = [fill, blocked, leg([p1, p2], -40, 300s), leg([p1, p2], 30, 300s)]
   screen = screen_of(played(log_of(legs)))
   expect has_line(screen, ["P2", "ON", "STRUGGLING"]) and screen.contains("150.0 L/s")
   expect has_line(screen, ["With every pump on", "13m 53s"]) and not screen.contains("left out")
@@ -271,8 +270,8 @@ test "a struggling pump that's running still counts" {
 
 // P2 is flagged, and then joins P1 at second 1005, which changes nothing in the water.
 fn futile_start() -> List<Reading> {
-  flagged = [leg([], 200, 2), blocked, leg([p1], 275, -4)]
-  log_of(flagged + [leg([p1], 330, 10), leg([p1, p2], 55, 10)], from: 400)
+  flagged = [leg([], 20, 200s), blocked, leg([p1], -40, 275s)]
+  log_of(flagged + [leg([p1], 100, 330s), leg([p1, p2], 100, 55s)], from: 400)
 }
 
 test "starting a struggling pump leaves the warning up" {
@@ -294,15 +293,15 @@ test "it's left out of every row until the inflow has a new figure" {
 }
 
 test "if it's the only pump that's on, there's none to lose" {
-  log = log_of([fill, blocked, leg([p1], 300, -4), leg([], 300, 6), leg([p2], 5, 6)])
+  log = log_of([fill, blocked, leg([p1], -40, 300s), leg([], 60, 300s), leg([p2], 60, 5s)])
   expect inflow_and_rows(log, twin) == "60.0: 4m 21s, 4m 21s, holding"
   expect screen_of(played(log)).contains("With one pump lost (none counts)")
 }
 
-const storm_on_p1: List<Leg> = [leg([p1], 300, -4), leg([p1], 300, 10)]
+const storm_on_p1: List<Leg> = [leg([p1], -40, 300s), leg([p1], 100, 300s)]
 
 test "old lines that are sent again don't clear a blocked pump's flag" {
-  log = log_of([fill, leg([p2], 200, -4), fill, blocked] + storm_on_p1)
+  log = log_of([fill, leg([p2], -40, 200s), fill, blocked] + storm_on_p1)
   resent = log[..=1395 / 5] + log[..=1000 / 5] + log[1400 / 5..]
   screen = screen_of(played(resent, trio))
   expect has_line(screen, ["P2", "60.0", "STRUGGLING"]) and screen.contains(warning)
@@ -327,17 +326,17 @@ test "every pump on counts just the pumps that are on or whose last start was go
     is_blocked[pump] = fails_to_pump
     legs.extend(
       if fails_to_pump {
-        [leg([pump], 200, 2), leg([p1, p2], 300, -4), fill]
+        [leg([pump], 20, 200s), leg([p1, p2], -40, 300s), fill]
       } else {
-        [leg([pump], 100, -4), leg([pump], 100, -4), fill]
+        [leg([pump], -40, 100s), leg([pump], -40, 100s), fill]
       }
     )
   }
 
   // It ends with an inflow of 180 L/s, at 3.400 m, where there's room for 8,000 L.
   running = [p1, p2].filter(pump => is_on[pump])
-  rise = 18 - 6 * running.size
-  legs.extend([leg([p1, p2], 50, 36 - 3 * rise), leg(running, 150, rise)])
+  rise = 180 - 60 * running.size
+  legs.extend([leg([p1, p2], 360 - 3 * rise, 50s), leg(running, rise, 150s)])
   screen = screen_of(played(log_of(legs)))
 
   idle = [p1, p2].filter(pump => is_blocked[pump] and not is_on[pump])
@@ -349,7 +348,7 @@ test "every pump on counts just the pumps that are on or whose last start was go
 test "a pump that's left out is named if there's room, and is always counted" (extra: u8) {
   name = "泵".repeat(extra % 16) + "2"
   columns = each(52, 76, 80, 120)
-  log = log_of([fill, blocked, leg([p1], 300, -4), leg([p1], 300, 3)])
+  log = log_of([fill, blocked, leg([p1], -40, 300s), leg([p1], 30, 300s)])
   screen = screen_of(played(log, twin.with_name(p2, name)), size: (columns, 24))
 
   // The panel's border and the countdown take 13 columns, and the rest of the title takes 30.
@@ -424,13 +423,13 @@ test "a pump shows no figure until it has been rated" {
 
 test "a sound pump that empties the pit in a short trial isn't rated or flagged" {
   narrow = Setup { ..trio, pit: tank(2, 2, height_m: 5) }
-  rise = leg([], 200, 1)
-  emptied = [rise, leg([p1], 40, -14), leg([p1], 5, -10), leg([p1], 15, 0), rise]
+  rise = leg([], 10, 200s)
+  emptied = [rise, leg([p1], -140, 40s), leg([p1], -100, 5s), leg([p1], 0, 15s), rise]
   screen = screen_of(played(log_of(emptied, from: 410), narrow))
   expect has_line(screen, ["P1", "-   -", "not rated"]) and not screen.contains("flagged")
   expect screen.contains("P1 not rated: the pit was empty")
 
-  deeper = screen_of(played(log_of([rise, leg([p1], 60, -14), rise]), narrow))
+  deeper = screen_of(played(log_of([rise, leg([p1], -140, 60s), rise]), narrow))
   expect has_line(deeper, ["P1", "60.0 100", "good"])
 }
 

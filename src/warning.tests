@@ -1,7 +1,7 @@
 // The warning that every pump may not be enough.
+import ./kit/logs { case_1, case_2, case_5, case_7, case_8, delayed, leg, log_of }
 import ./kit/monitors { played }
 import ./kit/stations { Setup, p1, p2, twin }
-import ./legs { case_1, case_2, case_5, case_7, case_8, delayed, leg, log_of }
 import ./monitor { Monitor }
 import ./reading { Reading }
 
@@ -22,7 +22,7 @@ test "it goes by warn_seconds" {
 
 test "a countdown of just that time doesn't raise it, and the trend needn't be known" {
   // At 3.000 m, there are 600 seconds left.
-  log = log_of([leg([p1, p2], 105, 2)], from: 2800)
+  log = log_of([leg([p1, p2], 20, 105s)], from: 2800)
   expect played(log[..=100 / 5]).storm.warning == :not_raised
   expect played(log).storm.warning == :up and played(log).climb() is none
 }
@@ -48,12 +48,12 @@ test "it stays up through an overflow and a damaged line" {
 }
 
 test "it can come back in the same storm, but isn't listed again" {
-  monitor = played(case_8(900) + delayed(log_of([leg([p1, p2], 200, 4)], from: 2600), 905s))
+  monitor = played(case_8(900) + delayed(log_of([leg([p1, p2], 40, 200s)], from: 2600), 905s))
   expect monitor.storm.warning == :up and times_listed(monitor) == 1
 }
 
 test "it goes when the storm ends, even with no trend, and the next storm lists it again" {
-  dry = case_1() + delayed(log_of([leg([], 60, 1)]), 1h)
+  dry = case_1() + delayed(log_of([leg([], 10, 60s)]), 1h)
   after = played(dry)
   expect not after.is_storm() and after.climb() is none and after.storm.warning == :not_raised
   expect times_listed(played(dry + delayed(case_1(), 2h))) == 2

@@ -1,4 +1,6 @@
-// A test rig that feeds a monitor exact readings, five seconds apart, at the station `deep`.
+// Feeds a monitor one leg at a time, for a test that looks at it between legs. It's at the station
+// `deep`, with a reading every five seconds. Unlike those in `log_of`, its pumps switch just after
+// a reading, so the first one that shows the switch has five seconds of the new rise in it.
 import ../monitor { Monitor }
 import ../reading { Reading, Running }
 import ./monitors { new_monitor }
