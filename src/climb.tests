@@ -1,8 +1,9 @@
-import ./kit/logs {
-  Leg, case_1, case_2, case_4, case_5, case_7, case_8, delayed, fill, leg, log_of, run,
-}
+import ./kit/logs { Leg, delayed, fill, leg, log_of, run }
 import ./kit/monitors { new_monitor, played }
 import ./kit/stations { p1, p2 }
+import ./kit/storms {
+  climb_after_blockage, climb_with_start, easing_storm, fast_climb, slow_climb, steady_after_gap,
+}
 import ./reading { Reading }
 
 test Climb.of {
@@ -42,18 +43,18 @@ fn is_always_steady(log: [Reading]) -> Bool {
 }
 
 test "an inflow that changes evenly is found" {
-  expect is_near(last_climb(case_1()), 12) and is_near(last_climb(case_2()), 6)
-  expect is_near(last_climb(case_5()), 6) and is_near(last_climb(case_7()), -6)
+  expect is_near(last_climb(fast_climb()), 12) and is_near(last_climb(slow_climb()), 6)
+  expect is_near(last_climb(climb_after_blockage()), 6) and is_near(last_climb(easing_storm()), -6)
 }
 
 test "it takes three minutes of settled readings" {
-  expect climbs(case_2()).find_where(climb => climb is not none) == 210 / 5
+  expect climbs(slow_climb()).find_where(climb => climb is not none) == 210 / 5
   stopped = log_of([leg([p1], -40, 125s), fill])
   expect climbs(stopped).find_where(climb => climb is not none) == (125 + 30 + 90) / 5
 }
 
 test "the climb carries on through a start, and while the inflow is held" {
-  expect climbs(case_4(200))[210 / 5..].all(climb => is_near(climb, 6))
+  expect climbs(climb_with_start(200s))[210 / 5..].all(climb => is_near(climb, 6))
 }
 
 // A spell of under 55 seconds has no rate, so the inflow wouldn't be known.
@@ -130,7 +131,7 @@ test "nor is one of any other size" (size: EchoMm, at: u8) {
 }
 
 test "nor does an echo hide a climb" {
-  var log = case_4(200)
+  var log = climb_with_start(200s)
   at = each(50..log.size)
   log[at].level += each(-200, 200)
   expect is_near(last_climb(log), 6)
@@ -143,20 +144,20 @@ test "the trend isn't known while the inflow isn't, and then carries on" {
 }
 
 test "it starts afresh after a gap" {
-  expect last_climb(case_8(each(500, 560, 705))) is none
-  expect last_climb(case_8(each(710, 900))) == :steady
+  expect last_climb(steady_after_gap(each(500, 560, 705))) is none
+  expect last_climb(steady_after_gap(each(710, 900))) == :steady
 }
 
 test "it starts afresh after an overflow, or a clock that's set back" {
   spill = Reading { time: Moment.from_seconds(305), level: 4200, running: [p1, p2] }
-  (before, resumed) = each((case_1() + [spill], 310s), (case_1(), 295s))
+  (before, resumed) = each((fast_climb() + [spill], 310s), (fast_climb(), 295s))
   after = delayed(log_of([leg([p1, p2], -10, 210s)], from: 3000), resumed)
   expect climbs(before + after)[before.size..] == List<Climb?>.filled(42, none) + [:steady]
 }
 
 test "a reading that's logged twice counts once" {
-  twice = case_1().flat_map(reading => [reading, reading])
-  expect last_climb(twice) == last_climb(case_1())
+  twice = fast_climb().flat_map(reading => [reading, reading])
+  expect last_climb(twice) == last_climb(fast_climb())
 }
 
 test "a slow log has a climb too" {

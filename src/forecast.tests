@@ -1,7 +1,10 @@
-import ./kit/logs { case_1, case_2, case_4, case_5, case_7, case_8, leg, log_of }
+import ./kit/logs { leg, log_of }
 import ./kit/monitors { last_event, played }
 import ./kit/rig { Rig }
 import ./kit/stations { Setup, p1, p2, twin }
+import ./kit/storms {
+  climb_after_blockage, climb_with_start, easing_storm, fast_climb, slow_climb, steady_after_gap,
+}
 
 test "losing a pump means losing the strongest one that's running" {
   expect Forecast.of(6000, 100, Capacity.of([30, 50, 90], [100, 100], [0, 1], Set())) == Forecast {
@@ -180,35 +183,37 @@ fn are_near(forecast: Forecast?, seconds: [Int?; 3]) -> Bool {
 }
 
 test "a storm that's building has its climbing countdowns" {
-  expect are_near(played(case_1()).climbing_forecast(), [169, 100, 169])
-  expect are_near(played(case_2()).climbing_forecast(), [400, 216, 892])
-  expect are_near(played(case_4(200)).climbing_forecast(), [721, 338, 721])
+  expect are_near(played(fast_climb()).climbing_forecast(), [169, 100, 169])
+  expect are_near(played(slow_climb()).climbing_forecast(), [400, 216, 892])
+  expect are_near(played(climb_with_start(200s)).climbing_forecast(), [721, 338, 721])
 }
 
 test "they allow for the time that the inflow has been held" {
-  expect are_near(played(case_4(20)).climbing_forecast(), [878, 394, 878])
+  expect are_near(played(climb_with_start(20s)).climbing_forecast(), [878, 394, 878])
 }
 
 test "they allow for the shorter lag of a spell's first rate" {
   // The inflow is 105 L/s, so the pumps keep up for 150 s, and there's room for 24,870 L.
-  expect are_near(played(case_4(50)).climbing_forecast(), [855, 387, 855])
+  expect are_near(played(climb_with_start(50s)).climbing_forecast(), [855, 387, 855])
 }
 
 test "they allow for the lag when readings are missing" {
   (from, to) = each((285, 380), (305, 400))
-  log = case_2().filter(reading => not from <= reading.time.seconds() < to)
+  log = slow_climb().filter(reading => not from <= reading.time.seconds() < to)
   expect are_near(played(log).climbing_forecast(), [400, 216, 892])
 }
 
 test "the inflow stops growing after climb_seconds" {
-  monitor = played(case_2(), Setup { ..twin, climb_seconds: 150 })
+  monitor = played(slow_climb(), Setup { ..twin, climb_seconds: 150 })
   expect are_near(monitor.climbing_forecast(), [456, 218, none])
 }
 
 test "a struggling pump that's off is left out of a climbing countdown too" {
-  expect are_near(played(case_5()).climbing_forecast(), [424, 232, 424])
+  expect are_near(played(climb_after_blockage()).climbing_forecast(), [424, 232, 424])
 }
 
 test "there's none unless the inflow is climbing" {
-  expect played(each(case_7(), case_8(560), case_8(900))).climbing_forecast() is none
+  expect played(each(easing_storm(), steady_after_gap(560), steady_after_gap(900)))
+      .climbing_forecast()
+    is none
 }

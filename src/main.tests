@@ -4,8 +4,9 @@ import system { FakeDisk, FakeEnv, FakeLog, FakeStdin, FakeStdout }
 import tasks
 import unix { FakeTerminal }
 import extra/tui
-import ./kit/logs { Leg, blocked, case_1, fill, leg, log_of, run }
+import ./kit/logs { Leg, blocked, fill, leg, log_of, run }
 import ./kit/stations { Setup, deep, p1, p2, p3, tank, trio, twin }
+import ./kit/storms { fast_climb }
 
 with Env = FakeEnv.new(),
   Fs, Disk, FileInfo, FileControl = FakeDisk.new(),
@@ -180,7 +181,7 @@ test "a list of shares of the wrong length, or with a bad entry, is refused by n
 }
 
 test "a replay shows a storm that's building" {
-  lines = case_1().map(reading => "{reading.time},{F64(reading.level) / 1000.0},1,1\n")
+  lines = fast_climb().map(reading => "{reading.time},{F64(reading.level) / 1000.0},1,1\n")
   set_up("replay", "time,level_m,P1,P2\n" + lines.join(""))
   io.save("station.json", twin.source())
   run_during(20s, () => {

@@ -1,6 +1,4 @@
-import ./kit/logs {
-  Leg, blocked, case_1, case_2, case_4, case_5, case_7, case_8, delayed, fill, leg, log_of, run,
-}
+import ./kit/logs { Leg, blocked, delayed, fill, leg, log_of, run }
 import ./kit/monitors { new_monitor, played }
 import ./kit/rig { Rig }
 import ./kit/screens {
@@ -8,6 +6,9 @@ import ./kit/screens {
   warning,
 }
 import ./kit/stations { PumpSetup, Setup, deep, p1, p2, p3, pumps_of, tank, trio, twin }
+import ./kit/storms {
+  climb_after_blockage, climb_with_start, easing_storm, fast_climb, slow_climb, steady_after_gap,
+}
 import ./pit { Surveyed }
 import ./reading { Reading }
 import ./station { Station }
@@ -58,15 +59,15 @@ test "runback doesn't drop the inflow that's held" {
 
 test "the inflow is shown with its climb" {
   (log, inflow, climb) = each(
-    (case_1(), "168.0 L/s", "climbing 12.0 L/s a minute"),
-    (case_2(), "94.0 L/s", "climbing 6.0 L/s a minute"),
-    (case_4(20), "93.5 L/s  held", "climbing 6.0 L/s a minute"),
-    (case_4(200), "114.0 L/s", "climbing 6.0 L/s a minute"),
+    (fast_climb(), "168.0 L/s", "climbing 12.0 L/s a minute"),
+    (slow_climb(), "94.0 L/s", "climbing 6.0 L/s a minute"),
+    (climb_with_start(20s), "93.5 L/s  held", "climbing 6.0 L/s a minute"),
+    (climb_with_start(200s), "114.0 L/s", "climbing 6.0 L/s a minute"),
     (log_of([fill, leg([p2], 20, 100s)]), "80.0 L/s", "steady"),
-    (case_7(), "156.0 L/s", "easing 6.0 L/s a minute"),
-    (case_8(500), "Not known", "trend not known"),
-    (case_8(560), "110.0 L/s", "trend not known"),
-    (case_8(900), "110.0 L/s", "steady"),
+    (easing_storm(), "156.0 L/s", "easing 6.0 L/s a minute"),
+    (steady_after_gap(500), "Not known", "trend not known"),
+    (steady_after_gap(560), "110.0 L/s", "trend not known"),
+    (steady_after_gap(900), "110.0 L/s", "steady"),
   )
 
   screen = screen_of(played(log))
@@ -105,10 +106,10 @@ test "each row has its own countdown, rounded down" (half_rise: Rise, age: Age) 
 // has.
 test "each row has a second countdown while the inflow climbs" {
   (log, rows) = each(
-    (case_1(), ["4m 30s 2m 49s", "2m 00s 1m 39s", "4m 30s 2m 49s"]),
-    (case_2(), ["11m 45s 6m 40s", "4m 15s 3m 36s", "holding 14m 52s"]),
-    (case_4(200), ["holding 12m 00s", "8m 01s 5m 37s", "holding 12m 00s"]),
-    (case_5(), ["12m 44s 7m 04s", "4m 36s 3m 52s", "12m 44s 7m 04s"]),
+    (fast_climb(), ["4m 30s 2m 49s", "2m 00s 1m 39s", "4m 30s 2m 49s"]),
+    (slow_climb(), ["11m 45s 6m 40s", "4m 15s 3m 36s", "holding 14m 52s"]),
+    (climb_with_start(200s), ["holding 12m 00s", "8m 01s 5m 37s", "holding 12m 00s"]),
+    (climb_after_blockage(), ["12m 44s 7m 04s", "4m 36s 3m 52s", "12m 44s 7m 04s"]),
   )
 
   screen = screen_of(played(log), size: each((80, 24), (min_columns, min_rows), (120, 40)))
@@ -116,19 +117,20 @@ test "each row has a second countdown while the inflow climbs" {
 }
 
 test "the second column is empty while the inflow is steady or easing" {
-  expect countdown_rows(screen_of(played(case_7()))) == ["8m 33s", "3m 12s", "8m 33s"]
-  expect countdown_rows(screen_of(played(case_8(900)))) == ["holding", "5m 20s", "holding"]
+  expect countdown_rows(screen_of(played(easing_storm()))) == ["8m 33s", "3m 12s", "8m 33s"]
+  expect countdown_rows(screen_of(played(steady_after_gap(900))))
+    == ["holding", "5m 20s", "holding"]
   blocked_start = screen_of(played(log_of([fill, leg([p2], 20, 100s)])))
   expect countdown_rows(blocked_start) == ["20m 00s", "5m 00s", "holding"]
 }
 
 test "it says so while the trend isn't known" {
-  expect countdown_rows(screen_of(played(case_8(560))))
+  expect countdown_rows(screen_of(played(steady_after_gap(560))))
     == ["holding not known", "4m 12s not known", "holding not known"]
 }
 
 test "it runs on between readings, and old ones don't show that it's holding" {
-  monitor = played(case_2(), Setup { ..twin, climb_seconds: 150 })
+  monitor = played(slow_climb(), Setup { ..twin, climb_seconds: 150 })
   expect countdown_rows(screen_of(monitor))
     == ["11m 45s 7m 36s", "4m 15s 3m 38s", "holding holding"]
   expect screen_of(monitor, 180s).contains("NOT CURRENT")
@@ -148,8 +150,12 @@ test "the rows' titles are shortened to make room for both columns" {
 }
 
 test "the warning is at the top just while it's up" {
-  (log, is_up) =
-    each((case_1(), true), (case_2(), false), (case_8(560), true), (case_8(900), false))
+  (log, is_up) = each(
+    (fast_climb(), true),
+    (slow_climb(), false),
+    (steady_after_gap(560), true),
+    (steady_after_gap(900), false),
+  )
   screen = screen_of(played(log), each(0s, 1h))
   expect screen.contains(warning) == is_up and screen.lines()[1].contains(warning) == is_up
 }
@@ -235,7 +241,7 @@ test "the share is of the ratings as they were measured" {
 
 test "all of it shows at 80 by 24, with old readings and three pumps" {
   three = Setup { pumps: pumps_of([60, 60, 1]) }
-  screen = screen_of(played(case_1(), three), 121s)
+  screen = screen_of(played(fast_climb(), three), 121s)
   expect screen.contains(warning) and screen.contains("NOT CURRENT: the last reading is 2m 01s old")
   expect screen.contains("climbing 12.0 L/s a minute") and screen.contains("earlier pump ratings")
   expect countdown_rows(screen) == ["2m 29s 48s", "due now due now", "2m 35s 49s"]
@@ -246,7 +252,7 @@ test "all of it shows at 80 by 24, with old readings and three pumps" {
 test "no size of window leaves out the climb, a column or a warning" (columns: u8, rows: u8) {
   size = each((Int(columns), Int(rows)), (min_columns + columns % 32, min_rows + rows % 4))
   (age, silence) = each((121s, "is 2m 01s old"), (-3599s, "are 59m 59s ahead"))
-  screen = screen_of(played(case_5()), age, size)
+  screen = screen_of(played(climb_after_blockage()), age, size)
   if not screen.contains("94.0 L/s") { return }
   expect screen.contains(warning) and screen.contains(silence)
   expect screen.contains("climbing 6.0 L/s a minute") and screen.contains("(P2 left out)")

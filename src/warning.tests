@@ -1,7 +1,8 @@
 // The warning that every pump may not be enough.
-import ./kit/logs { case_1, case_2, case_5, case_7, case_8, delayed, leg, log_of }
+import ./kit/logs { delayed, leg, log_of }
 import ./kit/monitors { played }
 import ./kit/stations { Setup, p1, p2, twin }
+import ./kit/storms { climb_after_blockage, easing_storm, fast_climb, slow_climb, steady_after_gap }
 import ./monitor { Monitor }
 import ./reading { Reading }
 
@@ -10,14 +11,14 @@ fn times_listed(monitor: Monitor) -> Int {
 }
 
 test "either countdown raises it, and it's listed once" {
-  monitor = played(each(case_1(), case_5(), case_7()))
+  monitor = played(each(fast_climb(), climb_after_blockage(), easing_storm()))
   expect monitor.storm.warning == :up and times_listed(monitor) == 1
 }
 
 test "it goes by warn_seconds" {
-  calm = played(case_2())
+  calm = played(slow_climb())
   expect calm.storm.warning == :not_raised and times_listed(calm) == 0
-  expect played(case_2(), Setup { ..twin, warn_seconds: 1200 }).storm.warning == :up
+  expect played(slow_climb(), Setup { ..twin, warn_seconds: 1200 }).storm.warning == :up
 }
 
 test "a countdown of just that time doesn't raise it, and the trend needn't be known" {
@@ -29,32 +30,33 @@ test "a countdown of just that time doesn't raise it, and the trend needn't be k
 
 test "there's none without a storm" {
   setup = Setup { ..twin, warn_seconds: 7200, storm_inflow_lps: 100 }
-  monitor = played(case_2(), setup)
+  monitor = played(slow_climb(), setup)
   expect monitor.climbing_forecast()?.with_every_pump is some(:overflow_in(0..7200))
   expect monitor.storm.warning == :not_raised
 }
 
 test "it stays up through a gap, until the trend is known" {
-  expect played(case_8(each(500, 560, 705))).storm.warning == :up
-  monitor = played(case_8(each(710, 900)))
+  expect played(steady_after_gap(each(500, 560, 705))).storm.warning == :up
+  monitor = played(steady_after_gap(each(710, 900)))
   expect monitor.storm.warning == :lifted and monitor.is_storm() and times_listed(monitor) == 1
 }
 
 test "it stays up through an overflow and a damaged line" {
-  var monitor = played(case_1())
+  var monitor = played(fast_climb())
   monitor.record(Reading { time: Moment.from_seconds(305), level: 4200, running: [p1, p2] })
   monitor.miss_reading()
   expect monitor.is_spilling() and monitor.storm.warning == :up
 }
 
 test "it can come back in the same storm, but isn't listed again" {
-  monitor = played(case_8(900) + delayed(log_of([leg([p1, p2], 40, 200s)], from: 2600), 905s))
+  monitor =
+    played(steady_after_gap(900) + delayed(log_of([leg([p1, p2], 40, 200s)], from: 2600), 905s))
   expect monitor.storm.warning == :up and times_listed(monitor) == 1
 }
 
 test "it goes when the storm ends, even with no trend, and the next storm lists it again" {
-  dry = case_1() + delayed(log_of([leg([], 10, 60s)]), 1h)
+  dry = fast_climb() + delayed(log_of([leg([], 10, 60s)]), 1h)
   after = played(dry)
   expect not after.is_storm() and after.climb() is none and after.storm.warning == :not_raised
-  expect times_listed(played(dry + delayed(case_1(), 2h))) == 2
+  expect times_listed(played(dry + delayed(fast_climb(), 2h))) == 2
 }

@@ -66,25 +66,6 @@ pub fn log_of(legs: [Leg], interval: Duration = 5s, from: Int = 800) -> List<Rea
   readings
 }
 
-// Storms that are building or easing. The numbers are those of the owner's cases.
-pub fn case_1() -> List<Reading> { log_of([leg([p1, p2], 0, 300s, climb: 12)], from: 2000) }
-
-pub fn case_2() -> List<Reading> { log_of([leg([p1], 0, 400s, climb: 6)], from: 1000) }
-
-pub fn case_4(seconds: Int) -> List<Reading> {
-  log_of([leg([p1], 0, 400s, climb: 6), leg([p1, p2], -20, 1s * seconds, climb: 6)], from: 1000)
-}
-
-pub fn case_5() -> List<Reading> {
-  log_of([fill, blocked, leg([p1], -40, 300s), leg([p1], 0, 400s, climb: 6)])
-}
-
-pub fn case_7() -> List<Reading> { log_of([leg([p1, p2], 60, 300s, climb: -6)], from: 1000) }
-
-pub fn case_8(end: Int) -> List<Reading> {
-  case_1() + delayed(log_of([leg([p1, p2], -10, 1s * (end - 500))], from: 3000), 500s)
-}
-
 pub fn delayed(log: [Reading], delay: Duration) -> List<Reading> {
   log.map(reading => Reading { ..reading, time: reading.time + delay })
 }
