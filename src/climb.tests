@@ -1,4 +1,4 @@
-import ./kit/logs { Leg, delayed, fill, leg, log_of, run }
+import ./kit/logs { Leg, delayed, fill, leg, log_of, run, with_echo }
 import ./kit/monitors { new_monitor, played }
 import ./kit/stations { p1, p2 }
 import ./kit/storms {
@@ -116,25 +116,17 @@ test "nor is a pump that empties the pit" {
 
 type EchoMm = Int where 100 <= it <= 1500
 
-fn echoed(at: Size, echo_mm: Int) -> List<Reading> {
-  var log = log_of([fill, run, fill])
-  log[at].level = max(log[at].level + echo_mm, 0)
-  log
-}
-
 test "nor is a stray echo, wherever it falls" {
-  expect is_always_steady(echoed(each(0..=200), each(-200, 200)))
+  expect is_always_steady(with_echo(log_of([fill, run, fill]), each(0..=200), each(-200, 200)))
 }
 
 test "nor is one of any other size" (size: EchoMm, at: u8) {
-  expect is_always_steady(echoed(at % 201, each(-size, size)))
+  expect is_always_steady(with_echo(log_of([fill, run, fill]), at % 201, each(-size, size)))
 }
 
 test "nor does an echo hide a climb" {
-  var log = climb_with_start(200s)
-  at = each(50..log.size)
-  log[at].level += each(-200, 200)
-  expect is_near(last_climb(log), 6)
+  log = climb_with_start(200s)
+  expect is_near(last_climb(with_echo(log, each(50..log.size), each(-200, 200))), 6)
 }
 
 test "the trend isn't known while the inflow isn't, and then carries on" {

@@ -1,6 +1,6 @@
 // One wrong reading in a quick log, in steady dry weather, is neither runback nor a storm.
 import ./journal { Event }
-import ./kit/logs { Leg, fill, leg, log_of, run }
+import ./kit/logs { Leg, fill, leaky_stop, leg, log_of, run, with_echo }
 import ./kit/monitors { events_of, new_monitor, played }
 import ./kit/stations { p1 }
 import ./reading { Reading }
@@ -13,13 +13,6 @@ type Quick = Int where 1 <= it <= 5
 fn is_borne(events: [Event], echo: Reading, high_level: Int) -> Bool {
   not events.any(event => event is :ran_back(_, _) | :struggled(_) | :flagged(_, _))
     and events.has(:storm_began) == (echo.level >= high_level)
-}
-
-// A level under zero is read as the floor.
-fn with_echo(log: [Reading], at: Size, echo_mm: Int) -> List<Reading> {
-  var echoed = copy log
-  echoed[at].level = max(log[at].level + echo_mm, 0)
-  echoed
 }
 
 type FillingSeconds = Int where 1 <= it <= 90
@@ -83,7 +76,7 @@ test "an echo that's read as the floor is still an echo" {
 }
 
 test "real runback is still found beside an echo" (size: EchoMm) {
-  log = log_of([fill, run, leg([], 70, 20s), leg([], 20, 380s)])
+  log = log_of([fill, run] + leaky_stop)
   echoed = with_echo(log, each(115..135), each(-200, 200, -size, size.ceil_div(3) + 200))
   expect played(echoed).judge.valves.runbacks.keys() == [p1]
 }

@@ -1,9 +1,8 @@
 import system { FakeDisk }
+import ./kit/files { header }
 import ./kit/stations { deep }
 
 with Fs, Disk, FileInfo, FileControl = FakeDisk.new()
-
-const header = "time,level_m,P1,P2\n"
 
 fn line(level: Str) -> Text { "2027-01-09T00:00:00Z,{level},0,0\n" }
 

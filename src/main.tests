@@ -4,8 +4,10 @@ import system { FakeDisk, FakeEnv, FakeLog, FakeStdin, FakeStdout }
 import tasks
 import unix { FakeTerminal }
 import extra/tui
-import ./kit/logs { Leg, blocked, fill, leg, log_of, run }
-import ./kit/stations { Setup, deep, p1, p2, p3, tank, trio, twin }
+import ./kit/files { csv_header, csv_lines, header, without_level }
+import ./kit/logs { Leg, blocked, delayed, fill, leaky_stop, log_of, run, storm_on_p1 }
+import ./kit/screens { has_line }
+import ./kit/stations { Setup, deep, tank, trio, twin }
 import ./kit/storms { fast_climb }
 
 with Env = FakeEnv.new(),
@@ -42,11 +44,9 @@ test "it says so if there's no terminal" {
   expect main() == 1 and Log.lines.any(line => line.contains("can't use the terminal"))
 }
 
-const header = "time,level_m,P1,P2\n"
-
-fn set_up(command: Str, log: Str) {
+fn set_up(command: Str, log: Str, setup: Setup = deep) {
   run_as_written()
-  io.save("station.json", deep.source())
+  io.save("station.json", setup.source())
   io.save("log.csv", log)
   Env.arguments = [command, "station.json", "log.csv"]
 }
@@ -116,36 +116,29 @@ test "a dry pit whose sensor reads just under zero is still watched" {
 
 // Watches a log that ends now, and in which the line for one second has an empty level.
 fn set_up_damaged(legs: [Leg], second: Int) {
-  start = Clock.now() - 1s * legs.sum(part => part.length.seconds())
-  lines = log_of(legs).map(reading => {
-    level = if reading.time.seconds() == second { "" } else { "{F64(reading.level) / 1000.0}" }
-    states = [p1, p2, p3].map(pump => if reading.running.has(pump) { "1" } else { "0" })
-    "{start + 1s * reading.time.seconds()},{level},{states.join(",")}\n"
-  })
-
-  set_up("watch", "time,level_m,P1,P2,P3\n" + lines.join(""))
-  io.save("station.json", trio.source())
-}
-
-fn shows_line(parts: [Str]) -> Bool {
-  screen().lines().any(line => parts.all(part => line.contains(part)))
+  log = log_of(legs)
+  var lines = csv_lines(delayed(log, Clock.now() - log[log.size - 1].time), trio)
+  lines[second / 5] = without_level(lines[second / 5])
+  set_up("watch", csv_header(trio) + lines.join(""), trio)
 }
 
 test "a damaged line doesn't hide a blockage" {
-  set_up_damaged([fill, blocked, leg([p1], -40, 300s), leg([p1], 100, 300s)], 545)
+  set_up_damaged([fill, blocked] + storm_on_p1, 545)
   run_during(1s, () => {
     wait(500ms)
-    expect shows_line(["P2", "STRUGGLING"]) and screen().contains("EVERY PUMP MAY NOT BE ENOUGH")
-    expect shows_line(["As things stand", " 39s"]) and shows_line(["one pump lost", " 24s"])
-    expect shows_line(["(P2 left out)", "3m 19s"]) and screen().contains("Skipped 1 line.")
+    expect has_line(screen(), ["P2", "STRUGGLING"])
+      and screen().contains("EVERY PUMP MAY NOT BE ENOUGH")
+    expect has_line(screen(), ["As things stand", " 39s"])
+      and has_line(screen(), ["one pump lost", " 24s"])
+    expect has_line(screen(), ["(P2 left out)", "3m 19s"]) and screen().contains("Skipped 1 line.")
   })
 }
 
 test "nor does it hide runback, and the list says why its cycle rates nothing" {
-  set_up_damaged([fill, run, leg([], 70, 20s), leg([], 20, 380s)], 700)
+  set_up_damaged([fill, run] + leaky_stop, 700)
   run_during(1s, () => {
     wait(500ms)
-    expect shows_line(["P1", "not rated, RUNBACK"])
+    expect has_line(screen(), ["P1", "not rated, RUNBACK"])
     expect screen().contains("1.0 m³ ran back after P1 stopped")
     expect screen().contains("P1 not rated: the log had a damaged line")
   })
@@ -175,15 +168,13 @@ test "a time to look ahead that's out of range is refused by name" {
 
 test "a list of shares of the wrong length, or with a bad entry, is refused by name" {
   shares = each("[85]", "[85, 70, 60]", "[85, 0]", "[101, 70]", "[85.5, 70]")
-  set_up(each("watch", "replay"), "time,level_m,P1,P2,P3\n")
+  set_up(each("watch", "replay"), csv_header(trio))
   io.save("station.json", trio.source_with("together_percent", shares))
   expect main() == 2 and Log.lines[0].contains("together_percent")
 }
 
 test "a replay shows a storm that's building" {
-  lines = fast_climb().map(reading => "{reading.time},{F64(reading.level) / 1000.0},1,1\n")
-  set_up("replay", "time,level_m,P1,P2\n" + lines.join(""))
-  io.save("station.json", twin.source())
+  set_up("replay", header + csv_lines(fast_climb()).join(""), twin)
   run_during(20s, () => {
     wait(15s)
     expect screen().contains("REPLAY ended") and screen().contains("EVERY PUMP MAY NOT BE ENOUGH")

@@ -1,35 +1,14 @@
 import io
 import system { FakeDisk }
-import ./kit/monitors { events_of, last_event, new_monitor }
-import ./kit/stations { deep, p1 }
+import ./kit/files { Cut, Player, cycle_lines, cycle_log, header, varied_lines, varied_outputs }
+import ./kit/monitors { events_of, last_event }
+import ./kit/stations { p1 }
 
 with Fs, Disk, FileInfo, FileControl = FakeDisk.new()
 
-// Nine minutes with one cycle, in which P1 moves so many liters a second.
-fn cycle_log(start_minute: Int, output: Int = 50) -> Text {
-  var text = "time,level_m,P1,P2\n", level = 5000
-  for step in 0..54 {
-    is_on = 18 <= step < 36
-    level += if is_on { 20 - output } else { 20 }
-    moment = Moment.from_seconds(60 * start_minute + 10 * step)
-    text.add("{moment},{F64(level) / 1000.0},{if is_on { 1 } else { 0 }},0\n")
-  }
-
-  text
-}
-
-data Player { playback: Playback, monitor: Monitor }
-
-fn Player.of(text: Str) -> Player {
-  io.save("log.csv", text)
-  Player { playback: Playback.new(Feed.open("log.csv")), monitor: new_monitor(deep) }
-}
-
-fn Player.play(edit self) { @playback.play(edit @monitor) }
-
 test "a log is played in batches, to its end" {
   run_as_written()
-  var player = Player.of(cycle_log(0))
+  var player = Player.of(cycle_log(0s))
   player.playback.play(edit player.monitor, 11)
   expect player.playback.readings == 10 and not player.playback.is_at_end
   player.play()
@@ -38,7 +17,9 @@ test "a log is played in batches, to its end" {
 
 test "a bad line that hides a second pump rates nothing" {
   run_as_written()
-  var player = Player.of(cycle_log(0).replace(",5.3,1,0", ",,1,1"))
+  var lines = cycle_lines([50])
+  lines[19] = "{Moment.from_seconds(190)},,1,1\n"
+  var player = Player.of(header + lines.join(""))
   player.play()
   expect player.playback.skipped == Skipped { count: 1, last_line: 21, why: :bad_cell("level_m") }
   expect not player.monitor.judge.ratings[p1].is_measured()
@@ -46,7 +27,7 @@ test "a bad line that hides a second pump rates nothing" {
 
 test "a damaged line spoils a cycle from just before its start until it has been judged" {
   run_as_written()
-  var lines = cycle_log(0).lines().map(line => "{line}\n")
+  var lines = cycle_log(0s).lines().map(line => "{line}\n")
   step = each(0..54)
   lines[step + 1] = "#{lines[step + 1]}"
   var player = Player.of(lines.join(""))
@@ -58,7 +39,7 @@ test "a damaged line spoils a cycle from just before its start until it has been
 
 test "a start is judged across any damaged line, but not a wrong header or a change of file" {
   run_as_written()
-  lines = cycle_log(0, output: 10).lines().map(line => "{line}\n")
+  lines = cycle_log(0s, output: 10).lines().map(line => "{line}\n")
   (between, is_damage) = each(
     ("# modem ok\n", true),
     ("\"\n", true),
@@ -79,7 +60,7 @@ test "a start is judged across any damaged line, but not a wrong header or a cha
 
 test "a log that's rotated in the middle of a run doesn't rate it" {
   run_as_written()
-  lines = cycle_log(0).lines().map(line => "{line}\n")
+  lines = cycle_log(0s).lines().map(line => "{line}\n")
   var player = Player.of(lines[..28].join(""))
   player.play()
   io.save("log.csv", lines[28..].join(""))
@@ -89,10 +70,10 @@ test "a log that's rotated in the middle of a run doesn't rate it" {
 
 test "ratings outlast a rotation, and a fresh copy isn't counted twice" {
   run_as_written()
-  var player = Player.of(cycle_log(0))
+  var player = Player.of(cycle_log(0s))
   player.play()
   is_copy = each(false, true)
-  io.save("log.csv", if is_copy { cycle_log(0) + cycle_log(20) } else { cycle_log(20) })
+  io.save("log.csv", if is_copy { cycle_log(0s) + cycle_log(20m) } else { cycle_log(20m) })
   player.play()
   expect player.monitor.judge.ratings[p1].outputs == [50_000, 50_000]
     and player.playback.readings == 108
@@ -100,16 +81,16 @@ test "ratings outlast a rotation, and a fresh copy isn't counted twice" {
 
 test "a cycle that the log repeats isn't counted twice" {
   run_as_written()
-  var player = Player.of(cycle_log(0) + cycle_log(0))
+  var player = Player.of(cycle_log(0s) + cycle_log(0s))
   player.play()
   expect player.monitor.judge.ratings[p1].outputs == [50_000]
 }
 
 test "a repeat that lacks the reading at the stop is still the same cycle" {
   run_as_written()
-  var lines = cycle_log(0).lines().map(line => "{line}\n")
+  var lines = cycle_log(0s).lines().map(line => "{line}\n")
   _ = lines.remove(37)
-  var player = Player.of(cycle_log(0) + lines.join(""))
+  var player = Player.of(cycle_log(0s) + lines.join(""))
   player.play()
   expect player.monitor.judge.ratings[p1].outputs == [50_000]
   expect last_event(player.monitor) == :repeated(p1)
@@ -117,28 +98,10 @@ test "a repeat that lacks the reading at the stop is still the same cycle" {
 
 test "a new cycle is still rated after the clock is set back" {
   run_as_written()
-  var player = Player.of(cycle_log(60) + cycle_log(0) + cycle_log(30) + cycle_log(0))
+  var player = Player.of(cycle_log(60m) + cycle_log(0s) + cycle_log(30m) + cycle_log(0s))
   player.play()
   expect player.monitor.judge.ratings[p1].outputs == [50_000, 50_000, 50_000]
 }
-
-type Cut = Int where 0 <= it <= 216
-
-// The readings of four cycles, nine minutes each, in which P1 moves 50, 51, 52 and 53 L/s.
-fn varied_lines() -> List<Text> {
-  var level = 5000, lines = List<Text>()
-  for step in 0..216 {
-    is_on = 18 <= step % 54 < 36
-    level += if is_on { -30 - step / 54 } else { 20 }
-    moment = Moment.from_seconds(10 * step)
-    lines.push("{moment},{F64(level) / 1000.0},{if is_on { 1 } else { 0 }},0\n")
-  }
-
-  lines
-}
-
-const header = "time,level_m,P1,P2\n"
-const varied_outputs: List<Int> = [50_000, 51_000, 52_000, 53_000]
 
 test "whatever lines are sent again, each cycle counts once" (repeats: [(Cut, Cut); 3]) {
   run_as_written()
@@ -194,7 +157,7 @@ test "a log that's replaced again and again by its latest lines is judged as if 
 
 test "a failure is kept only while it lasts" {
   run_as_written()
-  var player = Player.of(cycle_log(0))
+  var player = Player.of(cycle_log(0s))
   io.rename("log.csv", "away.csv")
   player.play()
   expect player.playback.failure is some(text) and text.contains("no such file")
@@ -210,7 +173,7 @@ fn Player.play_until(edit self, second: Int) -> Int {
 
 test "a replay keeps to its clock, jumps a gap, and stops at the end" {
   run_as_written()
-  var player = Player.of(cycle_log(10) + cycle_log(60))
+  var player = Player.of(cycle_log(10m) + cycle_log(60m))
   expect player.play_until(each(0, 99_999)) == 600 and player.playback.readings == 1
   expect player.play_until(625) == 625 and player.playback.readings == 3
   expect player.play_until(630) == 630 and player.playback.readings == 4

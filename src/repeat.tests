@@ -1,12 +1,10 @@
 // Readings in a stretch of time that the log has already covered neither raise nor clear a flag.
-import ./kit/logs { Cycle, Leg, blocked, delayed, fill, leg, legs_of, log_of, run }
+import ./kit/logs { Cycle, blocked, delayed, fill, leaky_stop, leg, legs_of, log_of, run }
 import ./kit/monitors { new_monitor, played }
 import ./kit/screens { has_line, screen_of, tall }
 import ./kit/stations { Setup, p1, p2, trio, twin }
 import ./monitor { Monitor }
 import ./reading { Reading }
-
-const leaky_stop: List<Leg> = [leg([], 70, 20s), leg([], 20, 380s)]
 
 test "a clean stop from before a valve failed doesn't clear its flag" {
   log = log_of([fill, run, fill, run] + leaky_stop)

@@ -1,4 +1,4 @@
-import ./kit/logs { Leg, fill, leg, log_of, run }
+import ./kit/logs { Leg, fill, leaky_stop, leg, log_of, run }
 import ./kit/monitors { events_of, last_event, played }
 import ./kit/rig { Rig }
 import ./kit/stations { Setup, p1, p2, twin }
@@ -160,7 +160,7 @@ test "one stray echo is neither runback nor a storm" {
 }
 
 test "runback that lasts 20 seconds is found, and all of it is measured" {
-  monitor = played(log_of([fill, run, leg([], 70, 20s), leg([], 20, 380s)]))
+  monitor = played(log_of([fill, run] + leaky_stop))
   expect monitor.judge.ratings[p1].flow() == 60_000 and monitor.judge.valves.runbacks.keys() == [p1]
   expect last_event(monitor) == :ran_back([p1], 1_000_000)
 }

@@ -1,4 +1,4 @@
-import ./kit/logs { Leg, blocked, delayed, fill, leg, log_of, run }
+import ./kit/logs { Leg, blocked, delayed, fill, leg, log_of, run, storm_on_p1 }
 import ./kit/monitors { new_monitor, played }
 import ./kit/rig { Rig }
 import ./kit/screens {
@@ -303,8 +303,6 @@ test "if it's the only pump that's on, there's none to lose" {
   expect inflow_and_rows(log, twin) == "60.0: 4m 21s, 4m 21s, holding"
   expect screen_of(played(log)).contains("With one pump lost (none counts)")
 }
-
-const storm_on_p1: List<Leg> = [leg([p1], -40, 300s), leg([p1], 100, 300s)]
 
 test "old lines that are sent again don't clear a blocked pump's flag" {
   log = log_of([fill, leg([p2], -40, 200s), fill, blocked] + storm_on_p1)

@@ -15,9 +15,16 @@ pub fn leg(take running: Running, rise: Int, length: Duration, climb: Int = 0) -
   Leg { running, rise, length, climb }
 }
 
+// Against an inflow of 20 L/s: a filling, a sound run of P1, and a run in which P2 moves nothing.
 pub const fill = leg([], 20, 400s)
 pub const run = leg([p1], -40, 200s)
 pub const blocked = leg([p2], 20, 200s)
+
+// A filling that begins with 1,000 L running back.
+pub const leaky_stop: List<Leg> = [leg([], 70, 20s), leg([], 20, 380s)]
+
+// P1 lowers the water, and then the inflow jumps to 160 L/s.
+pub const storm_on_p1: List<Leg> = [leg([p1], -40, 300s), leg([p1], 100, 300s)]
 
 pub type Fault = sound | weak | blockage | bad_valve | shower
 pub type Seconds = Int where 10 <= it <= 240
@@ -68,4 +75,11 @@ pub fn log_of(legs: [Leg], interval: Duration = 5s, from: Int = 800) -> List<Rea
 
 pub fn delayed(log: [Reading], delay: Duration) -> List<Reading> {
   log.map(reading => Reading { ..reading, time: reading.time + delay })
+}
+
+// A level under zero is read as the floor.
+pub fn with_echo(log: [Reading], at: Size, echo_mm: Int) -> List<Reading> {
+  var echoed = copy log
+  echoed[at].level = max(log[at].level + echo_mm, 0)
+  echoed
 }
