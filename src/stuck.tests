@@ -1,8 +1,9 @@
 // A level that has stopped moving never gives an all-clear.
 import ./kit/logs { delayed, fill, leg, log_of }
 import ./kit/monitors { new_monitor, played }
-import ./kit/screens { countdown_rows, not_moving, screen_of, tall, warning }
+import ./kit/screens { countdown_rows, inflow_and_rows, not_moving, screen_of, tall, warning }
 import ./kit/stations { Setup, p1, p2, p3, trio }
+import ./kit/storms { stuck_until }
 import ./reading { Reading }
 
 type Readings = Int where 1 <= it <= 30
@@ -78,11 +79,6 @@ test "a pump that's so blocked that it just holds the level is still flagged" {
   expect monitor.is_stuck() and monitor.judge.struggling.keys() == [p2]
 }
 
-// With all three pumps on, the level rises to 3.000 m at second 300, and sticks there.
-fn stuck_until(second: Int) -> List<Reading> {
-  log_of([leg([p1, p2, p3], 60, 300s), leg([p1, p2, p3], 0, 1s * (second - 300))], from: 1200)
-}
-
 test "an overflow takes the place of LEVEL NOT MOVING, and leaves the warning up" {
   stuck = screen_of(played(stuck_until(400), trio))
   expect stuck.contains(not_moving) and stuck.contains("The sensor may be stuck.")
@@ -102,4 +98,27 @@ test "once the sensor comes free, the warning stays up until the trend is known"
   after = screen_of(played(log[..=610 / 5], trio))
   expect after.contains("Inflow: steady") and not after.contains(warning)
   expect countdown_rows(after) == ["holding", "4m 46s", "holding"]
+}
+
+test "a sensor that sticks in a storm leaves the warning up, and is called out after a minute" {
+  second = 5 * each(300 / 5..=600 / 5)
+  screen = screen_of(played(stuck_until(600)[..=second / 5], trio))
+  expect screen.contains(warning) and screen.contains(not_moving) == (second >= 360)
+  if second >= 360 {
+    expect screen.contains("│Not known") and screen.contains("Inflow: trend not known")
+    expect screen.contains("No countdown") and not screen.contains("holding")
+  }
+}
+
+test "still water with every pump off is no inflow" {
+  screen = screen_of(played(log_of([leg([], 0, 300s)], from: 3000), trio))
+  expect screen.contains("│0.0 L/s") and screen.contains("Measured from the rise")
+  expect not screen.contains(not_moving)
+}
+
+test "once the sensor comes free, the inflow starts afresh" {
+  log = stuck_until(395) + delayed(log_of([leg([p1, p2, p3], 60, 80s)], from: 3600), 400s)
+  freed = screen_of(played(log[..=400 / 5], trio))
+  expect freed.contains(warning) and not freed.contains(not_moving) and freed.contains("│Not known")
+  expect inflow_and_rows(log, trio) == "260.0: 20s not known, 8s not known, 20s not known"
 }

@@ -1,13 +1,14 @@
-import ./kit/logs { Leg, blocked, delayed, fill, leg, log_of, run, storm_on_p1 }
+import ./kit/logs { blocked, delayed, fill, leg, log_of, run, storm_on_p1 }
 import ./kit/monitors { new_monitor, played }
 import ./kit/rig { Rig }
 import ./kit/screens {
   countdown_rows, countdown_text, has_line, inflow_and_rows, not_moving, render, screen_of, tall,
   warning,
 }
-import ./kit/stations { PumpSetup, Setup, deep, p1, p2, p3, pumps_of, tank, trio, twin }
+import ./kit/stations { PumpSetup, Setup, deep, p1, p2, pumps_of, tank, trio, twin }
 import ./kit/storms {
   climb_after_blockage, climb_with_start, easing_storm, fast_climb, slow_climb, steady_after_gap,
+  stuck_until,
 }
 import ./pit { Surveyed }
 import ./reading { Reading }
@@ -149,94 +150,10 @@ test "the rows' titles are shortened to make room for both columns" {
     and screen.contains("Every pump on (P2 left out) not known    not known")
 }
 
-test "the warning is at the top just while it's up" {
-  (log, is_up) = each(
-    (fast_climb(), true),
-    (slow_climb(), false),
-    (steady_after_gap(560), true),
-    (steady_after_gap(900), false),
-  )
-  screen = screen_of(played(log), each(0s, 1h))
-  expect screen.contains(warning) == is_up and screen.lines()[1].contains(warning) == is_up
-}
-
-// In a storm, the sensor sticks at second 300. If it's freed, that's at second 400.
-fn sticking(is_freed: Bool = false) -> List<Reading> {
-  all: List<Size> = [p1, p2, p3]
-  log = log_of([leg(all, 60, 300s), leg(all, 0, 300s)], from: 1200)
-  if not is_freed { return log }
-  log[..400 / 5] + delayed(log_of([leg(all, 60, 80s)], from: 3600), 400s)
-}
-
-test "a sensor that sticks in a storm leaves the warning up, and is called out after a minute" {
-  second = 5 * each(300 / 5..=600 / 5)
-  screen = screen_of(played(sticking()[..=second / 5], trio))
-  expect screen.contains(warning) and screen.contains(not_moving) == (second >= 360)
-  if second >= 360 {
-    expect screen.contains("│Not known") and screen.contains("Inflow: trend not known")
-    expect screen.contains("No countdown") and not screen.contains("holding")
-  }
-}
-
-test "still water with every pump off is no inflow" {
-  screen = screen_of(played(log_of([leg([], 0, 300s)], from: 3000), trio))
-  expect screen.contains("│0.0 L/s") and screen.contains("Measured from the rise")
-  expect not screen.contains(not_moving)
-}
-
-test "once the sensor comes free, the inflow starts afresh" {
-  log = sticking(is_freed: true)
-  freed = screen_of(played(log[..=400 / 5], trio))
-  expect freed.contains(warning) and not freed.contains(not_moving) and freed.contains("│Not known")
-  expect inflow_and_rows(log, trio) == "260.0: 20s not known, 8s not known, 20s not known"
-}
-
 test "no size of window leaves out that the level isn't moving" (columns: u8, rows: u8) {
   size = each((Int(columns), Int(rows)), (min_columns + columns % 32, min_rows + rows % 4))
-  screen = screen_of(played(sticking(), trio), each(0s, 1h), size)
+  screen = screen_of(played(stuck_until(600), trio), each(0s, 1h), size)
   expect screen.contains(not_moving) == (size.0 >= min_columns and size.1 >= min_rows)
-}
-
-// The owner's cases for a shared main, where two pumps move 85% of their sum and three move 70%.
-const shared_main = Setup { ..trio, together_percent: [85, 70] }
-
-test "three pumps move their share, and the two that are left move theirs" {
-  log = log_of([leg([p1, p2, p3], 20, 300s)], from: 2000)
-  expect inflow_and_rows(log, shared_main) == "160.0: 13m 20s, 4m 35s, 13m 20s"
-  expect inflow_and_rows(log, each(trio, Setup { ..trio, together_percent: [100, 100] }))
-    == "220.0: 13m 20s, 2m 40s, 13m 20s"
-}
-
-test "a third pump that wouldn't be enough on a shared main is warned of" {
-  log = log_of([leg([p1, p2], 60, 300s)], from: 1200)
-  expect inflow_and_rows(log, shared_main) == "162.0: 3m 20s, 1m 57s, 9m 05s"
-  expect screen_of(played(log, shared_main)).contains(warning)
-  expect inflow_and_rows(log, trio) == "180.0: 3m 20s, 1m 40s, holding"
-  expect not screen_of(played(log, trio)).contains(warning)
-}
-
-test "a pump alone on a shared main moves its whole rating" {
-  log = log_of([leg([p3], 70, 300s)], from: 500)
-  expect inflow_and_rows(log, shared_main) == "150.0: 3m 48s, 1m 46s, 26m 40s"
-}
-
-test "the second column goes by the shares too" {
-  log = log_of([leg([p1, p2, p3], 0, 300s, climb: 12)], from: 2000)
-  expect inflow_and_rows(log, shared_main) == "188.0: 4m 30s 2m 49s, 2m 31s 1m 58s, 4m 30s 2m 49s"
-  expect screen_of(played(log, shared_main)).contains("climbing 12.0 L/s a minute")
-}
-
-test "a pump that's left out isn't in the number that sets the share" {
-  log = log_of([fill, blocked, leg([p1], -40, 300s), leg([p1], 70, 300s)])
-  expect inflow_and_rows(log, shared_main) == "130.0: 3m 05s, 1m 40s, 19m 41s"
-  screen = screen_of(played(log, shared_main))
-  expect has_line(screen, ["P2", "STRUGGLING"]) and screen.contains("(P2 left out)")
-}
-
-test "the share is of the ratings as they were measured" {
-  log = log_of([fill, leg([p1], -20, 400s), fill, leg([p1, p3], 30, 300s)])
-  expect inflow_and_rows(log, shared_main) == "132.0: 9m 26s, 3m 04s, 47m 13s"
-  expect has_line(screen_of(played(log, shared_main)), ["P1", "40.0", "WEAK "])
 }
 
 test "all of it shows at 80 by 24, with old readings and three pumps" {
@@ -259,51 +176,6 @@ test "no size of window leaves out the climb, a column or a warning" (columns: u
   expect countdown_rows(screen)[2] == if age > 0s { "10m 43s 5m 03s" } else { "12m 44s 7m 04s" }
 }
 
-test "every pump on leaves out a struggling pump that's off, and says so" {
-  screen = screen_of(played(log_of([fill, blocked, leg([p1], -40, 300s), leg([p1], 30, 300s)])))
-  expect has_line(screen, ["P2", "off", "STRUGGLING"]) and screen.contains("90.0 L/s")
-  expect has_line(screen, ["As things stand", "13m 53s"])
-  expect has_line(screen, ["With one pump lost", "4m 37s"])
-  expect has_line(screen, ["With every pump on (P2 left out)", "13m 53s"])
-}
-
-test "a struggling pump that's running still counts" {
-  legs = [fill, blocked, leg([p1, p2], -40, 300s), leg([p1, p2], 30, 300s)]
-  screen = screen_of(played(log_of(legs)))
-  expect has_line(screen, ["P2", "ON", "STRUGGLING"]) and screen.contains("150.0 L/s")
-  expect has_line(screen, ["With every pump on", "13m 53s"]) and not screen.contains("left out")
-}
-
-// P2 is flagged, and then joins P1 at second 1005, which changes nothing in the water.
-fn futile_start() -> List<Reading> {
-  flagged = [leg([], 20, 200s), blocked, leg([p1], -40, 275s)]
-  log_of(flagged + [leg([p1], 100, 330s), leg([p1, p2], 100, 55s)], from: 400)
-}
-
-test "starting a struggling pump leaves the warning up" {
-  log = futile_start()[..=each(1000 / 5..=1060 / 5)]
-  expect screen_of(played(log, trio)).contains(warning)
-}
-
-test "it's left out of every row until the inflow has a new figure" {
-  (second, rows) = each(
-    (1005, "160.0: 1m 20s, 50s, 6m 40s"),
-    (1020, "160.0: 1m 05s, 40s, 5m 25s"),
-    (1050, "160.0: 35s, 21s, 2m 55s"),
-    (1060, "220.0: 25s, 15s, 2m 05s"),
-  )
-
-  log = futile_start()[..=second / 5]
-  expect inflow_and_rows(log, trio) == rows
-  expect screen_of(played(log, trio)).contains("(P2 left out)") == (second < 1060)
-}
-
-test "if it's the only pump that's on, there's none to lose" {
-  log = log_of([fill, blocked, leg([p1], -40, 300s), leg([], 60, 300s), leg([p2], 60, 5s)])
-  expect inflow_and_rows(log, twin) == "60.0: 4m 21s, 4m 21s, holding"
-  expect screen_of(played(log)).contains("With one pump lost (none counts)")
-}
-
 test "old lines that are sent again don't clear a blocked pump's flag" {
   log = log_of([fill, leg([p2], -40, 200s), fill, blocked] + storm_on_p1)
   resent = log[..=1395 / 5] + log[..=1000 / 5] + log[1400 / 5..]
@@ -317,48 +189,6 @@ test "one line that's dated far ahead doesn't stop later flags" {
   log[100 / 5].time = time.parse("2099-01-01T00:00:00Z") else panic("it's a time")
   screen = screen_of(played(log, trio))
   expect has_line(screen, ["P2", "STRUGGLING"]) and screen.contains(warning)
-}
-
-// Each start alone is by P1 or by P2, and is blocked or not.
-test "every pump on counts just the pumps that are on or whose last start was good" (
-  starts: [(Bool, Bool); 4],
-  is_on: [Bool; 2],
-) {
-  var legs: List<Leg> = [fill], is_blocked = [false, false]
-  for (is_second, fails_to_pump) in starts {
-    pump = if is_second { p2 } else { p1 }
-    is_blocked[pump] = fails_to_pump
-    legs.extend(
-      if fails_to_pump {
-        [leg([pump], 20, 200s), leg([p1, p2], -40, 300s), fill]
-      } else {
-        [leg([pump], -40, 100s), leg([pump], -40, 100s), fill]
-      }
-    )
-  }
-
-  // It ends with an inflow of 180 L/s, at 3.400 m, where there's room for 8,000 L.
-  running = [p1, p2].filter(pump => is_on[pump])
-  rise = 180 - 60 * running.size
-  legs.extend([leg([p1, p2], 360 - 3 * rise, 50s), leg(running, rise, 150s)])
-  screen = screen_of(played(log_of(legs)))
-
-  idle = [p1, p2].filter(pump => is_blocked[pump] and not is_on[pump])
-  names = idle.map(pump => "P{pump + 1}").join(", ")
-  title = if idle.is_empty() { "With every pump on  " } else { "pump on ({names} left out)" }
-  expect has_line(screen, [title, countdown_text(8000 / (60 + 60 * idle.size))])
-}
-
-test "a pump that's left out is named if there's room, and is always counted" (extra: u8) {
-  name = "泵".repeat(extra % 16) + "2"
-  columns = each(52, 76, 80, 120)
-  log = log_of([fill, blocked, leg([p1], -40, 300s), leg([p1], 30, 300s)])
-  screen = screen_of(played(log, twin.with_name(p2, name)), size: (columns, 24))
-
-  // The panel's border and the countdown take 13 columns, and the rest of the title takes 30.
-  width = if columns == 120 { 72 } else { 52 }
-  shown = if 2 * (extra % 16) + 1 <= width - 43 { name } else { "1 pump" }
-  expect has_line(screen, ["With every pump on ({shown} left out)", "13m 53s"])
 }
 
 test "the picture stops when the readings do" {

@@ -1,6 +1,7 @@
 // The warning that every pump may not be enough.
 import ./kit/logs { delayed, leg, log_of }
 import ./kit/monitors { played }
+import ./kit/screens { screen_of, warning }
 import ./kit/stations { Setup, p1, p2, twin }
 import ./kit/storms { climb_after_blockage, easing_storm, fast_climb, slow_climb, steady_after_gap }
 import ./monitor { Monitor }
@@ -59,4 +60,15 @@ test "it goes when the storm ends, even with no trend, and the next storm lists 
   after = played(dry)
   expect not after.is_storm() and after.climb() is none and after.storm.warning == :not_raised
   expect times_listed(played(dry + delayed(fast_climb(), 2h))) == 2
+}
+
+test "the warning is at the top just while it's up" {
+  (log, is_up) = each(
+    (fast_climb(), true),
+    (slow_climb(), false),
+    (steady_after_gap(560), true),
+    (steady_after_gap(900), false),
+  )
+  screen = screen_of(played(log), each(0s, 1h))
+  expect screen.contains(warning) == is_up and screen.lines()[1].contains(warning) == is_up
 }

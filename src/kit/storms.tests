@@ -1,7 +1,7 @@
-// Logs of storms that are building or easing, at the station `twin`.
+// Storms that several tests look at. They're at the station `twin`, unless they say otherwise.
 import ../reading { Reading }
 import ./logs { blocked, delayed, fill, leg, log_of }
-import ./stations { p1, p2 }
+import ./stations { p1, p2, p3 }
 
 // Both pumps run, and the inflow climbs by 12 L/s a minute. It ends at 2.900 m, at second 300.
 pub fn fast_climb() -> List<Reading> { log_of([leg([p1, p2], 0, 300s, climb: 12)], from: 2000) }
@@ -27,4 +27,9 @@ pub fn easing_storm() -> List<Reading> { log_of([leg([p1, p2], 60, 300s, climb: 
 // The fast climb, and then a gap. From second 500 to `end`, the pumps beat a steady inflow.
 pub fn steady_after_gap(end: Int) -> List<Reading> {
   fast_climb() + delayed(log_of([leg([p1, p2], -10, 1s * (end - 500))], from: 3000), 500s)
+}
+
+// At `trio`, with every pump on, the level rises to 3.000 m at second 300, and sticks there.
+pub fn stuck_until(second: Int) -> List<Reading> {
+  log_of([leg([p1, p2, p3], 60, 300s), leg([p1, p2, p3], 0, 1s * (second - 300))], from: 1200)
 }
