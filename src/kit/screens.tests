@@ -16,6 +16,8 @@ pub const not_moving = "LEVEL NOT MOVING"
 // A window that's tall enough for the list of what has been noticed.
 pub const tall = (80, 40)
 
+pub const smallest = (52, 21)
+
 pub fn render(edit session: ui.Session, edit state: App) -> Text {
   session.render((edit provider) => with ui.View = edit provider { view.show(edit state) }).text()
 }

@@ -1,6 +1,8 @@
 // Storms that several tests look at. They're at the station `twin`, unless they say otherwise.
+import ../monitor { Monitor }
 import ../reading { Reading }
 import ./logs { blocked, delayed, fill, leg, log_of }
+import ./rig { Rig }
 import ./stations { p1, p2, p3 }
 
 // Both pumps run, and the inflow climbs by 12 L/s a minute. It ends at 2.900 m, at second 300.
@@ -32,4 +34,11 @@ pub fn steady_after_gap(end: Int) -> List<Reading> {
 // At `trio`, with every pump on, the level rises to 3.000 m at second 300, and sticks there.
 pub fn stuck_until(second: Int) -> List<Reading> {
   log_of([leg([p1, p2, p3], 60, 300s), leg([p1, p2, p3], 0, 1s * (second - 300))], from: 1200)
+}
+
+// A monitor at `deep`, where the inflow is 160 L/s against both pumps.
+pub fn in_storm() -> Monitor {
+  var rig = Rig.new()
+  rig.run([p1, p2], 20, 5m)
+  rig.monitor
 }
