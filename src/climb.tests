@@ -147,11 +147,6 @@ test "it starts afresh after an overflow, or a clock that's set back" {
   expect climbs(before + after)[before.size..] == List<Climb?>.filled(42, none) + [:steady]
 }
 
-test "a reading that's logged twice counts once" {
-  twice = fast_climb().flat_map(reading => [reading, reading])
-  expect last_climb(twice) == last_climb(fast_climb())
-}
-
 test "a slow log has a climb too" {
   log = log_of([leg([p1], 0, 600s, climb: 6)], each(1s, 10s, 30s, 1m, 2m))
   expect is_near(last_climb(log), 6)

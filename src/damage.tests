@@ -1,9 +1,17 @@
-// For the flags and the runback that's listed, a damaged line counts as if it weren't there.
+// For the flags and the runback that's listed, a damaged line counts as if it weren't there. It
+// costs its cycle's rating, though. main.tests follows two such lines through the whole program.
+import io
+import system { FakeDisk }
+import ./kit/files { Player, cycle_lines, cycle_log, header }
 import ./kit/logs { Cycle, Leg, fill, leg, legs_of, log_of, run }
-import ./kit/monitors { last_event, new_monitor, played }
+import ./kit/monitors { events_of, inflow_of, last_event, new_monitor, played, ratings_of }
+import ./kit/rig { Rig }
 import ./kit/screens { has_line, screen_of, tall }
 import ./kit/stations { Setup, p1, p3, trio, twin }
 import ./monitor { Monitor }
+import ./playback { Skipped }
+
+with Fs, Disk, FileInfo, FileControl = FakeDisk.new()
 
 // A monitor that has read a log in which the line for one second is damaged.
 fn played_with_damage(legs: [Leg], second: Int, setup: Setup = trio) -> Monitor {
@@ -71,4 +79,72 @@ test "a cycle that's both damaged and too short is listed for both reasons" {
   screen = screen_of(played_with_damage([fill, leg([p1], -40, 40s), fill], 420), size: tall)
   expect screen.contains("P1 not rated: the log had a damaged line")
   expect screen.contains("P1 not rated: the cycle was too short")
+}
+
+test "a reading that's lost in or beside a run spoils the cycle" {
+  var rig = Rig.new()
+  position = each(0..3)
+  rig.fill(20)
+  for part in 0..3 {
+    if part == position { rig.monitor.miss_reading() }
+    if part < 2 { rig.run([p1], -30, 3m) }
+  }
+
+  rig.fill(20)
+  expect ratings_of(rig.monitor) == [60_000, 80_000]
+  rig.cycle(p1, 50)
+  expect ratings_of(rig.monitor) == [50_000, 80_000]
+}
+
+test "lost readings don't stop the inflow from being measured" {
+  var rig = Rig.new()
+  for _ in 0..10 {
+    rig.fill(12, 10s)
+    rig.monitor.miss_reading()
+  }
+
+  expect inflow_of(rig.monitor) == (12_000, :measured)
+}
+
+test "a bad line that hides a second pump rates nothing" {
+  run_as_written()
+  var lines = cycle_lines([50])
+  lines[19] = "{Moment.from_seconds(190)},,1,1\n"
+  var player = Player.of(header + lines.join(""))
+  player.play()
+  expect player.playback.skipped == Skipped { count: 1, last_line: 21, why: :bad_cell("level_m") }
+  expect not player.monitor.judge.ratings[p1].is_measured()
+}
+
+test "a damaged line spoils a cycle from just before its start until it has been judged" {
+  run_as_written()
+  var lines = cycle_log(0s).lines().map(line => "{line}\n")
+  step = each(0..54)
+  lines[step + 1] = "#{lines[step + 1]}"
+  var player = Player.of(lines.join(""))
+  player.play()
+  expect player.monitor.judge.ratings[p1].outputs == if 17 <= step <= 52 { [] } else { [50_000] }
+  expect events_of(player.monitor)
+    == if 17 <= step <= 52 { [:damaged(p1)] } else { [:rated(p1, 50_000)] }
+}
+
+test "a start is judged across any damaged line, but not a wrong header or a change of file" {
+  run_as_written()
+  lines = cycle_log(0s, output: 10).lines().map(line => "{line}\n")
+  (between, is_damage) = each(
+    ("# modem ok\n", true),
+    ("\"\n", true),
+    ("never,5.3,1,0\n", true),
+    ("time,level_m,P1,P3\n" + header, false),
+    ("time,level_m,P1,P1\n" + header, false),
+    ("", false),
+  )
+
+  at = each(19, 25)
+  var player = Player.of(lines[..at].join("") + between)
+  player.play()
+  if between.is_empty() { io.save("log.csv", "") }
+  io.append_lines("log.csv", lines[at..].join(""))
+  player.play()
+  expect player.playback.readings == 54 and player.monitor.judge.struggling.has(p1) == is_damage
 }

@@ -1,45 +1,40 @@
-import ./inflow { Basis }
 import ./kit/logs { leg, log_of }
-import ./kit/monitors { last_event, new_monitor, played }
+import ./kit/monitors { inflow_of, last_event, new_monitor, played, ratings_of }
 import ./kit/rig { Rig }
 import ./kit/stations { Setup, deep, p1, p2, pumps_of }
 import ./pit { Surveyed }
 import ./reading { Running }
 import ./units { Thousandths }
 
-fn inflow_of(rig: Rig) -> (Flow, Basis)? {
-  rig.monitor.gauge.inflow.map(estimate => (estimate.flow, estimate.basis))
-}
-
 test "inflow is measured while the pit fills" {
   var rig = Rig.new()
   rig.fill(12, 50s)
-  expect inflow_of(rig) is none
+  expect inflow_of(rig.monitor) is none
   rig.fill(12, 5s)
-  expect inflow_of(rig) == (12_000, :measured)
+  expect inflow_of(rig.monitor) == (12_000, :measured)
 }
 
 test "while pumps run, it's the rise plus their ratings" {
   var rig = Rig.new()
   rig.run([p1], -40, 2m)
-  expect inflow_of(rig) == (20_000, :from_ratings)
+  expect inflow_of(rig.monitor) == (20_000, :from_ratings)
   rig.run([p1, p2], 10, 2m)
-  expect inflow_of(rig) == (150_000, :from_ratings)
+  expect inflow_of(rig.monitor) == (150_000, :from_ratings)
 }
 
 test "a pump that beats its rating doesn't make the inflow negative" {
   var rig = Rig.new()
   rig.run([p1], -70, 2m)
-  expect inflow_of(rig) == (0, :from_ratings)
+  expect inflow_of(rig.monitor) == (0, :from_ratings)
 }
 
 test "an estimate keeps its basis while the flow settles" {
   var rig = Rig.new()
   rig.run([p1], -40, 2m)
   rig.fill(18, 50s)
-  expect inflow_of(rig) == (20_000, :from_ratings)
+  expect inflow_of(rig.monitor) == (20_000, :from_ratings)
   rig.fill(18, 5s)
-  expect inflow_of(rig) == (18_000, :measured)
+  expect inflow_of(rig.monitor) == (18_000, :measured)
 }
 
 test "an estimate isn't held for long if the pumps keep switching" {
@@ -50,7 +45,7 @@ test "an estimate isn't held for long if the pumps keep switching" {
     rig.fill(40, 30s)
   }
 
-  expect inflow_of(rig) is none
+  expect inflow_of(rig.monitor) is none
 }
 
 test "nothing is carried over a gap, or a clock that's set back" {
@@ -58,16 +53,16 @@ test "nothing is carried over a gap, or a clock that's set back" {
   rig.fill(12)
   rig.time += each(116s, -1h, -6s)
   rig.fill(30, 5s)
-  expect inflow_of(rig) is none
+  expect inflow_of(rig.monitor) is none
   rig.fill(30, 1m)
-  expect inflow_of(rig) == (30_000, :measured)
+  expect inflow_of(rig.monitor) == (30_000, :measured)
 }
 
 test "a level that stands at the overflow isn't taken for no inflow" {
   var rig = Rig.new()
   rig.liters = each(100_000, 130_000)
   rig.fill(0)
-  expect inflow_of(rig) is none
+  expect inflow_of(rig.monitor) is none
 }
 
 test "the same inflow is found at every depth of a shaped pit" {
@@ -84,12 +79,11 @@ test "the same inflow is found at every depth of a shaped pit" {
   expect level > 4000
 }
 
-fn ratings_of(rig: Rig) -> List<Flow> { rig.monitor.judge.ratings.map(pump => pump.flow()) }
-
 test "a cycle alone rates that pump and no other" {
   var rig = Rig.new()
   rig.cycle(p2, 70)
-  expect ratings_of(rig) == [60_000, 70_000] and not rig.monitor.judge.ratings[p1].is_measured()
+  expect ratings_of(rig.monitor) == [60_000, 70_000]
+    and not rig.monitor.judge.ratings[p1].is_measured()
   expect last_event(rig.monitor) == :rated(p2, 70_000) and rig.monitor.journal.entries.size == 1
 }
 
@@ -97,17 +91,17 @@ test "a rating waits for the end of its cycle" {
   var rig = Rig.new()
   rig.fill(20)
   rig.run([p1], -30, 10m)
-  expect ratings_of(rig) == [60_000, 80_000]
+  expect ratings_of(rig.monitor) == [60_000, 80_000]
   rig.fill(20, 1m)
   rig.run([p2], -60, 5s)
-  expect ratings_of(rig) == [50_000, 80_000]
+  expect ratings_of(rig.monitor) == [50_000, 80_000]
 }
 
 test "later inflow rests on the measured rating" {
   var rig = Rig.new()
   rig.cycle(p1, 44)
   rig.run([p1], -10, 1m)
-  expect inflow_of(rig) == (34_000, :from_ratings)
+  expect inflow_of(rig.monitor) == (34_000, :from_ratings)
 }
 
 test "another pump at a single reading spoils the cycle" {
@@ -136,7 +130,7 @@ test "a run with an unseen start or middle rates nothing" {
 
   rig.run([p1], -30, 3m)
   rig.fill(20)
-  expect ratings_of(rig) == [60_000, 80_000]
+  expect ratings_of(rig.monitor) == [60_000, 80_000]
   expect last_event(rig.monitor) == if has_gap { some(:gap(10m + 5s)) } else { none }
 }
 
@@ -145,7 +139,7 @@ test "a run that's too brief rates nothing" {
   rig.fill(20)
   rig.run([p1], -30, 40s)
   rig.fill(20)
-  expect ratings_of(rig) == [60_000, 80_000] and last_event(rig.monitor) == :too_brief(p1)
+  expect ratings_of(rig.monitor) == [60_000, 80_000] and last_event(rig.monitor) == :too_brief(p1)
 }
 
 test "a burst of rain at the start isn't blamed on the pump" {
@@ -153,7 +147,7 @@ test "a burst of rain at the start isn't blamed on the pump" {
   rig.fill(10)
   rig.run([p1], 40 - 60, 3m)
   rig.fill(40)
-  expect ratings_of(rig) == [60_000, 80_000] and last_event(rig.monitor) == :unsteady(p1)
+  expect ratings_of(rig.monitor) == [60_000, 80_000] and last_event(rig.monitor) == :unsteady(p1)
 }
 
 test "a shower from just before the start until the stop isn't blamed on the pump" {
@@ -162,7 +156,7 @@ test "a shower from just before the start until the stop isn't blamed on the pum
   rig.fill(45, 5s * each(2..=12))
   rig.run([p1], 45 - 60, 5m)
   rig.fill(20)
-  expect ratings_of(rig) == [60_000, 80_000] and last_event(rig.monitor) == :unsteady(p1)
+  expect ratings_of(rig.monitor) == [60_000, 80_000] and last_event(rig.monitor) == :unsteady(p1)
 }
 
 test "a shower from soon after the start until the stop isn't blamed on the pump" {
@@ -171,7 +165,7 @@ test "a shower from soon after the start until the stop isn't blamed on the pump
   rig.run([p1], 20 - 60, 1m)
   rig.run([p1], 55 - 60, 5m)
   rig.fill(20)
-  expect ratings_of(rig) == [60_000, 80_000] and last_event(rig.monitor) == :unsteady(p1)
+  expect ratings_of(rig.monitor) == [60_000, 80_000] and last_event(rig.monitor) == :unsteady(p1)
 }
 
 test "a pump that's quick or slow to get going is still rated" {
@@ -180,7 +174,7 @@ test "a pump that's quick or slow to get going is still rated" {
   rig.run([p1], each(-90, 20), 25s)
   rig.run([p1], 20 - 54, 3m)
   rig.fill(20)
-  expect ratings_of(rig) == [54_000, 80_000]
+  expect ratings_of(rig.monitor) == [54_000, 80_000]
 }
 
 test "a storm in the middle of a long run doesn't affect its rating" {
@@ -194,9 +188,9 @@ test "a storm in the middle of a long run doesn't affect its rating" {
 test "one odd cycle doesn't move a settled rating, but two do" {
   var rig = Rig.new()
   for output in [58, 58, 58, 30] { rig.cycle(p1, output) }
-  expect ratings_of(rig)[p1] == 58_000
+  expect ratings_of(rig.monitor)[p1] == 58_000
   rig.cycle(p1, 32)
-  expect ratings_of(rig)[p1] == 32_000
+  expect ratings_of(rig.monitor)[p1] == 32_000
 }
 
 test "a pump is reported once as it becomes weak" {
@@ -213,35 +207,10 @@ test "a blocked pump is flagged though it never ends a cycle alone" {
   rig.run([p1], 16, 2m)
   rig.run([p1, p2], -64, 3m)
   rig.fill(20)
-  expect rig.monitor.judge.struggling.keys() == [p1] and ratings_of(rig) == [60_000, 80_000]
+  expect rig.monitor.judge.struggling.keys() == [p1] and ratings_of(rig.monitor) == [60_000, 80_000]
 
   rig.cycle(p1, 60)
   expect rig.monitor.judge.struggling.is_empty()
-}
-
-test "a reading that's lost in or beside a run spoils the cycle" {
-  var rig = Rig.new()
-  position = each(0..3)
-  rig.fill(20)
-  for part in 0..3 {
-    if part == position { rig.monitor.miss_reading() }
-    if part < 2 { rig.run([p1], -30, 3m) }
-  }
-
-  rig.fill(20)
-  expect ratings_of(rig) == [60_000, 80_000]
-  rig.cycle(p1, 50)
-  expect ratings_of(rig) == [50_000, 80_000]
-}
-
-test "lost readings don't stop the inflow from being measured" {
-  var rig = Rig.new()
-  for _ in 0..10 {
-    rig.fill(12, 10s)
-    rig.monitor.miss_reading()
-  }
-
-  expect inflow_of(rig) == (12_000, :measured)
 }
 
 test "a pump that hardly moves the level of a pond isn't judged" {

@@ -1,7 +1,6 @@
 import io
 import system { FakeDisk }
-import ./kit/files { Cut, Player, cycle_lines, cycle_log, header, varied_lines, varied_outputs }
-import ./kit/monitors { events_of, last_event }
+import ./kit/files { Cut, Player, cycle_log, header, varied_lines, varied_outputs }
 import ./kit/stations { p1 }
 
 with Fs, Disk, FileInfo, FileControl = FakeDisk.new()
@@ -13,49 +12,6 @@ test "a log is played in batches, to its end" {
   expect player.playback.readings == 10 and not player.playback.is_at_end
   player.play()
   expect player.playback.is_at_end and player.monitor.judge.ratings[p1].outputs == [50_000]
-}
-
-test "a bad line that hides a second pump rates nothing" {
-  run_as_written()
-  var lines = cycle_lines([50])
-  lines[19] = "{Moment.from_seconds(190)},,1,1\n"
-  var player = Player.of(header + lines.join(""))
-  player.play()
-  expect player.playback.skipped == Skipped { count: 1, last_line: 21, why: :bad_cell("level_m") }
-  expect not player.monitor.judge.ratings[p1].is_measured()
-}
-
-test "a damaged line spoils a cycle from just before its start until it has been judged" {
-  run_as_written()
-  var lines = cycle_log(0s).lines().map(line => "{line}\n")
-  step = each(0..54)
-  lines[step + 1] = "#{lines[step + 1]}"
-  var player = Player.of(lines.join(""))
-  player.play()
-  expect player.monitor.judge.ratings[p1].outputs == if 17 <= step <= 52 { [] } else { [50_000] }
-  expect events_of(player.monitor)
-    == if 17 <= step <= 52 { [:damaged(p1)] } else { [:rated(p1, 50_000)] }
-}
-
-test "a start is judged across any damaged line, but not a wrong header or a change of file" {
-  run_as_written()
-  lines = cycle_log(0s, output: 10).lines().map(line => "{line}\n")
-  (between, is_damage) = each(
-    ("# modem ok\n", true),
-    ("\"\n", true),
-    ("never,5.3,1,0\n", true),
-    ("time,level_m,P1,P3\n" + header, false),
-    ("time,level_m,P1,P1\n" + header, false),
-    ("", false),
-  )
-
-  at = each(19, 25)
-  var player = Player.of(lines[..at].join("") + between)
-  player.play()
-  if between.is_empty() { io.save("log.csv", "") }
-  io.append_lines("log.csv", lines[at..].join(""))
-  player.play()
-  expect player.playback.readings == 54 and player.monitor.judge.struggling.has(p1) == is_damage
 }
 
 test "a log that's rotated in the middle of a run doesn't rate it" {
@@ -77,40 +33,6 @@ test "ratings outlast a rotation, and a fresh copy isn't counted twice" {
   player.play()
   expect player.monitor.judge.ratings[p1].outputs == [50_000, 50_000]
     and player.playback.readings == 108
-}
-
-test "a cycle that the log repeats isn't counted twice" {
-  run_as_written()
-  var player = Player.of(cycle_log(0s) + cycle_log(0s))
-  player.play()
-  expect player.monitor.judge.ratings[p1].outputs == [50_000]
-}
-
-test "a repeat that lacks the reading at the stop is still the same cycle" {
-  run_as_written()
-  var lines = cycle_log(0s).lines().map(line => "{line}\n")
-  _ = lines.remove(37)
-  var player = Player.of(cycle_log(0s) + lines.join(""))
-  player.play()
-  expect player.monitor.judge.ratings[p1].outputs == [50_000]
-  expect last_event(player.monitor) == :repeated(p1)
-}
-
-test "a new cycle is still rated after the clock is set back" {
-  run_as_written()
-  var player = Player.of(cycle_log(60m) + cycle_log(0s) + cycle_log(30m) + cycle_log(0s))
-  player.play()
-  expect player.monitor.judge.ratings[p1].outputs == [50_000, 50_000, 50_000]
-}
-
-test "whatever lines are sent again, each cycle counts once" (repeats: [(Cut, Cut); 3]) {
-  run_as_written()
-  lines = varied_lines()
-  var text = header + lines.join("")
-  for (one, other) in repeats { text.add(lines[min(one, other)..max(one, other)].join("")) }
-  var player = Player.of(text)
-  player.play()
-  expect player.monitor.judge.ratings[p1].outputs == varied_outputs
 }
 
 test "ratings outlast the trimming of the log's old lines" {

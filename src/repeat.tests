@@ -1,10 +1,18 @@
 // Readings in a stretch of time that the log has already covered neither raise nor clear a flag.
-import ./kit/logs { Cycle, blocked, delayed, fill, leaky_stop, leg, legs_of, log_of, run }
-import ./kit/monitors { new_monitor, played }
-import ./kit/screens { has_line, screen_of, tall }
+import system { FakeDisk }
+import time
+import ./kit/files { Cut, Player, cycle_log, header, varied_lines, varied_outputs }
+import ./kit/logs {
+  Cycle, blocked, delayed, fill, leaky_stop, leg, legs_of, log_of, run, storm_on_p1,
+}
+import ./kit/monitors { last_event, new_monitor, played }
+import ./kit/screens { has_line, inflow_and_rows, screen_of, tall, warning }
 import ./kit/stations { Setup, p1, p2, trio, twin }
+import ./kit/storms { fast_climb }
 import ./monitor { Monitor }
 import ./reading { Reading }
+
+with Fs, Disk, FileInfo, FileControl = FakeDisk.new()
 
 test "a clean stop from before a valve failed doesn't clear its flag" {
   log = log_of([fill, run, fill, run] + leaky_stop)
@@ -127,4 +135,58 @@ test "a run isn't rated if its readings step over a run that has been" {
   monitor = played(first + second, patient)
   expect monitor.judge.ratings[p1].outputs == [60_000]
   expect screen_of(monitor, size: tall).contains("P1 not rated: the log repeats this time")
+}
+
+test "old lines that are sent again don't clear a blocked pump's flag" {
+  log = log_of([fill, leg([p2], -40, 200s), fill, blocked] + storm_on_p1)
+  resent = log[..=1395 / 5] + log[..=1000 / 5] + log[1400 / 5..]
+  screen = screen_of(played(resent, trio))
+  expect has_line(screen, ["P2", "60.0", "STRUGGLING"]) and screen.contains(warning)
+  expect inflow_and_rows(resent, trio) == "160.0: 40s, 25s, 3m 20s"
+}
+
+test "one line that's dated far ahead doesn't stop later flags" {
+  var log = log_of([fill, blocked] + storm_on_p1)
+  log[100 / 5].time = time.parse("2099-01-01T00:00:00Z") else panic("it's a time")
+  screen = screen_of(played(log, trio))
+  expect has_line(screen, ["P2", "STRUGGLING"]) and screen.contains(warning)
+}
+
+test "a reading that's logged twice counts once" {
+  twice = fast_climb().flat_map(reading => [reading, reading])
+  expect played(twice).climb() == played(fast_climb()).climb()
+}
+
+test "a cycle that the log repeats isn't counted twice" {
+  run_as_written()
+  var player = Player.of(cycle_log(0s) + cycle_log(0s))
+  player.play()
+  expect player.monitor.judge.ratings[p1].outputs == [50_000]
+}
+
+test "a repeat that lacks the reading at the stop is still the same cycle" {
+  run_as_written()
+  var lines = cycle_log(0s).lines().map(line => "{line}\n")
+  _ = lines.remove(37)
+  var player = Player.of(cycle_log(0s) + lines.join(""))
+  player.play()
+  expect player.monitor.judge.ratings[p1].outputs == [50_000]
+  expect last_event(player.monitor) == :repeated(p1)
+}
+
+test "a new cycle is still rated after the clock is set back" {
+  run_as_written()
+  var player = Player.of(cycle_log(60m) + cycle_log(0s) + cycle_log(30m) + cycle_log(0s))
+  player.play()
+  expect player.monitor.judge.ratings[p1].outputs == [50_000, 50_000, 50_000]
+}
+
+test "whatever lines are sent again, each cycle counts once" (repeats: [(Cut, Cut); 3]) {
+  run_as_written()
+  lines = varied_lines()
+  var text = header + lines.join("")
+  for (one, other) in repeats { text.add(lines[min(one, other)..max(one, other)].join("")) }
+  var player = Player.of(text)
+  player.play()
+  expect player.monitor.judge.ratings[p1].outputs == varied_outputs
 }

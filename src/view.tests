@@ -1,8 +1,8 @@
-import ./kit/logs { blocked, fill, leg, log_of, storm_on_p1 }
+import ./kit/logs { leg, log_of }
 import ./kit/monitors { played }
 import ./kit/rig { Rig }
-import ./kit/screens { countdown_rows, has_line, inflow_and_rows, not_moving, screen_of, warning }
-import ./kit/stations { Setup, p1, p2, pumps_of, tank, trio }
+import ./kit/screens { countdown_rows, has_line, not_moving, screen_of, warning }
+import ./kit/stations { Setup, p1, pumps_of, tank, trio }
 import ./kit/storms { climb_after_blockage, fast_climb, in_storm, stuck_until }
 import ./reading { Reading }
 import ./station { Station }
@@ -45,21 +45,6 @@ test "no size of window leaves out the climb, a column or a warning" (columns: u
   expect screen.contains(warning) and screen.contains(silence)
   expect screen.contains("climbing 6.0 L/s a minute") and screen.contains("(P2 left out)")
   expect countdown_rows(screen)[2] == if age > 0s { "10m 43s 5m 03s" } else { "12m 44s 7m 04s" }
-}
-
-test "old lines that are sent again don't clear a blocked pump's flag" {
-  log = log_of([fill, leg([p2], -40, 200s), fill, blocked] + storm_on_p1)
-  resent = log[..=1395 / 5] + log[..=1000 / 5] + log[1400 / 5..]
-  screen = screen_of(played(resent, trio))
-  expect has_line(screen, ["P2", "60.0", "STRUGGLING"]) and screen.contains(warning)
-  expect inflow_and_rows(resent, trio) == "160.0: 40s, 25s, 3m 20s"
-}
-
-test "one line that's dated far ahead doesn't stop later flags" {
-  var log = log_of([fill, blocked] + storm_on_p1)
-  log[100 / 5].time = time.parse("2099-01-01T00:00:00Z") else panic("it's a time")
-  screen = screen_of(played(log, trio))
-  expect has_line(screen, ["P2", "STRUGGLING"]) and screen.contains(warning)
 }
 
 test "the picture stops when the readings do" {
