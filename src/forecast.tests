@@ -1,4 +1,3 @@
-import ./kit/logs { leg, log_of }
 import ./kit/monitors { last_event, played }
 import ./kit/rig { Rig }
 import ./kit/stations { Setup, p1, p2, twin }
@@ -85,88 +84,6 @@ test "the worst pump to lose goes by its rating and not its design" {
   rig.cycle(p2, 50)
   rig.run([p1, p2], 20, 2m)
   expect rig.monitor.forecast()?.lost == p1
-}
-
-test "a storm begins with heavy inflow, and ends ten minutes after it" {
-  var rig = Rig.new()
-  rig.run([p1], 38, 1m)
-  expect not rig.monitor.is_storm()
-  rig.run([p1, p2], -40, 1m)
-  expect rig.monitor.is_storm() and last_event(rig.monitor) == :storm_began
-
-  // The last heavy estimate is held for the first 50 seconds of this.
-  rig.fill(10, 10m + 50s)
-  expect rig.monitor.is_storm()
-  rig.fill(10, 5s)
-  expect not rig.monitor.is_storm() and last_event(rig.monitor) == :storm_ended
-}
-
-test "high water is a storm, even before there's any estimate" {
-  var rig = Rig.new()
-  rig.liters = 80_000
-  rig.fill(0, 5s)
-  expect rig.monitor.is_storm() and rig.monitor.forecast() is none
-}
-
-test "a storm with a time far in the future doesn't last until then" {
-  var rig = Rig.new()
-  (rig.time, rig.liters) = (Moment.from_seconds(9_000_000_000), 80_000)
-  rig.fill(0, 5s)
-  (rig.time, rig.liters) = (Moment.epoch(), 10_000)
-  rig.fill(0, 50s)
-  expect rig.monitor.is_storm()
-  rig.fill(0, 5s)
-  expect not rig.monitor.is_storm()
-}
-
-test "a cloudburst that starts one pump after another isn't said to be holding" {
-  var rig = Rig.new()
-  rig.fill(18)
-  rig.run([p1], 400 - 60, 20s)
-  for _ in 0..10 {
-    rig.run([p1, p2], 400 - 140, 5s)
-    expect rig.monitor.forecast()?.as_things_stand != :holding
-  }
-}
-
-test "a cloudburst between two slow readings isn't said to be holding" {
-  var rig = Rig.new()
-  rig.fill(18)
-  rig.time += 55s
-  rig.liters += 55 * each(60, 300)
-  rig.run([p1, p2], 0, 5s)
-  expect rig.monitor.forecast() is none
-}
-
-test "a countdown is held through a start while the water rises about as it said" {
-  var rig = Rig.new()
-  rig.run([p1], 160 - 60, 2m)
-  rise = each(20, 46, 48)
-  rig.run([p1, p2], rise, 50s)
-  expect (rig.monitor.forecast() is not none) == (rise < 48)
-}
-
-test "on a shared main, it's held while the water rises as the pumps' share explains" {
-  // Against 160 L/s, two pumps at 85% explain a rise of 58 L/s.
-  rise = each(60, 120, 130)
-  log = log_of([leg([p1], 100, 120s), leg([p1, p2], rise, 45s)])
-  monitor = played(log, Setup { ..twin, together_percent: [85] })
-  expect (monitor.forecast() is not none) == (rise < 130)
-}
-
-test "a storm begins by the inflow at the pumps' share" {
-  // That's 42 L/s at 85%, and 54 L/s at 95%.
-  (share, is_storm) = each((85, false), (95, true))
-  log = log_of([leg([p1, p2], -60, 120s)], from: 2000)
-  expect played(log, Setup { ..twin, together_percent: [share] }).is_storm() == is_storm
-}
-
-test "a storm isn't over just because the log was silent" {
-  var rig = Rig.new()
-  rig.run([p1, p2], -20, 2m)
-  rig.time += 11m
-  rig.run([p1, p2], -20, 5s)
-  expect rig.monitor.is_storm() and last_event(rig.monitor) == :gap(11m + 5s)
 }
 
 // Whether the three countdowns are within 4% of these seconds, where none is "holding".

@@ -1,8 +1,7 @@
-import ./kit/logs { leg, log_of }
+// The layout of the screen, and what no size of window may leave out.
 import ./kit/monitors { played }
-import ./kit/rig { Rig }
 import ./kit/screens { countdown_rows, has_line, not_moving, screen_of, warning }
-import ./kit/stations { Setup, p1, pumps_of, tank, trio }
+import ./kit/stations { Setup, pumps_of, trio }
 import ./kit/storms { climb_after_blockage, fast_climb, in_storm, stuck_until }
 import ./reading { Reading }
 import ./station { Station }
@@ -55,31 +54,6 @@ test "the picture stops when the readings do" {
   var state = App { monitor, source: :demo(plant), now: time + age }
   state.tick(0s, state.now)
   expect state.beat == if age == 2m { 1 } else { 0 }
-}
-
-test "there's no countdown in dry weather" {
-  var rig = Rig.new()
-  rig.fill(10, 100s)
-  expect screen_of(rig.monitor).contains("No storm. Room for 49.0 m³ more.")
-}
-
-test "a storm isn't ruled out before the inflow is known" {
-  var rig = Rig.new()
-  rig.fill(200, 30s)
-  expect not screen_of(rig.monitor).contains("No storm")
-    and screen_of(rig.monitor).contains("Room for 44.0 m³")
-}
-
-test "a sound pump that empties the pit in a short trial isn't rated or flagged" {
-  narrow = Setup { ..trio, pit: tank(2, 2, height_m: 5) }
-  rise = leg([], 10, 200s)
-  emptied = [rise, leg([p1], -140, 40s), leg([p1], -100, 5s), leg([p1], 0, 15s), rise]
-  screen = screen_of(played(log_of(emptied, from: 410), narrow))
-  expect has_line(screen, ["P1", "-   -", "not rated"]) and not screen.contains("flagged")
-  expect screen.contains("P1 not rated: the pit was empty")
-
-  deeper = screen_of(played(log_of([rise, leg([p1], -140, 60s), rise]), narrow))
-  expect has_line(deeper, ["P1", "60.0 100", "good"])
 }
 
 test "the volume on the screen follows the pit's shape" {

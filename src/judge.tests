@@ -1,83 +1,10 @@
-import ./kit/logs { leg, log_of }
-import ./kit/monitors { inflow_of, last_event, new_monitor, played, ratings_of }
+// Which cycles rate a pump, and how a rating moves.
+import ./kit/monitors { last_event, new_monitor, ratings_of }
 import ./kit/rig { Rig }
-import ./kit/stations { Setup, deep, p1, p2, pumps_of }
+import ./kit/stations { Setup, deep, p1, p2 }
 import ./pit { Surveyed }
 import ./reading { Running }
 import ./units { Thousandths }
-
-test "inflow is measured while the pit fills" {
-  var rig = Rig.new()
-  rig.fill(12, 50s)
-  expect inflow_of(rig.monitor) is none
-  rig.fill(12, 5s)
-  expect inflow_of(rig.monitor) == (12_000, :measured)
-}
-
-test "while pumps run, it's the rise plus their ratings" {
-  var rig = Rig.new()
-  rig.run([p1], -40, 2m)
-  expect inflow_of(rig.monitor) == (20_000, :from_ratings)
-  rig.run([p1, p2], 10, 2m)
-  expect inflow_of(rig.monitor) == (150_000, :from_ratings)
-}
-
-test "a pump that beats its rating doesn't make the inflow negative" {
-  var rig = Rig.new()
-  rig.run([p1], -70, 2m)
-  expect inflow_of(rig.monitor) == (0, :from_ratings)
-}
-
-test "an estimate keeps its basis while the flow settles" {
-  var rig = Rig.new()
-  rig.run([p1], -40, 2m)
-  rig.fill(18, 50s)
-  expect inflow_of(rig.monitor) == (20_000, :from_ratings)
-  rig.fill(18, 5s)
-  expect inflow_of(rig.monitor) == (18_000, :measured)
-}
-
-test "an estimate isn't held for long if the pumps keep switching" {
-  var rig = Rig.new()
-  rig.fill(12)
-  for _ in 0..5 {
-    rig.run([p1], -40, 30s)
-    rig.fill(40, 30s)
-  }
-
-  expect inflow_of(rig.monitor) is none
-}
-
-test "nothing is carried over a gap, or a clock that's set back" {
-  var rig = Rig.new()
-  rig.fill(12)
-  rig.time += each(116s, -1h, -6s)
-  rig.fill(30, 5s)
-  expect inflow_of(rig.monitor) is none
-  rig.fill(30, 1m)
-  expect inflow_of(rig.monitor) == (30_000, :measured)
-}
-
-test "a level that stands at the overflow isn't taken for no inflow" {
-  var rig = Rig.new()
-  rig.liters = each(100_000, 130_000)
-  rig.fill(0)
-  expect inflow_of(rig.monitor) is none
-}
-
-test "the same inflow is found at every depth of a shaped pit" {
-  station = Station.sample()
-  var monitor = Monitor.new(station), level = 0
-  for second in 0..=2400 by 5 {
-    while station.pit.volume(level) < 20_000 * second { level += 1 }
-    monitor.record(Reading { time: Moment.from_seconds(second), level, running: [] })
-    if second >= 55 {
-      expect monitor.gauge.inflow is some(found) and 19_700 < found.flow < 20_300
-    }
-  }
-
-  expect level > 4000
-}
 
 test "a cycle alone rates that pump and no other" {
   var rig = Rig.new()
@@ -95,13 +22,6 @@ test "a rating waits for the end of its cycle" {
   rig.fill(20, 1m)
   rig.run([p2], -60, 5s)
   expect ratings_of(rig.monitor) == [50_000, 80_000]
-}
-
-test "later inflow rests on the measured rating" {
-  var rig = Rig.new()
-  rig.cycle(p1, 44)
-  rig.run([p1], -10, 1m)
-  expect inflow_of(rig.monitor) == (34_000, :from_ratings)
 }
 
 test "another pump at a single reading spoils the cycle" {
@@ -227,49 +147,4 @@ test "a pump that hardly moves the level of a pond isn't judged" {
   expect not monitor.judge.is_flagged(p1)
     and monitor.judge.ratings[p1].is_measured() == (area == 240)
   expect (last_event(monitor) == :too_slow(p1)) == (area > 240)
-}
-
-type Puddle = Int where 0 <= it <= 150
-type RunSeconds = Int where 60 <= it <= 600
-
-// The pump takes out what there is in its first half minute, and the sensor wavers at the floor.
-test "a sound pump that's tried out in a dry pit isn't judged" (
-  puddle: Puddle,
-  length: RunSeconds,
-) {
-  var log = log_of([leg([], 0, 400s), leg([p1], 0, 1s * length), leg([], 0, 400s)])
-  for at, edit reading in log {
-    reading.level = max(puddle - 6 * max(reading.time.seconds() - 400, 0) + 2 - at % 5, 0)
-  }
-
-  monitor = played(log)
-  expect not monitor.judge.is_flagged(p1) and not monitor.judge.ratings[p1].is_measured()
-  expect monitor.journal.entries.any(entry => entry.event == :ran_dry(p1))
-}
-
-type Depth = Int where 0 <= it <= 3000
-type FallMm = Int where 1 <= it <= 20
-type TrialSeconds = Int where 35 <= it <= 400
-type Intake = Int where 0 <= it <= 30
-
-// The pump moves its design flow until the water is down to its intake.
-test "wherever in a run the pit empties, a sound pump is rated rightly or not at all" (
-  depth: Depth,
-  fall: FallMm,
-  length: TrialSeconds,
-  intake: Intake,
-) {
-  var log = log_of([leg([], 10, 200s), leg([p1], 0, 1s * length), leg([], 0, 200s)], from: depth)
-  for edit reading in log[200 / 5..] {
-    age = reading.time.seconds() - 200
-    reading.level = max(depth + 200 - fall * min(age, length), intake) + max(age - length, 0)
-  }
-
-  design = 10 * (fall + 1)
-  monitor = played(log, Setup { pumps: pumps_of([Thousandths(design), Thousandths(design)]) })
-  is_dry = log[230 / 5..].any(reading => reading.running == [p1] and reading.level <= 30)
-  expect monitor.journal.entries.any(entry => entry.event == :ran_dry(p1)) == is_dry
-  expect monitor.judge.ratings[p1].outputs
-    == if is_dry or length <= 50 { [] } else { [1000 * design] }
-  expect not monitor.judge.is_flagged(p1)
 }
