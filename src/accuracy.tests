@@ -42,7 +42,7 @@ test "the inflow is found at any station, once it and the pumps have been steady
   check_inflow(worn_trial(site, strengths), peak_percent, rise)
 }
 
-test "so it is on a shared main" (
+test "the inflow is found at any station whose pumps share a main" (
   site: Site,
   strengths: [Worn; 4],
   shares: Shares,

@@ -47,7 +47,7 @@ test "an inflow that changes evenly is found" {
   expect is_near(last_climb(climb_after_blockage()), 6) and is_near(last_climb(easing_storm()), -6)
 }
 
-test "it takes three minutes of settled readings" {
+test "the trend takes three minutes of settled readings" {
   expect climbs(slow_climb()).find_where(climb => climb is not none) == 210 / 5
   stopped = log_of([leg([p1], -40, 125s), fill])
   expect climbs(stopped).find_where(climb => climb is not none) == (125 + 30 + 90) / 5
@@ -58,7 +58,7 @@ test "the climb carries on through a start, and while the inflow is held" {
 }
 
 // A spell of under 55 seconds has no rate, so the inflow wouldn't be known.
-test "it carries on while a weak pump starts and stops again and again" {
+test "the climb carries on while a weak pump starts and stops again and again" {
   spell_seconds = 5 * each(11..40)
   var monitor = new_monitor(), milliliters = 10_000_000
   for second in 0..=900 {
@@ -78,7 +78,7 @@ test "it carries on while a weak pump starts and stops again and again" {
   }
 }
 
-test "it's the last five minutes that count" {
+test "the climb goes by the last five minutes" {
   log = log_of([leg([p1, p2], -20, 400s, climb: 6), leg([p1, p2], 20, 300s)])
   expect last_climb(log[..=(400 + 60) / 5]) is some(:climbing(_))
   expect is_near(last_climb(log), 0)
@@ -92,7 +92,7 @@ test "a blocked pump's start and runback are no climb" {
 type OutputMm = Int where 0 <= it <= 6
 type Seconds = Int where 60 <= it <= 200
 
-test "nor is any start or stop, whatever the pump delivers each time" (
+test "no start or stop is a climb, whatever the pump delivers each time" (
   cycles: [(Bool, OutputMm, Seconds, Seconds); 3],
 ) {
   var legs: List<Leg> = [leg([], 10, 200s)]
@@ -109,22 +109,22 @@ test "nor is any start or stop, whatever the pump delivers each time" (
   expect last_climb(log) == :steady or legs.any(part => part.rise == 0)
 }
 
-test "nor is a pump that empties the pit" {
+test "a pump that empties the pit is no climb" {
   log = log_of([fill, leg([p1], -40, 400s), leg([p1], 0, each(200s, 900s)), fill])
   expect is_always_steady(log)
 }
 
 type EchoMm = Int where 100 <= it <= 1500
 
-test "nor is a stray echo, wherever it falls" {
+test "a stray echo of 200 mm is no climb, wherever it falls" {
   expect is_always_steady(with_echo(log_of([fill, run, fill]), each(0..=200), each(-200, 200)))
 }
 
-test "nor is one of any other size" (size: EchoMm, at: u8) {
+test "a stray echo of any size is no climb" (size: EchoMm, at: u8) {
   expect is_always_steady(with_echo(log_of([fill, run, fill]), at % 201, each(-size, size)))
 }
 
-test "nor does an echo hide a climb" {
+test "a stray echo doesn't hide a climb" {
   log = climb_with_start(200s)
   expect is_near(last_climb(with_echo(log, each(50..log.size), each(-200, 200))), 6)
 }
@@ -135,12 +135,12 @@ test "the trend isn't known while the inflow isn't, and then carries on" {
   expect outrun.gauge.inflow is none and outrun.climb() is none and last_climb(log) is not none
 }
 
-test "it starts afresh after a gap" {
+test "the climb starts afresh after a gap" {
   expect last_climb(steady_after_gap(each(500, 560, 705))) is none
   expect last_climb(steady_after_gap(each(710, 900))) == :steady
 }
 
-test "it starts afresh after an overflow, or a clock that's set back" {
+test "the climb starts afresh after an overflow, or a clock that's set back" {
   spill = Reading { time: Moment.from_seconds(305), level: 4200, running: [p1, p2] }
   (before, resumed) = each((fast_climb() + [spill], 310s), (fast_climb(), 295s))
   after = delayed(log_of([leg([p1, p2], -10, 210s)], from: 3000), resumed)

@@ -57,7 +57,7 @@ test "a damaged line doesn't put one pump's runback on another" {
 }
 
 // It takes a rating to show that the shower was still on at the second stop.
-test "nor does the rating that it costs make a shower pass for runback" {
+test "the rating that a damaged line costs doesn't make a shower pass for runback" {
   shower = [leg([p1], -40, 100s), leg([p1], -10, 200s), leg([], 50, 25s)]
   monitor = played_with_damage([fill, run, fill] + shower + [fill], 500, twin)
   expect not monitor.judge.ratings[p1].is_measured() and monitor.judge.valves.runbacks.is_empty()

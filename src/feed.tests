@@ -70,7 +70,7 @@ test "a new file that has the last reading is read on from there" {
   expect drain(edit feed) == ["line 4: its level_m isn't valid", "3000"]
 }
 
-test "a new file that hasn't is read from its start, by the header that came before" {
+test "a new file that lacks the last reading is read from its start, by the header that came before" {
   run_as_written()
   var feed = feed_of(header + line("1"))
   _ = drain(edit feed)

@@ -77,7 +77,10 @@ test "a sound station of any kind isn't flagged in storms of any shape" (site: S
 // With less than this, two pumps might never empty the pit once the storm is over.
 type WorkingShare = Int where 40 <= it <= 100
 
-test "nor is one whose pumps share a main" (site: Site, shares: [WorkingShare; 3]) {
+test "a sound station whose pumps share a main isn't flagged in storms of any shape" (
+  site: Site,
+  shares: [WorkingShare; 3],
+) {
   check_storms(Trial.new(site, [shares[0], shares[1], shares[2]]))
 }
 

@@ -36,7 +36,7 @@ test "each row counts its pumps at the share for their number" {
   expect found.with_every_pump == :overflow_in(6000 / (400 - 350))
 }
 
-test "a struggling pump that's running is still in the number" {
+test "a struggling pump that's counted on is in the number that sets the share" {
   found = Forecast.of(6000, 200, Capacity.of([100, 100], [85], [0, 1], Set.of([1])))
   expect found.with_every_pump == :overflow_in(200)
 }
@@ -105,16 +105,16 @@ test "a storm that's building has its climbing countdowns" {
   expect are_near(played(climb_with_start(200s)).climbing_forecast(), [721, 338, 721])
 }
 
-test "they allow for the time that the inflow has been held" {
+test "climbing countdowns allow for the time that the inflow has been held" {
   expect are_near(played(climb_with_start(20s)).climbing_forecast(), [878, 394, 878])
 }
 
-test "they allow for the shorter lag of a spell's first rate" {
+test "climbing countdowns allow for the shorter lag of a spell's first rate" {
   // The inflow is 105 L/s, so the pumps keep up for 150 s, and there's room for 24,870 L.
   expect are_near(played(climb_with_start(50s)).climbing_forecast(), [855, 387, 855])
 }
 
-test "they allow for the lag when readings are missing" {
+test "climbing countdowns allow for the lag when readings are missing" {
   (from, to) = each((285, 380), (305, 400))
   log = slow_climb().filter(reading => not from <= reading.time.seconds() < to)
   expect are_near(played(log).climbing_forecast(), [400, 216, 892])
@@ -129,7 +129,7 @@ test "a struggling pump that's off is left out of a climbing countdown too" {
   expect are_near(played(climb_after_blockage()).climbing_forecast(), [424, 232, 424])
 }
 
-test "there's none unless the inflow is climbing" {
+test "there's no climbing countdown unless the inflow is climbing" {
   expect played(each(easing_storm(), steady_after_gap(560), steady_after_gap(900)))
       .climbing_forecast()
     is none

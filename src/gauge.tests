@@ -13,7 +13,7 @@ test "inflow is measured while the pit fills" {
   expect inflow_of(rig.monitor) == (12_000, :measured)
 }
 
-test "while pumps run, it's the rise plus their ratings" {
+test "while pumps run, the inflow is the rise plus their ratings" {
   var rig = Rig.new()
   rig.run([p1], -40, 2m)
   expect inflow_of(rig.monitor) == (20_000, :from_ratings)
@@ -68,7 +68,7 @@ test "an estimate isn't held for long if the pumps keep switching" {
   expect inflow_of(rig.monitor) is none
 }
 
-test "nothing is carried over a gap, or a clock that's set back" {
+test "no estimate is carried over a gap, or a clock that's set back" {
   var rig = Rig.new()
   rig.fill(12)
   rig.time += each(116s, -1h, -6s)
@@ -112,7 +112,7 @@ test "a countdown is held through a start while the water rises about as it said
   expect (rig.monitor.forecast() is not none) == (rise < 48)
 }
 
-test "on a shared main, it's held while the water rises as the pumps' share explains" {
+test "on a shared main, a countdown is held while the water rises as the pumps' share explains" {
   // Against 160 L/s, two pumps at 85% explain a rise of 58 L/s.
   rise = each(60, 120, 130)
   log = log_of([leg([p1], 100, 120s), leg([p1, p2], rise, 45s)])

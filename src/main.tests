@@ -39,7 +39,7 @@ test "the terminal is put back after SIGTERM" {
   expect Terminal.mode is :normal and Signals.exit_signal == :term
 }
 
-test "it says so if there's no terminal" {
+test "the program says so if there's no terminal" {
   Terminal.attached = false
   expect main() == 1 and Log.lines.any(line => line.contains("can't use the terminal"))
 }
@@ -134,7 +134,7 @@ test "a damaged line doesn't hide a blockage" {
   })
 }
 
-test "nor does it hide runback, and the list says why its cycle rates nothing" {
+test "a damaged line doesn't hide runback, and the list says why its cycle rates nothing" {
   set_up_damaged([fill, run] + leaky_stop, 700)
   run_during(1s, () => {
     wait(500ms)

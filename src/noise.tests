@@ -54,7 +54,7 @@ test "a blockage is found at nearly every start, with up to 10 mm of noise" (
 
 type Distance = Int where 0 <= it <= 80
 
-test "nor does that noise pass off a jump in the inflow as a blockage" (
+test "up to 10 mm of noise doesn't pass off a jump in the inflow as a blockage" (
   noise_mm: NoiseMm,
   distance: Distance,
   is_before: Bool,

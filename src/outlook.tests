@@ -122,12 +122,12 @@ test "the second column is empty while the inflow is steady or easing" {
   expect countdown_rows(blocked_start) == ["20m 00s", "5m 00s", "holding"]
 }
 
-test "it says so while the trend isn't known" {
+test "the second column says so while the trend isn't known" {
   expect countdown_rows(screen_of(played(steady_after_gap(560))))
     == ["holding not known", "4m 12s not known", "holding not known"]
 }
 
-test "it runs on between readings, and old ones don't show that it's holding" {
+test "the second column runs on between readings, and old ones don't show that it's holding" {
   monitor = played(slow_climb(), Setup { ..twin, climb_seconds: 150 })
   expect countdown_rows(screen_of(monitor))
     == ["11m 45s 7m 36s", "4m 15s 3m 38s", "holding holding"]

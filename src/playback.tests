@@ -77,7 +77,7 @@ test "a log that's replaced again and again by its latest lines is judged as if 
   expect player.monitor.journal.entries.all(entry => entry.event is :rated(_, _))
 }
 
-test "a failure is kept only while it lasts" {
+test "a failure to read the log is kept only while it lasts" {
   run_as_written()
   var player = Player.of(cycle_log(0s))
   io.rename("log.csv", "away.csv")

@@ -23,7 +23,7 @@ test "a decline that's slower than the kept outputs is still noticed" {
   expect health_after(List.filled_by(150, cycle => 1000 - cycle)) == :weakening
 }
 
-test "a repair clears the flag" {
+test "a repair clears WEAK" {
   expect health_after([1000, 1000, 1000, 500, 500, 990, 990]) == :good
 }
 

@@ -80,7 +80,7 @@ test "after the clock is set back, no flag changes until it has caught up" (
   }
 }
 
-test "once it has caught up, the water before and after isn't joined into runback" {
+test "once a clock that was set back has caught up, the water before and after isn't joined into runback" {
   // The clock is set back five minutes just after a stop, and the water is 600 mm higher by then.
   before = log_of([fill, run, leg([], 20, 10s)])
   after = delayed(log_of([leg([], 20, 700s), blocked], from: 830), 315s)

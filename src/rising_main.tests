@@ -27,7 +27,7 @@ test "a pump alone on a shared main moves its whole rating" {
   expect inflow_and_rows(log, shared_main) == "150.0: 3m 48s, 1m 46s, 26m 40s"
 }
 
-test "the second column goes by the shares too" {
+test "the climbing countdowns go by the shares" {
   log = log_of([leg([p1, p2, p3], 0, 300s, climb: 12)], from: 2000)
   expect inflow_and_rows(log, shared_main) == "188.0: 4m 30s 2m 49s, 2m 31s 1m 58s, 4m 30s 2m 49s"
   expect screen_of(played(log, shared_main)).contains("climbing 12.0 L/s a minute")

@@ -31,14 +31,14 @@ test "runback isn't counted as inflow, or in the rating" {
   expect rig.monitor.judge.ratings[p1].flow() == 60_000 and rig.monitor.gauge.inflow?.flow == 20_000
 }
 
-test "a rise of 30 mm is taken for a ripple" {
+test "a rise of 30 mm after a stop is taken for a ripple" {
   var rig = after_run([p1])
   liters = each(0, 300, 320)
   rig.stop_with_runback(liters)
   expect rig.monitor.judge.valves.runbacks.has(p1) == (liters > 300)
 }
 
-test "the flag stays until that same pump stops cleanly" {
+test "RUNBACK stays until that same pump stops cleanly" {
   var rig = after_run([p1])
   rig.stop_with_runback(800)
   rig.cycle(p2, 80)
@@ -60,7 +60,7 @@ test "a slow log, which can miss runback, takes more clean stops to clear the fl
   expect rig.monitor.judge.valves.runbacks.is_empty()
 }
 
-test "pumps that stop together, or nearly, are named but not flagged" {
+test "pumps that stop together, or nearly, are named for runback but not flagged" {
   var rig = after_run([p1, p2])
   rig.run([p2], -40, each(0s, 10s))
   rig.stop_with_runback(800)
@@ -68,7 +68,7 @@ test "pumps that stop together, or nearly, are named but not flagged" {
     and rig.monitor.judge.valves.runbacks.is_empty()
 }
 
-test "a pump that carried on alone takes the blame" {
+test "a pump that carried on alone takes the blame for runback" {
   var rig = after_run([p1, p2])
   rig.run([p2], -40, 1m)
   rig.stop_with_runback(800)
@@ -118,7 +118,7 @@ test "a downpour that ends just after the flow has settled isn't runback" {
   expect last_event(rig.monitor) is not some(:ran_back(_, _))
 }
 
-test "a stop that's neither clean nor plainly runback leaves the flag" {
+test "a stop that's neither clean nor plainly runback leaves RUNBACK up" {
   var rig = after_run([p1])
   rig.stop_with_runback(800)
   rig.run([p1], -40, 3m)
@@ -165,7 +165,7 @@ test "runback that lasts 20 seconds is found, and all of it is measured" {
   expect last_event(monitor) == :ran_back([p1], 1_000_000)
 }
 
-test "another pump's clean stops don't count toward clearing the flag" {
+test "another pump's clean stops don't count toward clearing RUNBACK" {
   plain = leg([], 20, 390s)
   var legs: List<Leg> = [plain, leg([p1], -40, 195s), leg([], 60, 30s), leg([], 20, 300s)]
   for pump in [p2, p2, p1] { legs.extend([leg([pump], -40, 195s), plain]) }

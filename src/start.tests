@@ -36,7 +36,7 @@ test "inflow that jumps by the pump's own flow, before or after the start, isn't
   expect not rig.is_flagged_at(20)
 }
 
-test "a start that doesn't tell leaves the flag as it was" {
+test "a start that doesn't tell leaves STRUGGLING as it was" {
   var rig = filled()
   expect rig.is_flagged_at(20)
   rig.fill(20)
@@ -81,7 +81,7 @@ test "a blockage is found though every reading is 12 mm out" {
   expect played(log).judge.struggling.keys() == [p2]
 }
 
-test "noise doesn't let an unsteady start clear the flag" {
+test "noise doesn't let an unsteady start clear STRUGGLING" {
   // The inflow eases by 10 L/s in the middle of the second start's first window.
   var log = log_of([fill, blocked, fill, leg([p2], -30, 90s), leg([p2], -40, 110s)])
   for at, edit reading in log {
@@ -91,7 +91,7 @@ test "noise doesn't let an unsteady start clear the flag" {
   expect played(log).judge.struggling.keys() == [p2]
 }
 
-test "another pump's good start doesn't clear the flag" {
+test "another pump's good start doesn't clear STRUGGLING" {
   monitor = played(log_of([fill, blocked, leg([p1, p2], -40, 300s), fill, run, fill]))
   expect monitor.judge.ratings[p1].flow() == 60_000 and monitor.judge.ratings[p1].health() == :good
   expect not monitor.judge.is_flagged(p1) and monitor.judge.struggling.keys() == [p2]

@@ -13,7 +13,7 @@ data Step { is_on: [Bool; 3], rise: RiseMm }
 
 // Two stations see the same water, but at one of them nobody starts P2. P3 starts first at both, so
 // the inflow is held for all of the steps.
-test "whatever switches, the countdowns are those of a station that doesn't start it" (
+test "whatever switches, the countdowns are those of a station that leaves a struggling pump off" (
   steps: [Step; 9],
   was_on: Bool,
   is_climbing: Bool,
@@ -43,7 +43,7 @@ test "whatever switches, the countdowns are those of a station that doesn't star
 }
 
 // With P1 alone, that's 100 L/s. In 25 seconds, twice that and a ripple come to 5,300 L.
-test "the held inflow is dropped by the rise that's explained without it" {
+test "the held inflow is dropped by the rise that's explained without a struggling pump" {
   rise = each(100, 210, 220)
   legs = [fill, blocked, leg([p1], -40, 300s), leg([p1], 100, 200s), leg([p1, p2], rise, 25s)]
   share = each(100, 1)
@@ -77,7 +77,7 @@ test "starting a struggling pump leaves the warning up" {
   expect screen_of(played(log, trio)).contains(warning)
 }
 
-test "it's left out of every row until the inflow has a new figure" {
+test "a struggling pump that starts is left out of every row until the inflow has a new figure" {
   (second, rows) = each(
     (1005, "160.0: 1m 20s, 50s, 6m 40s"),
     (1020, "160.0: 1m 05s, 40s, 5m 25s"),
@@ -90,7 +90,7 @@ test "it's left out of every row until the inflow has a new figure" {
   expect screen_of(played(log, trio)).contains("(P2 left out)") == (second < 1060)
 }
 
-test "if it's the only pump that's on, there's none to lose" {
+test "if a struggling pump that has just started is the only one on, there's none to lose" {
   log = log_of([fill, blocked, leg([p1], -40, 300s), leg([], 60, 300s), leg([p2], 60, 5s)])
   expect inflow_and_rows(log, twin) == "60.0: 4m 21s, 4m 21s, holding"
   expect screen_of(played(log)).contains("With one pump lost (none counts)")

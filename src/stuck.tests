@@ -42,13 +42,13 @@ fn is_still(readings: [Reading]) -> Bool {
   readings.all(reading => reading.level == readings[0].level and not reading.running.is_empty())
 }
 
-test "it applies more than 30 mm above the floor, and below the overflow" {
+test "LEVEL NOT MOVING applies more than 30 mm above the floor, and below the overflow" {
   level = each(30, 31, 4199, 4200)
   monitor = played(log_of([leg([p1], 0, 60s)], from: level))
   expect monitor.is_storm() and monitor.is_stuck() == (level is 31 | 4199)
 }
 
-test "it applies only in a storm, and from the very reading that begins one" {
+test "LEVEL NOT MOVING applies only in a storm, and from the very reading that begins one" {
   // The inflow is 40 L/s at first, and comes to 60 once the level has long been still.
   var monitor = new_monitor()
   for reading in log_of([leg([p1], -20, 200s), leg([p1], 0, 900s)]) {

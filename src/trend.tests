@@ -9,7 +9,7 @@ fn steady(flow: Flow, count: Size) -> List<Sample> {
   List.filled_by(count, at => sample_at(5 * at, 9_000_000 + 5 * at * flow))
 }
 
-test "too little time gives no answer" {
+test "samples that span too little time give no rise" {
   expect rise([]) is none and rise(steady(100, 1)) is none and rise(steady(100, 4)) is none
   expect rise(steady(100, 5)) == 100
 }
@@ -25,7 +25,7 @@ test "a steady flow is found exactly, however it's sampled" (flow: i32, first: S
   expect rise(samples) == Int(flow)
 }
 
-test "one stray echo changes nothing" (at: Position, error: i32) {
+test "one stray echo doesn't change the rise" (at: Position, error: i32) {
   var samples = steady(-40_000, 25)
   samples[at].volume += error
   expect rise(samples) == -40_000

@@ -26,7 +26,7 @@ test "no size of window leaves out that the level isn't moving" (columns: u8, ro
   expect screen.contains(not_moving) == (size.0 >= min_columns and size.1 >= min_rows)
 }
 
-test "all of it shows at 80 by 24, with old readings and three pumps" {
+test "a climbing storm shows in full at 80 by 24, with old readings and three pumps" {
   three = Setup { pumps: pumps_of([60, 60, 1]) }
   screen = screen_of(played(fast_climb(), three), 121s)
   expect screen.contains(warning) and screen.contains("NOT CURRENT: the last reading is 2m 01s old")
