@@ -80,17 +80,12 @@ pub type Spells {
       and shows(@seen[@current_start.at - 1], previous.running)
       and every at in @current_start.at..@seen.size { shows(@seen[at], current.running) }
   }
-  claim if @earlier is some(earlier)
-      and @is_previous_whole
-      and @is_current_whole
-      and @interruption is none {
-        @previous is some(previous)
-          and 0 < @previous_start.at < @current_start.at < @seen.size
-          and shows(@seen[@previous_start.at - 1], earlier.running)
-          and every at in @previous_start.at..@current_start.at {
-            shows(@seen[at], previous.running)
-          }
-      }
+  claim if @earlier is some(earlier) and @is_whole() {
+    @previous is some(previous)
+      and 0 < @previous_start.at < @current_start.at < @seen.size
+      and shows(@seen[@previous_start.at - 1], earlier.running)
+      and every at in @previous_start.at..@current_start.at { shows(@seen[at], previous.running) }
+  }
   // Every sample that a rate is taken from is one in the history.
   claim if @current is some(current) { is_drawn_from(@seen[@current_start.at..], current) }
   claim if @previous is some(previous) { is_drawn_from(@seen, previous) }

@@ -254,12 +254,8 @@ spec fn Monitor.is_right(
       none => counted_on.is_empty() and found.with_one_lost == found.as_things_stand
     }
     and (every pump in counted_on {
-      is_safe(
-        found.with_one_lost,
-        room,
-        inflow - flow_without(rated, shares, counted_on, pump),
-        growth,
-      )
+      rise = inflow - flow_without(rated, shares, counted_on, pump)
+      is_safe(found.with_one_lost, room, rise, growth)
     })
     and is_no_later(found.with_one_lost, found.as_things_stand)
 }
