@@ -43,7 +43,7 @@ pub fn Gauge.follow(edit self, reading: Reading, last: Reading?, judge: Judge, s
     }
 
     @inflow = Inflow.of(rise, pumped, reading.time, current.recent_lag())
-    @on_since_estimate = reading.running
+    if @on_since_estimate != reading.running { @on_since_estimate = reading.running }
   } else if @inflow is some(held) {
     // Until a new spell has a rate, the last estimate is held, but not for longer than that should
     // take, nor once the water shows that it's too low.
@@ -99,7 +99,12 @@ fn Gauge.has_outrun(
 
   // A pump may have started just before this reading, or stopped just after the last.
   pumped = @flow_counted_on(reading.running, judge, station)
-  least_pumped = min(pumped, @flow_counted_on(before.running, judge, station))
+  least_pumped = if before.running == reading.running {
+    pumped
+  } else {
+    min(pumped, @flow_counted_on(before.running, judge, station))
+  }
+
   now = reading.sample(station.pit)
   held.is_outrun(run.first, now, pumped, station.pit)
     or held.is_outrun(before.sample(station.pit), now, least_pumped, station.pit)
