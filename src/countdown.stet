@@ -30,6 +30,7 @@ pub fn Countdown.of(room: Volume, rise: Flow, growth: Growth?) -> Countdown {
   claim every other: Countdown {
     if is_safe(other, room, rise, growth) { is_no_later(other, result) }
   } by {
+    // The water only gains with time, so a later countdown would overfill the room.
     safe_is_no_later(other, result, room, rise, growth)
   }
 

@@ -135,7 +135,6 @@ pub fn Monitor.climbing_forecast(self) -> Forecast? {
   (some(last), some(estimate)) = (@last, @gauge.inflow) else return none
   some(:climbing(per_minute)) = @climb() else return none
   inflow = estimate.grown_to(last.time, per_minute)
-  prove inflow >= estimate.flow
   @forecast_for(last, inflow, Growth { per_minute, seconds: @station.climb_seconds })
 }
 
